@@ -1,0 +1,1 @@
+// Plans a yacht's passage through changing wind and current, for a chart plotter's C firmware.
