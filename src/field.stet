@@ -1,0 +1,95 @@
+// A forecast of wind or current, which can be read at any time and place that it covers.
+
+import ./axis { Axis, Spot }
+import ./geo { Point, Vector }
+
+// Knots toward the east and the north. A west wind has a positive `east`, as in GRIB.
+pub data Flow { east: F32, north: F32 }
+
+// A forecast on an even grid, with at least two rows, columns and frames. The edges are in degrees,
+// and the times of the first and last frames are in seconds since 1970.
+pub data Grid {
+  south: F64,
+  north: F64,
+  west: F64,
+  east: F64,
+  start: Int,
+  end: Int,
+  rows: Int,
+  columns: Int,
+  frames: Int,
+
+  // Frame by frame, then row by row from the south, and then column by column from the west.
+  flows: List<Flow>,
+}
+
+pub type GridFault =
+  // The edges are out of order or beyond 85 degrees of latitude, or there's only one row or column.
+  | bad_area
+  // The times are out of order or not from 1970 to 9999, or there's only one frame.
+  | bad_times
+  // The number of flows isn't rows * columns * frames.
+  | wrong_size
+  // The flow at this index is over 300 knots or isn't a number, as missing data often is.
+  | bad_flow(Int)
+
+// Nearer the poles, a few minutes on one heading is no longer a straight line on the chart.
+const max_latitude = 85
+
+const max_knots = 300.0
+
+// The last second of the year 9999.
+pub const max_time = 253_402_300_799
+
+pub type Field {
+  pub readonly time: Axis,
+  pub readonly y: Axis,
+  pub readonly x: Axis,
+  pub readonly flows: List<Flow>,
+}
+
+pub fn Field.new(grid: Grid) -> Field fails GridFault {
+  (x, y) = area_axes(grid) else fail :bad_area
+  if not 0 <= grid.start < grid.end <= max_time { fail :bad_times }
+  time = Axis.new(grid.start, grid.end - grid.start, grid.frames) else fail :bad_times
+  if grid.flows.size != time.nodes() * y.nodes() * x.nodes() { fail :wrong_size }
+  if grid.flows.find_where(flow => not flow.is_possible()) is some(index) { fail :bad_flow(index) }
+
+  Field { time, y, x, flows: grid.flows }
+}
+
+fn area_axes(grid: Grid) -> (Axis, Axis)? {
+  west = try geo.to_millionths(grid.west, 360)
+  east = try geo.to_millionths(grid.east, 360)
+  south = try geo.to_millionths(grid.south, max_latitude)
+  north = try geo.to_millionths(grid.north, max_latitude)
+
+  // A grid from 170 to -170, or from 350 to 10, runs east across the place where longitudes
+  // restart.
+  width = if east < west { east - west + geo.full_circle } else { east - west }
+  if width > geo.full_circle { return none }
+  (try Axis.new(west, width, grid.columns), try Axis.new(south, north - south, grid.rows))
+}
+
+pub fn Flow.vector(self) -> Vector { Vector { east: @east, north: @north } }
+
+fn Flow.is_possible(self) -> Bool { @vector().length() <= max_knots }
+
+pub fn Field.index(self, frame: Int, row: Int, column: Int) -> Int {
+  (frame * @y.nodes() + row) * @x.nodes() + column
+}
+
+// Interpolates linearly in time and space. Returns none where the forecast says nothing.
+pub fn Field.flow_at(self, time: Int, point: Point) -> Vector? {
+  // The wind and the current may write their longitudes in different ways.
+  x = @x.first + (point.x - @x.first).floor_mod(geo.full_circle)
+  if not (@time.covers(time) and @y.covers(point.y) and @x.covers(x)) { return none }
+
+  (frame, row, column) = (@time.spot(time), @y.spot(point.y), @x.spot(x))
+  mix(@time, frame, f => mix(@y, row, r => mix(@x, column, c => @flows[@index(f, r, c)].vector())))
+}
+
+inline fn mix(axis: Axis, spot: Spot, flow: fn(Int) -> Vector) -> Vector {
+  before = flow(spot.node)
+  before.plus(flow(spot.node + 1).minus(before).times(F64(spot.part) / F64(axis.span)))
+}

@@ -1,0 +1,60 @@
+// Invented seas and weather for the tests. Places are in miles east and north of 0°N 0°E, where a
+// mile is a minute of either latitude or longitude, and times are in hours from `midnight`.
+
+import ./field { Flow, Grid }
+import ./geo { Point, Position, Vector }
+
+pub const midnight = 1_800_000_000
+
+pub fn hours(count: F64) -> Int {
+  midnight + ((count * 3600.0).round().to_int() else panic("a test's time is valid"))
+}
+
+pub fn place(east: F64, north: F64) -> Position {
+  Position { latitude: north / 60.0, longitude: east / 60.0 }
+}
+
+pub fn point(east: F64, north: F64) -> Point {
+  place(east, north).point(-180 * geo.degree) else panic("a test's place is valid")
+}
+
+// A wind is named for where it comes from.
+pub fn wind_from(bearing: F64, knots: F64) -> Vector { Vector.toward(bearing).times(-knots) }
+
+// An hourly forecast out to `reach` miles each way, with a node every `spacing` miles. `flow` is
+// given the hour, and the miles east and north.
+pub fn forecast(
+  reach: Int,
+  spacing: Int,
+  last_hour: Int,
+  flow: fn(F64, F64, F64) -> Vector,
+) -> Grid {
+  var flows = List<Flow>()
+  for hour in 0..=last_hour {
+    for north in 0..=2 * reach / spacing {
+      for east in 0..=2 * reach / spacing {
+        vector = flow(F64(hour), F64(east * spacing - reach), F64(north * spacing - reach))
+        flows.push(Flow { east: F32(vector.east), north: F32(vector.north) })
+      }
+    }
+  }
+
+  edge = F64(reach) / 60.0
+  nodes = 2 * reach / spacing + 1
+  Grid {
+    south: -edge,
+    north: edge,
+    west: -edge,
+    east: edge,
+    start: midnight,
+    end: hours(F64(last_hour)),
+    rows: nodes,
+    columns: nodes,
+    frames: last_hour + 1,
+    flows,
+  }
+}
+
+pub fn steady(flow: Vector, last_hour: Int) -> Grid {
+  forecast(60, 60, last_hour, (_, _, _) => flow)
+}
