@@ -18,6 +18,7 @@ pub fn Axis.new(first: Coordinate, span: Int, nodes: Int) -> Axis? {
 
 pub fn Axis.last(self) -> Int { @first + @span }
 pub fn Axis.nodes(self) -> Int { @gaps + 1 }
+pub fn Axis.has_node(self, node: Int) -> Bool { 0 <= node <= @gaps }
 pub fn Axis.covers(self, at: Int) -> Bool { @first <= at <= @last() }
 
 pub fn Axis.spot(self, at: Int) -> Spot {
@@ -29,4 +30,109 @@ pub fn Axis.spot(self, at: Int) -> Spot {
   scaled = (at - @first) * @gaps
   node = min(scaled / @span, @gaps - 1)
   Spot { node, part: scaled - node * @span }
+}
+
+// Interpolates between the values at the nodes on each side.
+pub inline fn Axis.blend(self, at: Int, value: pure fn(Int) -> u16) -> u16 {
+  require @covers(at)
+
+  spot = @spot(at)
+  mix(value(spot.node), value(spot.node + 1), spot.part, @span)
+}
+
+// Returns the most that `blend` gives anywhere from `low` to `high`. That's at one of the ends, or
+// at a node between them.
+pub inline fn Axis.peak(self, low: Int, high: Int, value: pure fn(Int) -> u16) -> u16 {
+  require @covers(low), @covers(high)
+
+  claim every at in low..high + 1 { @blend(at, value) <= result }
+
+  var most = max(@blend(low, value), @blend(high, value))
+  for node in @spot(low).node + 1..@spot(high).node + 1 {
+    invariant most >= @blend(low, value) and most >= @blend(high, value)
+    invariant every passed in @spot(low).node + 1..node { most >= value(passed) }
+
+    most = max(most, value(node))
+  }
+
+  prove every at in low..high + 1 { @blend(at, value) <= most } by {
+    spec node = @spot(at).node
+    spots_are_in_order(self, low, at)
+    spots_are_in_order(self, at, high)
+    is_highest_at_an_end_or_a_node(self, low, at, high, value(node), value(node + 1), most)
+  }
+
+  most
+}
+
+// Rounds up, so that a wind is never made to look lighter than it is.
+pub fn mix(before: u16, after: u16, part: Int, span: Extent) -> u16 {
+  require 0 <= part <= span
+
+  u16((Int(before) * (span - part) + Int(after) * part + span - 1) / span)
+}
+
+// `before` and `after` are the values at the nodes on each side of `at`.
+proof fn is_highest_at_an_end_or_a_node(
+  axis: Axis,
+  low: Int,
+  at: Int,
+  high: Int,
+  before: u16,
+  after: u16,
+  most: u16,
+) {
+  require axis.covers(low), axis.covers(high), low <= at <= high
+
+  spec (first, spot, last) = (axis.spot(low), axis.spot(at), axis.spot(high))
+
+  require most
+    >= if first.node < spot.node { before } else { mix(before, after, first.part, axis.span) }
+  require most
+    >= if spot.node < last.node { after } else { mix(before, after, last.part, axis.span) }
+
+  claim most >= mix(before, after, spot.part, axis.span)
+
+  spots_are_in_order(axis, low, at)
+  spots_are_in_order(axis, at, high)
+  spec from = if first.node == spot.node { first.part } else { 0 }
+  spec to = if last.node == spot.node { last.part } else { axis.span }
+  mix_is_highest_at_an_end(before, after, from, spot.part, to, axis.span)
+}
+
+proof fn spots_are_in_order(axis: Axis, low: Int, high: Int) {
+  require axis.covers(low), axis.covers(high), low <= high
+
+  claim axis.spot(low).node <= axis.spot(high).node
+  claim if axis.spot(low).node == axis.spot(high).node {
+    axis.spot(low).part <= axis.spot(high).part
+  }
+}
+
+proof fn mix_is_highest_at_an_end(
+  before: u16,
+  after: u16,
+  from: Int,
+  part: Int,
+  to: Int,
+  span: Extent,
+) {
+  require 0 <= from <= part <= to <= span
+
+  claim mix(before, after, part, span)
+    <= max(mix(before, after, from, span), mix(before, after, to, span))
+  claim mix(before, after, 0, span) == before and mix(before, after, span, span) == after
+}
+
+pub proof fn mix_rises_with_its_values(
+  a: u16,
+  b: u16,
+  higher_a: u16,
+  higher_b: u16,
+  part: Int,
+  span: Extent,
+) {
+  require 0 <= part <= span, a <= higher_a, b <= higher_b
+
+  claim mix(a, b, part, span) <= mix(higher_a, higher_b, part, span)
 }

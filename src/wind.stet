@@ -1,0 +1,144 @@
+// How strong the wind is, for the skipper's limit.
+//
+// Strength is interpolated from the speeds at the grid's nodes, and not from their vectors. Between
+// a gale from the south and one from the north the vectors cancel, and would show a calm.
+
+import ./axis { Axis }
+import ./field { Field }
+import ./geo { Bounds, Point }
+
+// Hundredths of a knot.
+pub type Strength = u16
+
+// An area, from one time to another.
+pub data Window { start: Int, end: Int, area: Bounds }
+
+pub type Wind { pub readonly field: Field, strengths: List<Strength> }
+  where strengths.size == field.time.nodes() * field.y.nodes() * field.x.nodes()
+
+pub fn Wind.new(take field: Field) -> Wind {
+  strengths = field.flows.map(flow => {
+    // A speed such as 20 knots is a hair over 20 once it has been split into two F32s.
+    hundredths = (flow.vector().length() * 100.0 - 0.01).ceil()
+    u16(hundredths.to_int(0, 65_535) else panic("a Field has no impossible flows"))
+  })
+
+  Wind { field, strengths }
+}
+
+pub fn knots(strength: Strength) -> F64 { F64(strength) / 100.0 }
+
+pub fn Wind.covers(self, time: Int, point: Point) -> Bool {
+  @field.time.covers(time) and @field.y.covers(point.y) and @field.x.covers(point.x)
+}
+
+pub fn Wind.covers_all(self, window: Window) -> Bool {
+  @field.time.covers(window.start) and @field.time.covers(window.end) and @covers_area(window.area)
+}
+
+fn Wind.covers_area(self, area: Bounds) -> Bool {
+  (x, y) = (@field.x, @field.y)
+  x.covers(area.west) and x.covers(area.east) and y.covers(area.south) and y.covers(area.north)
+}
+
+pub fn Wind.strength_at(self, time: Int, point: Point) -> Strength {
+  require @covers(time, point)
+
+  @field.time.blend(time, frame => @in_frame(frame, point))
+}
+
+fn Wind.in_frame(self, frame: Int, point: Point) -> Strength {
+  require @field.time.has_node(frame), @field.y.covers(point.y), @field.x.covers(point.x)
+
+  claim never panics
+
+  @field.y.blend(point.y, row => @in_row(frame, row, point.x))
+}
+
+fn Wind.in_row(self, frame: Int, row: Int, x: Int) -> Strength {
+  require @field.time.has_node(frame), @field.y.has_node(row), @field.x.covers(x)
+
+  claim never panics
+
+  @field.x.blend(x, column => @at_node(frame, row, column))
+}
+
+fn Wind.at_node(self, frame: Int, row: Int, column: Int) -> Strength {
+  require @field.time.has_node(frame), @field.y.has_node(row), @field.x.has_node(column)
+
+  claim never panics
+
+  @strengths[@field.index(frame, row, column)]
+}
+
+// Returns a strength that the wind doesn't pass at any time or place in the window.
+pub fn Wind.peak(self, window: Window) -> Strength {
+  require @covers_all(window)
+
+  @field.time.peak(window.start, window.end, frame => @frame_peak(frame, window.area))
+}
+
+fn Wind.frame_peak(self, frame: Int, area: Bounds) -> Strength {
+  require @field.time.has_node(frame), @covers_area(area)
+
+  claim never panics
+
+  @field.y.peak(area.south, area.north, row => @row_peak(frame, row, area))
+}
+
+fn Wind.row_peak(self, frame: Int, row: Int, area: Bounds) -> Strength {
+  require @field.time.has_node(frame), @field.y.has_node(row), @covers_area(area)
+
+  claim never panics
+
+  @field.x.peak(area.west, area.east, column => @at_node(frame, row, column))
+}
+
+pub spec fn Window.holds(self, time: Int, point: Point) -> Bool {
+  @start <= time <= @end
+    and @area.west <= point.x <= @area.east
+    and @area.south <= point.y <= @area.north
+}
+
+// No gust hides inside a window, whatever nodes and frames lie between its edges.
+pub proof fn peak_misses_nothing(wind: Wind, window: Window, time: Int, point: Point) {
+  require wind.covers_all(window), window.holds(time, point)
+
+  claim if wind.strength_at(time, point) returns strength and wind.peak(window) returns peak {
+    strength <= peak
+  }
+
+  spec spot = wind.field.time.spot(time)
+  frame_peak_misses_nothing(wind, window, time, point, spot.node)
+  frame_peak_misses_nothing(wind, window, time, point, spot.node + 1)
+  axis.mix_rises_with_its_values(
+    wind.in_frame(spot.node, point),
+    wind.in_frame(spot.node + 1, point),
+    wind.frame_peak(spot.node, window.area),
+    wind.frame_peak(spot.node + 1, window.area),
+    spot.part,
+    wind.field.time.span,
+  )
+}
+
+proof fn frame_peak_misses_nothing(
+  wind: Wind,
+  window: Window,
+  time: Int,
+  point: Point,
+  frame: Int,
+) {
+  require wind.covers_all(window), window.holds(time, point), 0 <= frame <= wind.field.time.gaps
+
+  claim wind.in_frame(frame, point) <= wind.frame_peak(frame, window.area)
+
+  spec spot = wind.field.y.spot(point.y)
+  axis.mix_rises_with_its_values(
+    wind.in_row(frame, spot.node, point.x),
+    wind.in_row(frame, spot.node + 1, point.x),
+    wind.row_peak(frame, spot.node, window.area),
+    wind.row_peak(frame, spot.node + 1, window.area),
+    spot.part,
+    wind.field.y.span,
+  )
+}
