@@ -13,7 +13,7 @@ pub const full_circle = 360 * degree
 pub const mile = F64(degree) / 60.0
 
 // Longitudes run on past 180 degrees, so that a sea that spans that meridian has no seam in it.
-pub type Longitude = Int where -3 * full_circle <= it <= 3 * full_circle
+pub type Longitude = Int where -4 * full_circle <= it <= 4 * full_circle
 pub type Latitude = Int where -90 * degree <= it <= 90 * degree
 pub data Point { x: Longitude, y: Latitude }
 
@@ -112,6 +112,21 @@ pub fn Line.bounds(self) -> Bounds {
 
 pub fn Bounds.overlaps(self, other: Bounds) -> Bool {
   @west <= other.east and other.west <= @east and @south <= other.north and other.south <= @north
+}
+
+pub fn Bounds.joined(self, other: Bounds) -> Bounds {
+  Bounds {
+    west: min(@west, other.west),
+    east: max(@east, other.east),
+    south: min(@south, other.south),
+    north: max(@north, other.north),
+  }
+}
+
+pub fn Bounds.widened(self, miles: F64, narrowing: F64) -> Bounds {
+  x = (miles * mile / narrowing).ceil().to_int(0, full_circle) else panic("a margin is small")
+  y = (miles * mile).ceil().to_int(0, full_circle) else panic("a margin is small")
+  Bounds { west: @west - x, east: @east + x, south: @south - y, north: @north + y }
 }
 
 // Is positive if the point is to the left of the line, and zero if it's in line with it.

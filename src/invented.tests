@@ -1,6 +1,7 @@
 // Invented seas and weather for the tests. Places are in miles east and north of 0°N 0°E, where a
 // mile is a minute of either latitude or longitude, and times are in hours from `midnight`.
 
+import ./chart { Coast }
 import ./field { Flow, Grid }
 import ./geo { Point, Position, Vector }
 
@@ -57,4 +58,12 @@ pub fn forecast(
 
 pub fn steady(flow: Vector, last_hour: Int) -> Grid {
   forecast(60, 60, last_hour, (_, _, _) => flow)
+}
+
+pub fn outline(corners: [(F64, F64)]) -> Coast {
+  Coast { points: corners.map(((east, north)) => place(east, north)) }
+}
+
+pub fn island(west: F64, south: F64, east: F64, north: F64) -> Coast {
+  outline([(west, south), (east, south), (east, north), (west, north)])
 }
