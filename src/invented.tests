@@ -4,6 +4,7 @@
 import ./chart { Coast }
 import ./field { Flow, Grid }
 import ./geo { Point, Position, Vector }
+import ./yacht { Boat }
 
 pub const midnight = 1_800_000_000
 
@@ -67,3 +68,20 @@ pub fn outline(corners: [(F64, F64)]) -> Coast {
 pub fn island(west: F64, south: F64, east: F64, north: F64) -> Coast {
   outline([(west, south), (east, south), (east, north), (west, north)])
 }
+
+// A cruising sloop. In 12 knots of wind she beats at 5 knots, reaches at 7 and runs at 5.
+pub fn sloop() -> Boat {
+  Boat {
+    angles: [45.0, 60.0, 90.0, 120.0, 150.0, 180.0],
+    winds: [6.0, 12.0, 20.0],
+    speeds: concat_rows([
+      [3.0, 3.8, 4.4, 4.0, 3.2, 2.5],
+      [5.0, 6.2, 7.0, 7.0, 6.2, 5.0],
+      [5.5, 6.8, 8.0, 8.4, 8.0, 7.2],
+    ]),
+    tack_seconds: 120,
+    gybe_seconds: 60,
+  }
+}
+
+fn concat_rows(rows: [[F64; 6]]) -> List<F64> { rows.flat_map(row => copy row[..]) }
