@@ -1,9 +1,7 @@
-import ./src/chart
-import ./src/field
-import ./src/geo
+// Plans a yacht's passage through changing wind and current, for a chart plotter's C firmware.
+
+import ./src/sea
 import ./src/yacht
 
 pub type Boat = yacht.Boat
-pub type Coast = chart.Coast
-pub type Grid = field.Grid
-pub type Position = geo.Position
+pub type Sea = sea.Sea

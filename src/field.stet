@@ -79,13 +79,20 @@ pub fn Field.index(self, frame: Int, row: Int, column: Int) -> Int {
   (frame * @y.nodes() + row) * @x.nodes() + column
 }
 
+pub fn Field.covers(self, time: Int, point: Point) -> Bool {
+  @time.covers(time) and @y.covers(point.y) and @x.covers(@own_longitude(point))
+}
+
+// The wind and the current may write their longitudes in different ways.
+fn Field.own_longitude(self, point: Point) -> Int {
+  @x.first + (point.x - @x.first).floor_mod(geo.full_circle)
+}
+
 // Interpolates linearly in time and space. Returns none where the forecast says nothing.
 pub fn Field.flow_at(self, time: Int, point: Point) -> Vector? {
-  // The wind and the current may write their longitudes in different ways.
-  x = @x.first + (point.x - @x.first).floor_mod(geo.full_circle)
-  if not (@time.covers(time) and @y.covers(point.y) and @x.covers(x)) { return none }
+  if not @covers(time, point) { return none }
 
-  (frame, row, column) = (@time.spot(time), @y.spot(point.y), @x.spot(x))
+  (frame, row, column) = (@time.spot(time), @y.spot(point.y), @x.spot(@own_longitude(point)))
   mix(@time, frame, f => mix(@y, row, r => mix(@x, column, c => @flows[@index(f, r, c)].vector())))
 }
 

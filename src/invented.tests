@@ -4,6 +4,7 @@
 import ./chart { Coast }
 import ./field { Flow, Grid }
 import ./geo { Point, Position, Vector }
+import ./sea { Sea }
 import ./yacht { Boat }
 
 pub const midnight = 1_800_000_000
@@ -85,3 +86,5 @@ pub fn sloop() -> Boat {
 }
 
 fn concat_rows(rows: [[F64; 6]]) -> List<F64> { rows.flat_map(row => copy row[..]) }
+
+pub fn open_sea(wind: Grid) -> Sea { Sea.new(wind, none, []) }

@@ -1,0 +1,47 @@
+// The water that a passage is planned in: its wind, its current and its coasts.
+
+import ./chart { BadCoast, Chart, Coast }
+import ./field { Field, Grid, GridFault }
+import ./geo { Point, Position, Vector }
+import ./wind { Wind }
+
+pub type SeaFault = bad_wind(GridFault) | bad_current(GridFault) | bad_coast(BadCoast)
+
+// Planning only reads a Sea, so one can serve any number of plans and boats.
+pub type Sea { pub readonly wind: Wind, current: Field?, pub readonly chart: Chart }
+
+// Where the boat is at a time, in seconds since 1970.
+pub data Fix { time: Int, point: Point }
+
+// `wind` is the wind over the moving water, since that's what a boat sails by.
+pub data Weather { wind: Vector, current: Vector }
+
+// Copies the forecasts and the coasts. With no current, the water is still. Routes stay in the area
+// and the times that both forecasts cover.
+export fn Sea.new(wind: Grid, current: Grid?, coasts: [Coast]) -> Sea fails SeaFault {
+  air = Field.new(wind) catch fault { fail SeaFault.bad_wind(fault) }
+  water = current.map(grid => Field.new(grid)) catch fault { fail SeaFault.bad_current(fault) }
+  chart = Chart.new(coasts, air.x.first, air.x.last()) catch bad { fail SeaFault.bad_coast(bad) }
+  Sea { wind: Wind.new(air), current: water, chart }
+}
+
+// Returns the last second that both forecasts cover.
+export fn Sea.forecast_end(self) -> Int {
+  wind_end = @wind.field.time.last()
+  if @current is some(current) { min(wind_end, current.time.last()) } else { wind_end }
+}
+
+// Returns none if the position isn't on the globe.
+pub fn Sea.point(self, position: Position) -> Point? { position.point(@wind.field.x.first) }
+
+pub fn Sea.covers(self, fix: Fix) -> Bool {
+  if @current is some(current) and not current.covers(fix.time, fix.point) { return false }
+  @wind.covers(fix.time, fix.point)
+}
+
+// Returns none where the forecasts say nothing.
+pub fn Sea.weather(self, fix: Fix) -> Weather? {
+  var current = Vector { east: 0.0, north: 0.0 }
+  if @current is some(water) { current = try water.flow_at(fix.time, fix.point) }
+  Weather { wind: (try @wind.field.flow_at(fix.time, fix.point)).minus(current), current }
+}
