@@ -47,7 +47,9 @@ pub fn short_way(angle: Int) -> Int {
 }
 
 // Returns how long a degree of longitude is here, as a share of a degree of latitude.
-pub fn Point.narrowing(self) -> F64 { (F64(@y) / F64(degree)).to_radians().cos() }
+pub fn Point.narrowing(self) -> F64 { narrowing_at(F64(@y)) }
+
+pub fn narrowing_at(y: F64) -> F64 { (y / F64(degree)).to_radians().cos() }
 
 // Returns the way to another point, on a flat chart whose meridians have the given narrowing.
 pub fn Point.offset_to(self, other: Point, narrowing: F64) -> Vector {

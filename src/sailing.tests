@@ -1,0 +1,51 @@
+import ./invented { forecast, hours, midnight, open_sea, point, sloop, steady, wind_from }
+
+const origin = Fix { time: midnight, point: geo.Point { x: 0, y: 0 } }
+
+fn northerly() -> Sea { open_sea(steady(wind_from(0.0, 12.0), 2)) }
+
+fn step(sea: Sea, tack: Tack?, helm: Helm) -> Step {
+  sail(sea, Yacht.new(sloop()), origin, tack, helm, 600) else panic("it stays in the forecast")
+}
+
+fn Step.miles(self) -> F64 { @from.point.miles_to(@to.point).round_to(3) }
+
+test "a boat reaches at its table's speed, with the wind over the proper side" {
+  east = step(northerly(), none, :steer(90))
+  expect east.to == Fix { time: midnight + 600, point: point(7.0 / 6.0, 0.0) }
+  expect east.tack == :port and east.turn is none
+  expect step(northerly(), none, :steer(270)).tack == :starboard
+}
+
+test "a tack and a gybe each cost their own time" {
+  tacked = step(northerly(), :starboard, :steer(45))
+  expect tacked.turn == :tack and tacked.turned.time == midnight + 120
+  expect tacked.miles() == 0.667  // 8 minutes at 5 knots
+
+  gybed = step(northerly(), :starboard, :steer(120))
+  expect gybed.turn == :gybe and gybed.tack == :port
+  expect gybed.miles() == 1.05  // 9 minutes at 7 knots
+}
+
+test "a boat can run a little by the lee without gybing" {
+  expect step(northerly(), :starboard, :steer(178)).turn is none
+  expect step(northerly(), :starboard, :steer(176)).turn == :gybe
+}
+
+test "a boat that's hove to or head to wind goes with the current, and keeps its tack" {
+  sea = Sea.new(steady(wind_from(0.0, 12.0), 2), steady(Vector { east: 0.0, north: -3.0 }, 2), [])
+  drift = step(sea, :port, each(Helm.heave_to, :steer(0)))
+  expect drift.to.point == point(0.0, -0.5) and drift.tack == :port
+}
+
+test "a step follows a wind that's rising" {
+  // The wind goes from 6 knots to 12 in the hour, and the boat from 4.4 to 7.
+  sea = open_sea(forecast(60, 60, 2, (hour, _, _) => wind_from(0.0, 6.0 + 6.0 * hour)))
+  expect step(sea, none, :steer(90)).miles() == ((4.4 + 2.6 / 12.0) / 6.0).round_to(3)
+}
+
+test "a step can't end outside the forecast" {
+  (time, east) = each((midnight, 59.0), (hours(2.0) - 599, 0.0))
+  from = Fix { time, point: point(east, 0.0) }
+  expect sail(northerly(), Yacht.new(sloop()), from, none, :steer(90), 600) is none
+}
