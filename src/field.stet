@@ -80,7 +80,11 @@ pub fn Field.index(self, frame: Int, row: Int, column: Int) -> Int {
 }
 
 pub fn Field.covers(self, time: Int, point: Point) -> Bool {
-  @time.covers(time) and @y.covers(point.y) and @x.covers(@own_longitude(point))
+  @time.covers(time) and @covers_place(point)
+}
+
+pub fn Field.covers_place(self, point: Point) -> Bool {
+  @y.covers(point.y) and @x.covers(@own_longitude(point))
 }
 
 // The wind and the current may write their longitudes in different ways.

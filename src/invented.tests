@@ -5,6 +5,7 @@ import ./chart { Coast }
 import ./field { Flow, Grid }
 import ./geo { Point, Position, Vector }
 import ./sea { Sea }
+import ./voyage { Request }
 import ./yacht { Boat }
 
 pub const midnight = 1_800_000_000
@@ -88,3 +89,8 @@ pub fn sloop() -> Boat {
 fn concat_rows(rows: [[F64; 6]]) -> List<F64> { rows.flat_map(row => copy row[..]) }
 
 pub fn open_sea(wind: Grid) -> Sea { Sea.new(wind, none, []) }
+
+// The crew accepts 25 knots, and keeps half a mile off.
+pub fn between(from: Position, to: Position) -> Request {
+  Request { from, to, max_wind: 25.0, offing: 0.5 }
+}

@@ -39,6 +39,11 @@ pub fn Sea.covers(self, fix: Fix) -> Bool {
   @wind.covers(fix.time, fix.point)
 }
 
+pub fn Sea.covers_place(self, point: Point) -> Bool {
+  if @current is some(current) and not current.covers_place(point) { return false }
+  @wind.field.covers_place(point)
+}
+
 // Returns none where the forecasts say nothing.
 pub fn Sea.weather(self, fix: Fix) -> Weather? {
   var current = Vector { east: 0.0, north: 0.0 }

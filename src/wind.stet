@@ -28,6 +28,16 @@ pub fn Wind.new(take field: Field) -> Wind {
 
 pub fn knots(strength: Strength) -> F64 { F64(strength) / 100.0 }
 
+// Returns the strength that's no more than a limit, or none if that's negative or isn't a number.
+pub fn at_most(limit: F64) -> Strength? {
+  // No forecast has more wind than a Strength can hold, so any higher limit means the same.
+  if limit >= 0.0 {
+    u16((limit * 100.0 + 1e-9).floor().to_int_clamped(0, 65_535))
+  } else {
+    none
+  }
+}
+
 pub fn Wind.covers(self, time: Int, point: Point) -> Bool {
   @field.time.covers(time) and @field.y.covers(point.y) and @field.x.covers(point.x)
 }
