@@ -1,5 +1,6 @@
 // Plans a yacht's passage through changing wind and current, for a chart plotter's C firmware.
 
+import ./src/audit
 import ./src/sea
 import ./src/yacht
 

@@ -8,7 +8,7 @@ import ./wind { Wind }
 pub type SeaFault = bad_wind(GridFault) | bad_current(GridFault) | bad_coast(BadCoast)
 
 // Planning only reads a Sea, so one can serve any number of plans and boats.
-pub type Sea { pub readonly wind: Wind, current: Field?, pub readonly chart: Chart }
+pub type Sea { pub readonly wind: Wind, pub readonly current: Field?, pub readonly chart: Chart }
 
 // Where the boat is at a time, in seconds since 1970.
 pub data Fix { time: Int, point: Point }

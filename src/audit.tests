@@ -1,0 +1,27 @@
+import ./invented { forecast, hours, outline, point, wind_from }
+
+// It blows 30 knots at hour 2 and 10 otherwise, and there's a breakwater at 20 miles east.
+fn sea() -> Sea {
+  wind = forecast(60, 60, 4, (hour, _, _) => wind_from(0.0, if hour == 2.0 { 30.0 } else { 10.0 }))
+  Sea.new(wind, none, [outline([(20.0, -5.0), (20.0, 5.0)])])
+}
+
+fn track(hours_and_miles: [(F64, F64)]) -> List<Fix> {
+  hours_and_miles.map(((hour, east)) => Fix { time: hours(hour), point: point(east, 0.0) })
+}
+
+test "a track in open water is safe up to the very limit" {
+  expect is_safe(sea(), 3000, track([(0.0, 0.0), (1.0, 5.0), (4.0, 19.99)]))
+}
+
+test "a gale between two quiet fixes is seen" {
+  expect not is_safe(sea(), 2999, track([(0.0, 0.0), (1.0, 5.0), (3.0, 15.0)]))
+}
+
+test "a track may not cross a coast, or touch one" {
+  expect not is_safe(sea(), 3000, track([(0.0, 15.0), (1.0, each(20.0, 21.0))]))
+}
+
+test "a track may not leave the forecast, or go back in time" {
+  expect not is_safe(sea(), 3000, track([(1.0, 0.0), each((4.1, 0.0), (2.0, -61.0), (0.5, 0.0))]))
+}
