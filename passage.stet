@@ -1,8 +1,9 @@
 // Plans a yacht's passage through changing wind and current, for a chart plotter's C firmware.
 
-import ./src/audit
+import ./src/route
 import ./src/sea
 import ./src/yacht
 
 pub type Boat = yacht.Boat
+pub type Route = route.Route
 pub type Sea = sea.Sea
