@@ -103,6 +103,8 @@ pub fn Vector.nearest_share(self, target: Vector) -> F64 {
   if squared == 0.0 { 0.0 } else { (@dot(target) / squared).clamp(0.0, 1.0) }
 }
 
+pub fn Point.bounds(self) -> Bounds { Bounds { west: @x, east: @x, south: @y, north: @y } }
+
 pub fn Line.bounds(self) -> Bounds {
   Bounds {
     west: min(@from.x, @to.x),

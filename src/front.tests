@@ -1,0 +1,34 @@
+import ./invented { point }
+
+fn kept(entrants: [Entrant]) -> Set<Int> {
+  prune(entrants, point(0.0, 0.0), point(100.0, 0.0), :coarse)
+}
+
+// A boat at each whole mile of a square that reaches 30 miles each way from the start.
+fn square() -> List<Entrant> {
+  List.filled_by(61 * 61, i => Entrant {
+    point: point(F64(i % 61 - 30), F64(i / 61 - 30)),
+    turns: 0,
+  })
+}
+
+test "the front stays alive on every side, and behind itself" {
+  fleet = square()
+  survivors = kept(fleet).map(i => fleet[i].point)
+  expect survivors.size < 200
+  expect survivors.has(point(30.0, 0.0))
+
+  (east, north) = (each(-30.0, 0.0, 30.0), each(-30.0, 0.0, 30.0))
+  expect survivors.any(survivor => survivor.miles_to(point(east, north)) < 3.0)
+}
+
+test "of two boats that are nearly level, the one that has turned less is kept" {
+  far = [Entrant { point: point(-50.0, -50.0), turns: 0 }]
+  steady = Entrant { point: point(20.0, 0.0), turns: 0 }
+  expect not kept(far + [steady, Entrant { point: point(20.2, 0.0), turns: 1 }]).has(2)
+  expect kept(far + [steady, Entrant { point: point(20.3, 0.0), turns: 1 }]).has(2)
+}
+
+test "a fleet is never pruned to nothing" (entrants: List<Entrant>) {
+  expect kept(entrants).is_empty() == entrants.is_empty()
+}

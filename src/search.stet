@@ -1,0 +1,190 @@
+// Grows the front of reachable places hour by hour, until it comes to the destination.
+
+import ./front { Detail, Entrant }
+import ./geo { Line, Vector }
+import ./route { Order }
+import ./sailing { Helm, Step, Tack, heading_of }
+import ./sea { Fix, Weather }
+import ./voyage { Voyage }
+import ./yacht { step_seconds }
+
+const hour = 3600
+
+// A boat has arrived when it's within a cable of the destination, with no land between.
+pub const arrival_miles = 0.1
+
+// Headings are tried this many degrees apart, along with a few that are chosen for the moment.
+const fan_degrees = 10
+
+// This near the destination, an hour is too long to hold a heading, so a boat may change it at
+// every step.
+const approach_miles = 8.0
+
+// One of the boats that the search imagines. It came here from its `parent` under one `helm`.
+data Node { fix: Fix, tack: Tack?, turns: Int, helm: Helm, parent: Int? }
+
+pub type Finding =
+  | arrives(List<Order>)
+  // The orders lead to the nearest place to the destination when the forecast ends.
+  | outlasts_forecast(List<Order>)
+  | trapped
+
+type Search {
+  voyage: read Voyage,
+
+  // Every boat that has been sailed on, which is where a `parent` points.
+  history: List<Node> = [],
+
+  // The boats that may change course after each step of this hour.
+  waiting: List<List<Node>> = [],
+  hour_start: Int,
+  hour_end: Int,
+  arrival: Node? = none,
+}
+
+// `watch` is told the time that the front has reached, and how near it is to the destination.
+pub fn search<E>(voyage: Voyage, start: Fix, tack: Tack?, watch: fn(Int, F64) fails E) -> Finding
+    fails E {
+  if has_arrived(voyage, start) { return :arrives([]) }
+
+  var state = Search { voyage, hour_start: start.time, hour_end: start.time }
+  var fleet: List<Node> = [Node { fix: start, tack, turns: 0, helm: :heave_to, parent: none }]
+  loop {
+    goal = voyage.destination.point
+    nearest = fleet.min_by(node => node.fix.point.miles_to(goal)) else return :trapped
+    watch(state.hour_end, nearest.fix.point.miles_to(goal))
+    if state.hour_end == voyage.sea.forecast_end() {
+      return :outlasts_forecast(state.orders_to(nearest))
+    }
+
+    fleet = state.sail_an_hour(fleet)
+    if state.arrival is some(node) { return :arrives(state.orders_to(node)) }
+  }
+}
+
+fn Search.sail_an_hour(edit self, fleet: [Node]) -> List<Node> {
+  @hour_start = @hour_end
+  @hour_end = min(@hour_start + hour, @voyage.sea.forecast_end())
+  steps = (@hour_end - @hour_start).ceil_div(step_seconds)
+  @waiting = List.filled(steps, [])
+
+  for node in fleet { @fan_out(node) }
+  for step in 0..steps - 1 {
+    for node in @survivors(step) { @fan_out(node) }
+  }
+
+  @survivors(steps - 1)
+}
+
+fn Search.survivors(self, step: Int) -> List<Node> {
+  nodes = @waiting[step][..]
+  entrants = nodes.map(node => Entrant { point: node.fix.point, turns: node.turns })
+  detail: Detail = if step == @waiting.size - 1 { :fine } else { :coarse }
+  front.prune(entrants, @voyage.start.point, @voyage.destination.point, detail).map(i => nodes[i])
+}
+
+fn Search.fan_out(edit self, node: Node) {
+  parent = @history.size
+  @history.push(node)
+  for helm in choices(@voyage, node) { @hold(Node { ..node, helm, parent }) }
+}
+
+// Sails a boat under its helm until it may change course, or can go no further.
+fn Search.hold(edit self, first: Node) {
+  var node = first
+  while node.fix.time < @hour_end {
+    if @arrival is some(best) and best.fix.time <= node.fix.time { return }
+
+    seconds = min(step_seconds, @hour_end - node.fix.time)
+    step = @voyage.sail(node.fix, node.tack, node.helm, seconds) catch _ { return }
+    if arriving_step(@voyage, node, step) is some(last) { @arrive(node.after(last)) }
+
+    node = node.after(step)
+    if miles_to_go(@voyage, node.fix) <= approach_miles { break }
+  }
+
+  @wait(node)
+}
+
+fn Node.after(self, step: Step) -> Node {
+  Node { ..self, fix: step.to, tack: step.tack, turns: @turns + Int(step.turn is not none) }
+}
+
+fn Search.wait(edit self, node: Node) {
+  @waiting[(node.fix.time - @hour_start - 1) / step_seconds].push(node)
+}
+
+fn Search.arrive(edit self, node: Node) {
+  if @arrival is some(best) and (best.fix.time, best.turns) <= (node.fix.time, node.turns) {
+    return
+  }
+
+  @arrival = node
+}
+
+fn Search.orders_to(self, last: Node) -> List<Order> {
+  var orders = List<Order>(), node = last
+  while node.parent is some(parent) {
+    orders.push(Order { helm: node.helm, until: node.fix.time })
+    node = @history[parent]
+  }
+
+  orders.reversed()
+}
+
+// The present helm comes first, since the first of several boats that are level is the one kept.
+fn choices(voyage: Voyage, node: Node) -> List<Helm> {
+  weather = voyage.sea.weather(node.fix) else panic("a boat is never outside the forecast")
+  eye = weather.wind.times(-1.0).bearing()
+  (beat, run) = voyage.yacht.best_angles(weather.wind.length())
+
+  var helms: List<Helm> = [node.helm]
+  helms.push_unique(:heave_to)
+  for bearing in [
+    course_to_steer(voyage, node.fix, weather),
+    eye - beat,
+    eye + beat,
+    eye - run,
+    eye + run,
+  ] {
+    helms.push_unique(:steer(heading_of(bearing)))
+  }
+
+  for heading in 0..360 by fan_degrees { helms.push_unique(:steer(heading)) }
+  helms
+}
+
+// Returns the bearing to steer for the destination, allowing for the current across the way.
+fn course_to_steer(voyage: Voyage, fix: Fix, weather: Weather) -> F64 {
+  bearing = fix.point.offset_to(voyage.destination.point, fix.point.narrowing()).bearing()
+  speed = sailing.velocity(voyage.yacht, :steer(heading_of(bearing)), weather)
+    .minus(weather.current)
+    .length()
+  set = Vector.toward(bearing).cross(weather.current)
+  if set.abs() < speed { bearing - (set / speed).asin().to_degrees() } else { bearing }
+}
+
+fn miles_to_go(voyage: Voyage, fix: Fix) -> F64 {
+  goal = voyage.destination.point
+  goal.offset_to(fix.point, goal.narrowing()).length()
+}
+
+fn has_arrived(voyage: Voyage, fix: Fix) -> Bool {
+  rest = Line { from: fix.point, to: voyage.destination.point }
+  miles_to_go(voyage, fix) <= arrival_miles and voyage.sea.chart.is_clear(rest, 0.0, 1.0)
+}
+
+// If a step passes the destination, returns the shorter step that ends there.
+fn arriving_step(voyage: Voyage, node: Node, step: Step) -> Step? {
+  goal = voyage.destination.point
+  along = step.turned.point.offset_to(step.to.point, goal.narrowing())
+  target = step.turned.point.offset_to(goal, goal.narrowing())
+  share = along.nearest_share(target)
+  if target.minus(along.times(share)).length() > arrival_miles { return none }
+
+  sailed = (share * F64(step.to.time - step.turned.time)).round().to_int()
+    else panic("a share is from 0 to 1")
+  seconds = max(1, step.turned.time + sailed - step.from.time)
+  last = voyage.sail(node.fix, node.tack, node.helm, seconds) catch _ { return none }
+  if has_arrived(voyage, last.to) { last } else { none }
+}

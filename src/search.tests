@@ -1,0 +1,41 @@
+import ./invented { between, hours, midnight, open_sea, place, sloop, steady, wind_from }
+import ./route { Route }
+import ./sea { Sea }
+
+// Finds the way from the origin to a place due east of it.
+fn eastward(sea: Sea, miles: F64) -> Route {
+  voyage = Voyage.new(sea, sloop(), between(place(0.0, 0.0), place(miles, 0.0)))
+  start = Fix { time: midnight, point: voyage.start.point }
+  :arrives(orders) = search(voyage, start, none, (_, _) => {}) else panic("it should arrive")
+  route.follow(voyage, start, none, orders)
+}
+
+fn breeze_from(bearing: F64) -> Sea { open_sea(steady(wind_from(bearing, 12.0), 12)) }
+
+test "a beam reach is one straight leg" {
+  route = eastward(breeze_from(0.0), 14.0)
+  expect route.legs.map(leg => leg.helm) == [:steer(90)]
+  expect route.end.time == hours(2.0)
+}
+
+test "a beat takes few tacks, and may be shorter than an hour" {
+  // A single tack on the longer beat would fall between the hours, and outside the approach.
+  (miles, tacks) = each((2.0, 1), (12.0, 2))
+  route = eastward(breeze_from(90.0), miles)
+  expect route.tacks == tacks and route.miles_to_go <= arrival_miles
+
+  // The sloop makes 5 knots at 45 degrees, and loses 2 minutes in the tack.
+  ideal = hours(miles / (5.0 * 45.0.to_radians().cos())) + 120
+  expect (route.end.time - ideal).abs() <= 180
+}
+
+test "a boat steers into a current that sets it sideways" {
+  sea = Sea.new(steady(wind_from(0.0, 12.0), 12), steady(Vector { east: 0.0, north: 2.0 }, 12), [])
+  route = eastward(sea, 14.0)
+  expect route.legs.all(leg => leg.helm is :steer(heading) and 100 <= heading <= 110)
+  expect route.track.all(point => point.position.latitude.abs() < 0.5 / 60.0)
+}
+
+test "a boat that's already there has arrived" {
+  expect eastward(breeze_from(0.0), 0.05).end.time == midnight
+}
