@@ -33,15 +33,7 @@ pub fn sail(sea: Sea, yacht: Yacht, from: Fix, tack: Tack?, helm: Helm, seconds:
   require 0 < seconds <= step_seconds
 
   weather = try sea.weather(from)
-  var step = Step { helm, tack, turn: none, from, turned: from, to: from }
-  if helm is :steer(heading) and tack_for(bows[heading], weather.wind) is some(needed) {
-    step.tack = needed
-    if tack is some(old_tack) and old_tack != needed {
-      turn: Turn = if bows[heading].dot(weather.wind) < 0.0 { :tack } else { :gybe }
-      step.turn = turn
-      step.turned = try moved(from, weather.current, min(seconds, yacht.turn_seconds(turn)))
-    }
-  }
+  var step = try begin(yacht, from, tack, helm, weather, seconds)
 
   // The boat goes at the velocity that it has halfway, which follows a change in the weather far
   // more closely than the one that it starts with.
@@ -49,6 +41,39 @@ pub fn sail(sea: Sea, yacht: Yacht, from: Fix, tack: Tack?, helm: Helm, seconds:
   halfway = try moved(step.turned, velocity(yacht, helm, weather), left / 2)
   step.to = try moved(step.turned, velocity(yacht, helm, try sea.weather(halfway)), left)
   if sea.covers(step.turned) and sea.covers(step.to) { step } else { none }
+}
+
+// Estimates a run of any length, as if the weather were the same all the way.
+pub fn reckon(
+  yacht: Yacht,
+  from: Fix,
+  tack: Tack?,
+  helm: Helm,
+  weather: Weather,
+  seconds: Int,
+) -> Step? {
+  step = try begin(yacht, from, tack, helm, weather, seconds)
+  left = from.time + seconds - step.turned.time
+  Step { ..step, to: try moved(step.turned, velocity(yacht, helm, weather), left) }
+}
+
+// Returns a step that has made its turn, if it needs one, and has gone no further.
+fn begin(
+  yacht: Yacht,
+  from: Fix,
+  tack: Tack?,
+  helm: Helm,
+  weather: Weather,
+  seconds: Int,
+) -> Step? {
+  step = Step { helm, tack, turn: none, from, turned: from, to: from }
+  :steer(heading) = helm else return step
+  needed = tack_for(bows[heading], weather.wind) else return step
+  if tack is none or tack == needed { return Step { ..step, tack: needed } }
+
+  turn: Turn = if bows[heading].dot(weather.wind) < 0.0 { :tack } else { :gybe }
+  turned = try moved(from, weather.current, min(seconds, yacht.turn_seconds(turn)))
+  Step { ..step, tack: needed, turn, turned, to: turned }
 }
 
 // Returns none if the boat could be on either tack.

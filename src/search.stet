@@ -20,6 +20,9 @@ const fan_degrees = 10
 // every step.
 const approach_miles = 8.0
 
+// How many miles an estimate of an hour's run is allowed to be out by.
+const reckoning_error = 0.5
+
 // One of the boats that the search imagines. It came here from its `parent` under one `helm`.
 data Node { fix: Fix, tack: Tack?, turns: Int, helm: Helm, parent: Int? }
 
@@ -68,25 +71,58 @@ fn Search.sail_an_hour(edit self, fleet: [Node]) -> List<Node> {
   steps = (@hour_end - @hour_start).ceil_div(step_seconds)
   @waiting = List.filled(steps, [])
 
-  for node in fleet { @fan_out(node) }
-  for step in 0..steps - 1 {
-    for node in @survivors(step) { @fan_out(node) }
+  @fan_out(fleet, :fine)
+  for step in 0..steps - 1 { @fan_out(@survivors(step, :coarse), :coarse) }
+  @survivors(steps - 1, :fine)
+}
+
+fn Search.survivors(self, step: Int, detail: Detail) -> List<Node> {
+  nodes = @waiting[step][..]
+  entrants = nodes.map(node => node.entrant())
+  @prune(entrants, detail).map(i => nodes[i])
+}
+
+fn Search.prune(self, entrants: [Entrant], detail: Detail) -> Set<Int> {
+  front.prune(entrants, @voyage.start.point, @voyage.destination.point, detail)
+}
+
+// Sends each boat off under every helm. Nearly all of those runs would be pruned, so in open water
+// they're first pruned by a quick estimate of where they'd end, and only the rest are sailed.
+fn Search.fan_out(edit self, fleet: [Node], detail: Detail) {
+  var open_runs = List<Node>(), estimates = List<Entrant>()
+  for node in fleet {
+    parent = @history.size
+    @history.push(node)
+    seconds = @hour_end - node.fix.time
+    held = if miles_to_go(@voyage, node.fix) <= approach_miles {
+      min(seconds, step_seconds)
+    } else {
+      seconds
+    }
+
+    halfway = Fix { ..node.fix, time: node.fix.time + held / 2 }
+    weather = @voyage.sea.weather(halfway) else panic("a boat is never outside the forecast")
+    for helm in choices(@voyage, node, weather) {
+      run = Node { ..node, helm, parent }
+      guess = sailing.reckon(@voyage.yacht, node.fix, node.tack, helm, weather, seconds)
+      if guess is some(step) and is_in_open_water(@voyage, step) {
+        open_runs.push(run)
+        estimates.push(run.after(step).entrant())
+      } else {
+        @hold(run)
+      }
+    }
   }
 
-  @survivors(steps - 1)
+  for i in @prune(estimates, detail) { @hold(open_runs[i]) }
 }
 
-fn Search.survivors(self, step: Int) -> List<Node> {
-  nodes = @waiting[step][..]
-  entrants = nodes.map(node => Entrant { point: node.fix.point, turns: node.turns })
-  detail: Detail = if step == @waiting.size - 1 { :fine } else { :coarse }
-  front.prune(entrants, @voyage.start.point, @voyage.destination.point, detail).map(i => nodes[i])
-}
-
-fn Search.fan_out(edit self, node: Node) {
-  parent = @history.size
-  @history.push(node)
-  for helm in choices(@voyage, node) { @hold(Node { ..node, helm, parent }) }
+fn is_in_open_water(voyage: Voyage, run: Step) -> Bool {
+  goal = voyage.destination.point
+  track = Line { from: run.from.point, to: run.to.point }
+  voyage.sea.covers(run.to)
+    and track.gap_to_point(goal, goal.narrowing()) > approach_miles
+    and voyage.has_room(run.from, run.to, reckoning_error)
 }
 
 // Sails a boat under its helm until it may change course, or can go no further.
@@ -109,6 +145,8 @@ fn Search.hold(edit self, first: Node) {
 fn Node.after(self, step: Step) -> Node {
   Node { ..self, fix: step.to, tack: step.tack, turns: @turns + Int(step.turn is not none) }
 }
+
+fn Node.entrant(self) -> Entrant { Entrant { point: @fix.point, turns: @turns } }
 
 fn Search.wait(edit self, node: Node) {
   @waiting[(node.fix.time - @hour_start - 1) / step_seconds].push(node)
@@ -133,8 +171,7 @@ fn Search.orders_to(self, last: Node) -> List<Order> {
 }
 
 // The present helm comes first, since the first of several boats that are level is the one kept.
-fn choices(voyage: Voyage, node: Node) -> List<Helm> {
-  weather = voyage.sea.weather(node.fix) else panic("a boat is never outside the forecast")
+fn choices(voyage: Voyage, node: Node, weather: Weather) -> List<Helm> {
   eye = weather.wind.times(-1.0).bearing()
   (beat, run) = voyage.yacht.best_angles(weather.wind.length())
 

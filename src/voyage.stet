@@ -79,11 +79,18 @@ pub fn Voyage.sail(self, from: Fix, tack: Tack?, helm: Helm, seconds: Int) -> St
 }
 
 fn Voyage.check(self, from: Fix, to: Fix) fails Obstacle {
-  if @peak_wind(from, to) > @max_wind { fail :wind }
+  if not @sea.wind.is_within(@window(from, to, wind_margin), @max_wind) { fail :wind }
 
   track = Line { from: from.point, to: to.point }
   narrowing = from.point.narrowing()
   if not @sea.chart.is_clear(track, @offing_for(track, narrowing), narrowing) { fail :land }
+}
+
+// Says whether a boat could stray this many miles from a straight run, and still meet no obstacle.
+pub fn Voyage.has_room(self, from: Fix, to: Fix, miles: F64) -> Bool {
+  track = Line { from: from.point, to: to.point }
+  @sea.wind.is_within(@window(from, to, wind_margin + miles), @max_wind)
+    and @sea.chart.is_clear(track, @offing + miles, from.point.narrowing())
 }
 
 // Within two offings of an end, a track keeps only the offing that there's room for at that end.
@@ -99,11 +106,12 @@ fn Voyage.offing_for(self, track: Line, narrowing: F64) -> F64 {
 }
 
 // Returns a strength that the wind doesn't pass while the boat goes from one fix to another.
-pub fn Voyage.peak_wind(self, from: Fix, to: Fix) -> Strength { @sea.wind.peak(@window(from, to)) }
+pub fn Voyage.peak_wind(self, from: Fix, to: Fix) -> Strength {
+  @sea.wind.peak(@window(from, to, wind_margin))
+}
 
-fn Voyage.window(self, from: Fix, to: Fix) -> Window {
-  near =
-    Line { from: from.point, to: to.point }.bounds().widened(wind_margin, from.point.narrowing())
+fn Voyage.window(self, from: Fix, to: Fix, margin: F64) -> Window {
+  near = Line { from: from.point, to: to.point }.bounds().widened(margin, from.point.narrowing())
   (x, y) = (@sea.wind.field.x, @sea.wind.field.y)
   area = Bounds {
     west: max(near.west, x.first),

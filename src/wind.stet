@@ -104,6 +104,25 @@ fn Wind.row_peak(self, frame: Int, row: Int, area: Bounds) -> Strength {
   @field.x.peak(area.west, area.east, column => @at_node(frame, row, column))
 }
 
+// Says whether `peak` is within a limit. It usually only has to look at the nodes around the
+// window.
+pub fn Wind.is_within(self, window: Window, limit: Strength) -> Bool {
+  require @covers_all(window)
+
+  (time, y, x, area) = (@field.time, @field.y, @field.x, window.area)
+  (south, north) = (y.spot(area.south).node, y.spot(area.north).node + 1)
+  (west, east) = (x.spot(area.west).node, x.spot(area.east).node + 1)
+  for frame in time.spot(window.start).node..=time.spot(window.end).node + 1 {
+    for row in south..=north {
+      for column in west..=east {
+        if @strengths[@field.index(frame, row, column)] > limit { return @peak(window) <= limit }
+      }
+    }
+  }
+
+  true
+}
+
 pub spec fn Window.holds(self, time: Int, point: Point) -> Bool {
   @start <= time <= @end
     and @area.west <= point.x <= @area.east

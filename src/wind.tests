@@ -1,3 +1,4 @@
+import random
 import ./geo { Line, Vector }
 import ./invented { forecast, hours, point, steady, wind_from }
 
@@ -38,4 +39,14 @@ test "gales from opposite sides don't cancel out" {
 test "a wind of just 20 knots is within a limit of 20, from any side" {
   weather = Wind.new(Field.new(steady(wind_from(F64(each(0..36)) * 10.0, 20.0), 1)))
   expect weather.strength_at(hours(0.5), point(1.0, 2.0)) == 2000
+}
+
+test "the quick test of a limit agrees with the peak" (seed: Int) {
+  var rng = random.new(seed)
+  weather = wind(squall)
+  corners = List.filled_by(2, _ => point(rng.float() * 40.0 - 20.0, rng.float() * 40.0 - 20.0))
+  start = rng.float() * 3.0
+  around = window(start, start + rng.float(), corners[0], corners[1])
+  peak = weather.peak(around)
+  expect weather.is_within(around, peak) and not weather.is_within(around, peak - 1)
 }
