@@ -25,11 +25,8 @@ const corners = [
   Vector.toward(315.0),
 ]
 
-// Of two boats that are nearly level, the one that has turned less is kept. Otherwise a route would
-// tack for every sliver that it gained in a contest. This is how many miles each turn counts for.
-const miles_per_turn = 0.25
-
-pub data Entrant { point: Point, turns: Int }
+// The handicap is in miles, and is taken off the boat's score in every contest.
+pub data Entrant { point: Point, handicap: F64 }
 
 // A set of contests, each of which remembers its best score so far.
 type Contests { winners: List<Winner?> }
@@ -55,8 +52,7 @@ pub fn prune(entrants: [Entrant], start: Point, destination: Point, detail: Deta
   var outward = Contests(sectors), inward = Contests(sectors)
   var local = Contests(patches_across * patches_across * corners.size)
   for i, entrant in entrants {
-    point = entrant.point
-    handicap = F64(entrant.turns) * miles_per_turn
+    Entrant { point, handicap } = entrant
     made = start.offset_to(point, narrowing)
     left = destination.offset_to(point, narrowing)
     outward.enter(sector(made, sectors), i, made.length() - handicap)

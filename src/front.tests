@@ -8,7 +8,7 @@ fn kept(entrants: [Entrant]) -> Set<Int> {
 fn square() -> List<Entrant> {
   List.filled_by(61 * 61, i => Entrant {
     point: point(F64(i % 61 - 30), F64(i / 61 - 30)),
-    turns: 0,
+    handicap: 0.0,
   })
 }
 
@@ -22,11 +22,11 @@ test "the front stays alive on every side, and behind itself" {
   expect survivors.any(survivor => survivor.miles_to(point(east, north)) < 3.0)
 }
 
-test "of two boats that are nearly level, the one that has turned less is kept" {
-  far = [Entrant { point: point(-50.0, -50.0), turns: 0 }]
-  steady = Entrant { point: point(20.0, 0.0), turns: 0 }
-  expect not kept(far + [steady, Entrant { point: point(20.2, 0.0), turns: 1 }]).has(2)
-  expect kept(far + [steady, Entrant { point: point(20.3, 0.0), turns: 1 }]).has(2)
+test "of two boats that are nearly level, the one with less of a handicap is kept" {
+  far = [Entrant { point: point(-50.0, -50.0), handicap: 0.0 }]
+  steady = Entrant { point: point(20.0, 0.0), handicap: 0.0 }
+  expect not kept(far + [steady, Entrant { point: point(20.2, 0.0), handicap: 0.25 }]).has(2)
+  expect kept(far + [steady, Entrant { point: point(20.3, 0.0), handicap: 0.25 }]).has(2)
 }
 
 test "a fleet is never pruned to nothing" (entrants: List<Entrant>) {

@@ -23,8 +23,14 @@ const approach_miles = 8.0
 // How many miles an estimate of an hour's run is allowed to be out by.
 const reckoning_error = 0.5
 
+// Of two boats that are nearly level, the one that has given its crew less work is kept. Otherwise
+// a route would tack or alter course for every sliver that it gained in a contest. This is how many
+// miles each counts for.
+const miles_per_turn = 0.25
+const miles_per_new_helm = 0.15
+
 // One of the boats that the search imagines. It came here from its `parent` under one `helm`.
-data Node { fix: Fix, tack: Tack?, turns: Int, helm: Helm, parent: Int? }
+data Node { fix: Fix, tack: Tack?, handicap: F64, helm: Helm, parent: Int? }
 
 pub type Finding =
   | arrives(List<Order>)
@@ -51,7 +57,7 @@ pub fn search<E>(voyage: Voyage, start: Fix, tack: Tack?, watch: fn(Int, F64) fa
   if has_arrived(voyage, start) { return :arrives([]) }
 
   var state = Search { voyage, hour_start: start.time, hour_end: start.time }
-  var fleet: List<Node> = [Node { fix: start, tack, turns: 0, helm: :heave_to, parent: none }]
+  var fleet: List<Node> = [Node { fix: start, tack, handicap: 0.0, helm: :heave_to, parent: none }]
   loop {
     goal = voyage.destination.point
     nearest = fleet.min_by(node => node.fix.point.miles_to(goal)) else return :trapped
@@ -103,7 +109,8 @@ fn Search.fan_out(edit self, fleet: [Node], detail: Detail) {
     halfway = Fix { ..node.fix, time: node.fix.time + held / 2 }
     weather = @voyage.sea.weather(halfway) else panic("a boat is never outside the forecast")
     for helm in choices(@voyage, node, weather) {
-      run = Node { ..node, helm, parent }
+      handicap = node.handicap + if helm == node.helm { 0.0 } else { miles_per_new_helm }
+      run = Node { ..node, helm, parent, handicap }
       guess = sailing.reckon(@voyage.yacht, node.fix, node.tack, helm, weather, seconds)
       if guess is some(step) and is_in_open_water(@voyage, step) {
         open_runs.push(run)
@@ -143,17 +150,22 @@ fn Search.hold(edit self, first: Node) {
 }
 
 fn Node.after(self, step: Step) -> Node {
-  Node { ..self, fix: step.to, tack: step.tack, turns: @turns + Int(step.turn is not none) }
+  Node {
+    ..self,
+    fix: step.to,
+    tack: step.tack,
+    handicap: @handicap + if step.turn is none { 0.0 } else { miles_per_turn },
+  }
 }
 
-fn Node.entrant(self) -> Entrant { Entrant { point: @fix.point, turns: @turns } }
+fn Node.entrant(self) -> Entrant { Entrant { point: @fix.point, handicap: @handicap } }
 
 fn Search.wait(edit self, node: Node) {
   @waiting[(node.fix.time - @hour_start - 1) / step_seconds].push(node)
 }
 
 fn Search.arrive(edit self, node: Node) {
-  if @arrival is some(best) and (best.fix.time, best.turns) <= (node.fix.time, node.turns) {
+  if @arrival is some(best) and (best.fix.time, best.handicap) <= (node.fix.time, node.handicap) {
     return
   }
 

@@ -29,6 +29,11 @@ test "a beat takes few tacks, and may be shorter than an hour" {
   expect (route.end.time - ideal).abs() <= 180
 }
 
+test "a long beat in a steady wind has few legs" {
+  sea = open_sea(steady(wind_from(90.0, 12.0), 18))
+  expect eastward(sea, 55.0).legs.size <= 6
+}
+
 test "a boat steers into a current that sets it sideways" {
   sea = Sea.new(steady(wind_from(0.0, 12.0), 12), steady(Vector { east: 0.0, north: 2.0 }, 12), [])
   route = eastward(sea, 14.0)
