@@ -1,13 +1,110 @@
 // Plans a yacht's passage through changing wind and current, for a chart plotter's C firmware.
+//
+// Make a Sea from the forecasts and coasts, and then call `plan` or `replan`. Times are in seconds
+// since 1970, speeds in knots, distances in nautical miles and headings in degrees true.
 
-import ./src/advice
-import ./src/route
+import ./src/advice { Advice, Showing }
+import ./src/route { Route }
+import ./src/sailing { Tack }
+import ./src/sea { Fix, Sea }
 import ./src/search
-import ./src/sea
-import ./src/yacht
+import ./src/voyage { Request, RequestFault, Voyage }
+import ./src/wind
+import ./src/yacht { Boat }
 
-pub type Advice = advice.Advice
-pub type Boat = yacht.Boat
-pub type Finding = search.Finding
-pub type Route = route.Route
-pub type Sea = sea.Sea
+pub type Outcome =
+  // The route ends within a tenth of a mile of the destination.
+  | arrives(Route)
+  // No route was found that arrives before the forecast ends. This one runs until then, and ends as
+  // near to the destination as any did.
+  | outlasts_forecast(Route)
+  // Every route that was tried ran into too much wind, land or the edge of the forecast.
+  | no_safe_route
+  // The wind at the start is already over the limit.
+  | too_windy_to_start
+  // The departure is before the forecast begins, or after it ends.
+  | not_forecast
+
+pub data Passage { departure: Int, outcome: Outcome }
+
+pub data Plan {
+  // One for each departure, in the order that they were given.
+  passages: List<Passage>,
+
+  // It's none if no passage arrives.
+  advice: Advice?,
+}
+
+pub data Progress {
+  // The index of the departure that's being planned.
+  passage: Int,
+
+  // The time that the front has reached, and how near it has come to the destination.
+  time: Int,
+  miles_to_go: F64,
+}
+
+pub type Problem = bad_request(RequestFault) | canceled
+
+// Finds the fastest route for each departure time. `keep_going` is called for each hour that the
+// front grows. If it returns false, the call fails as `canceled`.
+export fn plan(
+  sea: Sea,
+  boat: Boat,
+  request: Request,
+  departures: [Int],
+  keep_going: fn(Progress) -> Bool,
+) -> Plan fails Problem {
+  voyage = Voyage.new(sea, boat, request) catch fault { fail Problem.bad_request(fault) }
+  var passages = List<Passage>()
+  for index, departure in departures {
+    passages.push(Passage {
+      departure,
+      outcome: depart(voyage, index, departure, none, keep_going),
+    })
+  }
+
+  Plan { advice: advice.advise(passages.map(showing)), passages }
+}
+
+// Finds the fastest route for a boat that's under way. It's at `request.from` at the time `now`,
+// and has to pay for a turn if the route begins on the other tack.
+export fn replan(
+  sea: Sea,
+  boat: Boat,
+  request: Request,
+  now: Int,
+  tack: Tack?,
+  keep_going: fn(Progress) -> Bool,
+) -> Outcome fails Problem {
+  voyage = Voyage.new(sea, boat, request) catch fault { fail Problem.bad_request(fault) }
+  depart(voyage, 0, now, tack, keep_going)
+}
+
+fn depart(
+  voyage: Voyage,
+  passage: Int,
+  departure: Int,
+  tack: Tack?,
+  keep_going: fn(Progress) -> Bool,
+) -> Outcome {
+  start = Fix { time: departure, point: voyage.start.point }
+  if not voyage.sea.covers(start) { return :not_forecast }
+  if voyage.peak_wind(start, start) > voyage.max_wind { return :too_windy_to_start }
+
+  finding = search.search(voyage, start, tack, (time, miles_to_go) => {
+    if not keep_going(Progress { passage, time, miles_to_go }) { fail Problem.canceled }
+  })
+
+  match finding {
+    :arrives(orders) => :arrives(route.follow(voyage, start, tack, orders))
+    :outlasts_forecast(orders) => :outlasts_forecast(route.follow(voyage, start, tack, orders))
+    :trapped => :no_safe_route
+  }
+}
+
+fn showing(passage: Passage) -> Showing? {
+  :arrives(found) = passage.outcome else return none
+  peak_wind = wind.at_most(found.roughest.peak_wind) else panic("a wind is never negative")
+  Showing { departure: passage.departure, arrival: found.end.time, peak_wind }
+}
