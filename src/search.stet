@@ -2,6 +2,7 @@
 
 import ./front { Detail, Entrant }
 import ./geo { Line, Vector }
+import ./inshore { Explored }
 import ./route { Order }
 import ./sailing { Helm, Step, Tack, heading_of }
 import ./sea { Fix, Weather }
@@ -20,6 +21,10 @@ const fan_degrees = 10
 // every step.
 const approach_miles = 8.0
 
+// Nor is an hour short enough to round a headland, so a boat may also change course whenever it's
+// this near to the offing.
+const inshore_miles = 1.0
+
 // How many miles an estimate of an hour's run is allowed to be out by.
 const reckoning_error = 0.5
 
@@ -30,7 +35,14 @@ const miles_per_turn = 0.25
 const miles_per_new_helm = 0.15
 
 // One of the boats that the search imagines. It came here from its `parent` under one `helm`.
-data Node { fix: Fix, tack: Tack?, handicap: F64, helm: Helm, parent: Int? }
+data Node {
+  fix: Fix,
+  tack: Tack?,
+  handicap: F64,
+  helm: Helm,
+  parent: Int?,
+  is_inshore: Bool = false,
+}
 
 pub type Finding =
   | arrives(List<Order>)
@@ -48,6 +60,7 @@ type Search {
   waiting: List<List<Node>> = [],
   hour_start: Int,
   hour_end: Int,
+  explored: Explored = Explored(),
   arrival: Node? = none,
 }
 
@@ -82,10 +95,14 @@ fn Search.sail_an_hour(edit self, fleet: [Node]) -> List<Node> {
   @survivors(steps - 1, :fine)
 }
 
-fn Search.survivors(self, step: Int, detail: Detail) -> List<Node> {
-  nodes = @waiting[step][..]
-  entrants = nodes.map(node => node.entrant())
-  @prune(entrants, detail).map(i => nodes[i])
+fn Search.survivors(edit self, step: Int, detail: Detail) -> List<Node> {
+  nodes = replace(edit @waiting[step], [])
+  var kept = @prune(nodes.map(node => node.entrant()), detail)
+  for i, node in nodes {
+    if node.is_inshore and @explored.enter(node.fix.time, node.fix.point) { kept.add(i) }
+  }
+
+  kept.map(i => nodes[i])
 }
 
 fn Search.prune(self, entrants: [Entrant], detail: Detail) -> Set<Int> {
@@ -132,7 +149,8 @@ fn is_in_open_water(voyage: Voyage, run: Step) -> Bool {
     and voyage.has_room(run.from, run.to, reckoning_error)
 }
 
-// Sails a boat under its helm until it may change course, or can go no further.
+// Sails a boat under its helm as far as it can go this hour, and leaves it waiting wherever it may
+// change course.
 fn Search.hold(edit self, first: Node) {
   var node = first
   while node.fix.time < @hour_end {
@@ -143,10 +161,11 @@ fn Search.hold(edit self, first: Node) {
     if arriving_step(@voyage, node, step) is some(last) { @arrive(node.after(last)) }
 
     node = node.after(step)
-    if miles_to_go(@voyage, node.fix) <= approach_miles { break }
+    node.is_inshore = @voyage.is_near_land(node.fix.point, inshore_miles)
+    is_approaching = miles_to_go(@voyage, node.fix) <= approach_miles
+    if node.fix.time == @hour_end or node.is_inshore or is_approaching { @wait(node) }
+    if is_approaching { return }
   }
-
-  @wait(node)
 }
 
 fn Node.after(self, step: Step) -> Node {

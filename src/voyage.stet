@@ -93,6 +93,11 @@ pub fn Voyage.has_room(self, from: Fix, to: Fix, miles: F64) -> Bool {
     and @sea.chart.is_clear(track, @offing + miles, from.point.narrowing())
 }
 
+// Says whether a place is within this many miles of the offing.
+pub fn Voyage.is_near_land(self, point: Point, miles: F64) -> Bool {
+  not @sea.chart.is_clear(Line { from: point, to: point }, @offing + miles, point.narrowing())
+}
+
 // Within two offings of an end, a track keeps only the offing that there's room for at that end.
 fn Voyage.offing_for(self, track: Line, narrowing: F64) -> F64 {
   var offing = @offing

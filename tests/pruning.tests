@@ -84,3 +84,42 @@ test "a narrow gap in a long coast is found" {
   found = fastest(among(wall), between(place(-40.0, 0.0), place(30.0, 0.0)))
   expect found.end.time < hours(13.5)
 }
+
+test "a boat backs out of a bay that faces away from the destination" {
+  bay = [island(-30.0, 8.0, 6.0, 9.0), island(-30.0, -9.0, 6.0, -8.0), island(5.0, -9.0, 6.0, 9.0)]
+  found = fastest(among(bay), between(place(0.0, 0.0), place(10.0, 0.0)))
+  expect position_at(found, 4.0).east < -20.0
+
+  // Shaving the north side takes 4.7 hours out, 0.6 up, 5.3 back and 1.7 down.
+  expect found.end.time < hours(12.3 * 1.02)
+}
+
+// A channel through a long coast, 2 miles wide, that goes east, back west, and east again.
+fn winding_channel() -> List<Coast> {
+  [
+    island(0.0, -70.0, 1.0, -1.0),
+    island(0.0, -2.0, 9.0, -1.0),
+    island(8.0, -2.0, 9.0, 5.0),
+    island(0.0, 1.0, 6.0, 2.0),
+    island(0.0, 1.0, 1.0, 70.0),
+    island(3.0, 4.0, 9.0, 5.0),
+    island(0.0, 7.0, 9.0, 8.0),
+  ]
+}
+
+test "a boat follows a channel whose bends are less than an hour apart" {
+  found = fastest(among(winding_channel()), between(place(-50.0, 0.0), place(50.0, 6.0)))
+  expect found.end.time < hours(21.0)
+}
+
+test "a channel isn't given up because a calm fell while a boat was in it" {
+  wind = forecast(
+    60,
+    60,
+    36,
+    (hour, _, _) => wind_from(0.0, if 6.0 <= hour <= 9.0 { 0.0 } else { 12.0 }),
+  )
+  found =
+    fastest(Sea.new(wind, none, winding_channel()), between(place(-30.0, 0.0), place(30.0, 6.0)))
+  expect found.end.time < hours(20.0)
+}
