@@ -15,3 +15,6 @@ cat dist/plotter.txt
 grep -q "^Leaving Fri 18:00 arrives" dist/plotter.txt
 grep -q "^Leaving Mon 18:00 outlasts the forecast" dist/plotter.txt
 grep -A1 "^From five miles off the track" dist/plotter.txt | grep -q "arrives"
+
+compile replay
+dist/replay 8
