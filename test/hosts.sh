@@ -18,3 +18,6 @@ grep -A1 "^From five miles off the track" dist/plotter.txt | grep -q "arrives"
 
 compile replay
 dist/replay 8
+
+compile firmware
+dist/firmware

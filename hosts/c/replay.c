@@ -7,10 +7,7 @@
 // Its argument is how many random seas to try.
 
 #include "invented.h"
-#include <stdio.h>
-
-#define EXPECT(condition) \
-  if (!(condition)) fprintf(stderr, "line %d: expected %s\n", __LINE__, #condition), exit(1)
+#include "testing.h"
 
 enum { STEP_SECONDS = 10, ISLANDS = 8 };
 
@@ -152,11 +149,6 @@ static World random_world(int seed) {
   world.request = (passage_Request){.from = {latitude - 0.5, longitude - 2.9 * wide},
                                     .to = {latitude + 0.5, longitude + 2.9 * wide}, .max_wind = 25, .offing = 0.5};
   return world;
-}
-
-static bool keep_going(void *context, const passage_Progress *progress) {
-  (void)context, (void)progress;
-  return true;
 }
 
 // Returns whether the passage arrived.
