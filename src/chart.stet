@@ -18,6 +18,9 @@ pub type Chart { pub readonly edges: List<Edge>, groups: List<Group> }
 
 const edges_in_smallest_group = 8
 
+// More than a distance can lose to rounding.
+const rounding_miles = 1e-6
+
 // Land that's just outside the sea can still be too near a boat that's inside it.
 const surround = 10 * geo.degree
 
@@ -92,19 +95,37 @@ pub fn Chart.sea_room(self, point: Point, limit: F64) -> F64 {
 
 // Says whether a track stays more than `offing` miles from every coast.
 pub fn Chart.is_clear(self, track: Line, offing: F64, narrowing: F64) -> Bool {
-  near = track.bounds().widened(offing, narrowing)
-  not @any_edge(@groups, near, edge => edge.gap_to(track, narrowing) <= offing)
+  bounds = track.bounds().widened(offing, narrowing)
+  not @reaches_into(@groups, Lane { track, offing, narrowing, bounds })
 }
 
-fn Chart.any_edge(self, groups: [Group], near: Bounds, test: fn(Line) -> Bool) -> Bool {
-  for group in groups {
-    if not group.bounds.overlaps(near) { continue }
-    if @any_edge(group.parts, near, test) { return true }
-    if not group.parts.is_empty() { continue }
-    for edge in @edges[group.first..group.end] {
-      if edge.line.bounds().overlaps(near) and test(edge.line) { return true }
-    }
+// The water within an offing of a track.
+data Lane { track: Line, offing: F64, narrowing: F64, bounds: Bounds }
+
+fn Chart.reaches_into(self, groups: [Group], lane: Lane) -> Bool {
+  groups.any(group => {
+    if not lane.comes_near(group.bounds) { return false }
+    if not group.parts.is_empty() { return @reaches_into(group.parts, lane) }
+    @edges[group.first..group.end].any(edge => lane.meets(edge.line))
+  })
+}
+
+// Tries the circle around a small area as well as its box. On a detailed chart there can be
+// thousands of edges in the corners of the lane's box.
+fn Lane.comes_near(self, area: Bounds) -> Bool {
+  if not area.overlaps(@bounds) { return false }
+  if area.north - area.south > @bounds.north - @bounds.south { return true }
+
+  // This rounds toward the southwest, so the northeast corner is the furthest.
+  middle = Point {
+    x: (area.west + area.east).floor_div(2),
+    y: (area.south + area.north).floor_div(2),
   }
 
-  false
+  radius = middle.offset_to(Point { x: area.east, y: area.north }, @narrowing).length()
+  @track.gap_to_point(middle, @narrowing) <= @offing + radius + rounding_miles
+}
+
+fn Lane.meets(self, edge: Line) -> Bool {
+  edge.bounds().overlaps(@bounds) and edge.gap_to(@track, @narrowing) <= @offing
 }
