@@ -84,6 +84,7 @@ pub fn search<E>(voyage: Voyage, start: Fix, tack: Tack?, watch: fn(Int, F64) fa
   }
 }
 
+// Returns the boats that are kept at the end of the hour.
 fn Search.sail_an_hour(edit self, fleet: [Node]) -> List<Node> {
   @hour_start = @hour_end
   @hour_end = min(@hour_start + hour, @voyage.sea.forecast_end())
@@ -95,6 +96,7 @@ fn Search.sail_an_hour(edit self, fleet: [Node]) -> List<Node> {
   @survivors(steps - 1, :fine)
 }
 
+// Takes the boats that are waiting after a step, and returns those that are worth sailing on.
 fn Search.survivors(edit self, step: Int, detail: Detail) -> List<Node> {
   nodes = replace(edit @waiting[step], [])
   var kept = @prune(nodes.map(node => node.entrant()), detail)
@@ -117,14 +119,7 @@ fn Search.fan_out(edit self, fleet: [Node], detail: Detail) {
     parent = @history.size
     @history.push(node)
     seconds = @hour_end - node.fix.time
-    held = if miles_to_go(@voyage, node.fix) <= approach_miles {
-      min(seconds, step_seconds)
-    } else {
-      seconds
-    }
-
-    halfway = Fix { ..node.fix, time: node.fix.time + held / 2 }
-    weather = @voyage.sea.weather(halfway) else panic("a boat is never outside the forecast")
+    weather = weather_ahead(@voyage, node.fix, seconds)
     for helm in choices(@voyage, node, weather) {
       handicap = node.handicap + if helm == node.helm { 0.0 } else { miles_per_new_helm }
       run = Node { ..node, helm, parent, handicap }
@@ -139,6 +134,13 @@ fn Search.fan_out(edit self, fleet: [Node], detail: Detail) {
   }
 
   for i in @prune(estimates, detail) { @hold(open_runs[i]) }
+}
+
+// Returns the weather where a boat is, halfway through the time that it will hold its next helm.
+fn weather_ahead(voyage: Voyage, fix: Fix, seconds_left: Int) -> Weather {
+  held = if is_approaching(voyage, fix) { min(seconds_left, step_seconds) } else { seconds_left }
+  halfway = Fix { ..fix, time: fix.time + held / 2 }
+  voyage.sea.weather(halfway) else panic("a boat is never outside the forecast")
 }
 
 fn is_in_open_water(voyage: Voyage, run: Step) -> Bool {
@@ -162,9 +164,9 @@ fn Search.hold(edit self, first: Node) {
 
     node = node.after(step)
     node.is_inshore = @voyage.is_near_land(node.fix.point, inshore_miles)
-    is_approaching = miles_to_go(@voyage, node.fix) <= approach_miles
-    if node.fix.time == @hour_end or node.is_inshore or is_approaching { @wait(node) }
-    if is_approaching { return }
+    must_stop = node.fix.time == @hour_end or is_approaching(@voyage, node.fix)
+    if must_stop or node.is_inshore { @wait(node) }
+    if must_stop { return }
   }
 }
 
@@ -236,6 +238,8 @@ fn miles_to_go(voyage: Voyage, fix: Fix) -> F64 {
   goal = voyage.destination.point
   goal.offset_to(fix.point, goal.narrowing()).length()
 }
+
+fn is_approaching(voyage: Voyage, fix: Fix) -> Bool { miles_to_go(voyage, fix) <= approach_miles }
 
 fn has_arrived(voyage: Voyage, fix: Fix) -> Bool {
   rest = Line { from: fix.point, to: voyage.destination.point }
