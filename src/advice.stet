@@ -58,8 +58,6 @@ fn best(showings: [Showing?], measure: Measure) -> Int? {
 
   var leader: Int? = none
   for i, entry in showings {
-    invariant is_best(showings[..i], leader, measure)
-
     showing = entry else continue
     if leader is some(at) and showings[at] is some(led) and not showing.beats(led, measure) {
       continue

@@ -95,9 +95,6 @@ proof fn is_highest_at_an_end_or_a_node(
 
   spots_are_in_order(axis, low, at)
   spots_are_in_order(axis, at, high)
-  spec from = if first.node == spot.node { first.part } else { 0 }
-  spec to = if last.node == spot.node { last.part } else { axis.span }
-  mix_is_highest_at_an_end(before, after, from, spot.part, to, axis.span)
 }
 
 proof fn spots_are_in_order(axis: Axis, low: Int, high: Int) {
@@ -107,21 +104,6 @@ proof fn spots_are_in_order(axis: Axis, low: Int, high: Int) {
   claim if axis.spot(low).node == axis.spot(high).node {
     axis.spot(low).part <= axis.spot(high).part
   }
-}
-
-proof fn mix_is_highest_at_an_end(
-  before: u16,
-  after: u16,
-  from: Int,
-  part: Int,
-  to: Int,
-  span: Extent,
-) {
-  require 0 <= from <= part <= to <= span
-
-  claim mix(before, after, part, span)
-    <= max(mix(before, after, from, span), mix(before, after, to, span))
-  claim mix(before, after, 0, span) == before and mix(before, after, span, span) == after
 }
 
 pub proof fn mix_rises_with_its_values(

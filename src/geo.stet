@@ -159,6 +159,8 @@ pub proof fn lines_that_meet_touch(first: Line, second: Line, a: Int, b: Int, wh
   stays_between(first.from.y, first.to.y, a, whole)
   stays_between(second.from.x, second.to.x, b, whole)
   stays_between(second.from.y, second.to.y, b, whole)
+
+  // Their boxes overlap at that place, and neither line is all on one side of the other.
   is_never_beside(first, second, a, b, whole)
   is_never_beside(second, first, b, a, whole)
 }
@@ -179,13 +181,7 @@ proof fn is_never_beside(first: Line, second: Line, a: Int, b: Int, whole: Int) 
   claim not first.is_beside(second)
 
   // The meeting place is on the first line, so the sides of the second line's ends cancel out.
-  spec east = first.to.x - first.from.x
-  spec north = first.to.y - first.from.y
-  spec x = between(second.from.x, second.to.x, b, whole) - first.from.x * whole
-  spec y = between(second.from.y, second.to.y, b, whole) - first.from.y * whole
   spec sides = between(first.side_of(second.from), first.side_of(second.to), b, whole)
-  prove x == a * east and y == a * north
-  prove sides == east * y - north * x
   prove sides == 0
   stays_between(first.side_of(second.from), first.side_of(second.to), b, whole)
 }

@@ -137,6 +137,7 @@ pub proof fn peak_misses_nothing(wind: Wind, window: Window, time: Int, point: P
     strength <= peak
   }
 
+  // It holds in the frames on each side of the time, and so it holds for any mix of those.
   spec spot = wind.field.time.spot(time)
   frame_peak_misses_nothing(wind, window, time, point, spot.node)
   frame_peak_misses_nothing(wind, window, time, point, spot.node + 1)
