@@ -3,6 +3,9 @@
 ## Open questions
 - The spec doesn't say what makes a later departure "better". A plan names three: the departure
   that arrives first, the one with the least time at sea, and the one with the least wind.
+- A boat that's already in more wind than its limit gets `too_windy_to_start`, even from `replan`,
+  since no leg may exceed the limit. To get a way out, the firmware has to ask with a higher one.
+  Should the library offer an escape route by itself?
 
 ## Rules that must always hold
 1. **My route never crosses land,** however thin the land is, and wherever the hours fall.
@@ -13,3 +16,24 @@
 5. **A detour isn't thrown away for looking slow today** when it catches better wind tomorrow.
 6. **The departure that I'm told is best really is the best** of those that arrive.
 7. **When I cancel, planning stops,** and half a plan is never passed off as a whole one.
+
+## Other rules
+- A boat has arrived when it's within 0.1 miles of the destination, with no land between.
+- The limit is on the forecast's wind, over the ground. It's interpolated from the speeds at the
+  grid's nodes, so opposing gales don't cancel, and it also holds a quarter of a mile around the
+  track. A leg's `peak_wind` and the roughest stretch are measured the same way.
+- The roughest stretch is the time around the route's most wind that stays within a knot of it.
+- The skipper gives an offing of 0.1 to 20 miles. Within two offings of the start or the
+  destination, the boat need keep only half of that end's own distance from land, if that's less.
+  So a long channel is closed if it's narrower than two offings.
+- A destination that can't be reached by water gives `outlasts_forecast`, like one that's too far.
+  That route ends as near as it can in a straight line, which may be on the wrong side of the land.
+- Both ends have to be inside both forecasts, and a route never leaves them. So it can't cross the
+  east or west edge of a global wind grid: cut the grid around the passage.
+- A grid is evenly spaced in time too, lies within 85 degrees of the equator, and has at most
+  2^20 + 1 nodes each way. Missing data is refused, so give a current of 0 over land.
+- Everything inside a coast is land. There are no lakes, depths or tidal heights.
+- A turn is a tack if the new heading has the wind forward of the beam, and a gybe otherwise. A wind
+  shift can cause one. The wind has to be 3 degrees over the other side before it counts.
+- Where two routes are nearly level, the one with fewer turns and changes of course is preferred.
+- If departures tie, the one that leaves first is named.
