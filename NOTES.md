@@ -1,11 +1,7 @@
 # Notes
 
 ## Open questions
-- The spec doesn't say what makes a later departure "better". A plan names three: the departure
-  that arrives first, the one with the least time at sea, and the one with the least wind.
-- A boat that's already in more wind than its limit gets `too_windy_to_start`, even from `replan`,
-  since no leg may exceed the limit. To get a way out, the firmware has to ask with a higher one.
-  Should the library offer an escape route by itself?
+None.
 
 ## Rules that must always hold
 1. **My route never crosses land,** however thin the land is, and wherever the hours fall.
@@ -36,4 +32,6 @@
 - A turn is a tack if the new heading has the wind forward of the beam, and a gybe otherwise. A wind
   shift can cause one. The wind has to be 3 degrees over the other side before it counts.
 - Where two routes are nearly level, the one with fewer turns and changes of course is preferred.
+- A boat that's already in more wind than its limit gets `too_windy_to_start`, even from `replan`.
+  Only the skipper may raise the limit.
 - If departures tie, the one that leaves first is named.
