@@ -1,0 +1,147 @@
+// A skipper who steers a route's headings second by second, with no position fixes. It's written
+// from README.md, and shares no code with the library.
+#ifndef SKIPPER_H
+#define SKIPPER_H
+
+#include "invented.h"
+#include "testing.h"
+
+// With no frames of current, the water is still.
+typedef struct {
+  passage_Grid wind, current;
+  passage_Coast coasts[8];
+  size_t coast_count;
+  passage_Request request;
+  int64_t departure;
+} World;
+
+static inline void free_world(World *world) {
+  free(world->wind.flows.data);
+  free(world->current.flows.data);
+  for (size_t i = 0; i < world->coast_count; i++) free(world->coasts[i].points.data);
+}
+
+// The caller drops the plan.
+static inline passage_Plan plan_in(const World *world) {
+  passage_GridOrNone current = {world->current.frames > 0, world->current};
+  passage_SeaOrSeaFault sea = passage_Sea_new(&world->wind, current, (passage_CoastSlice){world->coasts, world->coast_count});
+  EXPECT(sea.kind == passage_SeaOrSeaFault_ok);
+  passage_PlanOrProblem plan =
+      passage_plan(&sea.ok, &sloop, &world->request, (passage_IntSlice){&world->departure, 1}, keep_going, NULL);
+  EXPECT(plan.kind == passage_PlanOrProblem_ok);
+  passage_drop_Sea(&sea.ok);
+  return plan.ok;
+}
+
+static inline const passage_Route *route_of(const passage_Outcome *outcome) {
+  if (outcome->kind == passage_Outcome_arrives) return &outcome->arrives;
+  return outcome->kind == passage_Outcome_outlasts_forecast ? &outcome->outlasts_forecast : NULL;
+}
+
+typedef struct { double east, north, strength; } Sample;
+
+static inline Sample sample(const passage_Grid *grid, double time, passage_Position at) {
+  if (grid->frames == 0) return (Sample){0};
+  double place[3] = {(time - grid->start) / (grid->end - grid->start) * (grid->frames - 1),
+                     (at.latitude - grid->south) / (grid->north - grid->south) * (grid->rows - 1),
+                     (at.longitude - grid->west) / (grid->east - grid->west) * (grid->columns - 1)};
+  int64_t sizes[3] = {grid->frames, grid->rows, grid->columns};
+  Sample sum = {0};
+  for (int corner = 0; corner < 8; corner++) {
+    int64_t index = 0;
+    double weight = 1;
+    for (int axis = 0; axis < 3; axis++) {
+      int64_t node = fmax(0, fmin(floor(place[axis]), sizes[axis] - 2)) + (corner >> axis & 1);
+      weight *= 1 - fabs(place[axis] - node);
+      index = index * sizes[axis] + node;
+    }
+    passage_Flow flow = grid->flows.data[index];
+    sum.east += weight * flow.east;
+    sum.north += weight * flow.north;
+    sum.strength += weight * hypot(flow.east, flow.north);
+  }
+  return sum;
+}
+
+static inline double interpolate(const double *keys, const double *values, size_t count, double key) {
+  if (key <= keys[0]) return values[0];
+  for (size_t i = 1; i < count; i++)
+    if (key <= keys[i])
+      return values[i - 1] + (values[i] - values[i - 1]) * (key - keys[i - 1]) / (keys[i] - keys[i - 1]);
+  return values[count - 1];
+}
+
+static inline double boat_speed(double angle, double wind) {
+  double speeds[COUNT(sloop_winds)];
+  for (size_t row = 0; row < COUNT(speeds); row++)
+    speeds[row] = interpolate(sloop_angles, sloop_speeds + row * COUNT(sloop_angles), COUNT(sloop_angles), angle);
+  double pinching = fmax(0, fmin(1, 1 - (sloop_angles[0] - angle) / 10));
+  return interpolate(sloop_winds, speeds, COUNT(speeds), wind) * pinching * fmin(1, wind / sloop_winds[0]);
+}
+
+static inline double side(passage_Position a, passage_Position b, passage_Position p) {
+  return (b.longitude - a.longitude) * (p.latitude - a.latitude) -
+         (b.latitude - a.latitude) * (p.longitude - a.longitude);
+}
+
+static inline bool crosses_land(const World *world, passage_Position from, passage_Position to) {
+  for (size_t c = 0; c < world->coast_count; c++) {
+    passage_PositionList points = world->coasts[c].points;
+    for (size_t i = 0; i < points.size; i++) {
+      passage_Position a = points.data[i], b = points.data[(i + 1) % points.size];
+      if (side(a, b, from) * side(a, b, to) < 0 && side(from, to, a) * side(from, to, b) <= 0) return true;
+    }
+  }
+  return false;
+}
+
+static inline double miles_between(passage_Position a, passage_Position b) {
+  return 60 * hypot(remainder(a.longitude - b.longitude, 360) * cos(a.latitude * RADIANS), a.latitude - b.latitude);
+}
+
+typedef struct {
+  bool went_aground, was_on_wrong_tack, passed_a_peak;
+  double most_wind;
+
+  // The furthest that the boat is from the end of a leg, at the time that was promised for it.
+  double stray;
+} Log;
+
+static inline Log steer(const World *world, const passage_Route *route) {
+  passage_Position at = world->request.from;
+  int64_t time = world->departure;
+  Log log = {0};
+  EXPECT(route->start.time == time);
+  for (size_t i = 0; i < route->legs.size; i++) {
+    const passage_Leg *leg = &route->legs.data[i];
+    EXPECT(leg->from.time == time);
+    int64_t under_way = time;
+    if (leg->turn.is_some) under_way += leg->turn.value == passage_Turn_tack ? sloop.tack_seconds : sloop.gybe_seconds;
+
+    for (; time < leg->to.time; time++) {
+      Sample wind = sample(&world->wind, time + 0.5, at), ground = sample(&world->current, time + 0.5, at);
+      if (leg->helm.kind == passage_Helm_steer && time >= under_way) {
+        double east = wind.east - ground.east, north = wind.north - ground.north;
+        double angle = remainder(atan2(-east, -north) / RADIANS - leg->helm.steer, 360);
+        double speed = boat_speed(fabs(angle), hypot(east, north));
+        if (speed > 1 && fabs(angle) < 160)
+          log.was_on_wrong_tack |= !leg->tack.is_some || leg->tack.value != (angle > 0 ? passage_Tack_starboard : passage_Tack_port);
+        ground.east += speed * sin(leg->helm.steer * RADIANS);
+        ground.north += speed * cos(leg->helm.steer * RADIANS);
+      }
+
+      passage_Position next = {at.latitude + ground.north / HOUR / 60,
+                               at.longitude + ground.east / HOUR / 60 / cos(at.latitude * RADIANS)};
+      log.went_aground |= crosses_land(world, at, next);
+      log.most_wind = fmax(log.most_wind, wind.strength);
+      log.passed_a_peak |= wind.strength > leg->peak_wind;
+      at = next;
+    }
+    log.stray = fmax(log.stray, miles_between(at, leg->to.position));
+  }
+
+  EXPECT(time == route->end.time && time <= world->wind.end);
+  return log;
+}
+
+#endif
