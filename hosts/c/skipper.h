@@ -144,4 +144,13 @@ static inline Log steer(const World *world, const passage_Route *route) {
   return log;
 }
 
+// Prints each rule that a route breaks.
+static inline bool keeps_the_rules(const char *name, const World *world, const passage_Route *route) {
+  Log log = steer(world, route);
+  bool kept = true;
+  if (log.went_aground) kept = false, printf("%s: goes aground\n", name);
+  if (log.most_wind > world->request.max_wind) kept = false, printf("%s: meets %.2f knots\n", name, log.most_wind);
+  return kept;
+}
+
 #endif

@@ -1,0 +1,63 @@
+// Plans some awkward passages, and steers their headings. Places are in miles east and north of
+// 0°N 0°E.
+
+#include "skipper.h"
+
+static passage_Position place(double east, double north) { return (passage_Position){north / 60, east / 60}; }
+
+static void add_land(World *world, size_t count, const passage_Position *corners) {
+  passage_Position *points = allocate(count, sizeof *points);
+  for (size_t i = 0; i < count; i++) points[i] = corners[i];
+  world->coasts[world->coast_count++] = (passage_Coast){{points, count, 0}};
+}
+
+static void add_rectangle(World *world, double west, double south, double east, double north) {
+  add_land(world, 4, (passage_Position[]){place(west, south), place(east, south), place(east, north), place(west, north)});
+}
+
+// It reaches down from 5 miles north to a tip.
+static void add_headland(World *world, double east, double north, double half_width) {
+  add_land(world, 3, (passage_Position[]){place(east - half_width, 5), place(east, north), place(east + half_width, 5)});
+}
+
+static double early_wind, late_wind;
+
+static passage_Flow shifting_wind(double hour, double latitude, double longitude) {
+  (void)latitude, (void)longitude;
+  return toward(180 + (hour <= 2 ? early_wind : late_wind), 14);
+}
+
+// Thirty miles to the east, in a wind that's from one bearing until hour 2 and then from another.
+static World eastward(double early, double late, int frames_per_hour, double offing) {
+  early_wind = early, late_wind = late;
+  passage_Grid grid = {.south = -1, .north = 1, .west = -1, .east = 1, .start = TONIGHT, .end = TONIGHT + 12 * HOUR,
+                       .rows = 2, .columns = 2, .frames = 12 * frames_per_hour + 1};
+  return (World){.wind = filled(grid, shifting_wind), .departure = TONIGHT,
+                 .request = {.from = place(0, 0), .to = place(30, 0), .max_wind = 25, .offing = offing}};
+}
+
+static World past_a_headland_to_a_quay(double early, double late, double east, double north) {
+  World world = eastward(early, late, 1, 2);
+  add_rectangle(&world, 30.02, -1, 31, 1);
+  add_headland(&world, east, north, 1);
+  return world;
+}
+
+static int failures;
+
+static void arrives_within(double hours, const char *name, World world) {
+  passage_Plan plan = plan_in(&world);
+  EXPECT(plan.passages.data[0].outcome.kind == passage_Outcome_arrives);
+  const passage_Route *route = &plan.passages.data[0].outcome.arrives;
+  failures += !keeps_the_rules(name, &world, route);
+  EXPECT(route->end.time - world.departure <= hours * HOUR);
+  passage_drop_Plan(&plan);
+  free_world(&world);
+}
+
+int main(void) {
+  arrives_within(7, "a backing wind off a long headland", past_a_headland_to_a_quay(225, 135, 28, -2));
+  arrives_within(7, "a veering wind off a short headland", past_a_headland_to_a_quay(45, 135, 28, -1));
+  arrives_within(7, "a beat up to a quay", past_a_headland_to_a_quay(165, 75, 27, -1));
+  return failures > 0;
+}
