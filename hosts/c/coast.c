@@ -1,0 +1,106 @@
+// Draws passages between anchorages on a ragged, tidal coast, while a front passes. Each route has
+// to keep the rules when its headings are steered.
+//
+// Its argument is how many passages to draw.
+
+#include "skipper.h"
+
+enum { SHORE_POINTS = 61 };
+
+static passage_Position middle;
+
+// The front passes the middle at `hour`, and `width` is in miles.
+static struct { double bearing, knots, hour, width, from, shift, breeze, squall; } front;
+static struct { double bearing, knots, phase; } stream;
+
+static double between(double low, double high) { return low + (high - low) * drand48(); }
+
+static passage_Position place(double east, double north) {
+  return (passage_Position){middle.latitude + north / 60, middle.longitude + east / 60 / cos(middle.latitude * RADIANS)};
+}
+
+static double miles_toward(double bearing, double latitude, double longitude) {
+  return 60 * ((latitude - middle.latitude) * cos(bearing * RADIANS) +
+               (longitude - middle.longitude) * cos(middle.latitude * RADIANS) * sin(bearing * RADIANS));
+}
+
+static passage_Flow frontal_wind(double hour, double latitude, double longitude) {
+  double behind = (hour - front.hour) * front.knots - miles_toward(front.bearing, latitude, longitude);
+  double along = miles_toward(front.bearing + 90, latitude, longitude);
+  double squall = front.squall * exp(-pow(behind / 10, 2)) * (1 + sin(along / 6)) / 2;
+  return toward(front.from + 180 + front.shift * (1 + tanh(behind / front.width)) / 2, front.breeze + squall);
+}
+
+static passage_Flow coastal_tide(double hour, double latitude, double longitude) {
+  double east = miles_toward(90, latitude, longitude), north = miles_toward(0, latitude, longitude);
+  double springs = stream.knots * (1 + 0.4 * sin(east / 3 + north / 5));
+  return toward(stream.bearing + 25 * sin(east / 4), springs * sin(2 * M_PI * hour / 12.42 + stream.phase));
+}
+
+// Returns a place that's from 4 yards to half a mile off one of the shore's edges.
+static passage_Position anchorage(double (*shore)[2], int edge) {
+  double east = shore[edge + 1][0] - shore[edge][0], north = shore[edge + 1][1] - shore[edge][1];
+  double share = between(0.2, 0.8), off = 0.002 * pow(250, drand48()) / hypot(east, north);
+  return place(shore[edge][0] + share * east + off * north, shore[edge][1] + share * north - off * east);
+}
+
+// The mainland is to the north, with three islets off it. The wind's frames take turns to be an
+// hour and 15 minutes apart.
+static World coastal_world(int seed) {
+  srand48(seed);
+  middle = (passage_Position){(double[]){0, 50, -62}[seed % 3], -4};
+  front.bearing = between(0, 360), front.knots = between(8, 30), front.hour = between(0.3, 4), front.width = between(0.5, 6);
+  front.from = between(0, 360), front.shift = between(60, 120);
+  if (drand48() < 0.5) front.shift *= -1;
+  front.breeze = between(8, 19), front.squall = between(0, 9);
+  stream.bearing = between(70, 110), stream.knots = between(0.3, 2), stream.phase = between(0, 2 * M_PI);
+
+  passage_Position low = place(-30, -20), high = place(30, 10);
+  passage_Grid grid = {.south = low.latitude, .north = high.latitude, .west = low.longitude, .east = high.longitude,
+                       .start = TONIGHT, .end = TONIGHT + 16 * HOUR, .rows = 16, .columns = 31, .frames = 17};
+  World world = {.current = filled(grid, coastal_tide), .departure = TONIGHT + lrand48() % HOUR, .coast_count = 4};
+  if (seed % 2) grid.frames = 65;
+  world.wind = filled(grid, frontal_wind);
+
+  double shore[SHORE_POINTS][2], phase = between(0, 2 * M_PI);
+  passage_Position *points = allocate(SHORE_POINTS + 2, sizeof *points);
+  for (int i = 0; i < SHORE_POINTS; i++) {
+    shore[i][0] = 1.1 * (i - 30) + between(-0.3, 0.3);
+    shore[i][1] = 1.2 * sin(i / 3.0 + phase) + between(-0.5, 0.5);
+    if (drand48() < 0.12) shore[i][1] -= between(1, 3);
+    points[i] = place(shore[i][0], shore[i][1]);
+  }
+  points[SHORE_POINTS] = place(35, 15), points[SHORE_POINTS + 1] = place(-35, 15);
+  world.coasts[0] = (passage_Coast){{points, SHORE_POINTS + 2, 0}};
+  for (size_t i = 1; i < world.coast_count; i++) {
+    double north = between(-10, -7), east = between(-15, 15);
+    passage_Position islet = place(east, north);
+    world.coasts[i] = island(islet.latitude, islet.longitude, between(0.1, 0.8), 12);
+  }
+
+  int west = 18 + lrand48() % 9, east = 33 + lrand48() % 9, is_eastward = drand48() < 0.5;
+  world.request.max_wind = 25, world.request.offing = (double[]){0.1, 0.25, 0.5, 1, 2}[seed % 5];
+  world.request.from = anchorage(shore, is_eastward ? west : east);
+  world.request.to = anchorage(shore, is_eastward ? east : west);
+  return world;
+}
+
+int main(int argc, char **argv) {
+  EXPECT(argc == 2);
+  int passages = atoi(argv[1]), arrivals = 0, failures = 0;
+  for (int seed = 0; seed < passages; seed++) {
+    char name[32];
+    snprintf(name, sizeof name, "passage %d", seed);
+    World world = coastal_world(seed);
+    passage_Plan plan = plan_in(&world);
+    const passage_Outcome *outcome = &plan.passages.data[0].outcome;
+    arrivals += outcome->kind == passage_Outcome_arrives;
+    if (route_of(outcome)) failures += !keeps_the_rules(name, &world, route_of(outcome));
+    passage_drop_Plan(&plan);
+    free_world(&world);
+  }
+
+  // Now and then a squall that's over the limit traps the boat.
+  printf("%d of %d coastal passages arrive, and %d break a rule\n", arrivals, passages, failures);
+  EXPECT(failures == 0 && 100 * arrivals >= 99 * passages);
+}
