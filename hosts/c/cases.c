@@ -59,5 +59,6 @@ int main(void) {
   arrives_within(7, "a backing wind off a long headland", past_a_headland_to_a_quay(225, 135, 28, -2));
   arrives_within(7, "a veering wind off a short headland", past_a_headland_to_a_quay(45, 135, 28, -1));
   arrives_within(7, "a beat up to a quay", past_a_headland_to_a_quay(165, 75, 27, -1));
+  arrives_within(5, "a sharp shift in open water", eastward(120, 210, 4, 0.5));
   return failures > 0;
 }

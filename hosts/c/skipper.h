@@ -150,6 +150,7 @@ static inline bool keeps_the_rules(const char *name, const World *world, const p
   bool kept = true;
   if (log.went_aground) kept = false, printf("%s: goes aground\n", name);
   if (log.most_wind > world->request.max_wind) kept = false, printf("%s: meets %.2f knots\n", name, log.most_wind);
+  if (log.stray > 0.05) kept = false, printf("%s: strays %.3f miles\n", name, log.stray);
   return kept;
 }
 
