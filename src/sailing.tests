@@ -49,3 +49,14 @@ test "a step can't end outside the forecast" {
   from = Fix { time, point: point(east, 0.0) }
   expect sail(northerly(), Yacht.new(sloop()), from, none, :steer(90), 600) is none
 }
+
+test "rounding doesn't add up over sixteen days" {
+  (sea, yacht) =
+    (open_sea(forecast(3000, 3000, 384, (_, _, _) => wind_from(0.0, 12.0))), Yacht.new(sloop()))
+  var fix = origin
+  while fix.time < hours(384.0) {
+    fix = (sail(sea, yacht, fix, none, :steer(90), 600) else panic("it stays in the forecast")).to
+  }
+
+  expect fix.point.miles_to(point(7.0 * 384.0, 0.0)) < 0.001
+}

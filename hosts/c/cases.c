@@ -27,6 +27,11 @@ static passage_Flow shifting_wind(double hour, double latitude, double longitude
   return toward(180 + (hour <= 2 ? early_wind : late_wind), 14);
 }
 
+static passage_Flow swinging_wind(double hour, double latitude, double longitude) {
+  (void)latitude, (void)longitude;
+  return toward(180 + (lround(4 * hour) % 2 ? late_wind : early_wind), 14);
+}
+
 // Thirty miles to the east, in a wind that's from one bearing until hour 2 and then from another.
 static World eastward(double early, double late, int frames_per_hour, double offing) {
   early_wind = early, late_wind = late;
@@ -40,6 +45,16 @@ static World past_a_headland_to_a_quay(double early, double late, double east, d
   World world = eastward(early, late, 1, 2);
   add_rectangle(&world, 30.02, -1, 31, 1);
   add_headland(&world, east, north, 1);
+  return world;
+}
+
+// The wind swings to and fro by 90 degrees, in every frame of 15 minutes.
+static World in_a_swinging_wind(double bearing, int64_t delay) {
+  World world = eastward(bearing, bearing + 90, 4, 0.5);
+  free(world.wind.flows.data);
+  world.wind = filled(world.wind, swinging_wind);
+  world.request.to = place(20, 0);
+  world.departure += delay;
   return world;
 }
 
@@ -60,5 +75,16 @@ int main(void) {
   arrives_within(7, "a veering wind off a short headland", past_a_headland_to_a_quay(45, 135, 28, -1));
   arrives_within(7, "a beat up to a quay", past_a_headland_to_a_quay(165, 75, 27, -1));
   arrives_within(5, "a sharp shift in open water", eastward(120, 210, 4, 0.5));
+
+  for (int bearing = 0; bearing < 360; bearing += 30) {
+    char name[64];
+    for (int shift = -90; shift <= 90; shift += 180) {
+      snprintf(name, sizeof name, "a shift of %d degrees from %d", shift, bearing);
+      arrives_within(9, name, eastward(bearing, bearing + shift, 4, 0.5));
+    }
+    snprintf(name, sizeof name, "a wind that swings from %d", bearing);
+    arrives_within(11, name, in_a_swinging_wind(bearing, 7 * bearing + 1));
+  }
+
   return failures > 0;
 }
