@@ -6,7 +6,8 @@ None.
 ## Rules that must always hold
 1. **My route never crosses land,** however thin the land is, and wherever the hours fall.
 2. **I'm never sent into more wind than I said I'd accept,** even between the hourly points.
-3. **If I sail the headings through the same forecast, I arrive when I was promised.**
+3. **If I sail the headings through the same forecast, I'm where I was promised, when I was
+   promised:** within 0.05 miles of each leg's end.
 4. **I'm never promised an arrival that the forecast doesn't reach.** A passage that outlasts the
    forecast says so.
 5. **A detour isn't thrown away for looking slow today** when it catches better wind tomorrow.

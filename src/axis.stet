@@ -32,6 +32,15 @@ pub fn Axis.spot(self, at: Int) -> Spot {
   Spot { node, part: scaled - node * @span }
 }
 
+// Returns where the next node is, rounded up.
+pub fn Axis.next_node(self, at: Int) -> Int {
+  require @first <= at < @last()
+
+  claim at < result <= @last()
+
+  @first + ((@spot(at).node + 1) * @span).ceil_div(@gaps)
+}
+
 // Interpolates between the values at the nodes on each side.
 pub inline fn Axis.blend(self, at: Int, value: pure fn(Int) -> u16) -> u16 {
   require @covers(at)

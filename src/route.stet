@@ -82,11 +82,7 @@ pub fn follow(voyage: Voyage, start: Fix, tack: Tack?, orders: [Order]) -> Route
 
 fn fixes(steps: [Step]) -> List<Fix> {
   var track: List<Fix> = [steps[0].from]
-  for step in steps {
-    if step.from.time < step.turned.time < step.to.time { track.push(step.turned) }
-    track.push(step.to)
-  }
-
+  for step in steps { track.extend(step.track()[1..]) }
   track
 }
 
@@ -113,7 +109,10 @@ fn describe(voyage: Voyage, steps: [Step], track: [Fix]) -> Route {
 fn waypoint(fix: Fix) -> Waypoint { Waypoint { time: fix.time, position: fix.point.position() } }
 
 fn peak_wind(voyage: Voyage, step: Step) -> Strength {
-  max(voyage.peak_wind(step.from, step.turned), voyage.peak_wind(step.turned, step.to))
+  track = step.track()
+  var peak: Strength = 0
+  for i in 1..track.size { peak = max(peak, voyage.peak_wind(track[i - 1], track[i])) }
+  peak
 }
 
 fn join_into_legs(steps: [Step], peaks: [Strength]) -> List<Leg> {
@@ -127,8 +126,8 @@ fn join_into_legs(steps: [Step], peaks: [Strength]) -> List<Leg> {
 
     edit leg = legs[legs.size - 1]
     leg.to = waypoint(step.to)
-    leg.miles += step.from.point.miles_to(step.turned.point)
-    leg.miles += step.turned.point.miles_to(step.to.point)
+    track = step.track()
+    for k in 1..track.size { leg.miles += track[k - 1].point.miles_to(track[k].point) }
     leg.peak_wind = max(leg.peak_wind, wind.knots(peaks[i]))
   }
 

@@ -14,8 +14,25 @@ pub type Heading = Int where 0 <= it < 360
 // A boat that's hove to makes no way, and drifts with the current.
 pub type Helm = steer(Heading) | heave_to
 
-// If the step begins with a turn, the boat drifts as far as `turned`. Otherwise that's `from`.
-pub data Step { helm: Helm, tack: Tack?, turn: Turn?, from: Fix, turned: Fix, to: Fix }
+pub data Step {
+  helm: Helm,
+  tack: Tack?,
+  turn: Turn?,
+  from: Fix,
+
+  // If the step begins with a turn, the boat drifts as far as this. Otherwise it's `from`.
+  turned: Fix,
+  to: Fix,
+
+  // The fixes between `from` and `to`. There are more of them where the weather changes faster.
+  via: List<Fix> = [],
+}
+
+// A step is sailed in runs from one fix to the next. Each is made short enough that it ends within
+// `error` miles of the right place, and curves no more than `bend` miles from a straight line.
+data Tolerance { error: F64, bend: F64 }
+
+const usual_tolerance = Tolerance { error: 0.001, bend: 0.01 }
 
 // The wind has to be this far to the other side, as a sine, before the sails cross. So a wind that
 // wobbles dead astern doesn't gybe the boat again and again. It's 3 degrees.
@@ -32,15 +49,94 @@ const bows: List<Vector> = List.filled_by(360, heading => Vector.toward(F64(head
 pub fn sail(sea: Sea, yacht: Yacht, from: Fix, tack: Tack?, helm: Helm, seconds: Int) -> Step? {
   require 0 < seconds <= step_seconds
 
-  weather = try sea.weather(from)
-  var step = try begin(yacht, from, tack, helm, weather, seconds)
+  end = from.time + seconds
+  if end > sea.forecast_end() { return none }
 
-  // The boat goes at the velocity that it has halfway, which follows a change in the weather far
-  // more closely than the one that it starts with.
-  left = from.time + seconds - step.turned.time
-  halfway = try moved(step.turned, velocity(yacht, helm, weather), left / 2)
-  step.to = try moved(step.turned, velocity(yacht, helm, try sea.weather(halfway)), left)
-  if sea.covers(step.turned) and sea.covers(step.to) { step } else { none }
+  weather = try sea.weather(from)
+  (new_tack, turn) = trim(tack, helm, weather)
+  var plot = Plot {
+    sea,
+    yacht,
+    tolerance: usual_tolerance,
+    start: from.time,
+    narrowing: from.point.narrowing(),
+    fix: from,
+    weather,
+  }
+
+  turned = try plot.hold(:heave_to, min(end, from.time + yacht.turn_seconds(turn)))
+  to = try plot.hold(helm, end)
+  Step { helm, tack: new_tack, turn, from, turned, to, via: take plot.via }
+}
+
+// Returns the fixes that the step's runs go between.
+pub fn Step.track(self) -> List<Fix> { [@from] + @via + [@to] }
+
+// A step that has been sailed as far as `fix`.
+type Plot {
+  sea: read Sea,
+  yacht: read Yacht,
+  tolerance: Tolerance,
+  start: Int,
+  narrowing: F64,
+  fix: Fix,
+  weather: Weather,
+  via: List<Fix> = [],
+}
+
+// The boat's mean velocity on a run, and the weather and its velocity at the end. `error` and
+// `bend` are estimates.
+data Run { mean: Vector, weather: Weather, last: Vector, error: F64, bend: F64 }
+
+// Returns where the boat gets to, or none if it would leave the forecast.
+fn Plot.hold(edit self, helm: Helm, until: Int) -> Fix? {
+  var first = velocity(@yacht, helm, @weather), longest = step_seconds
+  while @fix.time < until {
+    // A run ends at a frame, or the wind could swing and come back between its three samples.
+    seconds = min(longest, min(until, @sea.next_frame(@fix.time)) - @fix.time)
+    run = try @try_run(helm, first, seconds)
+    excess = max(run.error / @tolerance.error, run.bend / @tolerance.bend)
+    longest = fitting_seconds(seconds, excess)
+    if excess > 1.0 and seconds > 1 { continue }
+
+    if @fix.time > @start { @via.push(@fix) }
+    @fix = try moved(@fix, run.mean, seconds)
+    if not @sea.covers(@fix) { return none }
+    (first, @weather) = (run.last, run.weather)
+  }
+
+  @fix
+}
+
+// Uses Kutta's rule, on the boat's velocities at the run's start, middle and end.
+fn Plot.try_run(self, helm: Helm, first: Vector, seconds: Int) -> Run? {
+  middle = velocity(@yacht, helm, try @weather_after(first, seconds / 2))
+  early = middle.minus(first)
+  weather = try @weather_after(middle.plus(early), seconds)
+  last = velocity(@yacht, helm, weather)
+  late = last.minus(middle)
+
+  correction = late.minus(early).times(1.0 / 6.0)
+  change = early.length() + late.length()
+  Run {
+    mean: middle.plus(correction),
+    weather,
+    last,
+    error: correction.length() * in_hours(seconds),
+    bend: change * in_hours(seconds) / 8.0,
+  }
+}
+
+fn Plot.weather_after(self, velocity: Vector, seconds: Int) -> Weather? {
+  point = try @fix.point.moved(velocity.times(in_hours(seconds)), @narrowing)
+  @sea.weather(Fix { time: @fix.time + seconds, point })
+}
+
+// Returns how long a run should be, if one of `seconds` came to `excess` times the tolerance. That
+// grows as the square of the time. It aims a little short, and at an even time, which has a middle.
+fn fitting_seconds(seconds: Int, excess: F64) -> Int {
+  half = 0.4 * F64(seconds) / excess.sqrt()
+  max(1, 2 * half.to_int_clamped(0, step_seconds / 2))
 }
 
 // Estimates a run of any length, as if the weather were the same all the way.
@@ -52,28 +148,19 @@ pub fn reckon(
   weather: Weather,
   seconds: Int,
 ) -> Step? {
-  step = try begin(yacht, from, tack, helm, weather, seconds)
-  left = from.time + seconds - step.turned.time
-  Step { ..step, to: try moved(step.turned, velocity(yacht, helm, weather), left) }
+  (new_tack, turn) = trim(tack, helm, weather)
+  lost = min(seconds, yacht.turn_seconds(turn))
+  turned = if turn is none { from } else { try moved(from, weather.current, lost) }
+  to = try moved(turned, velocity(yacht, helm, weather), seconds - lost)
+  Step { helm, tack: new_tack, turn, from, turned, to }
 }
 
-// Returns a step that has made its turn, if it needs one, and has gone no further.
-fn begin(
-  yacht: Yacht,
-  from: Fix,
-  tack: Tack?,
-  helm: Helm,
-  weather: Weather,
-  seconds: Int,
-) -> Step? {
-  step = Step { helm, tack, turn: none, from, turned: from, to: from }
-  :steer(heading) = helm else return step
-  needed = tack_for(bows[heading], weather.wind) else return step
-  if tack is none or tack == needed { return Step { ..step, tack: needed } }
-
-  turn: Turn = if bows[heading].dot(weather.wind) < 0.0 { :tack } else { :gybe }
-  turned = try moved(from, weather.current, min(seconds, yacht.turn_seconds(turn)))
-  Step { ..step, tack: needed, turn, turned, to: turned }
+// Returns the tack that a helm puts the boat on, and the turn that it takes to get there.
+fn trim(tack: Tack?, helm: Helm, weather: Weather) -> (Tack?, Turn?) {
+  :steer(heading) = helm else return (tack, none)
+  needed = tack_for(bows[heading], weather.wind) else return (tack, none)
+  if tack is none or tack == needed { return (needed, none) }
+  (needed, if bows[heading].dot(weather.wind) < 0.0 { Turn.tack } else { Turn.gybe })
 }
 
 // Returns none if the boat could be on either tack.
@@ -92,7 +179,11 @@ pub fn velocity(yacht: Yacht, helm: Helm, weather: Weather) -> Vector {
 }
 
 fn moved(from: Fix, velocity: Vector, seconds: Int) -> Fix? {
-  offset = velocity.times(F64(seconds) / 3600.0)
+  offset = velocity.times(in_hours(seconds)).plus(from.rest)
   narrowing = geo.narrowing_at(F64(from.point.y) + offset.north * geo.mile / 2.0)
-  Fix { time: from.time + seconds, point: try from.point.moved(offset, narrowing) }
+  point = try from.point.moved(offset, narrowing)
+  rest = offset.minus(from.point.offset_to(point, narrowing))
+  Fix { ..from, time: from.time + seconds, point, rest }
 }
+
+fn in_hours(seconds: Int) -> F64 { F64(seconds) / 3600.0 }

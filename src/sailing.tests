@@ -1,3 +1,4 @@
+import ./field { Grid }
 import ./invented { forecast, hours, midnight, open_sea, point, sloop, steady, wind_from }
 
 const origin = Fix { time: midnight, point: geo.Point { x: 0, y: 0 } }
@@ -12,7 +13,7 @@ fn Step.miles(self) -> F64 { @from.point.miles_to(@to.point).round_to(3) }
 
 test "a boat reaches at its table's speed, with the wind over the proper side" {
   east = step(northerly(), none, :steer(90))
-  expect east.to == Fix { time: midnight + 600, point: point(7.0 / 6.0, 0.0) }
+  expect (east.to.time, east.to.point) == (midnight + 600, point(7.0 / 6.0, 0.0))
   expect east.tack == :port and east.turn is none
   expect step(northerly(), none, :steer(270)).tack == :starboard
 }
@@ -59,4 +60,14 @@ test "rounding doesn't add up over sixteen days" {
   }
 
   expect fix.point.miles_to(point(7.0 * 384.0, 0.0)) < 0.001
+}
+
+test "a step has a fix at each frame of either forecast" {
+  (hourly, once) =
+    (steady(wind_from(0.0, 12.0), 2), Grid { ..steady(wind_from(0.0, 1.0), 1), end: hours(2.0) })
+  sea = each(Sea.new(hourly, once, []), Sea.new(once, hourly, []))
+  from = Fix { ..origin, time: hours(1.0) - 100 }
+  across =
+    sail(sea, Yacht.new(sloop()), from, none, :heave_to, 600) else panic("it stays in the forecast")
+  expect across.via.map(fix => fix.time) == [hours(1.0)]
 }

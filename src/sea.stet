@@ -11,7 +11,13 @@ pub type SeaFault = bad_wind(GridFault) | bad_current(GridFault) | bad_coast(Bad
 pub type Sea { pub readonly wind: Wind, pub readonly current: Field?, pub readonly chart: Chart }
 
 // Where the boat is at a time, in seconds since 1970.
-pub data Fix { time: Int, point: Point }
+pub data Fix {
+  time: Int,
+  point: Point,
+
+  // The miles that `point` lost to rounding. In a steady wind they'd add up, step after step.
+  rest: Vector = Vector { east: 0.0, north: 0.0 },
+}
 
 // `wind` is the wind over the moving water, since that's what a boat sails by.
 pub data Weather { wind: Vector, current: Vector }
@@ -29,6 +35,12 @@ export fn Sea.new(wind: Grid, current: Grid?, coasts: [Coast]) -> Sea fails SeaF
 export fn Sea.forecast_end(self) -> Int {
   wind_end = @wind.field.time.last()
   if @current is some(current) { min(wind_end, current.time.last()) } else { wind_end }
+}
+
+// Returns the time of either forecast's next frame, when the weather may begin a new trend.
+pub fn Sea.next_frame(self, time: Int) -> Int {
+  next = @wind.field.time.next_node(time)
+  if @current is some(current) { min(next, current.time.next_node(time)) } else { next }
 }
 
 // Returns none if the position isn't on the globe.

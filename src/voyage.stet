@@ -73,12 +73,21 @@ pub type Obstacle = land | wind | edge_of_forecast
 
 pub fn Voyage.sail(self, from: Fix, tack: Tack?, helm: Helm, seconds: Int) -> Step fails Obstacle {
   step = sailing.sail(@sea, @yacht, from, tack, helm, seconds) else fail :edge_of_forecast
-  if step.turn is not none { @check(step.from, step.turned) }
-  @check(step.turned, step.to)
+  @check(step)
   step
 }
 
-fn Voyage.check(self, from: Fix, to: Fix) fails Obstacle {
+fn Voyage.check(self, step: Step) fails Obstacle {
+  var from = step.from
+  for to in step.via {
+    @check_run(from, to)
+    from = to
+  }
+
+  @check_run(from, step.to)
+}
+
+fn Voyage.check_run(self, from: Fix, to: Fix) fails Obstacle {
   if not @sea.wind.is_within(@window(from, to, wind_margin), @max_wind) { fail :wind }
 
   track = Line { from: from.point, to: to.point }

@@ -48,10 +48,11 @@ fn rises_within(values: [F64], most: F64) -> Bool {
     and every i in 1..values.size { values[i - 1] < values[i] }
 }
 
-pub fn Yacht.turn_seconds(self, turn: Turn) -> Int {
+pub fn Yacht.turn_seconds(self, turn: Turn?) -> Int {
   match turn {
-    :tack => @boat.tack_seconds
-    :gybe => @boat.gybe_seconds
+    some(:tack) => @boat.tack_seconds
+    some(:gybe) => @boat.gybe_seconds
+    none => 0
   }
 }
 
