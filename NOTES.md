@@ -4,8 +4,10 @@
 None.
 
 ## Rules that must always hold
-1. **My route never crosses land,** however thin the land is, and wherever the hours fall.
-2. **I'm never sent into more wind than I said I'd accept,** even between the hourly points.
+1. **My route never crosses land,** however thin the land is, and wherever the hours fall. Nor does
+   my boat touch land if I steer the headings, even in its first and last minutes beside a quay.
+2. **I'm never sent into more wind than I said I'd accept,** even between the hourly points, and
+   neither is a boat that steers the headings.
 3. **If I sail the headings through the same forecast, I'm where I was promised, when I was
    promised:** within 0.05 miles of each leg's end.
 4. **I'm never promised an arrival that the forecast doesn't reach.** A passage that outlasts the
@@ -16,6 +18,9 @@ None.
 
 ## Other rules
 - A boat has arrived when it's within 0.1 miles of the destination, with no land between.
+- However far the offing is eased, the track leaves room for the boat to be off it. That's nothing in
+  steady weather, and about 0.015 miles after changing weather. So a route may stop short of a berth
+  that's hard by a quay, or find a very narrow harbor closed.
 - The limit is on the forecast's wind, over the ground. It's interpolated from the speeds at the
   grid's nodes, so opposing gales don't cancel, and it also holds a quarter of a mile around the
   track. A leg's `peak_wind` and the roughest stretch are measured the same way.

@@ -212,3 +212,17 @@ pub fn Line.gap_to_point(self, point: Point, narrowing: F64) -> F64 {
   target = @from.offset_to(point, narrowing)
   target.minus(along.times(along.nearest_share(target))).length()
 }
+
+// Returns how far along this line, from 0 to 1, it's first and last within some miles of a point.
+pub fn Line.shares_within(self, miles: F64, point: Point, narrowing: F64) -> (F64, F64)? {
+  if @gap_to_point(point, narrowing) > miles { return none }
+
+  along = @from.offset_to(@to, narrowing)
+  target = @from.offset_to(point, narrowing)
+  length = along.length()
+  if length == 0.0 { return (0.0, 1.0) }
+
+  (ahead, abeam) = (along.dot(target) / length, along.cross(target) / length)
+  half = max(0.0, miles * miles - abeam * abeam).sqrt()
+  (((ahead - half) / length).clamp(0.0, 1.0), ((ahead + half) / length).clamp(0.0, 1.0))
+}

@@ -54,3 +54,12 @@ test "the gap between two lines is from the nearest end of either" {
   expect coast.gap_to(track, 1.0).is_near(6.0, 1e-9)
   expect track.gap_to(coast, 1.0).is_near(6.0, 1e-9)
 }
+
+test "a line is within some miles of a point for part of its way" {
+  track = Line { from: at(0.0, 0.0), to: at(0.0, 1.0) }
+  expect track.shares_within(15.0, at(0.15, 0.5), 1.0) is some((first, last))
+    and first.is_near(0.3, 1e-9)
+    and last.is_near(0.7, 1e-9)
+  expect track.shares_within(15.0, at(0.0, 1.0), 1.0) == (0.75, 1.0)
+  expect track.shares_within(15.0, each(at(0.0, 1.3), at(0.3, 0.5)), 1.0) is none
+}

@@ -26,13 +26,20 @@ pub data Step {
 
   // The fixes between `from` and `to`. There are more of them where the weather changes faster.
   via: List<Fix> = [],
+
+  // About how many miles the boat curves away from the straight line between one fix and the next.
+  bend: F64 = 0.0,
 }
 
 // A step is sailed in runs from one fix to the next. Each is made short enough that it ends within
 // `error` miles of the right place, and curves no more than `bend` miles from a straight line.
-data Tolerance { error: F64, bend: F64 }
+pub data Tolerance { error: F64, bend: F64 }
 
-const usual_tolerance = Tolerance { error: 0.001, bend: 0.01 }
+pub const usual_tolerance = Tolerance { error: 0.001, bend: 0.01 }
+
+// A fix's doubt adds up errors that mostly cancel, so it stops at this many miles. Otherwise it
+// would close every harbor at the end of a long passage.
+const max_doubt = 0.01
 
 // The wind has to be this far to the other side, as a sine, before the sails cross. So a wind that
 // wobbles dead astern doesn't gybe the boat again and again. It's 3 degrees.
@@ -46,7 +53,15 @@ const bows: List<Vector> = List.filled_by(360, heading => Vector.toward(F64(head
 
 // Sails on from a fix, where the boat is on `tack` if that's known. Returns none if it would leave
 // the forecast.
-pub fn sail(sea: Sea, yacht: Yacht, from: Fix, tack: Tack?, helm: Helm, seconds: Int) -> Step? {
+pub fn sail(
+  sea: Sea,
+  yacht: Yacht,
+  from: Fix,
+  tack: Tack?,
+  helm: Helm,
+  seconds: Int,
+  tolerance: Tolerance,
+) -> Step? {
   require 0 < seconds <= step_seconds
 
   end = from.time + seconds
@@ -57,7 +72,7 @@ pub fn sail(sea: Sea, yacht: Yacht, from: Fix, tack: Tack?, helm: Helm, seconds:
   var plot = Plot {
     sea,
     yacht,
-    tolerance: usual_tolerance,
+    tolerance,
     start: from.time,
     narrowing: from.point.narrowing(),
     fix: from,
@@ -66,7 +81,7 @@ pub fn sail(sea: Sea, yacht: Yacht, from: Fix, tack: Tack?, helm: Helm, seconds:
 
   turned = try plot.hold(:heave_to, min(end, from.time + yacht.turn_seconds(turn)))
   to = try plot.hold(helm, end)
-  Step { helm, tack: new_tack, turn, from, turned, to, via: take plot.via }
+  Step { helm, tack: new_tack, turn, from, turned, to, bend: plot.bend, via: take plot.via }
 }
 
 // Returns the fixes that the step's runs go between.
@@ -82,11 +97,12 @@ type Plot {
   fix: Fix,
   weather: Weather,
   via: List<Fix> = [],
+  bend: F64 = 0.0,
 }
 
-// The boat's mean velocity on a run, and the weather and its velocity at the end. `error` and
-// `bend` are estimates.
-data Run { mean: Vector, weather: Weather, last: Vector, error: F64, bend: F64 }
+// The boat's mean velocity on a run, and the weather and its velocity at the end. The rest are
+// estimates, in miles.
+data Run { mean: Vector, weather: Weather, last: Vector, error: F64, bend: F64, doubt: F64 }
 
 // Returns where the boat gets to, or none if it would leave the forecast.
 fn Plot.hold(edit self, helm: Helm, until: Int) -> Fix? {
@@ -101,7 +117,10 @@ fn Plot.hold(edit self, helm: Helm, until: Int) -> Fix? {
 
     if @fix.time > @start { @via.push(@fix) }
     @fix = try moved(@fix, run.mean, seconds)
-    if not @sea.covers(@fix) { return none }
+    @fix.doubt = min(max_doubt, @fix.doubt + run.doubt)
+    if not @sea.surely_covers(@fix, @narrowing) { return none }
+
+    @bend = max(@bend, run.bend)
     (first, @weather) = (run.last, run.weather)
   }
 
@@ -118,13 +137,12 @@ fn Plot.try_run(self, helm: Helm, first: Vector, seconds: Int) -> Run? {
 
   correction = late.minus(early).times(1.0 / 6.0)
   change = early.length() + late.length()
-  Run {
-    mean: middle.plus(correction),
-    weather,
-    last,
-    error: correction.length() * in_hours(seconds),
-    bend: change * in_hours(seconds) / 8.0,
-  }
+  error = correction.length() * in_hours(seconds)
+  bend = change * in_hours(seconds) / 8.0
+
+  // Most of that error has been corrected. But nobody answers a change in under a second.
+  doubt = error / 4.0 + change * in_hours(1)
+  Run { mean: middle.plus(correction), weather, last, error, bend, doubt }
 }
 
 fn Plot.weather_after(self, velocity: Vector, seconds: Int) -> Weather? {

@@ -6,7 +6,8 @@ const origin = Fix { time: midnight, point: geo.Point { x: 0, y: 0 } }
 fn northerly() -> Sea { open_sea(steady(wind_from(0.0, 12.0), 2)) }
 
 fn step(sea: Sea, tack: Tack?, helm: Helm) -> Step {
-  sail(sea, Yacht.new(sloop()), origin, tack, helm, 600) else panic("it stays in the forecast")
+  sail(sea, Yacht.new(sloop()), origin, tack, helm, 600, usual_tolerance)
+    else panic("it stays in the forecast")
 }
 
 fn Step.miles(self) -> F64 { @from.point.miles_to(@to.point).round_to(3) }
@@ -48,7 +49,7 @@ test "a step follows a wind that's rising" {
 test "a step can't end outside the forecast" {
   (time, east) = each((midnight, 59.0), (hours(2.0) - 599, 0.0))
   from = Fix { time, point: point(east, 0.0) }
-  expect sail(northerly(), Yacht.new(sloop()), from, none, :steer(90), 600) is none
+  expect sail(northerly(), Yacht.new(sloop()), from, none, :steer(90), 600, usual_tolerance) is none
 }
 
 test "rounding doesn't add up over sixteen days" {
@@ -56,7 +57,8 @@ test "rounding doesn't add up over sixteen days" {
     (open_sea(forecast(3000, 3000, 384, (_, _, _) => wind_from(0.0, 12.0))), Yacht.new(sloop()))
   var fix = origin
   while fix.time < hours(384.0) {
-    fix = (sail(sea, yacht, fix, none, :steer(90), 600) else panic("it stays in the forecast")).to
+    fix = (sail(sea, yacht, fix, none, :steer(90), 600, usual_tolerance)
+      else panic("it stays in the forecast")).to
   }
 
   expect fix.point.miles_to(point(7.0 * 384.0, 0.0)) < 0.001
@@ -67,7 +69,21 @@ test "a step has a fix at each frame of either forecast" {
     (steady(wind_from(0.0, 12.0), 2), Grid { ..steady(wind_from(0.0, 1.0), 1), end: hours(2.0) })
   sea = each(Sea.new(hourly, once, []), Sea.new(once, hourly, []))
   from = Fix { ..origin, time: hours(1.0) - 100 }
-  across =
-    sail(sea, Yacht.new(sloop()), from, none, :heave_to, 600) else panic("it stays in the forecast")
+  across = sail(sea, Yacht.new(sloop()), from, none, :heave_to, 600, usual_tolerance)
+    else panic("it stays in the forecast")
   expect across.via.map(fix => fix.time) == [hours(1.0)]
+}
+
+test "a fix is only in doubt once the boat's velocity has changed" {
+  expect step(northerly(), :starboard, :steer(45)).to.doubt < 1e-9
+
+  veering = open_sea(forecast(60, 60, 2, (hour, _, _) => wind_from(60.0 * hour, 12.0)))
+  expect 0.0 < step(veering, none, :steer(50)).to.doubt < 0.01
+}
+
+test "a step can't end where the boat may really be outside the forecast" {
+  (north, doubt) = (each(59.995, -59.995), each(0.004, 0.006))
+  from = Fix { time: midnight, point: point(0.0, north), doubt }
+  drift = sail(northerly(), Yacht.new(sloop()), from, none, :heave_to, 600, usual_tolerance)
+  expect (drift is none) == (doubt > 0.005)
 }

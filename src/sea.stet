@@ -17,6 +17,9 @@ pub data Fix {
 
   // The miles that `point` lost to rounding. In a steady wind they'd add up, step after step.
   rest: Vector = Vector { east: 0.0, north: 0.0 },
+
+  // An estimate of how many miles from here a boat may really be, after steering the same headings.
+  doubt: F64 = 0.0,
 }
 
 // `wind` is the wind over the moving water, since that's what a boat sails by.
@@ -49,6 +52,14 @@ pub fn Sea.point(self, position: Position) -> Point? { position.point(@wind.fiel
 pub fn Sea.covers(self, fix: Fix) -> Bool {
   if @current is some(current) and not current.covers(fix.time, fix.point) { return false }
   @wind.covers(fix.time, fix.point)
+}
+
+// Says whether the forecasts cover a fix, wherever within its doubt the boat really is.
+pub fn Sea.surely_covers(self, fix: Fix, narrowing: F64) -> Bool {
+  [-fix.doubt, fix.doubt].all(miles => {
+    corner = fix.point.moved(Vector { east: miles, north: miles }, narrowing)
+    corner is some(point) and @covers(Fix { ..fix, point })
+  })
 }
 
 pub fn Sea.covers_place(self, point: Point) -> Bool {

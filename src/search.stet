@@ -159,8 +159,11 @@ fn Search.hold(edit self, first: Node) {
     if @arrival is some(best) and best.fix.time <= node.fix.time { return }
 
     seconds = min(step_seconds, @hour_end - node.fix.time)
-    step = @voyage.sail(node.fix, node.tack, node.helm, seconds) catch _ { return }
+    step = @voyage.sail_blind(node.fix, node.tack, node.helm, seconds) else return
+
+    // A boat may arrive, even if the rest of the step would take it into the quay.
     if arriving_step(@voyage, node, step) is some(last) { @arrive(node.after(last)) }
+    @voyage.check(step) catch _ { return }
 
     node = node.after(step)
     node.is_inshore = @voyage.is_near_land(node.fix.point, inshore_miles)
@@ -246,17 +249,24 @@ fn has_arrived(voyage: Voyage, fix: Fix) -> Bool {
   miles_to_go(voyage, fix) <= arrival_miles and voyage.sea.chart.is_clear(rest, 0.0, 1.0)
 }
 
-// If a step passes the destination, returns the shorter step that ends there.
+// If a step passes the destination, returns the shorter step that ends there. If there's no room
+// for the boat at the berth itself, it stops short.
 fn arriving_step(voyage: Voyage, node: Node, step: Step) -> Step? {
   goal = voyage.destination.point
-  along = step.turned.point.offset_to(step.to.point, goal.narrowing())
-  target = step.turned.point.offset_to(goal, goal.narrowing())
-  share = along.nearest_share(target)
-  if target.minus(along.times(share)).length() > arrival_miles { return none }
+  narrowing = goal.narrowing()
+  track = Line { from: step.turned.point, to: step.to.point }
+  (enters, _) = try track.shares_within(arrival_miles, goal, narrowing)
+  along = track.from.offset_to(track.to, narrowing)
+  nearest = along.nearest_share(track.from.offset_to(goal, narrowing))
 
-  sailed = (share * F64(step.to.time - step.turned.time)).round().to_int()
-    else panic("a share is from 0 to 1")
-  seconds = max(1, step.turned.time + sailed - step.from.time)
-  last = voyage.sail(node.fix, node.tack, node.helm, seconds) catch _ { return none }
-  if has_arrived(voyage, last.to) { last } else { none }
+  for short_by in [0.0, 0.5, 0.9] {
+    share = nearest - short_by * (nearest - enters)
+    sailed = (share * F64(step.to.time - step.turned.time)).round().to_int()
+      else panic("a share is from 0 to 1")
+    seconds = max(1, step.turned.time + sailed - step.from.time)
+    last = voyage.sail(node.fix, node.tack, node.helm, seconds) catch _ { continue }
+    if has_arrived(voyage, last.to) { return last }
+  }
+
+  none
 }

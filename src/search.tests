@@ -1,4 +1,6 @@
-import ./invented { between, hours, midnight, open_sea, place, sloop, steady, wind_from }
+import ./invented {
+  between, forecast, hours, island, midnight, open_sea, place, sloop, steady, wind_from,
+}
 import ./route { Route }
 import ./sea { Sea }
 
@@ -39,6 +41,18 @@ test "a boat steers into a current that sets it sideways" {
   route = eastward(sea, 14.0)
   expect route.legs.all(leg => leg.helm is :steer(heading) and 100 <= heading <= 110)
   expect route.track.all(point => point.position.latitude.abs() < 0.5 / 60.0)
+}
+
+test "a boat sails straight up to a berth that has a quay behind it" {
+  sea = Sea.new(steady(wind_from(0.0, 12.0), 12), none, [island(14.52, -1.0, 15.0, 1.0)])
+  route = eastward(sea, 14.5)
+  expect route.end.time <= hours(14.5 / 7.0) and route.tacks + route.gybes == 0
+}
+
+test "after changing weather, a boat stops short of a berth that's hard by the quay" {
+  veering = forecast(60, 60, 12, (hour, _, _) => wind_from(min(hour, 2.0) * 45.0, 12.0))
+  route = eastward(Sea.new(veering, none, [island(20.001, -1.0, 21.0, 1.0)]), 20.0)
+  expect route.miles_to_go <= arrival_miles and route.end.position.longitude * 60.0 < 19.999
 }
 
 test "a boat that's already there has arrived" {

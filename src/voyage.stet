@@ -33,6 +33,9 @@ const max_offing = 20.0
 // For the same reason, the wind limit also holds this many miles to each side of the track.
 const wind_margin = 0.25
 
+// A step that begins this many miles from an end may pass through its harbor.
+const near_an_end = 2.0
+
 // An end of the passage, and the offing that's kept near it.
 pub data End { point: Point, offing: F64 }
 
@@ -72,27 +75,44 @@ fn end_at(sea: Sea, position: Position, offing: F64) -> End fails PlaceFault {
 pub type Obstacle = land | wind | edge_of_forecast
 
 pub fn Voyage.sail(self, from: Fix, tack: Tack?, helm: Helm, seconds: Int) -> Step fails Obstacle {
-  step = sailing.sail(@sea, @yacht, from, tack, helm, seconds) else fail :edge_of_forecast
+  step = @sail_blind(from, tack, helm, seconds) else fail :edge_of_forecast
   @check(step)
   step
 }
 
-fn Voyage.check(self, step: Step) fails Obstacle {
+// Sails a step that has yet to be checked. Returns none if it would leave the forecast.
+pub fn Voyage.sail_blind(self, from: Fix, tack: Tack?, helm: Helm, seconds: Int) -> Step? {
+  // A run needs room for its bend, so beside a quay the runs have to be straighter.
+  var tolerance = sailing.usual_tolerance
+  for end in [@start, @destination] {
+    bend = max(end.offing, from.doubt) / 4.0
+    if bend < tolerance.bend and end.point.miles_to(from.point) < near_an_end {
+      tolerance.bend = bend
+    }
+  }
+
+  sailing.sail(@sea, @yacht, from, tack, helm, seconds, tolerance)
+}
+
+pub fn Voyage.check(self, step: Step) fails Obstacle {
   var from = step.from
   for to in step.via {
-    @check_run(from, to)
+    @check_run(from, to, step.bend)
     from = to
   }
 
-  @check_run(from, step.to)
+  @check_run(from, step.to, step.bend)
 }
 
-fn Voyage.check_run(self, from: Fix, to: Fix) fails Obstacle {
+fn Voyage.check_run(self, from: Fix, to: Fix, bend: F64) fails Obstacle {
   if not @sea.wind.is_within(@window(from, to, wind_margin), @max_wind) { fail :wind }
 
   track = Line { from: from.point, to: to.point }
   narrowing = from.point.narrowing()
-  if not @sea.chart.is_clear(track, @offing_for(track, narrowing), narrowing) { fail :land }
+
+  // However far the offing is eased, there has to be room for the boat to be off its track.
+  room = max(@offing_for(track, narrowing), from.doubt + 2.0 * bend)
+  if not @sea.chart.is_clear(track, room, narrowing) { fail :land }
 }
 
 // Says whether a boat could stray this many miles from a straight run, and still meet no obstacle.

@@ -28,6 +28,14 @@ test "near an end that's close to land, a boat keeps half of the room that's the
   expect reach(voyage, 0.0, 0.0) fails :land
 }
 
+test "beside a quay, a boat keeps room for the doubt about where it is" {
+  sea = northerly([island(29.0, -9.0, 31.0, -0.004)])
+  voyage = Voyage.new(sea, sloop(), eastward())
+  from = Fix { time: midnight, point: point(29.8, 0.0) }
+  expect voyage.sail(Fix { ..from, doubt: 0.003 }, none, :steer(90), 100) succeeds
+  expect voyage.sail(Fix { ..from, doubt: 0.005 }, none, :steer(90), 100) fails :land
+}
+
 test "a step is refused if the wind passes the limit before it ends" {
   // The wind passes 25 knots after 8 minutes.
   sea = open_sea(forecast(60, 60, 1, (hour, _, _) => wind_from(0.0, 21.0 + 30.0 * hour)))

@@ -58,6 +58,21 @@ static World in_a_swinging_wind(double bearing, int64_t delay) {
   return world;
 }
 
+static passage_Flow turning_tide(double hour, double latitude, double longitude) {
+  (void)latitude, (void)longitude;
+  return toward(10, 1.5 * sin(2 * M_PI * hour / 12.42));
+}
+
+// Each berth is two feet from its quay, and a tide sets along them.
+static World from_quay_to_quay(double bearing) {
+  World world = eastward(bearing, bearing + 90, 4, 0.5);
+  world.current = filled(world.wind, turning_tide);
+  world.request.to = place(15, 0);
+  add_rectangle(&world, -1, -1, -0.0003, 1);
+  add_rectangle(&world, 15.0003, -1, 16, 1);
+  return world;
+}
+
 static int failures;
 
 static void arrives_within(double hours, const char *name, World world) {
@@ -84,6 +99,8 @@ int main(void) {
     }
     snprintf(name, sizeof name, "a wind that swings from %d", bearing);
     arrives_within(11, name, in_a_swinging_wind(bearing, 7 * bearing + 1));
+    snprintf(name, sizeof name, "from quay to quay in a wind from %d", bearing);
+    arrives_within(6, name, from_quay_to_quay(bearing));
   }
 
   return failures > 0;
