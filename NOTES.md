@@ -21,6 +21,8 @@ None.
 - However far the offing is eased, the track leaves room for the boat to be off it. That's nothing in
   steady weather, and about 0.015 miles after changing weather. So a route may stop short of a berth
   that's hard by a quay, or find a very narrow harbor closed.
+- If a route's headings wouldn't do as they promise, that departure is searched again with more
+  care, and its progress starts over. If they still wouldn't, it gets `no_safe_route`.
 - The limit is on the forecast's wind, over the ground. It's interpolated from the speeds at the
   grid's nodes, so opposing gales don't cancel, and it also holds a quarter of a mile around the
   track. A leg's `peak_wind` and the roughest stretch are measured the same way.

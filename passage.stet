@@ -4,6 +4,7 @@
 // since 1970, speeds in knots, distances in nautical miles and headings in degrees true.
 
 import ./src/advice { Advice, Showing }
+import ./src/rehearsal
 import ./src/route { Route }
 import ./src/sailing { Tack }
 import ./src/sea { Fix, Sea }
@@ -18,7 +19,8 @@ pub type Outcome =
   // No route was found that arrives before the forecast ends. This one runs until then, and ends as
   // near to the destination as any did.
   | outlasts_forecast(Route)
-  // Every route that was tried ran into too much wind, land or the edge of the forecast.
+  // Every route that was tried ran into too much wind, land or the edge of the forecast. Or the
+  // weather changes so sharply that the headings wouldn't do as they promised.
   | no_safe_route
   // The wind at the start is already over the limit.
   | too_windy_to_start
@@ -92,15 +94,22 @@ fn depart(
   if not voyage.sea.covers(start) { return :not_forecast }
   if voyage.peak_wind(start, start) > voyage.max_wind { return :too_windy_to_start }
 
-  finding = search.search(voyage, start, tack, (time, miles_to_go) => {
-    if not keep_going(Progress { passage, time, miles_to_go }) { fail Problem.canceled }
-  })
+  // If the headings don't do as they promise, the search is made again with more care.
+  var attempt = voyage
+  for tolerance in [sailing.usual_tolerance, sailing.fine_tolerance] {
+    attempt.tolerance = tolerance
+    finding = search.search(attempt, start, tack, (time, miles_to_go) => {
+      if not keep_going(Progress { passage, time, miles_to_go }) { fail Problem.canceled }
+    })
 
-  match finding {
-    :arrives(orders) => :arrives(route.follow(voyage, start, tack, orders))
-    :outlasts_forecast(orders) => :outlasts_forecast(route.follow(voyage, start, tack, orders))
-    :trapped => :no_safe_route
+    :arrives(orders) | :outlasts_forecast(orders) = finding else break
+    found = route.follow(attempt, start, tack, orders)
+    if rehearsal.passes(voyage, found) {
+      return if finding is :arrives(_) { :arrives(found) } else { :outlasts_forecast(found) }
+    }
   }
+
+  :no_safe_route
 }
 
 fn showing(passage: Passage) -> Showing? {

@@ -22,6 +22,44 @@ fn is_safe_between(sea: Sea, max_wind: Strength, from: Fix, to: Fix) -> Bool {
     and sea.chart.edges.all(edge => not line.touches(edge.line))
 }
 
+// A wake is where a steered boat is at every second. That's too many fixes to try each against the
+// whole chart, so they're put in a box, and only the edges that reach into that are tried.
+pub fn is_safe_wake(sea: Sea, max_wind: Strength, wake: [Fix]) -> Bool {
+  require not wake.is_empty()
+
+  box = box_around(wake)
+  sea.wind.covers_all(box)
+    and sea.wind.peak(box) <= max_wind
+    and sea.chart.edges.all(
+      edge => not edge.line.bounds().overlaps(box.area) or misses(wake, edge.line)
+    )
+}
+
+fn box_around(wake: [Fix]) -> Window {
+  require not wake.is_empty()
+
+  claim every i in 0..wake.size { result.holds(wake[i].time, wake[i].point) }
+
+  var box = Window { start: wake[0].time, end: wake[0].time, area: wake[0].point.bounds() }
+  for at, fix in wake {
+    invariant every i in 0..at { box.holds(wake[i].time, wake[i].point) }
+
+    box = Window {
+      start: min(box.start, fix.time),
+      end: max(box.end, fix.time),
+      area: box.area.joined(fix.point.bounds()),
+    }
+  }
+
+  box
+}
+
+fn misses(wake: [Fix], coast: Line) -> Bool {
+  every i in 1..wake.size {
+    not Line { from: wake[i - 1].point, to: wake[i].point }.touches(coast)
+  }
+}
+
 // **Land.** No place along a safe track is also a place on a coast.
 pub proof fn never_meets_a_coast(
   sea: Sea,
@@ -74,4 +112,48 @@ pub proof fn never_outlasts_the_forecast(sea: Sea, max_wind: Strength, track: [F
 
   claim track[i].time <= sea.wind.field.time.last()
   claim if sea.current is some(current) { track[i].time <= current.time.last() }
+}
+
+// **Steering.** From each second of a safe wake to the next, the boat is never on a coast.
+pub proof fn a_wake_never_meets_a_coast(
+  sea: Sea,
+  max_wind: Strength,
+  wake: [Fix],
+  i: Int,
+  edge: Int,
+  a: Int,
+  b: Int,
+  whole: Int,
+) {
+  require 1 <= i < wake.size, is_safe_wake(sea, max_wind, wake), 0 <= edge < sea.chart.edges.size
+
+  spec line = Line { from: wake[i - 1].point, to: wake[i].point }
+
+  claim not geo.meet(line, sea.chart.edges[edge].line, a, b, whole)
+
+  if geo.meet(line, sea.chart.edges[edge].line, a, b, whole) {
+    geo.lines_that_meet_touch(line, sea.chart.edges[edge].line, a, b, whole)
+  }
+}
+
+// Nor is it ever in more wind than the limit.
+pub proof fn a_wake_never_has_too_much_wind(
+  sea: Sea,
+  max_wind: Strength,
+  wake: [Fix],
+  i: Int,
+  time: Int,
+  point: Point,
+) {
+  require 1 <= i < wake.size, is_safe_wake(sea, max_wind, wake)
+
+  spec (from, to) = (wake[i - 1], wake[i])
+
+  require from.time <= time <= to.time
+  require min(from.point.x, to.point.x) <= point.x <= max(from.point.x, to.point.x)
+  require min(from.point.y, to.point.y) <= point.y <= max(from.point.y, to.point.y)
+
+  claim sea.wind.covers(time, point) and sea.wind.strength_at(time, point) <= max_wind
+
+  wind.peak_misses_nothing(sea.wind, box_around(wake), time, point)
 }

@@ -25,3 +25,21 @@ test "a track may not cross a coast, or touch one" {
 test "a track may not leave the forecast, or go back in time" {
   expect not is_safe(sea(), 3000, track([(1.0, 0.0), each((4.1, 0.0), (2.0, -61.0), (0.5, 0.0))]))
 }
+
+test "a wake is held to the same coasts and limit" {
+  expect is_safe_wake(sea(), 3000, track([(0.0, 0.0), (1.0, 5.0), (4.0, 19.99)]))
+  expect not is_safe_wake(sea(), 2999, track([(0.0, 0.0), (1.0, 5.0), (3.0, 15.0)]))
+  expect not is_safe_wake(sea(), 3000, track([
+    (0.0, 15.0),
+    (0.5, each(20.0, 21.0, -61.0)),
+    (1.0, 15.0),
+  ]))
+}
+
+test "a wake may curl around the end of a breakwater" {
+  corners = [(19.0, 4.0), (20.0, 5.1), (21.0, 4.0)]
+  expect is_safe_wake(sea(), 3000, corners.map(((east, north)) => Fix {
+    time: hours(0.0),
+    point: point(east, north),
+  }))
+}

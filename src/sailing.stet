@@ -36,6 +36,7 @@ pub data Step {
 pub data Tolerance { error: F64, bend: F64 }
 
 pub const usual_tolerance = Tolerance { error: 0.001, bend: 0.01 }
+pub const fine_tolerance = Tolerance { error: 0.00001, bend: 0.0002 }
 
 // A fix's doubt adds up errors that mostly cancel, so it stops at this many miles. Otherwise it
 // would close every harbor at the end of a long passage.
@@ -196,7 +197,8 @@ pub fn velocity(yacht: Yacht, helm: Helm, weather: Weather) -> Vector {
   bow.times(yacht.speed(angle, weather.wind.length())).plus(weather.current)
 }
 
-fn moved(from: Fix, velocity: Vector, seconds: Int) -> Fix? {
+// Returns none if the move would run off the globe.
+pub fn moved(from: Fix, velocity: Vector, seconds: Int) -> Fix? {
   offset = velocity.times(in_hours(seconds)).plus(from.rest)
   narrowing = geo.narrowing_at(F64(from.point.y) + offset.north * geo.mile / 2.0)
   point = try from.point.moved(offset, narrowing)

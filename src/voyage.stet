@@ -1,7 +1,7 @@
 // What the skipper asks for, and which stretches of water that allows.
 
 import ./geo { Bounds, Line, Point, Position }
-import ./sailing { Helm, Step, Tack }
+import ./sailing { Helm, Step, Tack, Tolerance }
 import ./sea { Fix, Sea }
 import ./wind { Strength, Window }
 import ./yacht { Boat, BoatFault, Yacht }
@@ -45,6 +45,7 @@ pub type Voyage {
   pub readonly start: End,
   pub readonly destination: End,
   pub readonly max_wind: Strength,
+  pub tolerance: Tolerance = sailing.usual_tolerance,
   offing: F64,
 }
 
@@ -83,7 +84,7 @@ pub fn Voyage.sail(self, from: Fix, tack: Tack?, helm: Helm, seconds: Int) -> St
 // Sails a step that has yet to be checked. Returns none if it would leave the forecast.
 pub fn Voyage.sail_blind(self, from: Fix, tack: Tack?, helm: Helm, seconds: Int) -> Step? {
   // A run needs room for its bend, so beside a quay the runs have to be straighter.
-  var tolerance = sailing.usual_tolerance
+  var tolerance = @tolerance
   for end in [@start, @destination] {
     bend = max(end.offing, from.doubt) / 4.0
     if bend < tolerance.bend and end.point.miles_to(from.point) < near_an_end {

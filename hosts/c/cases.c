@@ -58,6 +58,17 @@ static World in_a_swinging_wind(double bearing, int64_t delay) {
   return world;
 }
 
+// In a day of that, the first search's small errors add up to too much, and it has to be made again.
+static World a_day_in_a_swinging_wind(void) {
+  World world = in_a_swinging_wind(120, 616);
+  free(world.wind.flows.data);
+  world.wind.end = TONIGHT + 48 * HOUR, world.wind.frames = 48 * 4 + 1;
+  world.wind.west = world.wind.south = -3, world.wind.east = world.wind.north = 3;
+  world.wind = filled(world.wind, swinging_wind);
+  world.request.to = place(110, 0);
+  return world;
+}
+
 static passage_Flow turning_tide(double hour, double latitude, double longitude) {
   (void)latitude, (void)longitude;
   return toward(10, 1.5 * sin(2 * M_PI * hour / 12.42));
@@ -90,6 +101,7 @@ int main(void) {
   arrives_within(7, "a veering wind off a short headland", past_a_headland_to_a_quay(45, 135, 28, -1));
   arrives_within(7, "a beat up to a quay", past_a_headland_to_a_quay(165, 75, 27, -1));
   arrives_within(5, "a sharp shift in open water", eastward(120, 210, 4, 0.5));
+  arrives_within(48, "a day in a swinging wind", a_day_in_a_swinging_wind());
 
   for (int bearing = 0; bearing < 360; bearing += 30) {
     char name[64];

@@ -1,0 +1,48 @@
+import ./chart { Coast }
+import ./invented { between, hours, midnight, outline, place, sloop, steady, wind_from }
+import ./route { Order }
+import ./sea { Sea }
+import ./voyage { Request }
+
+fn northerly(coasts: [Coast]) -> Sea { Sea.new(steady(wind_from(0.0, 12.0), 3), none, coasts) }
+
+fn eastward() -> Request { between(place(0.0, 0.0), place(30.0, 0.0)) }
+
+fn passes_in(sea: Sea, route: Route) -> Bool { passes(Voyage.new(sea, sloop(), eastward()), route) }
+
+// Seven miles to the east, and then a tack to the northwest.
+fn dogleg() -> Route {
+  sea = northerly([])
+  voyage = Voyage.new(sea, sloop(), eastward())
+  route.follow(voyage, Fix { time: midnight, point: voyage.start.point }, none, [
+    Order { helm: :steer(90), until: hours(1.0) },
+    Order { helm: :steer(315), until: hours(2.0) },
+  ])
+}
+
+test "a route passes in the sea that it was made for" { expect passes_in(northerly([]), dogleg()) }
+
+test "a route fails if a leg has the wrong heading, or leaves out its turn" {
+  var wrong = dogleg()
+  if each(true, false) { wrong.legs[0].helm = :steer(91) } else { wrong.legs[1].turn = none }
+  expect not passes_in(northerly([]), wrong)
+}
+
+test "a route fails if the boat is set too far from its track" {
+  knots = each(0.01, 0.015)
+  sea = Sea.new(steady(wind_from(0.0, 12.0), 3), steady(Vector { east: 0.0, north: knots }, 3), [])
+  expect passes_in(sea, dogleg()) == (2.0 * knots < max_stray)
+}
+
+test "a route fails if the boat touches land that the track clears" {
+  set = steady(Vector { east: 0.0, north: 0.01 }, 3)
+  sea = Sea.new(steady(wind_from(0.0, 12.0), 3), set, [outline([(3.0, 0.001), (3.0, 0.1)])])
+  expect not passes_in(sea, dogleg())
+  expect passes_in(northerly([outline([(3.0, 0.001), (3.0, 0.1)])]), dogleg())
+}
+
+test "a route fails if the boat meets too much wind" {
+  sea = northerly([])
+  timid = Voyage.new(sea, sloop(), Request { ..eastward(), max_wind: 11.99 })
+  expect not passes(timid, dogleg())
+}
