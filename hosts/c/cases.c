@@ -48,6 +48,13 @@ static World past_a_headland_to_a_quay(double early, double late, double east, d
   return world;
 }
 
+static World from_a_quay_past_a_headland(void) {
+  World world = eastward(0, 0, 1, 1);
+  add_rectangle(&world, -1, -1, -0.02, 1);
+  add_headland(&world, 1.5, -0.5, 0.25);
+  return world;
+}
+
 // The wind swings to and fro by 90 degrees, in every frame of 15 minutes.
 static World in_a_swinging_wind(double bearing, int64_t delay) {
   World world = eastward(bearing, bearing + 90, 4, 0.5);
@@ -96,11 +103,43 @@ static void arrives_within(double hours, const char *name, World world) {
   free_world(&world);
 }
 
+// The tip is more than half a mile from both ends.
+static void gives_the_headland_room(World world, passage_Position tip) {
+  passage_Plan plan = plan_in(&world);
+  passage_WaypointList track = route_of(&plan.passages.data[0].outcome)->track;
+  double least = INFINITY;
+  for (size_t i = 1; i < track.size; i++)
+    for (int part = 0; part <= 1000; part++)
+      least = fmin(least, great_circle_miles(tip, part_way(track.data[i - 1].position, track.data[i].position, part / 1000.0)));
+  if (least < 0.0999) failures++, printf("the track passes %.3f miles from a headland\n", least);
+  passage_drop_Plan(&plan);
+  free_world(&world);
+}
+
+static void goes_straight_through_a_strait(void) {
+  World world = eastward(0, 0, 1, 0.1);
+  add_rectangle(&world, 10, 0.2, 16, 70);
+  add_rectangle(&world, 10, -70, 16, -0.2);
+  passage_Plan plan = plan_in(&world);
+  EXPECT(plan.passages.data[0].outcome.kind == passage_Outcome_arrives);
+  const passage_Route *route = &plan.passages.data[0].outcome.arrives;
+  failures += !keeps_the_rules("a strait", &world, route);
+  EXPECT(route->legs.data[0].helm.kind == passage_Helm_steer && route->legs.data[0].helm.steer == 90);
+  EXPECT(route->legs.data[0].to.position.longitude > place(16, 0).longitude);
+  EXPECT(llabs(route->end.time - (TONIGHT + 4 * HOUR + 17 * 60)) <= 60);
+  passage_drop_Plan(&plan);
+  free_world(&world);
+}
+
 int main(void) {
   arrives_within(7, "a backing wind off a long headland", past_a_headland_to_a_quay(225, 135, 28, -2));
   arrives_within(7, "a veering wind off a short headland", past_a_headland_to_a_quay(45, 135, 28, -1));
   arrives_within(7, "a beat up to a quay", past_a_headland_to_a_quay(165, 75, 27, -1));
   arrives_within(5, "a sharp shift in open water", eastward(120, 210, 4, 0.5));
+  arrives_within(5, "a headland near the start", from_a_quay_past_a_headland());
+  gives_the_headland_room(from_a_quay_past_a_headland(), place(1.5, -0.5));
+  gives_the_headland_room(past_a_headland_to_a_quay(225, 135, 28, -2), place(28, -2));
+  goes_straight_through_a_strait();
   arrives_within(48, "a day in a swinging wind", a_day_in_a_swinging_wind());
 
   for (int bearing = 0; bearing < 360; bearing += 30) {

@@ -144,6 +144,31 @@ static inline Log steer(const World *world, const passage_Route *route) {
   return log;
 }
 
+static inline double great_circle_miles(passage_Position a, passage_Position b) {
+  double north = sin((b.latitude - a.latitude) * RADIANS / 2), east = sin((b.longitude - a.longitude) * RADIANS / 2);
+  return 120 / RADIANS * asin(sqrt(north * north + east * east * cos(a.latitude * RADIANS) * cos(b.latitude * RADIANS)));
+}
+
+static inline passage_Position part_way(passage_Position a, passage_Position b, double share) {
+  return (passage_Position){a.latitude + share * (b.latitude - a.latitude),
+                            a.longitude + share * remainder(b.longitude - a.longitude, 360)};
+}
+
+static inline double miles_from_land(const World *world, passage_Position at) {
+  double least = INFINITY, narrowing = cos(at.latitude * RADIANS);
+  for (size_t c = 0; c < world->coast_count; c++) {
+    passage_PositionList points = world->coasts[c].points;
+    for (size_t i = 0; i < points.size; i++) {
+      passage_Position a = points.data[i], b = points.data[(i + 1) % points.size];
+      double east = (b.longitude - a.longitude) * narrowing, north = b.latitude - a.latitude;
+      double along = remainder(at.longitude - a.longitude, 360) * narrowing * east + (at.latitude - a.latitude) * north;
+      passage_Position nearest = part_way(a, b, fmax(0, fmin(1, along / (east * east + north * north))));
+      if (60 * fabs(nearest.latitude - at.latitude) < least) least = fmin(least, great_circle_miles(at, nearest));
+    }
+  }
+  return least;
+}
+
 // Prints each rule that a route breaks.
 static inline bool keeps_the_rules(const char *name, const World *world, const passage_Route *route) {
   Log log = steer(world, route);
