@@ -1,4 +1,5 @@
 import ./chart { Coast }
+import ./field { Grid }
 import ./invented {
   between, forecast, hours, island, midnight, open_sea, outline, place, point, sloop, steady,
   wind_from,
@@ -26,6 +27,57 @@ test "near an end that's close to land, a boat keeps half of the room that's the
   expect reach(voyage, each(-30.0, 28.5), 0.0) succeeds
   expect reach(voyage, -30.0, -0.15) fails :land
   expect reach(voyage, 0.0, 0.0) fails :land
+}
+
+// Says whether a boat may pass a rock that's abeam of it, some miles after it leaves its berth.
+fn may_pass_rock(offing: F64, miles: F64, abeam: F64) -> Bool {
+  sea = northerly([island(-31.0, -1.0, -30.02, 1.0), outline([(miles - 30.0, abeam)])])
+  voyage = Voyage.new(sea, sloop(), Request { ..eastward(), offing })
+  reach(voyage, max(-30.0, miles - 30.9), 0.0) catch _ { return false }
+  true
+}
+
+test "the offing is eased place by place, and not for a whole step" {
+  // The berth has 0.02 miles of room.
+  (offing, miles, needed) = each(
+    (1.0, 0.4, 0.01),
+    (1.0, 0.51, 0.1),
+    (1.0, 1.0, 0.1),
+    (1.0, 2.01, 1.0),
+    (0.1, 0.1, 0.01),
+    (0.1, 0.21, 0.1),
+    (0.2, 0.45, 0.2),
+  )
+
+  expect may_pass_rock(offing, miles, needed * 1.01)
+  expect not may_pass_rock(offing, miles, needed * 0.99)
+}
+
+test "a wide offing is kept in high latitudes, where the meridians close in" {
+  (north, offset) = (each(1.0, -1.0), each(-12.0, 12.0))
+  wind = Grid {
+    ..steady(wind_from(0.0, 12.0), 2),
+    south: north * 70.0 - 2.0,
+    north: north * 70.0 + 2.0,
+    west: -9.0,
+    east: 9.0,
+  }
+
+  rock = place(0.0, north * 4200.0)
+  sea = Sea.new(wind, none, [Coast { points: [rock] }])
+  request = Request {
+    ..between(place(-400.0, north * 4200.0), place(400.0, north * 4200.0)),
+    offing: 20.0,
+  }
+
+  voyage = Voyage.new(sea, sloop(), request)
+
+  for east in 4000..5000 {
+    fix = Fix { time: midnight, point: point(F64(east) / 100.0, north * (4200.0 + offset)) }
+    miles = fix.point.miles_to(point(0.0, north * 4200.0))
+    if miles < 20.0 { expect voyage.sail(fix, none, :heave_to, 1) fails :land }
+    if miles > 20.3 { expect voyage.sail(fix, none, :heave_to, 1) succeeds }
+  }
 }
 
 test "beside a quay, a boat keeps room for the doubt about where it is" {

@@ -56,7 +56,7 @@ static bool try_sea(int seed) {
     EXPECT(!log.went_aground && !log.was_on_wrong_tack);
     EXPECT(log.most_wind <= world.request.max_wind && !log.passed_a_peak);
     EXPECT(log.most_wind <= route->roughest.peak_wind && route->roughest.peak_wind < log.most_wind + 1);
-    EXPECT(log.stray <= 0.05);
+    EXPECT(log.stray <= 0.05 && offing_lost(&world, route) <= ROUNDING_MILES);
     EXPECT(arrives ? miles_between(route->end.position, world.request.to) < 0.101 : route->end.time == world.wind.end);
   } else {
     printf("sea %d: no route (outcome %d)\n", seed, outcome->kind);

@@ -1,10 +1,13 @@
-// A skipper who steers a route's headings second by second, with no position fixes. It's written
-// from README.md, and shares no code with the library.
+// A skipper who steers a route's headings second by second, with no position fixes, and measures its
+// track against the chart. It's written from README.md, and shares no code with the library.
 #ifndef SKIPPER_H
 #define SKIPPER_H
 
 #include "invented.h"
 #include "testing.h"
+
+// The library rounds each position to a millionth of a degree.
+#define ROUNDING_MILES 0.0001
 
 // With no frames of current, the water is still.
 typedef struct {
@@ -169,6 +172,28 @@ static inline double miles_from_land(const World *world, passage_Position at) {
   return least;
 }
 
+// Returns the most by which any place on the track is nearer to land than it may be.
+static inline double offing_lost(const World *world, const passage_Route *route) {
+  const passage_Request *asked = &world->request;
+  double start_room = miles_from_land(world, asked->from), end_room = miles_from_land(world, asked->to), lost = 0;
+  for (size_t i = 1; i < route->track.size; i++) {
+    passage_Position a = route->track.data[i - 1].position, b = route->track.data[i].position;
+    double length = great_circle_miles(a, b);
+    if (miles_from_land(world, a) > asked->offing + 2 * length) continue;
+
+    for (int parts = 1 + length / 0.005, part = 0; part <= parts; part++) {
+      passage_Position at = part_way(a, b, (double)part / parts);
+      double sailed = great_circle_miles(at, asked->from), left = great_circle_miles(at, asked->to);
+      double offing = asked->offing;
+      if (sailed <= 2 * asked->offing) offing = fmin(offing, start_room / 2);
+      if (left <= 2 * asked->offing) offing = fmin(offing, end_room / 2);
+      if (sailed > 0.5 && left > 0.5) offing = fmax(offing, 0.1);
+      lost = fmax(lost, offing - miles_from_land(world, at));
+    }
+  }
+  return lost;
+}
+
 // Prints each rule that a route breaks.
 static inline bool keeps_the_rules(const char *name, const World *world, const passage_Route *route) {
   Log log = steer(world, route);
@@ -176,6 +201,8 @@ static inline bool keeps_the_rules(const char *name, const World *world, const p
   if (log.went_aground) kept = false, printf("%s: goes aground\n", name);
   if (log.most_wind > world->request.max_wind) kept = false, printf("%s: meets %.2f knots\n", name, log.most_wind);
   if (log.stray > 0.05) kept = false, printf("%s: strays %.3f miles\n", name, log.stray);
+  double lost = offing_lost(world, route);
+  if (lost > ROUNDING_MILES) kept = false, printf("%s: comes %.4f miles inside its offing\n", name, lost);
   return kept;
 }
 
