@@ -15,6 +15,8 @@ None.
 5. **A detour isn't thrown away for looking slow today** when it catches better wind tomorrow.
 6. **The departure that I'm told is best really is the best** of those that arrive.
 7. **When I cancel, planning stops,** and half a plan is never passed off as a whole one.
+8. **Away from the two ends, my route keeps the offing that I asked for,** at every place on it.
+   README.md says how it's eased near them.
 
 ## Other rules
 - A boat has arrived when it's within 0.1 miles of the destination, with no land between.
@@ -27,9 +29,7 @@ None.
   grid's nodes, so opposing gales don't cancel, and it also holds a quarter of a mile around the
   track. A leg's `peak_wind` and the roughest stretch are measured the same way.
 - The roughest stretch is the time around the route's most wind that stays within a knot of it.
-- The skipper gives an offing of 0.1 to 20 miles. Within two offings of the start or the
-  destination, the boat need keep only half of that end's own distance from land, if that's less.
-  So a long channel is closed if it's narrower than two offings.
+- The skipper gives an offing of 0.1 to 20 miles.
 - A destination that can't be reached by water gives `outlasts_forecast`, like one that's too far.
   That route ends as near as it can in a straight line, which may be on the wrong side of the land.
 - Both ends have to be inside both forecasts, and a route never leaves them. So it can't cross the

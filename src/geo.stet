@@ -226,3 +226,12 @@ pub fn Line.shares_within(self, miles: F64, point: Point, narrowing: F64) -> (F6
   half = max(0.0, miles * miles - abeam * abeam).sqrt()
   (((ahead - half) / length).clamp(0.0, 1.0), ((ahead + half) / length).clamp(0.0, 1.0))
 }
+
+// Returns the point that's a share of the way along, from 0 to 1.
+pub fn Line.part_way(self, share: F64) -> Point {
+  Point { x: number_between(@from.x, @to.x, share), y: number_between(@from.y, @to.y, share) }
+}
+
+fn number_between(from: Int, to: Int, share: F64) -> Int {
+  from + ((F64(to - from) * share).round().to_int() else panic("a share is from 0 to 1"))
+}

@@ -33,11 +33,15 @@ const max_offing = 20.0
 // For the same reason, the wind limit also holds this many miles to each side of the track.
 const wind_margin = 0.25
 
+// Only within this many miles of an end is the offing ever eased to less than `min_offing`.
+const harbor_miles = 0.5
+
 // A step that begins this many miles from an end may pass through its harbor.
 const near_an_end = 2.0
 
-// An end of the passage, and the offing that's kept near it.
-pub data End { point: Point, offing: F64 }
+// An end of the passage, and the offing that's kept near it. Measured by `narrowing`, no place
+// around it seems nearer than it is.
+pub data End { point: Point, offing: F64, narrowing: F64 }
 
 pub type Voyage {
   pub readonly sea: read Sea,
@@ -68,8 +72,14 @@ fn end_at(sea: Sea, position: Position, offing: F64) -> End fails PlaceFault {
   if not sea.covers_place(point) { fail :outside_forecast }
   if sea.chart.is_land(point) { fail :on_land }
 
+  toward_equator = max(0.0, F64(point.y.abs()) - max(offing, harbor_miles) * geo.mile)
+
   // A boat has to be able to leave a harbor, so there it keeps just half of the room that it has.
-  End { point, offing: sea.chart.sea_room(point, 2.0 * offing) / 2.0 }
+  End {
+    point,
+    offing: sea.chart.sea_room(point, 2.0 * offing) / 2.0,
+    narrowing: geo.narrowing_at(toward_equator),
+  }
 }
 
 // Why a step can't be sailed.
@@ -108,36 +118,64 @@ pub fn Voyage.check(self, step: Step) fails Obstacle {
 fn Voyage.check_run(self, from: Fix, to: Fix, bend: F64) fails Obstacle {
   if not @sea.wind.is_within(@window(from, to, wind_margin), @max_wind) { fail :wind }
 
-  track = Line { from: from.point, to: to.point }
-  narrowing = from.point.narrowing()
-
   // However far the offing is eased, there has to be room for the boat to be off its track.
-  room = max(@offing_for(track, narrowing), from.doubt + 2.0 * bend)
-  if not @sea.chart.is_clear(track, room, narrowing) { fail :land }
+  track = Line { from: from.point, to: to.point }
+  if not @keeps_offing(track, from.doubt + 2.0 * bend) { fail :land }
+}
+
+// Says whether each place on a track keeps its own offing, and at least `least` miles from land.
+fn Voyage.keeps_offing(self, track: Line, least: F64) -> Bool {
+  if @is_clear(track, max(@offing, least)) { return true }
+
+  // The offing only changes where the track crosses a circle around an end, so it's cut there.
+  var cuts = List<F64>()
+  for end in [@start, @destination] {
+    for miles in [harbor_miles, 2.0 * @offing] {
+      if track.shares_within(miles, end.point, end.narrowing) is some((enters, leaves)) {
+        cuts.extend([enters, leaves])
+      }
+    }
+  }
+
+  if cuts.is_empty() { return false }
+  cuts.extend([0.0, 1.0])
+  cuts.sort_by(share => share)
+  cuts.dedup()
+  every i in 1..cuts.size {
+    part = Line { from: track.part_way(cuts[i - 1]), to: track.part_way(cuts[i]) }
+    @is_clear(part, max(@offing_at(part.part_way(0.5)), least))
+  }
+}
+
+// Within two offings of an end, a boat keeps only the offing that there's room for at that end.
+fn Voyage.offing_at(self, point: Point) -> F64 {
+  var offing = @offing, is_in_harbor = false
+  for end in [@start, @destination] {
+    miles = end.point.offset_to(point, end.narrowing).length()
+    if miles <= 2.0 * @offing { offing = min(offing, end.offing) }
+    if miles <= harbor_miles { is_in_harbor = true }
+  }
+
+  if is_in_harbor { offing } else { max(offing, min_offing) }
+}
+
+// Measures as if the land were on the side toward the pole, so that it never seems further off
+// than it is.
+fn Voyage.is_clear(self, track: Line, miles: F64) -> Bool {
+  toward_pole = F64(max(track.from.y.abs(), track.to.y.abs())) + miles / 2.0 * geo.mile
+  @sea.chart.is_clear(track, miles, geo.narrowing_at(toward_pole))
 }
 
 // Says whether a boat could stray this many miles from a straight run, and still meet no obstacle.
 pub fn Voyage.has_room(self, from: Fix, to: Fix, miles: F64) -> Bool {
   track = Line { from: from.point, to: to.point }
   @sea.wind.is_within(@window(from, to, wind_margin + miles), @max_wind)
-    and @sea.chart.is_clear(track, @offing + miles, from.point.narrowing())
+    and @is_clear(track, @offing + miles)
 }
 
 // Says whether a place is within this many miles of the offing.
 pub fn Voyage.is_near_land(self, point: Point, miles: F64) -> Bool {
-  not @sea.chart.is_clear(Line { from: point, to: point }, @offing + miles, point.narrowing())
-}
-
-// Within two offings of an end, a track keeps only the offing that there's room for at that end.
-fn Voyage.offing_for(self, track: Line, narrowing: F64) -> F64 {
-  var offing = @offing
-  for end in [@start, @destination] {
-    if end.offing < offing and track.gap_to_point(end.point, narrowing) <= 2.0 * @offing {
-      offing = end.offing
-    }
-  }
-
-  offing
+  not @is_clear(Line { from: point, to: point }, @offing + miles)
 }
 
 // Returns a strength that the wind doesn't pass while the boat goes from one fix to another.

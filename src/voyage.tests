@@ -24,8 +24,11 @@ test "a step can't jump a breakwater, or pass inside the offing" {
 test "near an end that's close to land, a boat keeps half of the room that's there" {
   sea = northerly([island(-50.0, -9.0, 50.0, -0.2)])
   voyage = Voyage.new(sea, sloop(), eastward())
-  expect reach(voyage, each(-30.0, 28.5), 0.0) succeeds
-  expect reach(voyage, -30.0, -0.15) fails :land
+  expect reach(voyage, each(-30.2, 29.01), 0.0) succeeds
+  expect reach(voyage, -30.2, -0.15) fails :land
+
+  // Part of each of these is more than two offings from its end.
+  expect reach(voyage, each(-30.0, 28.5), 0.0) fails :land
   expect reach(voyage, 0.0, 0.0) fails :land
 }
 
