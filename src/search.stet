@@ -7,6 +7,7 @@ import ./route { Order }
 import ./sailing { Helm, Step, Tack, heading_of }
 import ./sea { Fix, Weather }
 import ./voyage { Voyage }
+import ./wind { Window }
 import ./yacht { step_seconds }
 
 const hour = 3600
@@ -27,6 +28,10 @@ const inshore_miles = 1.0
 
 // How many miles an estimate of an hour's run is allowed to be out by.
 const reckoning_error = 0.5
+
+// The water around a boat is checked once for all of its helms, as far as it could go at this many
+// knots. A run that goes further is checked by itself.
+const clearing_knots = 12.0
 
 // Of two boats that are nearly level, the one that has given its crew less work is kept. Otherwise
 // a route would tack or alter course for every sliver that it gained in a contest. This is how many
@@ -119,41 +124,53 @@ fn Search.fan_out(edit self, fleet: [Node], detail: Detail) {
     parent = @history.size
     @history.push(node)
     seconds = @hour_end - node.fix.time
-    weather = weather_ahead(@voyage, node.fix, seconds)
+    is_near = is_approaching(@voyage, node.fix)
+    held = if is_near { min(seconds, step_seconds) } else { seconds }
+    weather = weather_ahead(@voyage, node.fix, held)
+    miles = clearing_knots * F64(held) / F64(hour)
+    clearing = @voyage.clearing(node.fix, held, miles, max(inshore_miles, reckoning_error))
     for helm in choices(@voyage, node, weather) {
       handicap = node.handicap + if helm == node.helm { 0.0 } else { miles_per_new_helm }
       run = Node { ..node, helm, parent, handicap }
-      guess = sailing.reckon(@voyage.yacht, node.fix, node.tack, helm, weather, seconds)
-      if guess is some(step) and is_in_open_water(@voyage, step) {
+      if not is_near
+          and sailing.reckon(@voyage.yacht, node.fix, node.tack, helm, weather, seconds)
+            is some(step)
+          and is_in_open_water(@voyage, step, clearing) {
         open_runs.push(run)
         estimates.push(run.after(step).entrant())
       } else {
-        @hold(run)
+        @hold(run, clearing)
       }
     }
   }
 
-  for i in @prune(estimates, detail) { @hold(open_runs[i]) }
+  for i in @prune(estimates, detail) { @hold(open_runs[i], none) }
 }
 
 // Returns the weather where a boat is, halfway through the time that it will hold its next helm.
-fn weather_ahead(voyage: Voyage, fix: Fix, seconds_left: Int) -> Weather {
-  held = if is_approaching(voyage, fix) { min(seconds_left, step_seconds) } else { seconds_left }
+fn weather_ahead(voyage: Voyage, fix: Fix, held: Int) -> Weather {
   halfway = Fix { ..fix, time: fix.time + held / 2 }
   voyage.sea.weather(halfway) else panic("a boat is never outside the forecast")
 }
 
-fn is_in_open_water(voyage: Voyage, run: Step) -> Bool {
+fn is_in_open_water(voyage: Voyage, run: Step, clearing: Window?) -> Bool {
   goal = voyage.destination.point
   track = Line { from: run.from.point, to: run.to.point }
   voyage.sea.covers(run.to)
     and track.gap_to_point(goal, goal.narrowing()) > approach_miles
-    and voyage.has_room(run.from, run.to, reckoning_error)
+    and (stays_in(clearing, run) or voyage.has_room(run.from, run.to, reckoning_error))
+}
+
+fn stays_in(clearing: Window?, step: Step) -> Bool {
+  clearing is some(window)
+    and window.holds(step.from.time, step.from.point)
+    and window.holds(step.to.time, step.to.point)
+    and step.via.all(fix => window.holds(fix.time, fix.point))
 }
 
 // Sails a boat under its helm as far as it can go this hour, and leaves it waiting wherever it may
 // change course.
-fn Search.hold(edit self, first: Node) {
+fn Search.hold(edit self, first: Node, clearing: Window?) {
   var node = first
   while node.fix.time < @hour_end {
     if @arrival is some(best) and best.fix.time <= node.fix.time { return }
@@ -163,10 +180,13 @@ fn Search.hold(edit self, first: Node) {
 
     // A boat may arrive, even if the rest of the step would take it into the quay.
     if arriving_step(@voyage, node, step) is some(last) { @arrive(node.after(last)) }
-    @voyage.check(step) catch _ { return }
+    is_clear = stays_in(clearing, step)
+    if not is_clear {
+      @voyage.check(step) catch _ { return }
+    }
 
     node = node.after(step)
-    node.is_inshore = @voyage.is_near_land(node.fix.point, inshore_miles)
+    node.is_inshore = not is_clear and @voyage.is_near_land(node.fix.point, inshore_miles)
     must_stop = node.fix.time == @hour_end or is_approaching(@voyage, node.fix)
     if must_stop or node.is_inshore { @wait(node) }
     if must_stop { return }

@@ -173,6 +173,19 @@ pub fn Voyage.has_room(self, from: Fix, to: Fix, miles: F64) -> Bool {
     and @is_clear(track, @offing + miles)
 }
 
+// Returns the square that reaches `miles` each way from a fix, for some seconds, if all of it is
+// more than `spare` miles from any obstacle.
+pub fn Voyage.clearing(self, from: Fix, seconds: Int, miles: F64, spare: F64) -> Window? {
+  later = Fix { ..from, time: from.time + seconds }
+  to_corner = 1.5 * miles
+  if not @has_room(from, later, to_corner + spare) { return none }
+  Window {
+    start: from.time,
+    end: later.time,
+    area: from.point.bounds().widened(miles, from.point.narrowing()),
+  }
+}
+
 // Says whether a place is within this many miles of the offing.
 pub fn Voyage.is_near_land(self, point: Point, miles: F64) -> Bool {
   not @is_clear(Line { from: point, to: point }, @offing + miles)

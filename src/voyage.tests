@@ -83,6 +83,19 @@ test "a wide offing is kept in high latitudes, where the meridians close in" {
   }
 }
 
+test "a clearing has room to spare at its corners, until its last second" {
+  // The wind passes 25 knots after 8 minutes.
+  rising = forecast(60, 60, 1, (hour, _, _) => wind_from(0.0, 21.0 + 30.0 * hour))
+  sea = Sea.new(rising, none, [outline([(4.0, 4.0)])])
+  voyage = Voyage.new(sea, sloop(), eastward())
+  from = Fix { time: midnight, point: point(0.0, 0.0) }
+  expect voyage.clearing(from, 480, 2.0, 1.0) is some(window)
+    and window.holds(midnight + 480, point(2.0, -2.0))
+    and not window.holds(midnight, point(2.01, 0.0))
+  expect voyage.clearing(from, 481, 2.0, 1.0) is none
+  expect voyage.clearing(from, 480, 3.0, 1.0) is none
+}
+
 test "beside a quay, a boat keeps room for the doubt about where it is" {
   sea = northerly([island(29.0, -9.0, 31.0, -0.004)])
   voyage = Voyage.new(sea, sloop(), eastward())

@@ -123,7 +123,7 @@ pub fn Wind.is_within(self, window: Window, limit: Strength) -> Bool {
   true
 }
 
-pub spec fn Window.holds(self, time: Int, point: Point) -> Bool {
+pub fn Window.holds(self, time: Int, point: Point) -> Bool {
   @start <= time <= @end
     and @area.west <= point.x <= @area.east
     and @area.south <= point.y <= @area.north
