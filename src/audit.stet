@@ -24,15 +24,19 @@ fn is_safe_between(sea: Sea, max_wind: Strength, from: Fix, to: Fix) -> Bool {
 
 // A wake is where a steered boat is at every second. That's too many fixes to try each against the
 // whole chart, so they're put in a box, and only the edges that reach into that are tried.
-pub fn is_safe_wake(sea: Sea, max_wind: Strength, wake: [Fix]) -> Bool {
+pub fn stays_afloat(sea: Sea, wake: [Fix]) -> Bool {
+  require not wake.is_empty()
+
+  area = box_around(wake).area
+  sea.chart.edges.all(edge => not edge.line.bounds().overlaps(area) or misses(wake, edge.line))
+}
+
+// Holds a wake's whole box to the limit, so the wake should be a short one.
+pub fn stays_within_limit(sea: Sea, max_wind: Strength, wake: [Fix]) -> Bool {
   require not wake.is_empty()
 
   box = box_around(wake)
-  sea.wind.covers_all(box)
-    and sea.wind.peak(box) <= max_wind
-    and sea.chart.edges.all(
-      edge => not edge.line.bounds().overlaps(box.area) or misses(wake, edge.line)
-    )
+  sea.wind.covers_all(box) and sea.wind.peak(box) <= max_wind
 }
 
 fn box_around(wake: [Fix]) -> Window {
@@ -114,10 +118,9 @@ pub proof fn never_outlasts_the_forecast(sea: Sea, max_wind: Strength, track: [F
   claim if sea.current is some(current) { track[i].time <= current.time.last() }
 }
 
-// **Steering.** From each second of a safe wake to the next, the boat is never on a coast.
+// **Steering.** From each second of a wake that passes to the next, the boat is never on a coast.
 pub proof fn a_wake_never_meets_a_coast(
   sea: Sea,
-  max_wind: Strength,
   wake: [Fix],
   i: Int,
   edge: Int,
@@ -125,7 +128,7 @@ pub proof fn a_wake_never_meets_a_coast(
   b: Int,
   whole: Int,
 ) {
-  require 1 <= i < wake.size, is_safe_wake(sea, max_wind, wake), 0 <= edge < sea.chart.edges.size
+  require 1 <= i < wake.size, stays_afloat(sea, wake), 0 <= edge < sea.chart.edges.size
 
   spec line = Line { from: wake[i - 1].point, to: wake[i].point }
 
@@ -145,7 +148,7 @@ pub proof fn a_wake_never_has_too_much_wind(
   time: Int,
   point: Point,
 ) {
-  require 1 <= i < wake.size, is_safe_wake(sea, max_wind, wake)
+  require 1 <= i < wake.size, stays_within_limit(sea, max_wind, wake)
 
   spec (from, to) = (wake[i - 1], wake[i])
 

@@ -26,20 +26,18 @@ test "a track may not leave the forecast, or go back in time" {
   expect not is_safe(sea(), 3000, track([(1.0, 0.0), each((4.1, 0.0), (2.0, -61.0), (0.5, 0.0))]))
 }
 
-test "a wake is held to the same coasts and limit" {
-  expect is_safe_wake(sea(), 3000, track([(0.0, 0.0), (1.0, 5.0), (4.0, 19.99)]))
-  expect not is_safe_wake(sea(), 2999, track([(0.0, 0.0), (1.0, 5.0), (3.0, 15.0)]))
-  expect not is_safe_wake(sea(), 3000, track([
-    (0.0, 15.0),
-    (0.5, each(20.0, 21.0, -61.0)),
-    (1.0, 15.0),
-  ]))
+test "a wake is held to the limit, and to the forecast" {
+  wake = track([(0.0, 0.0), (1.0, 5.0), (3.0, 15.0)])
+  expect stays_within_limit(sea(), 3000, wake) and not stays_within_limit(sea(), 2999, wake)
+  expect not stays_within_limit(sea(), 3000, track([(0.0, 15.0), (0.5, -61.0), (1.0, 15.0)]))
+}
+
+test "a wake may not cross a coast, or touch one" {
+  east = each(19.99, 20.0, 21.0)
+  expect stays_afloat(sea(), track([(0.0, 15.0), (0.5, east), (1.0, 15.0)])) == (east < 20.0)
 }
 
 test "a wake may curl around the end of a breakwater" {
-  corners = [(19.0, 4.0), (20.0, 5.1), (21.0, 4.0)]
-  expect is_safe_wake(sea(), 3000, corners.map(((east, north)) => Fix {
-    time: hours(0.0),
-    point: point(east, north),
-  }))
+  corners = [point(19.0, 4.0), point(20.0, 5.1), point(21.0, 4.0)]
+  expect stays_afloat(sea(), corners.map(corner => Fix { time: hours(0.0), point: corner }))
 }

@@ -13,20 +13,30 @@ import ./voyage { Voyage }
 // The promise is 0.05 miles. Half is left for the skipper, whose reckoning isn't exact either.
 const max_stray = 0.025
 
+// Looking through the whole chart is slow, so that's done for this many seconds of wake at a time.
+const seconds_per_look = 3600
+
 // Says whether the boat is safe all the way, and is at each point of the track when promised.
 pub fn passes(voyage: Voyage, route: Route) -> Bool {
   var boat = Fix { time: route.start.time, point: voyage.start.point }, leg = 0
+  var wake: List<Fix> = [boat]
   for promised in route.track[1..] {
     while route.legs[leg].to.time < promised.time { leg += 1 }
-    wake = steer(voyage, route.legs[leg], boat, promised.time) else return false
-    if not audit.is_safe_wake(voyage.sea, voyage.max_wind, wake) { return false }
+    part = steer(voyage, route.legs[leg], boat, promised.time) else return false
+    if not audit.stays_within_limit(voyage.sea, voyage.max_wind, part) { return false }
 
-    boat = wake[wake.size - 1]
+    boat = part[part.size - 1]
     place = voyage.sea.point(promised.position) else panic("a route is on the globe")
     if boat.point.miles_to(place) > max_stray { return false }
+
+    wake.extend(part[1..])
+    if wake.size > seconds_per_look {
+      if not audit.stays_afloat(voyage.sea, wake) { return false }
+      wake = [boat]
+    }
   }
 
-  true
+  audit.stays_afloat(voyage.sea, wake)
 }
 
 // Returns where the boat is at each second of part of a leg, or none if it leaves the forecast.

@@ -16,7 +16,7 @@ fn dogleg() -> Route {
   voyage = Voyage.new(sea, sloop(), eastward())
   route.follow(voyage, Fix { time: midnight, point: voyage.start.point }, none, [
     Order { helm: :steer(90), until: hours(1.0) },
-    Order { helm: :steer(315), until: hours(2.0) },
+    Order { helm: :steer(315), until: hours(1.5) },
   ])
 }
 
@@ -29,9 +29,9 @@ test "a route fails if a leg has the wrong heading, or leaves out its turn" {
 }
 
 test "a route fails if the boat is set too far from its track" {
-  knots = each(0.01, 0.015)
+  knots = each(0.015, 0.02)
   sea = Sea.new(steady(wind_from(0.0, 12.0), 3), steady(Vector { east: 0.0, north: knots }, 3), [])
-  expect passes_in(sea, dogleg()) == (2.0 * knots < max_stray)
+  expect passes_in(sea, dogleg()) == (1.5 * knots < max_stray)
 }
 
 test "a route fails if the boat touches land that the track clears" {
@@ -39,6 +39,10 @@ test "a route fails if the boat touches land that the track clears" {
   sea = Sea.new(steady(wind_from(0.0, 12.0), 3), set, [outline([(3.0, 0.001), (3.0, 0.1)])])
   expect not passes_in(sea, dogleg())
   expect passes_in(northerly([outline([(3.0, 0.001), (3.0, 0.1)])]), dogleg())
+}
+
+test "a route fails for land in its last minutes" {
+  expect not passes_in(northerly([outline([(5.4, 1.4), (5.6, 1.6)])]), dogleg())
 }
 
 test "a route fails if the boat meets too much wind" {
