@@ -3,7 +3,7 @@
 set -eu
 
 stet build --lib c passage.stet -o dist/c
-for caller in plotter replay firmware cases coast; do
+for caller in plotter replay firmware cases coast eddies; do
   cc -O2 -Wall -Wextra -Werror -iquote dist/c "hosts/c/$caller.c" dist/c/passage_rt.c \
     dist/c/libpassage.a -pthread -lm -o "dist/$caller"
 done
@@ -18,9 +18,11 @@ dist/cases &
 cases=$!
 dist/coast 24 &
 coast=$!
+dist/eddies 18 1 &
+eddies=$!
 
 status=0
-for job in $plotter $replay $firmware $cases $coast; do wait "$job" || status=1; done
+for job in $plotter $replay $firmware $cases $coast $eddies; do wait "$job" || status=1; done
 [ "$status" = 0 ]
 
 cat dist/plotter.txt
