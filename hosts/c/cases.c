@@ -131,6 +131,17 @@ static void goes_straight_through_a_strait(void) {
   free_world(&world);
 }
 
+// Care near land mustn't slow a passage in open water by more than 1%. These are the seconds to beat,
+// with the wind from every 30 degrees.
+static void loses_no_time_in_open_water(void) {
+  static const double steady[] = {15429, 16615, 23488, 27148, 23523, 16615, 15429, 15205, 17143, 19490, 17143, 15205};
+  static const double veering[] = {21040, 19594, 19281, 19735, 17696, 16563, 17286, 16618, 16699, 17457, 16603, 17421};
+  for (size_t i = 0; i < COUNT(steady); i++) {
+    arrives_within(1.01 * steady[i] / HOUR, "a steady wind in open water", eastward(30 * i, 30 * i, 1, 0.5));
+    arrives_within(1.01 * veering[i] / HOUR, "a veering wind in open water", eastward(30 * i, 30 * i + 90, 1, 0.5));
+  }
+}
+
 int main(void) {
   arrives_within(7, "a backing wind off a long headland", past_a_headland_to_a_quay(225, 135, 28, -2));
   arrives_within(7, "a veering wind off a short headland", past_a_headland_to_a_quay(45, 135, 28, -1));
@@ -140,6 +151,7 @@ int main(void) {
   gives_the_headland_room(from_a_quay_past_a_headland(), place(1.5, -0.5));
   gives_the_headland_room(past_a_headland_to_a_quay(225, 135, 28, -2), place(28, -2));
   goes_straight_through_a_strait();
+  loses_no_time_in_open_water();
   arrives_within(48, "a day in a swinging wind", a_day_in_a_swinging_wind());
 
   for (int bearing = 0; bearing < 360; bearing += 30) {
