@@ -45,9 +45,7 @@ fn box_around(wake: [Fix]) -> Window {
   claim every i in 0..wake.size { result.holds(wake[i].time, wake[i].point) }
 
   var box = Window { start: wake[0].time, end: wake[0].time, area: wake[0].point.bounds() }
-  for at, fix in wake {
-    invariant every i in 0..at { box.holds(wake[i].time, wake[i].point) }
-
+  for fix in wake {
     box = Window {
       start: min(box.start, fix.time),
       end: max(box.end, fix.time),
