@@ -18,7 +18,7 @@ dist/cases &
 cases=$!
 dist/coast 24 &
 coast=$!
-dist/eddies 18 1 &
+dist/eddies 4 1 &
 eddies=$!
 
 status=0

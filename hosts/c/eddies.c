@@ -56,5 +56,8 @@ int main(int argc, char **argv) {
     try_passage(seed, 4, 0.5);
   }
   for (int seed = 0; seed < atoi(argv[2]); seed++) try_passage(seed, 8, 0.1);
+
+  // Here, as in the first maelstrom, a rehearsal with one boat would pass a route that strays.
+  try_passage(17, 4, 0.5);
   return failures > 0;
 }
