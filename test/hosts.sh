@@ -8,21 +8,22 @@ for caller in plotter replay firmware cases coast eddies; do
     dist/c/libpassage.a -pthread -lm -o "dist/$caller"
 done
 
-dist/plotter > dist/plotter.txt &
-plotter=$!
-dist/replay 8 &
-replay=$!
-dist/firmware &
-firmware=$!
-dist/cases &
-cases=$!
-dist/coast 24 &
-coast=$!
-dist/eddies 4 1 &
-eddies=$!
+jobs=
+start() {
+  "$@" &
+  jobs="$jobs $!"
+}
+
+start dist/plotter > dist/plotter.txt
+start dist/replay 0 1 2 3
+start dist/replay 4 5 6 7
+start dist/firmware
+start dist/cases
+start dist/coast 24
+start dist/eddies 4 1
 
 status=0
-for job in $plotter $replay $firmware $cases $coast $eddies; do wait "$job" || status=1; done
+for job in $jobs; do wait "$job" || status=1; done
 [ "$status" = 0 ]
 
 cat dist/plotter.txt

@@ -1,7 +1,7 @@
 // Steers the returned headings through random seas, and checks that the boat stays off the land,
 // stays within the wind limit and arrives when it was promised.
 //
-// Its argument is how many seas to try.
+// Its arguments are the numbers of the seas to try.
 
 #include "skipper.h"
 
@@ -42,34 +42,53 @@ static World random_world(int seed) {
   return world;
 }
 
-// Returns whether the passage arrived.
-static bool try_sea(int seed) {
+// What there is to beat in each sea: the hours that it takes, or else the miles that are left when the
+// forecast ends. Where it's too windy to start, the skipper first waits for some hours.
+static const struct { double hours, miles_to_go; int wait; } marks[] = {
+    {.hours = 64.6}, {.miles_to_go = 69.4}, {.hours = 58.9}, {.hours = 63.1},
+    {.hours = 65.2, .wait = 12}, {.miles_to_go = 8.7}, {.hours = 56.9}, {.hours = 76.0},
+};
+
+static void is_too_windy_to_start(const World *world) {
+  passage_Plan plan = plan_in(world);
+  EXPECT(plan.passages.data[0].outcome.kind == passage_Outcome_too_windy_to_start);
+  EXPECT(sample(&world->wind, world->departure, world->request.from).strength > world->request.max_wind);
+  passage_drop_Plan(&plan);
+}
+
+static void try_sea(size_t seed) {
+  EXPECT(seed < COUNT(marks));
   World world = random_world(seed);
+  if (marks[seed].wait > 0) is_too_windy_to_start(&world);
+  world.departure += marks[seed].wait * HOUR;
+
   passage_Plan plan = plan_in(&world);
   const passage_Outcome *outcome = &plan.passages.data[0].outcome;
   const passage_Route *route = route_of(outcome);
-  bool arrives = outcome->kind == passage_Outcome_arrives;
-  if (route) {
-    Log log = steer(&world, route);
-    printf("sea %d: %s after %.1f h, and strays %.3f miles\n", seed, arrives ? "arrives" : "outlasts",
-           (double)(route->end.time - world.departure) / HOUR, log.stray);
-    EXPECT(!log.went_aground && !log.was_on_wrong_tack);
-    EXPECT(log.most_wind <= world.request.max_wind && !log.passed_a_peak);
-    EXPECT(log.most_wind <= route->roughest.peak_wind && route->roughest.peak_wind < log.most_wind + 1);
-    EXPECT(log.stray <= 0.05 && offing_lost(&world, route) <= ROUNDING_MILES);
-    EXPECT(arrives ? miles_between(route->end.position, world.request.to) < 0.101 : route->end.time == world.wind.end);
+  EXPECT(route);
+
+  Log log = steer(&world, route);
+  double hours = (double)(route->end.time - world.departure) / HOUR;
+  double miles_to_go = great_circle_miles(route->end.position, world.request.to);
+  printf("sea %zu: %.1f miles to go after %.1f h, and strays %.3f miles\n", seed, miles_to_go, hours, log.stray);
+  EXPECT(!log.went_aground && !log.was_on_wrong_tack);
+  EXPECT(log.most_wind <= world.request.max_wind && !log.passed_a_peak);
+  EXPECT(log.most_wind <= route->roughest.peak_wind && route->roughest.peak_wind < log.most_wind + 1);
+  EXPECT(log.stray <= 0.05 && offing_lost(&world, route) <= ROUNDING_MILES);
+  EXPECT(fabs(route->miles_to_go - miles_to_go) <= ROUNDING_MILES);
+  if (marks[seed].hours > 0) {
+    EXPECT(outcome->kind == passage_Outcome_arrives && miles_to_go <= 0.1 + ROUNDING_MILES);
+    EXPECT(hours <= 1.01 * marks[seed].hours);
   } else {
-    printf("sea %d: no route (outcome %d)\n", seed, outcome->kind);
+    EXPECT(outcome->kind == passage_Outcome_outlasts_forecast && route->end.time == world.wind.end);
+    EXPECT(miles_to_go <= marks[seed].miles_to_go + 1);
   }
 
   passage_drop_Plan(&plan);
   free_world(&world);
-  return arrives;
 }
 
 int main(int argc, char **argv) {
-  EXPECT(argc == 2);
-  int seas = atoi(argv[1]), arrivals = 0;
-  for (int seed = 0; seed < seas; seed++) arrivals += try_sea(seed);
-  EXPECT(2 * arrivals >= seas);
+  EXPECT(argc > 1);
+  for (int i = 1; i < argc; i++) try_sea(atoi(argv[i]));
 }
