@@ -103,6 +103,23 @@ static void arrives_within(double hours, const char *name, World world) {
   free_world(&world);
 }
 
+// The boat is on the wrong tack in a tide, so its route has to begin with a turn, and drift through it.
+static void replans_with_a_turn(double wind, passage_Tack tack, passage_Turn turn) {
+  World world = eastward(wind, wind, 1, 0.5);
+  world.current = filled(world.wind, turning_tide);
+  world.request.to = place(5, 0);
+  world.departure += HOUR + 77;
+  world.tack = (passage_TackOrNone){true, tack};
+  passage_Outcome outcome = replan_in(&world);
+  EXPECT(outcome.kind == passage_Outcome_arrives);
+  const passage_Route *route = &outcome.arrives;
+  EXPECT(route->legs.data[0].turn.is_some && route->legs.data[0].turn.value == turn);
+  EXPECT(!steer(&world, route).was_on_wrong_tack);
+  failures += !keeps_the_rules("a replan on the wrong tack", &world, route);
+  passage_drop_Outcome(&outcome);
+  free_world(&world);
+}
+
 // The tip is more than half a mile from both ends.
 static void gives_the_headland_room(World world, passage_Position tip) {
   passage_Plan plan = plan_in(&world);
@@ -151,6 +168,10 @@ int main(void) {
   gives_the_headland_room(from_a_quay_past_a_headland(), place(1.5, -0.5));
   gives_the_headland_room(past_a_headland_to_a_quay(225, 135, 28, -2), place(28, -2));
   goes_straight_through_a_strait();
+  replans_with_a_turn(50, passage_Tack_starboard, passage_Turn_tack);
+  replans_with_a_turn(160, passage_Tack_port, passage_Turn_tack);
+  replans_with_a_turn(330, passage_Tack_starboard, passage_Turn_gybe);
+  replans_with_a_turn(220, passage_Tack_port, passage_Turn_gybe);
   loses_no_time_in_open_water();
   arrives_within(48, "a day in a swinging wind", a_day_in_a_swinging_wind());
 

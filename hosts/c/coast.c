@@ -1,5 +1,5 @@
 // Draws passages between anchorages on a ragged, tidal coast, while a front passes. Each route has
-// to keep the rules when its headings are steered.
+// to keep the rules when its headings are steered. So does one that's replanned late in the passage.
 //
 // Its argument is how many passages to draw.
 
@@ -85,9 +85,26 @@ static World coastal_world(int seed) {
   return world;
 }
 
+static int failures, replans, replans_that_arrive, opening_turns;
+
+// Three quarters of the way along its track, the boat is on either tack, whichever was planned.
+static void replan_late(int seed, World world, const passage_Route *planned) {
+  passage_Waypoint fix = planned->track.data[3 * planned->track.size / 4];
+  world.request.from = fix.position, world.departure = fix.time;
+  world.tack = (passage_TackOrNone){true, seed / 2 % 2 ? passage_Tack_port : passage_Tack_starboard};
+
+  char name[48];
+  snprintf(name, sizeof name, "passage %d, replanned", seed);
+  passage_Outcome outcome = replan_in(&world);
+  const passage_Route *route = route_of(&outcome);
+  replans++, replans_that_arrive += outcome.kind == passage_Outcome_arrives;
+  if (route) failures += !keeps_the_rules(name, &world, route), opening_turns += route->legs.data[0].turn.is_some;
+  passage_drop_Outcome(&outcome);
+}
+
 int main(int argc, char **argv) {
   EXPECT(argc == 2);
-  int passages = atoi(argv[1]), arrivals = 0, failures = 0;
+  int passages = atoi(argv[1]), arrivals = 0;
   for (int seed = 0; seed < passages; seed++) {
     char name[32];
     snprintf(name, sizeof name, "passage %d", seed);
@@ -96,6 +113,7 @@ int main(int argc, char **argv) {
     const passage_Outcome *outcome = &plan.passages.data[0].outcome;
     arrivals += outcome->kind == passage_Outcome_arrives;
     if (route_of(outcome)) failures += !keeps_the_rules(name, &world, route_of(outcome));
+    if (outcome->kind == passage_Outcome_arrives) replan_late(seed, world, &outcome->arrives);
     passage_drop_Plan(&plan);
     free_world(&world);
   }
@@ -103,4 +121,7 @@ int main(int argc, char **argv) {
   // Now and then a squall that's over the limit traps the boat.
   printf("%d of %d coastal passages arrive, and %d break a rule\n", arrivals, passages, failures);
   EXPECT(failures == 0 && 100 * arrivals >= 99 * passages);
+
+  printf("%d of %d replans arrive, and %d begin with a turn\n", replans_that_arrive, replans, opening_turns);
+  EXPECT(replans_that_arrive == replans && 4 * opening_turns >= replans);
 }

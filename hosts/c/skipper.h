@@ -9,6 +9,9 @@
 // The library rounds each position to a millionth of a degree.
 #define ROUNDING_MILES 0.0001
 
+// A wind of just 14 knots is a hair over that once it has been split into two floats.
+#define ROUNDING_KNOTS 0.000001
+
 // With no frames of current, the water is still.
 typedef struct {
   passage_Grid wind, current;
@@ -16,6 +19,9 @@ typedef struct {
   size_t coast_count;
   passage_Request request;
   int64_t departure;
+
+  // The tack that the boat is on then, if it's already under way.
+  passage_TackOrNone tack;
 } World;
 
 static inline void free_world(World *world) {
@@ -24,16 +30,31 @@ static inline void free_world(World *world) {
   for (size_t i = 0; i < world->coast_count; i++) free(world->coasts[i].points.data);
 }
 
-// The caller drops the plan.
-static inline passage_Plan plan_in(const World *world) {
+static inline passage_Sea sea_of(const World *world) {
   passage_GridOrNone current = {world->current.frames > 0, world->current};
   passage_SeaOrSeaFault sea = passage_Sea_new(&world->wind, current, (passage_CoastSlice){world->coasts, world->coast_count});
   EXPECT(sea.kind == passage_SeaOrSeaFault_ok);
+  return sea.ok;
+}
+
+// The caller drops the plan.
+static inline passage_Plan plan_in(const World *world) {
+  passage_Sea sea = sea_of(world);
   passage_PlanOrProblem plan =
-      passage_plan(&sea.ok, &sloop, &world->request, (passage_IntSlice){&world->departure, 1}, keep_going, NULL);
+      passage_plan(&sea, &sloop, &world->request, (passage_IntSlice){&world->departure, 1}, keep_going, NULL);
   EXPECT(plan.kind == passage_PlanOrProblem_ok);
-  passage_drop_Sea(&sea.ok);
+  passage_drop_Sea(&sea);
   return plan.ok;
+}
+
+// The caller drops the outcome.
+static inline passage_Outcome replan_in(const World *world) {
+  passage_Sea sea = sea_of(world);
+  passage_OutcomeOrProblem outcome =
+      passage_replan(&sea, &sloop, &world->request, world->departure, world->tack, keep_going, NULL);
+  EXPECT(outcome.kind == passage_OutcomeOrProblem_ok);
+  passage_drop_Sea(&sea);
+  return outcome.ok;
 }
 
 static inline const passage_Route *route_of(const passage_Outcome *outcome) {
@@ -103,12 +124,31 @@ static inline double miles_between(passage_Position a, passage_Position b) {
 }
 
 typedef struct {
-  bool went_aground, was_on_wrong_tack, passed_a_peak;
+  bool went_aground, was_on_wrong_tack, had_a_wrong_turn;
   double most_wind;
+
+  // The most by which the wind passes its leg's `peak_wind`.
+  double over_a_peak;
 
   // The furthest that the boat is from the end of a leg, at the time that was promised for it.
   double stray;
 } Log;
+
+// A leg begins with a turn just when it changes the boat's tack. That's a tack if the wind is then
+// forward of the beam, and a gybe otherwise. Within a degree of the beam, either will do.
+static inline bool has_the_right_turn(const World *world, const passage_Leg *leg, passage_TackOrNone before) {
+  if (!before.is_some) return !leg->turn.is_some;
+  if (!leg->tack.is_some) return false;
+  if (leg->tack.value == before.value) return !leg->turn.is_some;
+  if (!leg->turn.is_some || leg->helm.kind != passage_Helm_steer) return false;
+
+  passage_Position at = leg->from.position;
+  if (at.longitude < world->wind.west) at.longitude += 360;
+  Sample wind = sample(&world->wind, leg->from.time, at), current = sample(&world->current, leg->from.time, at);
+  double eye = atan2(current.east - wind.east, current.north - wind.north) / RADIANS;
+  double angle = fabs(remainder(eye - leg->helm.steer, 360));
+  return leg->turn.value == passage_Turn_tack ? angle < 91 : angle > 89;
+}
 
 static inline Log steer(const World *world, const passage_Route *route) {
   passage_Position at = world->request.from;
@@ -118,6 +158,7 @@ static inline Log steer(const World *world, const passage_Route *route) {
   for (size_t i = 0; i < route->legs.size; i++) {
     const passage_Leg *leg = &route->legs.data[i];
     EXPECT(leg->from.time == time);
+    log.had_a_wrong_turn |= !has_the_right_turn(world, leg, i == 0 ? world->tack : leg[-1].tack);
     int64_t under_way = time;
     if (leg->turn.is_some) under_way += leg->turn.value == passage_Turn_tack ? sloop.tack_seconds : sloop.gybe_seconds;
 
@@ -137,7 +178,7 @@ static inline Log steer(const World *world, const passage_Route *route) {
                                at.longitude + ground.east / HOUR / 60 / cos(at.latitude * RADIANS)};
       log.went_aground |= crosses_land(world, at, next);
       log.most_wind = fmax(log.most_wind, wind.strength);
-      log.passed_a_peak |= wind.strength > leg->peak_wind;
+      log.over_a_peak = fmax(log.over_a_peak, wind.strength - leg->peak_wind);
       at = next;
     }
     log.stray = fmax(log.stray, miles_between(at, leg->to.position));
@@ -200,6 +241,8 @@ static inline bool keeps_the_rules(const char *name, const World *world, const p
   bool kept = true;
   if (log.went_aground) kept = false, printf("%s: goes aground\n", name);
   if (log.most_wind > world->request.max_wind) kept = false, printf("%s: meets %.2f knots\n", name, log.most_wind);
+  if (log.over_a_peak > ROUNDING_KNOTS) kept = false, printf("%s: passes a leg's peak by %g knots\n", name, log.over_a_peak);
+  if (log.had_a_wrong_turn) kept = false, printf("%s: has a wrong turn, or lacks one\n", name);
   if (log.stray > 0.05) kept = false, printf("%s: strays %.3f miles\n", name, log.stray);
   double lost = offing_lost(world, route);
   if (lost > ROUNDING_MILES) kept = false, printf("%s: comes %.4f miles inside its offing\n", name, lost);
