@@ -1,0 +1,94 @@
+// A route that fails its rehearsal is searched for again, with more care.
+
+import ../passage { Outcome, plan, replan }
+import ../src/field { Grid }
+import ../src/geo { Vector }
+import ../src/invented { between, forecast, hours, midnight, open_sea, place, sloop, wind_from }
+import ../src/rehearsal
+import ../src/route
+import ../src/sea { Fix, Sea }
+import ../src/search
+import ../src/voyage { Request, Voyage }
+
+// A narrow sea, where the wind flicks to and fro every 15 seconds. The first search's errors are
+// small, but they add up.
+fn flicking_wind() -> Sea {
+  flicks = forecast(60, 60, 480, (frame, _, _) => wind_from(20.0 + 20.0 * (frame % 2.0), 14.0))
+  open_sea(Grid { ..flicks, south: -0.002, north: 0.002, west: -0.002, end: hours(2.0) })
+}
+
+fn eastward() -> Request { between(place(0.0, 0.0), place(11.0, 0.0)) }
+
+// Returns a departure's outcome, and the hours that the firmware is told of on the way.
+fn watched(sea: Sea, request: Request) -> (Outcome, List<Int>) {
+  var told = List<Int>()
+  made = plan(sea, sloop(), request, [midnight], progress => {
+    told.push((progress.time - midnight) / 3600)
+    true
+  })
+
+  (made.passages[0].outcome, told)
+}
+
+test "the second search saves a passage whose first route fails its rehearsal" {
+  sea = flicking_wind()
+  voyage = Voyage.new(sea, sloop(), eastward())
+  start = Fix { time: midnight, point: voyage.start.point }
+  :arrives(orders) = search.search(voyage, start, none, (_, _) => {}) else panic("it should arrive")
+  first = route.follow(voyage, start, none, orders)
+  expect not rehearsal.passes(voyage, first)
+
+  :arrives(second) = watched(sea, eastward()).0 else panic("it should arrive")
+  expect rehearsal.passes(voyage, second) and (second.end.time - first.end.time).abs() < 120
+}
+
+test "progress starts over for the second search, under the same departure" {
+  var told = List<(Int, Int, F64)>()
+  _ = plan(flicking_wind(), sloop(), eastward(), [midnight - 1, midnight], progress => {
+    told.push((progress.passage, progress.time, progress.miles_to_go.round()))
+    true
+  })
+
+  expect told
+    == [(1, midnight, 11.0), (1, hours(1.0), 5.0), (1, midnight, 11.0), (1, hours(1.0), 5.0)]
+}
+
+test "a cancel stops the second search at once" {
+  // The first search makes two calls.
+  (last_call, is_replan) = each((3, false), (4, true))
+  var calls = 0
+  if is_replan {
+    expect replan(flicking_wind(), sloop(), eastward(), midnight, :port, _ => {
+      calls += 1
+      calls < last_call
+    }) fails :canceled
+  } else {
+    expect plan(flicking_wind(), sloop(), eastward(), [midnight, midnight], _ => {
+      calls += 1
+      calls < last_call
+    }) fails :canceled
+  }
+
+  expect calls == last_call
+}
+
+test "the second search still pays for the tack that the boat is on" {
+  var searches = 0
+  outcome = replan(flicking_wind(), sloop(), eastward(), midnight, :starboard, progress => {
+    if progress.time == midnight { searches += 1 }
+    true
+  })
+
+  expect searches == 2 and outcome is :arrives(found) and found.legs[0].turn is not none
+}
+
+test "a route that fails twice is withheld, and there's no third search" {
+  // The air moves with the water, so the boat can only drift. It's just where the stream divides.
+  stream = forecast(6, 1, 2, (hour, _, north) => Vector {
+    east: 1.0,
+    north: 6.0 * north.clamp(-1.0, 1.0) + 0.001 * (hour - 0.3),
+  })
+
+  (outcome, told) = watched(Sea.new(stream, stream, []), between(place(0.0, 0.0), place(5.0, 0.0)))
+  expect outcome is :no_safe_route and told == [0, 1, 2, 0, 1, 2]
+}
