@@ -10,13 +10,19 @@ import ../src/sea { Fix, Sea }
 import ../src/voyage { Voyage }
 
 const last_hour = 7
-const square_side = geo.degree / 20
 
 data Dinghy { fix: Fix, tack: Tack? }
 
-fn sail_an_hour(voyage: Voyage, from: Dinghy, helm: Helm) -> Dinghy? {
+// How long each helm is held, and how wide a square is. A slow boat has to be able to leave its
+// square in that time.
+table Grain | hours: Int | square_miles: Int {
+  fine      | 1          | 3
+  coarse    | 3          | 5
+}
+
+fn hold(voyage: Voyage, from: Dinghy, helm: Helm, grain: Grain) -> Dinghy? {
   var boat = from
-  for _ in 0..6 {
+  for _ in 0..6 * grain.hours {
     step = voyage.sail(boat.fix, boat.tack, helm, 600) catch _ { return none }
     boat = Dinghy { fix: step.to, tack: step.tack }
   }
@@ -28,16 +34,18 @@ fn miles_left(voyage: Voyage, boat: Dinghy) -> F64 {
   boat.fix.point.miles_to(voyage.destination.point)
 }
 
-// Returns how near to the destination a boat can be when the forecast ends.
-fn plain_search(voyage: Voyage) -> F64? {
+// Returns how near to the destination a boat can be when the forecast ends. A boat is given up once
+// it's more than `patience` miles behind the leader.
+fn plain_search(voyage: Voyage, grain: Grain, patience: F64 = F64.infinity()) -> F64? {
+  square_side = grain.square_miles * geo.degree / 60
   helms = List.filled_by(25, i => if i < 24 { Helm.steer(i * 15) } else { Helm.heave_to })
   var fleet: List<Dinghy> = [
     Dinghy { fix: Fix { time: midnight, point: voyage.start.point }, tack: none },
   ]
-  for _ in 0..last_hour {
+  for _ in 0..(voyage.sea.forecast_end() - midnight) / (3600 * grain.hours) {
     var squares = Map<(Int, Int), Dinghy>()
     for from in fleet {
-      for boat in helms.filter_map(helm => sail_an_hour(voyage, from, helm)) {
+      for boat in helms.filter_map(helm => hold(voyage, from, helm, grain)) {
         square = (boat.fix.point.x.floor_div(square_side), boat.fix.point.y.floor_div(square_side))
         edit kept = squares.get_or_insert(square, boat)
         if miles_left(voyage, boat) < miles_left(voyage, kept) { kept = boat }
@@ -45,8 +53,14 @@ fn plain_search(voyage: Voyage) -> F64? {
     }
 
     fleet = squares.values()
+    lead = try least_left(voyage, fleet)
+    fleet.retain(boat => miles_left(voyage, boat) <= lead + patience)
   }
 
+  least_left(voyage, fleet)
+}
+
+fn least_left(voyage: Voyage, fleet: [Dinghy]) -> F64? {
   miles_left(voyage, try fleet.min_by(boat => miles_left(voyage, boat)))
 }
 
@@ -78,9 +92,41 @@ test "the search gets as far as a plain one" {
   sea = random_sea(each(0..12))
   request = between(place(-40.0, 0.0), place(55.0, 0.0))
   outcome = plan(sea, sloop(), request, [midnight], _ => true).passages[0].outcome
-  if plain_search(Voyage.new(sea, sloop(), request)) is some(miles) {
+  if plain_search(Voyage.new(sea, sloop(), request), :fine) is some(miles) {
     expect outcome is :outlasts_forecast(part)
       and part.end.time == hours(F64(last_hour))
       and part.miles_to_go <= miles + 0.5
   }
+}
+
+// Today's light wind dies after 18 hours. Tomorrow's blows only in a winding band, which is 35 to
+// 45 miles to one side of the straight way.
+fn two_day_sea(seed: Int) -> Sea {
+  var rng = random.new(seed)
+  (today, tomorrow, phase) =
+    (210.0 + rng.float() * 120.0, 180.0 + rng.float() * 180.0, rng.float() * 6.28)
+  aside = (35.0 + 10.0 * rng.float()) * if seed % 2 == 0 { 1.0 } else { -1.0 }
+  wind = forecast(120, 10, 36, (hour, east, north) => {
+    if hour <= 18.0 {
+      return wind_from(today + 30.0 * (hour / 5.0 + phase).sin(), 5.0)
+    }
+
+    is_in_band = (north - aside - 8.0 * (east / 40.0 + phase).sin()).abs() <= 12.0
+    wind_from(tomorrow, if is_in_band { 18.0 } else { 0.5 })
+  })
+
+  Sea.new(wind, none, [island(-20.0, aside - 4.0, -15.0, aside + 4.0)])
+}
+
+test "over a day and a half, the search finds tomorrow's wind as well as a plain one" {
+  set_time_limit(120s)
+  sea = two_day_sea(each(0..4))
+  request = between(place(-115.0, 0.0), place(115.0, 0.0))
+  voyage = Voyage.new(sea, sloop(), request)
+  miles = plain_search(voyage, :coarse) else panic("there's no gale")
+  outcome = plan(sea, sloop(), request, [midnight], _ => true).passages[0].outcome
+  expect outcome is :outlasts_forecast(part) and part.miles_to_go <= miles + 0.5
+
+  // The detour matters here: a search that gives up on slow boats misses it.
+  expect plain_search(voyage, :coarse, patience: 1.0) is some(hasty) and hasty > miles + 20.0
 }
