@@ -10,7 +10,6 @@ import ./src/sailing { Tack }
 import ./src/sea { Fix, Sea }
 import ./src/search
 import ./src/voyage { Request, RequestFault, Voyage }
-import ./src/wind
 import ./src/yacht { Boat }
 
 pub type Outcome =
@@ -57,6 +56,18 @@ export fn plan(
   departures: [Int],
   keep_going: fn(Progress) -> Bool,
 ) -> Plan fails Problem {
+  // A plan is whole: each departure has its passage.
+  claim if succeeds {
+    result.passages.map(passage => passage.departure) == departures
+  }
+
+  // There's advice whenever a passage arrives, and it names the best ones.
+  claim if succeeds {
+    (result.advice is not none) == result.passages.any(passage => passage.outcome is :arrives(_))
+  }
+
+  claim if succeeds and result.advice is some(named) { names_the_best(named, result.passages) }
+
   voyage = Voyage.new(sea, boat, request) catch fault { fail Problem.bad_request(fault) }
   var passages = List<Passage>()
   for index, departure in departures {
@@ -114,6 +125,25 @@ fn depart(
 
 fn showing(passage: Passage) -> Showing? {
   :arrives(found) = passage.outcome else return none
-  peak_wind = wind.at_most(found.roughest.peak_wind) else panic("a wind is never negative")
+  peak_wind = found.roughest.peak_wind
   Showing { departure: passage.departure, arrival: found.end.time, peak_wind }
+}
+
+// Each passage that's named arrives. No other arrival is better, or as good and leaves earlier.
+spec fn names_the_best(named: Advice, passages: [Passage]) -> Bool {
+  passages.get(named.soonest) is some(soonest)
+    and soonest.outcome is :arrives(soon)
+    and passages.get(named.quickest) is some(quickest)
+    and quickest.outcome is :arrives(quick)
+    and passages.get(named.calmest) is some(calmest)
+    and calmest.outcome is :arrives(calm)
+    and every other in passages {
+      if other.outcome is :arrives(rival) {
+        (soon.end.time, soonest.departure) <= (rival.end.time, other.departure)
+          and (quick.end.time - quickest.departure, quickest.departure)
+            <= (rival.end.time - other.departure, other.departure)
+          and (calm.roughest.peak_wind, calmest.departure)
+            <= (rival.roughest.peak_wind, other.departure)
+      }
+    }
 }

@@ -1,7 +1,8 @@
 // Compares the departures, to show whether leaving later would be better.
 
-// What's compared of a passage that arrives. Its wind is in hundredths of a knot.
-pub data Showing { departure: Int, arrival: Int, peak_wind: u16 } where 0 <= departure <= arrival
+// What's compared of a passage that arrives. Its wind is in knots.
+pub data Showing { departure: Int, arrival: Int, peak_wind: F64 }
+  where 0 <= departure <= arrival and peak_wind >= 0.0
 
 // Indexes into a plan's passages. Only passages that arrive are compared, and of those that tie,
 // the one that leaves first is named.
@@ -25,9 +26,10 @@ pub fn advise(showings: [Showing?]) -> Advice? {
       and showings[advice.calmest] is some(calmest)
       and every entry in showings {
         if entry is some(other) {
-          soonest.arrival <= other.arrival
-            and quickest.arrival - quickest.departure <= other.arrival - other.departure
-            and calmest.peak_wind <= other.peak_wind
+          (soonest.arrival, soonest.departure) <= (other.arrival, other.departure)
+            and (quickest.arrival - quickest.departure, quickest.departure)
+              <= (other.arrival - other.departure, other.departure)
+            and (calmest.peak_wind, calmest.departure) <= (other.peak_wind, other.departure)
         }
       }
   }
@@ -41,17 +43,15 @@ pub fn advise(showings: [Showing?]) -> Advice? {
 
 type Measure = arrival | time_at_sea | wind
 
-fn Showing.cost(self, measure: Measure) -> Int {
+fn Showing.beats(self, other: Showing, measure: Measure) -> Bool {
   match measure {
-    :arrival => @arrival
-    :time_at_sea => @arrival - @departure
-    :wind => Int(@peak_wind)
+    :arrival => (@arrival, @departure) < (other.arrival, other.departure)
+    :time_at_sea => (@time_at_sea(), @departure) < (other.time_at_sea(), other.departure)
+    :wind => (@peak_wind, @departure) < (other.peak_wind, other.departure)
   }
 }
 
-fn Showing.beats(self, other: Showing, measure: Measure) -> Bool {
-  (@cost(measure), @departure) < (other.cost(measure), other.departure)
-}
+fn Showing.time_at_sea(self) -> Int { @arrival - @departure }
 
 fn best(showings: [Showing?], measure: Measure) -> Int? {
   claim is_best(showings, result, measure)
