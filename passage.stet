@@ -56,6 +56,10 @@ export fn plan(
   departures: [Int],
   keep_going: fn(Progress) -> Bool,
 ) -> Plan fails Problem {
+  // After a cancel the firmware isn't asked again, and the call fails. Nothing else cancels it.
+  claim before ask(_, _) { not ask returned false }
+  claim (fails :canceled) == (ask returned false)
+
   // A plan is whole: each departure has its passage.
   claim if succeeds {
     result.passages.map(passage => passage.departure) == departures
@@ -90,6 +94,10 @@ export fn replan(
   tack: Tack?,
   keep_going: fn(Progress) -> Bool,
 ) -> Outcome fails Problem {
+  // After a cancel the firmware isn't asked again, and the call fails. Nothing else cancels it.
+  claim before ask(_, _) { not ask returned false }
+  claim (fails :canceled) == (ask returned false)
+
   voyage = Voyage.new(sea, boat, request) catch fault { fail Problem.bad_request(fault) }
   depart(voyage, 0, now, tack, keep_going)
 }
@@ -110,7 +118,7 @@ fn depart(
   for tolerance in [sailing.usual_tolerance, sailing.fine_tolerance] {
     attempt.tolerance = tolerance
     finding = search.search(attempt, start, tack, (time, miles_to_go) => {
-      if not keep_going(Progress { passage, time, miles_to_go }) { fail Problem.canceled }
+      if not ask(keep_going, Progress { passage, time, miles_to_go }) { fail Problem.canceled }
     })
 
     :arrives(orders) | :outlasts_forecast(orders) = finding else break
@@ -122,6 +130,9 @@ fn depart(
 
   :no_safe_route
 }
+
+// Claims can't name a callback's calls, so they all go through here.
+fn ask(keep_going: fn(Progress) -> Bool, progress: Progress) -> Bool { keep_going(progress) }
 
 fn showing(passage: Passage) -> Showing? {
   :arrives(found) = passage.outcome else return none
