@@ -41,6 +41,24 @@ pub fn Point.position(self) -> Position {
   Position { latitude: F64(@y) / F64(degree), longitude: F64(short_way(@x)) / F64(degree) }
 }
 
+// Nothing is lost when a point is given to the caller in degrees.
+pub proof fn a_position_reads_back(point: Point, west: Int) {
+  require west.abs() <= full_circle, west <= point.x < west + full_circle
+
+  claim point.position().point(west) == point
+
+  degrees_read_back(short_way(point.x), 360)
+  degrees_read_back(point.y, 90)
+}
+
+proof fn degrees_read_back(angle: Int, limit: u16) {
+  require -full_circle <= angle <= full_circle, angle.abs() <= limit * degree
+
+  claim to_millionths(F64(angle) / F64(degree), limit) == angle
+
+  prove (F64(angle) / F64(degree) * F64(degree)).round().to_int(-full_circle, full_circle) == angle
+}
+
 // Returns the same angle, as one from -180 degrees up to 180.
 pub fn short_way(angle: Int) -> Int {
   (angle + full_circle / 2).floor_mod(full_circle) - full_circle / 2

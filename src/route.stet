@@ -55,11 +55,65 @@ pub data Order { helm: Helm, until: Int }
 
 const one_knot = 100
 
+// The route shows just these fixes, and its legs run end to end from the first to the last.
+pub spec fn Route.shows(self, track: [Fix]) -> Bool {
+  track.size >= 2
+    and identical(@track, track.map(waypoint))
+    and identical(@start, @track[0])
+    and identical(@end, @track[track.size - 1])
+    and run_end_to_end(@legs, @start, @end)
+    and every leg in @legs {
+      any fix in track { identical(leg.to, waypoint(fix)) }
+    }
+}
+
+spec fn run_end_to_end(legs: [Leg], start: Waypoint, end: Waypoint) -> Bool {
+  legs.size > 0
+    and identical(legs[0].from, start)
+    and identical(legs[legs.size - 1].to, end)
+    and every i in 1..legs.size { identical(legs[i].from, legs[i - 1].to) }
+    and every leg in legs { leg.from.time <= leg.to.time }
+}
+
+spec fn are_joined(steps: [Step]) -> Bool {
+  every i in 1..steps.size { identical(steps[i].from, steps[i - 1].to) }
+    and every step in steps { step.from.time <= step.to.time }
+}
+
+spec fn lead(steps: [Step], from: Fix, to: Fix) -> Bool {
+  if steps.size == 0 { return identical(from, to) }
+  are_joined(steps) and identical(steps[0].from, from) and identical(steps[steps.size - 1].to, to)
+}
+
+// The route shows a track that begins at `start`, and has passed its audit.
+pub spec fn Route.is_audited(self, voyage: Voyage, start: Fix) -> Bool {
+  any track: List<Fix> {
+    @shows(track)
+      and identical(track[0], start)
+      and audit.is_safe(voyage.sea, voyage.max_wind, track)
+  }
+}
+
 // The orders have to be ones that the voyage allows.
 pub fn follow(voyage: Voyage, start: Fix, tack: Tack?, orders: [Order]) -> Route {
+  claim result.is_audited(voyage, start)
+
+  steps = sail_orders(voyage, start, tack, orders)
+  track = fixes(steps)
+  if not audit.is_safe(voyage.sea, voyage.max_wind, track) { panic("a route failed its audit") }
+  describe(voyage, steps, track)
+}
+
+fn sail_orders(voyage: Voyage, start: Fix, tack: Tack?, orders: [Order]) -> List<Step> {
+  claim result.size > 0 and identical(result[0].from, start) and are_joined(result)
+
   var steps = List<Step>(), fix = start, last_tack = tack
   for order in orders {
+    invariant lead(steps, start, fix)
+
     while fix.time < order.until {
+      invariant lead(steps, start, fix)
+
       seconds = min(step_seconds, order.until - fix.time)
       step = voyage.sail(fix, last_tack, order.helm, seconds) catch _ {
         panic("the search has sailed these orders")
@@ -75,12 +129,21 @@ pub fn follow(voyage: Voyage, start: Fix, tack: Tack?, orders: [Order]) -> Route
     steps.push(Step { helm: :heave_to, tack, turn: none, from: start, turned: start, to: start })
   }
 
-  track = fixes(steps)
-  if not audit.is_safe(voyage.sea, voyage.max_wind, track) { panic("a route failed its audit") }
-  describe(voyage, steps, track)
+  steps
+}
+
+spec fn passes_through(track: [Fix], steps: [Step]) -> Bool {
+  track.size > steps.size > 0
+    and identical(track[0], steps[0].from)
+    and identical(track[track.size - 1], steps[steps.size - 1].to)
+    and every step in steps {
+      any fix in track { identical(fix, step.to) }
+    }
 }
 
 fn fixes(steps: [Step]) -> List<Fix> {
+  claim passes_through(result, steps)
+
   var track: List<Fix> = [steps[0].from]
   for step in steps { track.extend(step.track()[1..]) }
   track
@@ -89,6 +152,9 @@ fn fixes(steps: [Step]) -> List<Fix> {
 // Every Route is made here.
 fn describe(voyage: Voyage, steps: [Step], track: [Fix]) -> Route {
   proved require audit.is_safe(voyage.sea, voyage.max_wind, track)
+  proved require are_joined(steps) and passes_through(track, steps)
+
+  claim result.shows(track)
 
   peaks = steps.map(step => peak_wind(voyage, step))
   legs = join_into_legs(steps, peaks)
@@ -115,9 +181,33 @@ fn peak_wind(voyage: Voyage, step: Step) -> Strength {
   peak
 }
 
+fn miles_sailed(step: Step) -> F64 {
+  track = step.track()
+  var miles = 0.0
+  for i in 1..track.size { miles += track[i - 1].point.miles_to(track[i].point) }
+  miles
+}
+
 fn join_into_legs(steps: [Step], peaks: [Strength]) -> List<Leg> {
+  proved require steps.size > 0 and are_joined(steps)
+
+  claim run_end_to_end(result, waypoint(steps[0].from), waypoint(steps[steps.size - 1].to))
+  claim every leg in result {
+    any step in steps { identical(leg.to, waypoint(step.to)) }
+  }
+
   var legs = List<Leg>()
   for i, step in steps {
+    invariant if i == 0 {
+      legs.is_empty()
+    } else {
+      run_end_to_end(legs, waypoint(steps[0].from), waypoint(steps[i - 1].to))
+    }
+
+    invariant every leg in legs {
+      any done in steps { identical(leg.to, waypoint(done.to)) }
+    }
+
     if i == 0 or step.helm != steps[i - 1].helm or step.tack != steps[i - 1].tack {
       from = waypoint(step.from)
       Step { helm, tack, turn, .. } = step
@@ -126,8 +216,7 @@ fn join_into_legs(steps: [Step], peaks: [Strength]) -> List<Leg> {
 
     edit leg = legs[legs.size - 1]
     leg.to = waypoint(step.to)
-    track = step.track()
-    for k in 1..track.size { leg.miles += track[k - 1].point.miles_to(track[k].point) }
+    leg.miles += miles_sailed(step)
     leg.peak_wind = max(leg.peak_wind, wind.knots(peaks[i]))
   }
 

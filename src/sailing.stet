@@ -65,6 +65,10 @@ pub fn sail(
 ) -> Step? {
   require 0 < seconds <= step_seconds
 
+  claim if result is some(step) {
+    identical(step.from, from) and step.to.time == from.time + seconds
+  }
+
   end = from.time + seconds
   if end > sea.forecast_end() { return none }
 
@@ -107,10 +111,15 @@ data Run { mean: Vector, weather: Weather, last: Vector, error: F64, bend: F64, 
 
 // Returns where the boat gets to, or none if it would leave the forecast.
 fn Plot.hold(edit self, helm: Helm, until: Int) -> Fix? {
+  claim if result is some(fix) { fix.time == @fix.time == max(until, old @fix.time) }
+
   var first = velocity(@yacht, helm, @weather), longest = step_seconds
   while @fix.time < until {
+    invariant old @fix.time <= @fix.time <= max(until, old @fix.time)
+
     // A run ends at a frame, or the wind could swing and come back between its three samples.
     seconds = min(longest, min(until, @sea.next_frame(@fix.time)) - @fix.time)
+    prove 0 < seconds <= until - @fix.time
     run = try @try_run(helm, first, seconds)
     excess = max(run.error / @tolerance.error, run.bend / @tolerance.bend)
     longest = fitting_seconds(seconds, excess)
@@ -154,6 +163,8 @@ fn Plot.weather_after(self, velocity: Vector, seconds: Int) -> Weather? {
 // Returns how long a run should be, if one of `seconds` came to `excess` times the tolerance. That
 // grows as the square of the time. It aims a little short, and at an even time, which has a middle.
 fn fitting_seconds(seconds: Int, excess: F64) -> Int {
+  claim result >= 1
+
   half = 0.4 * F64(seconds) / excess.sqrt()
   max(1, 2 * half.to_int_clamped(0, step_seconds / 2))
 }
@@ -199,6 +210,8 @@ pub fn velocity(yacht: Yacht, helm: Helm, weather: Weather) -> Vector {
 
 // Returns none if the move would run off the globe.
 pub fn moved(from: Fix, velocity: Vector, seconds: Int) -> Fix? {
+  claim if result is some(to) { to.time == from.time + seconds }
+
   offset = velocity.times(in_hours(seconds)).plus(from.rest)
   narrowing = geo.narrowing_at(F64(from.point.y) + offset.north * geo.mile / 2.0)
   point = try from.point.moved(offset, narrowing)
