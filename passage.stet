@@ -3,7 +3,10 @@
 // Make a Sea from the forecasts and coasts, and then call `plan` or `replan`. Times are in seconds
 // since 1970, speeds in knots, distances in nautical miles and headings in degrees true.
 
+part promises
+
 import ./src/advice { Advice, Showing }
+import ./src/audit
 import ./src/rehearsal
 import ./src/route { Route }
 import ./src/sailing { Tack }
@@ -65,6 +68,12 @@ export fn plan(
     result.passages.map(passage => passage.departure) == departures
   }
 
+  claim if succeeds {
+    Voyage.new(sea, boat, request) returns asked and every passage in result.passages {
+      is_truthful(passage.outcome, asked, passage.departure)
+    }
+  }
+
   // There's advice whenever a passage arrives, and it names the best ones.
   claim if succeeds {
     (result.advice is not none) == result.passages.any(passage => passage.outcome is :arrives(_))
@@ -98,6 +107,10 @@ export fn replan(
   claim before ask(_, _) { not ask returned false }
   claim (fails :canceled) == (ask returned false)
 
+  claim if succeeds {
+    Voyage.new(sea, boat, request) returns asked and is_truthful(result, asked, now)
+  }
+
   voyage = Voyage.new(sea, boat, request) catch fault { fail Problem.bad_request(fault) }
   depart(voyage, 0, now, tack, keep_going)
 }
@@ -109,6 +122,8 @@ fn depart(
   tack: Tack?,
   keep_going: fn(Progress) -> Bool,
 ) -> Outcome {
+  claim if succeeds { is_truthful(result, voyage, departure) }
+
   start = Fix { time: departure, point: voyage.start.point }
   if not voyage.sea.covers(start) { return :not_forecast }
   if voyage.peak_wind(start, start) > voyage.max_wind { return :too_windy_to_start }
@@ -117,15 +132,20 @@ fn depart(
   var attempt = voyage
   for tolerance in [sailing.usual_tolerance, sailing.fine_tolerance] {
     attempt.tolerance = tolerance
-    finding = search.search(attempt, start, tack, (time, miles_to_go) => {
+    orders = search.search(attempt, start, tack, (time, miles_to_go) => {
       if not ask(keep_going, Progress { passage, time, miles_to_go }) { fail Problem.canceled }
-    })
+    }) else break
 
-    :arrives(orders) | :outlasts_forecast(orders) = finding else break
     found = route.follow(attempt, start, tack, orders)
-    if rehearsal.passes(voyage, found) {
-      return if finding is :arrives(_) { :arrives(found) } else { :outlasts_forecast(found) }
+    if not rehearsal.passes(voyage, found) { continue }
+
+    // The outcome is read from the finished route, and not taken on the search's word.
+    if audit.has_arrived(voyage.sea, found.end.position, voyage.destination.point) {
+      return :arrives(found)
     }
+
+    if found.end.time != voyage.sea.forecast_end() { panic("a route stops short") }
+    return :outlasts_forecast(found)
   }
 
   :no_safe_route
@@ -138,23 +158,4 @@ fn showing(passage: Passage) -> Showing? {
   :arrives(found) = passage.outcome else return none
   peak_wind = found.roughest.peak_wind
   Showing { departure: passage.departure, arrival: found.end.time, peak_wind }
-}
-
-// Each passage that's named arrives. No other arrival is better, or as good and leaves earlier.
-spec fn names_the_best(named: Advice, passages: [Passage]) -> Bool {
-  passages.get(named.soonest) is some(soonest)
-    and soonest.outcome is :arrives(soon)
-    and passages.get(named.quickest) is some(quickest)
-    and quickest.outcome is :arrives(quick)
-    and passages.get(named.calmest) is some(calmest)
-    and calmest.outcome is :arrives(calm)
-    and every other in passages {
-      if other.outcome is :arrives(rival) {
-        (soon.end.time, soonest.departure) <= (rival.end.time, other.departure)
-          and (quick.end.time - quickest.departure, quickest.departure)
-            <= (rival.end.time - other.departure, other.departure)
-          and (calm.roughest.peak_wind, calmest.departure)
-            <= (rival.roughest.peak_wind, other.departure)
-      }
-    }
 }

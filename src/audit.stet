@@ -3,9 +3,12 @@
 // It's slow and plain on purpose. It uses none of the search's indexes, margins or shortcuts, so a
 // slip in one of those can't put a boat ashore.
 
-import ./geo { Line, Point }
+import ./geo { Line, Point, Position }
 import ./sea { Fix, Sea }
 import ./wind { Strength, Window }
+
+// A boat has arrived when it's within a cable of the destination, with no land between.
+pub const arrival_miles = 0.1
 
 // The boat goes straight from each fix to the next.
 pub fn is_safe(sea: Sea, max_wind: Strength, track: [Fix]) -> Bool {
@@ -20,6 +23,19 @@ fn is_safe_between(sea: Sea, max_wind: Strength, from: Fix, to: Fix) -> Bool {
     and sea.covers(to)
     and sea.wind.peak(window) <= max_wind
     and sea.chart.edges.all(edge => not line.touches(edge.line))
+}
+
+pub fn has_arrived(sea: Sea, end: Position, destination: Point) -> Bool {
+  rest = rest_of_the_way(sea, end, destination) else return false
+  rest.from.miles_to(destination) <= arrival_miles
+    and sea.chart.edges.all(edge => not rest.touches(edge.line))
+}
+
+// It goes the short way, since one position is on both edges of a sea that circles the globe.
+fn rest_of_the_way(sea: Sea, end: Position, destination: Point) -> Line? {
+  point = try sea.point(end)
+  x = try geo.Longitude.of(destination.x + geo.short_way(point.x - destination.x))
+  Line { from: Point { ..point, x }, to: destination }
 }
 
 // A wake is where a steered boat is at every second. That's too many fixes to try each against the
@@ -114,6 +130,29 @@ pub proof fn never_outlasts_the_forecast(sea: Sea, max_wind: Strength, track: [F
 
   claim track[i].time <= sea.wind.field.time.last()
   claim if sea.current is some(current) { track[i].time <= current.time.last() }
+}
+
+// **Arrival.** It's within a tenth of a mile, and no place on the rest of the way is on a coast.
+pub proof fn an_arrival_is_near_with_no_land_between(
+  sea: Sea,
+  end: Position,
+  destination: Point,
+  edge: Int,
+  a: Int,
+  b: Int,
+  whole: Int,
+) {
+  require has_arrived(sea, end, destination), 0 <= edge < sea.chart.edges.size
+
+  claim rest_of_the_way(sea, end, destination) is some(rest)
+    and rest.to == destination
+    and rest.from.miles_to(destination) <= 0.1
+    and not geo.meet(rest, sea.chart.edges[edge].line, a, b, whole)
+
+  if rest_of_the_way(sea, end, destination) is some(rest)
+      and geo.meet(rest, sea.chart.edges[edge].line, a, b, whole) {
+    geo.lines_that_meet_touch(rest, sea.chart.edges[edge].line, a, b, whole)
+  }
 }
 
 // **Steering.** From each second of a wake that passes to the next, the boat is never on a coast.

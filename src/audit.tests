@@ -1,4 +1,5 @@
-import ./invented { forecast, hours, outline, point, wind_from }
+import ./field { Grid }
+import ./invented { forecast, hours, outline, place, point, steady, wind_from }
 
 // It blows 30 knots at hour 2 and 10 otherwise, and there's a breakwater at 20 miles east.
 fn sea() -> Sea {
@@ -40,4 +41,17 @@ test "a wake may not cross a coast, or touch one" {
 test "a wake may curl around the end of a breakwater" {
   corners = [point(19.0, 4.0), point(20.0, 5.1), point(21.0, 4.0)]
   expect stays_afloat(sea(), corners.map(corner => Fix { time: hours(0.0), point: corner }))
+}
+
+test "a boat has arrived within a tenth of a mile, but not across a breakwater" {
+  expect has_arrived(sea(), place(5.0, 0.099), point(5.0, 0.0))
+  expect not has_arrived(sea(), place(5.0, 0.101), point(5.0, 0.0))
+  expect has_arrived(sea(), place(19.95, 0.0), point(19.99, 0.0))
+  expect not has_arrived(sea(), place(19.95, 0.0), point(20.01, 0.0))
+}
+
+test "a boat may arrive on the east edge of a sea that circles the globe" {
+  wind = Grid { ..steady(wind_from(0.0, 10.0), 1), west: -360.0, east: 0.0 }
+  globe = Sea.new(wind, none, [outline([(20.0, -5.0), (20.0, 5.0)])])
+  expect has_arrived(globe, place(0.0, 0.0), point(-0.05, 0.0))
 }

@@ -1,5 +1,6 @@
 // Grows the front of reachable places hour by hour, until it comes to the destination.
 
+import ./audit { arrival_miles }
 import ./front { Detail, Entrant }
 import ./geo { Line, Vector }
 import ./inshore { Explored }
@@ -11,9 +12,6 @@ import ./wind { Window }
 import ./yacht { step_seconds }
 
 const hour = 3600
-
-// A boat has arrived when it's within a cable of the destination, with no land between.
-pub const arrival_miles = 0.1
 
 // Headings are tried this many degrees apart, along with a few that are chosen for the moment.
 const fan_degrees = 10
@@ -49,12 +47,6 @@ data Node {
   is_inshore: Bool = false,
 }
 
-pub type Finding =
-  | arrives(List<Order>)
-  // The orders lead to the nearest place to the destination when the forecast ends.
-  | outlasts_forecast(List<Order>)
-  | trapped
-
 type Search {
   voyage: read Voyage,
 
@@ -69,23 +61,28 @@ type Search {
   arrival: Node? = none,
 }
 
+// Returns the orders that lead to the destination, or else to the nearest place to it when the
+// forecast ends. Returns none if every boat is trapped.
+//
 // `watch` is told the time that the front has reached, and how near it is to the destination.
-pub fn search<E>(voyage: Voyage, start: Fix, tack: Tack?, watch: fn(Int, F64) fails E) -> Finding
-    fails E {
-  if has_arrived(voyage, start) { return :arrives([]) }
+pub fn search<E>(
+  voyage: Voyage,
+  start: Fix,
+  tack: Tack?,
+  watch: fn(Int, F64) fails E,
+) -> List<Order>? fails E {
+  if has_arrived(voyage, start) { return [] }
 
   var state = Search { voyage, hour_start: start.time, hour_end: start.time }
   var fleet: List<Node> = [Node { fix: start, tack, handicap: 0.0, helm: :heave_to, parent: none }]
   loop {
     goal = voyage.destination.point
-    nearest = fleet.min_by(node => node.fix.point.miles_to(goal)) else return :trapped
+    nearest = fleet.min_by(node => node.fix.point.miles_to(goal)) else return none
     watch(state.hour_end, nearest.fix.point.miles_to(goal))
-    if state.hour_end == voyage.sea.forecast_end() {
-      return :outlasts_forecast(state.orders_to(nearest))
-    }
+    if state.hour_end == voyage.sea.forecast_end() { return state.orders_to(nearest) }
 
     fleet = state.sail_an_hour(fleet)
-    if state.arrival is some(node) { return :arrives(state.orders_to(node)) }
+    if state.arrival is some(node) { return state.orders_to(node) }
   }
 }
 
@@ -257,16 +254,14 @@ fn course_to_steer(voyage: Voyage, fix: Fix, weather: Weather) -> F64 {
   if set.abs() < speed { bearing - (set / speed).asin().to_degrees() } else { bearing }
 }
 
-fn miles_to_go(voyage: Voyage, fix: Fix) -> F64 {
+fn is_approaching(voyage: Voyage, fix: Fix) -> Bool {
   goal = voyage.destination.point
-  goal.offset_to(fix.point, goal.narrowing()).length()
+  goal.offset_to(fix.point, goal.narrowing()).length() <= approach_miles
 }
-
-fn is_approaching(voyage: Voyage, fix: Fix) -> Bool { miles_to_go(voyage, fix) <= approach_miles }
 
 fn has_arrived(voyage: Voyage, fix: Fix) -> Bool {
   rest = Line { from: fix.point, to: voyage.destination.point }
-  miles_to_go(voyage, fix) <= arrival_miles and voyage.sea.chart.is_clear(rest, 0.0, 1.0)
+  rest.from.miles_to(rest.to) <= arrival_miles and voyage.sea.chart.is_clear(rest, 0.0, 1.0)
 }
 
 // If a step passes the destination, returns the shorter step that ends there. If there's no room

@@ -8,8 +8,10 @@ import ./sea { Sea }
 fn eastward(sea: Sea, miles: F64) -> Route {
   voyage = Voyage.new(sea, sloop(), between(place(0.0, 0.0), place(miles, 0.0)))
   start = Fix { time: midnight, point: voyage.start.point }
-  :arrives(orders) = search(voyage, start, none, (_, _) => {}) else panic("it should arrive")
-  route.follow(voyage, start, none, orders)
+  orders = search(voyage, start, none, (_, _) => {}) else panic("it should arrive")
+  found = route.follow(voyage, start, none, orders)
+  expect audit.has_arrived(sea, found.end.position, voyage.destination.point)
+  found
 }
 
 fn breeze_from(bearing: F64) -> Sea { open_sea(steady(wind_from(bearing, 12.0), 12)) }

@@ -67,7 +67,7 @@ test "an absurd request never crashes, and any route that it gets keeps the limi
   if outcome is :arrives(found) | :outlasts_forecast(found) {
     expect found.roughest.peak_wind <= request.max_wind and found.end.time <= area.end
     expect if outcome is :arrives(_) {
-      found.miles_to_go < 0.101
+      found.miles_to_go <= 0.1
     } else {
       found.end.time == area.end
     }

@@ -34,9 +34,9 @@ test "the second search saves a passage whose first route fails its rehearsal" {
   sea = flicking_wind()
   voyage = Voyage.new(sea, sloop(), eastward())
   start = Fix { time: midnight, point: voyage.start.point }
-  :arrives(orders) = search.search(voyage, start, none, (_, _) => {}) else panic("it should arrive")
+  orders = search.search(voyage, start, none, (_, _) => {}) else panic("it should arrive")
   first = route.follow(voyage, start, none, orders)
-  expect not rehearsal.passes(voyage, first)
+  expect first.miles_to_go <= 0.1 and not rehearsal.passes(voyage, first)
 
   :arrives(second) = watched(sea, eastward()).0 else panic("it should arrive")
   expect rehearsal.passes(voyage, second) and (second.end.time - first.end.time).abs() < 120

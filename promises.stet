@@ -1,0 +1,43 @@
+// What `plan` and `replan` claim of their results.
+
+part of passage
+
+// An outcome means what its name says.
+spec fn is_truthful(outcome: Outcome, voyage: Voyage, departure: Int) -> Bool {
+  start = Fix { time: departure, point: voyage.start.point }
+  if not voyage.sea.covers(start) { return outcome is :not_forecast }
+  if voyage.peak_wind(start, start) > voyage.max_wind { return outcome is :too_windy_to_start }
+
+  match outcome {
+    :arrives(found) => is_fit_to_sail(found, voyage, start)
+      and audit.has_arrived(voyage.sea, found.end.position, voyage.destination.point)
+    :outlasts_forecast(found) => is_fit_to_sail(found, voyage, start)
+      and found.end.time == voyage.sea.forecast_end()
+      and not audit.has_arrived(voyage.sea, found.end.position, voyage.destination.point)
+    :no_safe_route => true
+    :too_windy_to_start | :not_forecast => false
+  }
+}
+
+spec fn is_fit_to_sail(found: Route, voyage: Voyage, start: Fix) -> Bool {
+  found.is_audited(voyage, start) and rehearsal.passes(voyage, found)
+}
+
+// Each passage that's named arrives. No other arrival is better, or as good and leaves earlier.
+spec fn names_the_best(named: Advice, passages: [Passage]) -> Bool {
+  passages.get(named.soonest) is some(soonest)
+    and soonest.outcome is :arrives(soon)
+    and passages.get(named.quickest) is some(quickest)
+    and quickest.outcome is :arrives(quick)
+    and passages.get(named.calmest) is some(calmest)
+    and calmest.outcome is :arrives(calm)
+    and every other in passages {
+      if other.outcome is :arrives(rival) {
+        (soon.end.time, soonest.departure) <= (rival.end.time, other.departure)
+          and (quick.end.time - quickest.departure, quickest.departure)
+            <= (rival.end.time - other.departure, other.departure)
+          and (calm.roughest.peak_wind, calmest.departure)
+            <= (rival.roughest.peak_wind, other.departure)
+      }
+    }
+}
