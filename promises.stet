@@ -20,7 +20,9 @@ spec fn is_truthful(outcome: Outcome, voyage: Voyage, departure: Int) -> Bool {
 }
 
 spec fn is_fit_to_sail(found: Route, voyage: Voyage, start: Fix) -> Bool {
-  found.is_audited(voyage, start) and rehearsal.passes(voyage, found)
+  found.is_audited(voyage, start)
+    and rehearsal.steers_well(voyage, found, 0.0)
+    and rehearsal.steers_well(voyage, found, 0.5)
 }
 
 // Each passage that's named arrives. No other arrival is better, or as good and leaves earlier.

@@ -43,6 +43,10 @@ fn rest_of_the_way(sea: Sea, end: Position, destination: Point) -> Line? {
 pub fn stays_afloat(sea: Sea, wake: [Fix]) -> Bool {
   require not wake.is_empty()
 
+  claim if result {
+    every i in 1..wake.size { is_afloat_between(sea, wake[i - 1], wake[i]) }
+  }
+
   area = box_around(wake).area
   sea.chart.edges.all(edge => not edge.line.bounds().overlaps(area) or misses(wake, edge.line))
 }
@@ -51,8 +55,39 @@ pub fn stays_afloat(sea: Sea, wake: [Fix]) -> Bool {
 pub fn stays_within_limit(sea: Sea, max_wind: Strength, wake: [Fix]) -> Bool {
   require not wake.is_empty()
 
+  claim if result {
+    every i in 1..wake.size { is_within_limit_between(sea, max_wind, wake[i - 1], wake[i]) }
+  }
+
   box = box_around(wake)
-  sea.wind.covers_all(box) and sea.wind.peak(box) <= max_wind
+  if not sea.wind.covers_all(box) or sea.wind.peak(box) > max_wind { return false }
+
+  prove every time: Int {
+    every point: Point {
+      if box.holds(time, point) { sea.wind.strength_at(time, point) <= max_wind }
+    }
+  } by {
+    wind.peak_misses_nothing(sea.wind, box, time, point)
+  }
+
+  true
+}
+
+pub spec fn is_afloat_between(sea: Sea, from: Fix, to: Fix) -> Bool {
+  every edge in sea.chart.edges {
+    not Line { from: from.point, to: to.point }.touches(edge.line)
+  }
+}
+
+pub spec fn is_within_limit_between(sea: Sea, max_wind: Strength, from: Fix, to: Fix) -> Bool {
+  area = Line { from: from.point, to: to.point }.bounds()
+  every time: Int {
+    every point: Point {
+      if Window { start: from.time, end: to.time, area }.holds(time, point) {
+        sea.wind.covers(time, point) and sea.wind.strength_at(time, point) <= max_wind
+      }
+    }
+  }
 }
 
 fn box_around(wake: [Fix]) -> Window {

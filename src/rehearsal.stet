@@ -3,9 +3,11 @@
 // The search's longer runs are never quite exact, and weather that changes sharply from place to
 // place can make a small error grow. So this decides whether a route may be given out.
 
+part proofs/rehearsal
+
 import ./audit
 import ./geo { Line, Point, Vector }
-import ./route { Leg, Route }
+import ./route { Route, Waypoint }
 import ./sailing { Helm }
 import ./sea { Fix }
 import ./voyage { Voyage }
@@ -16,12 +18,15 @@ const max_stray = 0.025
 // Looking through the whole chart is slow, so that's done for this many seconds of wake at a time.
 const seconds_per_look = 3600
 
-// A boat that's being steered. It feels the weather of the place where it was `lag` seconds ago.
-type Trial {
-  lag: F64,
-  fix: Fix,
+// The boat feels the weather of the place where it was `lag` seconds ago.
+type Rehearsal { voyage: read Voyage, route: read Route, lag: F64 }
 
-  // Where it was a second ago, and its velocity then, unless the helm has changed since.
+// A boat that's being steered.
+data Trial {
+  fix: Fix,
+  leg: Int = 0,
+
+  // Where it was a second ago, and its velocity then.
   astern: Point,
   velocity: Vector? = none,
 }
@@ -31,47 +36,137 @@ type Trial {
 // Where errors grow, one boat can pass by luck. So a second one makes a small error all the way, as
 // a skipper does who reckons each second from where it began.
 pub fn passes(voyage: Voyage, route: Route) -> Bool {
-  passes_with_lag(voyage, route, 0.0) and passes_with_lag(voyage, route, 0.5)
+  claim if result {
+    steers_well(voyage, route, 0.0) and steers_well(voyage, route, 0.5)
+  }
+
+  Rehearsal { voyage, route, lag: 0.0 }.passes() and Rehearsal { voyage, route, lag: 0.5 }.passes()
 }
 
-fn passes_with_lag(voyage: Voyage, route: Route, lag: F64) -> Bool {
-  start = Fix { time: route.start.time, point: voyage.start.point }
-  var boat = Trial { lag, fix: start, astern: start.point }, leg = 0
-  var wake: List<Fix> = [start]
-  for promised in route.track[1..] {
-    while route.legs[leg].to.time < promised.time { leg += 1 }
-    part = boat.steer(voyage, route.legs[leg], promised.time) else return false
-    if not audit.stays_within_limit(voyage.sea, voyage.max_wind, part) { return false }
+// In every second from the route's start to its end, the boat is off the coasts and within the wind
+// limit. It's near each point of the track at that point's time.
+pub spec fn steers_well(voyage: Voyage, route: Route, lag: F64) -> Bool {
+  Rehearsal { voyage, route, lag }.goes_well()
+}
 
-    place = voyage.sea.point(promised.position) else panic("a route is on the globe")
-    if boat.fix.point.miles_to(place) > max_stray { return false }
+spec fn Rehearsal.goes_well(self) -> Bool {
+  @is_afloat_until(@route.end.time)
+    and @is_within_limit_until(@route.end.time)
+    and every promised in @route.track {
+      @fix_at(promised.time) is some(fix) and @is_near(fix, promised)
+    }
+}
 
+fn Rehearsal.passes(self) -> Bool {
+  claim if result { @goes_well() }
+
+  var boat = @start()
+  var wake: List<Fix> = [boat.fix]
+  for at, promised in @route.track {
+    invariant identical(@boat_at(boat.fix.time), some(boat))
+    invariant @is_wake(wake, boat.fix.time)
+    invariant @is_afloat_until(wake[0].time)
+    invariant @is_within_limit_until(boat.fix.time)
+    invariant every passed in @route.track[..at] {
+      @fix_at(passed.time) is some(fix) and @is_near(fix, passed)
+    }
+
+    part = @steer(edit boat, promised.time) else return false
+    if not audit.stays_within_limit(@voyage.sea, @voyage.max_wind, part) { return false }
+    if not @is_near(boat.fix, promised) { return false }
+
+    proof stays_within_limit_longer(self, part, boat.fix.time)
+    proof wakes_join(self, wake, part, boat.fix.time)
     wake.extend(part[1..])
     if wake.size > seconds_per_look {
-      if not audit.stays_afloat(voyage.sea, wake) { return false }
+      if not audit.stays_afloat(@voyage.sea, wake) { return false }
+      proof stays_afloat_longer(self, wake, boat.fix.time)
       wake = [boat.fix]
     }
   }
 
-  audit.stays_afloat(voyage.sea, wake)
+  if boat.fix.time != @route.end.time or not audit.stays_afloat(@voyage.sea, wake) { return false }
+  proof stays_afloat_longer(self, wake, boat.fix.time)
+  true
 }
 
-// Returns where the boat is at each second of part of a leg, or none if it leaves the forecast.
-fn Trial.steer(edit self, voyage: Voyage, leg: Leg, until: Int) -> List<Fix>? {
-  under_way = leg.from.time + voyage.yacht.turn_seconds(leg.turn)
-  var wake: List<Fix> = [@fix]
-  while @fix.time < until {
-    if @fix.time == leg.from.time or @fix.time == under_way { @velocity = none }
-    helm: Helm = if @fix.time < under_way { :heave_to } else { leg.helm }
-    felt = Fix { ..@fix, point: Line { from: @fix.point, to: @astern }.part_way(@lag) }
-    now = sailing.velocity(voyage.yacht, helm, try voyage.sea.weather(felt))
+fn Rehearsal.is_near(self, fix: Fix, promised: Waypoint) -> Bool {
+  place = @voyage.sea.point(promised.position) else return false
+  fix.time == promised.time and fix.point.miles_to(place) <= max_stray
+}
 
-    // Through each second, the velocity goes on changing as it did in the one before.
-    mean = now.plus(now.minus(@velocity else now).times(0.5))
-    (@astern, @velocity) = (@fix.point, now)
-    @fix = try sailing.moved(@fix, mean, 1)
-    wake.push(@fix)
+fn Rehearsal.start(self) -> Trial {
+  point = @voyage.start.point
+  Trial { fix: Fix { time: @route.start.time, point }, astern: point }
+}
+
+// Returns where the boat is at each second, or none if it leaves the forecast.
+fn Rehearsal.steer(self, edit boat: Trial, until: Int) -> List<Fix>? {
+  proved require identical(@boat_at(boat.fix.time), some(boat))
+
+  claim if result is some(wake) {
+    identical(@boat_at(boat.fix.time), some(boat))
+      and @is_wake(wake, boat.fix.time)
+      and wake[0].time == (old boat).fix.time
+  }
+
+  var wake: List<Fix> = [boat.fix]
+  while boat.fix.time < until {
+    invariant identical(@boat_at(boat.fix.time), some(boat))
+    invariant @is_wake(wake, boat.fix.time) and wake[0].time == (old boat).fix.time
+
+    boat = try @a_second_later(boat)
+    wake.push(boat.fix)
   }
 
   wake
+}
+
+fn Rehearsal.a_second_later(self, boat: Trial) -> Trial? {
+  claim if result is some(later) { later.fix.time == boat.fix.time + 1 }
+
+  fix = boat.fix
+  var index = boat.leg
+  while @route.legs[index].to.time <= fix.time { index += 1 }
+  leg = @route.legs[index]
+  under_way = leg.from.time + @voyage.yacht.turn_seconds(leg.turn)
+  helm: Helm = if fix.time < under_way { :heave_to } else { leg.helm }
+  felt = Fix { ..fix, point: Line { from: fix.point, to: boat.astern }.part_way(@lag) }
+  now = sailing.velocity(@voyage.yacht, helm, try @voyage.sea.weather(felt))
+
+  // Under one helm, the velocity goes on changing through each second as it did in the one before.
+  is_new_helm = fix.time == leg.from.time or fix.time == under_way
+  before = if is_new_helm { now } else { boat.velocity else now }
+  mean = now.plus(now.minus(before).times(0.5))
+  Trial { fix: try sailing.moved(fix, mean, 1), leg: index, astern: fix.point, velocity: now }
+}
+
+// The boat that has been steered from the start, with no second left out.
+spec fn Rehearsal.boat_at(self, time: Int) -> Trial? {
+  decreases time - @route.start.time
+
+  if time <= @route.start.time { return @start() }
+  @a_second_later(try @boat_at(time - 1))
+}
+
+spec fn Rehearsal.fix_at(self, time: Int) -> Fix? { @boat_at(time)?.fix }
+
+spec fn Rehearsal.is_afloat_until(self, end: Int) -> Bool {
+  every time in @route.start.time..end { @is_afloat_at(time) }
+}
+
+spec fn Rehearsal.is_afloat_at(self, time: Int) -> Bool {
+  @fix_at(time) is some(from)
+    and @fix_at(time + 1) is some(to)
+    and audit.is_afloat_between(@voyage.sea, from, to)
+}
+
+spec fn Rehearsal.is_within_limit_until(self, end: Int) -> Bool {
+  every time in @route.start.time..end { @is_within_limit_at(time) }
+}
+
+spec fn Rehearsal.is_within_limit_at(self, time: Int) -> Bool {
+  @fix_at(time) is some(from)
+    and @fix_at(time + 1) is some(to)
+    and audit.is_within_limit_between(@voyage.sea, @voyage.max_wind, from, to)
 }

@@ -50,3 +50,19 @@ test "a route fails if the boat meets too much wind" {
   timid = Voyage.new(sea, sloop(), Request { ..eastward(), max_wind: 11.99 })
   expect not passes(timid, dogleg())
 }
+
+test "a route fails for land that's met in just one second, on either side of a seam in its wake" {
+  east = 7.0 * (F64(each(0, 599, 600, 3599)) + 0.5) / 3600.0
+  expect not passes_in(northerly([outline([(east, -0.0002), (east, 0.0002)])]), dogleg())
+}
+
+test "a route fails if its track leaves out the end, or goes back in time" {
+  var wrong = dogleg()
+  if each(true, false) {
+    _ = wrong.track.pop()
+  } else {
+    wrong.track.insert(2, Waypoint { ..wrong.track[1], time: midnight })
+  }
+
+  expect not passes_in(northerly([]), wrong)
+}
