@@ -1,5 +1,7 @@
 // The coastlines around a sea, indexed so that a short track can be tested against them quickly.
 
+part proofs/chart
+
 import ./geo { Bounds, Line, Point, Position }
 
 // The outline of a piece of land. The last point is joined to the first, and each edge goes the
@@ -14,7 +16,20 @@ pub data Edge { line: Line, coast: Int }
 // A run of the chart's edges, and the area that they lie in. A long run is split into two parts.
 type Group { first: Int, end: Int, bounds: Bounds, parts: List<Group> }
 
-pub type Chart { pub readonly edges: List<Edge>, groups: List<Group> }
+pub type Chart {
+  pub readonly west: Int,
+  pub readonly east: Int,
+  pub readonly edges: List<Edge>,
+  groups: List<Group>,
+
+  // The points of the caller's coasts.
+  pub readonly outlines: ProofOnly<List<List<Point>>>,
+}
+  claim is_a_span(@west, @east)
+  claim every outline in @outlines { lies_east_of(outline, @west) }
+  claim @outlines.size <= Size.max_items()
+  claim every outline in @outlines { outline.size <= Size.max_items() }
+  claim is_permutation(@edges, edges_of_coasts(@outlines, @west, @east))
 
 const edges_in_smallest_group = 8
 
@@ -26,37 +41,83 @@ const surround = 10 * geo.degree
 
 // Charts the sea between two longitudes, in the same terms as those are given in.
 pub fn Chart.new(coasts: [Coast], west: Int, east: Int) -> Chart fails BadCoast {
+  require west.abs() <= geo.full_circle, west <= east <= west + geo.full_circle
+
+  claim if succeeds {
+    result.west == west and result.east == east and result.is_drawn_from(coasts)
+  }
+
   var edges = List<Edge>()
+  spec var outlines = List<List<Point>>()
   for coast, outline in coasts {
-    var points = List<Point>()
-    for point, position in outline.points {
-      points.push(position.point(west) else fail BadCoast { coast, point })
+    invariant outlines.size == coast and edges == edges_of_coasts(outlines, west, east)
+    invariant every i in 0..coast {
+      is_read_from(outlines[i], coasts[i], west) and lies_east_of(outlines[i], west)
     }
 
-    for i, from in points {
-      to = points[(i + 1) % points.size]
-
-      // An edge that's nearly a full circle east of the sea is really just west of it.
-      for turns in -1..=1 {
-        x = from.x + turns * geo.full_circle
-        line = Line {
-          from: Point { ..from, x },
-          to: Point { ..to, x: x + geo.short_way(to.x - x) },
-        }
-
-        if line.bounds().east >= west - surround and line.bounds().west <= east + surround {
-          edges.push(Edge { line, coast })
-        }
-      }
-    }
+    points = read_points(outline, coast, west)
+    add_edges(edit edges, points, coast, west, east)
+    spec outlines = outlines + [points]
   }
 
   groups: List<Group> = if edges.is_empty() { [] } else { [make_group(edit edges, 0, edges.size)] }
-  Chart { edges, groups }
+  Chart { west, east, edges, groups, outlines: proof_only(outlines) }
+}
+
+pub spec fn Chart.is_drawn_from(self, coasts: [Coast]) -> Bool {
+  @outlines.size == coasts.size
+    and every i in 0..coasts.size { is_read_from(@outlines[i], coasts[i], @west) }
+}
+
+spec fn is_read_from(points: [Point], outline: Coast, west: Int) -> Bool {
+  west.abs() <= geo.full_circle
+    and points.size == outline.points.size
+    and every i in 0..points.size { outline.points[i].point(west) == points[i] }
+}
+
+fn read_points(outline: Coast, coast: Int, west: Int) -> List<Point> {
+  require west.abs() <= geo.full_circle
+
+  claim if succeeds {
+    is_read_from(result, outline, west) and lies_east_of(result, west)
+  }
+
+  var points = List<Point>()
+  for point, position in outline.points {
+    points.push(position.point(west) else fail BadCoast { coast, point })
+  }
+
+  points
+}
+
+fn add_edges(edit edges: List<Edge>, points: [Point], coast: Int, west: Int, east: Int) {
+  claim edges == old edges + edges_of_sides(points, points.size, coast, west, east)
+
+  for i, from in points {
+    invariant edges == old edges + edges_of_sides(points, i, coast, west, east)
+
+    side = Edge { line: Line { from, to: points[(i + 1) % points.size] }, coast }
+
+    // An edge that's nearly a full circle east of the sea is really just west of it.
+    if side.turned(-1, west, east) is some(edge) { edges.push(edge) }
+    if side.turned(0, west, east) is some(edge) { edges.push(edge) }
+    if side.turned(1, west, east) is some(edge) { edges.push(edge) }
+  }
+}
+
+// Moves an edge east by some full circles. Returns none if that puts it far from the sea.
+fn Edge.turned(self, turns: Int, west: Int, east: Int) -> Edge? {
+  Line { from, to } = @line
+  x = from.x + turns * geo.full_circle
+  line = Line { from: Point { ..from, x }, to: Point { ..to, x: x + geo.short_way(to.x - from.x) } }
+  if line.bounds().east < west - surround or line.bounds().west > east + surround { return none }
+  Edge { ..self, line }
 }
 
 // Sorts a run of edges so that each part of it lies close together.
 fn make_group(edit edges: [Edge], first: Int, end: Int) -> Group {
+  claim is_permutation(edges, old edges)
+
   var bounds = edges[first].line.bounds()
   for edge in edges[first..end] { bounds = bounds.joined(edge.line.bounds()) }
   if end - first <= edges_in_smallest_group { return Group { first, end, bounds, parts: [] } }

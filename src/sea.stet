@@ -9,6 +9,7 @@ pub type SeaFault = bad_wind(GridFault) | bad_current(GridFault) | bad_coast(Bad
 
 // Planning only reads a Sea, so one can serve any number of plans and boats.
 pub type Sea { pub readonly wind: Wind, pub readonly current: Field?, pub readonly chart: Chart }
+  claim @chart.west == @wind.field.x.first and @chart.east == @wind.field.x.last()
 
 // Where the boat is at a time, in seconds since 1970.
 pub data Fix {
@@ -28,6 +29,8 @@ pub data Weather { wind: Vector, current: Vector }
 // Copies the forecasts and the coasts. With no current, the water is still. Routes stay in the area
 // and the times that both forecasts cover.
 export fn Sea.new(wind: Grid, current: Grid?, coasts: [Coast]) -> Sea fails SeaFault {
+  claim if succeeds { result.chart.is_drawn_from(coasts) }
+
   air = Field.new(wind) catch fault { fail SeaFault.bad_wind(fault) }
   water = current.map(grid => Field.new(grid)) catch fault { fail SeaFault.bad_current(fault) }
   chart = Chart.new(coasts, air.x.first, air.x.last()) catch bad { fail SeaFault.bad_coast(bad) }
