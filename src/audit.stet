@@ -3,6 +3,7 @@
 // It's slow and plain on purpose. It uses none of the search's indexes, margins or shortcuts, so a
 // slip in one of those can't put a boat ashore.
 
+import ./chart
 import ./geo { Line, Point, Position }
 import ./sea { Fix, Sea }
 import ./wind { Strength, Window }
@@ -81,13 +82,15 @@ pub spec fn is_afloat_between(sea: Sea, from: Fix, to: Fix) -> Bool {
 
 pub spec fn is_within_limit_between(sea: Sea, max_wind: Strength, from: Fix, to: Fix) -> Bool {
   area = Line { from: from.point, to: to.point }.bounds()
-  every time: Int {
-    every point: Point {
-      if Window { start: from.time, end: to.time, area }.holds(time, point) {
-        sea.wind.covers(time, point) and sea.wind.strength_at(time, point) <= max_wind
+  sea.wind.covers(from.time, from.point)
+    and sea.wind.covers(to.time, to.point)
+    and every time: Int {
+      every point: Point {
+        if Window { start: from.time, end: to.time, area }.holds(time, point) {
+          sea.wind.covers(time, point) and sea.wind.strength_at(time, point) <= max_wind
+        }
       }
     }
-  }
 }
 
 fn box_around(wake: [Fix]) -> Window {
@@ -132,6 +135,19 @@ pub proof fn never_meets_a_coast(
 
   if geo.meet(line, sea.chart.edges[edge].line, a, b, whole) {
     geo.lines_that_meet_touch(line, sea.chart.edges[edge].line, a, b, whole)
+  }
+}
+
+// A safe track that begins on the water side of every coast stays on that side.
+pub proof fn never_goes_inland(sea: Sea, max_wind: Strength, track: [Fix]) {
+  require is_safe(sea, max_wind, track), track.size > 0, not sea.chart.is_inland(track[0].point)
+
+  claim every i in 0..track.size { not sea.chart.is_inland(track[i].point) }
+
+  prove every i in 0..track.size { not sea.chart.is_inland(track[i].point) } by {
+    if i > 0 {
+      chart.stays_on_its_side(sea.chart, Line { from: track[i - 1].point, to: track[i].point })
+    }
   }
 }
 

@@ -1,6 +1,6 @@
 // The coastlines around a sea, indexed so that a short track can be tested against them quickly.
 
-part proofs/chart
+part proofs/chart, proofs/inland
 
 import ./geo { Bounds, Line, Point, Position }
 
@@ -105,13 +105,18 @@ fn add_edges(edit edges: List<Edge>, points: [Point], coast: Int, west: Int, eas
   }
 }
 
-// Moves an edge east by some full circles. Returns none if that puts it far from the sea.
+// Returns none if the turns put the edge far from the sea.
 fn Edge.turned(self, turns: Int, west: Int, east: Int) -> Edge? {
-  Line { from, to } = @line
-  x = from.x + turns * geo.full_circle
-  line = Line { from: Point { ..from, x }, to: Point { ..to, x: x + geo.short_way(to.x - from.x) } }
+  line = turned(@line, turns)
   if line.bounds().east < west - surround or line.bounds().west > east + surround { return none }
   Edge { ..self, line }
+}
+
+// Moves a line east by some full circles, and has it go the short way.
+fn turned(line: Line, turns: Int) -> Line {
+  Line { from, to } = line
+  x = from.x + turns * geo.full_circle
+  Line { from: Point { ..from, x }, to: Point { ..to, x: x + geo.short_way(to.x - from.x) } }
 }
 
 // Sorts a run of edges so that each part of it lies close together.
@@ -132,18 +137,28 @@ fn make_group(edit edges: [Edge], first: Int, end: Int) -> Group {
 // Says whether a point is on a coast or inside one. It's inside if a line from it to the North Pole
 // crosses that coast an odd number of times.
 pub fn Chart.is_land(self, point: Point) -> Bool {
-  var crossings = Map<Int, Int>()
-  for edge in @edges {
-    line = edge.line
-    if line.touches(Line { from: point, to: point }) { return true }
+  claim result
+    == (@edges.any(edge => edge.line.touches(Line { from: point, to: point })) or @is_inland(point))
 
-    runs_east = line.from.x <= point.x and point.x < line.to.x
-    runs_west = line.to.x <= point.x and point.x < line.from.x
-    side = line.side_of(point)
-    if (runs_east and side < 0) or (runs_west and side > 0) { crossings.increment(edge.coast) }
+  var crossings = Map<Int, Int>()
+  for at, edge in @edges {
+    invariant every coast: Int {
+      (crossings.get(coast) else 0) == count_north(@edges[..at], coast, point)
+    }
+
+    if edge.line.touches(Line { from: point, to: point }) { return true }
+    if edge.line.passes_north_of(point) { crossings.increment(edge.coast) }
   }
 
   crossings.any((_, count) => count % 2 == 1)
+}
+
+pub spec fn Chart.is_inland(self, point: Point) -> Bool {
+  any coast: Int { count_north(@edges, coast, point) % 2 == 1 }
+}
+
+spec fn count_north(edges: [Edge], coast: Int, point: Point) -> Int {
+  edges.count(edge => edge.coast == coast and edge.line.passes_north_of(point))
 }
 
 // Returns how many miles it is to the nearest coast, or `limit` if that's less.

@@ -3,6 +3,8 @@
 // The caller gives degrees. Inside, a point is a whole number of millionths of a degree (about
 // 11 cm), so whether two lines touch is decided exactly, with no rounding to slip through.
 
+part proofs/crossings
+
 // Degrees north and east. A longitude may be written from -180 to 180, or from 0 to 360.
 pub data Position { latitude: F64, longitude: F64 }
 
@@ -159,6 +161,14 @@ pub fn Line.side_of(self, point: Point) -> Int {
 // Says whether two lines have any point in common, even just an end.
 pub fn Line.touches(self, other: Line) -> Bool {
   @bounds().overlaps(other.bounds()) and not @is_beside(other) and not other.is_beside(self)
+}
+
+// Says whether the way from a point to the North Pole crosses this line. A line includes its west
+// end and not its east end, so a corner where the way crosses a coast counts just once.
+pub fn Line.passes_north_of(self, point: Point) -> Bool {
+  runs_east = @from.x <= point.x < @to.x
+  runs_west = @to.x <= point.x < @from.x
+  (runs_east and @side_of(point) < 0) or (runs_west and @side_of(point) > 0)
 }
 
 // Says whether all of the other line is on one side of this one.

@@ -6,6 +6,7 @@
 part proofs/rehearsal
 
 import ./audit
+import ./chart
 import ./geo { Line, Point, Vector }
 import ./route { Route, Waypoint }
 import ./sailing { Helm }
@@ -43,7 +44,7 @@ pub fn passes(voyage: Voyage, route: Route) -> Bool {
   Rehearsal { voyage, route, lag: 0.0 }.passes() and Rehearsal { voyage, route, lag: 0.5 }.passes()
 }
 
-// In every second from the route's start to its end, the boat is off the coasts and within the wind
+// In every second from the route's start to its end, the boat is off the land and within the wind
 // limit. It's near each point of the track at that point's time.
 pub spec fn steers_well(voyage: Voyage, route: Route, lag: F64) -> Bool {
   Rehearsal { voyage, route, lag }.goes_well()
@@ -52,6 +53,7 @@ pub spec fn steers_well(voyage: Voyage, route: Route, lag: F64) -> Bool {
 spec fn Rehearsal.goes_well(self) -> Bool {
   @is_afloat_until(@route.end.time)
     and @is_within_limit_until(@route.end.time)
+    and every time in @route.start.time..@route.end.time + 1 { @is_on_the_water_at(time) }
     and every promised in @route.track {
       @fix_at(promised.time) is some(fix) and @is_near(fix, promised)
     }
@@ -87,6 +89,7 @@ fn Rehearsal.passes(self) -> Bool {
 
   if boat.fix.time != @route.end.time or not audit.stays_afloat(@voyage.sea, wake) { return false }
   proof stays_afloat_longer(self, wake, boat.fix.time)
+  proof never_goes_inland(self, boat.fix.time)
   true
 }
 
@@ -143,6 +146,7 @@ fn Rehearsal.a_second_later(self, boat: Trial) -> Trial? {
 
 // The boat that has been steered from the start, with no second left out.
 spec fn Rehearsal.boat_at(self, time: Int) -> Trial? {
+  claim if result is some(boat) { boat.fix.time == max(time, @route.start.time) }
   decreases time - @route.start.time
 
   if time <= @route.start.time { return @start() }
@@ -159,6 +163,10 @@ spec fn Rehearsal.is_afloat_at(self, time: Int) -> Bool {
   @fix_at(time) is some(from)
     and @fix_at(time + 1) is some(to)
     and audit.is_afloat_between(@voyage.sea, from, to)
+}
+
+spec fn Rehearsal.is_on_the_water_at(self, time: Int) -> Bool {
+  @fix_at(time) is some(fix) and not @voyage.sea.chart.is_inland(fix.point)
 }
 
 spec fn Rehearsal.is_within_limit_until(self, end: Int) -> Bool {

@@ -85,22 +85,26 @@ spec fn lead(steps: [Step], from: Fix, to: Fix) -> Bool {
   are_joined(steps) and identical(steps[0].from, from) and identical(steps[steps.size - 1].to, to)
 }
 
-// The route shows a track that begins at `start`, and has passed its audit.
+// The route shows a track that begins at `start`, has passed its audit, and is on the water.
 pub spec fn Route.is_audited(self, voyage: Voyage, start: Fix) -> Bool {
   any track: List<Fix> {
     @shows(track)
       and identical(track[0], start)
       and audit.is_safe(voyage.sea, voyage.max_wind, track)
+      and every fix in track { not voyage.sea.chart.is_inland(fix.point) }
   }
 }
 
 // The orders have to be ones that the voyage allows.
 pub fn follow(voyage: Voyage, start: Fix, tack: Tack?, orders: [Order]) -> Route {
+  require start.point == voyage.start.point
+
   claim result.is_audited(voyage, start)
 
   steps = sail_orders(voyage, start, tack, orders)
   track = fixes(steps)
   if not audit.is_safe(voyage.sea, voyage.max_wind, track) { panic("a route failed its audit") }
+  proof audit.never_goes_inland(voyage.sea, voyage.max_wind, track)
   describe(voyage, steps, track)
 }
 

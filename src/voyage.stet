@@ -52,8 +52,18 @@ pub type Voyage {
   pub tolerance: Tolerance = sailing.usual_tolerance,
   offing: F64,
 }
+  // Both ends are on the water side of every coast.
+  claim not @sea.chart.is_inland(@start.point) and not @sea.chart.is_inland(@destination.point)
 
 pub fn Voyage.new(sea: Sea, boat: Boat, request: Request) -> Voyage fails RequestFault {
+  // It's the voyage that was asked for.
+  claim if succeeds {
+    identical(result.sea, sea)
+      and sea.point(request.from) == result.start.point
+      and sea.point(request.to) == result.destination.point
+      and wind.knots(result.max_wind) <= request.max_wind + 1e-9
+  }
+
   yacht = Yacht.new(boat) catch fault { fail RequestFault.bad_boat(fault) }
   max_wind = wind.at_most(request.max_wind) else fail :bad_wind_limit
   offing = request.offing
@@ -68,6 +78,10 @@ pub fn Voyage.new(sea: Sea, boat: Boat, request: Request) -> Voyage fails Reques
 }
 
 fn end_at(sea: Sea, position: Position, offing: F64) -> End fails PlaceFault {
+  claim if succeeds {
+    sea.point(position) == result.point and not sea.chart.is_inland(result.point)
+  }
+
   point = sea.point(position) else fail :not_a_position
   if not sea.covers_place(point) { fail :outside_forecast }
   if sea.chart.is_land(point) { fail :on_land }

@@ -30,6 +30,8 @@ pub fn knots(strength: Strength) -> F64 { F64(strength) / 100.0 }
 
 // Returns the strength that's no more than a limit, or none if that's negative or isn't a number.
 pub fn at_most(limit: F64) -> Strength? {
+  claim if result is some(strength) { knots(strength) <= limit + 1e-9 }
+
   // No forecast has more wind than a Strength can hold, so any higher limit means the same.
   if limit >= 0.0 {
     u16((limit * 100.0 + 1e-9).floor().to_int_clamped(0, 65_535))

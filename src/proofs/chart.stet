@@ -73,6 +73,7 @@ proof fn sides_keep_an_edge(
   east: Int,
   edge: Edge,
 ) {
+  require is_a_span(west, east), lies_east_of(points, west)
   require 0 <= i < count <= points.size,
     edges_of_side(side_at(points, i, coast), west, east).has(edge)
 

@@ -42,3 +42,23 @@ proof fn stays_within_limit_longer(run: Rehearsal, wake: [Fix], end: Int) {
     prove audit.is_within_limit_between(run.voyage.sea, run.voyage.max_wind, wake[i - 1], wake[i])
   }
 }
+
+proof fn never_goes_inland(run: Rehearsal, end: Int) {
+  require run.is_afloat_until(end), run.is_within_limit_until(end)
+
+  claim every time in run.route.start.time..end + 1 { run.is_on_the_water_at(time) }
+
+  prove every time in run.route.start.time..end + 1 { run.is_on_the_water_at(time) } by {
+    if time > run.route.start.time { stays_on_the_water(run, time - 1) }
+  }
+}
+
+proof fn stays_on_the_water(run: Rehearsal, time: Int) {
+  require run.is_on_the_water_at(time), run.is_afloat_at(time), run.is_within_limit_at(time)
+
+  claim run.is_on_the_water_at(time + 1)
+
+  if run.fix_at(time) is some(from) and run.fix_at(time + 1) is some(to) {
+    chart.stays_on_its_side(run.voyage.sea.chart, Line { from: from.point, to: to.point })
+  }
+}
