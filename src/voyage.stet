@@ -157,15 +157,17 @@ fn Voyage.keeps_offing(self, track: Line, least: F64) -> Bool {
   cuts.dedup()
   every i in 1..cuts.size {
     part = Line { from: track.part_way(cuts[i - 1]), to: track.part_way(cuts[i]) }
-    @is_clear(part, max(@offing_at(part.part_way(0.5)), least))
+    @is_clear(part, max(@offing_at(track, (cuts[i - 1] + cuts[i]) / 2.0), least))
   }
 }
 
 // Within two offings of an end, a boat keeps only the offing that there's room for at that end.
-fn Voyage.offing_at(self, point: Point) -> F64 {
+// The place isn't rounded to a Point, which could move it into a circle that the track just misses.
+fn Voyage.offing_at(self, track: Line, share: F64) -> F64 {
   var offing = @offing, is_in_harbor = false
   for end in [@start, @destination] {
-    miles = end.point.offset_to(point, end.narrowing).length()
+    sailed = track.from.offset_to(track.to, end.narrowing).times(share)
+    miles = end.point.offset_to(track.from, end.narrowing).plus(sailed).length()
     if miles <= 2.0 * @offing { offing = min(offing, end.offing) }
     if miles <= harbor_miles { is_in_harbor = true }
   }

@@ -150,3 +150,13 @@ test "each end has to be afloat, and inside the forecast" {
   expect Voyage.new(sea, sloop(), Request { ..good, to: bad }) fails :bad_destination(found)
     and found == fault
 }
+
+test "a run that passes a hair outside a harbor isn't eased as if it were inside" {
+  sea = northerly([island(-1.0, -1.0, -0.02, 0.1), outline([(0.6, 0.18)])])
+  voyage = Voyage.new(sea, sloop(), between(place(0.0, 0.0), place(30.0, 0.0)))
+
+  // Its middle is an inch more than half a mile from the start, until that's rounded to a Point.
+  from = Fix { time: midnight, point: Point { x: 1893, y: 9893 } }
+  to = Fix { time: midnight + 600, point: Point { x: 9893, y: 1892 } }
+  expect voyage.check_run(from, to, 0.0) fails :land
+}
