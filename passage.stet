@@ -82,8 +82,11 @@ export fn plan(
   claim if succeeds and result.advice is some(named) { names_the_best(named, result.passages) }
 
   voyage = Voyage.new(sea, boat, request) catch fault { fail Problem.bad_request(fault) }
+  prove Voyage.new(sea, boat, request) returns asked and identical(asked, voyage)
   var passages = List<Passage>()
   for index, departure in departures {
+    invariant every passage in passages { is_truthful(passage.outcome, voyage, passage.departure) }
+
     passages.push(Passage {
       departure,
       outcome: depart(voyage, index, departure, none, keep_going),
@@ -112,6 +115,7 @@ export fn replan(
   }
 
   voyage = Voyage.new(sea, boat, request) catch fault { fail Problem.bad_request(fault) }
+  prove Voyage.new(sea, boat, request) returns asked and identical(asked, voyage)
   depart(voyage, 0, now, tack, keep_going)
 }
 

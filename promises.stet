@@ -4,6 +4,8 @@ part of passage
 
 // An outcome means what its name says.
 spec fn is_truthful(outcome: Outcome, voyage: Voyage, departure: Int) -> Bool {
+  opaque
+
   start = Fix { time: departure, point: voyage.start.point }
   if not voyage.sea.covers(start) { return outcome is :not_forecast }
   if voyage.peak_wind(start, start) > voyage.max_wind { return outcome is :too_windy_to_start }
@@ -20,7 +22,7 @@ spec fn is_truthful(outcome: Outcome, voyage: Voyage, departure: Int) -> Bool {
 }
 
 spec fn is_fit_to_sail(found: Route, voyage: Voyage, start: Fix) -> Bool {
-  found.is_audited(voyage, start)
+  found.is_audited(voyage.sea, voyage.max_wind, voyage.offing_rule, start)
     and rehearsal.steers_well(voyage, found, 0.0)
     and rehearsal.steers_well(voyage, found, 0.5)
 }

@@ -47,6 +47,8 @@ pub fn passes(voyage: Voyage, route: Route) -> Bool {
 // In every second from the route's start to its end, the boat is off the land and within the wind
 // limit. It's near each point of the track at that point's time.
 pub spec fn steers_well(voyage: Voyage, route: Route, lag: F64) -> Bool {
+  opaque
+
   Rehearsal { voyage, route, lag }.goes_well()
 }
 

@@ -3,8 +3,9 @@
 import math
 import ./audit
 import ./geo { Position }
+import ./offing { Rule }
 import ./sailing { Helm, Step, Tack }
-import ./sea { Fix }
+import ./sea { Fix, Sea }
 import ./voyage { Voyage }
 import ./wind { Strength }
 import ./yacht { Turn, step_seconds }
@@ -85,13 +86,16 @@ spec fn lead(steps: [Step], from: Fix, to: Fix) -> Bool {
   are_joined(steps) and identical(steps[0].from, from) and identical(steps[steps.size - 1].to, to)
 }
 
-// The route shows a track that begins at `start`, has passed its audit, and is on the water.
-pub spec fn Route.is_audited(self, voyage: Voyage, start: Fix) -> Bool {
+// The route shows a track that begins at `start`, has passed its audits, and is on the water.
+pub spec fn Route.is_audited(self, sea: Sea, max_wind: Strength, offing: Rule, start: Fix) -> Bool {
+  opaque
+
   any track: List<Fix> {
     @shows(track)
       and identical(track[0], start)
-      and audit.is_safe(voyage.sea, voyage.max_wind, track)
-      and every fix in track { not voyage.sea.chart.is_inland(fix.point) }
+      and audit.is_safe(sea, max_wind, track)
+      and offing.holds(sea.chart, track)
+      and every fix in track { not sea.chart.is_inland(fix.point) }
   }
 }
 
@@ -99,11 +103,15 @@ pub spec fn Route.is_audited(self, voyage: Voyage, start: Fix) -> Bool {
 pub fn follow(voyage: Voyage, start: Fix, tack: Tack?, orders: [Order]) -> Route {
   require start.point == voyage.start.point
 
-  claim result.is_audited(voyage, start)
+  claim result.is_audited(voyage.sea, voyage.max_wind, voyage.offing_rule, start)
 
   steps = sail_orders(voyage, start, tack, orders)
   track = fixes(steps)
   if not audit.is_safe(voyage.sea, voyage.max_wind, track) { panic("a route failed its audit") }
+  if not voyage.offing_rule.is_kept(voyage.sea.chart, track) {
+    panic("a route is too near to land")
+  }
+
   proof audit.never_goes_inland(voyage.sea, voyage.max_wind, track)
   describe(voyage, steps, track)
 }

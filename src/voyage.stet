@@ -1,6 +1,7 @@
 // What the skipper asks for, and which stretches of water that allows.
 
 import ./geo { Bounds, Line, Point, Position }
+import ./offing { Rule }
 import ./sailing { Helm, Step, Tack, Tolerance }
 import ./sea { Fix, Sea }
 import ./wind { Strength, Window }
@@ -49,6 +50,7 @@ pub type Voyage {
   pub readonly start: End,
   pub readonly destination: End,
   pub readonly max_wind: Strength,
+  pub readonly offing_rule: Rule,
   pub tolerance: Tolerance = sailing.usual_tolerance,
   offing: F64,
 }
@@ -62,6 +64,8 @@ pub fn Voyage.new(sea: Sea, boat: Boat, request: Request) -> Voyage fails Reques
       and sea.point(request.from) == result.start.point
       and sea.point(request.to) == result.destination.point
       and wind.knots(result.max_wind) <= request.max_wind + 1e-9
+      and result.offing_rule
+        == Rule.new(sea.chart, request.offing, result.start.point, result.destination.point)
   }
 
   yacht = Yacht.new(boat) catch fault { fail RequestFault.bad_boat(fault) }
@@ -74,7 +78,8 @@ pub fn Voyage.new(sea: Sea, boat: Boat, request: Request) -> Voyage fails Reques
     fail RequestFault.bad_destination(fault)
   }
 
-  Voyage { sea, yacht, start, destination, max_wind, offing }
+  offing_rule = Rule.new(sea.chart, offing, start.point, destination.point)
+  Voyage { sea, yacht, start, destination, max_wind, offing_rule, offing }
 }
 
 fn end_at(sea: Sea, position: Position, offing: F64) -> End fails PlaceFault {

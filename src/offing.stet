@@ -1,0 +1,196 @@
+// The audit of a track's offing. It has its own statement of the rule, and uses none of the
+// search's indexes or shortcuts.
+
+part proofs/offing
+
+import ./chart { Chart }
+import ./clearance { Distance, Piece, Place, Scale }
+import ./geo { Bounds, Line, Point }
+import ./sea { Fix }
+
+// Distances are in millionths of a degree. These are a tenth of a mile, and half a mile.
+const cable = 1667
+const harbor = 8334
+
+// The search rounds its positions, so each distance in the rule is let off this much. It's 0.9 m.
+const slack = 8
+
+// Looking through the whole chart is slow, so that's done for this many runs at a time.
+const runs_per_look = 32
+
+// The offing is at most 20 miles.
+type Offing = Int where 0 <= it <= geo.degree / 3
+
+pub type Rule { asked: Offing, start: End, destination: End }
+
+// `eased` is half of the end's own distance from land, if that's less than was asked for.
+data End { point: Point, scale: Scale, eased: Offing }
+
+pub fn Rule.new(chart: Chart, miles: F64, start: Point, destination: Point) -> Rule {
+  Rule {
+    asked: to_offing(miles),
+    start: end_at(chart, miles, start),
+    destination: end_at(chart, miles, destination),
+  }
+}
+
+fn end_at(chart: Chart, miles: F64, point: Point) -> End {
+  eased = to_offing(chart.sea_room(point, 2.0 * miles) / 2.0)
+  End { point, scale: clearance.scales_at(point.y).0, eased }
+}
+
+fn to_offing(miles: F64) -> Offing {
+  (miles * geo.mile).round().to_int(0, geo.degree / 3) else panic("an offing is at most 20 miles")
+}
+
+// A run is measured at the scale of its latitude that's nearest to the equator.
+fn scale_of(run: Line) -> Scale {
+  area = run.bounds()
+  clearance.scales_at(max(area.south, min(0, area.north))).1
+}
+
+// How far from land a place has to be, as README.md gives it.
+spec fn Rule.offing_at(self, place: Place) -> Int {
+  var offing = @asked
+  if @start.is_near(place, 2 * @asked) { offing = min(offing, @start.eased) }
+  if @destination.is_near(place, 2 * @asked) { offing = min(offing, @destination.eased) }
+  if not @start.is_near(place, harbor) and not @destination.is_near(place, harbor) {
+    offing = max(offing, cable)
+  }
+
+  max(0, offing - slack)
+}
+
+spec fn End.is_near(self, place: Place, distance: Int) -> Bool {
+  place.is_within(distance + slack, @point, @scale)
+}
+
+// A place on a run and a place on an edge, each some parts in `whole` of the way along.
+spec data Pair { on_run: Int, on_edge: Int, whole: Int }
+
+spec fn Rule.holds_for(self, run: Line, edge: Line, pair: Pair) -> Bool {
+  Pair { on_run, on_edge, whole } = pair
+  if not (whole > 0 and 0 <= on_run <= whole and 0 <= on_edge <= whole) { return true }
+  place = Place { line: run, parts: on_run, whole }
+  place.is_clear_of(edge, on_edge, @offing_at(place), scale_of(run))
+}
+
+// Every place on the run keeps its own offing from every place on every coast.
+spec fn Rule.holds_along(self, chart: Chart, run: Line) -> Bool {
+  every edge in chart.edges { @holds_off(run, edge.line) }
+}
+
+spec fn Rule.holds_off(self, run: Line, edge: Line) -> Bool {
+  every pair: Pair { @holds_for(run, edge, pair) }
+}
+
+pub spec fn Rule.holds(self, chart: Chart, track: [Fix]) -> Bool {
+  every i in 1..track.size { @holds_along(chart, run_to(track, i)) }
+}
+
+fn run_to(track: [Fix], i: Int) -> Line { Line { from: track[i - 1].point, to: track[i].point } }
+
+pub fn Rule.is_kept(self, chart: Chart, track: [Fix]) -> Bool {
+  claim if result { @holds(chart, track) }
+
+  var first = 1
+  while first < track.size {
+    invariant first >= 1
+      and every i in 1..min(first, track.size) { @holds_along(chart, run_to(track, i)) }
+
+    end = min(first + runs_per_look, track.size)
+    runs = List.filled_by(end - first, i => run_to(track, first + i))
+    if not @is_kept_by_runs(chart, runs) { return false }
+    prove every i in first..end { runs[i - first] == run_to(track, i) }
+    first = end
+  }
+
+  true
+}
+
+fn Rule.is_kept_by_runs(self, chart: Chart, runs: [Line]) -> Bool {
+  require not runs.is_empty()
+
+  claim if result {
+    every run in runs { @holds_along(chart, run) }
+  }
+
+  area = @box_around_all(runs)
+  chart.edges.all(edge => @is_kept_off(runs, area, edge.line))
+}
+
+fn Rule.is_kept_off(self, runs: [Line], area: Bounds, edge: Line) -> Bool {
+  proved require every run in runs { area.joined(@box_around(run)) == area }
+
+  claim if result {
+    every run in runs { @holds_off(run, edge) }
+  }
+
+  if edge.bounds().overlaps(area) { return runs.all(run => @is_kept_by_run(run, edge)) }
+
+  prove every run in runs { @holds_off(run, edge) } by { holds_off_a_far_edge(self, run, edge) }
+  true
+}
+
+fn Rule.box_around_all(self, runs: [Line]) -> Bounds {
+  require not runs.is_empty()
+
+  claim every run in runs { result.joined(@box_around(run)) == result }
+
+  var area = runs[0].bounds()
+  for at, run in runs {
+    invariant every done in runs[..at] { area.joined(@box_around(done)) == area }
+
+    area = area.joined(@box_around(run))
+  }
+
+  area
+}
+
+fn Rule.box_around(self, run: Line) -> Bounds {
+  clearance.box_around(run, max(@asked, cable), scale_of(run))
+}
+
+fn Rule.is_kept_by_run(self, run: Line, edge: Line) -> Bool {
+  claim if result { @holds_off(run, edge) }
+
+  if edge.bounds().overlaps(@box_around(run)) { return @is_kept_by(Piece { line: run }, edge) }
+
+  proof holds_off_a_far_edge(self, run, edge)
+  true
+}
+
+// A piece is held to the most that any place on it may need. If that's too much, it's cut in two.
+fn Rule.is_kept_by(self, piece: Piece, edge: Line) -> Bool {
+  claim if result { @holds_on(piece, edge) }
+  decreases piece.last - piece.first
+
+  if piece.is_clear_of(edge, @most_needed(piece), scale_of(piece.line)) {
+    proof holds_on_a_clear_piece(self, piece, edge)
+    return true
+  }
+
+  if piece.last - piece.first <= 1 { return false }
+  middle = (piece.first + piece.last) / 2
+  @is_kept_by(Piece { ..piece, last: middle }, edge)
+    and @is_kept_by(Piece { ..piece, first: middle }, edge)
+}
+
+fn Rule.most_needed(self, piece: Piece) -> Distance {
+  eased = min(@start.eases(piece, @asked), @destination.eases(piece, @asked))
+  least = if @start.surrounds(piece, harbor) or @destination.surrounds(piece, harbor) {
+    slack
+  } else {
+    cable
+  }
+
+  max(eased, least) - slack
+}
+
+fn End.eases(self, piece: Piece, asked: Offing) -> Offing {
+  if @surrounds(piece, 2 * asked) { min(@eased, asked) } else { asked }
+}
+
+fn End.surrounds(self, piece: Piece, distance: Int) -> Bool {
+  piece.is_within(distance + slack, @point, @scale)
+}

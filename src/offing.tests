@@ -1,0 +1,106 @@
+import random
+import ./chart { Coast }
+import ./field { Grid }
+import ./geo { Vector }
+import ./invented { between, island, midnight, outline, point, sloop, steady, wind_from }
+import ./sailing { Step }
+import ./sea { Sea }
+import ./voyage { Request, Voyage }
+
+fn through(points: [Point]) -> List<Fix> { points.map(at => Fix { time: midnight, point: at }) }
+
+// Says whether a straight track may pass a rock that's some miles from a berth with 0.02 miles of
+// room.
+fn may_pass_rock(asked: F64, miles: F64, abeam: F64, runs: Int, is_leaving: Bool) -> Bool {
+  coasts = [island(-1.0, -1.0, -0.02, 1.0), outline([(miles, abeam)])]
+  land = Chart.new(coasts, -geo.degree, geo.degree)
+  var points = List.filled_by(runs + 1, i => point(10.0 * F64(i) / F64(runs), 0.0))
+  if not is_leaving { points.reverse() }
+  Rule.new(land, asked, points[0], points[runs]).is_kept(land, through(points))
+}
+
+test "each place on a track is held to its own offing" {
+  (runs, is_leaving) = (each(1, 100), each(true, false))
+  (asked, miles, needed) = each(
+    (1.0, 0.4, 0.01),
+    (1.0, 0.502, 0.1),
+    (1.0, 1.0, 0.1),
+    (1.0, 2.002, 1.0),
+    (1.0, 6.0, 1.0),
+    (0.1, 0.1, 0.01),
+    (0.1, 0.202, 0.1),
+    (0.2, 0.45, 0.2),
+  )
+
+  expect may_pass_rock(asked, miles, needed, runs, is_leaving)
+  expect not may_pass_rock(asked, miles, needed - 0.001, runs, is_leaving)
+}
+
+test "no run is left out, on either side of a look at the chart" {
+  miles = 0.1 * F64(each(31, 32, 63, 64, 96)) + 0.05
+  expect not may_pass_rock(0.1, miles, 0.099, 100, true)
+}
+
+test "a boat that goes nowhere keeps its offing, even inches from a quay" {
+  land = Chart.new([island(-1.0, -1.0, -0.00006, 1.0)], -geo.degree, geo.degree)
+  berth = point(0.0, 0.0)
+  expect Rule.new(land, each(0.1, 20.0), berth, berth).is_kept(land, through([berth, berth]))
+}
+
+// If the audit were the stricter of the two, it would stop a call that should have had a route.
+test "the audit passes a run that comes as near to a breakwater as the search allows" (seed: Int) {
+  var rng = random.new(seed)
+  latitude = [0, 50, -62, 82][rng.below(4)]
+  asked = [0.1, 0.3, 1.0, 20.0][rng.below(4)]
+  start = Point { x: 0, y: latitude * geo.degree }
+  reach = [0.5, 2.0 * asked][rng.below(2)]
+  from = wandered(edit rng, start, reach)
+  (to, rock) = (wandered(edit rng, from, 1.0), wandered(edit rng, start, 0.05))
+  destination = wandered(edit rng, start, 3.0 * asked)
+  wind = Grid {
+    ..steady(wind_from(0.0, 12.0), 1),
+    south: F64(latitude - 3),
+    north: F64(latitude + 3),
+    west: -30.0,
+    east: 30.0,
+  }
+
+  request = Request { ..between(start.position(), destination.position()), offing: asked }
+  track = through([from, to])
+  step = Step {
+    helm: :heave_to,
+    tack: none,
+    turn: none,
+    from: track[0],
+    turned: track[0],
+    to: track[1],
+  }
+
+  (away, lie) = (Vector.toward(360.0 * rng.float()), Vector.toward(360.0 * rng.float()).times(0.3))
+
+  // This closes in on the nearest that the search lets the breakwater be.
+  var refused = 0.0, allowed = asked + 3.0
+  for _ in 0..24 {
+    miles = (refused + allowed) / 2.0
+    ends =
+      [away.times(miles), away.times(miles).plus(lie)].map(way => shifted(from, way).position())
+    sea = Sea.new(wind, none, [Coast { points: [rock.position()] }, Coast { points: ends }])
+    voyage = Voyage.new(sea, sloop(), request) catch _ { return }
+    is_kept = Rule.new(sea.chart, asked, start, destination).is_kept(sea.chart, track)
+    voyage.check(step) catch _ {
+      refused = miles
+      continue
+    }
+
+    expect is_kept
+    allowed = miles
+  }
+}
+
+fn shifted(from: Point, way: Vector) -> Point {
+  from.moved(way, from.narrowing()) else panic("it's on the globe")
+}
+
+fn wandered(edit rng: random.Rng, from: Point, miles: F64) -> Point {
+  shifted(from, Vector.toward(360.0 * rng.float()).times(miles * (0.5 + 0.6 * rng.float())))
+}
