@@ -75,7 +75,7 @@ static void try_sea(size_t seed) {
   EXPECT(log.most_wind <= world.request.max_wind && log.over_a_peak == 0);
   EXPECT(log.most_wind <= route->roughest.peak_wind && route->roughest.peak_wind < log.most_wind + 1);
   EXPECT(log.stray <= 0.05 && offing_lost(&world, route) <= ROUNDING_MILES);
-  EXPECT(fabs(route->miles_to_go - miles_to_go) <= ROUNDING_MILES);
+  EXPECT(adds_up(route) && fabs(route->miles_to_go - miles_to_go) <= ROUNDING_MILES);
   if (marks[seed].hours > 0) {
     EXPECT(outcome->kind == passage_Outcome_arrives && miles_to_go <= 0.1 + ROUNDING_MILES);
     EXPECT(hours <= 1.01 * marks[seed].hours);

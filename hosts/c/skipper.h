@@ -235,6 +235,25 @@ static inline double offing_lost(const World *world, const passage_Route *route)
   return lost;
 }
 
+// The legs' miles are the track's, and the route's totals and its most wind are the legs'.
+static inline bool adds_up(const passage_Route *route) {
+  const passage_Waypoint *fix = route->track.data, *last = fix + route->track.size - 1;
+  double miles = 0, peak_wind = 0;
+  int64_t tacks = 0, gybes = 0;
+  for (size_t i = 0; i < route->legs.size; i++) {
+    const passage_Leg *leg = &route->legs.data[i];
+    double along_track = 0;
+    for (; fix < last && fix->time < leg->to.time; fix++) along_track += great_circle_miles(fix->position, fix[1].position);
+    if (fabs(leg->miles - along_track) > ROUNDING_MILES) return false;
+
+    miles += leg->miles, peak_wind = fmax(peak_wind, leg->peak_wind);
+    tacks += leg->turn.is_some && leg->turn.value == passage_Turn_tack;
+    gybes += leg->turn.is_some && leg->turn.value == passage_Turn_gybe;
+  }
+  return fabs(route->miles - miles) <= ROUNDING_MILES && route->roughest.peak_wind == peak_wind &&
+         route->tacks == tacks && route->gybes == gybes;
+}
+
 // Prints each rule that a route breaks.
 static inline bool keeps_the_rules(const char *name, const World *world, const passage_Route *route) {
   Log log = steer(world, route);
@@ -244,6 +263,7 @@ static inline bool keeps_the_rules(const char *name, const World *world, const p
   if (log.over_a_peak > ROUNDING_KNOTS) kept = false, printf("%s: passes a leg's peak by %g knots\n", name, log.over_a_peak);
   if (log.had_a_wrong_turn) kept = false, printf("%s: has a wrong turn, or lacks one\n", name);
   if (log.stray > 0.05) kept = false, printf("%s: strays %.3f miles\n", name, log.stray);
+  if (!adds_up(route)) kept = false, printf("%s: has figures that don't add up\n", name);
   double lost = offing_lost(world, route);
   if (lost > ROUNDING_MILES) kept = false, printf("%s: comes %.4f miles inside its offing\n", name, lost);
   return kept;
