@@ -28,6 +28,8 @@ None.
 - The limit is on the forecast's wind, over the ground. It's interpolated from the speeds at the
   grid's nodes, so opposing gales don't cancel, and it also holds a quarter of a mile around the
   track. A leg's `peak_wind` and the roughest stretch are measured the same way.
+- A node's wind is rounded up to a hundredth of a knot, after being let off 0.0001 knots for the
+  rounding in the caller's floats.
 - The roughest stretch is the time around the route's most wind that stays within a knot of it.
 - The skipper gives an offing of 0.1 to 20 miles.
 - A destination that can't be reached by water gives `outlasts_forecast`, like one that's too far.

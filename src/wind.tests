@@ -41,6 +41,12 @@ test "a wind of just 20 knots is within a limit of 20, from any side" {
   expect weather.strength_at(hours(0.5), point(1.0, 2.0)) == 2000
 }
 
+test "a wind is let off a ten-thousandth of a knot, and no more" {
+  (speed, strength) = each((16.000045, 1600), (12.500051, 1250), (16.00011, 1601))
+  weather = Wind.new(Field.new(steady(wind_from(30.0, speed), 1)))
+  expect weather.strength_at(hours(0.5), point(1.0, 2.0)) == strength
+}
+
 test "the quick test of a limit agrees with the peak" (seed: Int) {
   var rng = random.new(seed)
   weather = wind(squall)

@@ -9,8 +9,9 @@
 // The library rounds each position to a millionth of a degree.
 #define ROUNDING_MILES 0.0001
 
-// A wind of just 14 knots is a hair over that once it has been split into two floats.
-#define ROUNDING_KNOTS 0.000001
+// A wind of just 14 knots is a hair over that once it has been split into two floats. So the library
+// lets each wind off this much.
+#define ROUNDING_KNOTS 0.0001
 
 // With no frames of current, the water is still.
 typedef struct {
