@@ -68,6 +68,7 @@ export fn plan(
     result.passages.map(passage => passage.departure) == departures
   }
 
+  // Each outcome is true, and each route has passed its audits and its rehearsal.
   claim if succeeds {
     Voyage.new(sea, boat, request) returns asked and every passage in result.passages {
       is_truthful(passage.outcome, asked, passage.departure)
@@ -110,6 +111,7 @@ export fn replan(
   claim before ask(_, _) { not ask returned false }
   claim (fails :canceled) == (ask returned false)
 
+  // The outcome is true, and its route has passed its audits and its rehearsal.
   claim if succeeds {
     Voyage.new(sea, boat, request) returns asked and is_truthful(result, asked, now)
   }

@@ -96,6 +96,12 @@ fn Rehearsal.passes(self) -> Bool {
 }
 
 fn Rehearsal.is_near(self, fix: Fix, promised: Waypoint) -> Bool {
+  claim if result {
+    fix.time == promised.time
+      and @voyage.sea.point(promised.position) is some(point)
+      and fix.point.miles_to(point) <= 0.025
+  }
+
   place = @voyage.sea.point(promised.position) else return false
   fix.time == promised.time and fix.point.miles_to(place) <= max_stray
 }
