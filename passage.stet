@@ -117,7 +117,6 @@ export fn replan(
   }
 
   voyage = Voyage.new(sea, boat, request) catch fault { fail Problem.bad_request(fault) }
-  prove Voyage.new(sea, boat, request) returns asked and identical(asked, voyage)
   depart(voyage, 0, now, tack, keep_going)
 }
 

@@ -245,6 +245,4 @@ pub proof fn a_wake_never_has_too_much_wind(
   require min(from.point.y, to.point.y) <= point.y <= max(from.point.y, to.point.y)
 
   claim sea.wind.covers(time, point) and sea.wind.strength_at(time, point) <= max_wind
-
-  wind.peak_misses_nothing(sea.wind, box_around(wake), time, point)
 }

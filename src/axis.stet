@@ -101,9 +101,6 @@ proof fn is_highest_at_an_end_or_a_node(
     >= if spot.node < last.node { after } else { mix(before, after, last.part, axis.span) }
 
   claim most >= mix(before, after, spot.part, axis.span)
-
-  spots_are_in_order(axis, low, at)
-  spots_are_in_order(axis, at, high)
 }
 
 proof fn spots_are_in_order(axis: Axis, low: Int, high: Int) {

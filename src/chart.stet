@@ -50,11 +50,6 @@ pub fn Chart.new(coasts: [Coast], west: Int, east: Int) -> Chart fails BadCoast 
   var edges = List<Edge>()
   spec var outlines = List<List<Point>>()
   for coast, outline in coasts {
-    invariant outlines.size == coast and edges == edges_of_coasts(outlines, west, east)
-    invariant every i in 0..coast {
-      is_read_from(outlines[i], coasts[i], west) and lies_east_of(outlines[i], west)
-    }
-
     points = read_points(outline, coast, west)
     add_edges(edit edges, points, coast, west, east)
     spec outlines = outlines + [points]

@@ -50,6 +50,8 @@ pub proof fn a_position_reads_back(point: Point, west: Int) {
   claim point.position().point(west) == point
 
   degrees_read_back(short_way(point.x), 360)
+
+  // A latitude is given as it is.
   degrees_read_back(point.y, 90)
 }
 
@@ -211,6 +213,8 @@ proof fn is_never_beside(first: Line, second: Line, a: Int, b: Int, whole: Int) 
   // The meeting place is on the first line, so the sides of the second line's ends cancel out.
   spec sides = between(first.side_of(second.from), first.side_of(second.to), b, whole)
   prove sides == 0
+
+  // They couldn't, if both ends were on one side.
   stays_between(first.side_of(second.from), first.side_of(second.to), b, whole)
 }
 

@@ -138,11 +138,7 @@ fn Rule.box_around_all(self, runs: [Line]) -> Bounds {
   claim every run in runs { result.joined(@box_around(run)) == result }
 
   var area = runs[0].bounds()
-  for at, run in runs {
-    invariant every done in runs[..at] { area.joined(@box_around(done)) == area }
-
-    area = area.joined(@box_around(run))
-  }
+  for run in runs { area = area.joined(@box_around(run)) }
 
   area
 }

@@ -67,9 +67,8 @@ fn Rehearsal.passes(self) -> Bool {
   var boat = @start()
   var wake: List<Fix> = [boat.fix]
   for at, promised in @route.track {
-    invariant identical(@boat_at(boat.fix.time), some(boat))
-    invariant @is_wake(wake, boat.fix.time)
-    invariant @is_afloat_until(wake[0].time)
+    // The wake runs without a break from the last look at the chart up to the boat.
+    invariant @is_wake(wake, boat.fix.time) and @is_afloat_until(wake[0].time)
     invariant @is_within_limit_until(boat.fix.time)
     invariant every passed in @route.track[..at] {
       @fix_at(passed.time) is some(fix) and @is_near(fix, passed)
@@ -90,7 +89,6 @@ fn Rehearsal.passes(self) -> Bool {
   }
 
   if boat.fix.time != @route.end.time or not audit.stays_afloat(@voyage.sea, wake) { return false }
-  proof stays_afloat_longer(self, wake, boat.fix.time)
   proof never_goes_inland(self, boat.fix.time)
   true
 }
@@ -124,7 +122,6 @@ fn Rehearsal.steer(self, edit boat: Trial, until: Int) -> List<Fix>? {
   var wake: List<Fix> = [boat.fix]
   while boat.fix.time < until {
     invariant identical(@boat_at(boat.fix.time), some(boat))
-    invariant @is_wake(wake, boat.fix.time) and wake[0].time == (old boat).fix.time
 
     boat = try @a_second_later(boat)
     wake.push(boat.fix)

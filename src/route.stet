@@ -124,8 +124,6 @@ fn sail_orders(voyage: Voyage, start: Fix, tack: Tack?, orders: [Order]) -> List
     invariant lead(steps, start, fix)
 
     while fix.time < order.until {
-      invariant lead(steps, start, fix)
-
       seconds = min(step_seconds, order.until - fix.time)
       step = voyage.sail(fix, last_tack, order.helm, seconds) catch _ {
         panic("the search has sailed these orders")
@@ -214,10 +212,6 @@ fn join_into_legs(steps: [Step], peaks: [Strength]) -> List<Leg> {
       legs.is_empty()
     } else {
       run_end_to_end(legs, waypoint(steps[0].from), waypoint(steps[i - 1].to))
-    }
-
-    invariant every leg in legs {
-      any done in steps { identical(leg.to, waypoint(done.to)) }
     }
 
     if i == 0 or step.helm != steps[i - 1].helm or step.tack != steps[i - 1].tack {

@@ -115,8 +115,6 @@ fn Plot.hold(edit self, helm: Helm, until: Int) -> Fix? {
 
   var first = velocity(@yacht, helm, @weather), longest = step_seconds
   while @fix.time < until {
-    invariant old @fix.time <= @fix.time <= max(until, old @fix.time)
-
     // A run ends at a frame, or the wind could swing and come back between its three samples.
     seconds = min(longest, min(until, @sea.next_frame(@fix.time)) - @fix.time)
     prove 0 < seconds <= until - @fix.time

@@ -139,10 +139,12 @@ pub proof fn peak_misses_nothing(wind: Wind, window: Window, time: Int, point: P
     strength <= peak
   }
 
-  // It holds in the frames on each side of the time, and so it holds for any mix of those.
+  // It holds in the frames on each side of the time.
   spec spot = wind.field.time.spot(time)
   frame_peak_misses_nothing(wind, window, time, point, spot.node)
   frame_peak_misses_nothing(wind, window, time, point, spot.node + 1)
+
+  // So it holds for any mix of those.
   axis.mix_rises_with_its_values(
     wind.in_frame(spot.node, point),
     wind.in_frame(spot.node + 1, point),

@@ -55,7 +55,6 @@ pub proof fn has_every_edge(chart: Chart, coast: Int, i: Int, line: Line) {
   claim chart.edges.has(Edge { line, coast })
 
   spec edge = Edge { line, coast }
-  prove edges_of_side(side_at(points, i, coast), chart.west, chart.east).has(edge)
   sides_keep_an_edge(points, points.size, i, coast, chart.west, chart.east, edge)
   coasts_keep_an_edge(chart.outlines, coast, chart.west, chart.east, edge)
 }

@@ -41,7 +41,6 @@ proof fn scales_up(place: Place, factor: Int, distance: Int, point: Point, scale
   spec east = (place.x() - point.x * place.whole) * scale
   spec north = (place.y() - point.y * place.whole) * full_scale
   prove (finer.x() - point.x * finer.whole) * scale == east * factor
-  prove (finer.y() - point.y * finer.whole) * full_scale == north * factor
   squares_scale_up(east, north, distance * full_scale * place.whole, factor)
 }
 
@@ -50,8 +49,6 @@ proof fn squares_scale_up(x: Int, y: Int, radius: Int, factor: Int) {
 
   claim (square(x * factor) + square(y * factor) <= square(radius * factor))
     == (square(x) + square(y) <= square(radius))
-
-  keeps_order(square(x) + square(y), square(radius), square(factor))
 }
 
 proof fn keeps_order(a: Int, b: Int, factor: Int) {
@@ -103,7 +100,6 @@ proof fn is_furthest_at_an_end(
   )
 
   spec (speed, away) = (square(east) + square(north), 2 * (x * east + y * north))
-  keeps_order(first + at, at + last, speed)
   keeps_order(0, away + speed * (at + last), last - at)
   keeps_order(away + speed * (first + at), 0, at - first)
 }
@@ -152,7 +148,8 @@ proof fn is_short_all_along(
     whole,
   )
   keeps_order(min(from, to), from, whole - parts)
-  keeps_order(min(from, to), to, parts)
+
+  // Looking that way, the gap between the places is a mix of the gaps between the ends.
   prove east * way.east + north * way.north
     == from * (whole - parts) + to * parts - along * place.parts
   is_no_shorter_than_its_shadow(east, north, way.east, way.north, distance * full_scale * whole)
@@ -165,9 +162,6 @@ proof fn stays_short(along: Int, room: Int, first: Int, last: Int, parts: Int, w
   claim along * parts <= room * whole
 
   keeps_order(along * first, room * all_parts, whole)
-  keeps_order(along * last, room * all_parts, whole)
-  keeps_order(parts * all_parts, last * whole, along)
-  keeps_order(first * whole, parts * all_parts, -along)
 }
 
 // This is the Cauchy-Schwarz inequality.
@@ -182,7 +176,6 @@ proof fn is_no_shorter_than_its_shadow(x: Int, y: Int, east: Int, north: Int, di
     == (square(east) + square(north)) * (square(x) + square(y))
   keeps_order(square(east) + square(north), square(full_length), square(x) + square(y))
   squares_rise(distance * full_length, shadow)
-  squares_rise(0, x * north - y * east)
 }
 
 proof fn squares_rise(low: Int, high: Int) {
@@ -213,7 +206,6 @@ pub proof fn is_clear_outside_the_box(
   keeps_order((distance * full_scale).ceil_div(scale), area.west - place.line.bounds().east, scale)
   keeps_order((distance * full_scale).ceil_div(scale), place.line.bounds().west - area.east, scale)
   keeps_order(edge.from.x, edge.to.x, scale)
-  keeps_order(place.line.from.x, place.line.to.x, scale)
   is_short_all_along(Piece { line: place.line }, place, edge, parts, way, distance, scale)
 }
 
@@ -228,6 +220,4 @@ pub proof fn is_clear_by_less(
   require place.whole > 0, 0 <= less <= distance, place.is_clear_of(edge, parts, distance, scale)
 
   claim place.is_clear_of(edge, parts, less, scale)
-
-  squares_rise(less * full_scale * place.whole, distance * full_scale * place.whole)
 }

@@ -15,12 +15,15 @@ pub proof fn north_changes_only_at_ends(track: Line, edge: Line) {
   claim (edge.passes_north_of(track.from) != edge.passes_north_of(track.to))
     == (track.sweeps(edge.from) != track.sweeps(edge.to))
 
+  // One line may be all on one side of the other.
   sees_the_other_side(track, edge, track.from)
   sees_the_other_side(track, edge, track.to)
   sees_the_other_side(edge, track, edge.from)
   sees_the_other_side(edge, track, edge.to)
-  is_passed_on_one_side(edge, track.from)
+
+  // Or else their boxes are apart.
   is_passed_on_one_side(edge, track.to)
+  is_passed_on_one_side(edge, track.from)
   is_passed_on_one_side(track, edge.from)
   is_passed_on_one_side(track, edge.to)
 }
@@ -43,39 +46,9 @@ proof fn sees_the_other_side(first: Line, second: Line, end: Point) {
       and second.height_of(end) != 0
       and (second.height_of(end) < 0) == (first.height_of(second.from) > 0)
   }
-
-  if first.is_beside(second) and second.spans(end) {
-    spec parts = max(end.x - second.from.x, second.from.x - end.x)
-    spec whole = max(second.to.x - second.from.x, second.from.x - second.to.x)
-    keeps_its_sign(first.side_of(second.from), first.side_of(second.to), parts, whole)
-    sign_of_a_product(second.height_of(end), first.from.x - first.to.x)
-  }
 }
 
 proof fn is_passed_on_one_side(line: Line, point: Point) {
   claim if line.spans(point) and point.y < min(line.from.y, line.to.y) { line.height_of(point) < 0 }
   claim if line.spans(point) and point.y > max(line.from.y, line.to.y) { line.height_of(point) > 0 }
-
-  if line.spans(point) {
-    spec parts = max(point.x - line.from.x, line.from.x - point.x)
-    spec whole = max(line.to.x - line.from.x, line.from.x - line.to.x)
-    prove line.height_of(point)
-        == between(point.y - line.from.y, point.y - line.to.y, parts, whole) by {
-      cases line.from.x < line.to.x
-    }
-
-    keeps_its_sign(point.y - line.from.y, point.y - line.to.y, parts, whole)
-  }
-}
-
-proof fn keeps_its_sign(from: Int, to: Int, parts: Int, whole: Int) {
-  require whole > 0, 0 <= parts <= whole
-
-  claim if from > 0 and to > 0 { between(from, to, parts, whole) > 0 }
-  claim if from < 0 and to < 0 { between(from, to, parts, whole) < 0 }
-}
-
-proof fn sign_of_a_product(a: Int, b: Int) {
-  claim (a * b > 0) == ((a > 0 and b > 0) or (a < 0 and b < 0))
-  claim (a * b < 0) == ((a > 0 and b < 0) or (a < 0 and b > 0))
 }

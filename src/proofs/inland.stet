@@ -16,8 +16,6 @@ pub proof fn stays_on_its_side(chart: Chart, track: Line) {
     count_north(chart.edges, coast, track.from) % 2 == count_north(chart.edges, coast, track.to) % 2
   } by {
     coasts_change_in_pairs(chart.outlines, chart.west, chart.east, track, coast)
-    prove count_north(chart.edges, coast, track.from) == count_north(edges, coast, track.from)
-    prove count_north(chart.edges, coast, track.to) == count_north(edges, coast, track.to)
   }
 }
 
@@ -54,9 +52,6 @@ proof fn coasts_change_in_pairs(
 
   if outlines.last() is some(points) {
     spec coast = outlines.size - 1
-    spec earlier = edges_of_coasts(outlines[..coast], west, east)
-    spec latest = edges_of_sides(points, points.size, coast, west, east)
-    flips_add_up(earlier, latest, asked, track)
     coasts_change_in_pairs(outlines[..coast], west, east, track, asked)
     sides_change_in_pairs(points, points.size, coast, west, east, track, asked)
   }

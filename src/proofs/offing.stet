@@ -35,10 +35,13 @@ proof fn needs_no_more_than_its_piece(rule: Rule, piece: Piece, place: Place) {
 
   claim 0 <= rule.offing_at(place) <= rule.most_needed(piece)
 
-  is_near_if_surrounded(rule.start, piece, place, harbor)
-  is_near_if_surrounded(rule.start, piece, place, 2 * rule.asked)
-  is_near_if_surrounded(rule.destination, piece, place, harbor)
-  is_near_if_surrounded(rule.destination, piece, place, 2 * rule.asked)
+  // Each circle that eases the piece's offing has the place in it too.
+  prove rule.offing_at(place) <= rule.most_needed(piece) by {
+    is_near_if_surrounded(rule.start, piece, place, harbor)
+    is_near_if_surrounded(rule.start, piece, place, 2 * rule.asked)
+    is_near_if_surrounded(rule.destination, piece, place, harbor)
+    is_near_if_surrounded(rule.destination, piece, place, 2 * rule.asked)
+  }
 }
 
 proof fn is_near_if_surrounded(end: End, piece: Piece, place: Place, distance: Int) {
