@@ -18,6 +18,7 @@ pub fn Axis.new(first: Coordinate, span: Int, nodes: Int) -> Axis? {
 
 pub fn Axis.last(self) -> Int { @first + @span }
 pub fn Axis.nodes(self) -> Int { @gaps + 1 }
+pub fn Axis.spacing(self) -> F64 { F64(@span) / F64(@gaps) }
 pub fn Axis.has_node(self, node: Int) -> Bool { 0 <= node <= @gaps }
 pub fn Axis.covers(self, at: Int) -> Bool { @first <= at <= @last() }
 

@@ -87,6 +87,11 @@ pub fn Field.covers_place(self, point: Point) -> Bool {
   @y.covers(point.y) and @x.covers(@own_longitude(point))
 }
 
+// Returns how many rows or columns a move of some miles goes across, whichever is more.
+pub fn Field.cells_across(self, offset: Vector, narrowing: F64) -> F64 {
+  max(offset.north.abs() / @y.spacing(), offset.east.abs() / narrowing / @x.spacing()) * geo.mile
+}
+
 // The wind and the current may write their longitudes in different ways.
 fn Field.own_longitude(self, point: Point) -> Int {
   @x.first + (point.x - @x.first).floor_mod(geo.full_circle)

@@ -33,10 +33,13 @@ pub data Step {
 
 // A step is sailed in runs from one fix to the next. Each is made short enough that it ends within
 // `error` miles of the right place, and curves no more than `bend` miles from a straight line.
-pub data Tolerance { error: F64, bend: F64 }
+// Those are judged from three samples, so a run that goes across several of a forecast's `cells`
+// can miss what's in one.
+pub data Tolerance { error: F64, bend: F64, cells: F64 }
 
-pub const usual_tolerance = Tolerance { error: 0.001, bend: 0.01 }
-pub const fine_tolerance = Tolerance { error: 0.00001, bend: 0.0002 }
+// Most of a fine grid is smooth, so stopping in every cell is left for when a rehearsal has failed.
+pub const usual_tolerance = Tolerance { error: 0.001, bend: 0.01, cells: F64.infinity() }
+pub const fine_tolerance = Tolerance { error: 0.00001, bend: 0.0002, cells: 1.0 }
 
 // A fix's doubt adds up errors that mostly cancel, so it stops at this many miles. Otherwise it
 // would close every harbor at the end of a long passage.
@@ -119,7 +122,7 @@ fn Plot.hold(edit self, helm: Helm, until: Int) -> Fix? {
     seconds = min(longest, min(until, @sea.next_frame(@fix.time)) - @fix.time)
     prove 0 < seconds <= until - @fix.time
     run = try @try_run(helm, first, seconds)
-    excess = max(run.error / @tolerance.error, run.bend / @tolerance.bend)
+    excess = @excess(run, seconds)
     longest = fitting_seconds(seconds, excess)
     if excess > 1.0 and seconds > 1 { continue }
 
@@ -153,13 +156,19 @@ fn Plot.try_run(self, helm: Helm, first: Vector, seconds: Int) -> Run? {
   Run { mean: middle.plus(correction), weather, last, error, bend, doubt }
 }
 
+// Returns how many times the tolerance a run comes to. That grows as the square of its time.
+fn Plot.excess(self, run: Run, seconds: Int) -> F64 {
+  length = @sea.cells_across(run.mean.times(in_hours(seconds)), @narrowing) / @tolerance.cells
+  max(max(run.error / @tolerance.error, run.bend / @tolerance.bend), length * length)
+}
+
 fn Plot.weather_after(self, velocity: Vector, seconds: Int) -> Weather? {
   point = try @fix.point.moved(velocity.times(in_hours(seconds)), @narrowing)
   @sea.weather(Fix { time: @fix.time + seconds, point })
 }
 
-// Returns how long a run should be, if one of `seconds` came to `excess` times the tolerance. That
-// grows as the square of the time. It aims a little short, and at an even time, which has a middle.
+// Returns how long a run should be, if one of `seconds` came to `excess` times the tolerance. It
+// aims a little short, and at an even time, which has a middle.
 fn fitting_seconds(seconds: Int, excess: F64) -> Int {
   claim result >= 1
 

@@ -49,6 +49,16 @@ pub fn Sea.next_frame(self, time: Int) -> Int {
   if @current is some(current) { min(next, current.time.next_node(time)) } else { next }
 }
 
+// Returns how many cells a move of some miles goes across, in whichever forecast is finer.
+pub fn Sea.cells_across(self, offset: Vector, narrowing: F64) -> F64 {
+  cells = @wind.field.cells_across(offset, narrowing)
+  if @current is some(current) {
+    max(cells, current.cells_across(offset, narrowing))
+  } else {
+    cells
+  }
+}
+
 // Returns none if the position isn't on the globe.
 pub fn Sea.point(self, position: Position) -> Point? { position.point(@wind.field.x.first) }
 
