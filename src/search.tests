@@ -60,3 +60,9 @@ test "after changing weather, a boat stops short of a berth that's hard by the q
 test "a boat that's already there has arrived" {
   expect eastward(breeze_from(0.0), 0.05).end.time == midnight
 }
+
+test "a boat sails straight to a destination at the edge of the forecast" {
+  route = eastward(open_sea(forecast(11, 11, 3, (_, _, _) => wind_from(0.0, 12.0))), 10.95)
+  expect route.legs.map(leg => leg.helm) == [:steer(90)]
+  expect route.end.time <= hours(10.95 / 7.0)
+}
