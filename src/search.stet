@@ -173,10 +173,16 @@ fn Search.hold(edit self, first: Node, clearing: Window?) {
     if @arrival is some(best) and best.fix.time <= node.fix.time { return }
 
     seconds = min(step_seconds, @hour_end - node.fix.time)
-    step = @voyage.sail_blind(node.fix, node.tack, node.helm, seconds) else return
 
-    // A boat may arrive, even if the rest of the step would take it into the quay.
-    if arriving_step(@voyage, node, step) is some(last) { @arrive(node.after(last)) }
+    // A boat may arrive, even if the rest of the step would leave the forecast or hit the quay.
+    step = @voyage.sail_blind(node.fix, node.tack, node.helm, seconds) else {
+      weather = weather_ahead(@voyage, node.fix, seconds)
+      estimate = sailing.reckon(@voyage.yacht, node.fix, node.tack, node.helm, weather, seconds)
+      if estimate is some(run) { @try_to_arrive(node, run) }
+      return
+    }
+
+    @try_to_arrive(node, step)
     is_clear = stays_in(clearing, step)
     if not is_clear {
       @voyage.check(step) catch _ { return }
@@ -205,7 +211,10 @@ fn Search.wait(edit self, node: Node) {
   @waiting[(node.fix.time - @hour_start - 1) / step_seconds].push(node)
 }
 
-fn Search.arrive(edit self, node: Node) {
+// If a step passes the destination, and no boat gets there sooner, this one is the arrival.
+fn Search.try_to_arrive(edit self, from: Node, step: Step) {
+  last = arriving_step(@voyage, from, step) else return
+  node = from.after(last)
   if @arrival is some(best) and (best.fix.time, best.handicap) <= (node.fix.time, node.handicap) {
     return
   }

@@ -61,8 +61,8 @@ test "a boat that's already there has arrived" {
   expect eastward(breeze_from(0.0), 0.05).end.time == midnight
 }
 
-test "a boat sails straight to a destination at the edge of the forecast" {
+test "a destination at the edge of the forecast is reached as in a wider sea" {
   route = eastward(open_sea(forecast(11, 11, 3, (_, _, _) => wind_from(0.0, 12.0))), 10.95)
-  expect route.legs.map(leg => leg.helm) == [:steer(90)]
+  expect route.legs == eastward(breeze_from(0.0), 10.95).legs
   expect route.end.time <= hours(10.95 / 7.0)
 }
