@@ -1,3 +1,4 @@
+import ./field { Grid }
 import ./invented {
   between, forecast, hours, island, midnight, open_sea, place, sloop, steady, wind_from,
 }
@@ -65,4 +66,14 @@ test "a destination at the edge of the forecast is reached as in a wider sea" {
   route = eastward(open_sea(forecast(11, 11, 3, (_, _, _) => wind_from(0.0, 12.0))), 10.95)
   expect route.legs == eastward(breeze_from(0.0), 10.95).legs
   expect route.end.time <= hours(10.95 / 7.0)
+}
+
+test "a boat gybes when the wind crosses its stern, and not at the next step" {
+  // There's only room to steer 090. The wind is 3 degrees over the port side after 32 minutes.
+  veering =
+    forecast(60, 60, 3, (hour, _, _) => wind_from(if hour < 1.0 { 240.0 } else { 302.0 }, 12.0))
+  route = eastward(open_sea(Grid { ..veering, south: -0.0001, north: 0.0001 }), 10.0)
+  expect route.legs.map(leg => (leg.helm, leg.turn))
+    == [(:steer(90), none), (:steer(90), some(:gybe))]
+  expect (route.legs[1].from.time - (midnight + 32 * 60)).abs() <= 30
 }
