@@ -72,6 +72,7 @@ static void try_sea(size_t seed) {
   double miles_to_go = great_circle_miles(route->end.position, world.request.to);
   printf("sea %zu: %.1f miles to go after %.1f h, and strays %.3f miles\n", seed, miles_to_go, hours, log.stray);
   EXPECT(!log.went_aground && !log.was_on_wrong_tack && !log.had_a_wrong_turn);
+  EXPECT(log.overdue <= fmax(sloop.tack_seconds, sloop.gybe_seconds));
   EXPECT(log.most_wind <= world.request.max_wind && log.over_a_peak == 0);
   EXPECT(log.most_wind <= route->roughest.peak_wind && route->roughest.peak_wind < log.most_wind + 1);
   EXPECT(log.stray <= 0.05 && offing_lost(&world, route) <= ROUNDING_MILES);

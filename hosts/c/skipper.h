@@ -133,7 +133,16 @@ typedef struct {
 
   // The furthest that the boat is from the end of a leg, at the time that was promised for it.
   double stray;
+
+  // The most seconds on end for which the wind is over a side that isn't the leg's tack.
+  int64_t overdue;
 } Log;
+
+// `angle` is the wind's, off the bow to starboard. It counts from 3 degrees, give or take one.
+static inline bool is_over_the_other_side(double angle, passage_TackOrNone tack) {
+  if (fabs(angle) <= 4 || fabs(angle) >= 176) return false;
+  return !tack.is_some || tack.value != (angle > 0 ? passage_Tack_starboard : passage_Tack_port);
+}
 
 // A leg begins with a turn just when it changes the boat's tack. That's a tack if the wind is then
 // forward of the beam, and a gybe otherwise. Within a degree of the beam, either will do.
@@ -153,7 +162,7 @@ static inline bool has_the_right_turn(const World *world, const passage_Leg *leg
 
 static inline Log steer(const World *world, const passage_Route *route) {
   passage_Position at = world->request.from;
-  int64_t time = world->departure;
+  int64_t time = world->departure, last_trimmed = time;
   Log log = {0};
   EXPECT(route->start.time == time);
   for (size_t i = 0; i < route->legs.size; i++) {
@@ -169,11 +178,14 @@ static inline Log steer(const World *world, const passage_Route *route) {
         double east = wind.east - ground.east, north = wind.north - ground.north;
         double angle = remainder(atan2(-east, -north) / RADIANS - leg->helm.steer, 360);
         double speed = boat_speed(fabs(angle), hypot(east, north));
-        if (speed > 1 && fabs(angle) < 160)
-          log.was_on_wrong_tack |= !leg->tack.is_some || leg->tack.value != (angle > 0 ? passage_Tack_starboard : passage_Tack_port);
+        if (speed > 1 && fabs(angle) < 160) log.was_on_wrong_tack |= is_over_the_other_side(angle, leg->tack);
+        if (!is_over_the_other_side(angle, leg->tack)) last_trimmed = time;
         ground.east += speed * sin(leg->helm.steer * RADIANS);
         ground.north += speed * cos(leg->helm.steer * RADIANS);
+      } else {
+        last_trimmed = time;
       }
+      if (time - last_trimmed > log.overdue) log.overdue = time - last_trimmed;
 
       passage_Position next = {at.latitude + ground.north / HOUR / 60,
                                at.longitude + ground.east / HOUR / 60 / cos(at.latitude * RADIANS)};
@@ -263,6 +275,8 @@ static inline bool keeps_the_rules(const char *name, const World *world, const p
   if (log.most_wind > world->request.max_wind) kept = false, printf("%s: meets %.2f knots\n", name, log.most_wind);
   if (log.over_a_peak > ROUNDING_KNOTS) kept = false, printf("%s: passes a leg's peak by %g knots\n", name, log.over_a_peak);
   if (log.had_a_wrong_turn) kept = false, printf("%s: has a wrong turn, or lacks one\n", name);
+  if (log.overdue > fmax(sloop.tack_seconds, sloop.gybe_seconds))
+    kept = false, printf("%s: is on the wrong tack for %d seconds\n", name, (int)log.overdue);
   if (log.stray > 0.05) kept = false, printf("%s: strays %.3f miles\n", name, log.stray);
   if (!adds_up(route)) kept = false, printf("%s: has figures that don't add up\n", name);
   double lost = offing_lost(world, route);
