@@ -123,8 +123,12 @@ fn sail_orders(voyage: Voyage, start: Fix, tack: Tack?, orders: [Order]) -> List
   for order in orders {
     invariant lead(steps, start, fix)
 
+    given = fix.time
     while fix.time < order.until {
-      seconds = min(step_seconds, order.until - fix.time)
+      // The steps have to be the search's own, and it didn't know when the order would end.
+      end = min(sailing.end_of_step(given, fix.time), voyage.sea.forecast_end())
+      whole = voyage.sail_to_shift(fix, last_tack, order.helm, end - fix.time)
+      seconds = min(whole?.to.time else end, order.until) - fix.time
       step = voyage.sail(fix, last_tack, order.helm, seconds) catch _ {
         panic("the search has sailed these orders")
       }

@@ -29,6 +29,9 @@ pub data Step {
 
   // About how many miles the boat curves away from the straight line between one fix and the next.
   bend: F64 = 0.0,
+
+  // About when the wind first comes over a side that isn't `tack`, if it does.
+  shift: Int? = none,
 }
 
 // A step is sailed in runs from one fix to the next. Each is made short enough that it ends within
@@ -54,6 +57,14 @@ pub fn heading_of(bearing: F64) -> Heading {
 }
 
 const bows: List<Vector> = List.filled_by(360, heading => Vector.toward(F64(heading)))
+
+// Returns the next time that's a whole number of steps after `first`. One that was cut short by a
+// wind shift is followed by the rest of it.
+pub fn end_of_step(first: Int, time: Int) -> Int {
+  claim time < result <= time + step_seconds
+
+  time + step_seconds - (time - first).floor_mod(step_seconds)
+}
 
 // Sails on from a fix, where the boat is on `tack` if that's known. Returns none if it would leave
 // the forecast.
@@ -81,6 +92,7 @@ pub fn sail(
     sea,
     yacht,
     tolerance,
+    tack: new_tack,
     start: from.time,
     narrowing: from.point.narrowing(),
     fix: from,
@@ -89,28 +101,54 @@ pub fn sail(
 
   turned = try plot.hold(:heave_to, min(end, from.time + yacht.turn_seconds(turn)))
   to = try plot.hold(helm, end)
-  Step { helm, tack: new_tack, turn, from, turned, to, bend: plot.bend, via: take plot.via }
+  Step {
+    helm,
+    tack: new_tack,
+    turn,
+    from,
+    turned,
+    to,
+    bend: plot.bend,
+    shift: plot.shift,
+    via: take plot.via,
+  }
 }
 
 // Returns the fixes that the step's runs go between.
 pub fn Step.track(self) -> List<Fix> { [@from] + @via + [@to] }
+
+// Says whether the wind shifts across the boat while there's still time in the step for a turn.
+pub fn Step.misses_a_turn(self, yacht: Yacht) -> Bool {
+  longest_turn = max(yacht.turn_seconds(:tack), yacht.turn_seconds(:gybe))
+  @shift is some(time) and time + longest_turn < @to.time
+}
 
 // A step that has been sailed as far as `fix`.
 type Plot {
   sea: read Sea,
   yacht: read Yacht,
   tolerance: Tolerance,
+  tack: Tack?,
   start: Int,
   narrowing: F64,
   fix: Fix,
   weather: Weather,
   via: List<Fix> = [],
   bend: F64 = 0.0,
+  shift: Int? = none,
 }
 
-// The boat's mean velocity on a run, and the weather and its velocity at the end. The rest are
-// estimates, in miles.
-data Run { mean: Vector, weather: Weather, last: Vector, error: F64, bend: F64, doubt: F64 }
+// The boat's mean velocity on a run, the weather halfway, and the weather and its velocity at the
+// end. The rest are estimates, in miles.
+data Run {
+  mean: Vector,
+  halfway: Weather,
+  weather: Weather,
+  last: Vector,
+  error: F64,
+  bend: F64,
+  doubt: F64,
+}
 
 // Returns where the boat gets to, or none if it would leave the forecast.
 fn Plot.hold(edit self, helm: Helm, until: Int) -> Fix? {
@@ -126,6 +164,7 @@ fn Plot.hold(edit self, helm: Helm, until: Int) -> Fix? {
     longest = fitting_seconds(seconds, excess)
     if excess > 1.0 and seconds > 1 { continue }
 
+    if @shift is none { @shift = @shift_in(run, helm, seconds) }
     if @fix.time > @start { @via.push(@fix) }
     @fix = try moved(@fix, run.mean, seconds)
     @fix.doubt = min(max_doubt, @fix.doubt + run.doubt)
@@ -140,7 +179,8 @@ fn Plot.hold(edit self, helm: Helm, until: Int) -> Fix? {
 
 // Uses Kutta's rule, on the boat's velocities at the run's start, middle and end.
 fn Plot.try_run(self, helm: Helm, first: Vector, seconds: Int) -> Run? {
-  middle = velocity(@yacht, helm, try @weather_after(first, seconds / 2))
+  halfway = try @weather_after(first, seconds / 2)
+  middle = velocity(@yacht, helm, halfway)
   early = middle.minus(first)
   weather = try @weather_after(middle.plus(early), seconds)
   last = velocity(@yacht, helm, weather)
@@ -153,13 +193,30 @@ fn Plot.try_run(self, helm: Helm, first: Vector, seconds: Int) -> Run? {
 
   // Most of that error has been corrected. But nobody answers a change in under a second.
   doubt = error / 4.0 + change * in_hours(1)
-  Run { mean: middle.plus(correction), weather, last, error, bend, doubt }
+  Run { mean: middle.plus(correction), halfway, weather, last, error, bend, doubt }
 }
 
 // Returns how many times the tolerance a run comes to. That grows as the square of its time.
 fn Plot.excess(self, run: Run, seconds: Int) -> F64 {
   length = @sea.cells_across(run.mean.times(in_hours(seconds)), @narrowing) / @tolerance.cells
   max(max(run.error / @tolerance.error, run.bend / @tolerance.bend), length * length)
+}
+
+// Returns about when in a run the wind comes over the other side, if it does.
+fn Plot.shift_in(self, run: Run, helm: Helm, seconds: Int) -> Int? {
+  :steer(heading) = helm else return none
+  var earlier = 0, before = wind_aback(@tack, bows[heading], @weather.wind)
+  for (later, weather) in [(seconds / 2, run.halfway), (seconds, run.weather)] {
+    after = wind_aback(@tack, bows[heading], weather.wind)
+    if after > 0.0 {
+      share = if before < 0.0 { before / (before - after) } else { 0.0 }
+      return @fix.time + earlier + (share * F64(later - earlier)).ceil().to_int_clamped(1, seconds)
+    }
+
+    (earlier, before) = (later, after)
+  }
+
+  none
 }
 
 fn Plot.weather_after(self, velocity: Vector, seconds: Int) -> Weather? {
@@ -195,16 +252,25 @@ pub fn reckon(
 // Returns the tack that a helm puts the boat on, and the turn that it takes to get there.
 fn trim(tack: Tack?, helm: Helm, weather: Weather) -> (Tack?, Turn?) {
   :steer(heading) = helm else return (tack, none)
-  needed = tack_for(bows[heading], weather.wind) else return (tack, none)
-  if tack is none or tack == needed { return (needed, none) }
-  (needed, if bows[heading].dot(weather.wind) < 0.0 { Turn.tack } else { Turn.gybe })
+  bow = bows[heading]
+  if wind_aback(tack, bow, weather.wind) <= 0.0 { return (tack, none) }
+
+  needed = if bow.cross(weather.wind) > 0.0 { Tack.port } else { Tack.starboard }
+  if tack is none { return (needed, none) }
+  (needed, if bow.dot(weather.wind) < 0.0 { Turn.tack } else { Turn.gybe })
 }
 
-// Returns none if the boat could be on either tack.
-fn tack_for(bow: Vector, wind: Vector) -> Tack? {
-  across = bow.cross(wind)
-  if across.abs() <= by_the_lee * wind.length() { return none }
-  if across > 0.0 { :port } else { :starboard }
+// Returns the knots of wind over a side that isn't the boat's tack, less what the sails will stand.
+// They cross once it's positive.
+fn wind_aback(tack: Tack?, bow: Vector, wind: Vector) -> F64 {
+  from_port = bow.cross(wind)
+  across = match tack {
+    some(:port) => -from_port
+    some(:starboard) => from_port
+    none => from_port.abs()
+  }
+
+  across - by_the_lee * wind.length()
 }
 
 // Returns the boat's velocity over the ground.

@@ -172,10 +172,11 @@ fn Search.hold(edit self, first: Node, clearing: Window?) {
   while node.fix.time < @hour_end {
     if @arrival is some(best) and best.fix.time <= node.fix.time { return }
 
-    seconds = min(step_seconds, @hour_end - node.fix.time)
+    end = min(sailing.end_of_step(@hour_start, node.fix.time), @hour_end)
+    seconds = end - node.fix.time
 
     // A boat may arrive, even if the rest of the step would leave the forecast or hit the quay.
-    step = @voyage.sail_blind(node.fix, node.tack, node.helm, seconds) else {
+    step = @voyage.sail_to_shift(node.fix, node.tack, node.helm, seconds) else {
       weather = weather_ahead(@voyage, node.fix, seconds)
       estimate = sailing.reckon(@voyage.yacht, node.fix, node.tack, node.helm, weather, seconds)
       if estimate is some(run) { @try_to_arrive(node, run) }
@@ -189,6 +190,8 @@ fn Search.hold(edit self, first: Node, clearing: Window?) {
     }
 
     node = node.after(step)
+    if node.fix.time < end { continue }
+
     node.is_inshore = not is_clear and @voyage.is_near_land(node.fix.point, inshore_miles)
     must_stop = node.fix.time == @hour_end or is_approaching(@voyage, node.fix)
     if must_stop or node.is_inshore { @wait(node) }
@@ -289,7 +292,7 @@ fn arriving_step(voyage: Voyage, node: Node, step: Step) -> Step? {
       else panic("a share is from 0 to 1")
     seconds = max(1, step.turned.time + sailed - step.from.time)
     last = voyage.sail(node.fix, node.tack, node.helm, seconds) catch _ { continue }
-    if has_arrived(voyage, last.to) { return last }
+    if has_arrived(voyage, last.to) and not last.misses_a_turn(voyage.yacht) { return last }
   }
 
   none

@@ -124,6 +124,20 @@ pub fn Voyage.sail_blind(self, from: Fix, tack: Tack?, helm: Helm, seconds: Int)
   sailing.sail(@sea, @yacht, from, tack, helm, seconds, tolerance)
 }
 
+// Sails blind too, but ends the step early if the wind shifts across the boat, so that the next
+// step begins with the turn.
+pub fn Voyage.sail_to_shift(self, from: Fix, tack: Tack?, helm: Helm, seconds: Int) -> Step? {
+  var step = try @sail_blind(from, tack, helm, seconds)
+  if not step.misses_a_turn(@yacht) { return step }
+
+  // Each shorter step has a better estimate of the time.
+  while step.shift is some(time) and time < step.to.time {
+    step = try @sail_blind(from, tack, helm, time - from.time)
+  }
+
+  step
+}
+
 pub fn Voyage.check(self, step: Step) fails Obstacle {
   var from = step.from
   for to in step.via {
