@@ -1,7 +1,26 @@
 # Notes
 
 ## Open questions
-None.
+1. **Should "no way by water" be an outcome of its own?** Today it's `outlasts_forecast`, which
+   suggests that a longer forecast would help. That's the answer in an estuary that's narrower than
+   two offings, and in questions 2 and 3. A new outcome would change the form of the results.
+2. **Should routes pilot a boat out of a small harbor?** A heading is held for ten minutes, so no
+   way was found out of a harbor 0.8 miles square, by an entrance of 0.4 round a corner. Shorter
+   steps near land would cost planning time, and give headings that are a minute or two apart.
+3. **Should a route cross the edge of a global grid?** With wind or current from 0 to 360 degrees,
+   no passage crosses Greenwich. The library could join the edges, where today the caller cuts the grid.
+4. **Should `replan` ease the offing around the boat?** It does, as around any start, so frequent
+   replans wear it down. Replanning every ten minutes with an offing of 2 passed a headland at 0.95.
+   An end that already has its offing could keep all of it instead.
+5. **Is `no_safe_route` right when the trouble comes later?** A gale that covers the sea in four
+   hours gives no route for those hours. Nor does a calm with a tide setting ashore, since the boat
+   can't anchor. A partial route, or anchoring, would be new in the results.
+6. **Should a slower route be offered when the fastest can't be steered exactly enough?** Today
+   there's none. That befell 3 of about 1,250 drawn passages, two of them for a 30-knot boat.
+7. **Should a cancel be heard during the audits?** `keep_going` isn't called then. With two million
+   points of coast that's 4 to 9 seconds on a desktop. Calling it would repeat a progress report.
+8. **Do short passages need a finer search?** A heading is held for an hour in open water, so ten
+   miles in a shifting wind took 22 minutes more than the ideal. Finer steps would cost planning time.
 
 ## Rules that must always hold
 1. **My route never crosses land,** however thin the land is, and wherever the hours fall. Nor does
@@ -35,13 +54,17 @@ None.
 - A destination that can't be reached by water gives `outlasts_forecast`, like one that's too far.
   That route ends as near as it can in a straight line, which may be on the wrong side of the land.
 - Both ends have to be inside both forecasts, and a route never leaves them. So it can't cross the
-  east or west edge of a global wind grid: cut the grid around the passage.
+  east or west edge of a global grid: cut the grid around the passage.
 - A grid is evenly spaced in time too, lies within 85 degrees of the equator, and has at most
   2^20 + 1 nodes each way. Missing data is refused, so give a current of 0 over land.
 - Everything inside a coast is land. There are no lakes, depths or tidal heights.
+- A coast that circles the globe has its land to the south, so it can't be the edge of the Arctic ice.
 - A turn is a tack if the new heading has the wind forward of the beam, and a gybe otherwise. A wind
   shift can cause one. The wind has to be 3 degrees over the other side before it counts.
+- A turn that a shift causes begins as the wind crosses. If it mightn't fit in what's left of a
+  ten-minute step, it waits for the next, and isn't made if it's no longer needed then. A wind that
+  crosses and comes back between two samples, which are up to five minutes apart, goes unnoticed.
 - Where two routes are nearly level, the one with fewer turns and changes of course is preferred.
-- A boat that's already in more wind than its limit gets `too_windy_to_start`, even from `replan`.
-  Only the skipper may raise the limit.
+- A boat that's already in more wind than its limit, or within a quarter of a mile of it, gets
+  `too_windy_to_start`, even from `replan`. Only the skipper may raise the limit.
 - If departures tie, the one that leaves first is named.
