@@ -60,7 +60,23 @@ static void a_long_passage_can_be_canceled_to_the_last(void) {
   free_world(&world);
 }
 
+// Each check is slow for its own reason: the length of the route, or all the coast that's near it.
+static void no_replan_falls_silent(const char *name, int hours, double offing, double north, passage_Position to) {
+  World world = off_a_detailed_coast(hours, 2000000);
+  world.request.offing = offing, world.request.from = place(-230, north), world.request.to = to;
+  passage_Sea sea = sea_of(&world);
+  Listener listener = {.heard = clock()};
+  passage_OutcomeOrProblem outcome = passage_replan(&sea, &sloop, &world.request, TONIGHT, world.tack, listen, &listener);
+  was_never_silent(name, listener);
+  EXPECT(outcome.kind == passage_OutcomeOrProblem_ok && route_of(&outcome.ok));
+  passage_drop_Outcome(&outcome.ok);
+  passage_drop_Sea(&sea);
+  free_world(&world);
+}
+
 int main(void) {
   a_long_passage_can_be_canceled_to_the_last();
+  no_replan_falls_silent("a passage that outlasts the forecast", 24, 0.5, -100, place(230, -100));
+  no_replan_falls_silent("a passage that leaves the coast with a wide offing", 12, 20, 15, place(-200, -30));
   return failures > 0;
 }

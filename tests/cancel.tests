@@ -1,0 +1,46 @@
+// The firmware is asked whether to keep going until the last of the work is done.
+
+import ../passage { Outcome, Progress, plan, replan }
+import ../src/invented { between, island, midnight, place, sloop, steady, wind_from }
+import ../src/sea { Sea }
+
+// The passage takes a little over an hour. Without a second hour, it outlasts the forecast.
+fn leave(last_hour: Int, is_replan: Bool, keep_going: fn(Progress) -> Bool) -> Outcome {
+  sea = Sea.new(steady(wind_from(0.0, 12.0), last_hour), none, [island(3.0, 5.0, 4.0, 6.0)])
+  request = between(place(0.0, 0.0), place(7.5, 0.0))
+  if is_replan {
+    return replan(sea, sloop(), request, midnight, :port, keep_going)
+  }
+
+  plan(sea, sloop(), request, [midnight], keep_going).passages[0].outcome
+}
+
+fn progress_told(last_hour: Int, is_replan: Bool) -> List<Progress> {
+  var told = List<Progress>()
+  _ = leave(last_hour, is_replan, progress => {
+    told.push(progress)
+    true
+  })
+
+  told
+}
+
+test "the last progress is repeated while a route is checked" {
+  told = progress_told(each(1, 2), each(false, true))
+  expect told[0].time == midnight and told[1].time == midnight + 3600
+  expect told.size > 2 and told[2..].all(progress => progress == told[1])
+}
+
+test "a cancel at any call is the last, and fails the call" {
+  set_time_limit(120s)
+  (last_hour, is_replan) = each((1, true), (2, false))
+  for last_call in 1..=progress_told(last_hour, is_replan).size {
+    var calls = 0
+    expect leave(last_hour, is_replan, _ => {
+      calls += 1
+      calls < last_call
+    }) fails :canceled
+
+    expect calls == last_call
+  }
+}
