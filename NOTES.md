@@ -17,9 +17,7 @@
    can't anchor. A partial route, or anchoring, would be new in the results.
 6. **Should a slower route be offered when the fastest can't be steered exactly enough?** Today
    there's none. That befell 3 of about 1,250 drawn passages, two of them for a 30-knot boat.
-7. **Should a cancel be heard during the audits?** `keep_going` isn't called then. With two million
-   points of coast that's 4 to 9 seconds on a desktop. Calling it would repeat a progress report.
-8. **Do short passages need a finer search?** A heading is held for an hour in open water, so ten
+7. **Do short passages need a finer search?** A heading is held for an hour in open water, so ten
    miles in a shifting wind took 22 minutes more than the ideal. Finer steps would cost planning time.
 
 ## Rules that must always hold
@@ -33,7 +31,8 @@
    forecast says so.
 5. **A detour isn't thrown away for looking slow today** when it catches better wind tomorrow.
 6. **The departure that I'm told is best really is the best** of those that arrive.
-7. **When I cancel, planning stops,** and half a plan is never passed off as a whole one.
+7. **When I cancel, planning stops,** even while a finished route is being checked, and half a plan
+   is never passed off as a whole one.
 8. **Away from the two ends, my route keeps the offing that I asked for,** at every place on it.
    README.md says how it's eased near them.
 
@@ -44,6 +43,7 @@
   that's hard by a quay, or find a very narrow harbor closed.
 - If a route's headings wouldn't do as they promise, that departure is searched again with more
   care, and its progress starts over. If they still wouldn't, it gets `no_safe_route`.
+- For a boat that's already at its destination, the progress that's repeated is its departure.
 - The limit is on the forecast's wind, over the ground. It's interpolated from the speeds at the
   grid's nodes, so opposing gales don't cancel, and it also holds a quarter of a mile around the
   track. A leg's `peak_wind` and the roughest stretch are measured the same way.

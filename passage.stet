@@ -7,6 +7,7 @@ part promises
 
 import ./src/advice { Advice, Showing }
 import ./src/audit
+import ./src/cancel { ask }
 import ./src/rehearsal
 import ./src/route { Route }
 import ./src/sailing { Tack }
@@ -51,7 +52,8 @@ pub data Progress {
 pub type Problem = bad_request(RequestFault) | canceled
 
 // Finds the fastest route for each departure time. `keep_going` is called for each hour that the
-// front grows. If it returns false, the call fails as `canceled`.
+// front grows, and again and again with the last of those while a route is checked. If it returns
+// false, the call fails as `canceled`.
 export fn plan(
   sea: Sea,
   boat: Boat,
@@ -127,22 +129,31 @@ fn depart(
   tack: Tack?,
   keep_going: fn(Progress) -> Bool,
 ) -> Outcome {
+  claim before ask(_, _) { not ask returned false }
+  claim (fails :canceled) == (ask returned false)
   claim if succeeds { is_truthful(result, voyage, departure) }
 
   start = Fix { time: departure, point: voyage.start.point }
   if not voyage.sea.covers(start) { return :not_forecast }
   if voyage.peak_wind(start, start) > voyage.max_wind { return :too_windy_to_start }
 
+  miles = start.point.miles_to(voyage.destination.point)
+  var progress = Progress { passage, time: departure, miles_to_go: miles }
+
   // If the headings don't do as they promise, the search is made again with more care.
   var attempt = voyage
   for tolerance in [sailing.usual_tolerance, sailing.fine_tolerance] {
+    invariant cancel.has_not_come()
+
     attempt.tolerance = tolerance
     orders = search.search(attempt, start, tack, (time, miles_to_go) => {
-      if not ask(keep_going, Progress { passage, time, miles_to_go }) { fail Problem.canceled }
+      progress = Progress { passage, time, miles_to_go }
+      report(keep_going, progress)
     }) else break
 
-    found = route.follow(attempt, start, tack, orders)
-    if not rehearsal.passes(voyage, found) { continue }
+    found = route.follow(attempt, start, tack, orders, () => report(keep_going, progress))
+
+    if not rehearsal.passes(voyage, found, () => report(keep_going, progress)) { continue }
 
     // The outcome is read from the finished route, and not taken on the search's word.
     if audit.has_arrived(voyage.sea, found.end.position, voyage.destination.point) {
@@ -156,8 +167,9 @@ fn depart(
   :no_safe_route
 }
 
-// Claims can't name a callback's calls, so they all go through here.
-fn ask(keep_going: fn(Progress) -> Bool, progress: Progress) -> Bool { keep_going(progress) }
+fn report(keep_going: fn(Progress) -> Bool, progress: Progress) {
+  if not ask(keep_going, progress) { fail Problem.canceled }
+}
 
 fn showing(passage: Passage) -> Showing? {
   :arrives(found) = passage.outcome else return none

@@ -84,19 +84,20 @@ test "progress is told each hour of each departure" {
     true
   })
 
+  told.dedup()
   expect told.map(p => (p.passage, p.time, p.miles_to_go.round()))
     == [(0, midnight, 12.0), (0, hours(1.0), 5.0), (1, hours(5.0), 12.0), (1, hours(6.0), 5.0)]
 }
 
 test "a cancel stops the whole plan at once" {
-  last_call = each(1..=4)
-  var calls = 0
-  expect plan(northerly(9), sloop(), east_by(12.0), [midnight, hours(5.0)], _ => {
-    calls += 1
-    calls < last_call
+  last_time = hours(each(0.0, 1.0, 5.0, 6.0))
+  var told = List<Int>()
+  expect plan(northerly(9), sloop(), east_by(12.0), [midnight, hours(5.0)], progress => {
+    told.push(progress.time)
+    progress.time < last_time
   }) fails :canceled
 
-  expect calls == last_call
+  expect told.find(last_time) == told.size - 1
 }
 
 test "a bad request is refused, even with no departures" {

@@ -1,8 +1,10 @@
 // The last check of a route, which decides whether it may be given to the skipper.
 //
 // It's slow and plain on purpose. It uses none of the search's indexes, margins or shortcuts, so a
-// slip in one of those can't put a boat ashore.
+// slip in one of those can't put a boat ashore. The slow checks call `watch` as they go, and it
+// stops them by failing.
 
+import ./cancel
 import ./chart
 import ./geo { Line, Point, Position }
 import ./sea { Fix, Sea }
@@ -12,8 +14,21 @@ import ./wind { Strength, Window }
 pub const arrival_miles = 0.1
 
 // The boat goes straight from each fix to the next.
-pub fn is_safe(sea: Sea, max_wind: Strength, track: [Fix]) -> Bool {
+pub spec fn is_safe(sea: Sea, max_wind: Strength, track: [Fix]) -> Bool {
   every i in 1..track.size { is_safe_between(sea, max_wind, track[i - 1], track[i]) }
+}
+
+pub fn passes<E>(sea: Sea, max_wind: Strength, track: [Fix], watch: fn() fails E) -> Bool fails E {
+  claim if succeeds { result == is_safe(sea, max_wind, track) }
+
+  for i in 1..track.size {
+    invariant cancel.has_not_come()
+
+    watch()
+    if not is_safe_between(sea, max_wind, track[i - 1], track[i]) { return false }
+  }
+
+  true
 }
 
 fn is_safe_between(sea: Sea, max_wind: Strength, from: Fix, to: Fix) -> Bool {
@@ -41,15 +56,14 @@ fn rest_of_the_way(sea: Sea, end: Position, destination: Point) -> Line? {
 
 // A wake is where a steered boat is at every second. That's too many fixes to try each against the
 // whole chart, so they're put in a box, and only the edges that reach into that are tried.
-pub fn stays_afloat(sea: Sea, wake: [Fix]) -> Bool {
+pub fn stays_afloat<E>(sea: Sea, wake: [Fix], watch: fn() fails E) -> Bool fails E {
   require not wake.is_empty()
 
-  claim if result {
+  claim if succeeds and result {
     every i in 1..wake.size { is_afloat_between(sea, wake[i - 1], wake[i]) }
   }
 
-  area = box_around(wake).area
-  sea.chart.edges.all(edge => not edge.line.bounds().overlaps(area) or misses(wake, edge.line))
+  sea.chart.all_edges_in(box_around(wake).area, watch, edge => misses(wake, edge))
 }
 
 // Holds a wake's whole box to the limit, so the wake should be a short one.
@@ -216,7 +230,8 @@ pub proof fn a_wake_never_meets_a_coast(
   b: Int,
   whole: Int,
 ) {
-  require 1 <= i < wake.size, stays_afloat(sea, wake), 0 <= edge < sea.chart.edges.size
+  require 1 <= i < wake.size, 0 <= edge < sea.chart.edges.size
+  require is_afloat_between(sea, wake[i - 1], wake[i])
 
   spec line = Line { from: wake[i - 1].point, to: wake[i].point }
 

@@ -12,19 +12,24 @@ fn track(hours_and_miles: [(F64, F64)]) -> List<Fix> {
 }
 
 test "a track in open water is safe up to the very limit" {
-  expect is_safe(sea(), 3000, track([(0.0, 0.0), (1.0, 5.0), (4.0, 19.99)]))
+  expect passes(sea(), 3000, track([(0.0, 0.0), (1.0, 5.0), (4.0, 19.99)]), () => {})
 }
 
 test "a gale between two quiet fixes is seen" {
-  expect not is_safe(sea(), 2999, track([(0.0, 0.0), (1.0, 5.0), (3.0, 15.0)]))
+  expect not passes(sea(), 2999, track([(0.0, 0.0), (1.0, 5.0), (3.0, 15.0)]), () => {})
 }
 
 test "a track may not cross a coast, or touch one" {
-  expect not is_safe(sea(), 3000, track([(0.0, 15.0), (1.0, each(20.0, 21.0))]))
+  expect not passes(sea(), 3000, track([(0.0, 15.0), (1.0, each(20.0, 21.0))]), () => {})
 }
 
 test "a track may not leave the forecast, or go back in time" {
-  expect not is_safe(sea(), 3000, track([(1.0, 0.0), each((4.1, 0.0), (2.0, -61.0), (0.5, 0.0))]))
+  expect not passes(
+    sea(),
+    3000,
+    track([(1.0, 0.0), each((4.1, 0.0), (2.0, -61.0), (0.5, 0.0))]),
+    () => {},
+  )
 }
 
 test "a wake is held to the limit, and to the forecast" {
@@ -35,12 +40,17 @@ test "a wake is held to the limit, and to the forecast" {
 
 test "a wake may not cross a coast, or touch one" {
   east = each(19.99, 20.0, 21.0)
-  expect stays_afloat(sea(), track([(0.0, 15.0), (0.5, east), (1.0, 15.0)])) == (east < 20.0)
+  expect stays_afloat(sea(), track([(0.0, 15.0), (0.5, east), (1.0, 15.0)]), () => {})
+    == (east < 20.0)
 }
 
 test "a wake may curl around the end of a breakwater" {
   corners = [point(19.0, 4.0), point(20.0, 5.1), point(21.0, 4.0)]
-  expect stays_afloat(sea(), corners.map(corner => Fix { time: hours(0.0), point: corner }))
+  expect stays_afloat(
+    sea(),
+    corners.map(corner => Fix { time: hours(0.0), point: corner }),
+    () => {},
+  )
 }
 
 test "a boat has arrived within a tenth of a mile, but not across a breakwater" {

@@ -2,6 +2,7 @@
 
 part proofs/chart, proofs/inland
 
+import ./cancel
 import ./geo { Bounds, Line, Point, Position }
 
 // The outline of a piece of land. The last point is joined to the first, and each edge goes the
@@ -32,6 +33,10 @@ pub type Chart {
   claim is_permutation(@edges, edges_of_coasts(@outlines, @west, @east))
 
 const edges_in_smallest_group = 8
+
+// An audit may try each edge that's near it against thousands of lines. Even so, this many edges
+// take a small part of a second.
+const edges_per_watch = 4096
 
 // More than a distance can lose to rounding.
 const rounding_miles = 1e-6
@@ -154,6 +159,32 @@ pub spec fn Chart.is_inland(self, point: Point) -> Bool {
 
 spec fn count_north(edges: [Edge], coast: Int, point: Point) -> Int {
   edges.count(edge => edge.coast == coast and edge.line.passes_north_of(point))
+}
+
+// Says whether each edge that reaches into an area passes a test. It's for the audits, so it
+// doesn't use the index. `watch` is called first, and then every so often.
+pub inline fn Chart.all_edges_in<E>(
+  self,
+  area: Bounds,
+  watch: fn() fails E,
+  passes: pure fn(Line) -> Bool,
+) -> Bool fails E {
+  claim if succeeds and result {
+    every edge in @edges { not edge.line.bounds().overlaps(area) or passes(edge.line) }
+  }
+
+  watch()
+  var tried = 0
+  for edge in @edges {
+    invariant cancel.has_not_come()
+
+    if not edge.line.bounds().overlaps(area) { continue }
+    if not passes(edge.line) { return false }
+    tried += 1
+    if tried % edges_per_watch == 0 { watch() }
+  }
+
+  true
 }
 
 // Returns how many miles it is to the nearest coast, or `limit` if that's less.

@@ -3,6 +3,7 @@
 
 part proofs/offing
 
+import ./cancel
 import ./chart { Chart }
 import ./clearance { Distance, Piece, Place, Scale }
 import ./geo { Bounds, Line, Point }
@@ -90,17 +91,18 @@ pub spec fn Rule.holds(self, chart: Chart, track: [Fix]) -> Bool {
 
 fn run_to(track: [Fix], i: Int) -> Line { Line { from: track[i - 1].point, to: track[i].point } }
 
-pub fn Rule.is_kept(self, chart: Chart, track: [Fix]) -> Bool {
-  claim if result { @holds(chart, track) }
+pub fn Rule.is_kept<E>(self, chart: Chart, track: [Fix], watch: fn() fails E) -> Bool fails E {
+  claim if succeeds and result { @holds(chart, track) }
 
   var first = 1
   while first < track.size {
+    invariant cancel.has_not_come()
     invariant first >= 1
       and every i in 1..min(first, track.size) { @holds_along(chart, run_to(track, i)) }
 
     end = min(first + runs_per_look, track.size)
     runs = List.filled_by(end - first, i => run_to(track, first + i))
-    if not @is_kept_by_runs(chart, runs) { return false }
+    if not @is_kept_by_runs(chart, runs, watch) { return false }
     prove every i in first..end { runs[i - first] == run_to(track, i) }
     first = end
   }
@@ -108,28 +110,31 @@ pub fn Rule.is_kept(self, chart: Chart, track: [Fix]) -> Bool {
   true
 }
 
-fn Rule.is_kept_by_runs(self, chart: Chart, runs: [Line]) -> Bool {
+fn Rule.is_kept_by_runs<E>(self, chart: Chart, runs: [Line], watch: fn() fails E) -> Bool fails E {
   require not runs.is_empty()
 
-  claim if result {
+  claim if succeeds and result {
     every run in runs { @holds_along(chart, run) }
   }
 
   area = @box_around_all(runs)
-  chart.edges.all(edge => @is_kept_off(runs, area, edge.line))
+  if not chart.all_edges_in(area, watch, edge => @is_kept_off(runs, edge)) { return false }
+
+  prove every run in runs {
+    every edge in chart.edges { @holds_off(run, edge.line) }
+  } by {
+    if not edge.line.bounds().overlaps(area) { holds_off_a_far_edge(self, run, edge.line) }
+  }
+
+  true
 }
 
-fn Rule.is_kept_off(self, runs: [Line], area: Bounds, edge: Line) -> Bool {
-  proved require every run in runs { area.joined(@box_around(run)) == area }
-
+fn Rule.is_kept_off(self, runs: [Line], edge: Line) -> Bool {
   claim if result {
     every run in runs { @holds_off(run, edge) }
   }
 
-  if edge.bounds().overlaps(area) { return runs.all(run => @is_kept_by_run(run, edge)) }
-
-  prove every run in runs { @holds_off(run, edge) } by { holds_off_a_far_edge(self, run, edge) }
-  true
+  runs.all(run => @is_kept_by_run(run, edge))
 }
 
 fn Rule.box_around_all(self, runs: [Line]) -> Bounds {

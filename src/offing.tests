@@ -16,7 +16,7 @@ fn may_pass_rock(asked: F64, miles: F64, abeam: F64, runs: Int, is_leaving: Bool
   land = Chart.new(coasts, -geo.degree, geo.degree)
   var points = List.filled_by(runs + 1, i => point(10.0 * F64(i) / F64(runs), 0.0))
   if not is_leaving { points.reverse() }
-  Rule.new(land, asked, points[0], points[runs]).is_kept(land, through(points))
+  Rule.new(land, asked, points[0], points[runs]).is_kept(land, through(points), () => {})
 }
 
 test "each place on a track is held to its own offing" {
@@ -44,7 +44,8 @@ test "no run is left out, on either side of a look at the chart" {
 test "a boat that goes nowhere keeps its offing, even inches from a quay" {
   land = Chart.new([island(-1.0, -1.0, -0.00006, 1.0)], -geo.degree, geo.degree)
   berth = point(0.0, 0.0)
-  expect Rule.new(land, each(0.1, 20.0), berth, berth).is_kept(land, through([berth, berth]))
+  expect Rule.new(land, each(0.1, 20.0), berth, berth)
+    .is_kept(land, through([berth, berth]), () => {})
 }
 
 // If the audit were the stricter of the two, it would stop a call that should have had a route.
@@ -86,7 +87,7 @@ test "the audit passes a run that comes as near to a breakwater as the search al
       [away.times(miles), away.times(miles).plus(lie)].map(way => shifted(from, way).position())
     sea = Sea.new(wind, none, [Coast { points: [rock.position()] }, Coast { points: ends }])
     voyage = Voyage.new(sea, sloop(), request) catch _ { return }
-    is_kept = Rule.new(sea.chart, asked, start, destination).is_kept(sea.chart, track)
+    is_kept = Rule.new(sea.chart, asked, start, destination).is_kept(sea.chart, track, () => {})
     voyage.check(step) catch _ {
       refused = miles
       continue

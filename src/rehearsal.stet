@@ -6,6 +6,7 @@
 part proofs/rehearsal
 
 import ./audit
+import ./cancel
 import ./chart
 import ./geo { Line, Point, Vector }
 import ./route { Route, Waypoint }
@@ -36,12 +37,13 @@ data Trial {
 //
 // Where errors grow, one boat can pass by luck. So a second one makes a small error all the way, as
 // a skipper does who reckons each second from where it began.
-pub fn passes(voyage: Voyage, route: Route) -> Bool {
-  claim if result {
+pub fn passes<E>(voyage: Voyage, route: Route, watch: fn() fails E) -> Bool fails E {
+  claim if succeeds and result {
     steers_well(voyage, route, 0.0) and steers_well(voyage, route, 0.5)
   }
 
-  Rehearsal { voyage, route, lag: 0.0 }.passes() and Rehearsal { voyage, route, lag: 0.5 }.passes()
+  Rehearsal { voyage, route, lag: 0.0 }.passes(watch)
+    and Rehearsal { voyage, route, lag: 0.5 }.passes(watch)
 }
 
 // In every second from the route's start to its end, the boat is off the land and within the wind
@@ -61,12 +63,14 @@ spec fn Rehearsal.goes_well(self) -> Bool {
     }
 }
 
-fn Rehearsal.passes(self) -> Bool {
-  claim if result { @goes_well() }
+fn Rehearsal.passes<E>(self, watch: fn() fails E) -> Bool fails E {
+  claim if succeeds and result { @goes_well() }
 
   var boat = @start()
   var wake: List<Fix> = [boat.fix]
   for at, promised in @route.track {
+    invariant cancel.has_not_come()
+
     // The wake runs without a break from the last look at the chart up to the boat.
     invariant @is_wake(wake, boat.fix.time) and @is_afloat_until(wake[0].time)
     invariant @is_within_limit_until(boat.fix.time)
@@ -82,13 +86,16 @@ fn Rehearsal.passes(self) -> Bool {
     proof wakes_join(self, wake, part, boat.fix.time)
     wake.extend(part[1..])
     if wake.size > seconds_per_look {
-      if not audit.stays_afloat(@voyage.sea, wake) { return false }
+      if not audit.stays_afloat(@voyage.sea, wake, watch) { return false }
       proof stays_afloat_longer(self, wake, boat.fix.time)
       wake = [boat.fix]
     }
   }
 
-  if boat.fix.time != @route.end.time or not audit.stays_afloat(@voyage.sea, wake) { return false }
+  if boat.fix.time != @route.end.time or not audit.stays_afloat(@voyage.sea, wake, watch) {
+    return false
+  }
+
   proof never_goes_inland(self, boat.fix.time)
   true
 }

@@ -8,16 +8,21 @@ fn northerly(coasts: [Coast]) -> Sea { Sea.new(steady(wind_from(0.0, 12.0), 3), 
 
 fn eastward() -> Request { between(place(0.0, 0.0), place(30.0, 0.0)) }
 
-fn passes_in(sea: Sea, route: Route) -> Bool { passes(Voyage.new(sea, sloop(), eastward()), route) }
+fn passes_in(sea: Sea, route: Route) -> Bool {
+  passes(Voyage.new(sea, sloop(), eastward()), route, () => {})
+}
 
 // Seven miles to the east, and then a tack to the northwest.
 fn dogleg() -> Route {
   sea = northerly([])
   voyage = Voyage.new(sea, sloop(), eastward())
-  route.follow(voyage, Fix { time: midnight, point: voyage.start.point }, none, [
-    Order { helm: :steer(90), until: hours(1.0) },
-    Order { helm: :steer(315), until: hours(1.5) },
-  ])
+  route.follow(
+    voyage,
+    Fix { time: midnight, point: voyage.start.point },
+    none,
+    [Order { helm: :steer(90), until: hours(1.0) }, Order { helm: :steer(315), until: hours(1.5) }],
+    () => {},
+  )
 }
 
 test "a route passes in the sea that it was made for" { expect passes_in(northerly([]), dogleg()) }
@@ -48,7 +53,7 @@ test "a route fails for land in its last minutes" {
 test "a route fails if the boat meets too much wind" {
   sea = northerly([])
   timid = Voyage.new(sea, sloop(), Request { ..eastward(), max_wind: 11.99 })
-  expect not passes(timid, dogleg())
+  expect not passes(timid, dogleg(), () => {})
 }
 
 test "a route fails for land that's met in just one second, on either side of a seam in its wake" {

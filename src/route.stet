@@ -2,6 +2,7 @@
 
 import math
 import ./audit
+import ./cancel
 import ./geo { Position }
 import ./offing { Rule }
 import ./sailing { Helm, Step, Tack }
@@ -99,16 +100,28 @@ pub spec fn Route.is_audited(self, sea: Sea, max_wind: Strength, offing: Rule, s
   }
 }
 
-// The orders have to be ones that the voyage allows.
-pub fn follow(voyage: Voyage, start: Fix, tack: Tack?, orders: [Order]) -> Route {
+// The orders have to be ones that the voyage allows. `watch` is called as the work goes on, and
+// stops it by failing.
+pub fn follow<E>(
+  voyage: Voyage,
+  start: Fix,
+  tack: Tack?,
+  orders: [Order],
+  watch: fn() fails E,
+) -> Route fails E {
   require start.point == voyage.start.point
 
-  claim result.is_audited(voyage.sea, voyage.max_wind, voyage.offing_rule, start)
+  claim if succeeds {
+    result.is_audited(voyage.sea, voyage.max_wind, voyage.offing_rule, start)
+  }
 
-  steps = sail_orders(voyage, start, tack, orders)
+  steps = sail_orders(voyage, start, tack, orders, watch)
   track = fixes(steps)
-  if not audit.is_safe(voyage.sea, voyage.max_wind, track) { panic("a route failed its audit") }
-  if not voyage.offing_rule.is_kept(voyage.sea.chart, track) {
+  if not audit.passes(voyage.sea, voyage.max_wind, track, watch) {
+    panic("a route failed its audit")
+  }
+
+  if not voyage.offing_rule.is_kept(voyage.sea.chart, track, watch) {
     panic("a route is too near to land")
   }
 
@@ -116,13 +129,23 @@ pub fn follow(voyage: Voyage, start: Fix, tack: Tack?, orders: [Order]) -> Route
   describe(voyage, steps, track)
 }
 
-fn sail_orders(voyage: Voyage, start: Fix, tack: Tack?, orders: [Order]) -> List<Step> {
-  claim result.size > 0 and identical(result[0].from, start) and are_joined(result)
+fn sail_orders<E>(
+  voyage: Voyage,
+  start: Fix,
+  tack: Tack?,
+  orders: [Order],
+  watch: fn() fails E,
+) -> List<Step> fails E {
+  claim if succeeds {
+    result.size > 0 and identical(result[0].from, start) and are_joined(result)
+  }
 
   var steps = List<Step>(), fix = start, last_tack = tack
   for order in orders {
+    invariant cancel.has_not_come()
     invariant lead(steps, start, fix)
 
+    watch()
     given = fix.time
     while fix.time < order.until {
       // The steps have to be the search's own, and it didn't know when the order would end.

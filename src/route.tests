@@ -5,7 +5,13 @@ fn sailed(wind: Grid, orders: [(Helm, F64)]) -> Route {
   sea = open_sea(wind)
   voyage = Voyage.new(sea, sloop(), between(place(0.0, 0.0), place(30.0, 0.0)))
   start = Fix { time: midnight, point: voyage.start.point }
-  follow(voyage, start, none, orders.map(((helm, hour)) => Order { helm, until: hours(hour) }))
+  follow(
+    voyage,
+    start,
+    none,
+    orders.map(((helm, hour)) => Order { helm, until: hours(hour) }),
+    () => {},
+  )
 }
 
 fn northerly() -> Grid { steady(wind_from(0.0, 12.0), 9) }

@@ -1,6 +1,7 @@
 // Grows the front of reachable places hour by hour, until it comes to the destination.
 
 import ./audit { arrival_miles }
+import ./cancel
 import ./front { Detail, Entrant }
 import ./geo { Line, Vector }
 import ./inshore { Explored }
@@ -76,6 +77,8 @@ pub fn search<E>(
   var state = Search { voyage, hour_start: start.time, hour_end: start.time }
   var fleet: List<Node> = [Node { fix: start, tack, handicap: 0.0, helm: :heave_to, parent: none }]
   loop {
+    invariant cancel.has_not_come()
+
     goal = voyage.destination.point
     nearest = fleet.min_by(node => node.fix.point.miles_to(goal)) else return none
     watch(state.hour_end, nearest.fix.point.miles_to(goal))

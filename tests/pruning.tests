@@ -37,11 +37,17 @@ test "a boat sails away from the destination to meet tomorrow's wind" {
 
   // It does at least as well as a navigator who saw the same chance.
   voyage = Voyage.new(sea, sloop(), request)
-  by_hand = route.follow(voyage, Fix { time: midnight, point: voyage.start.point }, none, [
-    Order { helm: :steer(0), until: hours(9.0) },
-    Order { helm: :steer(90), until: hours(23.0) },
-    Order { helm: :steer(180), until: hours(28.0) },
-  ])
+  by_hand = route.follow(
+    voyage,
+    Fix { time: midnight, point: voyage.start.point },
+    none,
+    [
+      Order { helm: :steer(0), until: hours(9.0) },
+      Order { helm: :steer(90), until: hours(23.0) },
+      Order { helm: :steer(180), until: hours(28.0) },
+    ],
+    () => {},
+  )
 
   expect by_hand.miles_to_go < 2.5 and found.end.time < by_hand.end.time
 }

@@ -27,6 +27,7 @@ fn watched(sea: Sea, request: Request) -> (Outcome, List<Int>) {
     true
   })
 
+  told.dedup()
   (made.passages[0].outcome, told)
 }
 
@@ -35,11 +36,12 @@ test "the second search saves a passage whose first route fails its rehearsal" {
   voyage = Voyage.new(sea, sloop(), eastward())
   start = Fix { time: midnight, point: voyage.start.point }
   orders = search.search(voyage, start, none, (_, _) => {}) else panic("it should arrive")
-  first = route.follow(voyage, start, none, orders)
-  expect first.miles_to_go <= 0.1 and not rehearsal.passes(voyage, first)
+  first = route.follow(voyage, start, none, orders, () => {})
+  expect first.miles_to_go <= 0.1 and not rehearsal.passes(voyage, first, () => {})
 
   :arrives(second) = watched(sea, eastward()).0 else panic("it should arrive")
-  expect rehearsal.passes(voyage, second) and (second.end.time - first.end.time).abs() < 120
+  expect rehearsal.passes(voyage, second, () => {})
+    and (second.end.time - first.end.time).abs() < 120
 }
 
 test "progress starts over for the second search, under the same departure" {
@@ -49,27 +51,30 @@ test "progress starts over for the second search, under the same departure" {
     true
   })
 
+  told.dedup()
   expect told
     == [(1, midnight, 11.0), (1, hours(1.0), 5.0), (1, midnight, 11.0), (1, hours(1.0), 5.0)]
 }
 
+fn hours_in(told: [Int]) -> Int { told.chunks_by(time => time).size }
+
 test "a cancel stops the second search at once" {
-  // The first search makes two calls.
-  (last_call, is_replan) = each((3, false), (4, true))
-  var calls = 0
+  // The hours that are told of are 0 and 1, and then 0 and 1 again.
+  (last_hour, is_replan) = each((3, false), (4, true))
+  var told = List<Int>()
   if is_replan {
-    expect replan(flicking_wind(), sloop(), eastward(), midnight, :port, _ => {
-      calls += 1
-      calls < last_call
+    expect replan(flicking_wind(), sloop(), eastward(), midnight, :port, progress => {
+      told.push(progress.time)
+      hours_in(told) < last_hour
     }) fails :canceled
   } else {
-    expect plan(flicking_wind(), sloop(), eastward(), [midnight, midnight], _ => {
-      calls += 1
-      calls < last_call
+    expect plan(flicking_wind(), sloop(), eastward(), [midnight, midnight], progress => {
+      told.push(progress.time)
+      hours_in(told) < last_hour
     }) fails :canceled
   }
 
-  expect calls == last_call
+  expect hours_in(told) == last_hour and hours_in(told[..told.size - 1]) == last_hour - 1
 }
 
 test "the second search still pays for the tack that the boat is on" {

@@ -1,7 +1,10 @@
 // Times the silences between calls of `keep_going`, on charts that are slow to check a route against.
 // It goes by the processor's time, so a busy machine doesn't add to them.
+//
+// Its argument is the call to try: plan or replan.
 
 #include "waters.h"
+#include <string.h>
 #include <time.h>
 
 // The coast waves to and fro by a mile, 30 miles to the north.
@@ -18,7 +21,7 @@ static World off_a_detailed_coast(int hours, size_t count) {
 }
 
 // It cancels at the call that's numbered `last_call`, if there is one.
-typedef struct { clock_t heard, longest_silence; int calls, last_call; } Listener;
+typedef struct { clock_t heard, longest_silence; int calls, last_call; int64_t told; } Listener;
 
 static bool listen(void *context, const passage_Progress *progress) {
   (void)progress;
@@ -27,6 +30,13 @@ static bool listen(void *context, const passage_Progress *progress) {
   if (now - listener->heard > listener->longest_silence) listener->longest_silence = now - listener->heard;
   listener->heard = now;
   return ++listener->calls != listener->last_call;
+}
+
+// The front is only promised a call for each hour, however long that takes to grow.
+static bool listen_from_the_last_hour(void *context, const passage_Progress *progress) {
+  Listener *listener = context;
+  if (progress->time != listener->told) *listener = (Listener){.heard = clock(), .told = progress->time};
+  return listen(context, progress);
 }
 
 static int failures;
@@ -66,7 +76,8 @@ static void no_replan_falls_silent(const char *name, int hours, double offing, d
   world.request.offing = offing, world.request.from = place(-230, north), world.request.to = to;
   passage_Sea sea = sea_of(&world);
   Listener listener = {.heard = clock()};
-  passage_OutcomeOrProblem outcome = passage_replan(&sea, &sloop, &world.request, TONIGHT, world.tack, listen, &listener);
+  passage_OutcomeOrProblem outcome =
+      passage_replan(&sea, &sloop, &world.request, TONIGHT, world.tack, listen_from_the_last_hour, &listener);
   was_never_silent(name, listener);
   EXPECT(outcome.kind == passage_OutcomeOrProblem_ok && route_of(&outcome.ok));
   passage_drop_Outcome(&outcome.ok);
@@ -74,9 +85,13 @@ static void no_replan_falls_silent(const char *name, int hours, double offing, d
   free_world(&world);
 }
 
-int main(void) {
-  a_long_passage_can_be_canceled_to_the_last();
-  no_replan_falls_silent("a passage that outlasts the forecast", 24, 0.5, -100, place(230, -100));
-  no_replan_falls_silent("a passage that leaves the coast with a wide offing", 12, 20, 15, place(-200, -30));
+int main(int argc, char **argv) {
+  EXPECT(argc == 2);
+  if (strcmp(argv[1], "plan") == 0) {
+    a_long_passage_can_be_canceled_to_the_last();
+  } else {
+    no_replan_falls_silent("a passage that outlasts the forecast", 24, 0.5, -100, place(230, -100));
+    no_replan_falls_silent("a passage that leaves the coast with a wide offing", 18, 20, 15, place(-200, -70));
+  }
   return failures > 0;
 }

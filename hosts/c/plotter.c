@@ -12,9 +12,12 @@ static void print_time(int64_t seconds) {
 }
 
 // A real plotter would move a progress bar, and return false if its Cancel button had been pressed.
+// The last progress is repeated while a route is checked.
 static bool show_progress(void *context, const passage_Progress *progress) {
+  static int64_t shown;
   (void)context;
-  if ((progress->time - TONIGHT) % (12 * HOUR) == 0) fputc('.', stderr);
+  if (progress->time != shown && (progress->time - TONIGHT) % (12 * HOUR) == 0) fputc('.', stderr);
+  shown = progress->time;
   return true;
 }
 
