@@ -5,12 +5,6 @@
 
 static passage_Position place(double east, double north) { return (passage_Position){north / 60, east / 60}; }
 
-static void add_land(World *world, size_t count, const passage_Position *corners) {
-  passage_Position *points = allocate(count, sizeof *points);
-  for (size_t i = 0; i < count; i++) points[i] = corners[i];
-  world->coasts[world->coast_count++] = (passage_Coast){{points, count, 0}};
-}
-
 static void add_rectangle(World *world, double west, double south, double east, double north) {
   add_land(world, 4, (passage_Position[]){place(west, south), place(east, south), place(east, north), place(west, north)});
 }

@@ -25,6 +25,12 @@ typedef struct {
   passage_TackOrNone tack;
 } World;
 
+static inline void add_land(World *world, size_t count, const passage_Position *corners) {
+  passage_Position *points = allocate(count, sizeof *points);
+  for (size_t i = 0; i < count; i++) points[i] = corners[i];
+  world->coasts[world->coast_count++] = (passage_Coast){{points, count, 0}};
+}
+
 static inline void free_world(World *world) {
   free(world->wind.flows.data);
   free(world->current.flows.data);
@@ -65,8 +71,17 @@ static inline const passage_Route *route_of(const passage_Outcome *outcome) {
 
 typedef struct { double east, north, strength; } Sample;
 
+// Returns after how many columns a grid comes round to its first, or 0 if it has edges.
+static inline int64_t columns_in_a_circle(const passage_Grid *grid) {
+  double count = 360 / (grid->east - grid->west) * (grid->columns - 1);
+  return fabs(count - round(count)) < 0.01 && round(count) <= grid->columns ? round(count) : 0;
+}
+
 static inline Sample sample(const passage_Grid *grid, double time, passage_Position at) {
   if (grid->frames == 0) return (Sample){0};
+  int64_t circle = columns_in_a_circle(grid);
+  double middle = circle ? grid->west + 180 : (grid->west + grid->east) / 2;
+  at.longitude = middle + remainder(at.longitude - middle, 360);
   double place[3] = {(time - grid->start) / (grid->end - grid->start) * (grid->frames - 1),
                      (at.latitude - grid->south) / (grid->north - grid->south) * (grid->rows - 1),
                      (at.longitude - grid->west) / (grid->east - grid->west) * (grid->columns - 1)};
@@ -76,9 +91,10 @@ static inline Sample sample(const passage_Grid *grid, double time, passage_Posit
     int64_t index = 0;
     double weight = 1;
     for (int axis = 0; axis < 3; axis++) {
-      int64_t node = fmax(0, fmin(floor(place[axis]), sizes[axis] - 2)) + (corner >> axis & 1);
+      bool is_round = axis == 2 && circle;
+      int64_t node = fmax(0, fmin(floor(place[axis]), is_round ? circle - 1 : sizes[axis] - 2)) + (corner >> axis & 1);
       weight *= 1 - fabs(place[axis] - node);
-      index = index * sizes[axis] + node;
+      index = index * sizes[axis] + (is_round ? node % circle : node);
     }
     passage_Flow flow = grid->flows.data[index];
     sum.east += weight * flow.east;
@@ -112,6 +128,8 @@ static inline double side(passage_Position a, passage_Position b, passage_Positi
 static inline bool crosses_land(const World *world, passage_Position from, passage_Position to) {
   for (size_t c = 0; c < world->coast_count; c++) {
     passage_PositionList points = world->coasts[c].points;
+    double circles = 360 * round((points.data[0].longitude - from.longitude) / 360);
+    from.longitude += circles, to.longitude += circles;
     for (size_t i = 0; i < points.size; i++) {
       passage_Position a = points.data[i], b = points.data[(i + 1) % points.size];
       if (side(a, b, from) * side(a, b, to) < 0 && side(from, to, a) * side(from, to, b) <= 0) return true;
@@ -153,7 +171,6 @@ static inline bool has_the_right_turn(const World *world, const passage_Leg *leg
   if (!leg->turn.is_some || leg->helm.kind != passage_Helm_steer) return false;
 
   passage_Position at = leg->from.position;
-  if (at.longitude < world->wind.west) at.longitude += 360;
   Sample wind = sample(&world->wind, leg->from.time, at), current = sample(&world->current, leg->from.time, at);
   double eye = atan2(current.east - wind.east, current.north - wind.north) / RADIANS;
   double angle = fabs(remainder(eye - leg->helm.steer, 360));
