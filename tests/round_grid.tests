@@ -1,0 +1,91 @@
+// Where a global forecast's longitudes begin makes no difference to a passage.
+
+import random { Rng }
+import ../passage { plan }
+import ../src/audit
+import ../src/field { Flow, Grid }
+import ../src/geo { Vector }
+import ../src/invented { between, forecast, island, midnight, place, sloop, wind_from }
+import ../src/rehearsal
+import ../src/route { Route }
+import ../src/sea { Fix, Sea }
+import ../src/voyage { Request, Voyage }
+
+// It has a node every tenth of a degree.
+fn regional(flow: fn(F64, F64, F64) -> Vector) -> Grid { forecast(24, 6, 4, flow) }
+
+// Takes a regional grid round the globe, beginning some tenths of a degree east of Greenwich. Each
+// node that's added is a hurricane, even one that lies on the first.
+fn global(grid: Grid, first: Int, columns: Int) -> Grid {
+  flows = List.filled_by(grid.frames * grid.rows * columns, i => {
+    (row, column) = (i / columns, i % columns)
+    own = (first + column + grid.columns / 2).floor_mod(3600)
+    if own < grid.columns and column < 3600 {
+      grid.flows[row * grid.columns + own]
+    } else {
+      Flow { east: 90.0, north: 90.0 }
+    }
+  })
+
+  Grid { ..grid, west: F64(first) / 10.0, east: F64(first + columns - 1) / 10.0, columns, flows }
+}
+
+fn route_in(sea: Sea, request: Request) -> Route {
+  outcome = plan(sea, sloop(), request, [midnight], _ => true).passages[0].outcome
+  :arrives(found) = outcome else panic("it should arrive")
+  found
+}
+
+fn within(edit rng: Rng, miles: F64) -> F64 { miles * (2.0 * rng.float() - 1.0) }
+
+test "a route across a join is as safe and as fast as in a regional forecast" {
+  set_time_limit(120s)
+  draw = each(0..12)
+  var rng = random.new(draw)
+  (first, columns) = ([0, -3600, -1, 1, -3599, 0][draw % 6], 3600 + draw / 6)
+
+  // The wind is over the limit near one node, and an island lies about in the way.
+  (bearing, squall) = (within(edit rng, 30.0), 6.0 * F64(rng.below(3) - 1))
+  wind = regional((hour, east, north) => {
+    wind_from(
+      bearing + east + 5.0 * hour,
+      if east == squall and north == 0.0 { 26.0 } else { 14.0 },
+    )
+  })
+
+  tide = regional((hour, east, _) => Vector.toward(10.0 * east + 30.0 * hour).times(0.5))
+  (west, south) = (within(edit rng, 1.0) - 0.5, within(edit rng, 1.0) - 1.5)
+  coasts = [island(west, south, west + 1.0, south + 1.0)]
+  way = if rng.below(2) == 0 { 7.5 } else { -7.5 }
+  request = between(place(-way, -1.0), place(way, -1.0))
+
+  plain = Sea.new(wind, tide, coasts)
+  found = route_in(
+    Sea.new(
+      if draw % 4 == 3 { wind } else { global(wind, first, columns) },
+      if draw % 4 == 2 { tide } else { global(tide, first, columns) },
+      coasts,
+    ),
+    request,
+  )
+
+  voyage = Voyage.new(plain, sloop(), request)
+  track = found.track.map(at => Fix {
+    time: at.time,
+    point: plain.point(at.position) else panic("it's on the globe"),
+  })
+
+  expect audit.passes(plain, voyage.max_wind, track, () => {})
+  expect voyage.offing_rule.is_kept(plain.chart, track, () => {})
+  expect rehearsal.passes(voyage, found, () => {})
+  expect (found.end.time - route_in(plain, request).end.time).abs() <= 60
+}
+
+test "the offing is eased around a berth on both sides of a join" {
+  way = each(1.0, -1.0)
+  wind = regional((_, _, _) => wind_from(0.0, 12.0))
+  coasts = [island(-9.0, 0.2, 9.0, 5.0)]
+  request = Request { ..between(place(-0.1 * way, 0.0), place(3.0 * way, 0.0)), offing: 1.0 }
+  expect route_in(Sea.new(global(wind, 0, 3600), none, coasts), request).legs.map(leg => leg.helm)
+    == route_in(Sea.new(wind, none, coasts), request).legs.map(leg => leg.helm)
+}
