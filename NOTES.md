@@ -3,28 +3,27 @@
 ## Open questions
 1. **Should "no way by water" be an outcome of its own?** Today it's `outlasts_forecast`, which
    suggests that a longer forecast would help. That's the answer in an estuary that's narrower than
-   two offings, and in questions 2 and 3. A new outcome would change the form of the results.
+   two offings, and in question 2. A new outcome would change the form of the results.
 2. **Should routes pilot a boat out of a small harbor?** A heading is held for ten minutes, so no
    way was found out of a harbor 0.8 miles square, by an entrance of 0.4 round a corner. Shorter
    steps near land would cost planning time, and give headings that are a minute or two apart.
-3. **Should a route cross the edge of a global grid?** With wind or current from 0 to 360 degrees,
-   no passage crosses Greenwich. The library could join the edges, where today the caller cuts the grid.
-4. **Should `replan` ease the offing around the boat?** It does, as around any start, so frequent
+3. **Should `replan` ease the offing around the boat?** It does, as around any start, so frequent
    replans wear it down. Replanning every ten minutes with an offing of 2 passed a headland at 0.95.
    An end that already has its offing could keep all of it instead.
-5. **Is `no_safe_route` right when the trouble comes later?** A gale that covers the sea in four
+4. **Is `no_safe_route` right when the trouble comes later?** A gale that covers the sea in four
    hours gives no route for those hours. Nor does a calm with a tide setting ashore, since the boat
    can't anchor. A partial route, or anchoring, would be new in the results.
-6. **Should a slower route be offered when the fastest can't be steered exactly enough?** Today
+5. **Should a slower route be offered when the fastest can't be steered exactly enough?** Today
    there's none. That befell 3 of about 1,250 drawn passages, two of them for a 30-knot boat.
-7. **Do short passages need a finer search?** A heading is held for an hour in open water, so ten
+6. **Do short passages need a finer search?** A heading is held for an hour in open water, so ten
    miles in a shifting wind took 22 minutes more than the ideal. Finer steps would cost planning time.
 
 ## Rules that must always hold
-1. **My route never crosses land,** however thin the land is, and wherever the hours fall. Nor does
-   my boat touch land if I steer the headings, even in its first and last minutes beside a quay.
-2. **I'm never sent into more wind than I said I'd accept,** even between the hourly points, and
-   neither is a boat that steers the headings.
+1. **My route never crosses land,** however thin the land is, and wherever the hours fall or my
+   forecast's longitudes begin. Nor does my boat touch land if I steer the headings, even in its
+   first and last minutes beside a quay.
+2. **I'm never sent into more wind than I said I'd accept,** even between the hourly points or
+   across a global grid's join, and neither is a boat that steers the headings.
 3. **If I sail the headings through the same forecast, I'm where I was promised, when I was
    promised:** within 0.05 miles of each leg's end.
 4. **I'm never promised an arrival that the forecast doesn't reach.** A passage that outlasts the
@@ -53,8 +52,10 @@
 - The skipper gives an offing of 0.1 to 20 miles.
 - A destination that can't be reached by water gives `outlasts_forecast`, like one that's too far.
   That route ends as near as it can in a straight line, which may be on the wrong side of the land.
-- Both ends have to be inside both forecasts, and a route never leaves them. So it can't cross the
-  east or west edge of a global grid: cut the grid around the passage.
+- Both ends have to be inside both forecasts, and a route never leaves them.
+- The rounding that's allowed in a global grid's width is 0.005 degrees, or a quarter of its spacing
+  if that's less. Its `east` may be past 360. A grid with no width, such as from 20 to 20 or from 180
+  to -180, is refused: write 20 to 380.
 - A grid is evenly spaced in time too, lies within 85 degrees of the equator, and has at most
   2^20 + 1 nodes each way. Missing data is refused, so give a current of 0 over land.
 - Everything inside a coast is land. There are no lakes, depths or tidal heights.

@@ -34,11 +34,13 @@ pub fn passes<E>(sea: Sea, max_wind: Strength, track: [Fix], watch: fn() fails E
 fn is_safe_between(sea: Sea, max_wind: Strength, from: Fix, to: Fix) -> Bool {
   line = Line { from: from.point, to: to.point }
   window = Window { start: from.time, end: to.time, area: line.bounds() }
+  charted = sea.chart.own_line(line)
   from.time <= to.time
     and sea.covers(from)
     and sea.covers(to)
     and sea.wind.peak(window) <= max_wind
-    and sea.chart.edges.all(edge => not line.touches(edge.line))
+    and sea.chart.reaches(line)
+    and sea.chart.edges.all(edge => not charted.touches(edge.line))
 }
 
 pub fn has_arrived(sea: Sea, end: Position, destination: Point) -> Bool {
@@ -63,7 +65,15 @@ pub fn stays_afloat<E>(sea: Sea, wake: [Fix], watch: fn() fails E) -> Bool fails
     every i in 1..wake.size { is_afloat_between(sea, wake[i - 1], wake[i]) }
   }
 
-  sea.chart.all_edges_in(box_around(wake).area, watch, edge => misses(wake, edge))
+  runs = List.filled_by(wake.size - 1, i => Line { from: wake[i].point, to: wake[i + 1].point })
+  charted = runs.map(run => sea.chart.own_line(run))
+  runs.all(run => sea.chart.reaches(run))
+    and sea.chart.all_pass(
+      charted,
+      run => run.bounds(),
+      watch,
+      (run, edge) => not run.touches(edge),
+    )
 }
 
 // Holds a wake's whole box to the limit, so the wake should be a short one.
@@ -89,9 +99,9 @@ pub fn stays_within_limit(sea: Sea, max_wind: Strength, wake: [Fix]) -> Bool {
 }
 
 pub spec fn is_afloat_between(sea: Sea, from: Fix, to: Fix) -> Bool {
-  every edge in sea.chart.edges {
-    not Line { from: from.point, to: to.point }.touches(edge.line)
-  }
+  run = Line { from: from.point, to: to.point }
+  sea.chart.reaches(run)
+    and every edge in sea.chart.edges { not sea.chart.own_line(run).touches(edge.line) }
 }
 
 pub spec fn is_within_limit_between(sea: Sea, max_wind: Strength, from: Fix, to: Fix) -> Bool {
@@ -124,12 +134,6 @@ fn box_around(wake: [Fix]) -> Window {
   box
 }
 
-fn misses(wake: [Fix], coast: Line) -> Bool {
-  every i in 1..wake.size {
-    not Line { from: wake[i - 1].point, to: wake[i].point }.touches(coast)
-  }
-}
-
 // **Land.** No place along a safe track is also a place on a coast.
 pub proof fn never_meets_a_coast(
   sea: Sea,
@@ -143,7 +147,7 @@ pub proof fn never_meets_a_coast(
 ) {
   require is_safe(sea, max_wind, track), 1 <= i < track.size, 0 <= edge < sea.chart.edges.size
 
-  spec line = Line { from: track[i - 1].point, to: track[i].point }
+  spec line = sea.chart.own_line(Line { from: track[i - 1].point, to: track[i].point })
 
   claim not geo.meet(line, sea.chart.edges[edge].line, a, b, whole)
 
@@ -233,7 +237,7 @@ pub proof fn a_wake_never_meets_a_coast(
   require 1 <= i < wake.size, 0 <= edge < sea.chart.edges.size
   require is_afloat_between(sea, wake[i - 1], wake[i])
 
-  spec line = Line { from: wake[i - 1].point, to: wake[i].point }
+  spec line = sea.chart.own_line(Line { from: wake[i - 1].point, to: wake[i].point })
 
   claim not geo.meet(line, sea.chart.edges[edge].line, a, b, whole)
 

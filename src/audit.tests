@@ -65,3 +65,20 @@ test "a boat may arrive on the east edge of a sea that circles the globe" {
   globe = Sea.new(wind, none, [outline([(20.0, -5.0), (20.0, 5.0)])])
   expect has_arrived(globe, place(0.0, 0.0), point(-0.05, 0.0))
 }
+
+test "land and wind are seen across a join, whichever circle a track's longitudes are in" {
+  // It blows 30 knots at 120 degrees west, and 10 at the other two columns.
+  grid = forecast(60, 60, 4, (_, east, _) => wind_from(0.0, if east > 0.0 { 30.0 } else { 10.0 }))
+  rock = each(-0.5, 0.0, 0.5)
+  globe = Sea.new(Grid { ..grid, west: 0.0, east: 240.0 }, none, [outline([(rock, 0.0)])])
+  circles = each(-1, 0, 1, 2) * geo.full_circle
+  way = each(1.0, -1.0)
+  [through, beside] = [0.0, 1.0].map(north => [-way, way].map(east => {
+    at = point(east, north)
+    Fix { time: hours(0.0), point: Point { ..at, x: at.x + circles } }
+  })) else panic("there are two")
+
+  expect not passes(globe, 3000, through, () => {}) and not stays_afloat(globe, through, () => {})
+  expect passes(globe, 1001, beside, () => {}) and stays_afloat(globe, beside, () => {})
+  expect not passes(globe, 1000, beside, () => {}) and not stays_within_limit(globe, 1000, beside)
+}

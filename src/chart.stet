@@ -41,8 +41,14 @@ const edges_per_watch = 4096
 // More than a distance can lose to rounding.
 const rounding_miles = 1e-6
 
-// Land that's just outside the sea can still be too near a boat that's inside it.
-const surround = 10 * geo.degree
+// No run crosses this many degrees. It's ten minutes at over 400 knots, at 85 degrees of latitude.
+const longest_run = 15 * geo.degree
+
+// Land that's just outside the sea can still be too near a boat that's inside it. If the sea goes
+// round the globe, a run can also begin inside its longitudes and end beyond them.
+fn surround(west: Int, east: Int) -> Int {
+  if east == west + geo.full_circle { longest_run + 5 * geo.degree } else { 10 * geo.degree }
+}
 
 // Charts the sea between two longitudes, in the same terms as those are given in.
 pub fn Chart.new(coasts: [Coast], west: Int, east: Int) -> Chart fails BadCoast {
@@ -108,7 +114,8 @@ fn add_edges(edit edges: List<Edge>, points: [Point], coast: Int, west: Int, eas
 // Returns none if the turns put the edge far from the sea.
 fn Edge.turned(self, turns: Int, west: Int, east: Int) -> Edge? {
   line = turned(@line, turns)
-  if line.bounds().east < west - surround or line.bounds().west > east + surround { return none }
+  reach = surround(west, east)
+  if line.bounds().east < west - reach or line.bounds().west > east + reach { return none }
   Edge { ..self, line }
 }
 
@@ -134,12 +141,34 @@ fn make_group(edit edges: [Edge], first: Int, end: Int) -> Group {
   Group { first, end, bounds, parts }
 }
 
+pub fn Chart.is_round(self) -> Bool { @east == @west + geo.full_circle }
+
+// A boat's longitudes run on past the join of a round sea. This returns the same place in the
+// chart's own.
+pub fn Chart.own_point(self, point: Point) -> Point {
+  if @is_round() { point.east_of(@west) } else { point }
+}
+
+// Returns the same run, beginning in the chart's own longitudes.
+pub fn Chart.own_line(self, run: Line) -> Line {
+  if not @is_round() { return run }
+  from = @own_point(run.from)
+  Line { from, to: Point { ..run.to, x: from.x + geo.short_way(run.to.x - run.from.x) } }
+}
+
+// Says whether the chart has all the land that's near a run, if both its ends are in the sea.
+pub fn Chart.reaches(self, run: Line) -> Bool {
+  not @is_round() or (run.to.x - run.from.x).abs() <= longest_run
+}
+
 // Says whether a point is on a coast or inside one. It's inside if a line from it to the North Pole
 // crosses that coast an odd number of times.
-pub fn Chart.is_land(self, point: Point) -> Bool {
-  claim result
-    == (@edges.any(edge => edge.line.touches(Line { from: point, to: point })) or @is_inland(point))
+pub fn Chart.is_land(self, place: Point) -> Bool {
+  spec spot = Line { from: @own_point(place), to: @own_point(place) }
 
+  claim result == (@edges.any(edge => edge.line.touches(spot)) or @is_inland(place))
+
+  point = @own_point(place)
   var crossings = Map<Int, Int>()
   for at, edge in @edges {
     invariant every coast: Int {
@@ -154,32 +183,70 @@ pub fn Chart.is_land(self, point: Point) -> Bool {
 }
 
 pub spec fn Chart.is_inland(self, point: Point) -> Bool {
-  any coast: Int { count_north(@edges, coast, point) % 2 == 1 }
+  any coast: Int { count_north(@edges, coast, @own_point(point)) % 2 == 1 }
 }
 
 spec fn count_north(edges: [Edge], coast: Int, point: Point) -> Int {
   edges.count(edge => edge.coast == coast and edge.line.passes_north_of(point))
 }
 
-// Says whether each edge that reaches into an area passes a test. It's for the audits, so it
-// doesn't use the index. `watch` is called first, and then every so often.
-pub inline fn Chart.all_edges_in<E>(
+// Says whether each run passes a test with each edge that reaches into its `box`. The runs are in
+// the chart's own longitudes. It's for the audits, so it doesn't use the index.
+pub inline fn Chart.all_pass<E>(
   self,
-  area: Bounds,
+  runs: [Line],
+  box: pure fn(Line) -> Bounds,
   watch: fn() fails E,
-  passes: pure fn(Line) -> Bool,
+  passes: pure fn(Line, Line) -> Bool,
 ) -> Bool fails E {
   claim if succeeds and result {
-    every edge in @edges { not edge.line.bounds().overlaps(area) or passes(edge.line) }
+    every run in runs {
+      every edge in @edges {
+        not edge.line.bounds().overlaps(box(run)) or passes(run, edge.line)
+      }
+    }
+  }
+
+  // One box around runs on both sides of a join would go right round the globe.
+  first = runs.first() else return true
+  near = runs.filter(run => (run.from.x - first.from.x).abs() < geo.full_circle / 2)
+  far = runs.filter(run => (run.from.x - first.from.x).abs() >= geo.full_circle / 2)
+  @all_pass_together(near, box, watch, passes) and @all_pass_together(far, box, watch, passes)
+}
+
+// `watch` is called first, and then every so often.
+inline fn Chart.all_pass_together<E>(
+  self,
+  runs: [Line],
+  box: pure fn(Line) -> Bounds,
+  watch: fn() fails E,
+  passes: pure fn(Line, Line) -> Bool,
+) -> Bool fails E {
+  claim if succeeds and result {
+    every run in runs {
+      every edge in @edges {
+        not edge.line.bounds().overlaps(box(run)) or passes(run, edge.line)
+      }
+    }
+  }
+
+  var area = box(runs.first() else return true)
+  for at, run in runs {
+    invariant every passed in runs[..at] { area.joined(box(passed)) == area }
+
+    area = area.joined(box(run))
   }
 
   watch()
   var tried = 0
-  for edge in @edges {
+  for at, edge in @edges {
     invariant cancel.has_not_come()
+    invariant every passed in @edges[..at] {
+      not passed.line.bounds().overlaps(area) or every run in runs { passes(run, passed.line) }
+    }
 
     if not edge.line.bounds().overlaps(area) { continue }
-    if not passes(edge.line) { return false }
+    if not runs.all(run => passes(run, edge.line)) { return false }
     tried += 1
     if tried % edges_per_watch == 0 { watch() }
   }
@@ -189,14 +256,15 @@ pub inline fn Chart.all_edges_in<E>(
 
 // Returns how many miles it is to the nearest coast, or `limit` if that's less.
 pub fn Chart.sea_room(self, point: Point, limit: F64) -> F64 {
-  narrowing = point.narrowing()
+  (own, narrowing) = (@own_point(point), point.narrowing())
   var room = limit
-  for edge in @edges { room = min(room, edge.line.gap_to_point(point, narrowing)) }
+  for edge in @edges { room = min(room, edge.line.gap_to_point(own, narrowing)) }
   room
 }
 
-// Says whether a track stays more than `offing` miles from every coast.
-pub fn Chart.is_clear(self, track: Line, offing: F64, narrowing: F64) -> Bool {
+// Says whether a run stays more than `offing` miles from every coast.
+pub fn Chart.is_clear(self, run: Line, offing: F64, narrowing: F64) -> Bool {
+  track = @own_line(run)
   bounds = track.bounds().widened(offing, narrowing)
   not @reaches_into(@groups, Lane { track, offing, narrowing, bounds })
 }

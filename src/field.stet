@@ -1,13 +1,16 @@
 // A forecast of wind or current, which can be read at any time and place that it covers.
 
 import ./axis { Axis, Spot }
+import ./circle
 import ./geo { Point, Vector }
 
 // Knots toward the east and the north. A west wind has a positive `east`, as in GRIB.
 pub data Flow { east: F32, north: F32 }
 
 // A forecast on an even grid, with at least two rows, columns and frames. The edges are in degrees,
-// and the times of the first and last frames are in seconds since 1970.
+// and the times of the first and last frames are in seconds since 1970. If the last column lies on
+// the first, or one spacing short of it, the grid goes round the globe and has no east or west
+// edge.
 pub data Grid {
   south: F64,
   north: F64,
@@ -45,6 +48,9 @@ pub type Field {
   pub readonly time: Axis,
   pub readonly y: Axis,
   pub readonly x: Axis,
+
+  // It goes round the globe.
+  pub readonly is_round: Bool,
   pub readonly flows: List<Flow>,
 }
 
@@ -55,20 +61,33 @@ pub fn Field.new(grid: Grid) -> Field fails GridFault {
   if grid.flows.size != time.nodes() * y.nodes() * x.nodes() { fail :wrong_size }
   if grid.flows.find_where(flow => not flow.is_possible()) is some(index) { fail :bad_flow(index) }
 
-  Field { time, y, x, flows: grid.flows }
+  // Where the last column lies on the first, the first one's values count.
+  var flows = grid.flows
+  if circle.is_short_by(0, x) {
+    for first in 0..flows.size by x.nodes() { flows[first + x.gaps] = flows[first] }
+  }
+
+  Field { time, y, x, is_round: goes_round(x), flows }
+}
+
+fn goes_round(columns: Axis) -> Bool {
+  circle.is_short_by(0, columns) or circle.is_short_by(1, columns)
 }
 
 fn area_axes(grid: Grid) -> (Axis, Axis)? {
   west = try geo.to_millionths(grid.west, 360)
-  east = try geo.to_millionths(grid.east, 360)
+  east = try geo.to_millionths(grid.east, 721)
   south = try geo.to_millionths(grid.south, max_latitude)
   north = try geo.to_millionths(grid.north, max_latitude)
 
   // A grid from 170 to -170, or from 350 to 10, runs east across the place where longitudes
   // restart.
   width = if east < west { east - west + geo.full_circle } else { east - west }
-  if width > geo.full_circle { return none }
-  (try Axis.new(west, width, grid.columns), try Axis.new(south, north - south, grid.rows))
+  x = try Axis.new(west, width, grid.columns)
+
+  // Going round the globe may take the last column past 360 degrees, and rounding past the first.
+  if (east.abs() > geo.full_circle or width > geo.full_circle) and not goes_round(x) { return none }
+  (Axis { ..x, span: min(x.span, geo.full_circle) }, try Axis.new(south, north - south, grid.rows))
 }
 
 pub fn Flow.vector(self) -> Vector { Vector { east: @east, north: @north } }
@@ -84,7 +103,13 @@ pub fn Field.covers(self, time: Int, point: Point) -> Bool {
 }
 
 pub fn Field.covers_place(self, point: Point) -> Bool {
-  @y.covers(point.y) and @x.covers(@own_longitude(point))
+  // The wind and the current may write their longitudes in different ways.
+  @y.covers(point.y) and (@is_round or @x.covers(circle.own_longitude(@x, point.x)))
+}
+
+// Returns its east edge, or where it comes round to its first column again.
+pub fn Field.east(self) -> Int {
+  if @is_round { @x.first + geo.full_circle } else { @x.last() }
 }
 
 // Returns how many rows or columns a move of some miles goes across, whichever is more.
@@ -92,17 +117,28 @@ pub fn Field.cells_across(self, offset: Vector, narrowing: F64) -> F64 {
   max(offset.north.abs() / @y.spacing(), offset.east.abs() / narrowing / @x.spacing()) * geo.mile
 }
 
-// The wind and the current may write their longitudes in different ways.
-fn Field.own_longitude(self, point: Point) -> Int {
-  @x.first + (point.x - @x.first).floor_mod(geo.full_circle)
-}
-
 // Interpolates linearly in time and space. Returns none where the forecast says nothing.
 pub fn Field.flow_at(self, time: Int, point: Point) -> Vector? {
   if not @covers(time, point) { return none }
 
-  (frame, row, column) = (@time.spot(time), @y.spot(point.y), @x.spot(@own_longitude(point)))
-  mix(@time, frame, f => mix(@y, row, r => mix(@x, column, c => @flows[@index(f, r, c)].vector())))
+  x = circle.own_longitude(@x, point.x)
+  if @x.covers(x) { return @interpolate(time, point.y, @x, x, node => node) }
+  @interpolate(time, point.y, circle.join(@x), x - @x.last(), node => circle.beside_join(@x, node))
+}
+
+// `column` says which column is at a node of `across`.
+inline fn Field.interpolate(
+  self,
+  time: Int,
+  y: Int,
+  across: Axis,
+  x: Int,
+  column: fn(Int) -> Int,
+) -> Vector {
+  (frame, row, spot) = (@time.spot(time), @y.spot(y), across.spot(x))
+  mix(@time, frame, f => {
+    mix(@y, row, r => mix(across, spot, node => @flows[@index(f, r, column(node))].vector()))
+  })
 }
 
 inline fn mix(axis: Axis, spot: Spot, flow: fn(Int) -> Vector) -> Vector {

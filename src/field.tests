@@ -43,3 +43,46 @@ test "missing data is refused, and not sailed through" {
   grid.flows[5].north = each(F32(9999.0), F32(F64.nan()))
   expect Field.new(grid) fails :bad_flow(5)
 }
+
+// Each node's flow is its column's number, up to 200.
+fn numbered(west: F64, east: F64, columns: Int) -> Grid {
+  flows = List.filled_by(4 * columns, i => Flow { east: F32(min(i % columns, 200)), north: 0.0 })
+  Grid { ..steady(still, 1), west, east, rows: 2, columns, flows }
+}
+
+fn east_at(field: Field, longitude: F64) -> F64? {
+  field.flow_at(midnight, point(60.0 * longitude, 0.0))?.east
+}
+
+test "a grid goes round if it ends on its first column or one short, however it's rounded" {
+  (west, east, columns) = each(
+    (0.0, 360.0, 361),
+    (0.0, 359.0, 360),
+    (0.0, 180.0, 2),
+    (180.0, 179.75, 1440),
+    (20.0, 380.0, 361),
+    (-360.0, -1.0, 360),
+    (0.0, 359.9167, 4320),
+    (0.0, 359.916, 4320),
+    (0.0, 358.13, 192),
+    (0.0, 359.9999, 4321),
+    (0.0, 360.00003, 4321),
+    (-180.0, 180.00002, 4321),
+  )
+
+  field = Field.new(numbered(west, east, columns))
+  expect field.is_round
+  expect east_at(field, F64(geo.short_way(field.x.first - 1)) / 1e6) is not none
+}
+
+test "any other grid keeps its edges" {
+  (east, columns) =
+    each((358.0, 359), (358.99, 360), (359.5, 360), (359.99, 361), (359.985, 35_999))
+  expect east_at(Field.new(numbered(0.0, east, columns)), -0.001) is none
+  expect Field.new(numbered(each(0.0, 350.0), 360.5, 361)) fails :bad_area
+}
+
+test "the join is interpolated like any cell, and the first column's values count on it" {
+  expect east_at(Field.new(numbered(0.0, 270.0, 4)), -30.0) == 1.0
+  expect east_at(Field.new(numbered(0.0, 360.0, 5)), -30.0) == 1.0
+}

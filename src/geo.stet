@@ -14,7 +14,8 @@ pub const full_circle = 360 * degree
 // A nautical mile is a minute of latitude.
 pub const mile = F64(degree) / 60.0
 
-// Longitudes run on past 180 degrees, so that a sea that spans that meridian has no seam in it.
+// Longitudes run on past 180 degrees, so that a sea that spans that meridian has no seam in it. In
+// a sea that goes round the globe, a boat's own run on past the join too.
 pub type Longitude = Int where -4 * full_circle <= it <= 4 * full_circle
 pub type Latitude = Int where -90 * degree <= it <= 90 * degree
 pub data Point { x: Longitude, y: Latitude }
@@ -30,8 +31,7 @@ pub data Bounds { west: Int, east: Int, south: Int, north: Int }
 pub fn Position.point(self, west: Int) -> Point? {
   require west.abs() <= full_circle
 
-  x = try to_millionths(@longitude, 360)
-  Point { x: west + (x - west).floor_mod(full_circle), y: try to_millionths(@latitude, 90) }
+  Point { x: try to_millionths(@longitude, 360), y: try to_millionths(@latitude, 90) }.east_of(west)
 }
 
 // Returns none for an angle that's beyond `limit` degrees either way, or isn't a number.
@@ -45,9 +45,9 @@ pub fn Point.position(self) -> Position {
 
 // Nothing is lost when a point is given to the caller in degrees.
 pub proof fn a_position_reads_back(point: Point, west: Int) {
-  require west.abs() <= full_circle, west <= point.x < west + full_circle
+  require west.abs() <= full_circle
 
-  claim point.position().point(west) == point
+  claim point.position().point(west) == point.east_of(west)
 
   degrees_read_back(short_way(point.x), 360)
 
@@ -66,6 +66,18 @@ proof fn degrees_read_back(angle: Int, limit: u16) {
 // Returns the same angle, as one from -180 degrees up to 180.
 pub fn short_way(angle: Int) -> Int {
   (angle + full_circle / 2).floor_mod(full_circle) - full_circle / 2
+}
+
+// Returns the same place, less than a full circle east of `west`.
+pub fn Point.east_of(self, west: Int) -> Point {
+  require west.abs() <= full_circle
+
+  Point { ..self, x: west + (@x - west).floor_mod(full_circle) }
+}
+
+// Returns the same place, within half a circle of another, if a Longitude can go so far.
+pub fn Point.beside(self, other: Point) -> Point {
+  Point { ..self, x: Longitude.of(other.x + short_way(@x - other.x)) else @x }
 }
 
 // Returns how long a degree of longitude is here, as a share of a degree of latitude.

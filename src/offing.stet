@@ -63,7 +63,7 @@ spec fn Rule.offing_at(self, place: Place) -> Int {
 }
 
 spec fn End.is_near(self, place: Place, distance: Int) -> Bool {
-  place.is_within(distance + slack, @point, @scale)
+  place.is_within(distance + slack, @point.beside(place.line.from), @scale)
 }
 
 // A place on a run and a place on an edge, each some parts in `whole` of the way along.
@@ -86,10 +86,12 @@ spec fn Rule.holds_off(self, run: Line, edge: Line) -> Bool {
 }
 
 pub spec fn Rule.holds(self, chart: Chart, track: [Fix]) -> Bool {
-  every i in 1..track.size { @holds_along(chart, run_to(track, i)) }
+  every i in 1..track.size { @holds_along(chart, run_to(chart, track, i)) }
 }
 
-fn run_to(track: [Fix], i: Int) -> Line { Line { from: track[i - 1].point, to: track[i].point } }
+fn run_to(chart: Chart, track: [Fix], i: Int) -> Line {
+  chart.own_line(Line { from: track[i - 1].point, to: track[i].point })
+}
 
 pub fn Rule.is_kept<E>(self, chart: Chart, track: [Fix], watch: fn() fails E) -> Bool fails E {
   claim if succeeds and result { @holds(chart, track) }
@@ -98,12 +100,12 @@ pub fn Rule.is_kept<E>(self, chart: Chart, track: [Fix], watch: fn() fails E) ->
   while first < track.size {
     invariant cancel.has_not_come()
     invariant first >= 1
-      and every i in 1..min(first, track.size) { @holds_along(chart, run_to(track, i)) }
+      and every i in 1..min(first, track.size) { @holds_along(chart, run_to(chart, track, i)) }
 
     end = min(first + runs_per_look, track.size)
-    runs = List.filled_by(end - first, i => run_to(track, first + i))
+    runs = List.filled_by(end - first, i => run_to(chart, track, first + i))
     if not @is_kept_by_runs(chart, runs, watch) { return false }
-    prove every i in first..end { runs[i - first] == run_to(track, i) }
+    prove every i in first..end { runs[i - first] == run_to(chart, track, i) }
     first = end
   }
 
@@ -111,41 +113,23 @@ pub fn Rule.is_kept<E>(self, chart: Chart, track: [Fix], watch: fn() fails E) ->
 }
 
 fn Rule.is_kept_by_runs<E>(self, chart: Chart, runs: [Line], watch: fn() fails E) -> Bool fails E {
-  require not runs.is_empty()
-
   claim if succeeds and result {
     every run in runs { @holds_along(chart, run) }
   }
 
-  area = @box_around_all(runs)
-  if not chart.all_edges_in(area, watch, edge => @is_kept_off(runs, edge)) { return false }
+  is_kept =
+    chart.all_pass(runs, run => @box_around(run), watch, (run, edge) => @is_kept_by_run(run, edge))
+  if not is_kept { return false }
 
   prove every run in runs {
     every edge in chart.edges { @holds_off(run, edge.line) }
   } by {
-    if not edge.line.bounds().overlaps(area) { holds_off_a_far_edge(self, run, edge.line) }
+    if not edge.line.bounds().overlaps(@box_around(run)) {
+      holds_off_a_far_edge(self, run, edge.line)
+    }
   }
 
   true
-}
-
-fn Rule.is_kept_off(self, runs: [Line], edge: Line) -> Bool {
-  claim if result {
-    every run in runs { @holds_off(run, edge) }
-  }
-
-  runs.all(run => @is_kept_by_run(run, edge))
-}
-
-fn Rule.box_around_all(self, runs: [Line]) -> Bounds {
-  require not runs.is_empty()
-
-  claim every run in runs { result.joined(@box_around(run)) == result }
-
-  var area = runs[0].bounds()
-  for run in runs { area = area.joined(@box_around(run)) }
-
-  area
 }
 
 fn Rule.box_around(self, run: Line) -> Bounds {
@@ -193,5 +177,5 @@ fn End.eases(self, piece: Piece, asked: Offing) -> Offing {
 }
 
 fn End.surrounds(self, piece: Piece, distance: Int) -> Bool {
-  piece.is_within(distance + slack, @point, @scale)
+  piece.is_within(distance + slack, @point.beside(piece.line.from), @scale)
 }

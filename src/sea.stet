@@ -9,7 +9,7 @@ pub type SeaFault = bad_wind(GridFault) | bad_current(GridFault) | bad_coast(Bad
 
 // Planning only reads a Sea, so one can serve any number of plans and boats.
 pub type Sea { pub readonly wind: Wind, pub readonly current: Field?, pub readonly chart: Chart }
-  claim @chart.west == @wind.field.x.first and @chart.east == @wind.field.x.last()
+  claim @chart.west == @wind.field.x.first and @chart.east == @wind.field.east()
 
 // Where the boat is at a time, in seconds since 1970.
 pub data Fix {
@@ -33,7 +33,7 @@ export fn Sea.new(wind: Grid, current: Grid?, coasts: [Coast]) -> Sea fails SeaF
 
   air = Field.new(wind) catch fault { fail SeaFault.bad_wind(fault) }
   water = current.map(grid => Field.new(grid)) catch fault { fail SeaFault.bad_current(fault) }
-  chart = Chart.new(coasts, air.x.first, air.x.last()) catch bad { fail SeaFault.bad_coast(bad) }
+  chart = Chart.new(coasts, air.x.first, air.east()) catch bad { fail SeaFault.bad_coast(bad) }
   Sea { wind: Wind.new(air), current: water, chart }
 }
 
@@ -61,6 +61,12 @@ pub fn Sea.cells_across(self, offset: Vector, narrowing: F64) -> F64 {
 
 // Returns none if the position isn't on the globe.
 pub fn Sea.point(self, position: Position) -> Point? { position.point(@wind.field.x.first) }
+
+// Returns a place as a boat at `from` steers for it. Where the sea has no edge, that's the short
+// way.
+pub fn Sea.seen_from(self, from: Point, place: Point) -> Point {
+  if @wind.field.is_round { place.beside(from) } else { place }
+}
 
 pub fn Sea.covers(self, fix: Fix) -> Bool {
   if @current is some(current) and not current.covers(fix.time, fix.point) { return false }

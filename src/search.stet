@@ -3,7 +3,7 @@
 import ./audit { arrival_miles }
 import ./cancel
 import ./front { Detail, Entrant }
-import ./geo { Line, Vector }
+import ./geo { Line, Point, Vector }
 import ./inshore { Explored }
 import ./route { Order }
 import ./sailing { Helm, Step, Tack, heading_of }
@@ -51,6 +51,9 @@ data Node {
 type Search {
   voyage: read Voyage,
 
+  // The destination, as the boat that's nearest to it steers for it.
+  goal: Point,
+
   // Every boat that has been sailed on, which is where a `parent` points.
   history: List<Node> = [],
 
@@ -74,16 +77,17 @@ pub fn search<E>(
 ) -> List<Order>? fails E {
   if has_arrived(voyage, start) { return [] }
 
-  var state = Search { voyage, hour_start: start.time, hour_end: start.time }
+  goal = voyage.destination.point
+  var state = Search { voyage, goal, hour_start: start.time, hour_end: start.time }
   var fleet: List<Node> = [Node { fix: start, tack, handicap: 0.0, helm: :heave_to, parent: none }]
   loop {
     invariant cancel.has_not_come()
 
-    goal = voyage.destination.point
     nearest = fleet.min_by(node => node.fix.point.miles_to(goal)) else return none
     watch(state.hour_end, nearest.fix.point.miles_to(goal))
     if state.hour_end == voyage.sea.forecast_end() { return state.orders_to(nearest) }
 
+    state.goal = voyage.goal(nearest.fix.point)
     fleet = state.sail_an_hour(fleet)
     if state.arrival is some(node) { return state.orders_to(node) }
   }
@@ -113,7 +117,7 @@ fn Search.survivors(edit self, step: Int, detail: Detail) -> List<Node> {
 }
 
 fn Search.prune(self, entrants: [Entrant], detail: Detail) -> Set<Int> {
-  front.prune(entrants, @voyage.start.point, @voyage.destination.point, detail)
+  front.prune(entrants, @voyage.start.point, @goal, detail)
 }
 
 // Sends each boat off under every helm. Nearly all of those runs would be pruned, so in open water
@@ -154,7 +158,7 @@ fn weather_ahead(voyage: Voyage, fix: Fix, held: Int) -> Weather {
 }
 
 fn is_in_open_water(voyage: Voyage, run: Step, clearing: Window?) -> Bool {
-  goal = voyage.destination.point
+  goal = voyage.goal(run.from.point)
   track = Line { from: run.from.point, to: run.to.point }
   voyage.sea.covers(run.to)
     and track.gap_to_point(goal, goal.narrowing()) > approach_miles
@@ -261,7 +265,7 @@ fn choices(voyage: Voyage, node: Node, weather: Weather) -> List<Helm> {
 
 // Returns the bearing to steer for the destination, allowing for the current across the way.
 fn course_to_steer(voyage: Voyage, fix: Fix, weather: Weather) -> F64 {
-  bearing = fix.point.offset_to(voyage.destination.point, fix.point.narrowing()).bearing()
+  bearing = fix.point.offset_to(voyage.goal(fix.point), fix.point.narrowing()).bearing()
   speed = sailing.velocity(voyage.yacht, :steer(heading_of(bearing)), weather)
     .minus(weather.current)
     .length()
@@ -270,19 +274,19 @@ fn course_to_steer(voyage: Voyage, fix: Fix, weather: Weather) -> F64 {
 }
 
 fn is_approaching(voyage: Voyage, fix: Fix) -> Bool {
-  goal = voyage.destination.point
+  goal = voyage.goal(fix.point)
   goal.offset_to(fix.point, goal.narrowing()).length() <= approach_miles
 }
 
 fn has_arrived(voyage: Voyage, fix: Fix) -> Bool {
-  rest = Line { from: fix.point, to: voyage.destination.point }
+  rest = Line { from: fix.point, to: voyage.goal(fix.point) }
   rest.from.miles_to(rest.to) <= arrival_miles and voyage.sea.chart.is_clear(rest, 0.0, 1.0)
 }
 
 // If a step passes the destination, returns the shorter step that ends there. If there's no room
 // for the boat at the berth itself, it stops short.
 fn arriving_step(voyage: Voyage, node: Node, step: Step) -> Step? {
-  goal = voyage.destination.point
+  goal = voyage.goal(step.from.point)
   narrowing = goal.narrowing()
   track = Line { from: step.turned.point, to: step.to.point }
   (enters, _) = try track.shares_within(arrival_miles, goal, narrowing)

@@ -101,6 +101,9 @@ fn end_at(sea: Sea, position: Position, offing: F64) -> End fails PlaceFault {
   }
 }
 
+// Returns the destination, as a boat at a point steers for it.
+pub fn Voyage.goal(self, from: Point) -> Point { @sea.seen_from(from, @destination.point) }
+
 // Why a step can't be sailed.
 pub type Obstacle = land | wind | edge_of_forecast
 
@@ -163,8 +166,9 @@ fn Voyage.keeps_offing(self, track: Line, least: F64) -> Bool {
   // The offing only changes where the track crosses a circle around an end, so it's cut there.
   var cuts = List<F64>()
   for end in [@start, @destination] {
+    point = @sea.seen_from(track.from, end.point)
     for miles in [harbor_miles, 2.0 * @offing] {
-      if track.shares_within(miles, end.point, end.narrowing) is some((enters, leaves)) {
+      if track.shares_within(miles, point, end.narrowing) is some((enters, leaves)) {
         cuts.extend([enters, leaves])
       }
     }
@@ -186,7 +190,8 @@ fn Voyage.offing_at(self, track: Line, share: F64) -> F64 {
   var offing = @offing, is_in_harbor = false
   for end in [@start, @destination] {
     sailed = track.from.offset_to(track.to, end.narrowing).times(share)
-    miles = end.point.offset_to(track.from, end.narrowing).plus(sailed).length()
+    point = @sea.seen_from(track.from, end.point)
+    miles = point.offset_to(track.from, end.narrowing).plus(sailed).length()
     if miles <= 2.0 * @offing { offing = min(offing, end.offing) }
     if miles <= harbor_miles { is_in_harbor = true }
   }
@@ -233,10 +238,10 @@ pub fn Voyage.peak_wind(self, from: Fix, to: Fix) -> Strength {
 
 fn Voyage.window(self, from: Fix, to: Fix, margin: F64) -> Window {
   near = Line { from: from.point, to: to.point }.bounds().widened(margin, from.point.narrowing())
-  (x, y) = (@sea.wind.field.x, @sea.wind.field.y)
+  (x, y, is_round) = (@sea.wind.field.x, @sea.wind.field.y, @sea.wind.field.is_round)
   area = Bounds {
-    west: max(near.west, x.first),
-    east: min(near.east, x.last()),
+    west: if is_round { near.west } else { max(near.west, x.first) },
+    east: if is_round { near.east } else { min(near.east, x.last()) },
     south: max(near.south, y.first),
     north: min(near.north, y.last()),
   }

@@ -3,7 +3,8 @@
 // Strength is interpolated from the speeds at the grid's nodes, and not from their vectors. Between
 // a gale from the south and one from the north the vectors cancel, and would show a calm.
 
-import ./axis { Axis }
+import ./axis { Coordinate }
+import ./circle
 import ./field { Field }
 import ./geo { Bounds, Point }
 
@@ -41,7 +42,11 @@ pub fn at_most(limit: F64) -> Strength? {
 }
 
 pub fn Wind.covers(self, time: Int, point: Point) -> Bool {
-  @field.time.covers(time) and @field.y.covers(point.y) and @field.x.covers(point.x)
+  @field.time.covers(time) and @field.y.covers(point.y) and @covers_longitude(point.x)
+}
+
+fn Wind.covers_longitude(self, x: Int) -> Bool {
+  Coordinate.of(x) is not none and (@field.is_round or @field.x.covers(x))
 }
 
 pub fn Wind.covers_all(self, window: Window) -> Bool {
@@ -49,8 +54,10 @@ pub fn Wind.covers_all(self, window: Window) -> Bool {
 }
 
 fn Wind.covers_area(self, area: Bounds) -> Bool {
-  (x, y) = (@field.x, @field.y)
-  x.covers(area.west) and x.covers(area.east) and y.covers(area.south) and y.covers(area.north)
+  @covers_longitude(area.west)
+    and @covers_longitude(area.east)
+    and @field.y.covers(area.south)
+    and @field.y.covers(area.north)
 }
 
 pub fn Wind.strength_at(self, time: Int, point: Point) -> Strength {
@@ -60,19 +67,32 @@ pub fn Wind.strength_at(self, time: Int, point: Point) -> Strength {
 }
 
 fn Wind.in_frame(self, frame: Int, point: Point) -> Strength {
-  require @field.time.has_node(frame), @field.y.covers(point.y), @field.x.covers(point.x)
+  require @field.time.has_node(frame), @field.y.covers(point.y)
 
   claim never panics
 
   @field.y.blend(point.y, row => @in_row(frame, row, point.x))
 }
 
-fn Wind.in_row(self, frame: Int, row: Int, x: Int) -> Strength {
-  require @field.time.has_node(frame), @field.y.has_node(row), @field.x.covers(x)
+fn Wind.in_row(self, frame: Int, row: Int, x: Coordinate) -> Strength {
+  require @field.time.has_node(frame), @field.y.has_node(row)
 
   claim never panics
 
-  @field.x.blend(x, column => @at_node(frame, row, column))
+  (columns, own) = (@field.x, circle.own_longitude(@field.x, x))
+  if columns.covers(own) {
+    return columns.blend(own, column => @at_node(frame, row, column))
+  }
+
+  circle.join(columns).blend(own - columns.last(), node => @beside_join(frame, row, node))
+}
+
+fn Wind.beside_join(self, frame: Int, row: Int, node: Int) -> Strength {
+  require @field.time.has_node(frame), @field.y.has_node(row)
+
+  claim never panics
+
+  @at_node(frame, row, circle.beside_join(@field.x, node))
 }
 
 fn Wind.at_node(self, frame: Int, row: Int, column: Int) -> Strength {
@@ -102,8 +122,38 @@ fn Wind.row_peak(self, frame: Int, row: Int, area: Bounds) -> Strength {
   require @field.time.has_node(frame), @field.y.has_node(row), @covers_area(area)
 
   claim never panics
+  claim every x in area.west..area.east + 1 { @in_row(frame, row, x) <= result }
 
-  @field.x.peak(area.west, area.east, column => @at_node(frame, row, column))
+  var most: Strength = 0, west = area.west
+  while west <= area.east {
+    invariant area.west <= west
+    invariant every x in area.west..min(west, area.east + 1) { @in_row(frame, row, x) <= most }
+
+    east = min(area.east, circle.end_of_piece(@field.x, west))
+    most = max(most, @piece_peak(frame, row, west, east))
+    west = east + 1
+  }
+
+  most
+}
+
+// The longitudes are all among the columns, or all in the join.
+fn Wind.piece_peak(self, frame: Int, row: Int, west: Coordinate, east: Coordinate) -> Strength {
+  require @field.time.has_node(frame), @field.y.has_node(row)
+  require west <= east <= circle.end_of_piece(@field.x, west)
+
+  claim never panics
+  claim every x in west..east + 1 { @in_row(frame, row, x) <= result }
+
+  (columns, low) = (@field.x, circle.own_longitude(@field.x, west))
+  high = low + east - west
+  prove every x in west..east + 1 { circle.own_longitude(columns, x) == low + x - west }
+  if columns.covers(low) {
+    return columns.peak(low, high, column => @at_node(frame, row, column))
+  }
+
+  last = columns.last()
+  circle.join(columns).peak(low - last, high - last, node => @beside_join(frame, row, node))
 }
 
 // Says whether `peak` is within a limit. It usually only has to look at the nodes around the
@@ -113,7 +163,11 @@ pub fn Wind.is_within(self, window: Window, limit: Strength) -> Bool {
 
   (time, y, x, area) = (@field.time, @field.y, @field.x, window.area)
   (south, north) = (y.spot(area.south).node, y.spot(area.north).node + 1)
-  (west, east) = (x.spot(area.west).node, x.spot(area.east).node + 1)
+  left = circle.own_longitude(x, area.west)
+  right = left + area.east - area.west
+  if not x.covers(right) { return @peak(window) <= limit }
+
+  (west, east) = (x.spot(left).node, x.spot(right).node + 1)
   for frame in time.spot(window.start).node..=time.spot(window.end).node + 1 {
     for row in south..=north {
       for column in west..=east {

@@ -3,13 +3,17 @@
 import random { Rng }
 import ../passage { plan }
 import ../src/audit
+import ../src/chart { Coast }
 import ../src/field { Flow, Grid }
-import ../src/geo { Vector }
-import ../src/invented { between, forecast, island, midnight, place, sloop, wind_from }
+import ../src/geo { Position, Vector }
+import ../src/invented {
+  between, forecast, hours, island, midnight, place, sloop, steady, wind_from,
+}
 import ../src/rehearsal
 import ../src/route { Route }
 import ../src/sea { Fix, Sea }
 import ../src/voyage { Request, Voyage }
+import ../src/yacht { Boat }
 
 // It has a node every tenth of a degree.
 fn regional(flow: fn(F64, F64, F64) -> Vector) -> Grid { forecast(24, 6, 4, flow) }
@@ -88,4 +92,35 @@ test "the offing is eased around a berth on both sides of a join" {
   request = Request { ..between(place(-0.1 * way, 0.0), place(3.0 * way, 0.0)), offing: 1.0 }
   expect route_in(Sea.new(global(wind, 0, 3600), none, coasts), request).legs.map(leg => leg.helm)
     == route_in(Sea.new(wind, none, coasts), request).legs.map(leg => leg.helm)
+}
+
+test "a boat goes the long way round the globe if land shuts the short way" {
+  set_time_limit(120s)
+  way = each(1.0, -1.0)
+
+  // At 100 knots it's under 19 hours, along a strip that's 0.6 miles wide.
+  strip = Grid {
+    ..steady(wind_from(0.0, 12.0), 20),
+    south: 84.99,
+    north: 85.0,
+    west: 0.0,
+    east: 240.0,
+  }
+
+  wall = Coast {
+    points: [
+      Position { latitude: 84.0, longitude: 90.0 },
+      Position { latitude: 86.0, longitude: 90.0 },
+    ],
+  }
+
+  request = between(
+    Position { latitude: 84.995, longitude: 90.0 + 5.0 * way },
+    Position { latitude: 84.995, longitude: 90.0 - 5.0 * way },
+  )
+
+  racer = Boat { ..sloop(), speeds: sloop().speeds.map(_ => 100.0) }
+  outcome =
+    plan(Sea.new(strip, none, [wall]), racer, request, [midnight], _ => true).passages[0].outcome
+  expect outcome is :arrives(found) and found.end.time <= hours(19.0)
 }

@@ -49,8 +49,10 @@ pub proof fn has_every_edge(chart: Chart, coast: Int, i: Int, line: Line) {
 
   require is_same_place(line.from, points[i]), is_same_place(line.to, points[(i + 1) % points.size])
   require -180 * geo.degree <= line.to.x - line.from.x < 180 * geo.degree
-  require line.bounds().east >= chart.west - 10 * geo.degree
-  require line.bounds().west <= chart.east + 10 * geo.degree
+
+  spec reach = if chart.is_round() { 20 * geo.degree } else { 10 * geo.degree }
+
+  require line.bounds().east >= chart.west - reach, line.bounds().west <= chart.east + reach
 
   claim chart.edges.has(Edge { line, coast })
 

@@ -49,7 +49,13 @@ proof fn is_near_if_surrounded(end: End, piece: Piece, place: Place, distance: I
 
   claim if end.surrounds(piece, distance) { end.is_near(place, distance) }
 
-  clearance.is_within_all_along(piece, place, distance + slack, end.point, end.scale)
+  clearance.is_within_all_along(
+    piece,
+    place,
+    distance + slack,
+    end.point.beside(piece.line.from),
+    end.scale,
+  )
 }
 
 proof fn holds_outside_the_box(rule: Rule, run: Line, edge: Line, pair: Pair) {
