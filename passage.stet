@@ -29,6 +29,8 @@ pub type Outcome =
   | too_windy_to_start
   // The departure is before the forecast begins, or after it ends.
   | not_forecast
+  // Land and the offing leave no way between the ends inside the forecasts, whatever the weather.
+  | no_way_by_water
 
 pub data Passage { departure: Int, outcome: Outcome }
 

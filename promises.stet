@@ -16,7 +16,7 @@ spec fn is_truthful(outcome: Outcome, voyage: Voyage, departure: Int) -> Bool {
     :outlasts_forecast(found) => is_fit_to_sail(found, voyage, start)
       and found.end.time == voyage.sea.forecast_end()
       and not audit.has_arrived(voyage.sea, found.end.position, voyage.destination.point)
-    :no_safe_route => true
+    :no_safe_route | :no_way_by_water => true
     :too_windy_to_start | :not_forecast => false
   }
 }

@@ -40,6 +40,7 @@ static void print_outcome(const passage_Outcome *outcome) {
   case passage_Outcome_no_safe_route: puts("has no safe route"); break;
   case passage_Outcome_too_windy_to_start: puts("is too windy to start"); break;
   case passage_Outcome_not_forecast: puts("is outside the forecast"); break;
+  case passage_Outcome_no_way_by_water: puts("has no way by water that keeps the offing"); break;
   }
 }
 
