@@ -1,21 +1,18 @@
 # Notes
 
 ## Open questions
-1. **Should "no way by water" be an outcome of its own?** Today it's `outlasts_forecast`, which
-   suggests that a longer forecast would help. That's the answer in an estuary that's narrower than
-   two offings, and in question 2. A new outcome would change the form of the results.
-2. **Should routes pilot a boat out of a small harbor?** A heading is held for ten minutes, so no
+1. **Should routes pilot a boat out of a small harbor?** A heading is held for ten minutes, so no
    way was found out of a harbor 0.8 miles square, by an entrance of 0.4 round a corner. Shorter
    steps near land would cost planning time, and give headings that are a minute or two apart.
-3. **Should `replan` ease the offing around the boat?** It does, as around any start, so frequent
+2. **Should `replan` ease the offing around the boat?** It does, as around any start, so frequent
    replans wear it down. Replanning every ten minutes with an offing of 2 passed a headland at 0.95.
    An end that already has its offing could keep all of it instead.
-4. **Is `no_safe_route` right when the trouble comes later?** A gale that covers the sea in four
+3. **Is `no_safe_route` right when the trouble comes later?** A gale that covers the sea in four
    hours gives no route for those hours. Nor does a calm with a tide setting ashore, since the boat
    can't anchor. A partial route, or anchoring, would be new in the results.
-5. **Should a slower route be offered when the fastest can't be steered exactly enough?** Today
+4. **Should a slower route be offered when the fastest can't be steered exactly enough?** Today
    there's none. That befell 3 of about 1,250 drawn passages, two of them for a 30-knot boat.
-6. **Do short passages need a finer search?** A heading is held for an hour in open water, so ten
+5. **Do short passages need a finer search?** A heading is held for an hour in open water, so ten
    miles in a shifting wind took 22 minutes more than the ideal. Finer steps would cost planning time.
 
 ## Rules that must always hold
@@ -34,6 +31,7 @@
    is never passed off as a whole one.
 8. **Away from the two ends, my route keeps the offing that I asked for,** at every place on it.
    README.md says how it's eased near them.
+9. **I'm told that there's no way by water only when there's none,** however long or tight it is.
 
 ## Other rules
 - A boat has arrived when it's within 0.1 miles of the destination, with no land between.
@@ -50,8 +48,10 @@
   rounding in the caller's floats.
 - The roughest stretch is the time around the route's most wind that stays within a knot of it.
 - The skipper gives an offing of 0.1 to 20 miles.
-- A destination that can't be reached by water gives `outlasts_forecast`, like one that's too far.
-  That route ends as near as it can in a straight line, which may be on the wrong side of the land.
+- A route that outlasts the forecast ends as near as it can in a straight line, which may be on the
+  wrong side of the land.
+- Whether there's a way by water is looked into after the first search that doesn't arrive, and the
+  last progress is repeated meanwhile. If there's none, later departures aren't searched.
 - Both ends have to be inside both forecasts, and a route never leaves them.
 - The rounding that's allowed in a global grid's width is 0.005 degrees, or a quarter of its spacing
   if that's less. Its `east` may be past 360. A grid with no width, such as from 20 to 20 or from 180

@@ -14,6 +14,7 @@ import ./src/sailing { Tack }
 import ./src/sea { Fix, Sea }
 import ./src/search
 import ./src/voyage { Request, RequestFault, Voyage }
+import ./src/waterway
 import ./src/yacht { Boat }
 
 pub type Outcome =
@@ -88,13 +89,13 @@ export fn plan(
 
   voyage = Voyage.new(sea, boat, request) catch fault { fail Problem.bad_request(fault) }
   prove Voyage.new(sea, boat, request) returns asked and identical(asked, voyage)
-  var passages = List<Passage>()
+  var passages = List<Passage>(), is_shut: Bool? = none
   for index, departure in departures {
     invariant every passage in passages { is_truthful(passage.outcome, voyage, passage.departure) }
 
     passages.push(Passage {
       departure,
-      outcome: depart(voyage, index, departure, none, keep_going),
+      outcome: depart(voyage, index, departure, none, edit is_shut, keep_going),
     })
   }
 
@@ -121,14 +122,18 @@ export fn replan(
   }
 
   voyage = Voyage.new(sea, boat, request) catch fault { fail Problem.bad_request(fault) }
-  depart(voyage, 0, now, tack, keep_going)
+  var is_shut: Bool? = none
+  depart(voyage, 0, now, tack, edit is_shut, keep_going)
 }
 
+// `is_shut` is whether there's no way by water, once that's known. It's only looked into when no
+// route arrives, and it's the same for each departure.
 fn depart(
   voyage: Voyage,
   passage: Int,
   departure: Int,
   tack: Tack?,
+  edit is_shut: Bool?,
   keep_going: fn(Progress) -> Bool,
 ) -> Outcome {
   claim before ask(_, _) { not ask returned false }
@@ -138,9 +143,34 @@ fn depart(
   start = Fix { time: departure, point: voyage.start.point }
   if not voyage.sea.covers(start) { return :not_forecast }
   if voyage.peak_wind(start, start) > voyage.max_wind { return :too_windy_to_start }
+  if is_shut == true { return :no_way_by_water }
+
+  (outcome, progress) = find_route(voyage, passage, start, tack, keep_going)
+  if outcome is :arrives(_) { return outcome }
+
+  if is_shut is none {
+    is_shut = waterway.is_shut(voyage, () => report(keep_going, progress))
+  }
+
+  if is_shut == true { :no_way_by_water } else { outcome }
+}
+
+// Also returns the last progress that the firmware was told.
+fn find_route(
+  voyage: Voyage,
+  passage: Int,
+  start: Fix,
+  tack: Tack?,
+  keep_going: fn(Progress) -> Bool,
+) -> (Outcome, Progress) {
+  proved require start.point == voyage.start.point
+
+  claim before ask(_, _) { not ask returned false }
+  claim (fails :canceled) == (ask returned false)
+  claim if succeeds { is_truthful_under_way(result.0, voyage, start) }
 
   miles = start.point.miles_to(voyage.destination.point)
-  var progress = Progress { passage, time: departure, miles_to_go: miles }
+  var progress = Progress { passage, time: start.time, miles_to_go: miles }
 
   // If the headings don't do as they promise, the search is made again with more care.
   var attempt = voyage
@@ -154,19 +184,18 @@ fn depart(
     }) else break
 
     found = route.follow(attempt, start, tack, orders, () => report(keep_going, progress))
-
     if not rehearsal.passes(voyage, found, () => report(keep_going, progress)) { continue }
 
     // The outcome is read from the finished route, and not taken on the search's word.
     if audit.has_arrived(voyage.sea, found.end.position, voyage.destination.point) {
-      return :arrives(found)
+      return (:arrives(found), progress)
     }
 
     if found.end.time != voyage.sea.forecast_end() { panic("a route stops short") }
-    return :outlasts_forecast(found)
+    return (:outlasts_forecast(found), progress)
   }
 
-  :no_safe_route
+  (:no_safe_route, progress)
 }
 
 fn report(keep_going: fn(Progress) -> Bool, progress: Progress) {

@@ -9,6 +9,12 @@ spec fn is_truthful(outcome: Outcome, voyage: Voyage, departure: Int) -> Bool {
   start = Fix { time: departure, point: voyage.start.point }
   if not voyage.sea.covers(start) { return outcome is :not_forecast }
   if voyage.peak_wind(start, start) > voyage.max_wind { return outcome is :too_windy_to_start }
+  is_truthful_under_way(outcome, voyage, start)
+}
+
+// The departure is forecast, and isn't too windy.
+spec fn is_truthful_under_way(outcome: Outcome, voyage: Voyage, start: Fix) -> Bool {
+  opaque
 
   match outcome {
     :arrives(found) => is_fit_to_sail(found, voyage, start)

@@ -161,6 +161,12 @@ pub fn Chart.reaches(self, run: Line) -> Bool {
   not @is_round() or (run.to.x - run.from.x).abs() <= longest_run
 }
 
+// Says whether two areas in the chart's own longitudes touch, even across the join.
+pub fn Chart.adjoin(self, a: Bounds, b: Bounds) -> Bool {
+  is_across_join = @is_round() and min(a.west, b.west) == @west and max(a.east, b.east) == @east
+  a.overlaps(b) or (is_across_join and a.south <= b.north and b.south <= a.north)
+}
+
 // Says whether a point is on a coast or inside one. It's inside if a line from it to the North Pole
 // crosses that coast an odd number of times.
 pub fn Chart.is_land(self, place: Point) -> Bool {
@@ -269,6 +275,24 @@ pub fn Chart.is_clear(self, run: Line, offing: F64, narrowing: F64) -> Bool {
   not @reaches_into(@groups, Lane { track, offing, narrowing, bounds })
 }
 
+// It's `is_land` by the index, for a point that isn't on a coast.
+pub fn Chart.encloses(self, point: Point) -> Bool {
+  var crossings = Map<Int, Int>()
+  @count_crossings(@groups, @own_point(point), edit crossings)
+  crossings.any((_, count) => count % 2 == 1)
+}
+
+fn Chart.count_crossings(self, groups: [Group], point: Point, edit crossings: Map<Int, Int>) {
+  for group in groups {
+    if not group.bounds.overlaps(Bounds { ..point.bounds(), north: 90 * geo.degree }) { continue }
+    @count_crossings(group.parts, point, edit crossings)
+    if not group.parts.is_empty() { continue }
+    for edge in @edges[group.first..group.end] {
+      if edge.line.passes_north_of(point) { crossings.increment(edge.coast) }
+    }
+  }
+}
+
 // The water within an offing of a track.
 data Lane { track: Line, offing: F64, narrowing: F64, bounds: Bounds }
 
@@ -286,14 +310,8 @@ fn Lane.comes_near(self, area: Bounds) -> Bool {
   if not area.overlaps(@bounds) { return false }
   if area.north - area.south > @bounds.north - @bounds.south { return true }
 
-  // This rounds toward the southwest, so the northeast corner is the furthest.
-  middle = Point {
-    x: (area.west + area.east).floor_div(2),
-    y: (area.south + area.north).floor_div(2),
-  }
-
-  radius = middle.offset_to(Point { x: area.east, y: area.north }, @narrowing).length()
-  @track.gap_to_point(middle, @narrowing) <= @offing + radius + rounding_miles
+  @track.gap_to_point(area.middle(), @narrowing)
+    <= @offing + area.reach(@narrowing) + rounding_miles
 }
 
 fn Lane.meets(self, edge: Line) -> Bool {

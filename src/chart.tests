@@ -71,5 +71,8 @@ test "the index gives the same answer as trying every edge" (seed: Int) {
     track = Line { from: point(east, north), to: point(east + rng.normal(), north + rng.normal()) }
     is_clear = land.edges.all(edge => edge.line.gap_to(track, 0.5) > offing)
     expect land.is_clear(track, offing, 0.5) == is_clear
+    if land.sea_room(track.from, 1.0) > 0.0 {
+      expect land.encloses(track.from) == land.is_land(track.from)
+    }
   }
 }

@@ -2,7 +2,7 @@
 
 import ./axis { Axis, Spot }
 import ./circle
-import ./geo { Point, Vector }
+import ./geo { Bounds, Point, Vector }
 
 // Knots toward the east and the north. A west wind has a positive `east`, as in GRIB.
 pub data Flow { east: F32, north: F32 }
@@ -110,6 +110,10 @@ pub fn Field.covers_place(self, point: Point) -> Bool {
 // Returns its east edge, or where it comes round to its first column again.
 pub fn Field.east(self) -> Int {
   if @is_round { @x.first + geo.full_circle } else { @x.last() }
+}
+
+pub fn Field.area(self) -> Bounds {
+  Bounds { west: @x.first, east: @east(), south: @y.first, north: @y.last() }
 }
 
 // Returns how many rows or columns a move of some miles goes across, whichever is more.

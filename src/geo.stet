@@ -161,6 +161,16 @@ pub fn Bounds.joined(self, other: Bounds) -> Bounds {
   }
 }
 
+// It's rounded toward the southwest.
+pub fn Bounds.middle(self) -> Point {
+  Point { x: (@west + @east).floor_div(2), y: (@south + @north).floor_div(2) }
+}
+
+// Returns the miles from the middle to the furthest corner, which is the northeast.
+pub fn Bounds.reach(self, narrowing: F64) -> F64 {
+  @middle().offset_to(Point { x: @east, y: @north }, narrowing).length()
+}
+
 pub fn Bounds.widened(self, miles: F64, narrowing: F64) -> Bounds {
   x = (miles * mile / narrowing).ceil().to_int(0, full_circle) else panic("a margin is small")
   y = (miles * mile).ceil().to_int(0, full_circle) else panic("a margin is small")

@@ -2,7 +2,7 @@
 
 import ./chart { BadCoast, Chart, Coast }
 import ./field { Field, Grid, GridFault }
-import ./geo { Point, Position, Vector }
+import ./geo { Bounds, Point, Position, Vector }
 import ./wind { Wind }
 
 pub type SeaFault = bad_wind(GridFault) | bad_current(GridFault) | bad_coast(BadCoast)
@@ -84,6 +84,21 @@ pub fn Sea.surely_covers(self, fix: Fix, narrowing: F64) -> Bool {
 pub fn Sea.covers_place(self, point: Point) -> Bool {
   if @current is some(current) and not current.covers_place(point) { return false }
   @wind.field.covers_place(point)
+}
+
+// Returns the places that both forecasts cover, in the wind's longitudes. The current may reach
+// into those from both sides.
+pub fn Sea.areas(self) -> List<Bounds> {
+  air = @wind.field.area()
+  water = @current?.area() else return [air]
+  [-3, -2, -1, 0, 1, 2, 3]
+    .map(circles => Bounds {
+      west: max(air.west, water.west + circles * geo.full_circle),
+      east: min(air.east, water.east + circles * geo.full_circle),
+      south: max(air.south, water.south),
+      north: min(air.north, water.north),
+    })
+    .filter(area => area.west <= area.east and area.south <= area.north)
 }
 
 // Returns none where the forecasts say nothing.

@@ -52,7 +52,7 @@ pub type Voyage {
   pub readonly max_wind: Strength,
   pub readonly offing_rule: Rule,
   pub tolerance: Tolerance = sailing.usual_tolerance,
-  offing: F64,
+  pub readonly offing: F64,
 }
   // Both ends are on the water side of every coast.
   claim not @sea.chart.is_inland(@start.point) and not @sea.chart.is_inland(@destination.point)
@@ -184,14 +184,21 @@ fn Voyage.keeps_offing(self, track: Line, least: F64) -> Bool {
   }
 }
 
-// Within two offings of an end, a boat keeps only the offing that there's room for at that end.
 // The place isn't rounded to a Point, which could move it into a circle that the track just misses.
 fn Voyage.offing_at(self, track: Line, share: F64) -> F64 {
-  var offing = @offing, is_in_harbor = false
-  for end in [@start, @destination] {
+  @offing_where(end => {
     sailed = track.from.offset_to(track.to, end.narrowing).times(share)
     point = @sea.seen_from(track.from, end.point)
-    miles = point.offset_to(track.from, end.narrowing).plus(sailed).length()
+    point.offset_to(track.from, end.narrowing).plus(sailed).length()
+  })
+}
+
+// Returns the offing at a place that's some miles from each end. Within two offings of an end, a
+// boat keeps only the offing that there's room for at that end.
+pub fn Voyage.offing_where(self, miles_from: fn(End) -> F64) -> F64 {
+  var offing = @offing, is_in_harbor = false
+  for end in [@start, @destination] {
+    miles = miles_from(end)
     if miles <= 2.0 * @offing { offing = min(offing, end.offing) }
     if miles <= harbor_miles { is_in_harbor = true }
   }

@@ -31,6 +31,23 @@ test "the last progress is repeated while a route is checked" {
   expect told.size > 2 and told[2..].all(progress => progress == told[1])
 }
 
+test "a cancel is heard while it's found that there's no way" {
+  sea = Sea.new(steady(wind_from(0.0, 12.0), 1), none, [island(3.0, -70.0, 4.0, 70.0)])
+  request = between(place(0.0, 0.0), place(7.5, 0.0))
+  var told = List<Progress>()
+  expect replan(sea, sloop(), request, midnight + 3600, none, progress => {
+    told.push(progress)
+    true
+  }) is :no_way_by_water
+
+  var calls = 0
+  expect told.all(progress => progress == told[0])
+  expect replan(sea, sloop(), request, midnight + 3600, none, _ => {
+    calls += 1
+    calls < told.size
+  }) fails :canceled
+}
+
 test "a cancel at any call is the last, and fails the call" {
   set_time_limit(120s)
   (last_hour, is_replan) = each((1, true), (2, false))

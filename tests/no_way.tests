@@ -113,7 +113,7 @@ test "among drawn breakwaters, the answer is that of a plain flood wherever that
   for seed in 0..40 {
     var rng = random.new(seed)
     walls = List
-      .filled_by(14, _ => drawn_wall(edit rng))
+      .filled_by(20, _ => drawn_wall(edit rng))
       .filter(wall => [-3.0, 3.0].all(east => room([wall], point(east, 0.0)) > 0.4))
     coasts = walls.map(wall => Coast { points: [wall.from.position(), wall.to.position()] })
     sea = Sea.new(brief(place(0.0, 0.0), 4.0), none, coasts)
