@@ -1,0 +1,90 @@
+// A boat at sea gives away no offing that it could keep, however often it replans.
+
+import random
+import ../passage { Outcome, plan, replan }
+import ../src/chart { Coast }
+import ../src/field { Grid }
+import ../src/geo { Line, Point, Position, Vector }
+import ../src/invented { between, hours, midnight, outline, place, point, sloop, steady, wind_from }
+import ../src/route { Route }
+import ../src/sea { Sea }
+import ../src/voyage { Request }
+
+fn route_of(outcome: Outcome) -> Route {
+  :arrives(found) | :outlasts_forecast(found) = outcome else panic("it should have a route")
+  found
+}
+
+// Measures on the globe, at 200 places on each run.
+fn least_room(sea: Sea, found: Route, rock: Point) -> F64 {
+  points = found.track.map(at => sea.point(at.position) else panic("it's on the globe"))
+  var least = F64.infinity()
+  for i in 1..points.size {
+    run = Line { from: points[i - 1], to: points[i] }
+    for part in 0..=200 {
+      least = min(least, run.part_way(F64(part) / 200.0).miles_to(rock))
+    }
+  }
+
+  least
+}
+
+test "in open water, a replan passes a rock no nearer than its offing or than the boat is now" {
+  set_time_limit(120s)
+  draw = each(0..24)
+  var rng = random.new(draw)
+  (latitude, offing) = ([0.0, 50.0, -62.0, 75.0][draw % 4], [0.1, 0.6, 2.0][draw / 4 % 3])
+  share = [0.5001, 0.5 + 0.5 * rng.float(), 1.0, 1.0001, 1.0 + rng.float()][draw % 5]
+
+  // The rock is dead ahead. Every other forecast ends after 40 minutes.
+  (rock, course) = (point(0.0, 60.0 * latitude), 360.0 * rng.float())
+  [from, to] = [-share * offing, 2.0 * offing + 0.5].map(miles => {
+    rock.moved(Vector.toward(course).times(miles), rock.narrowing()) else panic("it's on the globe")
+  }) else panic("there are two")
+
+  wind = Grid {
+    ..steady(wind_from(360.0 * rng.float(), 12.0), 1),
+    south: latitude - 1.0,
+    north: latitude + 1.0,
+    end: if draw < 12 { hours(6.0) } else { midnight + 2400 },
+  }
+
+  sea = Sea.new(wind, none, [Coast { points: [rock.position()] }])
+  request = Request { ..between(from.position(), to.position()), offing }
+  outcome = replan(
+    sea,
+    sloop(),
+    request,
+    midnight,
+    if rng.below(2) == 0 { :port } else { :starboard },
+    _ => true,
+  )
+  expect draw >= 12 or outcome is :arrives(_)
+
+  // The promise is to within a meter.
+  expect least_room(sea, route_of(outcome), rock) >= min(offing, from.miles_to(rock)) - 0.0005
+}
+
+// A rock is in the way, some miles ahead. Returns the outcomes of `replan` and `plan`.
+fn past_a_rock(ahead: F64, end: Int) -> (Outcome, Outcome) {
+  sea = Sea.new(Grid { ..steady(wind_from(0.0, 12.0), 1), end }, none, [outline([(0.0, 0.0)])])
+  request = Request { ..between(place(-ahead, 0.0), place(5.0, 0.0)), offing: 2.0 }
+  (
+    replan(sea, sloop(), request, midnight, none, _ => true),
+    plan(sea, sloop(), request, [midnight], _ => true).passages[0].outcome,
+  )
+}
+
+test "a boat that's nearer than half its offing replans as it would plan" {
+  (replanned, planned) = past_a_rock(0.99, hours(3.0))
+  expect replanned == planned and planned is :arrives(_)
+}
+
+test "a replan doesn't lose an arrival that only an eased offing is in time for" {
+  (kept, eased) = past_a_rock(1.9, hours(3.0))
+  arrival = route_of(eased).end.time
+  expect route_of(kept).end.time > arrival + 300
+
+  (replanned, planned) = past_a_rock(1.9, arrival + 120)
+  expect replanned == planned and planned is :arrives(_)
+}
