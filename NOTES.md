@@ -4,15 +4,12 @@
 1. **Should routes pilot a boat out of a small harbor?** A heading is held for ten minutes, so no
    way was found out of a harbor 0.8 miles square, by an entrance of 0.4 round a corner. Shorter
    steps near land would cost planning time, and give headings that are a minute or two apart.
-2. **Should `replan` ease the offing around the boat?** It does, as around any start, so frequent
-   replans wear it down. Replanning every ten minutes with an offing of 2 passed a headland at 0.95.
-   An end that already has its offing could keep all of it instead.
-3. **Is `no_safe_route` right when the trouble comes later?** A gale that covers the sea in four
+2. **Is `no_safe_route` right when the trouble comes later?** A gale that covers the sea in four
    hours gives no route for those hours. Nor does a calm with a tide setting ashore, since the boat
    can't anchor. A partial route, or anchoring, would be new in the results.
-4. **Should a slower route be offered when the fastest can't be steered exactly enough?** Today
+3. **Should a slower route be offered when the fastest can't be steered exactly enough?** Today
    there's none. That befell 3 of about 1,250 drawn passages, two of them for a 30-knot boat.
-5. **Do short passages need a finer search?** A heading is held for an hour in open water, so ten
+4. **Do short passages need a finer search?** A heading is held for an hour in open water, so ten
    miles in a shifting wind took 22 minutes more than the ideal. Finer steps would cost planning time.
 
 ## Rules that must always hold
@@ -32,12 +29,15 @@
 8. **Away from the two ends, my route keeps the offing that I asked for,** at every place on it.
    README.md says how it's eased near them.
 9. **I'm told that there's no way by water only when there's none,** however long or tight it is.
+10. **Replanning at sea never gives away offing that my boat could keep.** README.md says when it can't.
 
 ## Other rules
 - A boat has arrived when it's within 0.1 miles of the destination, with no land between.
 - However far the offing is eased, the track leaves room for the boat to be off it. That's nothing in
   steady weather, and about 0.015 miles after changing weather. So a route may stop short of a berth
   that's hard by a quay, or find a very narrow harbor closed.
+- A boat is at sea if it's no more than a meter short of half its offing from land.
+- A replan at sea that doesn't arrive is searched again with the offing eased, and its progress starts over.
 - If a route's headings wouldn't do as they promise, that departure is searched again with more
   care, and its progress starts over. If they still wouldn't, it gets `no_safe_route`.
 - For a boat that's already at its destination, the progress that's repeated is its departure.

@@ -9,7 +9,7 @@ import ./src/advice { Advice, Showing }
 import ./src/audit
 import ./src/cancel { ask }
 import ./src/rehearsal
-import ./src/route { Route }
+import ./src/route { Order, Route }
 import ./src/sailing { Tack }
 import ./src/sea { Fix, Sea }
 import ./src/search
@@ -104,6 +104,9 @@ export fn plan(
 
 // Finds the fastest route for a boat that's under way. It's at `request.from` at the time `now`,
 // and has to pay for a turn if the route begins on the other tack.
+//
+// A boat that's at least half its offing from land keeps the whole offing, or the room that it has
+// if that's less. It's only eased around that boat if no way on is found like that.
 export fn replan(
   sea: Sea,
   boat: Boat,
@@ -121,9 +124,47 @@ export fn replan(
     Voyage.new(sea, boat, request) returns asked and is_truthful(result, asked, now)
   }
 
+  // A route that holds off is only passed over if it doesn't arrive, and an eased one does.
+  claim if succeeds {
+    every hold_off(_, _, _, _) returned held {
+      if held is some(outcome) {
+        identical(result, outcome)
+          or (outcome is not :arrives(_) and result is :arrives(_) | :no_way_by_water)
+      }
+    }
+  }
+
   voyage = Voyage.new(sea, boat, request) catch fault { fail Problem.bad_request(fault) }
+  held = hold_off(voyage, now, tack, keep_going)
+  if held is some(outcome) and outcome is :arrives(_) { return outcome }
+
+  // Holding off mustn't cost an arrival, even one that's only just in time.
   var is_shut: Bool? = none
-  depart(voyage, 0, now, tack, edit is_shut, keep_going)
+  eased = depart(voyage, 0, now, tack, edit is_shut, keep_going)
+  if eased is :arrives(_) | :no_way_by_water { eased } else { held else eased }
+}
+
+// Returns the outcome for a boat that doesn't ease its offing, if that has a route.
+fn hold_off(voyage: Voyage, now: Int, tack: Tack?, keep_going: fn(Progress) -> Bool) -> Outcome? {
+  claim before ask(_, _) { not ask returned false }
+  claim (fails :canceled) == (ask returned false)
+  claim if succeeds and result is some(outcome) {
+    is_truthful(outcome, voyage, now)
+      and voyage.holding_off() is some(held)
+      and keeps_offing(outcome, held, Fix { time: now, point: voyage.start.point })
+  }
+
+  start = Fix { time: now, point: voyage.start.point }
+  if refusal(voyage, start) is not none { return none }
+  held = try voyage.holding_off()
+
+  // A boat that's shut in would outlast the forecast, and that's no way on.
+  if waterway.is_shut(held, () => report(keep_going, at_departure(voyage, 0, start))) {
+    return none
+  }
+
+  (outcome, _) = find_route(voyage, held, 0, start, tack, keep_going)
+  if outcome is :no_safe_route { none } else { outcome }
 }
 
 // `is_shut` is whether there's no way by water, once that's known. It's only looked into when no
@@ -141,11 +182,10 @@ fn depart(
   claim if succeeds { is_truthful(result, voyage, departure) }
 
   start = Fix { time: departure, point: voyage.start.point }
-  if not voyage.sea.covers(start) { return :not_forecast }
-  if voyage.peak_wind(start, start) > voyage.max_wind { return :too_windy_to_start }
+  if refusal(voyage, start) is some(outcome) { return outcome }
   if is_shut == true { return :no_way_by_water }
 
-  (outcome, progress) = find_route(voyage, passage, start, tack, keep_going)
+  (outcome, progress) = find_route(voyage, voyage, passage, start, tack, keep_going)
   if outcome is :arrives(_) { return outcome }
 
   if is_shut is none {
@@ -155,25 +195,40 @@ fn depart(
   if is_shut == true { :no_way_by_water } else { outcome }
 }
 
-// Also returns the last progress that the firmware was told.
+fn refusal(voyage: Voyage, start: Fix) -> Outcome? {
+  if not voyage.sea.covers(start) { return :not_forecast }
+  if voyage.peak_wind(start, start) > voyage.max_wind { :too_windy_to_start } else { none }
+}
+
+fn at_departure(voyage: Voyage, passage: Int, start: Fix) -> Progress {
+  Progress {
+    passage,
+    time: start.time,
+    miles_to_go: start.point.miles_to(voyage.destination.point),
+  }
+}
+
+// The route keeps the offing of `searched`. Also returns the last progress that the firmware was
+// told.
 fn find_route(
   voyage: Voyage,
+  searched: Voyage,
   passage: Int,
   start: Fix,
   tack: Tack?,
   keep_going: fn(Progress) -> Bool,
 ) -> (Outcome, Progress) {
-  proved require start.point == voyage.start.point
+  proved require start.point == voyage.start.point, searched.is_as_strict_as(voyage)
 
   claim before ask(_, _) { not ask returned false }
   claim (fails :canceled) == (ask returned false)
   claim if succeeds { is_truthful_under_way(result.0, voyage, start) }
+  claim if succeeds { keeps_offing(result.0, searched, start) }
 
-  miles = start.point.miles_to(voyage.destination.point)
-  var progress = Progress { passage, time: start.time, miles_to_go: miles }
+  var progress = at_departure(voyage, passage, start)
 
   // If the headings don't do as they promise, the search is made again with more care.
-  var attempt = voyage
+  var attempt = searched
   for tolerance in [sailing.usual_tolerance, sailing.fine_tolerance] {
     invariant cancel.has_not_come()
 
@@ -183,8 +238,12 @@ fn find_route(
       report(keep_going, progress)
     }) else break
 
-    found = route.follow(attempt, start, tack, orders, () => report(keep_going, progress))
-    if not rehearsal.passes(voyage, found, () => report(keep_going, progress)) { continue }
+    found = follow(attempt, start, tack, orders, progress, keep_going)
+    prove found.is_audited(searched.sea, searched.max_wind, searched.offing_rule, start)
+    proof route.is_audited_when_eased(
+      found, voyage.sea, voyage.max_wind, searched.offing_rule, voyage.offing_rule, start,
+    )
+    if not rehearse(voyage, found, progress, keep_going) { continue }
 
     // The outcome is read from the finished route, and not taken on the search's word.
     if audit.has_arrived(voyage.sea, found.end.position, voyage.destination.point) {
@@ -196,6 +255,31 @@ fn find_route(
   }
 
   (:no_safe_route, progress)
+}
+
+// With the rule about cancels on these two, their caller's proof is many times quicker.
+fn follow(
+  voyage: Voyage,
+  start: Fix,
+  tack: Tack?,
+  orders: [Order],
+  progress: Progress,
+  keep_going: fn(Progress) -> Bool,
+) -> Route {
+  claim before ask(_, _) { not ask returned false }
+
+  route.follow(voyage, start, tack, orders, () => report(keep_going, progress))
+}
+
+fn rehearse(
+  voyage: Voyage,
+  found: Route,
+  progress: Progress,
+  keep_going: fn(Progress) -> Bool,
+) -> Bool {
+  claim before ask(_, _) { not ask returned false }
+
+  rehearsal.passes(voyage, found, () => report(keep_going, progress))
 }
 
 fn report(keep_going: fn(Progress) -> Bool, progress: Progress) {

@@ -27,6 +27,12 @@ spec fn is_truthful_under_way(outcome: Outcome, voyage: Voyage, start: Fix) -> B
   }
 }
 
+// Any route has passed the audit of this voyage's offing.
+spec fn keeps_offing(outcome: Outcome, voyage: Voyage, start: Fix) -> Bool {
+  :arrives(found) | :outlasts_forecast(found) = outcome else return true
+  found.is_audited(voyage.sea, voyage.max_wind, voyage.offing_rule, start)
+}
+
 spec fn is_fit_to_sail(found: Route, voyage: Voyage, start: Fix) -> Bool {
   found.is_audited(voyage.sea, voyage.max_wind, voyage.offing_rule, start)
     and rehearsal.steers_well(voyage, found, 0.0)

@@ -260,9 +260,10 @@ inline fn Chart.all_pass_together<E>(
   true
 }
 
-// Returns how many miles it is to the nearest coast, or `limit` if that's less.
-pub fn Chart.sea_room(self, point: Point, limit: F64) -> F64 {
-  (own, narrowing) = (@own_point(point), point.narrowing())
+// Returns how many miles it is to the nearest coast, or `limit` if that's less. It's measured at
+// the scale of the latitude that's `lean` miles nearer to the pole.
+pub fn Chart.sea_room(self, point: Point, limit: F64, lean: F64 = 0.0) -> F64 {
+  (own, narrowing) = (@own_point(point), geo.narrowing_at(F64(point.y.abs()) + lean * geo.mile))
   var room = limit
   for edge in @edges { room = min(room, edge.line.gap_to_point(own, narrowing)) }
   room

@@ -171,6 +171,9 @@ pub fn Bounds.reach(self, narrowing: F64) -> F64 {
   @middle().offset_to(Point { x: @east, y: @north }, narrowing).length()
 }
 
+// Returns how near it comes to the equator.
+pub fn Bounds.least_latitude(self) -> Int { max(@south, min(0, @north)).abs() }
+
 pub fn Bounds.widened(self, miles: F64, narrowing: F64) -> Bounds {
   x = (miles * mile / narrowing).ceil().to_int(0, full_circle) else panic("a margin is small")
   y = (miles * mile).ceil().to_int(0, full_circle) else panic("a margin is small")

@@ -24,7 +24,8 @@ type Offing = Int where 0 <= it <= geo.degree / 3
 
 pub type Rule { asked: Offing, start: End, destination: End }
 
-// `eased` is half of the end's own distance from land, if that's less than was asked for.
+// `eased` is half of the end's own distance from land, if that's less than was asked for. For a
+// boat that's holding off, it's all of that distance.
 data End { point: Point, scale: Scale, eased: Offing }
 
 pub fn Rule.new(chart: Chart, miles: F64, start: Point, destination: Point) -> Rule {
@@ -33,6 +34,19 @@ pub fn Rule.new(chart: Chart, miles: F64, start: Point, destination: Point) -> R
     start: end_at(chart, miles, start),
     destination: end_at(chart, miles, destination),
   }
+}
+
+// The rule for a boat that's at sea, and doesn't give away the room that it has.
+pub fn Rule.holding_off(self, chart: Chart) -> Rule {
+  claim result.is_as_strict_as(self)
+
+  room = to_offing(chart.sea_room(@start.point, F64(@asked) / geo.mile))
+  Rule { ..self, start: End { ..@start, eased: max(@start.eased, room) } }
+}
+
+pub spec fn Rule.is_as_strict_as(self, other: Rule) -> Bool {
+  @start.eased >= other.start.eased
+    and self == Rule { ..other, start: End { ..other.start, eased: @start.eased } }
 }
 
 fn end_at(chart: Chart, miles: F64, point: Point) -> End {

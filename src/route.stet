@@ -100,6 +100,25 @@ pub spec fn Route.is_audited(self, sea: Sea, max_wind: Strength, offing: Rule, s
   }
 }
 
+pub proof fn is_audited_when_eased(
+  route: Route,
+  sea: Sea,
+  max_wind: Strength,
+  strict: Rule,
+  eased: Rule,
+  start: Fix,
+) {
+  require route.is_audited(sea, max_wind, strict, start), strict.is_as_strict_as(eased)
+
+  claim route.is_audited(sea, max_wind, eased, start)
+
+  prove every track: List<Fix> {
+    if strict.holds(sea.chart, track) { eased.holds(sea.chart, track) }
+  } by {
+    offing.holds_when_eased(strict, eased, sea.chart, track)
+  }
+}
+
 // The orders have to be ones that the voyage allows. `watch` is called as the work goes on, and
 // stops it by failing.
 pub fn follow<E>(

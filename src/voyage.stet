@@ -1,5 +1,6 @@
 // What the skipper asks for, and which stretches of water that allows.
 
+import ./clearance { Piece, all_parts }
 import ./geo { Bounds, Line, Point, Position }
 import ./offing { Rule }
 import ./sailing { Helm, Step, Tack, Tolerance }
@@ -40,6 +41,16 @@ const harbor_miles = 0.5
 // A step that begins this many miles from an end may pass through its harbor.
 const near_an_end = 2.0
 
+// A boat is at sea from half its offing, give or take this many miles, which is about a meter.
+const at_sea_slack = 0.0005
+
+// Rounding a place to a Point can put it this many miles nearer to land. A boat that's holding off
+// is let off no more than that, since it could lose as much again at each replan.
+const rounding_miles = 0.00005
+
+// A distance from land, at the scale of the latitude that's `lean` miles nearer to the pole.
+data Room { miles: F64, lean: F64 }
+
 // An end of the passage, and the offing that's kept near it. Measured by `narrowing`, no place
 // around it seems nearer than it is.
 pub data End { point: Point, offing: F64, narrowing: F64 }
@@ -53,6 +64,9 @@ pub type Voyage {
   pub readonly offing_rule: Rule,
   pub tolerance: Tolerance = sailing.usual_tolerance,
   pub readonly offing: F64,
+
+  // If the boat is holding off, it's the room that it keeps around the start.
+  held: List<Room> = [],
 }
   // Both ends are on the water side of every coast.
   claim not @sea.chart.is_inland(@start.point) and not @sea.chart.is_inland(@destination.point)
@@ -80,6 +94,41 @@ pub fn Voyage.new(sea: Sea, boat: Boat, request: Request) -> Voyage fails Reques
 
   offing_rule = Rule.new(sea.chart, offing, start.point, destination.point)
   Voyage { sea, yacht, start, destination, max_wind, offing_rule, offing }
+}
+
+// Returns the voyage of a boat that keeps its whole offing around the start, or the room that it
+// has there if that's less. Returns none if it's too near to land to be at sea, or so far that
+// nothing is eased.
+pub fn Voyage.holding_off(self) -> Voyage? {
+  claim if result is some(held) {
+    held.is_as_strict_as(self) and held.offing_rule == @offing_rule.holding_off(@sea.chart)
+  }
+
+  room = 2.0 * @start.offing
+  if room + at_sea_slack < @offing / 2.0 or @start.offing >= @offing { return none }
+
+  // The first measure is the audit's. The second is `is_clear`'s, which keeps a whole offing whole
+  // on the globe too.
+  offing = min(@offing, room)
+  held = [0.0, offing / 2.0].map(lean => Room {
+    miles: @sea.chart.sea_room(@start.point, offing + rounding_miles, lean) - rounding_miles,
+    lean,
+  })
+
+  Voyage {
+    ..self,
+    start: End { ..@start, offing },
+    offing_rule: @offing_rule.holding_off(@sea.chart),
+    held,
+  }
+}
+
+// It's the same passage, but the offing may be eased less.
+pub spec fn Voyage.is_as_strict_as(self, other: Voyage) -> Bool {
+  identical(@sea, other.sea)
+    and @start.point == other.start.point
+    and @max_wind == other.max_wind
+    and @offing_rule.is_as_strict_as(other.offing_rule)
 }
 
 fn end_at(sea: Sea, position: Position, offing: F64) -> End fails PlaceFault {
@@ -180,17 +229,43 @@ fn Voyage.keeps_offing(self, track: Line, least: F64) -> Bool {
   cuts.dedup()
   every i in 1..cuts.size {
     part = Line { from: track.part_way(cuts[i - 1]), to: track.part_way(cuts[i]) }
-    @is_clear(part, max(@offing_at(track, (cuts[i - 1] + cuts[i]) / 2.0), least))
+    middle = (cuts[i - 1] + cuts[i]) / 2.0
+    miles = max(@offing_where(end => @miles_from(end, track, middle)), least)
+    is_held = not @held.is_empty()
+      and miles <= @start.offing
+      and @miles_from(@start, track, middle) <= 2.0 * @offing
+    @is_clear(part, miles)
+      or (is_held and @held.all(room => @keeps_room(Piece { line: part }, room)))
   }
 }
 
+// A boat that's holding off may have no room to spare, so the caution in `is_clear` would stop it
+// before it began. This measures each place on a piece at its own latitude.
+fn Voyage.keeps_room(self, piece: Piece, room: Room) -> Bool {
+  decreases piece.last - piece.first
+
+  part = Line {
+    from: piece.line.part_way(F64(piece.first) / F64(all_parts)),
+    to: piece.line.part_way(F64(piece.last) / F64(all_parts)),
+  }
+
+  area = part.bounds()
+  (low, high) = (area.least_latitude(), max(area.south.abs(), area.north.abs()))
+  lean = room.lean * geo.mile
+  if @sea.chart.is_clear(part, room.miles, geo.narrowing_at(F64(high) + lean)) { return true }
+  if not @sea.chart.is_clear(part, room.miles, geo.narrowing_at(F64(low) + lean)) { return false }
+
+  if high - low <= 1 or piece.last - piece.first <= 1 { return true }
+  middle = (piece.first + piece.last) / 2
+  @keeps_room(Piece { ..piece, last: middle }, room)
+    and @keeps_room(Piece { ..piece, first: middle }, room)
+}
+
 // The place isn't rounded to a Point, which could move it into a circle that the track just misses.
-fn Voyage.offing_at(self, track: Line, share: F64) -> F64 {
-  @offing_where(end => {
-    sailed = track.from.offset_to(track.to, end.narrowing).times(share)
-    point = @sea.seen_from(track.from, end.point)
-    point.offset_to(track.from, end.narrowing).plus(sailed).length()
-  })
+fn Voyage.miles_from(self, end: End, track: Line, share: F64) -> F64 {
+  sailed = track.from.offset_to(track.to, end.narrowing).times(share)
+  point = @sea.seen_from(track.from, end.point)
+  point.offset_to(track.from, end.narrowing).plus(sailed).length()
 }
 
 // Returns the offing at a place that's some miles from each end. Within two offings of an end, a

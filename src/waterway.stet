@@ -181,8 +181,7 @@ fn water_in(voyage: Voyage, area: Bounds) -> Water {
 
 // Returns the narrowing at an area's side that's toward the equator, or some miles beyond that.
 fn widest_narrowing(area: Bounds, miles: F64) -> F64 {
-  latitude = max(area.south, min(0, area.north)).abs()
-  geo.narrowing_at(max(0.0, F64(latitude) - miles * geo.mile))
+  geo.narrowing_at(max(0.0, F64(area.least_latitude()) - miles * geo.mile))
 }
 
 // Returns the least and the most that it may be from an end to a place in an area. That only has to

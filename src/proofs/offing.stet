@@ -77,3 +77,37 @@ proof fn holds_off_a_far_edge(rule: Rule, run: Line, edge: Line) {
     holds_outside_the_box(rule, run, edge, pair)
   }
 }
+
+// A track that keeps a rule also keeps one that eases the offing more.
+pub proof fn holds_when_eased(strict: Rule, eased: Rule, chart: Chart, track: [Fix]) {
+  require strict.is_as_strict_as(eased), strict.holds(chart, track)
+
+  claim eased.holds(chart, track)
+
+  prove every i in 1..track.size {
+    every edge in chart.edges { eased.holds_off(run_to(chart, track, i), edge.line) }
+  } by {
+    holds_off_when_eased(strict, eased, run_to(chart, track, i), edge.line)
+  }
+}
+
+proof fn holds_off_when_eased(strict: Rule, eased: Rule, run: Line, edge: Line) {
+  require strict.is_as_strict_as(eased), strict.holds_off(run, edge)
+
+  claim eased.holds_off(run, edge)
+
+  prove every pair: Pair { eased.holds_for(run, edge, pair) } by {
+    spec place = pair.place_on(run)
+    prove strict.holds_for(run, edge, pair)
+    if pair.whole > 0 and 0 <= pair.on_run <= pair.whole and 0 <= pair.on_edge <= pair.whole {
+      clearance.is_clear_by_less(
+        place,
+        edge,
+        pair.on_edge,
+        strict.offing_at(place),
+        eased.offing_at(place),
+        scale_of(run),
+      )
+    }
+  }
+}
