@@ -7,7 +7,6 @@ part promises
 
 import ./src/advice { Advice, Showing }
 import ./src/audit
-import ./src/cancel { ask }
 import ./src/rehearsal
 import ./src/route { Order, Route }
 import ./src/sailing { Tack }
@@ -230,7 +229,7 @@ fn find_route(
   // If the headings don't do as they promise, the search is made again with more care.
   var attempt = searched
   for tolerance in [sailing.usual_tolerance, sailing.fine_tolerance] {
-    invariant cancel.has_not_come()
+    invariant ask never returned false
 
     attempt.tolerance = tolerance
     orders = search.search(attempt, start, tack, (time, miles_to_go) => {
@@ -285,6 +284,9 @@ fn rehearse(
 fn report(keep_going: fn(Progress) -> Bool, progress: Progress) {
   if not ask(keep_going, progress) { fail Problem.canceled }
 }
+
+// Claims can't name a callback's calls, so they all go through here.
+fn ask(keep_going: fn(Progress) -> Bool, progress: Progress) -> Bool { keep_going(progress) }
 
 fn showing(passage: Passage) -> Showing? {
   :arrives(found) = passage.outcome else return none

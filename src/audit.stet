@@ -4,7 +4,6 @@
 // slip in one of those can't put a boat ashore. The slow checks call `watch` as they go, and it
 // stops them by failing.
 
-import ./cancel
 import ./chart
 import ./geo { Line, Point, Position }
 import ./sea { Fix, Sea }
@@ -22,8 +21,6 @@ pub fn passes<E>(sea: Sea, max_wind: Strength, track: [Fix], watch: fn() fails E
   claim if succeeds { result == is_safe(sea, max_wind, track) }
 
   for i in 1..track.size {
-    invariant cancel.has_not_come()
-
     watch()
     if not is_safe_between(sea, max_wind, track[i - 1], track[i]) { return false }
   }

@@ -2,7 +2,6 @@
 
 part proofs/chart, proofs/inland
 
-import ./cancel
 import ./geo { Bounds, Line, Point, Position }
 
 // The outline of a piece of land. The last point is joined to the first, and each edge goes the
@@ -246,7 +245,6 @@ inline fn Chart.all_pass_together<E>(
   watch()
   var tried = 0
   for at, edge in @edges {
-    invariant cancel.has_not_come()
     invariant every passed in @edges[..at] {
       not passed.line.bounds().overlaps(area) or every run in runs { passes(run, passed.line) }
     }

@@ -3,7 +3,6 @@
 
 part proofs/offing
 
-import ./cancel
 import ./chart { Chart }
 import ./clearance { Distance, Piece, Place, Scale }
 import ./geo { Bounds, Line, Point }
@@ -112,7 +111,6 @@ pub fn Rule.is_kept<E>(self, chart: Chart, track: [Fix], watch: fn() fails E) ->
 
   var first = 1
   while first < track.size {
-    invariant cancel.has_not_come()
     invariant first >= 1
       and every i in 1..min(first, track.size) { @holds_along(chart, run_to(chart, track, i)) }
 

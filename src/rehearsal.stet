@@ -6,7 +6,6 @@
 part proofs/rehearsal
 
 import ./audit
-import ./cancel
 import ./chart
 import ./geo { Line, Point, Vector }
 import ./route { Route, Waypoint }
@@ -69,8 +68,6 @@ fn Rehearsal.passes<E>(self, watch: fn() fails E) -> Bool fails E {
   var boat = @start()
   var wake: List<Fix> = [boat.fix]
   for at, promised in @route.track {
-    invariant cancel.has_not_come()
-
     // The wake runs without a break from the last look at the chart up to the boat.
     invariant @is_wake(wake, boat.fix.time) and @is_afloat_until(wake[0].time)
     invariant @is_within_limit_until(boat.fix.time)

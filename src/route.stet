@@ -2,7 +2,6 @@
 
 import math
 import ./audit
-import ./cancel
 import ./geo { Position }
 import ./offing { Rule }
 import ./sailing { Helm, Step, Tack }
@@ -161,7 +160,6 @@ fn sail_orders<E>(
 
   var steps = List<Step>(), fix = start, last_tack = tack
   for order in orders {
-    invariant cancel.has_not_come()
     invariant lead(steps, start, fix)
 
     watch()

@@ -1,7 +1,6 @@
 // Grows the front of reachable places hour by hour, until it comes to the destination.
 
 import ./audit { arrival_miles }
-import ./cancel
 import ./front { Detail, Entrant }
 import ./geo { Line, Point, Vector }
 import ./inshore { Explored }
@@ -81,8 +80,6 @@ pub fn search<E>(
   var state = Search { voyage, goal, hour_start: start.time, hour_end: start.time }
   var fleet: List<Node> = [Node { fix: start, tack, handicap: 0.0, helm: :heave_to, parent: none }]
   loop {
-    invariant cancel.has_not_come()
-
     nearest = fleet.min_by(node => node.fix.point.miles_to(goal)) else return none
     watch(state.hour_end, nearest.fix.point.miles_to(goal))
     if state.hour_end == voyage.sea.forecast_end() { return state.orders_to(nearest) }

@@ -6,7 +6,6 @@
 // are only small where that decides the answer.
 
 import ./audit { arrival_miles }
-import ./cancel
 import ./geo { Bounds, Line, Point, Vector }
 import ./voyage { End, Voyage }
 
@@ -35,13 +34,9 @@ pub fn is_shut<E>(voyage: Voyage, watch: fn() fails E) -> Bool fails E {
   for area in voyage.sea.areas() { survey.add(area, survey.indexes()) }
 
   loop {
-    invariant cancel.has_not_come()
-
     doubts = survey.doubts_on_likeliest_ways() else return true
     if doubts.is_empty() { return false }
     for count, cell in doubts {
-      invariant cancel.has_not_come()
-
       if count % cells_per_watch == 0 { watch() }
       survey.halve(cell)
     }

@@ -126,6 +126,7 @@ fn Wind.row_peak(self, frame: Int, row: Int, area: Bounds) -> Strength {
 
   var most: Strength = 0, west = area.west
   while west <= area.east {
+    // The pieces so far leave no longitude out.
     invariant area.west <= west
     invariant every x in area.west..min(west, area.east + 1) { @in_row(frame, row, x) <= most }
 

@@ -13,7 +13,6 @@ pub proof fn stays_on_its_side(chart: Chart, run: Line) {
 
   spec (track, end) = (chart.own_line(run), chart.own_point(run.to))
   spec edges = edges_of_coasts(chart.outlines, chart.west, chart.east)
-  prove is_in_span(track, chart.west, chart.east)
   prove misses(track, edges)
   prove every coast: Int {
     count_north(chart.edges, coast, track.from) % 2 == count_north(chart.edges, coast, track.to) % 2

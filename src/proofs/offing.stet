@@ -98,7 +98,6 @@ proof fn holds_off_when_eased(strict: Rule, eased: Rule, run: Line, edge: Line) 
 
   prove every pair: Pair { eased.holds_for(run, edge, pair) } by {
     spec place = pair.place_on(run)
-    prove strict.holds_for(run, edge, pair)
     if pair.whole > 0 and 0 <= pair.on_run <= pair.whole and 0 <= pair.on_edge <= pair.whole {
       clearance.is_clear_by_less(
         place,
