@@ -54,8 +54,8 @@ pub data Progress {
 pub type Problem = bad_request(RequestFault) | canceled
 
 // Finds the fastest route for each departure time. `keep_going` is called for each hour that the
-// front grows, and again and again with the last of those while a route is checked. If it returns
-// false, the call fails as `canceled`.
+// front grows, and again and again with the last of those while a route or a way is checked. If it
+// returns false, the call fails as `canceled`.
 export fn plan(
   sea: Sea,
   boat: Boat,

@@ -3,7 +3,7 @@
 set -eu
 
 stet build --lib c passage.stet -o dist/c
-for caller in plotter replay firmware cases coast eddies greenwich shut replans; do
+for caller in plotter replay firmware cases coast eddies greenwich; do
   cc -O2 -Wall -Wextra -Werror -iquote dist/c "hosts/c/$caller.c" dist/c/passage_rt.c \
     dist/c/libpassage.a -pthread -lm -o "dist/$caller"
 done
@@ -22,8 +22,6 @@ start dist/cases
 start dist/coast 24
 start dist/eddies 4 1
 start dist/greenwich
-start dist/shut
-start dist/replans
 
 status=0
 for job in $jobs; do wait "$job" || status=1; done

@@ -48,6 +48,26 @@ test "a cancel is heard while it's found that there's no way" {
   }) fails :canceled
 }
 
+test "a cancel stops each part of a replan at sea that outlasts the forecast" {
+  sea = Sea.new(steady(wind_from(0.0, 12.0), 1), none, [island(0.4, -0.1, 0.5, 0.1)])
+  (request, now) = (between(place(0.0, 0.0), place(7.5, 0.0)), midnight + 3540)
+  var total = 0
+  expect replan(sea, sloop(), request, now, none, _ => {
+    total += 1
+    true
+  }) is :outlasts_forecast(_)
+
+  for last_call in 1..=total {
+    var calls = 0
+    expect replan(sea, sloop(), request, now, none, _ => {
+      calls += 1
+      calls < last_call
+    }) fails :canceled
+
+    expect calls == last_call
+  }
+}
+
 test "a cancel at any call is the last, and fails the call" {
   set_time_limit(120s)
   (last_hour, is_replan) = each((1, true), (2, false))

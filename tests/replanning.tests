@@ -7,6 +7,7 @@ import ../src/field { Grid }
 import ../src/geo { Line, Point, Position, Vector }
 import ../src/invented { between, hours, midnight, outline, place, point, sloop, steady, wind_from }
 import ../src/route { Route }
+import ../src/sailing { Tack }
 import ../src/sea { Sea }
 import ../src/voyage { Request }
 
@@ -20,7 +21,7 @@ fn least_room(sea: Sea, found: Route, rock: Point) -> F64 {
   points = found.track.map(at => sea.point(at.position) else panic("it's on the globe"))
   var least = F64.infinity()
   for i in 1..points.size {
-    run = Line { from: points[i - 1], to: points[i] }
+    run = Line { from: points[i - 1], to: points[i].beside(points[i - 1]) }
     for part in 0..=200 {
       least = min(least, run.part_way(F64(part) / 200.0).miles_to(rock))
     }
@@ -87,4 +88,29 @@ test "a replan doesn't lose an arrival that only an eased offing is in time for"
 
   (replanned, planned) = past_a_rock(1.9, arrival + 120)
   expect replanned == planned and planned is :arrives(_)
+}
+
+test "the offing is only eased in an onshore tide if the boat has to tack in it" {
+  // The boat is a mile off a lee shore. On starboard, the way east is a reach.
+  (wind, tide) = (steady(wind_from(180.0, 12.0), 3), steady(Vector { east: 0.0, north: 1.0 }, 3))
+  sea = Sea.new(wind, tide, [
+    outline([(-70.0, 1.0), (2.0, 1.0)]),
+    outline([(-1.2, -70.0), (-1.2, 1.0)]),
+  ])
+  request = Request { ..between(place(0.0, 0.0), place(9.0, -3.0)), offing: 1.5 }
+  tack = each(Tack.starboard, :port)
+  outcome = replan(sea, sloop(), request, midnight, tack, _ => true)
+  expect outcome is :arrives(found)
+    and found.track.any(at => at.position.latitude > 0.0 and at.position.longitude < 2.0 / 60.0)
+      == (tack is :port)
+}
+
+test "a boat keeps its distance from a rock on the other side of a join" {
+  way = each(1.0, -1.0)
+  globe = Grid { ..steady(wind_from(0.0, 12.0), 3), west: 0.0, east: 240.0 }
+  sea = Sea.new(globe, none, [outline([(0.5 * way, 0.0)])])
+  request = Request { ..between(place(-0.3 * way, 0.0), place(4.0 * way, 0.0)), offing: 1.0 }
+  :arrives(found) =
+    replan(sea, sloop(), request, midnight, none, _ => true) else panic("it should arrive")
+  expect least_room(sea, found, point(0.5 * way, 0.0)) >= 0.7995
 }
