@@ -1,16 +1,11 @@
 # Notes
 
 ## Open questions
-1. **Should routes pilot a boat out of a small harbor?** A heading is held for ten minutes, so no
-   way was found out of a harbor 0.8 miles square, by an entrance of 0.4 round a corner. Shorter
-   steps near land would cost planning time, and give headings that are a minute or two apart.
-2. **Is `no_safe_route` right when the trouble comes later?** A gale that covers the sea in four
-   hours gives no route for those hours. Nor does a calm with a tide setting ashore, since the boat
-   can't anchor. A partial route, or anchoring, would be new in the results.
-3. **Should a slower route be offered when the fastest can't be steered exactly enough?** Today
-   there's none. That befell 3 of about 1,250 drawn passages, two of them for a 30-knot boat.
-4. **Do short passages need a finer search?** A heading is held for an hour in open water, so ten
-   miles in a shifting wind took 22 minutes more than the ideal. Finer steps would cost planning time.
+1. **Should a replan ease the offing just to arrive before the forecast ends?** It does, since no
+   replan may lose its arrival. But that boat could have kept its distance, and outlasted the forecast.
+2. **Should a replan favor the tack that the boat is on?** In a beat near land or the destination,
+   one replan can begin with a tack and the next with a tack back. If they come as often as a tack
+   takes, a boat that obeys each makes no way, in one trial for two hours. Favoring it could cost time.
 
 ## Rules that must always hold
 1. **My route never crosses land,** however thin the land is, and wherever the hours fall or my
@@ -37,7 +32,8 @@
   steady weather, and about 0.015 miles after changing weather. So a route may stop short of a berth
   that's hard by a quay, or find a very narrow harbor closed.
 - A boat is at sea if it's no more than a meter short of half its offing from land.
-- A replan at sea that doesn't arrive is searched again with the offing eased, and its progress starts over.
+- A replan at sea that doesn't arrive is searched again with the offing eased, and its progress
+  starts over.
 - If a route's headings wouldn't do as they promise, that departure is searched again with more
   care, and its progress starts over. If they still wouldn't, it gets `no_safe_route`.
 - For a boat that's already at its destination, the progress that's repeated is its departure.
