@@ -1,11 +1,7 @@
 # Notes
 
 ## Open questions
-1. **Should a replan ease the offing just to arrive before the forecast ends?** It does, since no
-   replan may lose its arrival. But that boat could have kept its distance, and outlasted the forecast.
-2. **Should a replan favor the tack that the boat is on?** In a beat near land or the destination,
-   one replan can begin with a tack and the next with a tack back. If they come as often as a tack
-   takes, a boat that obeys each makes no way, in one trial for two hours. Favoring it could cost time.
+None.
 
 ## Rules that must always hold
 1. **My route never crosses land,** however thin the land is, and wherever the hours fall or my
@@ -25,6 +21,11 @@
    README.md says how it's eased near them.
 9. **I'm told that there's no way by water only when there's none,** however long or tight it is.
 10. **Replanning at sea never gives away offing that my boat could keep.** README.md says when it can't.
+    A replan's arrival comes before its offing.
+11. **I'm never planned to motor for longer than my fuel lasts, or in more wind than I said I'd motor
+    in.** That wind is measured as a leg's peak wind is, and never raises the crew's limit.
+12. **Having an engine never loses me an arrival.** Nor does it make one later, unless that's what
+    keeps the offing in a replan at sea.
 
 ## Other rules
 - A boat has arrived when it's within 0.1 miles of the destination, with no land between.
@@ -65,3 +66,12 @@
 - A boat that's already in more wind than its limit, or within a quarter of a mile of it, gets
   `too_windy_to_start`, even from `replan`. Only the skipper may raise the limit.
 - If departures tie, the one that leaves first is named.
+- An engine makes over 0 and up to 20 knots, has 0 or more seconds of fuel, and may run in 0 or more
+  knots of wind. Any other is refused as `bad_engine`. Each departure has all of the fuel.
+- Each run of the engine lasts at least ten minutes, unless it ends the route. It may have several
+  headings, and begin and end between the hours.
+- A motoring leg has no tack and no turn. Starting and stopping cost no time, and afterward the boat
+  takes up either tack for free.
+- Short fuel is spent where it gains most. If motoring wouldn't arrive sooner, the route under sail
+  is given. If neither arrives, it's the one that ends nearer, or the one under sail if they tie.
+- The advice for the least fuel names the arrival with the fewest seconds under engine.
