@@ -2,6 +2,7 @@
 // mile is a minute of either latitude or longitude, and times are in hours from `midnight`.
 
 import ./chart { Coast }
+import ./engine { Engine }
 import ./field { Flow, Grid }
 import ./geo { Point, Position, Vector }
 import ./sea { Sea }
@@ -84,6 +85,11 @@ pub fn sloop() -> Boat {
     tack_seconds: 120,
     gybe_seconds: 60,
   }
+}
+
+// It makes 6 knots, in up to 8 knots of wind.
+pub fn diesel(fuel_hours: F64) -> Engine {
+  Engine { speed: 6.0, fuel_seconds: hours(fuel_hours) - midnight, max_wind: 8.0 }
 }
 
 fn concat_rows(rows: [[F64; 6]]) -> List<F64> { rows.flat_map(row => copy row[..]) }

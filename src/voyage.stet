@@ -1,6 +1,7 @@
 // What the skipper asks for, and which stretches of water that allows.
 
 import ./clearance { Piece, all_parts }
+import ./engine { Engine }
 import ./geo { Bounds, Line, Point, Position }
 import ./offing { Rule }
 import ./sailing { Helm, Step, Tack, Tolerance }
@@ -17,6 +18,9 @@ pub data Request {
 
   // How far to keep from land, from 0.1 to 20 miles. An end of the passage may be nearer than that.
   offing: F64,
+
+  // With none, the boat only sails.
+  engine: Engine? = none,
 }
 
 pub type PlaceFault = not_a_position | outside_forecast | on_land
@@ -27,6 +31,7 @@ pub type RequestFault =
   | bad_destination(PlaceFault)
   | bad_wind_limit
   | bad_offing
+  | bad_engine
 
 // A helm is never quite on the planned track, so a route that shaved a headland would hit it.
 const min_offing = 0.1
@@ -78,11 +83,13 @@ pub fn Voyage.new(sea: Sea, boat: Boat, request: Request) -> Voyage fails Reques
       and sea.point(request.from) == result.start.point
       and sea.point(request.to) == result.destination.point
       and wind.knots(result.max_wind) <= request.max_wind + 1e-9
+      and identical(engine.motor_of(request.engine), some(result.yacht.motor))
       and result.offing_rule
         == Rule.new(sea.chart, request.offing, result.start.point, result.destination.point)
   }
 
-  yacht = Yacht.new(boat) catch fault { fail RequestFault.bad_boat(fault) }
+  motor = engine.motor_of(request.engine) else fail :bad_engine
+  yacht = Yacht.new(boat, motor) catch fault { fail RequestFault.bad_boat(fault) }
   max_wind = wind.at_most(request.max_wind) else fail :bad_wind_limit
   offing = request.offing
   if not min_offing <= offing <= max_offing { fail :bad_offing }

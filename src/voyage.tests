@@ -1,8 +1,9 @@
 import ./chart { Coast }
+import ./engine { Engine }
 import ./field { Grid }
 import ./invented {
-  between, forecast, hours, island, midnight, open_sea, outline, place, point, sloop, steady,
-  wind_from,
+  between, diesel, forecast, hours, island, midnight, open_sea, outline, place, point, sloop,
+  steady, wind_from,
 }
 
 fn northerly(coasts: [Coast]) -> Sea { Sea.new(steady(wind_from(0.0, 12.0), 2), none, coasts) }
@@ -135,6 +136,24 @@ test "a request that makes no sense is refused" {
     ..good,
     offing: each(0.0, 21.0, F64.nan()),
   }) fails :bad_offing
+}
+
+fn takes(given: Engine) {
+  _ = Voyage.new(northerly([]), sloop(), Request { ..eastward(), engine: given })
+}
+
+test "an engine is refused unless each of its figures is in range" {
+  good = diesel(10.0)
+  expect takes(
+    each(
+      Engine { ..good, speed: each(0.0, -1.0, 20.001, F64.infinity(), F64.nan()) },
+      Engine { ..good, fuel_seconds: -1 },
+      Engine { ..good, max_wind: each(-0.001, F64.nan()) },
+    )
+  ) fails :bad_engine
+
+  takes(Engine { speed: 1e-300, fuel_seconds: 0, max_wind: 0.0 })
+  takes(Engine { speed: 20.0, fuel_seconds: Int.max_value(), max_wind: F64.infinity() })
 }
 
 test "each end has to be afloat, and inside the forecast" {

@@ -1,5 +1,7 @@
 // How fast a boat sails at each angle to the wind, and what a turn through the wind costs it.
 
+import ./engine { Motor }
+
 // A boat's polar table, and its handling.
 pub data Boat {
   // True wind angles off the bow, in rising order, from 0 to 180 degrees.
@@ -28,9 +30,9 @@ pub const step_seconds = 600
 const fade_degrees = 10.0
 
 // A Boat whose table has been checked.
-pub type Yacht { boat: Boat }
+pub type Yacht { boat: Boat, pub readonly motor: Motor }
 
-pub fn Yacht.new(boat: Boat) -> Yacht fails BoatFault {
+pub fn Yacht.new(boat: Boat, motor: Motor = engine.no_motor) -> Yacht fails BoatFault {
   if not rises_within(boat.angles, 180.0) { fail :bad_angles }
   if not rises_within(boat.winds, 300.0) or boat.winds[0] == 0.0 { fail :bad_winds }
   if boat.speeds.size != boat.angles.size * boat.winds.size { fail :bad_speeds }
@@ -39,7 +41,7 @@ pub fn Yacht.new(boat: Boat) -> Yacht fails BoatFault {
     fail :bad_turn_time
   }
 
-  Yacht { boat }
+  Yacht { boat, motor }
 }
 
 fn rises_within(values: [F64], most: F64) -> Bool {
