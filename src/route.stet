@@ -13,12 +13,13 @@ import ./yacht { Turn, step_seconds }
 // `time` is in seconds since 1970.
 pub data Waypoint { time: Int, position: Position }
 
-// A time on one heading and one tack, or hove to. The boat follows the wind and the current, so a
-// leg is seldom a straight line. The route's `track` shows where it goes.
+// A time on one heading and one tack, or motoring on one heading, or hove to. The boat follows the
+// wind and the current, so a leg is seldom a straight line. The route's `track` shows where it
+// goes.
 pub data Leg {
   helm: Helm,
 
-  // It's none until the wind has been on one side or the other.
+  // It's none under engine, and until the wind has been on one side or the other.
   tack: Tack?,
 
   // The turn that the leg begins with. The boat makes no way for the time that the turn costs.
@@ -50,6 +51,9 @@ pub data Route {
   tacks: Int,
   gybes: Int,
   roughest: Stretch,
+
+  // How long the engine runs, over all of the legs that are motored.
+  engine_seconds: Int,
 }
 
 pub data Order { helm: Helm, until: Int }
@@ -163,10 +167,9 @@ fn sail_orders<E>(
     invariant lead(steps, start, fix)
 
     watch()
-    given = fix.time
     while fix.time < order.until {
       // The steps have to be the search's own, and it didn't know when the order would end.
-      end = min(sailing.end_of_step(given, fix.time), voyage.sea.forecast_end())
+      end = min(sailing.end_of_step(start.time, fix.time), voyage.sea.forecast_end())
       whole = voyage.sail_to_shift(fix, last_tack, order.helm, end - fix.time)
       seconds = min(whole?.to.time else end, order.until) - fix.time
       step = voyage.sail(fix, last_tack, order.helm, seconds) catch _ {
@@ -222,8 +225,13 @@ fn describe(voyage: Voyage, steps: [Step], track: [Fix]) -> Route {
     tacks: legs.count(leg => leg.turn == :tack),
     gybes: legs.count(leg => leg.turn == :gybe),
     roughest: roughest(steps, peaks),
+    engine_seconds: legs.sum(leg => leg.engine_seconds()),
     legs,
   }
+}
+
+fn Leg.engine_seconds(self) -> Int {
+  if @helm is :motor(_) { @to.time - @from.time } else { 0 }
 }
 
 fn waypoint(fix: Fix) -> Waypoint { Waypoint { time: fix.time, position: fix.point.position() } }

@@ -1,9 +1,13 @@
 import ./field { Grid }
-import ./invented { between, forecast, hours, midnight, open_sea, place, sloop, steady, wind_from }
+import ./invented {
+  between, diesel, forecast, hours, midnight, open_sea, place, sloop, steady, wind_from,
+}
+import ./voyage { Request }
 
 fn sailed(wind: Grid, orders: [(Helm, F64)]) -> Route {
   sea = open_sea(wind)
-  voyage = Voyage.new(sea, sloop(), between(place(0.0, 0.0), place(30.0, 0.0)))
+  request = Request { ..between(place(0.0, 0.0), place(30.0, 0.0)), engine: diesel(2.0) }
+  voyage = Voyage.new(sea, sloop(), request)
   start = Fix { time: midnight, point: voyage.start.point }
   follow(
     voyage,
@@ -50,4 +54,18 @@ test "the roughest stretch is the time within a knot of the most wind" {
 test "a route with no orders stays where it is" {
   route = sailed(northerly(), [])
   expect route.start == route.end and route.miles == 0.0 and route.roughest.peak_wind == 12.0
+}
+
+test "a motored leg has no tack or turn, and either tack is free after it" {
+  (heading, tack) = each((90, Tack.port), (270, Tack.starboard))
+  route = sailed(steady(wind_from(0.0, 6.0), 9), [
+    (:steer(90), 1.0),
+    (:motor(300), 1.5),
+    (:motor(0), 1.75),
+    (:steer(heading), 2.0),
+  ])
+
+  expect route.legs.map(leg => leg.tack) == [some(:port), none, none, some(tack)]
+  expect route.legs.all(leg => leg.turn is none) and route.engine_seconds == 2700
+  expect route.legs[2].miles.is_near(1.5, 1e-3) and route.legs[3].miles.is_near(1.1, 1e-3)
 }

@@ -11,8 +11,9 @@ pub type Tack = port | starboard
 // Whole degrees clockwise from true north.
 pub type Heading = Int where 0 <= it < 360
 
-// A boat that's hove to makes no way, and drifts with the current.
-pub type Helm = steer(Heading) | heave_to
+// A boat that's hove to makes no way, and drifts with the current. One that motors makes its
+// engine's speed on that heading, whatever the wind.
+pub type Helm = steer(Heading) | heave_to | motor(Heading)
 
 pub data Step {
   helm: Helm,
@@ -251,6 +252,7 @@ pub fn reckon(
 
 // Returns the tack that a helm puts the boat on, and the turn that it takes to get there.
 fn trim(tack: Tack?, helm: Helm, weather: Weather) -> (Tack?, Turn?) {
+  if helm is :motor(_) { return (none, none) }
   :steer(heading) = helm else return (tack, none)
   bow = bows[heading]
   if wind_aback(tack, bow, weather.wind) <= 0.0 { return (tack, none) }
@@ -275,6 +277,10 @@ fn wind_aback(tack: Tack?, bow: Vector, wind: Vector) -> F64 {
 
 // Returns the boat's velocity over the ground.
 pub fn velocity(yacht: Yacht, helm: Helm, weather: Weather) -> Vector {
+  if helm is :motor(course) {
+    return bows[course].times(yacht.motor.speed).plus(weather.current)
+  }
+
   :steer(heading) = helm else return weather.current
   bow = bows[heading]
   angle = bow.cross(weather.wind).abs().atan2(-bow.dot(weather.wind)).to_degrees()

@@ -1,5 +1,6 @@
+import ./engine
 import ./field { Grid }
-import ./invented { forecast, hours, midnight, open_sea, point, sloop, steady, wind_from }
+import ./invented { diesel, forecast, hours, midnight, open_sea, point, sloop, steady, wind_from }
 
 const origin = Fix { time: midnight, point: geo.Point { x: 0, y: 0 } }
 
@@ -86,4 +87,13 @@ test "a step can't end where the boat may really be outside the forecast" {
   from = Fix { time: midnight, point: point(0.0, north), doubt }
   drift = sail(northerly(), Yacht.new(sloop()), from, none, :heave_to, 600, usual_tolerance)
   expect (drift is none) == (doubt > 0.005)
+}
+
+test "under engine, a boat makes its speed on any heading, and the current is added" {
+  sea = Sea.new(steady(wind_from(0.0, 12.0), 2), steady(Vector { east: 0.0, north: -3.0 }, 2), [])
+  yacht = Yacht.new(sloop(), engine.motor_of(diesel(1.0)) else panic("it's a good engine"))
+  (heading, east, north) = each((0, 0.0, 0.5), (90, 1.0, -0.5), (180, 0.0, -1.5))
+  run = sail(sea, yacht, origin, :starboard, :motor(heading), 600, usual_tolerance)
+    else panic("it stays in the forecast")
+  expect run.to.point == point(east, north) and run.tack is none and run.turn is none
 }

@@ -198,6 +198,8 @@ pub fn Voyage.sail_to_shift(self, from: Fix, tack: Tack?, helm: Helm, seconds: I
 }
 
 pub fn Voyage.check(self, step: Step) fails Obstacle {
+  if step.helm is :motor(_) and not @may_motor(step) { fail :wind }
+
   var from = step.from
   for to in step.via {
     @check_run(from, to, step.bend)
@@ -205,6 +207,21 @@ pub fn Voyage.check(self, step: Step) fails Obstacle {
   }
 
   @check_run(from, step.to, step.bend)
+}
+
+// Says whether the wind is light enough for the engine all through a step.
+pub fn Voyage.may_motor(self, step: Step) -> Bool {
+  var from = step.from
+  for to in step.via {
+    if not @may_motor_between(from, to) { return false }
+    from = to
+  }
+
+  @may_motor_between(from, step.to)
+}
+
+pub fn Voyage.may_motor_between(self, from: Fix, to: Fix) -> Bool {
+  @sea.wind.is_within(@window(from, to, wind_margin), @yacht.motor.max_wind)
 }
 
 fn Voyage.check_run(self, from: Fix, to: Fix, bend: F64) fails Obstacle {

@@ -179,3 +179,23 @@ test "a run that passes a hair outside a harbor isn't eased as if it were inside
   to = Fix { time: midnight + 600, point: Point { x: 9893, y: 1892 } }
   expect voyage.check_run(from, to, 0.0) fails :land
 }
+
+test "a step is only motored if the wind around it is within both limits" {
+  // The wind rises by a knot for each mile east. The step ends a mile on, and a margin is added.
+  sea = open_sea(forecast(60, 10, 2, (_, east, _) => wind_from(0.0, max(0.0, east))))
+  (crew, motoring) = each((25.0, 8.0), (8.0, 40.0))
+  request = Request {
+    ..eastward(),
+    max_wind: crew,
+    engine: Engine { ..diesel(1.0), max_wind: motoring },
+  }
+
+  voyage = Voyage.new(sea, sloop(), request)
+  _ = voyage.sail(Fix { time: midnight, point: point(6.7, 0.0) }, none, :motor(90), 600)
+  expect voyage.sail(
+    Fix { time: midnight, point: point(6.8, 0.0) },
+    none,
+    :motor(90),
+    600,
+  ) fails :wind
+}
