@@ -7,6 +7,7 @@ part promises
 
 import ./src/advice { Advice, Showing }
 import ./src/audit
+import ./src/motoring
 import ./src/rehearsal
 import ./src/route { Order, Route }
 import ./src/sailing { Tack }

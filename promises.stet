@@ -35,6 +35,7 @@ spec fn keeps_offing(outcome: Outcome, voyage: Voyage, start: Fix) -> Bool {
 
 spec fn is_fit_to_sail(found: Route, voyage: Voyage, start: Fix) -> Bool {
   found.is_audited(voyage.sea, voyage.max_wind, voyage.offing_rule, start)
+    and motoring.is_audited(found, voyage.sea, voyage.yacht.motor)
     and rehearsal.steers_well(voyage, found, 0.0)
     and rehearsal.steers_well(voyage, found, 0.5)
 }

@@ -3,6 +3,7 @@
 import math
 import ./audit
 import ./geo { Position }
+import ./motoring
 import ./offing { Rule }
 import ./sailing { Helm, Step, Tack }
 import ./sea { Fix, Sea }
@@ -135,6 +136,7 @@ pub fn follow<E>(
 
   claim if succeeds {
     result.is_audited(voyage.sea, voyage.max_wind, voyage.offing_rule, start)
+      and motoring.is_audited(result, voyage.sea, voyage.yacht.motor)
   }
 
   steps = sail_orders(voyage, start, tack, orders, watch)
@@ -148,7 +150,12 @@ pub fn follow<E>(
   }
 
   proof audit.never_goes_inland(voyage.sea, voyage.max_wind, track)
-  describe(voyage, steps, track)
+  found = describe(voyage, steps, track)
+  if not motoring.passes(found, track, voyage.sea, voyage.yacht.motor) {
+    panic("a route misuses the engine")
+  }
+
+  found
 }
 
 fn sail_orders<E>(

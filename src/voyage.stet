@@ -135,6 +135,7 @@ pub spec fn Voyage.is_as_strict_as(self, other: Voyage) -> Bool {
   identical(@sea, other.sea)
     and @start.point == other.start.point
     and @max_wind == other.max_wind
+    and identical(@yacht.motor, other.yacht.motor)
     and @offing_rule.is_as_strict_as(other.offing_rule)
 }
 
