@@ -10,12 +10,16 @@
 // - It's the furthest toward a corner of its patch of sea. These cover the water behind the front,
 //   where a boat may be waiting out a gale or working around a headland.
 
-import ./geo { Point, Vector }
+import ./geo { Bounds, Point, Vector }
+import ./ladder { Ladder, Rung }
 
 // How many sectors go around each end, and how many patches the fleet's area is cut into each way.
-pub table Detail | sectors: Size | patches_across: Size {
-  coarse         | 60            | 4
-  fine           | 360           | 10
+// With an engine each contest has several winners, so there are fewer contests.
+pub table Detail | sectors: Size | patches_across: Size | winners: Size {
+  coarse         | 60            | 4                    | 1
+  fine           | 360           | 10                   | 1
+  coarse_by_fuel | 36            | 3                    | 3
+  fine_by_fuel   | 180           | 5                    | 5
 }
 
 const corners = [
@@ -25,8 +29,9 @@ const corners = [
   Vector.toward(315.0),
 ]
 
-// The handicap is in miles, and is taken off the boat's score in every contest.
-pub data Entrant { point: Point, handicap: F64 }
+// The handicap is in miles, and is taken off the boat's score in every contest. The fuel is in
+// the miles that it would take the boat in a calm.
+pub data Entrant { point: Point, handicap: F64, fuel: F64 = 0.0 }
 
 // A set of contests, each of which remembers its best score so far.
 type Contests { winners: List<Winner?> }
@@ -41,32 +46,76 @@ fn Contests.enter(edit self, contest: Int, entrant: Int, score: F64) {
 
 // Returns the indexes of the entrants to keep.
 pub fn prune(entrants: [Entrant], start: Point, destination: Point, detail: Detail) -> Set<Int> {
-  (sectors, patches_across) = (detail.sectors, detail.patches_across)
-  first = entrants.first() else return Set()
-  var bounds = first.point.bounds()
-  for entrant in entrants { bounds = bounds.joined(entrant.point.bounds()) }
+  arena = Arena.new(entrants, start, destination, detail) else return Set()
+  if detail.winners > 1 { return prune_by_fuel(arena, entrants) }
 
-  narrowing = geo.narrowing_at(F64(bounds.south + bounds.north) / 2.0)
-  patch_width = (bounds.east - bounds.west) / patches_across + 1
-  patch_height = (bounds.north - bounds.south) / patches_across + 1
-  var outward = Contests(sectors), inward = Contests(sectors)
-  var local = Contests(patches_across * patches_across * corners.size)
+  var contests = Contests(arena.contests())
   for i, entrant in entrants {
-    Entrant { point, handicap } = entrant
-    made = start.offset_to(point, narrowing)
-    left = destination.offset_to(point, narrowing)
-    outward.enter(sector(made, sectors), i, made.length() - handicap)
-    inward.enter(sector(left, sectors), i, -left.length() - handicap)
-
-    row = (point.y - bounds.south) / patch_height
-    patch = row * patches_across + (point.x - bounds.west) / patch_width
-    for k, corner in corners {
-      local.enter(patch * corners.size + k, i, made.dot(corner) - handicap)
-    }
+    arena.score(entrant, (contest, score) => contests.enter(contest, i, score))
   }
 
-  winners = outward.winners + inward.winners + local.winners
-  Set.of(winners.filter_map(winner => winner?.entrant))
+  Set.of(contests.winners.filter_map(winner => winner?.entrant))
+}
+
+fn prune_by_fuel(arena: Arena, entrants: [Entrant]) -> Set<Int> {
+  var ladders = List.filled(arena.contests(), Ladder())
+  var order = List.filled_by(entrants.size, i => i)
+  order.sort_by(i => -entrants[i].fuel)
+  for i in order {
+    fuel = entrants[i].fuel
+    arena.score(entrants[i], (contest, score) => {
+      ladders[contest].enter(Rung { entrant: i, score, fuel })
+    })
+  }
+
+  Set.of(ladders.flat_map(ladder => ladder.winners(arena.detail.winners)))
+}
+
+// The sectors and patches that a fleet's contests are held in.
+data Arena {
+  start: Point,
+  destination: Point,
+  detail: Detail,
+  bounds: Bounds,
+  narrowing: F64,
+  patch_width: Int,
+  patch_height: Int,
+}
+
+// Returns none if there are no entrants.
+fn Arena.new(entrants: [Entrant], start: Point, destination: Point, detail: Detail) -> Arena? {
+  var bounds = (try entrants.first()).point.bounds()
+  for entrant in entrants { bounds = bounds.joined(entrant.point.bounds()) }
+
+  Arena {
+    start,
+    destination,
+    detail,
+    bounds,
+    narrowing: geo.narrowing_at(F64(bounds.south + bounds.north) / 2.0),
+    patch_width: (bounds.east - bounds.west) / detail.patches_across + 1,
+    patch_height: (bounds.north - bounds.south) / detail.patches_across + 1,
+  }
+}
+
+fn Arena.contests(self) -> Size {
+  2 * @detail.sectors + @detail.patches_across * @detail.patches_across * corners.size
+}
+
+// Calls `enter` with each contest that the entrant is in, and its score there.
+inline fn Arena.score(self, entrant: Entrant, enter: fn(Int, F64)) {
+  Entrant { point, handicap, .. } = entrant
+  sectors = @detail.sectors
+  made = @start.offset_to(point, @narrowing)
+  left = @destination.offset_to(point, @narrowing)
+  enter(sector(made, sectors), made.length() - handicap)
+  enter(sectors + sector(left, sectors), -left.length() - handicap)
+
+  row = (point.y - @bounds.south) / @patch_height
+  patch = row * @detail.patches_across + (point.x - @bounds.west) / @patch_width
+  for k, corner in corners {
+    enter(2 * sectors + patch * corners.size + k, made.dot(corner) - handicap)
+  }
 }
 
 fn sector(offset: Vector, sectors: Int) -> Int {

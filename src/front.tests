@@ -1,7 +1,7 @@
 import ./invented { point }
 
-fn kept(entrants: [Entrant]) -> Set<Int> {
-  prune(entrants, point(0.0, 0.0), point(100.0, 0.0), :coarse)
+fn kept(entrants: [Entrant], detail: Detail = :coarse) -> Set<Int> {
+  prune(entrants, point(0.0, 0.0), point(100.0, 0.0), detail)
 }
 
 // A boat at each whole mile of a square that reaches 30 miles each way from the start.
@@ -30,5 +30,13 @@ test "of two boats that are nearly level, the one with less of a handicap is kep
 }
 
 test "a fleet is never pruned to nothing" (entrants: List<Entrant>) {
-  expect kept(entrants).is_empty() == entrants.is_empty()
+  expect kept(entrants, each(Detail.coarse, :coarse_by_fuel)).is_empty() == entrants.is_empty()
+}
+
+test "a boat that loses every contest is kept if it has more fuel" {
+  far = Entrant { point: point(-50.0, -50.0), handicap: 0.0 }
+  ahead = Entrant { point: point(20.0, 0.0), handicap: 0.0, fuel: 5.0 }
+  fuel = each(4.0, 5.0, 6.0)
+  behind = Entrant { point: point(20.0, 0.0), handicap: 1.0, fuel }
+  expect kept([far, ahead, behind], :coarse_by_fuel).has(2) == (fuel > 5.0)
 }
