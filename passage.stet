@@ -12,7 +12,7 @@ import ./src/rehearsal
 import ./src/route { Order, Route }
 import ./src/sailing { Tack }
 import ./src/sea { Fix, Sea }
-import ./src/search
+import ./src/search { Allowance }
 import ./src/voyage { Request, RequestFault, Voyage }
 import ./src/waterway
 import ./src/yacht { Boat }
@@ -163,7 +163,8 @@ fn hold_off(voyage: Voyage, now: Int, tack: Tack?, keep_going: fn(Progress) -> B
     return none
   }
 
-  (outcome, _) = find_route(voyage, held, 0, start, tack, keep_going)
+  (sailed, _) = find_route(voyage, held, search.under_sail, 0, start, tack, keep_going)
+  outcome = try_engine(voyage, held, sailed, 0, start, tack, keep_going)
   if outcome is :no_safe_route { none } else { outcome }
 }
 
@@ -185,14 +186,54 @@ fn depart(
   if refusal(voyage, start) is some(outcome) { return outcome }
   if is_shut == true { return :no_way_by_water }
 
-  (outcome, progress) = find_route(voyage, voyage, passage, start, tack, keep_going)
-  if outcome is :arrives(_) { return outcome }
-
-  if is_shut is none {
+  (sailed, progress) =
+    find_route(voyage, voyage, search.under_sail, passage, start, tack, keep_going)
+  if sailed is not :arrives(_) and is_shut is none {
     is_shut = waterway.is_shut(voyage, () => report(keep_going, progress))
   }
 
-  if is_shut == true { :no_way_by_water } else { outcome }
+  if is_shut == true { return :no_way_by_water }
+  try_engine(voyage, voyage, sailed, passage, start, tack, keep_going)
+}
+
+// Searches again with the engine, and returns the outcome under sail unless that does better. The
+// two searches prune differently, so the second alone might miss a way that the first found.
+fn try_engine(
+  voyage: Voyage,
+  searched: Voyage,
+  sailed: Outcome,
+  passage: Int,
+  start: Fix,
+  tack: Tack?,
+  keep_going: fn(Progress) -> Bool,
+) -> Outcome {
+  proved require start.point == voyage.start.point, searched.is_as_strict_as(voyage)
+  proved require is_truthful_under_way(sailed, voyage, start), keeps_offing(sailed, searched, start)
+
+  claim before ask(_, _) { not ask returned false }
+  claim (fails :canceled) == (ask returned false)
+  claim if succeeds { is_truthful_under_way(result, voyage, start) }
+  claim if succeeds { keeps_offing(result, searched, start) }
+
+  fuel = voyage.yacht.motor.fuel
+  if fuel == 0 { return sailed }
+
+  deadline = if sailed is :arrives(found) { some(found.end.time) } else { none }
+  (motored, _) =
+    find_route(voyage, searched, Allowance { fuel, deadline }, passage, start, tack, keep_going)
+  if is_better(motored, sailed) { motored } else { sailed }
+}
+
+// If the outcomes are of one kind, a route that doesn't motor is only better by a chance of
+// pruning.
+fn is_better(motored: Outcome, sailed: Outcome) -> Bool {
+  match (motored, sailed) {
+    (:arrives(new), :arrives(kept)) => new.engine_seconds > 0 and new.end.time < kept.end.time
+    (:outlasts_forecast(new), :outlasts_forecast(kept)) =>
+      new.engine_seconds > 0 and new.miles_to_go < kept.miles_to_go
+    (:arrives(_), _) | (:outlasts_forecast(_), :no_safe_route) => true
+    else => false
+  }
 }
 
 fn refusal(voyage: Voyage, start: Fix) -> Outcome? {
@@ -213,6 +254,7 @@ fn at_departure(voyage: Voyage, passage: Int, start: Fix) -> Progress {
 fn find_route(
   voyage: Voyage,
   searched: Voyage,
+  allowance: Allowance,
   passage: Int,
   start: Fix,
   tack: Tack?,
@@ -236,7 +278,7 @@ fn find_route(
     orders = search.search(attempt, start, tack, (time, miles_to_go) => {
       progress = Progress { passage, time, miles_to_go }
       report(keep_going, progress)
-    }) else break
+    }, allowance) else break
 
     found = follow(attempt, start, tack, orders, progress, keep_going)
     prove found.is_audited(searched.sea, searched.max_wind, searched.offing_rule, start)

@@ -10,13 +10,16 @@ import ./geo { Point }
 // tide. It isn't near a tide's 12 hours, or every try could meet the same stream.
 const memory = 8 * 3600
 
-pub type Explored { entered_at: Map<(Int, Int), Int> = Map() }
+pub type Explored { entered_at: Map<(Int, Int, Int), Int> = Map() }
 
 pub fn Explored.new() -> Explored { Explored {} }
 
-// Records a boat's visit, and says whether it's the first there for a while.
-pub fn Explored.enter(edit self, time: Int, point: Point) -> Bool {
-  square = square_of(point)
+// Records a boat's visit, and says whether it's the first there for a while. Boats are only
+// compared if their fuel gauges read the same, or the first would always be the one that's burned
+// the most.
+pub fn Explored.enter(edit self, time: Int, point: Point, gauge: Int = 0) -> Bool {
+  (row, column) = square_of(point)
+  square = (row, column, gauge)
   if @entered_at.get(square) is some(entered) and time - entered < memory { return false }
   @entered_at[square] = time
   true

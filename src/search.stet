@@ -5,7 +5,7 @@ import ./front { Detail, Entrant }
 import ./geo { Line, Point, Vector }
 import ./inshore { Explored }
 import ./route { Order }
-import ./sailing { Helm, Step, Tack, heading_of }
+import ./sailing { Heading, Helm, Step, Tack, heading_of }
 import ./sea { Fix, Weather }
 import ./voyage { Voyage }
 import ./wind { Window }
@@ -15,6 +15,7 @@ const hour = 3600
 
 // Headings are tried this many degrees apart, along with a few that are chosen for the moment.
 const fan_degrees = 10
+const fan: List<Heading> = List.filled_by(360 / fan_degrees, i => i * fan_degrees)
 
 // This near the destination, an hour is too long to hold a heading, so a boat may change it at
 // every step.
@@ -37,6 +38,18 @@ const clearing_knots = 12.0
 const miles_per_turn = 0.25
 const miles_per_new_helm = 0.15
 
+// So is the one that has motored less. This share of its miles under engine is held against it.
+const share_for_motoring = 0.01
+
+// The engine is stopped within this many seconds of the wind passing its limit.
+const stop_within = 20
+
+// What a search may use. With no fuel the boat only sails, and the search is given up at
+// `deadline`.
+pub data Allowance { fuel: Int, deadline: Int? }
+
+pub const under_sail = Allowance { fuel: 0, deadline: none }
+
 // One of the boats that the search imagines. It came here from its `parent` under one `helm`.
 data Node {
   fix: Fix,
@@ -45,10 +58,15 @@ data Node {
   helm: Helm,
   parent: Int?,
   is_inshore: Bool = false,
+
+  // The seconds of fuel that are left, and whether the engine was running when it got here.
+  fuel: Int,
+  is_running: Bool = false,
 }
 
 type Search {
   voyage: read Voyage,
+  allowance: Allowance,
 
   // The destination, as the boat that's nearest to it steers for it.
   goal: Point,
@@ -58,6 +76,9 @@ type Search {
 
   // The boats that may change course after each step of this hour.
   waiting: List<List<Node>> = [],
+
+  // The boats that have started or stopped the engine in this hour, and have yet to be sailed on.
+  switched: List<Node> = [],
   hour_start: Int,
   hour_end: Int,
   explored: Explored = Explored(),
@@ -65,7 +86,7 @@ type Search {
 }
 
 // Returns the orders that lead to the destination, or else to the nearest place to it when the
-// forecast ends. Returns none if every boat is trapped.
+// forecast ends. Returns none if every boat is trapped, or the deadline comes first.
 //
 // `watch` is told the time that the front has reached, and how near it is to the destination.
 pub fn search<E>(
@@ -73,13 +94,17 @@ pub fn search<E>(
   start: Fix,
   tack: Tack?,
   watch: fn(Int, F64) fails E,
+  allowance: Allowance = under_sail,
 ) -> List<Order>? fails E {
   if has_arrived(voyage, start) { return [] }
 
   goal = voyage.destination.point
-  var state = Search { voyage, goal, hour_start: start.time, hour_end: start.time }
-  var fleet: List<Node> = [Node { fix: start, tack, handicap: 0.0, helm: :heave_to, parent: none }]
+  var state = Search { voyage, allowance, goal, hour_start: start.time, hour_end: start.time }
+  var fleet: List<Node> = [
+    Node { fix: start, tack, handicap: 0.0, helm: :heave_to, parent: none, fuel: allowance.fuel },
+  ]
   loop {
+    if allowance.deadline is some(deadline) and state.hour_end >= deadline { return none }
     nearest = fleet.min_by(node => node.fix.point.miles_to(goal)) else return none
     watch(state.hour_end, nearest.fix.point.miles_to(goal))
     if state.hour_end == voyage.sea.forecast_end() { return state.orders_to(nearest) }
@@ -97,20 +122,44 @@ fn Search.sail_an_hour(edit self, fleet: [Node]) -> List<Node> {
   steps = (@hour_end - @hour_start).ceil_div(step_seconds)
   @waiting = List.filled(steps, [])
 
-  @fan_out(fleet, :fine)
-  for step in 0..steps - 1 { @fan_out(@survivors(step, :coarse), :coarse) }
-  @survivors(steps - 1, :fine)
+  (fine, coarse): (Detail, Detail) = if @allowance.fuel > 0 {
+    (:fine_by_fuel, :coarse_by_fuel)
+  } else {
+    (:fine, :coarse)
+  }
+
+  @fan_out(fleet, fine)
+  for step in 0..steps - 1 { @fan_out(@survivors(step, coarse), coarse) }
+  @survivors(steps - 1, fine)
 }
 
 // Takes the boats that are waiting after a step, and returns those that are worth sailing on.
 fn Search.survivors(edit self, step: Int, detail: Detail) -> List<Node> {
   nodes = replace(edit @waiting[step], [])
-  var kept = @prune(nodes.map(node => node.entrant()), detail)
+  var kept = @prune(nodes.map(node => @entrant(node)), detail)
   for i, node in nodes {
-    if node.is_inshore and @explored.enter(node.fix.time, node.fix.point) { kept.add(i) }
+    if node.is_inshore and @explored.enter(node.fix.time, node.fix.point, @gauge(node)) {
+      kept.add(i)
+    }
   }
 
   kept.map(i => nodes[i])
+}
+
+// Says whether a boat's tank is full, at least half full, or lower.
+fn Search.gauge(self, node: Node) -> Int {
+  if node.fuel == @allowance.fuel { 2 } else if node.fuel >= @allowance.fuel / 2 { 1 } else { 0 }
+}
+
+// Fuel that there's no time left to burn counts for nothing.
+fn Search.entrant(self, node: Node) -> Entrant {
+  time_left = (@allowance.deadline else @voyage.sea.forecast_end()) - node.fix.time
+  fuel = engine_miles(@voyage, min(node.fuel, time_left))
+  Entrant { point: node.fix.point, handicap: node.handicap, fuel }
+}
+
+fn engine_miles(voyage: Voyage, seconds: Int) -> F64 {
+  voyage.yacht.motor.speed * F64(seconds) / F64(hour)
 }
 
 fn Search.prune(self, entrants: [Entrant], detail: Detail) -> Set<Int> {
@@ -133,12 +182,9 @@ fn Search.fan_out(edit self, fleet: [Node], detail: Detail) {
     for helm in choices(@voyage, node, weather) {
       handicap = node.handicap + if helm == node.helm { 0.0 } else { miles_per_new_helm }
       run = Node { ..node, helm, parent, handicap }
-      if not is_near
-          and sailing.reckon(@voyage.yacht, node.fix, node.tack, helm, weather, seconds)
-            is some(step)
-          and is_in_open_water(@voyage, step, clearing) {
+      if not is_near and estimate(@voyage, run, weather, seconds, clearing) is some(end) {
         open_runs.push(run)
-        estimates.push(run.after(step).entrant())
+        estimates.push(@entrant(end))
       } else {
         @hold(run, clearing)
       }
@@ -146,6 +192,22 @@ fn Search.fan_out(edit self, fleet: [Node], detail: Detail) {
   }
 
   for i in @prune(estimates, detail) { @hold(open_runs[i], none) }
+  while @switched.pop() is some(node) { @hold(node, none) }
+}
+
+// Returns about where a boat will be in some seconds, if it stays in open water.
+fn estimate(voyage: Voyage, run: Node, weather: Weather, seconds: Int, clearing: Window?) -> Node? {
+  var node = run
+  loop {
+    left = run.fix.time + seconds - node.fix.time
+    held = node.seconds_of(left)
+    step = try sailing.reckon(voyage.yacht, node.fix, node.tack, node.helm, weather, held)
+    if not is_in_open_water(voyage, step, clearing) { return none }
+
+    node = node.after(voyage, step)
+    if held == left { return node }
+    node.helm = make_sail(voyage, node.helm, weather)
+  }
 }
 
 // Returns the weather where a boat is, halfway through the time that it will hold its next helm.
@@ -177,42 +239,109 @@ fn Search.hold(edit self, first: Node, clearing: Window?) {
     if @arrival is some(best) and best.fix.time <= node.fix.time { return }
 
     end = min(sailing.end_of_step(@hour_start, node.fix.time), @hour_end)
-    seconds = end - node.fix.time
+    seconds = node.seconds_of(end - node.fix.time)
 
     // A boat may arrive, even if the rest of the step would leave the forecast or hit the quay.
-    step = @voyage.sail_to_shift(node.fix, node.tack, node.helm, seconds) else {
+    var step = @voyage.sail_to_shift(node.fix, node.tack, node.helm, seconds) else {
       weather = weather_ahead(@voyage, node.fix, seconds)
-      estimate = sailing.reckon(@voyage.yacht, node.fix, node.tack, node.helm, weather, seconds)
-      if estimate is some(run) { @try_to_arrive(node, run) }
+      reckoned = sailing.reckon(@voyage.yacht, node.fix, node.tack, node.helm, weather, seconds)
+      if reckoned is some(run) { @try_to_arrive(node, run) }
       return
     }
 
     @try_to_arrive(node, step)
+    if node.helm is :motor(_) {
+      step = motored_part(@voyage, node, step) else {
+        if node.is_running { @stop_engine(node) }
+        return
+      }
+    }
+
     is_clear = stays_in(clearing, step)
     if not is_clear {
       @voyage.check(step) catch _ { return }
     }
 
-    node = node.after(step)
-    if node.fix.time < end { continue }
+    node = node.after(@voyage, step)
+    if node.fix.time < end {
+      if node.is_running { return @stop_engine(node) }
+      continue
+    }
 
     node.is_inshore = not is_clear and @voyage.is_near_land(node.fix.point, inshore_miles)
     must_stop = node.fix.time == @hour_end or is_approaching(@voyage, node.fix)
     if must_stop or node.is_inshore { @wait(node) }
     if must_stop { return }
+    if node.is_running and node.fuel == 0 { return @stop_engine(node) }
   }
 }
 
-fn Node.after(self, step: Step) -> Node {
-  Node {
-    ..self,
-    fix: step.to,
-    tack: step.tack,
-    handicap: @handicap + if step.turn is none { 0.0 } else { miles_per_turn },
+// Returns as much of a step as may be motored. The engine is only started for a whole step, which
+// is as long as its shortest run, or for what's left of the forecast.
+fn motored_part(voyage: Voyage, node: Node, step: Step) -> Step? {
+  if not node.is_running {
+    is_long_enough = step.to.time == min(node.fix.time + step_seconds, voyage.sea.forecast_end())
+    return if is_long_enough and voyage.may_motor(step) { step } else { none }
+  }
+
+  if voyage.may_motor(step) { return step }
+
+  // The engine may have to run to the very edge of a calm, for the sails to catch the wind.
+  var longest: Step? = none, low = 0, high = step.to.time - node.fix.time
+  while high - low > stop_within {
+    middle = (low + high) / 2
+    shorter = voyage.sail_blind(node.fix, node.tack, node.helm, middle)
+    if shorter is some(part) and voyage.may_motor(part) {
+      (longest, low) = (shorter, middle)
+    } else {
+      high = middle
+    }
+  }
+
+  longest
+}
+
+// The boat sails on for the rest of the hour.
+fn Search.stop_engine(edit self, node: Node) {
+  weather = weather_ahead(@voyage, node.fix, @hour_end - node.fix.time)
+  @switch(node, [make_sail(@voyage, node.helm, weather)])
+}
+
+fn Search.switch(edit self, node: Node, helms: [Helm]) {
+  parent = @history.size
+  @history.push(node)
+  for helm in helms {
+    @switched.push(Node { ..node, helm, parent, handicap: node.handicap + miles_per_new_helm })
   }
 }
 
-fn Node.entrant(self) -> Entrant { Entrant { point: @fix.point, handicap: @handicap } }
+// Returns the helm that gains the most under sail along the heading that was being motored.
+fn make_sail(voyage: Voyage, motored: Helm, weather: Weather) -> Helm {
+  :motor(heading) = motored else panic("only an engine stops")
+  eye = weather.wind.times(-1.0).bearing()
+  (beat, _) = voyage.yacht.best_angles(weather.wind.length())
+  helms = [heading, heading_of(eye - beat), heading_of(eye + beat)].map(way => Helm.steer(way))
+  ahead = Vector.toward(F64(heading))
+  helms.max_by(helm => sailing.velocity(voyage.yacht, helm, weather).dot(ahead))
+    else panic("there are three")
+}
+
+// Returns how many of some seconds the boat has the fuel to hold its helm for.
+fn Node.seconds_of(self, seconds: Int) -> Int {
+  if @helm is :motor(_) { min(seconds, @fuel) } else { seconds }
+}
+
+fn Node.after(self, voyage: Voyage, step: Step) -> Node {
+  var node = Node { ..self, fix: step.to, tack: step.tack, is_running: step.helm is :motor(_) }
+  if step.turn is not none { node.handicap += miles_per_turn }
+  if node.is_running {
+    seconds = step.to.time - step.from.time
+    node.fuel -= seconds
+    node.handicap += share_for_motoring * engine_miles(voyage, seconds)
+  }
+
+  node
+}
 
 fn Search.wait(edit self, node: Node) {
   @waiting[(node.fix.time - @hour_start - 1) / step_seconds].push(node)
@@ -221,7 +350,7 @@ fn Search.wait(edit self, node: Node) {
 // If a step passes the destination, and no boat gets there sooner, this one is the arrival.
 fn Search.try_to_arrive(edit self, from: Node, step: Step) {
   last = arriving_step(@voyage, from, step) else return
-  node = from.after(last)
+  node = from.after(@voyage, last)
   if @arrival is some(best) and (best.fix.time, best.handicap) <= (node.fix.time, node.handicap) {
     return
   }
@@ -247,7 +376,7 @@ fn choices(voyage: Voyage, node: Node, weather: Weather) -> List<Helm> {
   var helms: List<Helm> = [node.helm]
   helms.push_unique(:heave_to)
   for bearing in [
-    course_to_steer(voyage, node.fix, weather),
+    course_to_steer(voyage, node.fix, weather, heading => :steer(heading)),
     eye - beat,
     eye + beat,
     eye - run,
@@ -256,16 +385,43 @@ fn choices(voyage: Voyage, node: Node, weather: Weather) -> List<Helm> {
     helms.push_unique(:steer(heading_of(bearing)))
   }
 
-  for heading in 0..360 by fan_degrees { helms.push_unique(:steer(heading)) }
+  for heading in fan { helms.push_unique(:steer(heading)) }
+  if node.fuel == 0 or not voyage.may_motor_between(node.fix, node.fix) {
+    if node.helm is :motor(_) { _ = helms.remove(0) }
+    return helms
+  }
+
+  // At the start, even an engine that's slower than the sails may save drifting through a turn.
+  for heading in [course_to_motor(voyage, node.fix, weather)] + fan {
+    if node.parent is none or is_faster_by_engine(voyage, heading, weather) {
+      helms.push_unique(:motor(heading))
+    }
+  }
+
   helms
 }
 
+fn is_faster_by_engine(voyage: Voyage, heading: Heading, weather: Weather) -> Bool {
+  speed_under(voyage, :steer(heading), weather) < voyage.yacht.motor.speed
+}
+
+fn speed_under(voyage: Voyage, helm: Helm, weather: Weather) -> F64 {
+  sailing.velocity(voyage.yacht, helm, weather).minus(weather.current).length()
+}
+
+fn course_to_motor(voyage: Voyage, fix: Fix, weather: Weather) -> Heading {
+  heading_of(course_to_steer(voyage, fix, weather, heading => :motor(heading)))
+}
+
 // Returns the bearing to steer for the destination, allowing for the current across the way.
-fn course_to_steer(voyage: Voyage, fix: Fix, weather: Weather) -> F64 {
+fn course_to_steer(
+  voyage: Voyage,
+  fix: Fix,
+  weather: Weather,
+  helm_for: fn(Heading) -> Helm,
+) -> F64 {
   bearing = fix.point.offset_to(voyage.goal(fix.point), fix.point.narrowing()).bearing()
-  speed = sailing.velocity(voyage.yacht, :steer(heading_of(bearing)), weather)
-    .minus(weather.current)
-    .length()
+  speed = speed_under(voyage, helm_for(heading_of(bearing)), weather)
   set = Vector.toward(bearing).cross(weather.current)
   if set.abs() < speed { bearing - (set / speed).asin().to_degrees() } else { bearing }
 }

@@ -144,7 +144,7 @@ static inline double miles_between(passage_Position a, passage_Position b) {
 
 typedef struct {
   bool went_aground, was_on_wrong_tack, had_a_wrong_turn;
-  double most_wind;
+  double most_wind, most_wind_under_engine;
 
   // The most by which the wind passes its leg's `peak_wind`.
   double over_a_peak;
@@ -163,8 +163,10 @@ static inline bool is_over_the_other_side(double angle, passage_TackOrNone tack)
 }
 
 // A leg begins with a turn just when it changes the boat's tack. That's a tack if the wind is then
-// forward of the beam, and a gybe otherwise. Within a degree of the beam, either will do.
+// forward of the beam, and a gybe otherwise. Within a degree of the beam, either will do. Under
+// engine the boat has no tack, so there's no turn then or just after.
 static inline bool has_the_right_turn(const World *world, const passage_Leg *leg, passage_TackOrNone before) {
+  if (leg->helm.kind == passage_Helm_motor) return !leg->tack.is_some && !leg->turn.is_some;
   if (!before.is_some) return !leg->turn.is_some;
   if (!leg->tack.is_some) return false;
   if (leg->tack.value == before.value) return !leg->turn.is_some;
@@ -201,6 +203,11 @@ static inline Log steer(const World *world, const passage_Route *route) {
         ground.north += speed * cos(leg->helm.steer * RADIANS);
       } else {
         last_trimmed = time;
+      }
+      if (leg->helm.kind == passage_Helm_motor) {
+        ground.east += world->request.engine.value.speed * sin(leg->helm.motor * RADIANS);
+        ground.north += world->request.engine.value.speed * cos(leg->helm.motor * RADIANS);
+        log.most_wind_under_engine = fmax(log.most_wind_under_engine, wind.strength);
       }
       if (time - last_trimmed > log.overdue) log.overdue = time - last_trimmed;
 
@@ -284,6 +291,25 @@ static inline bool adds_up(const passage_Route *route) {
          route->tacks == tacks && route->gybes == gybes;
 }
 
+// The motored legs add up to the route's figure, and are within the engine's fuel and wind. Only the
+// last run may be under ten minutes.
+static inline bool spares_the_engine(const World *world, const passage_Route *route, Log log) {
+  passage_Engine engine = world->request.engine.is_some ? world->request.engine.value : (passage_Engine){0};
+  int64_t total = 0, run = 0;
+  for (size_t i = 0; i < route->legs.size; i++) {
+    const passage_Leg *leg = &route->legs.data[i];
+    if (leg->helm.kind != passage_Helm_motor) {
+      if (0 < run && run < 600) return false;
+      run = 0;
+      continue;
+    }
+    if (leg->peak_wind > engine.max_wind) return false;
+    run += leg->to.time - leg->from.time, total += leg->to.time - leg->from.time;
+  }
+  return total == route->engine_seconds && total <= engine.fuel_seconds &&
+         log.most_wind_under_engine <= engine.max_wind + ROUNDING_KNOTS;
+}
+
 // Prints each rule that a route breaks.
 static inline bool keeps_the_rules(const char *name, const World *world, const passage_Route *route) {
   Log log = steer(world, route);
@@ -296,6 +322,7 @@ static inline bool keeps_the_rules(const char *name, const World *world, const p
     kept = false, printf("%s: is on the wrong tack for %d seconds\n", name, (int)log.overdue);
   if (log.stray > 0.05) kept = false, printf("%s: strays %.3f miles\n", name, log.stray);
   if (!adds_up(route)) kept = false, printf("%s: has figures that don't add up\n", name);
+  if (!spares_the_engine(world, route, log)) kept = false, printf("%s: misuses the engine\n", name);
   double lost = offing_lost(world, route);
   if (lost > ROUNDING_MILES) kept = false, printf("%s: comes %.4f miles inside its offing\n", name, lost);
   return kept;

@@ -1,0 +1,144 @@
+// The owner's cases for an engine. Each route has to keep the rules when its headings are steered.
+
+#include "waters.h"
+
+static passage_Flow northerly(double knots) { return toward(180, knots); }
+
+// Thirty miles to the east, with ten hours of fuel.
+static World with_an_engine(passage_Flow wind) {
+  World world = waters(60, 48, 0);
+  free(world.wind.flows.data);
+  world.wind.frames = 49;
+  world.wind = steady(world.wind, wind);
+  world.request.from = place(-15, 0), world.request.to = place(15, 0);
+  world.request.engine = (passage_EngineOrNone){true, {.speed = 6, .fuel_seconds = 10 * HOUR, .max_wind = 8}};
+  return world;
+}
+
+static World becalmed(void) { return with_an_engine(northerly(0)); }
+
+static World in_weather(Weather *wind, int64_t nodes) {
+  World world = becalmed();
+  free(world.wind.flows.data);
+  world.wind.rows = world.wind.columns = nodes;
+  world.wind = filled(world.wind, wind);
+  return world;
+}
+
+static World with_fuel(double hours, World world) {
+  world.request.engine.value.fuel_seconds = lround(hours * HOUR);
+  return world;
+}
+
+static World motoring_in(double knots, World world) {
+  world.request.engine.value.max_wind = knots;
+  return world;
+}
+
+static World twice_as_far(World world) {
+  world.request.from = place(-30, 0), world.request.to = place(30, 0);
+  return world;
+}
+
+typedef struct {
+  int kind;
+  double hours, engine_hours, miles_to_go;
+  int64_t turns;
+} Figures;
+
+static Figures figures_of(const char *name, const World *world, const passage_Outcome *outcome) {
+  const passage_Route *route = route_of(outcome);
+  if (!route) return (Figures){.kind = outcome->kind};
+
+  Figures made = {outcome->kind, (double)(route->end.time - route->start.time) / HOUR, (double)route->engine_seconds / HOUR,
+                  route->miles_to_go, route->tacks + route->gybes};
+  printf("%s: takes %.2f h, %.2f under engine, with %.2f miles to go\n", name, made.hours, made.engine_hours, made.miles_to_go);
+  EXPECT(keeps_the_rules(name, world, route));
+  return made;
+}
+
+static Figures planned(const char *name, World world) {
+  passage_Plan plan = plan_in(&world);
+  Figures made = figures_of(name, &world, &plan.passages.data[0].outcome);
+  passage_drop_Plan(&plan);
+  free_world(&world);
+  return made;
+}
+
+static bool arrives_after(double least, double most, Figures made) {
+  return made.kind == passage_Outcome_arrives && least <= made.hours && made.hours <= most;
+}
+
+static bool is_refused(passage_Engine engine) {
+  World world = becalmed();
+  world.request.engine.value = engine;
+  passage_Sea sea = sea_of(&world);
+  passage_PlanOrProblem plan =
+      passage_plan(&sea, &sloop, &world.request, (passage_IntSlice){&world.departure, 1}, keep_going, NULL);
+  passage_drop_Sea(&sea);
+  free_world(&world);
+  return plan.kind == passage_PlanOrProblem_failed && plan.failed.kind == passage_Problem_bad_request &&
+         plan.failed.bad_request.kind == passage_RequestFault_bad_engine;
+}
+
+static void a_flat_calm(void) {
+  Figures made = planned("a calm", becalmed());
+  EXPECT(arrives_after(4.95, 5.05, made) && made.engine_hours == made.hours && made.turns == 0);
+  made = planned("a calm with short fuel", with_fuel(3, becalmed()));
+  EXPECT(made.kind == passage_Outcome_outlasts_forecast && 11.95 <= made.miles_to_go && made.miles_to_go <= 12.1);
+  made = planned("a calm with no fuel", with_fuel(0, becalmed()));
+  EXPECT(made.kind == passage_Outcome_outlasts_forecast && fabs(made.miles_to_go - 30) < 0.005);
+
+  passage_Engine bad[] = {{0, HOUR, 8}, {21, HOUR, 8}, {NAN, HOUR, 8}, {6, -1, 8}, {6, HOUR, -1}, {6, HOUR, NAN}};
+  for (size_t i = 0; i < COUNT(bad); i++) EXPECT(is_refused(bad[i]));
+}
+
+static void a_good_breeze(void) {
+  Figures made = planned("a beat", with_an_engine(toward(270, 14)));
+  EXPECT(arrives_after(7.515, 7.525, made) && made.engine_hours == 0);
+  made = planned("a beat that may be motored", motoring_in(15, with_an_engine(toward(270, 14))));
+  EXPECT(arrives_after(4.95, 5.05, made) && made.engine_hours == made.hours);
+  made = planned("a reach that may be motored", motoring_in(15, with_an_engine(northerly(14))));
+  EXPECT(arrives_after(4.285, 4.295, made) && made.engine_hours == 0);
+  made = planned("a near gale", motoring_in(40, with_an_engine(toward(270, 30))));
+  EXPECT(made.kind == passage_Outcome_too_windy_to_start);
+}
+
+static passage_Flow dying_breeze(double hour, double latitude, double longitude) {
+  (void)latitude, (void)longitude;
+  return northerly(hour < 6.5 ? 6 : 2);
+}
+
+static void fuel_is_saved_for_lighter_airs(void) {
+  EXPECT(arrives_after(13.9, 14.3, planned("a dying breeze", with_fuel(4, twice_as_far(in_weather(dying_breeze, 2))))));
+}
+
+static World in_a_north_going_current(World world, double west, double south, double east) {
+  world.current = steady(world.wind, toward(0, 1));
+  add_land(&world, 4, (passage_Position[]){place(west, south), place(east, south), place(east, 70), place(west, 70)});
+  return world;
+}
+
+static World off_a_lee_shore(World world) { return in_a_north_going_current(world, -70, 3, 70); }
+
+static void a_calm_and_a_current(void) {
+  EXPECT(arrives_after(5.0, 5.2, planned("a set toward land", off_a_lee_shore(becalmed()))));
+  EXPECT(planned("the same with short fuel", with_fuel(2, off_a_lee_shore(becalmed()))).kind == passage_Outcome_no_safe_route);
+  EXPECT(planned("a wall", in_a_north_going_current(becalmed(), -1, -70, 1)).kind == passage_Outcome_no_way_by_water);
+}
+
+// Five minutes is too short a run, unless it ends the route.
+static void a_light_beat(void) {
+  EXPECT(arrives_after(9.65, 9.95, planned("a light beat", with_fuel(1, with_an_engine(toward(270, 7))))));
+  Figures sailed = planned("the same with no fuel", with_fuel(0, with_an_engine(toward(270, 7))));
+  EXPECT(arrives_after(10.915, 10.925, sailed));
+  EXPECT(arrives_after(0, sailed.hours, planned("the same with 5 minutes", with_fuel(5.0 / 60, with_an_engine(toward(270, 7))))));
+}
+
+int main(void) {
+  a_flat_calm();
+  a_good_breeze();
+  fuel_is_saved_for_lighter_airs();
+  a_calm_and_a_current();
+  a_light_beat();
+}
