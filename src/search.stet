@@ -44,6 +44,10 @@ const share_for_motoring = 0.01
 // The engine is stopped within this many seconds of the wind passing its limit.
 const stop_within = 20
 
+// Between the hours, a boat only thinks again about its engine once the wind has changed by this
+// many knots.
+const marked_change = 1.5
+
 // What a search may use. With no fuel the boat only sails, and the search is given up at
 // `deadline`.
 pub data Allowance { fuel: Int, deadline: Int? }
@@ -197,16 +201,17 @@ fn Search.fan_out(edit self, fleet: [Node], detail: Detail) {
 
 // Returns about where a boat will be in some seconds, if it stays in open water.
 fn estimate(voyage: Voyage, run: Node, weather: Weather, seconds: Int, clearing: Window?) -> Node? {
-  var node = run
+  var node = run, felt = weather
   loop {
     left = run.fix.time + seconds - node.fix.time
     held = node.seconds_of(left)
-    step = try sailing.reckon(voyage.yacht, node.fix, node.tack, node.helm, weather, held)
+    step = try sailing.reckon(voyage.yacht, node.fix, node.tack, node.helm, felt, held)
     if not is_in_open_water(voyage, step, clearing) { return none }
 
     node = node.after(voyage, step)
     if held == left { return node }
-    node.helm = make_sail(voyage, node.helm, weather)
+    felt = weather_ahead(voyage, node.fix, left - held)
+    node.helm = make_sail(voyage, node.helm, felt)
   }
 }
 
@@ -234,7 +239,7 @@ fn stays_in(clearing: Window?, step: Step) -> Bool {
 // Sails a boat under its helm as far as it can go this hour, and leaves it waiting wherever it may
 // change course.
 fn Search.hold(edit self, first: Node, clearing: Window?) {
-  var node = first
+  var node = first, noted = motoring_wind(@voyage, first)
   while node.fix.time < @hour_end {
     if @arrival is some(best) and best.fix.time <= node.fix.time { return }
 
@@ -273,7 +278,30 @@ fn Search.hold(edit self, first: Node, clearing: Window?) {
     if must_stop or node.is_inshore { @wait(node) }
     if must_stop { return }
     if node.is_running and node.fuel == 0 { return @stop_engine(node) }
+    if not node.is_inshore { @think_again(node, edit noted) }
   }
+}
+
+// The edge of a calm can come at any time. So if the wind has changed since it was `noted`, another
+// boat goes on from here with the engine started, or stopped.
+fn Search.think_again(edit self, node: Node, edit noted: F64?) {
+  knots = motoring_wind(@voyage, node) else return
+  rise = knots - (noted else F64.infinity())
+  if node.is_running and rise >= marked_change {
+    @stop_engine(node)
+  } else if not node.is_running and rise <= -marked_change {
+    @start_engine(node)
+  } else {
+    return
+  }
+
+  noted = knots
+}
+
+// Returns the knots of wind where a boat is, if it could motor there.
+fn motoring_wind(voyage: Voyage, node: Node) -> F64? {
+  if node.fuel == 0 or not voyage.may_motor_between(node.fix, node.fix) { return none }
+  wind.knots(voyage.sea.wind.strength_at(node.fix.time, node.fix.point))
 }
 
 // Returns as much of a step as may be motored. The engine is only started for a whole step, which
@@ -301,6 +329,15 @@ fn motored_part(voyage: Voyage, node: Node, step: Step) -> Step? {
   longest
 }
 
+// The boat motors on as it was heading, or for the destination.
+fn Search.start_engine(edit self, node: Node) {
+  weather = weather_ahead(@voyage, node.fix, @hour_end - node.fix.time)
+  var headings: List<Heading> = [course_to_motor(@voyage, node.fix, weather)]
+  if node.helm is :steer(heading) { headings.push_unique(heading) }
+  headings.retain(way => is_faster_by_engine(@voyage, way, weather))
+  @switch(node, headings.map(way => Helm.motor(way)))
+}
+
 // The boat sails on for the rest of the hour.
 fn Search.stop_engine(edit self, node: Node) {
   weather = weather_ahead(@voyage, node.fix, @hour_end - node.fix.time)
@@ -320,10 +357,15 @@ fn make_sail(voyage: Voyage, motored: Helm, weather: Weather) -> Helm {
   :motor(heading) = motored else panic("only an engine stops")
   eye = weather.wind.times(-1.0).bearing()
   (beat, _) = voyage.yacht.best_angles(weather.wind.length())
-  helms = [heading, heading_of(eye - beat), heading_of(eye + beat)].map(way => Helm.steer(way))
+  helms: List<Helm> = [
+    :heave_to,
+    :steer(heading),
+    :steer(heading_of(eye - beat)),
+    :steer(heading_of(eye + beat)),
+  ]
   ahead = Vector.toward(F64(heading))
   helms.max_by(helm => sailing.velocity(voyage.yacht, helm, weather).dot(ahead))
-    else panic("there are three")
+    else panic("there are four")
 }
 
 // Returns how many of some seconds the boat has the fuel to hold its helm for.
@@ -386,7 +428,7 @@ fn choices(voyage: Voyage, node: Node, weather: Weather) -> List<Helm> {
   }
 
   for heading in fan { helms.push_unique(:steer(heading)) }
-  if node.fuel == 0 or not voyage.may_motor_between(node.fix, node.fix) {
+  if motoring_wind(voyage, node) is none {
     if node.helm is :motor(_) { _ = helms.remove(0) }
     return helms
   }

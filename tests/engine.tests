@@ -91,3 +91,10 @@ test "a cancel at any call of either search is the last, and fails the call" {
     expect calls == last_call
   }
 }
+
+test "the engine is started between the hours, when the wind falls within its limit" {
+  // A headwind falls to 8 knots after 20 minutes.
+  falling = forecast(60, 60, 3, (hour, _, _) => wind_from(90.0, max(9.0 - 3.0 * hour, 6.0)))
+  found = route_of(leave(open_sea(falling), east_by(each(6.0, 14.0), diesel(9.0))))
+  expect found.legs.first_where(leg => leg.helm is :motor(_))?.from.time == midnight + 1200
+}

@@ -104,12 +104,20 @@ static void a_good_breeze(void) {
   EXPECT(made.kind == passage_Outcome_too_windy_to_start);
 }
 
+static passage_Flow belt_of_calm(double hour, double latitude, double longitude) {
+  (void)hour, (void)latitude;
+  return northerly(place(9.5, 0).longitude < longitude && longitude < place(20.5, 0).longitude ? 0 : 6);
+}
+
 static passage_Flow dying_breeze(double hour, double latitude, double longitude) {
   (void)latitude, (void)longitude;
   return northerly(hour < 6.5 ? 6 : 2);
 }
 
 static void fuel_is_saved_for_lighter_airs(void) {
+  EXPECT(arrives_after(12.15, 12.5, planned("a belt of calm", with_fuel(2, twice_as_far(in_weather(belt_of_calm, 121))))));
+  Figures made = planned("the same with short fuel", with_fuel(1.5, twice_as_far(in_weather(belt_of_calm, 121))));
+  EXPECT(made.kind == passage_Outcome_outlasts_forecast);
   EXPECT(arrives_after(13.9, 14.3, planned("a dying breeze", with_fuel(4, twice_as_far(in_weather(dying_breeze, 2))))));
 }
 

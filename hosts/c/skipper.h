@@ -198,7 +198,8 @@ static inline Log steer(const World *world, const passage_Route *route) {
         double angle = remainder(atan2(-east, -north) / RADIANS - leg->helm.steer, 360);
         double speed = boat_speed(fabs(angle), hypot(east, north));
         if (speed > 1 && fabs(angle) < 160) log.was_on_wrong_tack |= is_over_the_other_side(angle, leg->tack);
-        if (!is_over_the_other_side(angle, leg->tack)) last_trimmed = time;
+        // A dead calm is over neither side.
+        if (hypot(east, north) == 0 || !is_over_the_other_side(angle, leg->tack)) last_trimmed = time;
         ground.east += speed * sin(leg->helm.steer * RADIANS);
         ground.north += speed * cos(leg->helm.steer * RADIANS);
       } else {
