@@ -19,7 +19,7 @@ pub table Detail | sectors: Size | patches_across: Size | winners: Size {
   coarse         | 60            | 4                    | 1
   fine           | 360           | 10                   | 1
   coarse_by_fuel | 36            | 3                    | 3
-  fine_by_fuel   | 180           | 5                    | 5
+  fine_by_fuel   | 160           | 4                    | 5
 }
 
 const corners = [

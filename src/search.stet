@@ -300,7 +300,12 @@ fn Search.think_again(edit self, node: Node, edit noted: F64?) {
 
 // Returns the knots of wind where a boat is, if it could motor there.
 fn motoring_wind(voyage: Voyage, node: Node) -> F64? {
-  if node.fuel == 0 or not voyage.may_motor_between(node.fix, node.fix) { return none }
+  if node.fuel == 0 { return none }
+
+  // Too little fuel for a whole run can only end the route.
+  is_short = node.fuel < step_seconds and not node.is_running
+  if is_short and not is_approaching(voyage, node.fix) { return none }
+  if not voyage.may_motor_between(node.fix, node.fix) { return none }
   wind.knots(voyage.sea.wind.strength_at(node.fix.time, node.fix.point))
 }
 
@@ -334,7 +339,7 @@ fn Search.start_engine(edit self, node: Node) {
   weather = weather_ahead(@voyage, node.fix, @hour_end - node.fix.time)
   var headings: List<Heading> = [course_to_motor(@voyage, node.fix, weather)]
   if node.helm is :steer(heading) { headings.push_unique(heading) }
-  headings.retain(way => is_faster_by_engine(@voyage, way, weather))
+  headings.retain(way => speed_under(@voyage, :steer(way), weather) < @voyage.yacht.motor.speed)
   @switch(node, headings.map(way => Helm.motor(way)))
 }
 
@@ -433,18 +438,18 @@ fn choices(voyage: Voyage, node: Node, weather: Weather) -> List<Helm> {
     return helms
   }
 
-  // At the start, even an engine that's slower than the sails may save drifting through a turn.
   for heading in [course_to_motor(voyage, node.fix, weather)] + fan {
-    if node.parent is none or is_faster_by_engine(voyage, heading, weather) {
+    // Where the sails give nothing, the engine takes their place. Heaving to is still a choice.
+    speed = speed_under(voyage, :steer(heading), weather)
+    if speed == 0.0 { helms.retain(helm => helm != :steer(heading)) }
+
+    // At the start, even an engine that's slower than the sails may save drifting through a turn.
+    if speed < voyage.yacht.motor.speed or node.parent is none {
       helms.push_unique(:motor(heading))
     }
   }
 
   helms
-}
-
-fn is_faster_by_engine(voyage: Voyage, heading: Heading, weather: Weather) -> Bool {
-  speed_under(voyage, :steer(heading), weather) < voyage.yacht.motor.speed
 }
 
 fn speed_under(voyage: Voyage, helm: Helm, weather: Weather) -> F64 {

@@ -5,7 +5,13 @@ set -eu
 # It has its own build, since the scripts may run side by side.
 lib=dist/for-engine
 stet build --lib c passage.stet -o $lib
-cc -O2 -Wall -Wextra -Werror -iquote $lib hosts/c/motoring.c $lib/passage_rt.c $lib/libpassage.a \
-  -pthread -lm -o dist/motoring
+for caller in motoring light_airs; do
+  cc -O2 -Wall -Wextra -Werror -iquote $lib "hosts/c/$caller.c" $lib/passage_rt.c $lib/libpassage.a \
+    -pthread -lm -o "dist/$caller"
+done
 
-dist/motoring
+dist/motoring &
+status=0
+dist/light_airs 0 7 10 11 12 13 14 || status=1
+wait $! || status=1
+exit $status
