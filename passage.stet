@@ -333,6 +333,10 @@ fn ask(keep_going: fn(Progress) -> Bool, progress: Progress) -> Bool { keep_goin
 
 fn showing(passage: Passage) -> Showing? {
   :arrives(found) = passage.outcome else return none
-  peak_wind = found.roughest.peak_wind
-  Showing { departure: passage.departure, arrival: found.end.time, peak_wind }
+  Showing {
+    departure: passage.departure,
+    arrival: found.end.time,
+    peak_wind: found.roughest.peak_wind,
+    engine_seconds: found.engine_seconds,
+  }
 }

@@ -26,7 +26,7 @@ test "waiting for the wind to shift is quicker, though leaving now arrives first
   made =
     plan(open_sea(shifting), sloop(), east_by(21.0), [midnight, hours(4.0), hours(11.0)], _ => true)
   expect made.passages.map(passage => passage.departure) == [midnight, hours(4.0), hours(11.0)]
-  expect made.advice == Advice { soonest: 0, quickest: 1, calmest: 1 }
+  expect made.advice == Advice { soonest: 0, quickest: 1, calmest: 1, thriftiest: 0 }
   expect made.passages[1].outcome.arrival().end.time == hours(7.0)
   expect made.passages[2].outcome is :outlasts_forecast(_)
 }

@@ -48,6 +48,8 @@ spec fn names_the_best(named: Advice, passages: [Passage]) -> Bool {
     and quickest.outcome is :arrives(quick)
     and passages.get(named.calmest) is some(calmest)
     and calmest.outcome is :arrives(calm)
+    and passages.get(named.thriftiest) is some(thriftiest)
+    and thriftiest.outcome is :arrives(thrifty)
     and every other in passages {
       if other.outcome is :arrives(rival) {
         (soon.end.time, soonest.departure) <= (rival.end.time, other.departure)
@@ -55,6 +57,8 @@ spec fn names_the_best(named: Advice, passages: [Passage]) -> Bool {
             <= (rival.end.time - other.departure, other.departure)
           and (calm.roughest.peak_wind, calmest.departure)
             <= (rival.roughest.peak_wind, other.departure)
+          and (thrifty.engine_seconds, thriftiest.departure)
+            <= (rival.engine_seconds, other.departure)
       }
     }
 }

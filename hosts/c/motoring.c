@@ -135,6 +135,40 @@ static void a_calm_and_a_current(void) {
   EXPECT(planned("a wall", in_a_north_going_current(becalmed(), -1, -70, 1)).kind == passage_Outcome_no_way_by_water);
 }
 
+static passage_Flow rising_headwind(double hour, double latitude, double longitude) {
+  (void)latitude, (void)longitude;
+  return toward(270, hour < 6.5 ? 0 : 14);
+}
+
+static void waiting_for_the_wind_saves_fuel(void) {
+  World world = in_weather(rising_headwind, 2);
+  int64_t departures[] = {TONIGHT + 46 * HOUR, TONIGHT + 12 * HOUR, TONIGHT, TONIGHT + 8 * HOUR, TONIGHT + 4 * HOUR};
+  passage_IntSlice all = {departures, COUNT(departures)};
+  passage_Sea sea = sea_of(&world);
+  passage_PlanOrProblem plan = passage_plan(&sea, &sloop, &world.request, all, keep_going, NULL);
+  EXPECT(plan.kind == passage_PlanOrProblem_ok && plan.ok.advice.is_some);
+  Figures made[COUNT(departures)];
+  for (size_t i = 0; i < COUNT(departures); i++) {
+    world.departure = departures[i];
+    made[i] = figures_of("a rising headwind", &world, &plan.ok.passages.data[i].outcome);
+  }
+  EXPECT(made[0].kind == passage_Outcome_outlasts_forecast && made[0].engine_hours == 0);
+  EXPECT(arrives_after(7.515, 7.525, made[1]) && made[1].engine_hours == 0);
+  EXPECT(made[2].kind == passage_Outcome_arrives && 4.95 <= made[2].engine_hours && made[2].engine_hours <= 5.05);
+  EXPECT(arrives_after(7.515, 7.525, made[3]) && made[3].engine_hours == 0);
+  EXPECT(arrives_after(6.2, 6.5, made[4]) && made[4].engine_hours <= 2.58);
+  passage_Advice advice = plan.ok.advice.value;
+  EXPECT(advice.soonest == 2 && advice.quickest == 2 && advice.calmest == 2 && advice.thriftiest == 3);
+  passage_drop_Plan(&plan.ok);
+
+  world.request.engine.is_some = false;
+  plan = passage_plan(&sea, &sloop, &world.request, all, keep_going, NULL);
+  EXPECT(plan.kind == passage_PlanOrProblem_ok && plan.ok.advice.is_some && plan.ok.advice.value.thriftiest == 2);
+  passage_drop_Plan(&plan.ok);
+  passage_drop_Sea(&sea);
+  free_world(&world);
+}
+
 // Five minutes is too short a run, unless it ends the route.
 static void a_light_beat(void) {
   EXPECT(arrives_after(9.65, 9.95, planned("a light beat", with_fuel(1, with_an_engine(toward(270, 7))))));
@@ -148,5 +182,6 @@ int main(void) {
   a_good_breeze();
   fuel_is_saved_for_lighter_airs();
   a_calm_and_a_current();
+  waiting_for_the_wind_saves_fuel();
   a_light_beat();
 }
