@@ -35,7 +35,7 @@ static double least_room(const World *world, const passage_Route *route, int64_t
 
 static int failures;
 
-// The boat follows each route exactly, until the next replan.
+// The boat follows each route exactly, until the next replan, which is given the fuel that's left.
 static void keeps_replanning(int seconds, double hours, double room, const char *name, World world) {
   double least = INFINITY;
   for (bool has_arrived = false; !has_arrived; world.departure += seconds) {
@@ -50,7 +50,12 @@ static void keeps_replanning(int seconds, double hours, double room, const char 
       least = fmin(least, least_room(&world, route, until));
       world.request.from = position_at(route, until);
     }
-    for (size_t i = 0; i < route->legs.size && route->legs.data[i].from.time < until; i++) world.tack = route->legs.data[i].tack;
+    for (size_t i = 0; i < route->legs.size && route->legs.data[i].from.time < until; i++) {
+      const passage_Leg *leg = &route->legs.data[i];
+      world.tack = leg->tack;
+      if (leg->helm.kind == passage_Helm_motor)
+        world.request.engine.value.fuel_seconds -= (leg->to.time < until ? leg->to.time : until) - leg->from.time;
+    }
     passage_drop_Outcome(&outcome);
   }
   printf("%s: passes at %.4f miles\n", name, least);
@@ -77,6 +82,34 @@ static World inside_its_offing(int hours) {
   return world;
 }
 
+static World with_an_engine(int64_t fuel_seconds, World world) {
+  world.request.engine = (passage_EngineOrNone){true, {.speed = 6, .fuel_seconds = fuel_seconds, .max_wind = 8}};
+  return world;
+}
+
+static World becalmed(World world) {
+  free(world.wind.flows.data);
+  world.wind = steady(world.wind, toward(0, 0));
+  return world;
+}
+
+static passage_Flow filling_southerly(double hour, double latitude, double longitude) {
+  (void)latitude, (void)longitude;
+  return toward(0, hour < 0.5 ? 0 : 7);
+}
+
+// The current sets the boat toward the land until the wind comes.
+static World set_inshore(void) {
+  World world = waters(60, 48, 0);
+  free(world.wind.flows.data);
+  world.wind.frames = 49;
+  world.wind = filled(world.wind, filling_southerly), world.current = steady(world.wind, toward(0, 1));
+  add_land(&world, 4, (passage_Position[]){place(-70, 3), place(70, 3), place(70, 70), place(-70, 70)});
+  world.request.offing = 2, world.request.from = place(0, 1.5), world.request.to = place(20, -10);
+  world.tack = (passage_TackOrNone){true, passage_Tack_starboard};
+  return world;
+}
+
 int main(void) {
   keeps_replanning(120, 5, 1.99, "a replan every 2 minutes", off_the_headland(48, -15, 4));
   keeps_replanning(600, 5, 1.99, "a replan every 10 minutes", off_the_headland(48, -15, 4));
@@ -84,5 +117,11 @@ int main(void) {
   replans_once(passage_Outcome_outlasts_forecast, 2, 1.93, "the same with a short forecast", inside_its_offing(2));
   replans_once(passage_Outcome_arrives, 3.3, 0.63, "a narrow way out", in_the_bay(48));
   EXPECT(replans_once(passage_Outcome_outlasts_forecast, 2, 0.63, "the same with a short forecast", in_the_bay(2)) < 9);
+
+  keeps_replanning(600, 5.6, 1.99, "a replan every 10 minutes under engine",
+                   with_an_engine(6 * HOUR, becalmed(off_the_headland(48, -15, 4))));
+  replans_once(passage_Outcome_arrives, 8.775, 1.175, "a set inshore", set_inshore());
+  replans_once(passage_Outcome_arrives, 4.4, 1.49, "the same with an engine", with_an_engine(10 * HOUR, set_inshore()));
+  replans_once(passage_Outcome_arrives, 8.8, 1.49, "the same with 10 minutes of fuel", with_an_engine(600, set_inshore()));
   return failures > 0;
 }
