@@ -4,6 +4,7 @@
 import random { Rng }
 import ../passage { replan }
 import ../src/chart { Coast }
+import ../src/engine { Engine }
 import ../src/field { Flow, Grid }
 import ../src/geo { Position }
 import ../src/invented { midnight }
@@ -71,5 +72,33 @@ test "an absurd request never crashes, and any route that it gets keeps the limi
     } else {
       found.end.time == area.end
     }
+  }
+}
+
+test "an absurd engine never crashes, keeps its limits, and never loses an arrival" {
+  set_time_limit(120s)
+  var rng = random.new(each(0..60))
+  area = Grid { ..wild_area(edit rng), south: 50.0, north: 50.05, west: 359.95, east: 360.0 }
+  coast = Coast { points: List.filled_by(rng.below(3), _ => somewhere(edit rng, area)) }
+  current = if rng.below(2) == 0 { some(with_flows(edit rng, area)) } else { none }
+  sea = Sea.new(with_flows(edit rng, area), current, [coast])
+  (from, to, boat) = (somewhere(edit rng, area), somewhere(edit rng, area), wild_boat(edit rng))
+  request = Request { from, to, max_wind: one_of(edit rng, [20.0, F64.infinity()]), offing: 0.1 }
+  given = Engine {
+    speed: one_of(edit rng, [1e-300, 6.0, 20.0]),
+    fuel_seconds: one_of(edit rng, [1, 599, 600, 601, 1500, Int.max_value()]),
+    max_wind: one_of(edit rng, [0.0, 1.5, 15.0, F64.infinity()]),
+  }
+
+  sailed = replan(sea, boat, request, midnight, :port, _ => true) catch problem {
+    expect problem is :bad_request(:bad_start(:on_land) | :bad_destination(:on_land))
+    return
+  }
+
+  outcome = replan(sea, boat, Request { ..request, engine: given }, midnight, :port, _ => true)
+  expect outcome is :arrives(_) or sailed is not :arrives(_)
+  if outcome is :arrives(found) | :outlasts_forecast(found) {
+    expect found.engine_seconds <= given.fuel_seconds
+    expect found.legs.all(leg => leg.helm is not :motor(_) or leg.peak_wind <= given.max_wind)
   }
 }

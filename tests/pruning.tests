@@ -4,8 +4,8 @@ import ../passage { Outcome, plan }
 import ../src/chart { Coast }
 import ../src/geo { Position, Vector }
 import ../src/invented {
-  between, forecast, hours, island, midnight, open_sea, outline, place, point, sloop, steady,
-  wind_from,
+  between, diesel, forecast, hours, island, midnight, open_sea, outline, place, point, sloop,
+  steady, wind_from,
 }
 import ../src/route { Order, Route }
 import ../src/sea { Fix, Sea }
@@ -128,4 +128,24 @@ test "a channel isn't given up because a calm fell while a boat was in it" {
   found =
     fastest(Sea.new(wind, none, winding_channel()), between(place(-30.0, 0.0), place(30.0, 6.0)))
   expect found.end.time < hours(20.0)
+}
+
+test "fuel is kept through a winding channel, for a calm beyond it" {
+  set_time_limit(120s)
+
+  // Motoring would gain a little anywhere, but it takes nearly all of the fuel to cross the calm.
+  wind = forecast(30, 2, 14, (_, east, _) => wind_from(0.0, if east >= 14.0 { 0.0 } else { 7.0 }))
+  request = Request { ..between(place(-4.0, 0.0), place(25.0, 6.0)), engine: diesel(2.0) }
+  expect fastest(Sea.new(wind, none, winding_channel()), request).engine_seconds > 6600
+}
+
+test "fuel is kept for tomorrow, even if it gains only a little more then" {
+  set_time_limit(120s)
+
+  // The sloop reaches at 2.9 knots until hour 5, and at 2.2 from hour 6.
+  wind = forecast(60, 60, 14, (hour, _, _) => wind_from(0.0, if hour <= 5.0 { 4.0 } else { 3.0 }))
+  request = Request { ..between(place(-20.0, 0.0), place(20.0, 0.0)), engine: diesel(3.0) }
+  found = fastest(open_sea(wind), request)
+  expect found.legs.all(leg => leg.helm is not :motor(_) or leg.from.time >= hours(6.0))
+  expect found.engine_seconds > 10_500
 }

@@ -7,7 +7,7 @@ import ../src/chart { Coast }
 import ../src/field { Flow, Grid }
 import ../src/geo { Position, Vector }
 import ../src/invented {
-  between, forecast, hours, island, midnight, place, sloop, steady, wind_from,
+  between, diesel, forecast, hours, island, midnight, place, sloop, steady, wind_from,
 }
 import ../src/rehearsal
 import ../src/route { Route }
@@ -92,6 +92,20 @@ test "the offing is eased around a berth on both sides of a join" {
   request = Request { ..between(place(-0.1 * way, 0.0), place(3.0 * way, 0.0)), offing: 1.0 }
   expect route_in(Sea.new(global(wind, 0, 3600), none, coasts), request).legs.map(leg => leg.helm)
     == route_in(Sea.new(wind, none, coasts), request).legs.map(leg => leg.helm)
+}
+
+test "a boat motors across a join as in a regional forecast, and not through a breeze there" {
+  way = each(1.0, -1.0)
+  wind = regional((_, east, _) => wind_from(0.0, if east == 0.0 { 9.0 } else { 0.0 }))
+  request = Request {
+    ..between(place(-3.0 * way, 0.0), place(3.0 * way, 0.0)),
+    engine: diesel(1.0),
+  }
+
+  found = route_in(Sea.new(global(wind, 0, 3600), none, []), request)
+  expect found.engine_seconds > 0 and found.legs.any(leg => leg.helm is :steer(_))
+  expect found.legs.all(leg => leg.helm is not :motor(_) or leg.peak_wind <= 8.0)
+  expect (found.end.time - route_in(Sea.new(wind, none, []), request).end.time).abs() <= 60
 }
 
 test "a boat goes the long way round the globe if land shuts the short way" {

@@ -1,7 +1,7 @@
 // Draws passages between anchorages on a ragged, tidal coast, while a front passes. Each route has
 // to keep the rules when its headings are steered. So does one that's replanned late in the passage.
 //
-// Its argument is how many passages to draw.
+// Its arguments are how many passages to draw, and how many of those to try with an engine too.
 
 #include "skipper.h"
 
@@ -102,9 +102,29 @@ static void replan_late(int seed, World world, const passage_Route *planned) {
   passage_drop_Outcome(&outcome);
 }
 
+static int motored;
+
+// An engine may be slower than the sails, or have only minutes of fuel. It still costs the boat nothing.
+static void try_an_engine(int seed, World world, const passage_Outcome *sailed) {
+  double speed = between(2, 12), hours = 0.05 * pow(100, drand48()), max_wind = between(8, 28);
+  world.request.engine = (passage_EngineOrNone){true, {speed, hours * HOUR, max_wind}};
+
+  char name[48];
+  snprintf(name, sizeof name, "passage %d, with an engine", seed);
+  passage_Plan plan = plan_in(&world);
+  const passage_Outcome *outcome = &plan.passages.data[0].outcome;
+  const passage_Route *route = route_of(outcome);
+  if (route) failures += !keeps_the_rules(name, &world, route), motored += route->engine_seconds > 0;
+  if (sailed->kind == passage_Outcome_arrives) {
+    EXPECT(outcome->kind == passage_Outcome_arrives);
+    EXPECT(route->engine_seconds > 0 ? route->end.time < sailed->arrives.end.time : route->end.time == sailed->arrives.end.time);
+  }
+  passage_drop_Plan(&plan);
+}
+
 int main(int argc, char **argv) {
-  EXPECT(argc == 2);
-  int passages = atoi(argv[1]), arrivals = 0;
+  EXPECT(argc == 3);
+  int passages = atoi(argv[1]), with_engines = atoi(argv[2]), arrivals = 0;
   for (int seed = 0; seed < passages; seed++) {
     char name[32];
     snprintf(name, sizeof name, "passage %d", seed);
@@ -114,6 +134,7 @@ int main(int argc, char **argv) {
     arrivals += outcome->kind == passage_Outcome_arrives;
     if (route_of(outcome)) failures += !keeps_the_rules(name, &world, route_of(outcome));
     if (outcome->kind == passage_Outcome_arrives) replan_late(seed, world, &outcome->arrives);
+    if (seed < with_engines) try_an_engine(seed, world, outcome);
     passage_drop_Plan(&plan);
     free_world(&world);
   }
@@ -124,4 +145,7 @@ int main(int argc, char **argv) {
 
   printf("%d of %d replans arrive, and %d begin with a turn\n", replans_that_arrive, replans, opening_turns);
   EXPECT(replans_that_arrive == replans && 4 * opening_turns >= replans);
+
+  printf("%d of %d passages with an engine use it\n", motored, with_engines);
+  EXPECT(3 * motored >= with_engines);
 }
