@@ -31,3 +31,6 @@ cat dist/plotter.txt
 grep -q "^Leaving Fri 18:00 arrives" dist/plotter.txt
 grep -q "^Leaving Mon 18:00 outlasts the forecast" dist/plotter.txt
 grep -A1 "^From five miles off the track" dist/plotter.txt | grep -q "arrives"
+grep -q " h under engine$" dist/plotter.txt
+grep -q "  MOTOR " dist/plotter.txt
+grep -q "^  That burns the least fuel" dist/plotter.txt

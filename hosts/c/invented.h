@@ -92,6 +92,13 @@ static const passage_Request crossing = {
     .from = {47.2, -16.0}, .to = {44.0, -23.8}, .max_wind = 25, .offing = 1,
 };
 
+// A ridge of high pressure lies across the crossing's waters, until a northwesterly fills in tomorrow.
+static inline passage_Flow ridge_wind(double hour, double latitude, double longitude) {
+  double across = (latitude - 46.55) * 60 + (longitude + 16.6) * 20;
+  double breeze = 9 * (1 - exp(-across * across / (2 * 14 * 14)));
+  return toward(135, breeze + (13 - breeze) / (1 + exp((22 - hour) / 2)));
+}
+
 enum { CROSSING_ISLANDS = 4 };
 
 static inline void crossing_islands(passage_Coast *coasts, size_t points) {

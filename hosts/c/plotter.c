@@ -1,5 +1,6 @@
 // A small chart plotter. It compares five departures for a crossing, prints the quickest one's legs,
-// and then replans from a position that's off the track.
+// and then replans from a position that's off the track. Then it plans a passage in light airs, with
+// an engine.
 
 #include "invented.h"
 #include <stdio.h>
@@ -31,6 +32,7 @@ static void print_outcome(const passage_Outcome *outcome) {
            (double)(route->end.time - route->start.time) / HOUR, route->miles, (int)route->tacks,
            (int)route->gybes, route->roughest.peak_wind);
     print_time(route->roughest.from.time);
+    if (route->engine_seconds > 0) printf(", %.1f h under engine", (double)route->engine_seconds / HOUR);
     puts("");
     break;
   }
@@ -44,7 +46,7 @@ static void print_outcome(const passage_Outcome *outcome) {
   }
 }
 
-static void print_plan(const passage_Plan *plan) {
+static void print_plan(const passage_Plan *plan, bool has_engine) {
   const passage_Advice *advice = plan->advice.is_some ? &plan->advice.value : NULL;
   for (int64_t i = 0; i < (int64_t)plan->passages.size; i++) {
     printf("Leaving ");
@@ -54,6 +56,7 @@ static void print_plan(const passage_Plan *plan) {
     if (advice && advice->soonest == i) puts("  That arrives first.");
     if (advice && advice->quickest == i) puts("  That's the least time at sea.");
     if (advice && advice->calmest == i) puts("  That has the least wind.");
+    if (advice && advice->thriftiest == i && has_engine) puts("  That burns the least fuel.");
   }
 }
 
@@ -63,6 +66,7 @@ static void print_legs(const passage_Route *route) {
     printf("  ");
     print_time(leg->from.time);
     if (leg->helm.kind == passage_Helm_steer) printf("  steer %03d", (int)leg->helm.steer);
+    else if (leg->helm.kind == passage_Helm_motor) printf("  MOTOR %03d", (int)leg->helm.motor);
     else printf("  heave to ");
     printf("  %5.1f miles  %2.0f kn", leg->miles, leg->peak_wind);
     if (leg->tack.is_some) printf("  %s", leg->tack.value == passage_Tack_port ? "port" : "starboard");
@@ -91,8 +95,8 @@ static bool replan(const passage_Sea *sea, const passage_Route *route) {
   return true;
 }
 
-static passage_SeaOrSeaFault load_sea(void) {
-  passage_Grid wind = filled(crossing_grid, crossing_wind), tide = filled(crossing_grid, crossing_tide);
+static passage_SeaOrSeaFault load_sea(Weather *weather) {
+  passage_Grid wind = filled(crossing_grid, weather), tide = filled(crossing_grid, crossing_tide);
   passage_Coast coasts[CROSSING_ISLANDS];
   crossing_islands(coasts, 400);
   passage_SeaOrSeaFault sea = passage_Sea_new(&wind, (passage_GridOrNone){true, tide},
@@ -105,8 +109,35 @@ static passage_SeaOrSeaFault load_sea(void) {
   return sea;
 }
 
+// About 90 miles through the ridge, with fuel for five hours.
+static bool plan_with_an_engine(void) {
+  passage_SeaOrSeaFault sea = load_sea(ridge_wind);
+  if (sea.kind != passage_SeaOrSeaFault_ok) return false;
+
+  passage_Request request = {
+      .from = crossing.from, .to = {46.0, -17.3}, .max_wind = 25, .offing = 1,
+      .engine = {true, {.speed = 6, .fuel_seconds = 5 * HOUR, .max_wind = 8}},
+  };
+  int64_t departures[] = {TONIGHT, TONIGHT + 12 * HOUR, TONIGHT + 24 * HOUR};
+  passage_PlanOrProblem plan = passage_plan(&sea.ok, &sloop, &request,
+                                            (passage_IntSlice){departures, COUNT(departures)},
+                                            show_progress, NULL);
+  fputc('\n', stderr);
+  passage_drop_Sea(&sea.ok);
+  if (plan.kind != passage_PlanOrProblem_ok) return false;
+
+  puts("\nIn light airs, with fuel for 5 hours:");
+  print_plan(&plan.ok, true);
+  if (plan.ok.advice.is_some) {
+    puts("\nThe passage that arrives first:");
+    print_legs(&plan.ok.passages.data[plan.ok.advice.value.soonest].outcome.arrives);
+  }
+  passage_drop_Plan(&plan.ok);
+  return true;
+}
+
 int main(void) {
-  passage_SeaOrSeaFault sea = load_sea();
+  passage_SeaOrSeaFault sea = load_sea(crossing_wind);
   if (sea.kind != passage_SeaOrSeaFault_ok) {
     fprintf(stderr, "The forecast or the chart was refused.\n");
     return 1;
@@ -120,7 +151,7 @@ int main(void) {
   fputc('\n', stderr);
   bool succeeded = plan.kind == passage_PlanOrProblem_ok;
   if (succeeded) {
-    print_plan(&plan.ok);
+    print_plan(&plan.ok, false);
     if (plan.ok.advice.is_some) {
       const passage_Route *route = &plan.ok.passages.data[plan.ok.advice.value.quickest].outcome.arrives;
       puts("\nThe quickest passage:");
@@ -131,6 +162,7 @@ int main(void) {
   }
 
   passage_drop_Sea(&sea.ok);
+  succeeded = succeeded && plan_with_an_engine();
   if (!succeeded) fprintf(stderr, "The request was refused.\n");
   return !succeeded;
 }
