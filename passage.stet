@@ -80,6 +80,19 @@ export fn plan(
     }
   }
 
+  // Each departure is searched under sail. An engine never loses that arrival, or makes it later.
+  claim if succeeds {
+    every i in 0..result.passages.size {
+      if was_searched(result.passages[i].outcome) { sail(passage: i) returned _ }
+    }
+  }
+
+  claim if succeeds {
+    every sail(_, _, passage, _, _, _) returned sailed {
+      result.passages.get(passage) is some(given) and is_no_worse(given.outcome, sailed.0)
+    }
+  }
+
   // There's advice whenever a passage arrives, and it names the best ones.
   claim if succeeds {
     (result.advice is not none) == result.passages.any(passage => passage.outcome is :arrives(_))
@@ -124,6 +137,16 @@ export fn replan(
     Voyage.new(sea, boat, request) returns asked and is_truthful(result, asked, now)
   }
 
+  // The way is searched under sail. An engine never loses that arrival, or makes it later.
+  claim if succeeds and was_searched(result) { sail returned _ }
+  claim if succeeds {
+    every sail(_, _, _, _, _, _) returned sailed {
+      if sailed.0 is :arrives(kept) {
+        result is :arrives(found) and found.end.time <= kept.end.time
+      }
+    }
+  }
+
   // A route that holds off is only passed over if it doesn't arrive, and an eased one does.
   claim if succeeds {
     every hold_off(_, _, _, _) returned held {
@@ -163,7 +186,7 @@ fn hold_off(voyage: Voyage, now: Int, tack: Tack?, keep_going: fn(Progress) -> B
     return none
   }
 
-  (sailed, _) = find_route(voyage, held, search.under_sail, 0, start, tack, keep_going)
+  (sailed, _) = sail(voyage, held, 0, start, tack, keep_going)
   outcome = try_engine(voyage, held, sailed, 0, start, tack, keep_going)
   if outcome is :no_safe_route { none } else { outcome }
 }
@@ -186,14 +209,29 @@ fn depart(
   if refusal(voyage, start) is some(outcome) { return outcome }
   if is_shut == true { return :no_way_by_water }
 
-  (sailed, progress) =
-    find_route(voyage, voyage, search.under_sail, passage, start, tack, keep_going)
+  (sailed, progress) = sail(voyage, voyage, passage, start, tack, keep_going)
   if sailed is not :arrives(_) and is_shut is none {
     is_shut = waterway.is_shut(voyage, () => report(keep_going, progress))
   }
 
   if is_shut == true { return :no_way_by_water }
   try_engine(voyage, voyage, sailed, passage, start, tack, keep_going)
+}
+
+// Searches as if the boat had no engine.
+fn sail(
+  voyage: Voyage,
+  searched: Voyage,
+  passage: Int,
+  start: Fix,
+  tack: Tack?,
+  keep_going: fn(Progress) -> Bool,
+) -> (Outcome, Progress) {
+  proved require start.point == voyage.start.point, searched.is_as_strict_as(voyage)
+
+  claim before ask(_, _) { not ask returned false }
+
+  find_route(voyage, searched, search.under_sail, passage, start, tack, keep_going)
 }
 
 // Searches again with the engine, and returns the outcome under sail unless that does better. The
@@ -213,7 +251,9 @@ fn try_engine(
   claim before ask(_, _) { not ask returned false }
   claim (fails :canceled) == (ask returned false)
   claim if succeeds { is_truthful_under_way(result, voyage, start) }
-  claim if succeeds { keeps_offing(result, searched, start) }
+  claim if succeeds {
+    keeps_offing(result, searched, start) and is_no_worse(result, sailed)
+  }
 
   fuel = voyage.yacht.motor.fuel
   if fuel == 0 { return sailed }

@@ -40,6 +40,25 @@ spec fn is_fit_to_sail(found: Route, voyage: Voyage, start: Fix) -> Bool {
     and rehearsal.steers_well(voyage, found, 0.5)
 }
 
+spec fn was_searched(outcome: Outcome) -> Bool {
+  outcome is :arrives(_) | :outlasts_forecast(_) | :no_safe_route
+}
+
+// An engine costs nothing. A route under sail is only passed over for one that arrives when it
+// doesn't, or for one that motors and does better.
+spec fn is_no_worse(outcome: Outcome, sailed: Outcome) -> Bool {
+  if identical(outcome, sailed) { return true }
+  match sailed {
+    :arrives(kept) =>
+      outcome is :arrives(found) and found.engine_seconds > 0 and found.end.time < kept.end.time
+    :outlasts_forecast(kept) => outcome is :arrives(_) | :no_way_by_water
+      or (outcome is :outlasts_forecast(found)
+        and found.engine_seconds > 0
+        and found.miles_to_go < kept.miles_to_go)
+    else => true
+  }
+}
+
 // Each passage that's named arrives. No other arrival is better, or as good and leaves earlier.
 spec fn names_the_best(named: Advice, passages: [Passage]) -> Bool {
   passages.get(named.soonest) is some(soonest)
