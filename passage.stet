@@ -56,7 +56,8 @@ pub type Problem = bad_request(RequestFault) | canceled
 
 // Finds the fastest route for each departure time. `keep_going` is called for each hour that the
 // front grows, and again and again with the last of those while a route or a way is checked. If it
-// returns false, the call fails as `canceled`.
+// returns false, the call fails as `canceled`. With an engine, each departure is searched under
+// sail and then again, so its progress starts over.
 export fn plan(
   sea: Sea,
   boat: Boat,
@@ -145,6 +146,11 @@ export fn replan(
         result is :arrives(found) and found.end.time <= kept.end.time
       }
     }
+  }
+
+  // It isn't given up without trying the eased offing under sail.
+  claim if succeeds and result is :outlasts_forecast(_) | :no_safe_route {
+    any sail(asked, searched, _, _, _, _) returned _ { identical(searched, asked) }
   }
 
   // A route that holds off is only passed over if it doesn't arrive, and an eased one does.

@@ -9,12 +9,14 @@
 //   in, just where the first kind have spread thin.
 // - It's the furthest toward a corner of its patch of sea. These cover the water behind the front,
 //   where a boat may be waiting out a gale or working around a headland.
+//
+// If the boats have fuel, each contest has several winners, with more of it and less (ladder.stet).
 
 import ./geo { Bounds, Point, Vector }
 import ./ladder { Ladder, Rung }
 
 // How many sectors go around each end, and how many patches the fleet's area is cut into each way.
-// With an engine each contest has several winners, so there are fewer contests.
+// Where each contest has several winners, there are fewer contests.
 pub table Detail | sectors: Size | patches_across: Size | winners: Size {
   coarse         | 60            | 4                    | 1
   fine           | 360           | 10                   | 1

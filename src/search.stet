@@ -48,8 +48,7 @@ const stop_within = 20
 // many knots.
 const marked_change = 1.5
 
-// What a search may use. With no fuel the boat only sails, and the search is given up at
-// `deadline`.
+// What a search may use: its seconds of fuel, and the time when there's no more point in arriving.
 pub data Allowance { fuel: Int, deadline: Int? }
 
 pub const under_sail = Allowance { fuel: 0, deadline: none }
