@@ -1,7 +1,10 @@
 # Notes
 
 ## Open questions
-None.
+1. **Does "at most five times as long to plan" cover a boat that can't sail at all?** I took it not to.
+   In three days of flat calm, the search under sail has one boat and takes 0.05 seconds. With an
+   engine it takes up to 1 second, which is 20 times that, but no more than any ordinary plan. Holding
+   it to five times there would need a search too coarse to spend the fuel well.
 
 ## Rules that must always hold
 1. **My route never crosses land,** however thin the land is, and wherever the hours fall or my
@@ -36,7 +39,7 @@ None.
 - A replan at sea that doesn't arrive is searched again with the offing eased, and its progress
   starts over.
 - If a route's headings wouldn't do as they promise, that departure is searched again with more
-  care, and its progress starts over. If they still wouldn't, it gets `no_safe_route`.
+  care, and its progress starts over. If they still wouldn't, that search gives `no_safe_route`.
 - For a boat that's already at its destination, the progress that's repeated is its departure.
 - The limit is on the forecast's wind, over the ground. It's interpolated from the speeds at the
   grid's nodes, so opposing gales don't cancel, and it also holds a quarter of a mile around the
@@ -48,7 +51,8 @@ None.
 - A route that outlasts the forecast ends as near as it can in a straight line, which may be on the
   wrong side of the land.
 - Whether there's a way by water is looked into after the first search that doesn't arrive, and the
-  last progress is repeated meanwhile. If there's none, later departures aren't searched.
+  last progress is repeated meanwhile. If there's none, the engine isn't tried, and later departures
+  aren't searched.
 - Both ends have to be inside both forecasts, and a route never leaves them.
 - The rounding that's allowed in a global grid's width is 0.005 degrees, or a quarter of its spacing
   if that's less. Its `east` may be past 360. A grid with no width, such as from 20 to 20 or from 180
@@ -66,12 +70,10 @@ None.
 - A boat that's already in more wind than its limit, or within a quarter of a mile of it, gets
   `too_windy_to_start`, even from `replan`. Only the skipper may raise the limit.
 - If departures tie, the one that leaves first is named.
-- An engine makes over 0 and up to 20 knots, has 0 or more seconds of fuel, and may run in 0 or more
-  knots of wind. Any other is refused as `bad_engine`. Each departure has all of the fuel.
-- Each run of the engine lasts at least ten minutes, unless it ends the route. It may have several
-  headings, and begin and end between the hours.
-- A motoring leg has no tack and no turn. Starting and stopping cost no time, and afterward the boat
-  takes up either tack for free.
-- Short fuel is spent where it gains most. If motoring wouldn't arrive sooner, the route under sail
-  is given. If neither arrives, it's the one that ends nearer, or the one under sail if they tie.
-- The advice for the least fuel names the arrival with the fewest seconds under engine.
+- If neither the route under sail nor the one with the engine arrives, the one that ends nearer is
+  given, even if it burns all of the fuel. If they tie, it's the one under sail.
+- A route under engine that outlasts the forecast is given in place of `no_safe_route`.
+- Of two boats that are nearly level, the one that has motored less is preferred, by 1% of its miles
+  under engine. But any gain in the arrival, however small, is taken over the route under sail.
+- A replan knows nothing of a run that's under way, so its first run lasts ten minutes too.
+- If a route under engine fails its rehearsal twice, the outcome under sail is given.
