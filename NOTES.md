@@ -1,10 +1,14 @@
 # Notes
 
 ## Open questions
-1. **Does "at most five times as long to plan" cover a boat that can't sail at all?** I took it not to.
-   In three days of flat calm, the search under sail has one boat and takes 0.05 seconds. With an
-   engine it takes up to 1 second, which is 20 times that, but no more than any ordinary plan. Holding
-   it to five times there would need a search too coarse to spend the fuel well.
+1. **Should a replan at sea use the start's pilotage?** I took it to, but only as a last resort. A
+   replan's start is wherever the boat is, and the plotter keeps its distances for the whole passage.
+   So by the ticket's words, each replan could cut any headland within that distance to 0.1 miles,
+   against rule 10. The price is that a boat at sea is sent the long way round, if that arrives, even
+   where its plan took a short cut by pilotage.
+2. **Should the start's pilotage stay at the berth in a replan?** I took it to go with the boat, since
+   a request doesn't say where the passage began. So a boat that keeps replanning before it's at sea
+   can be led along a shore at 0.1 miles, far beyond its home waters. README.md warns of that.
 
 ## Rules that must always hold
 1. **My route never crosses land,** however thin the land is, and wherever the hours fall or my
@@ -24,11 +28,14 @@
    README.md says how it's eased near them.
 9. **I'm told that there's no way by water only when there's none,** however long or tight it is.
 10. **Replanning at sea never gives away offing that my boat could keep.** README.md says when it can't.
-    A replan's arrival comes before its offing.
+    That's so whatever pilotage the start has. A replan's arrival comes before its offing.
 11. **I'm never planned to motor for longer than my fuel lasts, or in more wind than I said I'd motor
     in.** That wind is measured as a leg's peak wind is, and never raises the crew's limit.
 12. **Having an engine never loses me an arrival.** Nor does it make one later, unless that's what
     keeps the offing in a replan at sea.
+13. **Pilotage never takes me within 0.1 miles of land,** except where I could go without it. Outside
+    both of its distances, it changes nothing about the offing.
+14. **With no pilotage, I get the routes that I got before there was any.**
 
 ## Other rules
 - A boat has arrived when it's within 0.1 miles of the destination, with no land between.
@@ -36,8 +43,9 @@
   steady weather, and about 0.015 miles after changing weather. So a route may stop short of a berth
   that's hard by a quay, or find a very narrow harbor closed.
 - A boat is at sea if it's no more than a meter short of half its offing from land.
-- A replan at sea that doesn't arrive is searched again with the offing eased, and its progress
-  starts over.
+- A replan at sea that doesn't arrive is searched again with the offing eased, and then again with
+  the start's pilotage. Its progress starts over each time. The destination's pilotage holds in all
+  of those searches.
 - If a route's headings wouldn't do as they promise, that departure is searched again with more
   care, and its progress starts over. If they still wouldn't, that search gives `no_safe_route`.
 - For a boat that's already at its destination, the progress that's repeated is its departure.
@@ -47,7 +55,9 @@
 - A node's wind is rounded up to a hundredth of a knot, after being let off 0.0001 knots for the
   rounding in the caller's floats.
 - The roughest stretch is the time around the route's most wind that stays within a knot of it.
-- The skipper gives an offing of 0.1 to 20 miles.
+- The skipper gives an offing of 0.1 to 20 miles, and a pilotage distance of 0 to 10 for each end.
+- Pilotage covers all of the water within its distance, even on the far side of a headland, and
+  whichever end the boat is making for.
 - A route that outlasts the forecast ends as near as it can in a straight line, which may be on the
   wrong side of the land.
 - Whether there's a way by water is looked into after the first search that doesn't arrive, and the
