@@ -4,6 +4,7 @@ import ./clearance { Piece, all_parts }
 import ./engine { Engine }
 import ./geo { Bounds, Line, Point, Position }
 import ./offing { Rule }
+import ./pilotage { Pilotage }
 import ./sailing { Helm, Step, Tack, Tolerance }
 import ./sea { Fix, Sea }
 import ./wind { Strength, Window }
@@ -21,6 +22,9 @@ pub data Request {
 
   // With none, the boat only sails.
   engine: Engine? = none,
+
+  // How far from each end the route may go close to land, whatever the offing.
+  pilotage: Pilotage = Pilotage {},
 }
 
 pub type PlaceFault = not_a_position | outside_forecast | on_land
@@ -32,6 +36,7 @@ pub type RequestFault =
   | bad_wind_limit
   | bad_offing
   | bad_engine
+  | bad_pilotage
 
 // A helm is never quite on the planned track, so a route that shaved a headland would hit it.
 const min_offing = 0.1
@@ -93,6 +98,7 @@ pub fn Voyage.new(sea: Sea, boat: Boat, request: Request) -> Voyage fails Reques
   max_wind = wind.at_most(request.max_wind) else fail :bad_wind_limit
   offing = request.offing
   if not min_offing <= offing <= max_offing { fail :bad_offing }
+  if not request.pilotage.is_in_range() { fail :bad_pilotage }
 
   start = end_at(sea, request.from, offing) catch fault { fail RequestFault.bad_start(fault) }
   destination = end_at(sea, request.to, offing) catch fault {
