@@ -6,6 +6,7 @@ part proofs/offing
 import ./chart { Chart }
 import ./clearance { Distance, Piece, Place, Scale }
 import ./geo { Bounds, Line, Point }
+import ./pilotage { Pilotage }
 import ./sea { Fix }
 
 // Distances are in millionths of a degree. These are a tenth of a mile, and half a mile.
@@ -24,14 +25,20 @@ type Offing = Int where 0 <= it <= geo.degree / 3
 pub type Rule { asked: Offing, start: End, destination: End }
 
 // `eased` is half of the end's own distance from land, if that's less than was asked for. For a
-// boat that's holding off, it's all of that distance.
-data End { point: Point, scale: Scale, eased: Offing }
+// boat that's holding off, it's all of that distance. `pilotage` is 0 if the end has none.
+data End { point: Point, scale: Scale, eased: Offing, pilotage: Offing }
 
-pub fn Rule.new(chart: Chart, miles: F64, start: Point, destination: Point) -> Rule {
+pub fn Rule.new(
+  chart: Chart,
+  miles: F64,
+  start: Point,
+  destination: Point,
+  pilotage: Pilotage = Pilotage {},
+) -> Rule {
   Rule {
     asked: to_offing(miles),
-    start: end_at(chart, miles, start),
-    destination: end_at(chart, miles, destination),
+    start: end_at(chart, miles, start, pilotage.start),
+    destination: end_at(chart, miles, destination, pilotage.destination),
   }
 }
 
@@ -48,9 +55,13 @@ pub spec fn Rule.is_as_strict_as(self, other: Rule) -> Bool {
     and self == Rule { ..other, start: End { ..other.start, eased: @start.eased } }
 }
 
-fn end_at(chart: Chart, miles: F64, point: Point) -> End {
+fn end_at(chart: Chart, miles: F64, point: Point, pilotage_miles: F64) -> End {
   eased = to_offing(chart.sea_room(point, 2.0 * miles) / 2.0)
-  End { point, scale: clearance.scales_at(point.y).0, eased }
+
+  // It's rounded up, so that a little pilotage isn't taken for none.
+  pilotage = (pilotage_miles * geo.mile).ceil().to_int(0, geo.degree / 3)
+    else panic("pilotage is at most 10 miles")
+  End { point, scale: clearance.scales_at(point.y).0, eased, pilotage }
 }
 
 fn to_offing(miles: F64) -> Offing {
@@ -65,6 +76,12 @@ fn scale_of(run: Line) -> Scale {
 
 // How far from land a place has to be, as README.md gives it.
 spec fn Rule.offing_at(self, place: Place) -> Int {
+  usual = @usual_offing_at(place)
+  if @start.pilots(place) or @destination.pilots(place) { min(usual, cable - slack) } else { usual }
+}
+
+// How far it has to be with no pilotage.
+spec fn Rule.usual_offing_at(self, place: Place) -> Int {
   var offing = @asked
   if @start.is_near(place, 2 * @asked) { offing = min(offing, @start.eased) }
   if @destination.is_near(place, 2 * @asked) { offing = min(offing, @destination.eased) }
@@ -78,6 +95,8 @@ spec fn Rule.offing_at(self, place: Place) -> Int {
 spec fn End.is_near(self, place: Place, distance: Int) -> Bool {
   place.is_within(distance + slack, @point.beside(place.line.from), @scale)
 }
+
+spec fn End.pilots(self, place: Place) -> Bool { @pilotage > 0 and @is_near(place, @pilotage) }
 
 // A place on a run and a place on an edge, each some parts in `whole` of the way along.
 spec data Pair { on_run: Int, on_edge: Int, whole: Int }
@@ -185,7 +204,8 @@ fn Rule.most_needed(self, piece: Piece) -> Distance {
 }
 
 fn End.eases(self, piece: Piece, asked: Offing) -> Offing {
-  if @surrounds(piece, 2 * asked) { min(@eased, asked) } else { asked }
+  usual = if @surrounds(piece, 2 * asked) { min(@eased, asked) } else { asked }
+  if @pilotage > 0 and @surrounds(piece, @pilotage) { min(usual, cable) } else { usual }
 }
 
 fn End.surrounds(self, piece: Piece, distance: Int) -> Bool {

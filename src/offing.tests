@@ -11,12 +11,19 @@ fn through(points: [Point]) -> List<Fix> { points.map(at => Fix { time: midnight
 
 // Says whether a straight track may pass a rock that's some miles from a berth with 0.02 miles of
 // room.
-fn may_pass_rock(asked: F64, miles: F64, abeam: F64, runs: Int, is_leaving: Bool) -> Bool {
+fn may_pass_rock(
+  asked: F64,
+  miles: F64,
+  abeam: F64,
+  runs: Int,
+  is_leaving: Bool,
+  pilotage: Pilotage = Pilotage {},
+) -> Bool {
   coasts = [island(-1.0, -1.0, -0.02, 1.0), outline([(miles, abeam)])]
   land = Chart.new(coasts, -geo.degree, geo.degree)
   var points = List.filled_by(runs + 1, i => point(10.0 * F64(i) / F64(runs), 0.0))
   if not is_leaving { points.reverse() }
-  Rule.new(land, asked, points[0], points[runs]).is_kept(land, through(points), () => {})
+  Rule.new(land, asked, points[0], points[runs], pilotage).is_kept(land, through(points), () => {})
 }
 
 test "each place on a track is held to its own offing" {
@@ -34,6 +41,29 @@ test "each place on a track is held to its own offing" {
 
   expect may_pass_rock(asked, miles, needed, runs, is_leaving)
   expect not may_pass_rock(asked, miles, needed - 0.001, runs, is_leaving)
+}
+
+test "pilotage eases a place to 0.1 miles, if it's within that end's own distance" {
+  (runs, is_leaving) = (each(1, 100), each(true, false))
+  (asked, at_berth, at_sea, miles, needed) = each(
+    (1.0, 5.0, 0.0, 0.4, 0.01),
+    (1.0, 5.0, 0.0, 0.502, 0.1),
+    (1.0, 5.0, 0.0, 3.0, 0.1),
+    (1.0, 5.0, 0.0, 5.002, 1.0),
+    (1.0, 5.0, 0.0, 8.0, 1.0),
+    (1.0, 0.2, 0.0, 1.0, 0.1),
+    (1.0, 0.0, 5.0, 3.0, 1.0),
+    (1.0, 0.0, 5.0, 8.0, 0.1),
+    (1.0, 5.0, 5.0, 5.0, 0.1),
+    (0.1, 5.0, 0.0, 0.202, 0.1),
+    (0.2, 0.0, 10.0, 0.45, 0.1),
+    (20.0, 10.0, 0.0, 6.0, 0.1),
+  )
+
+  (start, destination) = if is_leaving { (at_berth, at_sea) } else { (at_sea, at_berth) }
+  pilotage = Pilotage { start, destination }
+  expect may_pass_rock(asked, miles, needed, runs, is_leaving, pilotage)
+  expect not may_pass_rock(asked, miles, needed - 0.001, runs, is_leaving, pilotage)
 }
 
 test "no run is left out, on either side of a look at the chart" {

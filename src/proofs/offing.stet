@@ -39,8 +39,10 @@ proof fn needs_no_more_than_its_piece(rule: Rule, piece: Piece, place: Place) {
   prove rule.offing_at(place) <= rule.most_needed(piece) by {
     is_near_if_surrounded(rule.start, piece, place, harbor)
     is_near_if_surrounded(rule.start, piece, place, 2 * rule.asked)
+    is_near_if_surrounded(rule.start, piece, place, rule.start.pilotage)
     is_near_if_surrounded(rule.destination, piece, place, harbor)
     is_near_if_surrounded(rule.destination, piece, place, 2 * rule.asked)
+    is_near_if_surrounded(rule.destination, piece, place, rule.destination.pilotage)
   }
 }
 
