@@ -80,11 +80,25 @@ test "a boat that goes nowhere keeps its offing, even inches from a quay" {
 
 // If the audit were the stricter of the two, it would stop a call that should have had a route.
 test "the audit passes a run that comes as near to a breakwater as the search allows" (seed: Int) {
+  audit_passes_what_the_search_allows(seed, false)
+}
+
+test "it does so at the edge of an end's pilotage too" (seed: Int) {
+  audit_passes_what_the_search_allows(seed, true)
+}
+
+fn audit_passes_what_the_search_allows(seed: Int, is_piloted: Bool) {
   var rng = random.new(seed)
   latitude = [0, 50, -62, 82][rng.below(4)]
   asked = [0.1, 0.3, 1.0, 20.0][rng.below(4)]
   start = Point { x: 0, y: latitude * geo.degree }
-  reach = [0.5, 2.0 * asked][rng.below(2)]
+  pilotage = if is_piloted {
+    Pilotage { start: 10.0 * rng.float(), destination: 10.0 * rng.float().powi(4) }
+  } else {
+    Pilotage {}
+  }
+
+  reach = if is_piloted { pilotage.start } else { [0.5, 2.0 * asked][rng.below(2)] }
   from = wandered(edit rng, start, reach)
   (to, rock) = (wandered(edit rng, from, 1.0), wandered(edit rng, start, 0.05))
   destination = wandered(edit rng, start, 3.0 * asked)
@@ -96,7 +110,7 @@ test "the audit passes a run that comes as near to a breakwater as the search al
     east: 30.0,
   }
 
-  request = Request { ..between(start.position(), destination.position()), offing: asked }
+  request = Request { ..between(start.position(), destination.position()), offing: asked, pilotage }
   track = through([from, to])
   step = Step {
     helm: :heave_to,
@@ -117,7 +131,8 @@ test "the audit passes a run that comes as near to a breakwater as the search al
       [away.times(miles), away.times(miles).plus(lie)].map(way => shifted(from, way).position())
     sea = Sea.new(wind, none, [Coast { points: [rock.position()] }, Coast { points: ends }])
     voyage = Voyage.new(sea, sloop(), request) catch _ { return }
-    is_kept = Rule.new(sea.chart, asked, start, destination).is_kept(sea.chart, track, () => {})
+    rule = Rule.new(sea.chart, asked, start, destination, pilotage)
+    is_kept = rule.is_kept(sea.chart, track, () => {})
     voyage.check(step) catch _ {
       refused = miles
       continue

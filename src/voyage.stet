@@ -61,9 +61,11 @@ const rounding_miles = 0.00005
 // A distance from land, at the scale of the latitude that's `lean` miles nearer to the pole.
 data Room { miles: F64, lean: F64 }
 
-// An end of the passage, and the offing that's kept near it. Measured by `narrowing`, no place
-// around it seems nearer than it is.
-pub data End { point: Point, offing: F64, narrowing: F64 }
+// The places within some miles of an end. Measured by `narrowing`, none seems nearer than it is.
+pub data Zone { middle: Point, miles: F64, narrowing: F64 }
+
+// An end of the passage, and the offing that's kept `near` it.
+pub data End { point: Point, offing: F64, near: Zone, pilotage: Zone? }
 
 pub type Voyage {
   pub readonly sea: read Sea,
@@ -89,23 +91,27 @@ pub fn Voyage.new(sea: Sea, boat: Boat, request: Request) -> Voyage fails Reques
       and sea.point(request.to) == result.destination.point
       and wind.knots(result.max_wind) <= request.max_wind + 1e-9
       and identical(engine.motor_of(request.engine), some(result.yacht.motor))
-      and result.offing_rule
-        == Rule.new(sea.chart, request.offing, result.start.point, result.destination.point)
+      and result.offing_rule == Rule.new(
+        sea.chart, request.offing, result.start.point, result.destination.point, request.pilotage,
+      )
   }
 
   motor = engine.motor_of(request.engine) else fail :bad_engine
   yacht = Yacht.new(boat, motor) catch fault { fail RequestFault.bad_boat(fault) }
   max_wind = wind.at_most(request.max_wind) else fail :bad_wind_limit
-  offing = request.offing
+  (offing, pilotage) = (request.offing, request.pilotage)
   if not min_offing <= offing <= max_offing { fail :bad_offing }
-  if not request.pilotage.is_in_range() { fail :bad_pilotage }
+  if not pilotage.is_in_range() { fail :bad_pilotage }
 
-  start = end_at(sea, request.from, offing) catch fault { fail RequestFault.bad_start(fault) }
-  destination = end_at(sea, request.to, offing) catch fault {
+  start = end_at(sea, request.from, offing, pilotage.start) catch fault {
+    fail RequestFault.bad_start(fault)
+  }
+
+  destination = end_at(sea, request.to, offing, pilotage.destination) catch fault {
     fail RequestFault.bad_destination(fault)
   }
 
-  offing_rule = Rule.new(sea.chart, offing, start.point, destination.point)
+  offing_rule = Rule.new(sea.chart, offing, start.point, destination.point, pilotage)
   Voyage { sea, yacht, start, destination, max_wind, offing_rule, offing }
 }
 
@@ -145,7 +151,7 @@ pub spec fn Voyage.is_as_strict_as(self, other: Voyage) -> Bool {
     and @offing_rule.is_as_strict_as(other.offing_rule)
 }
 
-fn end_at(sea: Sea, position: Position, offing: F64) -> End fails PlaceFault {
+fn end_at(sea: Sea, position: Position, offing: F64, pilotage: F64) -> End fails PlaceFault {
   claim if succeeds {
     sea.point(position) == result.point and not sea.chart.is_inland(result.point)
   }
@@ -154,14 +160,19 @@ fn end_at(sea: Sea, position: Position, offing: F64) -> End fails PlaceFault {
   if not sea.covers_place(point) { fail :outside_forecast }
   if sea.chart.is_land(point) { fail :on_land }
 
-  toward_equator = max(0.0, F64(point.y.abs()) - max(offing, harbor_miles) * geo.mile)
-
   // A boat has to be able to leave a harbor, so there it keeps just half of the room that it has.
   End {
     point,
     offing: sea.chart.sea_room(point, 2.0 * offing) / 2.0,
-    narrowing: geo.narrowing_at(toward_equator),
+    near: Zone.new(point, 2.0 * offing),
+    pilotage: if pilotage > 0.0 { Zone.new(point, pilotage) } else { none },
   }
+}
+
+// Its narrowing also serves for the harbor, which may reach further.
+fn Zone.new(middle: Point, miles: F64) -> Zone {
+  toward_equator = max(0.0, F64(middle.y.abs()) - max(miles / 2.0, harbor_miles) * geo.mile)
+  Zone { middle, miles, narrowing: geo.narrowing_at(toward_equator) }
 }
 
 // Returns the destination, as a boat at a point steers for it.
@@ -247,8 +258,9 @@ fn Voyage.keeps_offing(self, track: Line, least: F64) -> Bool {
   var cuts = List<F64>()
   for end in [@start, @destination] {
     point = @sea.seen_from(track.from, end.point)
-    for miles in [harbor_miles, 2.0 * @offing] {
-      if track.shares_within(miles, point, end.narrowing) is some((enters, leaves)) {
+    for circle in [some(Zone { ..end.near, miles: harbor_miles }), some(end.near), end.pilotage] {
+      zone = circle else continue
+      if track.shares_within(zone.miles, point, zone.narrowing) is some((enters, leaves)) {
         cuts.extend([enters, leaves])
       }
     }
@@ -261,10 +273,10 @@ fn Voyage.keeps_offing(self, track: Line, least: F64) -> Bool {
   every i in 1..cuts.size {
     part = Line { from: track.part_way(cuts[i - 1]), to: track.part_way(cuts[i]) }
     middle = (cuts[i - 1] + cuts[i]) / 2.0
-    miles = max(@offing_where(end => @miles_from(end, track, middle)), least)
+    miles = max(@offing_where(zone => @miles_from(zone, track, middle)), least)
     is_held = not @held.is_empty()
       and miles <= @start.offing
-      and @miles_from(@start, track, middle) <= 2.0 * @offing
+      and @miles_from(@start.near, track, middle) <= 2.0 * @offing
     @is_clear(part, miles)
       or (is_held and @held.all(room => @keeps_room(Piece { line: part }, room)))
   }
@@ -293,20 +305,24 @@ fn Voyage.keeps_room(self, piece: Piece, room: Room) -> Bool {
 }
 
 // The place isn't rounded to a Point, which could move it into a circle that the track just misses.
-fn Voyage.miles_from(self, end: End, track: Line, share: F64) -> F64 {
-  sailed = track.from.offset_to(track.to, end.narrowing).times(share)
-  point = @sea.seen_from(track.from, end.point)
-  point.offset_to(track.from, end.narrowing).plus(sailed).length()
+fn Voyage.miles_from(self, zone: Zone, track: Line, share: F64) -> F64 {
+  sailed = track.from.offset_to(track.to, zone.narrowing).times(share)
+  point = @sea.seen_from(track.from, zone.middle)
+  point.offset_to(track.from, zone.narrowing).plus(sailed).length()
 }
 
-// Returns the offing at a place that's some miles from each end. Within two offings of an end, a
-// boat keeps only the offing that there's room for at that end.
-pub fn Voyage.offing_where(self, miles_from: fn(End) -> F64) -> F64 {
+// Returns the offing at a place that's some miles from the middle of each zone. Within two offings
+// of an end, a boat keeps only the offing that there's room for at that end. Within its pilotage,
+// it need keep no more than `min_offing`.
+pub fn Voyage.offing_where(self, miles_from: fn(Zone) -> F64) -> F64 {
   var offing = @offing, is_in_harbor = false
   for end in [@start, @destination] {
-    miles = miles_from(end)
-    if miles <= 2.0 * @offing { offing = min(offing, end.offing) }
+    miles = miles_from(end.near)
+    if miles <= end.near.miles { offing = min(offing, end.offing) }
     if miles <= harbor_miles { is_in_harbor = true }
+    if end.pilotage is some(zone) and miles_from(zone) <= zone.miles {
+      offing = min(offing, min_offing)
+    }
   }
 
   if is_in_harbor { offing } else { max(offing, min_offing) }

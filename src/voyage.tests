@@ -34,9 +34,10 @@ test "near an end that's close to land, a boat keeps half of the room that's the
 }
 
 // Says whether a boat may pass a rock that's abeam of it, some miles after it leaves its berth.
-fn may_pass_rock(offing: F64, miles: F64, abeam: F64) -> Bool {
+fn may_pass_rock(offing: F64, miles: F64, abeam: F64, piloted: F64 = 0.0) -> Bool {
   sea = northerly([island(-31.0, -1.0, -30.02, 1.0), outline([(miles - 30.0, abeam)])])
-  voyage = Voyage.new(sea, sloop(), Request { ..eastward(), offing })
+  request = Request { ..eastward(), offing, pilotage: Pilotage { start: piloted } }
+  voyage = Voyage.new(sea, sloop(), request)
   reach(voyage, max(-30.0, miles - 30.9), 0.0) catch _ { return false }
   true
 }
@@ -55,6 +56,22 @@ test "the offing is eased place by place, and not for a whole step" {
 
   expect may_pass_rock(offing, miles, needed * 1.01)
   expect not may_pass_rock(offing, miles, needed * 0.99)
+}
+
+test "so is pilotage, which gives 0.1 miles wherever the offing would be more" {
+  (offing, piloted, miles, needed) = each(
+    (1.0, 5.0, 0.4, 0.01),
+    (1.0, 5.0, 0.51, 0.1),
+    (1.0, 5.0, 3.0, 0.1),
+    (1.0, 5.0, 5.01, 1.0),
+    (1.0, 0.2, 1.0, 0.1),
+    (0.1, 5.0, 0.21, 0.1),
+    (0.2, 5.0, 0.45, 0.1),
+    (20.0, 10.0, 9.0, 0.1),
+  )
+
+  expect may_pass_rock(offing, miles, needed * 1.01, piloted)
+  expect not may_pass_rock(offing, miles, needed * 0.99, piloted)
 }
 
 test "a wide offing is kept in high latitudes, where the meridians close in" {

@@ -7,7 +7,7 @@
 
 import ./audit { arrival_miles }
 import ./geo { Bounds, Line, Point, Vector }
-import ./voyage { End, Voyage }
+import ./voyage { Voyage, Zone }
 
 // A cell gets the benefit of the doubt once it reaches no further from its middle than this share
 // of its offing, or than `finest_miles`.
@@ -158,8 +158,8 @@ fn water_in(voyage: Voyage, area: Bounds) -> Water {
   (chart, middle) = (voyage.sea.chart, area.middle())
   narrowing = widest_narrowing(area, voyage.offing / 2.0)
   reach = area.reach(narrowing)
-  least = voyage.offing_where(end => miles_from(end, voyage.offing, area).0 - slack)
-  most = voyage.offing_where(end => miles_from(end, voyage.offing, area).1)
+  least = voyage.offing_where(zone => miles_from(zone, area).0 - slack)
+  most = voyage.offing_where(zone => miles_from(zone, area).1)
 
   spot = Line { from: middle, to: middle }
   if reach + slack < least and not chart.is_clear(spot, least - reach - slack, narrowing) {
@@ -179,10 +179,10 @@ fn widest_narrowing(area: Bounds, miles: F64) -> F64 {
   geo.narrowing_at(max(0.0, F64(area.least_latitude()) - miles * geo.mile))
 }
 
-// Returns the least and the most that it may be from an end to a place in an area. That only has to
-// be right within two offings.
-fn miles_from(end: End, offing: F64, area: Bounds) -> (F64, F64) {
-  narrowing = geo.narrowing_at(F64(end.point.y.abs()) + offing * geo.mile)
-  miles = end.point.beside(area.middle()).offset_to(area.middle(), narrowing).length()
+// Returns the least and the most that it may be from a zone's middle to a place in an area. That
+// only has to be right within the zone.
+fn miles_from(zone: Zone, area: Bounds) -> (F64, F64) {
+  narrowing = geo.narrowing_at(F64(zone.middle.y.abs()) + zone.miles / 2.0 * geo.mile)
+  miles = zone.middle.beside(area.middle()).offset_to(area.middle(), narrowing).length()
   (miles - area.reach(narrowing), miles + area.reach(narrowing))
 }

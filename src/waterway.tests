@@ -1,6 +1,7 @@
 import ./chart { Coast }
 import ./field { Grid }
 import ./invented { between, island, outline, place, sloop, steady, wind_from }
+import ./pilotage { Pilotage }
 import ./sea { Sea }
 import ./voyage { Request }
 
@@ -61,4 +62,18 @@ test "a gap under 0.2 miles is only open within half a mile of an end" {
 
   request = Request { ..between(place(0.0, 0.0), place(30.0, 0.0)), offing: 2.0 }
   expect shuts(Sea.new(breeze(), none, coasts), request) == (miles > 0.5 and gap < 0.2)
+}
+
+test "pilotage opens a gap of 0.2 miles, if it reaches to where the whole offing can be kept" {
+  // Straight out from the gap, the offing can be kept from 4 miles on.
+  (miles, gap, is_leaving) = (each(3.95, 4.0, 10.0), each(0.19, 0.201), each(true, false))
+  coasts = [outline([(3.0, -70.0), (3.0, -gap / 2.0)]), outline([(3.0, gap / 2.0), (3.0, 70.0)])]
+  (berth, offshore) = (place(0.0, 0.0), place(30.0, 0.0))
+  request = if is_leaving {
+    Request { ..between(berth, offshore), offing: 1.0, pilotage: Pilotage { start: miles } }
+  } else {
+    Request { ..between(offshore, berth), offing: 1.0, pilotage: Pilotage { destination: miles } }
+  }
+
+  expect shuts(Sea.new(breeze(), none, coasts), request) == (miles < 4.0 or gap < 0.2)
 }

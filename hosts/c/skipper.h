@@ -267,6 +267,7 @@ static inline double offing_lost(const World *world, const passage_Route *route)
       if (sailed <= 2 * asked->offing) offing = fmin(offing, start_room / 2);
       if (left <= 2 * asked->offing) offing = fmin(offing, end_room / 2);
       if (sailed > 0.5 && left > 0.5) offing = fmax(offing, 0.1);
+      if (sailed < asked->pilotage.start || left < asked->pilotage.destination) offing = fmin(offing, 0.1);
       lost = fmax(lost, offing - miles_from_land(world, at));
     }
   }
