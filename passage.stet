@@ -120,7 +120,8 @@ export fn plan(
 // and has to pay for a turn if the route begins on the other tack.
 //
 // A boat that's at least half its offing from land keeps the whole offing, or the room that it has
-// if that's less. It's only eased around that boat if no way on is found like that.
+// if that's less. It's only eased around that boat if no way on is found like that, and it only
+// uses the start's pilotage if that isn't enough either.
 export fn replan(
   sea: Sea,
   boat: Boat,
@@ -163,14 +164,24 @@ export fn replan(
     }
   }
 
+  // One that arrives without the start's pilotage is never passed over.
+  claim if succeeds {
+    every forgo_pilotage(_, _, _, _) returned forgone {
+      if forgone is some(outcome) and outcome is :arrives(_) { identical(result, outcome) }
+    }
+  }
+
   voyage = Voyage.new(sea, boat, request) catch fault { fail Problem.bad_request(fault) }
   held = hold_off(voyage, now, tack, keep_going)
   if held is some(outcome) and outcome is :arrives(_) { return outcome }
 
   // Holding off mustn't cost an arrival, even one that's only just in time.
+  forgone = forgo_pilotage(voyage, now, tack, keep_going)
+  if forgone is some(outcome) and outcome is :arrives(_) { return outcome }
+
   var is_shut: Bool? = none
   eased = depart(voyage, 0, now, tack, edit is_shut, keep_going)
-  if eased is :arrives(_) | :no_way_by_water { eased } else { held else eased }
+  if eased is :arrives(_) | :no_way_by_water { eased } else { held else forgone else eased }
 }
 
 // Returns the outcome for a boat that doesn't ease its offing, if that has a route.
@@ -183,17 +194,55 @@ fn hold_off(voyage: Voyage, now: Int, tack: Tack?, keep_going: fn(Progress) -> B
       and keeps_offing(outcome, held, Fix { time: now, point: voyage.start.point })
   }
 
+  keep_to(voyage, try voyage.holding_off(), now, tack, keep_going)
+}
+
+// A replan's start is wherever the boat is, so its pilotage would follow the boat out to sea. This
+// returns the outcome for a boat at sea that does without it, if that has a route.
+fn forgo_pilotage(
+  voyage: Voyage,
+  now: Int,
+  tack: Tack?,
+  keep_going: fn(Progress) -> Bool,
+) -> Outcome? {
+  claim before ask(_, _) { not ask returned false }
+  claim (fails :canceled) == (ask returned false)
+  claim if succeeds and result is some(outcome) {
+    is_truthful(outcome, voyage, now)
+      and voyage.forgoing_pilotage() is some(forgone)
+      and keeps_offing(outcome, forgone, Fix { time: now, point: voyage.start.point })
+  }
+
+  keep_to(voyage, try voyage.forgoing_pilotage(), now, tack, keep_going)
+}
+
+// Returns the outcome for a boat that keeps a stricter offing than it has to, if that has a route.
+fn keep_to(
+  voyage: Voyage,
+  strict: Voyage,
+  now: Int,
+  tack: Tack?,
+  keep_going: fn(Progress) -> Bool,
+) -> Outcome? {
+  proved require strict.is_as_strict_as(voyage)
+
+  claim before ask(_, _) { not ask returned false }
+  claim (fails :canceled) == (ask returned false)
+  claim if succeeds and result is some(outcome) {
+    is_truthful(outcome, voyage, now)
+      and keeps_offing(outcome, strict, Fix { time: now, point: voyage.start.point })
+  }
+
   start = Fix { time: now, point: voyage.start.point }
   if refusal(voyage, start) is not none { return none }
-  held = try voyage.holding_off()
 
   // A boat that's shut in would outlast the forecast, and that's no way on.
-  if waterway.is_shut(held, () => report(keep_going, at_departure(voyage, 0, start))) {
+  if waterway.is_shut(strict, () => report(keep_going, at_departure(voyage, 0, start))) {
     return none
   }
 
-  (sailed, _) = sail(voyage, held, 0, start, tack, keep_going)
-  outcome = try_engine(voyage, held, sailed, 0, start, tack, keep_going)
+  (sailed, _) = sail(voyage, strict, 0, start, tack, keep_going)
+  outcome = try_engine(voyage, strict, sailed, 0, start, tack, keep_going)
   if outcome is :no_safe_route { none } else { outcome }
 }
 

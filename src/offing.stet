@@ -47,12 +47,22 @@ pub fn Rule.holding_off(self, chart: Chart) -> Rule {
   claim result.is_as_strict_as(self)
 
   room = to_offing(chart.sea_room(@start.point, F64(@asked) / geo.mile))
-  Rule { ..self, start: End { ..@start, eased: max(@start.eased, room) } }
+  Rule { ..self, start: End { ..@start, eased: max(@start.eased, room), pilotage: 0 } }
+}
+
+pub fn Rule.without_start_pilotage(self) -> Rule {
+  claim result.is_as_strict_as(self)
+
+  Rule { ..self, start: End { ..@start, pilotage: 0 } }
 }
 
 pub spec fn Rule.is_as_strict_as(self, other: Rule) -> Bool {
   @start.eased >= other.start.eased
-    and self == Rule { ..other, start: End { ..other.start, eased: @start.eased } }
+    and (@start.pilotage == 0 or @start.pilotage == other.start.pilotage)
+    and self == Rule {
+      ..other,
+      start: End { ..other.start, eased: @start.eased, pilotage: @start.pilotage },
+    }
 }
 
 fn end_at(chart: Chart, miles: F64, point: Point, pilotage_miles: F64) -> End {

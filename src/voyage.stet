@@ -117,18 +117,17 @@ pub fn Voyage.new(sea: Sea, boat: Boat, request: Request) -> Voyage fails Reques
 
 // Returns the voyage of a boat that keeps its whole offing around the start, or the room that it
 // has there if that's less. Returns none if it's too near to land to be at sea, or so far that
-// nothing is eased.
+// only pilotage eases anything.
 pub fn Voyage.holding_off(self) -> Voyage? {
   claim if result is some(held) {
     held.is_as_strict_as(self) and held.offing_rule == @offing_rule.holding_off(@sea.chart)
   }
 
-  room = 2.0 * @start.offing
-  if room + at_sea_slack < @offing / 2.0 or @start.offing >= @offing { return none }
+  if not @is_at_sea() or @start.offing >= @offing { return none }
 
   // The first measure is the audit's. The second is `is_clear`'s, which keeps a whole offing whole
   // on the globe too.
-  offing = min(@offing, room)
+  offing = min(@offing, 2.0 * @start.offing)
   held = [0.0, offing / 2.0].map(lean => Room {
     miles: @sea.chart.sea_room(@start.point, offing + rounding_miles, lean) - rounding_miles,
     lean,
@@ -136,11 +135,29 @@ pub fn Voyage.holding_off(self) -> Voyage? {
 
   Voyage {
     ..self,
-    start: End { ..@start, offing },
+    start: End { ..@start, offing, pilotage: none },
     offing_rule: @offing_rule.holding_off(@sea.chart),
     held,
   }
 }
+
+// Returns the voyage of a boat at sea that does without the start's pilotage. Returns none if it
+// isn't at sea, or if that pilotage comes within the offing of no land.
+pub fn Voyage.forgoing_pilotage(self) -> Voyage? {
+  claim if result is some(forgone) {
+    forgone.is_as_strict_as(self) and forgone.offing_rule == @offing_rule.without_start_pilotage()
+  }
+
+  zone = try @start.pilotage
+  if not @is_at_sea() or not @is_near_land(@start.point, zone.miles) { return none }
+  Voyage {
+    ..self,
+    start: End { ..@start, pilotage: none },
+    offing_rule: @offing_rule.without_start_pilotage(),
+  }
+}
+
+fn Voyage.is_at_sea(self) -> Bool { 2.0 * @start.offing + at_sea_slack >= @offing / 2.0 }
 
 // It's the same passage, but the offing may be eased less.
 pub spec fn Voyage.is_as_strict_as(self, other: Voyage) -> Bool {
