@@ -19,7 +19,7 @@ start dist/replay 0 1 2 3
 start dist/replay 4 5 6 7
 start dist/firmware
 start dist/cases
-start dist/coast 24 8
+start dist/coast 24 8 10
 start dist/eddies 4 1
 start dist/greenwich
 

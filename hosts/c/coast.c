@@ -1,7 +1,8 @@
 // Draws passages between anchorages on a ragged, tidal coast, while a front passes. Each route has
 // to keep the rules when its headings are steered. So does one that's replanned late in the passage.
 //
-// Its arguments are how many passages to draw, and how many of those to try with an engine too.
+// Its arguments are how many passages to draw, how many of those to try with an engine too, and how
+// many with pilotage.
 
 #include "skipper.h"
 
@@ -122,9 +123,29 @@ static void try_an_engine(int seed, World world, const passage_Outcome *sailed) 
   passage_drop_Plan(&plan);
 }
 
+static int piloted_sooner;
+
+// Every third boat has an engine. The replan is given the same request, as a plotter would.
+static void try_pilotage(int seed, World world, const passage_Outcome *usual) {
+  world.request.pilotage.start = between(0, 10), world.request.pilotage.destination = between(0, 10);
+  world.request.engine = (passage_EngineOrNone){seed % 3 == 1, {6, 2 * HOUR, 20}};
+
+  char name[48];
+  snprintf(name, sizeof name, "passage %d, with pilotage", seed);
+  passage_Plan plan = plan_in(&world);
+  const passage_Outcome *outcome = &plan.passages.data[0].outcome;
+  if (route_of(outcome)) failures += !keeps_the_rules(name, &world, route_of(outcome));
+  if (usual->kind == passage_Outcome_arrives) {
+    EXPECT(outcome->kind == passage_Outcome_arrives);
+    piloted_sooner += !world.request.engine.is_some && outcome->arrives.end.time < usual->arrives.end.time;
+    replan_late(seed, world, &outcome->arrives);
+  }
+  passage_drop_Plan(&plan);
+}
+
 int main(int argc, char **argv) {
-  EXPECT(argc == 3);
-  int passages = atoi(argv[1]), with_engines = atoi(argv[2]), arrivals = 0;
+  EXPECT(argc == 4);
+  int passages = atoi(argv[1]), with_engines = atoi(argv[2]), with_pilotage = atoi(argv[3]), arrivals = 0;
   for (int seed = 0; seed < passages; seed++) {
     char name[32];
     snprintf(name, sizeof name, "passage %d", seed);
@@ -135,6 +156,7 @@ int main(int argc, char **argv) {
     if (route_of(outcome)) failures += !keeps_the_rules(name, &world, route_of(outcome));
     if (outcome->kind == passage_Outcome_arrives) replan_late(seed, world, &outcome->arrives);
     if (seed < with_engines) try_an_engine(seed, world, outcome);
+    if (seed < with_pilotage) try_pilotage(seed, world, outcome);
     passage_drop_Plan(&plan);
     free_world(&world);
   }
@@ -148,4 +170,7 @@ int main(int argc, char **argv) {
 
   printf("%d of %d passages with an engine use it\n", motored, with_engines);
   EXPECT(3 * motored >= with_engines);
+
+  printf("%d of %d passages with pilotage are sooner for it under sail\n", piloted_sooner, with_pilotage);
+  EXPECT(5 * piloted_sooner >= with_pilotage);
 }
