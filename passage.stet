@@ -164,7 +164,8 @@ export fn replan(
     }
   }
 
-  // One that arrives without the start's pilotage is never passed over.
+  // The start's pilotage is a last resort. A route that arrives without it is never passed over.
+  claim before depart(_, _, _, _, _, _) { forgo_pilotage returned _ }
   claim if succeeds {
     every forgo_pilotage(_, _, _, _) returned forgone {
       if forgone is some(outcome) and outcome is :arrives(_) { identical(result, outcome) }

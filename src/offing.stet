@@ -44,14 +44,14 @@ pub fn Rule.new(
 
 // The rule for a boat that's at sea, and doesn't give away the room that it has.
 pub fn Rule.holding_off(self, chart: Chart) -> Rule {
-  claim result.is_as_strict_as(self)
+  claim result.is_as_strict_as(self) and result.start.pilotage == 0
 
   room = to_offing(chart.sea_room(@start.point, F64(@asked) / geo.mile))
   Rule { ..self, start: End { ..@start, eased: max(@start.eased, room), pilotage: 0 } }
 }
 
 pub fn Rule.without_start_pilotage(self) -> Rule {
-  claim result.is_as_strict_as(self)
+  claim result.is_as_strict_as(self) and result.start.pilotage == 0
 
   Rule { ..self, start: End { ..@start, pilotage: 0 } }
 }
@@ -220,4 +220,24 @@ fn End.eases(self, piece: Piece, asked: Offing) -> Offing {
 
 fn End.surrounds(self, piece: Piece, distance: Int) -> Bool {
   piece.is_within(distance + slack, @point.beside(piece.line.from), @scale)
+}
+
+// **Pilotage.** It never lets a place be within 0.1 miles of land, less a meter, unless it could be
+// with no pilotage. Nor does it ever ask for more room, or change anything outside its distances.
+pub proof fn pilotage_keeps_a_cable(
+  chart: Chart,
+  miles: F64,
+  start: Point,
+  destination: Point,
+  pilotage: Pilotage,
+  place: Place,
+) {
+  claim if Rule.new(chart, miles, start, destination, pilotage) returns given
+      and Rule.new(chart, miles, start, destination, Pilotage {}) returns without {
+    (needed, usual) = (given.offing_at(place), without.usual_offing_at(place))
+    is_within = given.start.is_near(place, given.start.pilotage)
+      or given.destination.is_near(place, given.destination.pilotage)
+    without.offing_at(place) == usual
+      and (needed == usual or (is_within and geo.degree / 600 - 8 <= needed < usual))
+  }
 }

@@ -96,6 +96,12 @@ pub fn Voyage.new(sea: Sea, boat: Boat, request: Request) -> Voyage fails Reques
       )
   }
 
+  // Pilotage is only taken if it's in range, and only blamed if it isn't.
+  spec is_in_range =
+    0.0 <= request.pilotage.start <= 10.0 and 0.0 <= request.pilotage.destination <= 10.0
+  claim if succeeds { is_in_range }
+  claim if fails :bad_pilotage { not is_in_range }
+
   motor = engine.motor_of(request.engine) else fail :bad_engine
   yacht = Yacht.new(boat, motor) catch fault { fail RequestFault.bad_boat(fault) }
   max_wind = wind.at_most(request.max_wind) else fail :bad_wind_limit
