@@ -141,3 +141,12 @@ test "a cancel stops each of a replan's three searches" {
     expect calls == last_call
   }
 }
+
+test "pilotage reaches across the join of a forecast that goes round the globe" {
+  (way, is_leaving) = (each(1.0, -1.0), each(true, false))
+  globe = Grid { ..steady(wind_from(0.0, 12.0), 2), west: 0.0, east: 240.0 }
+  sea = Sea.new(globe, none, wall_with_gap(0.3))
+  (berth, offshore) = (place(-3.0 * way, 0.0), place(4.0 * way, 0.0))
+  ends = if is_leaving { between(berth, offshore) } else { between(offshore, berth) }
+  expect planned(sea, Request { ..ends, pilotage: at_one_end(4.0, is_leaving) }) is :arrives(_)
+}
