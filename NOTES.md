@@ -5,7 +5,8 @@
    replan's start is wherever the boat is, and the plotter keeps its distances for the whole passage.
    So by the ticket's words, each replan could cut any headland within that distance to 0.1 miles,
    against rule 10. The price is that a boat at sea is sent the long way round, if that arrives, even
-   where its plan took a short cut by pilotage.
+   where its plan took a short cut by pilotage. I took the destination's not to clash with rule 10,
+   since it stays where it is, and the offing was already eased near there.
 2. **Should the start's pilotage stay at the berth in a replan?** I took it to go with the boat, since
    a request doesn't say where the passage began. So a boat that keeps replanning before it's at sea
    can be led along a shore at 0.1 miles, far beyond its home waters. README.md warns of that.
