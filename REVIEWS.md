@@ -55,7 +55,7 @@ All of it was through C callers, and drawn routes were steered by hosts/c/skippe
 - About 4,300 drawn extremes: offings of 0.1 and 20, ends within a meter of land, 20-knot engines,
   turns of 0 and 599 seconds, calms, global grids, and departures in the forecast's last minutes.
   None panicked. Two were late with a turn, by 1 and 3 seconds more than skipper.h allows. One crossed
-  a breakwater that it began within 10 cm of, which is the rounding of a position.
+  a coast that it began within 10 cm of, which is the rounding of a position.
 - Inlets on each side of 0.2 miles wide, and pilotage on each side of just enough. Departures that are
   repeated, unsorted or far outside the forecast. An inlet in a coast of 200,000 points, where the
   slowest call took 19 seconds.
