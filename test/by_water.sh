@@ -8,4 +8,8 @@ stet build --lib c passage.stet -o $lib
 cc -O2 -Wall -Wextra -Werror -iquote $lib hosts/c/sounds.c $lib/passage_rt.c $lib/libpassage.a \
   -pthread -lm -o dist/sounds
 
-dist/sounds
+dist/sounds 8 12 &
+status=0
+dist/sounds || status=1
+wait $! || status=1
+exit $status
