@@ -273,6 +273,17 @@ fn Voyage.check_run(self, from: Fix, to: Fix, bend: F64) fails Obstacle {
   if not @keeps_offing(track, from.doubt + 2.0 * bend) { fail :land }
 }
 
+// Says whether the straight way between two places keeps the offing, however long it is.
+pub fn Voyage.is_in_sight(self, from: Point, to: Point) -> Bool {
+  (here, there) = (@sea.chart.own_point(from), @sea.chart.own_point(to))
+  way = Line { from: here, to: @sea.seen_from(here, there) }
+
+  // The chart only reaches a little past a join, so a way across one is tried from both ends.
+  @keeps_offing(way, 0.0)
+    and (way.to == there
+      or @keeps_offing(Line { from: there, to: @sea.seen_from(there, here) }, 0.0))
+}
+
 // Says whether each place on a track keeps its own offing, and at least `least` miles from land.
 fn Voyage.keeps_offing(self, track: Line, least: F64) -> Bool {
   if @is_clear(track, max(@offing, least)) { return true }

@@ -6,19 +6,19 @@
 import ./survey { Cell, Survey }
 import ./voyage { Voyage }
 
-const cells_per_watch = 64
-
 // Is only true if there's no way. It may be false of one that's only just shut. `watch` is called
 // as the work goes on, and stops it by failing.
 pub fn is_shut<E>(voyage: Voyage, watch: fn() fails E) -> Bool fails E {
+  find_a_way(voyage, watch) is none
+}
+
+// Returns a survey in which open cells lead from the start to a berth, or none if the way is shut.
+pub fn find_a_way<E>(voyage: Voyage, watch: fn() fails E) -> Survey? fails E {
   var sea = Survey(voyage)
   loop {
-    doubts = doubts_on_likeliest_ways(sea) else return true
-    if doubts.is_empty() { return false }
-    for count, cell in doubts {
-      if count % cells_per_watch == 0 { watch() }
-      sea.halve(cell)
-    }
+    doubts = try doubts_on_likeliest_ways(sea)
+    if doubts.is_empty() { return sea }
+    sea.halve_all(doubts, watch)
   }
 }
 

@@ -1,0 +1,220 @@
+// About the shortest way by water from any place to the destination, keeping the offing.
+//
+// A way goes straight from mark to mark, and each mark is the middle of one of a survey's open
+// cells. A shorter one may lie hidden in the cells that are in doubt. Those are halved wherever it
+// could be much shorter, which draws the marks in to the headlands, and opens or shuts each gap.
+
+import ./geo { Point }
+import ./survey { Cell, Survey }
+import ./voyage { Voyage }
+import ./waterway
+
+// A short cut is looked for if it could save this share of its distance from the nearer end, and
+// of `near_miles` more.
+const share_worth_saving = 0.015
+const near_miles = 4.0
+
+// Far off the passage, it has to save this share of the detour to get there, too.
+const share_of_detour = 0.1
+
+// A cell that's in doubt may reach this many times those miles from its middle.
+const coarsest = 4.0
+
+// A mile that's in doubt counts for this many, or every coast would seem worth hugging closer.
+const doubt_weight = 1.1
+
+// A place that's close to land looks this many cells away for a mark.
+const rings_of_cells = 4
+
+const cells_per_watch = 256
+
+// From here it's some miles to the destination, by way of the `next` mark. Only the destination
+// has none.
+pub data Mark { point: Point, miles: F64, next: Int? }
+
+// The destination is the first mark. `mark_in` says which is in each cell, if a way leads from it.
+pub type Guide { sea: Survey, marks: List<Mark> = [], mark_in: List<Int?> = [] }
+
+const destination = 0
+
+// Returns none if there's no way from the start. `watch` is called as the work goes on, and stops
+// it by failing.
+pub fn survey_ways<E>(voyage: Voyage, watch: fn() fails E) -> Guide? fails E {
+  var guide = Guide { sea: try waterway.find_a_way(voyage, watch) }
+  loop {
+    guide.lay_marks(watch)
+    length = guide.length()
+    guide.grade(length, watch)
+    if guide.mark_in.size < guide.sea.cells.size { guide.lay_marks(watch) }
+
+    cells = guide.short_cuts(length)
+    if cells.is_empty() { return guide }
+    guide.quarter(cells, watch)
+  }
+}
+
+fn Guide.length(self) -> F64 {
+  start = @sea.voyage.start.point
+  marks = @sea.cells_at(start).filter_map(cell => @mark_in[cell])
+  @miles_from(start) else @miles_by(marks.first() else panic("a way leads from the start"), start)
+}
+
+// Returns none if no way is known from there.
+pub fn Guide.miles_from(self, place: Point) -> F64? { @miles_by(try @mark_from(place), place) }
+
+fn Guide.miles_by(self, mark: Int, place: Point) -> F64 {
+  place.miles_to(@marks[mark].point) + @marks[mark].miles
+}
+
+// Returns the mark to make for.
+fn Guide.mark_from(self, place: Point) -> Int? {
+  if @is_in_sight(destination, place) { return destination }
+
+  var cells = Set.of(@sea.cells_at(place)), tried = Set.of([destination])
+  for _ in 0..rings_of_cells {
+    for cell in cells.keys() { cells.extend(@sea.cells[cell].neighbors) }
+
+    var marks = List<Int>()
+    for cell in cells {
+      mark = @mark_in[cell] else continue
+      for near in [@onward(@onward(mark)), @onward(mark), mark] {
+        if tried.add(near) { marks.push(near) }
+      }
+    }
+
+    if @best_first(marks, place).first_where(mark => @is_in_sight(mark, place)) is some(mark) {
+      return mark
+    }
+  }
+
+  none
+}
+
+fn Guide.onward(self, mark: Int) -> Int { @marks[mark].next else mark }
+
+fn Guide.best_first(self, marks: [Int], place: Point) -> List<Int> {
+  marks.map(mark => (@miles_by(mark, place), mark)).sorted_by(way => way.0).map(way => way.1)
+}
+
+fn Guide.is_in_sight(self, mark: Int, place: Point) -> Bool {
+  @sea.voyage.is_in_sight(place, @marks[mark].point)
+}
+
+// A cell that may be some miles from the destination, by way of another.
+data Lead { cell: Int, miles: F64, through: Int? = none }
+
+fn is_nearer(a: Lead, b: Lead) -> Bool { a.miles < b.miles }
+
+// Spreads out from the berths through the open cells, nearest first.
+fn Guide.lay_marks<E>(edit self, watch: fn() fails E) fails E {
+  @marks = [Mark { point: @sea.voyage.destination.point, miles: 0.0, next: none }]
+  @mark_in = List.filled(@sea.cells.size, none)
+  var leads = Heap<Lead>()
+  for cell, found in @sea.cells {
+    if found.has_berth and found.water is :open { leads.push(Lead { cell, miles: 0.0 }, is_nearer) }
+  }
+
+  while leads.pop(is_nearer) is some(lead) {
+    if @mark_in[lead.cell] is not none { continue }
+
+    // If land made the way longer than was hoped, another may be found first.
+    point = @sea.cells[lead.cell].area.middle()
+    next = @next_mark(@sea.cells[lead.cell])
+    miles = @miles_by(next, point)
+    if miles > lead.miles {
+      leads.push(Lead { ..lead, miles }, is_nearer)
+      continue
+    }
+
+    @mark_in[lead.cell] = @marks.size
+    @marks.push(Mark { point, miles, next })
+    if @marks.size % cells_per_watch == 0 { watch() }
+    for cell in @sea.cells[lead.cell].neighbors {
+      if @sea.cells[cell].water is :open and @mark_in[cell] is none {
+        leads.push(Lead { cell, miles: @miles_by(next, @sea.cells[cell].area.middle()) }, is_nearer)
+      }
+    }
+  }
+}
+
+// A cell's way goes by a neighbor, or straight on to that one's next mark if it's in sight.
+fn Guide.next_mark(self, cell: Cell) -> Int {
+  point = cell.area.middle()
+  var beside = cell.neighbors.filter_map(other => @mark_in[other])
+  if cell.has_berth { beside.push(destination) }
+
+  var marks = Set.of(beside.map(mark => @onward(mark)))
+  marks.extend(beside)
+  @best_first(marks.keys(), point)
+      .first_where(mark => beside.has(mark) or @is_in_sight(mark, point))
+    else panic("a neighbor led here")
+}
+
+// Returns how many miles a short cut has to save at a place, on a passage of some length.
+fn Guide.worth_saving(self, place: Point, length: F64) -> F64 {
+  voyage = @sea.voyage
+  (made, left) = (place.miles_to(voyage.start.point), place.miles_to(voyage.destination.point))
+  share_worth_saving * (min(made, left) + near_miles)
+    + share_of_detour * max(0.0, made + left - length)
+}
+
+// Halves the cells in doubt that are too large to judge a short cut by.
+fn Guide.grade<E>(edit self, length: F64, watch: fn() fails E) fails E {
+  var first = 0
+  while first < @sea.cells.size {
+    cells = @sea.indexes()[first..].filter(cell => @is_too_coarse(@sea.cells[cell], length))
+    first = @sea.cells.size
+    @sea.halve_all(cells, watch)
+  }
+}
+
+fn Guide.is_too_coarse(self, cell: Cell, length: F64) -> Bool {
+  if cell.water is not :in_doubt { return false }
+  middle = cell.area.middle()
+  cell.area.reach(middle.narrowing()) > coarsest * @worth_saving(middle, length)
+}
+
+fn Guide.quarter<E>(edit self, cells: [Int], watch: fn() fails E) fails E {
+  first = @sea.cells.size
+  @sea.halve_all(cells, watch)
+  @sea.halve_all(@sea.indexes()[first..].filter(half => @sea.cells[half].water is :in_doubt), watch)
+}
+
+// Spreads on through the cells that have no mark, as if they were all open. Returns those in doubt
+// on each way that comes out again ahead of the marks.
+fn Guide.short_cuts(self, length: F64) -> List<Int> {
+  var leads = Heap<Lead>()
+  for cell in @sea.indexes() {
+    if @mark_in[cell] is not none { continue }
+    if @miles_by_neighbors(cell).min_by(miles => miles) is some(miles) {
+      toll = @worth_saving(@sea.cells[cell].area.middle(), length)
+      leads.push(Lead { cell, miles: miles + toll }, is_nearer)
+    }
+  }
+
+  var followed: List<Lead?> = List.filled(@sea.cells.size, none), cuts = Set<Int>()
+  while leads.pop(is_nearer) is some(lead) {
+    if followed[lead.cell] is not none { continue }
+    followed[lead.cell] = lead
+    if @miles_by_neighbors(lead.cell).any(miles => miles > lead.miles) {
+      var back: Int? = lead.cell
+      while back is some(cell) and cuts.add(cell) { back = followed[cell]?.through }
+    }
+
+    point = @sea.cells[lead.cell].area.middle()
+    for cell in @sea.cells[lead.cell].neighbors {
+      if @mark_in[cell] is none and followed[cell] is none {
+        miles = lead.miles + doubt_weight * point.miles_to(@sea.cells[cell].area.middle())
+        leads.push(Lead { cell, miles, through: lead.cell }, is_nearer)
+      }
+    }
+  }
+
+  cuts.keys().filter(cell => @sea.cells[cell].water is :in_doubt)
+}
+
+// Returns how far it would be from a cell's middle by each neighbor's way, if no land were between.
+fn Guide.miles_by_neighbors(self, cell: Int) -> List<F64> {
+  point = @sea.cells[cell].area.middle()
+  @sea.cells[cell].neighbors.filter_map(other => @miles_by(@onward(try @mark_in[other]), point))
+}
