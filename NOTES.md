@@ -36,7 +36,6 @@
     keeps the offing in a replan at sea.
 13. **Pilotage never takes me within 0.1 miles of land,** except where I could go without it. Outside
     both of its distances, it changes nothing about the offing.
-14. **With no pilotage, I get the routes that I got before there was any.**
 
 ## Other rules
 - A boat has arrived when it's within 0.1 miles of the destination, with no land between.
@@ -61,9 +60,8 @@
   whichever end the boat is making for.
 - A route that outlasts the forecast ends as near as it can in a straight line, which may be on the
   wrong side of the land.
-- Whether there's a way by water is looked into after the first search that doesn't arrive, and the
-  last progress is repeated meanwhile. If there's none, the engine isn't tried, and later departures
-  aren't searched.
+- The ways by water are surveyed before the first search, and that departure's progress is repeated
+  meanwhile. If there's none, no departure is searched.
 - Both ends have to be inside both forecasts, and a route never leaves them.
 - The rounding that's allowed in a global grid's width is 0.005 degrees, or a quarter of its spacing
   if that's less. Its `east` may be past 360. A grid with no width, such as from 20 to 20 or from 180
@@ -77,6 +75,7 @@
 - A turn that a shift causes begins as the wind crosses. If it mightn't fit in what's left of a
   ten-minute step, it waits for the next, and isn't made if it's no longer needed then. A wind that
   crosses and comes back between two samples, which are up to five minutes apart, goes unnoticed.
+- On a long way round the land, asking once is within 5% of asking in parts.
 - Where two routes are nearly level, the one with fewer turns and changes of course is preferred.
 - A boat that's already in more wind than its limit, or within a quarter of a mile of it, gets
   `too_windy_to_start`, even from `replan`. Only the skipper may raise the limit.

@@ -7,6 +7,7 @@ part promises
 
 import ./src/advice { Advice, Showing }
 import ./src/audit
+import ./src/guide { Guide, survey_ways }
 import ./src/motoring
 import ./src/rehearsal
 import ./src/route { Order, Route }
@@ -14,7 +15,6 @@ import ./src/sailing { Tack }
 import ./src/sea { Fix, Sea }
 import ./src/search { Allowance }
 import ./src/voyage { Request, RequestFault, Voyage }
-import ./src/waterway
 import ./src/yacht { Boat }
 
 pub type Outcome =
@@ -55,9 +55,9 @@ pub data Progress {
 pub type Problem = bad_request(RequestFault) | canceled
 
 // Finds the fastest route for each departure time. `keep_going` is called for each hour that the
-// front grows, and again and again with the last of those while a route or a way is checked. If it
-// returns false, the call fails as `canceled`. With an engine, each departure is searched under
-// sail and then again, so its progress starts over.
+// front grows, and again and again with one of those while the ways are surveyed or a route is
+// checked. If it returns false, the call fails as `canceled`. With an engine, each departure is
+// searched under sail and then again, so its progress starts over.
 export fn plan(
   sea: Sea,
   boat: Boat,
@@ -89,8 +89,8 @@ export fn plan(
   }
 
   claim if succeeds {
-    every sail(_, _, passage, _, _, _) returned sailed {
-      result.passages.get(passage) is some(given) and is_no_worse(given.outcome, sailed.0)
+    every sail(_, _, _, passage, _, _, _) returned sailed {
+      result.passages.get(passage) is some(given) and is_no_worse(given.outcome, sailed)
     }
   }
 
@@ -103,13 +103,13 @@ export fn plan(
 
   voyage = Voyage.new(sea, boat, request) catch fault { fail Problem.bad_request(fault) }
   prove Voyage.new(sea, boat, request) returns asked and identical(asked, voyage)
-  var passages = List<Passage>(), is_shut: Bool? = none
+  var passages = List<Passage>(), ways: Ways = :unknown
   for index, departure in departures {
     invariant every passage in passages { is_truthful(passage.outcome, voyage, passage.departure) }
 
     passages.push(Passage {
       departure,
-      outcome: depart(voyage, index, departure, none, edit is_shut, keep_going),
+      outcome: depart(voyage, index, departure, none, edit ways, keep_going),
     })
   }
 
@@ -142,8 +142,8 @@ export fn replan(
   // The way is searched under sail. An engine never loses that arrival, or makes it later.
   claim if succeeds and was_searched(result) { sail returned _ }
   claim if succeeds {
-    every sail(_, _, _, _, _, _) returned sailed {
-      if sailed.0 is :arrives(kept) {
+    every sail(_, _, _, _, _, _, _) returned sailed {
+      if sailed is :arrives(kept) {
         result is :arrives(found) and found.end.time <= kept.end.time
       }
     }
@@ -151,7 +151,7 @@ export fn replan(
 
   // It isn't given up without trying the eased offing under sail.
   claim if succeeds and result is :outlasts_forecast(_) | :no_safe_route {
-    any sail(asked, searched, _, _, _, _) returned _ { identical(searched, asked) }
+    any sail(asked, searched, _, _, _, _, _) returned _ { identical(searched, asked) }
   }
 
   // A route that holds off is only passed over if it doesn't arrive, and an eased one does.
@@ -180,8 +180,8 @@ export fn replan(
   forgone = forgo_pilotage(voyage, now, tack, keep_going)
   if forgone is some(outcome) and outcome is :arrives(_) { return outcome }
 
-  var is_shut: Bool? = none
-  eased = depart(voyage, 0, now, tack, edit is_shut, keep_going)
+  var ways: Ways = :unknown
+  eased = depart(voyage, 0, now, tack, edit ways, keep_going)
   if eased is :arrives(_) | :no_way_by_water { eased } else { held else forgone else eased }
 }
 
@@ -238,56 +238,56 @@ fn keep_to(
   if refusal(voyage, start) is not none { return none }
 
   // A boat that's shut in would outlast the forecast, and that's no way on.
-  if waterway.is_shut(strict, () => report(keep_going, at_departure(voyage, 0, start))) {
-    return none
-  }
-
-  (sailed, _) = sail(voyage, strict, 0, start, tack, keep_going)
-  outcome = try_engine(voyage, strict, sailed, 0, start, tack, keep_going)
+  guide = try survey(strict, at_departure(voyage, 0, start), keep_going)
+  sailed = sail(voyage, strict, guide, 0, start, tack, keep_going)
+  outcome = try_engine(voyage, strict, guide, sailed, 0, start, tack, keep_going)
   if outcome is :no_safe_route { none } else { outcome }
 }
 
-// `is_shut` is whether there's no way by water, once that's known. It's only looked into when no
-// route arrives, and it's the same for each departure.
+// The ways by water are the same for each departure, so they're only surveyed for the first.
+type Ways = unknown | shut | open(Guide)
+
 fn depart(
   voyage: Voyage,
   passage: Int,
   departure: Int,
   tack: Tack?,
-  edit is_shut: Bool?,
+  edit ways: Ways,
   keep_going: fn(Progress) -> Bool,
 ) -> Outcome {
+  from voyage
+
   claim before ask(_, _) { not ask returned false }
   claim (fails :canceled) == (ask returned false)
   claim if succeeds { is_truthful(result, voyage, departure) }
 
   start = Fix { time: departure, point: voyage.start.point }
   if refusal(voyage, start) is some(outcome) { return outcome }
-  if is_shut == true { return :no_way_by_water }
-
-  (sailed, progress) = sail(voyage, voyage, passage, start, tack, keep_going)
-  if sailed is not :arrives(_) and is_shut is none {
-    is_shut = waterway.is_shut(voyage, () => report(keep_going, progress))
+  if ways is :unknown {
+    found = survey(voyage, at_departure(voyage, passage, start), keep_going)
+    ways = if found is some(guide) { :open(guide) } else { :shut }
   }
 
-  if is_shut == true { return :no_way_by_water }
-  try_engine(voyage, voyage, sailed, passage, start, tack, keep_going)
+  :open(guide) = ways else return :no_way_by_water
+  sailed = sail(voyage, voyage, guide, passage, start, tack, keep_going)
+  try_engine(voyage, voyage, guide, sailed, passage, start, tack, keep_going)
 }
 
 // Searches as if the boat had no engine.
 fn sail(
   voyage: Voyage,
   searched: Voyage,
+  guide: Guide,
   passage: Int,
   start: Fix,
   tack: Tack?,
   keep_going: fn(Progress) -> Bool,
-) -> (Outcome, Progress) {
+) -> Outcome {
   proved require start.point == voyage.start.point, searched.is_as_strict_as(voyage)
 
   claim before ask(_, _) { not ask returned false }
 
-  find_route(voyage, searched, search.under_sail, passage, start, tack, keep_going)
+  find_route(voyage, searched, guide, search.under_sail, passage, start, tack, keep_going)
 }
 
 // Searches again with the engine, and returns the outcome under sail unless that does better. The
@@ -295,6 +295,7 @@ fn sail(
 fn try_engine(
   voyage: Voyage,
   searched: Voyage,
+  guide: Guide,
   sailed: Outcome,
   passage: Int,
   start: Fix,
@@ -315,8 +316,16 @@ fn try_engine(
   if fuel == 0 { return sailed }
 
   deadline = if sailed is :arrives(found) { some(found.end.time) } else { none }
-  (motored, _) =
-    find_route(voyage, searched, Allowance { fuel, deadline }, passage, start, tack, keep_going)
+  motored = find_route(
+    voyage,
+    searched,
+    guide,
+    Allowance { fuel, deadline },
+    passage,
+    start,
+    tack,
+    keep_going,
+  )
   if is_better(motored, sailed) { motored } else { sailed }
 }
 
@@ -345,23 +354,23 @@ fn at_departure(voyage: Voyage, passage: Int, start: Fix) -> Progress {
   }
 }
 
-// The route keeps the offing of `searched`. Also returns the last progress that the firmware was
-// told.
+// The route keeps the offing of `searched`.
 fn find_route(
   voyage: Voyage,
   searched: Voyage,
+  guide: Guide,
   allowance: Allowance,
   passage: Int,
   start: Fix,
   tack: Tack?,
   keep_going: fn(Progress) -> Bool,
-) -> (Outcome, Progress) {
+) -> Outcome {
   proved require start.point == voyage.start.point, searched.is_as_strict_as(voyage)
 
   claim before ask(_, _) { not ask returned false }
   claim (fails :canceled) == (ask returned false)
-  claim if succeeds { is_truthful_under_way(result.0, voyage, start) }
-  claim if succeeds { keeps_offing(result.0, searched, start) }
+  claim if succeeds { is_truthful_under_way(result, voyage, start) }
+  claim if succeeds { keeps_offing(result, searched, start) }
 
   var progress = at_departure(voyage, passage, start)
 
@@ -371,7 +380,7 @@ fn find_route(
     invariant ask never returned false
 
     attempt.tolerance = tolerance
-    orders = search.search(attempt, start, tack, (time, miles_to_go) => {
+    orders = search.search(attempt, guide, start, tack, (time, miles_to_go) => {
       progress = Progress { passage, time, miles_to_go }
       report(keep_going, progress)
     }, allowance) else break
@@ -385,17 +394,23 @@ fn find_route(
 
     // The outcome is read from the finished route, and not taken on the search's word.
     if audit.has_arrived(voyage.sea, found.end.position, voyage.destination.point) {
-      return (:arrives(found), progress)
+      return :arrives(found)
     }
 
     if found.end.time != voyage.sea.forecast_end() { panic("a route stops short") }
-    return (:outlasts_forecast(found), progress)
+    return :outlasts_forecast(found)
   }
 
-  (:no_safe_route, progress)
+  :no_safe_route
 }
 
-// With the rule about cancels on these two, their caller's proof is many times quicker.
+// With the rule about cancels on these three, their callers' proofs are many times quicker.
+fn survey(voyage: Voyage, progress: Progress, keep_going: fn(Progress) -> Bool) -> Guide? {
+  claim before ask(_, _) { not ask returned false }
+
+  survey_ways(voyage, () => report(keep_going, progress))
+}
+
 fn follow(
   voyage: Voyage,
   start: Fix,

@@ -5,14 +5,18 @@
 // tomorrow's wind arrives. A boat is kept if it wins any of these contests:
 //
 // - It's the furthest from the start in its narrow sector. These boats make the classic isochrone.
-// - It's the nearest to the destination in its sector around that. These grow denser as they close
-//   in, just where the first kind have spread thin.
+// - It has no land in its way, and is the nearest to the destination in its sector around that.
+//   These grow denser as they close in, just where the first kind have spread thin.
+// - It's the nearest by water in its sector around the mark that it has to round next (guide.stet).
+//   These carry on where the way leads back toward the start, or away from both ends.
 // - It's the furthest toward a corner of its patch of sea. These cover the water behind the front,
 //   where a boat may be waiting out a gale or working around a headland.
 //
 // If the boats have fuel, each contest has several winners, with more of it and less (ladder.stet).
 
+import math { tau }
 import ./geo { Bounds, Point, Vector }
+import ./guide { Mark }
 import ./ladder { Ladder, Rung }
 
 // How many sectors go around each end, and how many patches the fleet's area is cut into each way.
@@ -31,9 +35,23 @@ const corners = [
   Vector.toward(315.0),
 ]
 
+// A boat that's close to land is slow to sail on, and marks are. So around a mark, sectors are
+// joined until they're this many miles wide, or are an eighth of the circle.
+const lane_miles = 0.5
+
+// Nor does a boat enter those once it's this many miles behind the leader by water, and this share
+// of the leader's way. Otherwise a crowd would be left at every mark.
+const lag_miles = 3.0
+const lag_share = 0.1
+
 // The handicap is in miles, and is taken off the boat's score in every contest. The fuel is in
-// the miles that it would take the boat in a calm.
-pub data Entrant { point: Point, handicap: F64, fuel: F64 = 0.0 }
+// the miles that it would take the boat in a calm. It has a `mark` to round if land is in its way.
+pub data Entrant { point: Point, handicap: F64, fuel: F64 = 0.0, mark: Mark? = none }
+
+fn Entrant.miles_by_water(self, destination: Point, narrowing: F64) -> F64 {
+  mark = @mark else return destination.offset_to(@point, narrowing).length()
+  mark.point.offset_to(@point, narrowing).length() + mark.miles
+}
 
 // A set of contests, each of which remembers its best score so far.
 type Contests { winners: List<Winner?> }
@@ -82,6 +100,7 @@ data Arena {
   narrowing: F64,
   patch_width: Int,
   patch_height: Int,
+  furthest_by_water: F64,
 }
 
 // Returns none if there are no entrants.
@@ -89,19 +108,26 @@ fn Arena.new(entrants: [Entrant], start: Point, destination: Point, detail: Deta
   var bounds = (try entrants.first()).point.bounds()
   for entrant in entrants { bounds = bounds.joined(entrant.point.bounds()) }
 
+  narrowing = geo.narrowing_at(F64(bounds.south + bounds.north) / 2.0)
+  var lead = F64.infinity()
+  for entrant in entrants {
+    lead = min(lead, entrant.miles_by_water(destination, narrowing))
+  }
+
   Arena {
     start,
     destination,
     detail,
     bounds,
-    narrowing: geo.narrowing_at(F64(bounds.south + bounds.north) / 2.0),
+    narrowing,
     patch_width: (bounds.east - bounds.west) / detail.patches_across + 1,
     patch_height: (bounds.north - bounds.south) / detail.patches_across + 1,
+    furthest_by_water: lead + lag_miles + lag_share * lead,
   }
 }
 
 fn Arena.contests(self) -> Size {
-  2 * @detail.sectors + @detail.patches_across * @detail.patches_across * corners.size
+  3 * @detail.sectors + @detail.patches_across * @detail.patches_across * corners.size
 }
 
 // Calls `enter` with each contest that the entrant is in, and its score there.
@@ -109,15 +135,28 @@ inline fn Arena.score(self, entrant: Entrant, enter: fn(Int, F64)) {
   Entrant { point, handicap, .. } = entrant
   sectors = @detail.sectors
   made = @start.offset_to(point, @narrowing)
-  left = @destination.offset_to(point, @narrowing)
   enter(sector(made, sectors), made.length() - handicap)
-  enter(sectors + sector(left, sectors), -left.length() - handicap)
+
+  left = entrant.miles_by_water(@destination, @narrowing)
+  if entrant.mark is some(mark) {
+    if left <= @furthest_by_water {
+      enter(2 * sectors + lane(mark.point.offset_to(point, @narrowing), sectors), -left - handicap)
+    }
+  } else {
+    enter(sectors + sector(@destination.offset_to(point, @narrowing), sectors), -left - handicap)
+  }
 
   row = (point.y - @bounds.south) / @patch_height
   patch = row * @detail.patches_across + (point.x - @bounds.west) / @patch_width
   for k, corner in corners {
-    enter(2 * sectors + patch * corners.size + k, made.dot(corner) - handicap)
+    enter(3 * sectors + patch * corners.size + k, made.dot(corner) - handicap)
   }
+}
+
+fn lane(offset: Vector, sectors: Int) -> Int {
+  width = tau * offset.length() / F64(sectors)
+  joined = (lane_miles / width).ceil().to_int_clamped(1, sectors / 8)
+  sector(offset, sectors) / joined * joined
 }
 
 fn sector(offset: Vector, sectors: Int) -> Int {

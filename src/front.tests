@@ -40,3 +40,11 @@ test "a boat that loses every contest is kept if it has more fuel" {
   behind = Entrant { point: point(20.0, 0.0), handicap: 1.0, fuel }
   expect kept([far, ahead, behind], :coarse_by_fuel).has(2) == (fuel > 5.0)
 }
+
+test "a boat that has come further round the land is kept, though it wins no other contest" {
+  mark = Mark { point: point(50.0, 50.0), miles: 80.0, next: 0 }
+  fleet = square().map(boat => Entrant { ..boat, mark: Mark { ..mark, miles: 200.0 } })
+  ahead = Entrant { point: point(3.3, 3.3), handicap: 0.0, mark }
+  expect kept(fleet + [ahead]).has(fleet.size)
+  expect not kept(square() + [Entrant { ..ahead, mark: none }]).has(fleet.size)
+}

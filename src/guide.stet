@@ -4,7 +4,7 @@
 // cells. A shorter one may lie hidden in the cells that are in doubt. Those are halved wherever it
 // could be much shorter, which draws the marks in to the headlands, and opens or shuts each gap.
 
-import ./geo { Point }
+import ./geo { Line, Point }
 import ./survey { Cell, Survey }
 import ./voyage { Voyage }
 import ./waterway
@@ -61,6 +61,32 @@ fn Guide.length(self) -> F64 {
 
 // Returns none if no way is known from there.
 pub fn Guide.miles_from(self, place: Point) -> F64? { @miles_by(try @mark_from(place), place) }
+
+// The mark that a boat is making for, and which side it's on of the line through that and the next.
+pub data Way { mark: Int, side: Int }
+
+// Returns none if no way is known from there.
+pub fn Guide.way_from(self, place: Point) -> Way? {
+  mark = try @mark_from(place)
+  Way { mark, side: @side_of(mark, place) }
+}
+
+// Returns the mark that's still to round, for a boat that has gone on a little since its way was
+// found. It's quick, since it takes the boat to have rounded one once it's over that line. The
+// mark's longitude is written as the boat's is.
+pub fn Guide.mark_ahead(self, way: Way, place: Point) -> Mark? {
+  next = try @marks[way.mark].next
+  ahead = if @side_of(way.mark, place) == way.side { way.mark } else { next }
+  if ahead == destination { return none }
+  Mark { ..@marks[ahead], point: @sea.voyage.sea.seen_from(place, @marks[ahead].point) }
+}
+
+fn Guide.side_of(self, mark: Int, place: Point) -> Int {
+  (sea, from) = (@sea.voyage.sea, @marks[mark].point)
+  Line { from, to: sea.seen_from(from, @marks[@onward(mark)].point) }.side_of(
+    sea.seen_from(from, place)
+  ).sign()
+}
 
 fn Guide.miles_by(self, mark: Int, place: Point) -> F64 {
   place.miles_to(@marks[mark].point) + @marks[mark].miles
@@ -181,7 +207,7 @@ fn Guide.quarter<E>(edit self, cells: [Int], watch: fn() fails E) fails E {
 }
 
 // Spreads on through the cells that have no mark, as if they were all open. Returns those in doubt
-// on each way that comes out again ahead of the marks.
+// on each way that comes out again ahead of the marks, by enough to be worth it.
 fn Guide.short_cuts(self, length: F64) -> List<Int> {
   var leads = Heap<Lead>()
   for cell in @sea.indexes() {

@@ -3,6 +3,7 @@
 import ./audit { arrival_miles }
 import ./front { Detail, Entrant }
 import ./geo { Line, Point, Vector }
+import ./guide { Guide, Way }
 import ./inshore { Explored }
 import ./route { Order }
 import ./sailing { Heading, Helm, Step, Tack, heading_of }
@@ -62,6 +63,9 @@ data Node {
   parent: Int?,
   is_inshore: Bool = false,
 
+  // Its way by water, from where it last had a choice of helms.
+  way: Way? = none,
+
   // The seconds of fuel that are left, and whether the engine was running when it got here.
   fuel: Int,
   is_running: Bool = false,
@@ -69,6 +73,7 @@ data Node {
 
 type Search {
   voyage: read Voyage,
+  guide: read Guide,
   allowance: Allowance,
 
   // The destination, as the boat that's nearest to it steers for it.
@@ -94,6 +99,7 @@ type Search {
 // `watch` is told the time that the front has reached, and how near it is to the destination.
 pub fn search<E>(
   voyage: Voyage,
+  guide: Guide,
   start: Fix,
   tack: Tack?,
   watch: fn(Int, F64) fails E,
@@ -102,7 +108,15 @@ pub fn search<E>(
   if has_arrived(voyage, start) { return [] }
 
   goal = voyage.destination.point
-  var state = Search { voyage, allowance, goal, hour_start: start.time, hour_end: start.time }
+  var state = Search {
+    voyage,
+    guide,
+    allowance,
+    goal,
+    hour_start: start.time,
+    hour_end: start.time,
+  }
+
   var fleet: List<Node> = [
     Node { fix: start, tack, handicap: 0.0, helm: :heave_to, parent: none, fuel: allowance.fuel },
   ]
@@ -158,7 +172,8 @@ fn Search.gauge(self, node: Node) -> Int {
 fn Search.entrant(self, node: Node) -> Entrant {
   time_left = (@allowance.deadline else @voyage.sea.forecast_end()) - node.fix.time
   fuel = engine_miles(@voyage, min(node.fuel, time_left))
-  Entrant { point: node.fix.point, handicap: node.handicap, fuel }
+  mark = if node.way is some(way) { @guide.mark_ahead(way, node.fix.point) } else { none }
+  Entrant { point: node.fix.point, handicap: node.handicap, fuel, mark }
 }
 
 fn engine_miles(voyage: Voyage, seconds: Int) -> F64 {
@@ -182,9 +197,10 @@ fn Search.fan_out(edit self, fleet: [Node], detail: Detail) {
     weather = weather_ahead(@voyage, node.fix, held)
     miles = clearing_knots * F64(held) / F64(hour)
     clearing = @voyage.clearing(node.fix, held, miles, max(inshore_miles, reckoning_error))
+    way = @guide.way_from(node.fix.point)
     for helm in choices(@voyage, node, weather) {
       handicap = node.handicap + if helm == node.helm { 0.0 } else { miles_per_new_helm }
-      run = Node { ..node, helm, parent, handicap }
+      run = Node { ..node, helm, parent, handicap, way }
       if not is_near and estimate(@voyage, run, weather, seconds, clearing) is some(end) {
         open_runs.push(run)
         estimates.push(@entrant(end))

@@ -9,7 +9,8 @@ import ./sea { Sea }
 fn eastward(sea: Sea, miles: F64) -> Route {
   voyage = Voyage.new(sea, sloop(), between(place(0.0, 0.0), place(miles, 0.0)))
   start = Fix { time: midnight, point: voyage.start.point }
-  orders = search(voyage, start, none, (_, _) => {}) else panic("it should arrive")
+  ways = guide.survey_ways(voyage, () => {}) else panic("there's a way")
+  orders = search(voyage, ways, start, none, (_, _) => {}) else panic("it should arrive")
   found = route.follow(voyage, start, none, orders, () => {})
   expect audit.has_arrived(sea, found.end.position, voyage.destination.point)
   found

@@ -6,13 +6,9 @@
 import ./survey { Cell, Survey }
 import ./voyage { Voyage }
 
-// Is only true if there's no way. It may be false of one that's only just shut. `watch` is called
-// as the work goes on, and stops it by failing.
-pub fn is_shut<E>(voyage: Voyage, watch: fn() fails E) -> Bool fails E {
-  find_a_way(voyage, watch) is none
-}
-
-// Returns a survey in which open cells lead from the start to a berth, or none if the way is shut.
+// Returns a survey in which open cells lead from the start to a berth. It's only none if there's no
+// way, and may not be for one that's only just shut. `watch` is called as the work goes on, and
+// stops it by failing.
 pub fn find_a_way<E>(voyage: Voyage, watch: fn() fails E) -> Survey? fails E {
   var sea = Survey(voyage)
   loop {

@@ -8,7 +8,7 @@ import ./voyage { Request }
 fn breeze() -> Grid { steady(wind_from(0.0, 12.0), 1) }
 
 fn shuts(sea: Sea, request: Request) -> Bool {
-  is_shut(Voyage.new(sea, sloop(), request), () => {})
+  find_a_way(Voyage.new(sea, sloop(), request), () => {}) is none
 }
 
 fn across() -> Request { between(place(-10.0, 0.0), place(10.0, 0.0)) }

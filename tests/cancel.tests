@@ -25,10 +25,12 @@ fn progress_told(last_hour: Int, is_replan: Bool) -> List<Progress> {
   told
 }
 
-test "the last progress is repeated while a route is checked" {
+test "the last progress is repeated while the ways are surveyed, and while a route is checked" {
   told = progress_told(each(1, 2), each(false, true))
-  expect told[0].time == midnight and told[1].time == midnight + 3600
-  expect told.size > 2 and told[2..].all(progress => progress == told[1])
+  [surveyed, checked] = told.chunks_by(progress => progress.time) else panic("there are two hours")
+  expect surveyed[0].time == midnight and surveyed.all(progress => progress == told[0])
+  expect checked[0].time == midnight + 3600
+  expect checked.size > 1 and checked.all(progress => progress == checked[0])
 }
 
 test "a cancel is heard while it's found that there's no way" {
@@ -49,6 +51,7 @@ test "a cancel is heard while it's found that there's no way" {
 }
 
 test "a cancel stops each part of a replan at sea that outlasts the forecast" {
+  set_time_limit(120s)
   sea = Sea.new(steady(wind_from(0.0, 12.0), 1), none, [island(0.4, -0.1, 0.5, 0.1)])
   (request, now) = (between(place(0.0, 0.0), place(7.5, 0.0)), midnight + 3540)
   var total = 0

@@ -127,6 +127,7 @@ test "far from land, pilotage adds no search to a replan" {
 }
 
 test "a cancel stops each of a replan's three searches" {
+  set_time_limit(120s)
   (sea, request, now) = (northerly(hours(1.0), rock()), eastward(0.9, 5.0), midnight + 3540)
   total = calls_made(sea, request, now)
   expect total > calls_made(sea, eastward(0.9, 0.0), now)

@@ -3,6 +3,7 @@
 import ../passage { Outcome, plan, replan }
 import ../src/field { Grid }
 import ../src/geo { Vector }
+import ../src/guide
 import ../src/invented { between, forecast, hours, midnight, open_sea, place, sloop, wind_from }
 import ../src/rehearsal
 import ../src/route
@@ -35,7 +36,8 @@ test "the second search saves a passage whose first route fails its rehearsal" {
   sea = flicking_wind()
   voyage = Voyage.new(sea, sloop(), eastward())
   start = Fix { time: midnight, point: voyage.start.point }
-  orders = search.search(voyage, start, none, (_, _) => {}) else panic("it should arrive")
+  ways = guide.survey_ways(voyage, () => {}) else panic("there's a way")
+  orders = search.search(voyage, ways, start, none, (_, _) => {}) else panic("it should arrive")
   first = route.follow(voyage, start, none, orders, () => {})
   expect first.miles_to_go <= 0.1 and not rehearsal.passes(voyage, first, () => {})
 
