@@ -30,6 +30,33 @@ static void arrives_within(double hours, double wind_from) {
   free_world(&world);
 }
 
+static World round_a_headland(int hours) {
+  World world = waters(200, hours, 270);
+  add_land(&world, 4, (passage_Position[]){place(-5, -80), place(5, -80), place(5, 220), place(-5, 220)});
+  world.request.offing = 1, world.request.from = place(-20, 0), world.request.to = place(20, 0);
+  return world;
+}
+
+static void a_short_forecast_is_not_wasted(int hours) {
+  char name[48];
+  snprintf(name, sizeof name, "a forecast of %d hours", hours);
+  World world = round_a_headland(hours), later = round_a_headland(48);
+  passage_Plan plan = plan_in(&world);
+  EXPECT(plan.passages.data[0].outcome.kind == passage_Outcome_outlasts_forecast);
+  const passage_Route *part = &plan.passages.data[0].outcome.outlasts_forecast;
+  EXPECT(fabs(part->miles_to_go - great_circle_miles(part->end.position, world.request.to)) <= ROUNDING_MILES);
+
+  later.request.from = part->end.position, later.departure = part->end.time, later.tack = part->legs.data[part->legs.size - 1].tack;
+  passage_Outcome rest = replan_in(&later);
+  EXPECT(rest.kind == passage_Outcome_arrives);
+  printf("%s: is hove to for %.2f h, and arrives at hour %.2f\n", name, hours_idle(part), hours_at(rest.arrives.end));
+  failures += hours_idle(part) > 0 || hours_at(rest.arrives.end) > 26.6;
+  failures += !keeps_the_rules(name, &world, part) || !keeps_the_rules(name, &later, &rest.arrives);
+  passage_drop_Outcome(&rest);
+  passage_drop_Plan(&plan);
+  free_world(&world), free_world(&later);
+}
+
 static double between(double low, double high) { return low + (high - low) * drand48(); }
 
 static passage_Position turned(double degrees, double east, double north) {
@@ -91,6 +118,9 @@ int main(int argc, char **argv) {
     arrives_within(66.6, 5);
     arrives_within(64.3, 15);
     arrives_within(46.7, 270);
+    a_short_forecast_is_not_wasted(6);
+    a_short_forecast_is_not_wasted(10);
+    a_short_forecast_is_not_wasted(18);
   }
   return failures > 0;
 }

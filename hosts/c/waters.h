@@ -27,4 +27,14 @@ static inline World waters(double reach, int hours, double wind_from) {
 
 static inline double hours_at(passage_Waypoint fix) { return (double)(fix.time - TONIGHT) / HOUR; }
 
+// In still water, a boat that steers into the wind waits just as one that's hove to does.
+static inline double hours_idle(const passage_Route *route) {
+  double hours = 0;
+  for (const passage_Leg *leg = route->legs.data; leg < route->legs.data + route->legs.size; leg++) {
+    bool is_in_irons = leg->miles < ROUNDING_MILES && leg->to.time - leg->from.time > sloop.tack_seconds;
+    if (leg->helm.kind == passage_Helm_heave_to || is_in_irons) hours += hours_at(leg->to) - hours_at(leg->from);
+  }
+  return hours;
+}
+
 #endif
