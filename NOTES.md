@@ -58,8 +58,6 @@
 - The skipper gives an offing of 0.1 to 20 miles, and a pilotage distance of 0 to 10 for each end.
 - Pilotage covers all of the water within its distance, even on the far side of a headland, and
   whichever end the boat is making for.
-- A route that outlasts the forecast ends as near as it can in a straight line, which may be on the
-  wrong side of the land.
 - The ways by water are surveyed before the first search, and that departure's progress is repeated
   meanwhile. If there's none, no departure is searched.
 - Both ends have to be inside both forecasts, and a route never leaves them.
@@ -80,8 +78,8 @@
 - A boat that's already in more wind than its limit, or within a quarter of a mile of it, gets
   `too_windy_to_start`, even from `replan`. Only the skipper may raise the limit.
 - If departures tie, the one that leaves first is named.
-- If neither the route under sail nor the one with the engine arrives, the one that ends nearer is
-  given, even if it burns all of the fuel. If they tie, it's the one under sail.
+- If neither the route under sail nor the one with the engine arrives, the one that ends nearer by
+  water is given, even if it burns all of the fuel. If they tie, it's the one under sail.
 - A route under engine that outlasts the forecast is given in place of `no_safe_route`.
 - Of two boats that are nearly level, the one that has motored less is preferred, by 1% of its miles
   under engine. But any gain in the arrival, however small, is taken over the route under sail.

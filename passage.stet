@@ -20,8 +20,8 @@ import ./src/yacht { Boat }
 pub type Outcome =
   // The route ends within a tenth of a mile of the destination.
   | arrives(Route)
-  // No route was found that arrives before the forecast ends. This one runs until then, and ends as
-  // near to the destination as any did.
+  // No route was found that arrives before the forecast ends. This one runs until then, and ends
+  // about as near to the destination by water as any did.
   | outlasts_forecast(Route)
   // Every route that was tried ran into too much wind, land or the edge of the forecast. Or the
   // weather changes so sharply that the headings wouldn't do as they promised.
@@ -89,8 +89,8 @@ export fn plan(
   }
 
   claim if succeeds {
-    every sail(_, _, _, passage, _, _, _) returned sailed {
-      result.passages.get(passage) is some(given) and is_no_worse(given.outcome, sailed)
+    every sail(_, _, guide, passage, _, _, _) returned sailed {
+      result.passages.get(passage) is some(given) and is_no_worse(given.outcome, sailed, guide)
     }
   }
 
@@ -309,7 +309,7 @@ fn try_engine(
   claim (fails :canceled) == (ask returned false)
   claim if succeeds { is_truthful_under_way(result, voyage, start) }
   claim if succeeds {
-    keeps_offing(result, searched, start) and is_no_worse(result, sailed)
+    keeps_offing(result, searched, start) and is_no_worse(result, sailed, guide)
   }
 
   fuel = voyage.yacht.motor.fuel
@@ -326,19 +326,25 @@ fn try_engine(
     tack,
     keep_going,
   )
-  if is_better(motored, sailed) { motored } else { sailed }
+  if is_better(motored, sailed, guide) { motored } else { sailed }
 }
 
 // If the outcomes are of one kind, a route that doesn't motor is only better by a chance of
 // pruning.
-fn is_better(motored: Outcome, sailed: Outcome) -> Bool {
+fn is_better(motored: Outcome, sailed: Outcome, guide: Guide) -> Bool {
   match (motored, sailed) {
     (:arrives(new), :arrives(kept)) => new.engine_seconds > 0 and new.end.time < kept.end.time
     (:outlasts_forecast(new), :outlasts_forecast(kept)) =>
-      new.engine_seconds > 0 and new.miles_to_go < kept.miles_to_go
+      new.engine_seconds > 0 and miles_by_water(new, guide) < miles_by_water(kept, guide)
     (:arrives(_), _) | (:outlasts_forecast(_), :no_safe_route) => true
     else => false
   }
+}
+
+fn miles_by_water(found: Route, guide: Guide) -> F64 {
+  guide.miles_from(
+    guide.survey.voyage.sea.point(found.end.position) else panic("it's on the globe")
+  )
 }
 
 fn refusal(voyage: Voyage, start: Fix) -> Outcome? {

@@ -46,7 +46,7 @@ spec fn was_searched(outcome: Outcome) -> Bool {
 
 // An engine costs nothing. A route under sail is only passed over for one that arrives when it
 // doesn't, or for one that motors and does better.
-spec fn is_no_worse(outcome: Outcome, sailed: Outcome) -> Bool {
+spec fn is_no_worse(outcome: Outcome, sailed: Outcome, guide: Guide) -> Bool {
   if identical(outcome, sailed) { return true }
   match sailed {
     :arrives(kept) =>
@@ -54,7 +54,7 @@ spec fn is_no_worse(outcome: Outcome, sailed: Outcome) -> Bool {
     :outlasts_forecast(kept) => outcome is :arrives(_) | :no_way_by_water
       or (outcome is :outlasts_forecast(found)
         and found.engine_seconds > 0
-        and found.miles_to_go < kept.miles_to_go)
+        and miles_by_water(found, guide) < miles_by_water(kept, guide))
     else => true
   }
 }

@@ -33,19 +33,19 @@ const cells_per_watch = 256
 pub data Mark { point: Point, miles: F64, next: Int? }
 
 // The destination is the first mark. `mark_in` says which is in each cell, if a way leads from it.
-pub type Guide { sea: Survey, marks: List<Mark> = [], mark_in: List<Int?> = [] }
+pub type Guide { pub readonly survey: Survey, marks: List<Mark> = [], mark_in: List<Int?> = [] }
 
 const destination = 0
 
 // Returns none if there's no way from the start. `watch` is called as the work goes on, and stops
 // it by failing.
 pub fn survey_ways<E>(voyage: Voyage, watch: fn() fails E) -> Guide? fails E {
-  var guide = Guide { sea: try waterway.find_a_way(voyage, watch) }
+  var guide = Guide { survey: try waterway.find_a_way(voyage, watch) }
   loop {
     guide.lay_marks(watch)
     length = guide.length()
     guide.grade(length, watch)
-    if guide.mark_in.size < guide.sea.cells.size { guide.lay_marks(watch) }
+    if guide.mark_in.size < guide.survey.cells.size { guide.lay_marks(watch) }
 
     cells = guide.short_cuts(length)
     if cells.is_empty() { return guide }
@@ -54,13 +54,15 @@ pub fn survey_ways<E>(voyage: Voyage, watch: fn() fails E) -> Guide? fails E {
 }
 
 fn Guide.length(self) -> F64 {
-  start = @sea.voyage.start.point
-  marks = @sea.cells_at(start).filter_map(cell => @mark_in[cell])
-  @miles_from(start) else @miles_by(marks.first() else panic("a way leads from the start"), start)
+  start = @survey.voyage.start.point
+  nearby = @survey.cells_at(start).filter_map(cell => @mark_in[cell]).first()
+  @miles_by(@mark_from(start) else nearby else panic("a way leads from the start"), start)
 }
 
-// Returns none if no way is known from there.
-pub fn Guide.miles_from(self, place: Point) -> F64? { @miles_by(try @mark_from(place), place) }
+// It's infinite if no way is known from there, as in a creek that leads nowhere.
+pub fn Guide.miles_from(self, place: Point) -> F64 {
+  @miles_by(@mark_from(place) else return F64.infinity(), place)
+}
 
 // The mark that a boat is making for, and which side it's on of the line through that and the next.
 pub data Way { mark: Int, side: Int }
@@ -78,11 +80,11 @@ pub fn Guide.mark_ahead(self, way: Way, place: Point) -> Mark? {
   next = try @marks[way.mark].next
   ahead = if @side_of(way.mark, place) == way.side { way.mark } else { next }
   if ahead == destination { return none }
-  Mark { ..@marks[ahead], point: @sea.voyage.sea.seen_from(place, @marks[ahead].point) }
+  Mark { ..@marks[ahead], point: @survey.voyage.sea.seen_from(place, @marks[ahead].point) }
 }
 
 fn Guide.side_of(self, mark: Int, place: Point) -> Int {
-  (sea, from) = (@sea.voyage.sea, @marks[mark].point)
+  (sea, from) = (@survey.voyage.sea, @marks[mark].point)
   Line { from, to: sea.seen_from(from, @marks[@onward(mark)].point) }.side_of(
     sea.seen_from(from, place)
   ).sign()
@@ -96,9 +98,9 @@ fn Guide.miles_by(self, mark: Int, place: Point) -> F64 {
 fn Guide.mark_from(self, place: Point) -> Int? {
   if @is_in_sight(destination, place) { return destination }
 
-  var cells = Set.of(@sea.cells_at(place)), tried = Set.of([destination])
+  var cells = Set.of(@survey.cells_at(place)), tried = Set.of([destination])
   for _ in 0..rings_of_cells {
-    for cell in cells.keys() { cells.extend(@sea.cells[cell].neighbors) }
+    for cell in cells.keys() { cells.extend(@survey.cells[cell].neighbors) }
 
     var marks = List<Int>()
     for cell in cells {
@@ -123,7 +125,7 @@ fn Guide.best_first(self, marks: [Int], place: Point) -> List<Int> {
 }
 
 fn Guide.is_in_sight(self, mark: Int, place: Point) -> Bool {
-  @sea.voyage.is_in_sight(place, @marks[mark].point)
+  @survey.voyage.is_in_sight(place, @marks[mark].point)
 }
 
 // A cell that may be some miles from the destination, by way of another.
@@ -133,10 +135,10 @@ fn is_nearer(a: Lead, b: Lead) -> Bool { a.miles < b.miles }
 
 // Spreads out from the berths through the open cells, nearest first.
 fn Guide.lay_marks<E>(edit self, watch: fn() fails E) fails E {
-  @marks = [Mark { point: @sea.voyage.destination.point, miles: 0.0, next: none }]
-  @mark_in = List.filled(@sea.cells.size, none)
+  @marks = [Mark { point: @survey.voyage.destination.point, miles: 0.0, next: none }]
+  @mark_in = List.filled(@survey.cells.size, none)
   var leads = Heap<Lead>()
-  for cell, found in @sea.cells {
+  for cell, found in @survey.cells {
     if found.has_berth and found.water is :open { leads.push(Lead { cell, miles: 0.0 }, is_nearer) }
   }
 
@@ -144,8 +146,8 @@ fn Guide.lay_marks<E>(edit self, watch: fn() fails E) fails E {
     if @mark_in[lead.cell] is not none { continue }
 
     // If land made the way longer than was hoped, another may be found first.
-    point = @sea.cells[lead.cell].area.middle()
-    next = @next_mark(@sea.cells[lead.cell])
+    point = @survey.cells[lead.cell].area.middle()
+    next = @next_mark(@survey.cells[lead.cell])
     miles = @miles_by(next, point)
     if miles > lead.miles {
       leads.push(Lead { ..lead, miles }, is_nearer)
@@ -155,9 +157,12 @@ fn Guide.lay_marks<E>(edit self, watch: fn() fails E) fails E {
     @mark_in[lead.cell] = @marks.size
     @marks.push(Mark { point, miles, next })
     if @marks.size % cells_per_watch == 0 { watch() }
-    for cell in @sea.cells[lead.cell].neighbors {
-      if @sea.cells[cell].water is :open and @mark_in[cell] is none {
-        leads.push(Lead { cell, miles: @miles_by(next, @sea.cells[cell].area.middle()) }, is_nearer)
+    for cell in @survey.cells[lead.cell].neighbors {
+      if @survey.cells[cell].water is :open and @mark_in[cell] is none {
+        leads.push(
+          Lead { cell, miles: @miles_by(next, @survey.cells[cell].area.middle()) },
+          is_nearer,
+        )
       }
     }
   }
@@ -178,7 +183,7 @@ fn Guide.next_mark(self, cell: Cell) -> Int {
 
 // Returns how many miles a short cut has to save at a place, on a passage of some length.
 fn Guide.worth_saving(self, place: Point, length: F64) -> F64 {
-  voyage = @sea.voyage
+  voyage = @survey.voyage
   (made, left) = (place.miles_to(voyage.start.point), place.miles_to(voyage.destination.point))
   share_worth_saving * (min(made, left) + near_miles)
     + share_of_detour * max(0.0, made + left - length)
@@ -187,10 +192,10 @@ fn Guide.worth_saving(self, place: Point, length: F64) -> F64 {
 // Halves the cells in doubt that are too large to judge a short cut by.
 fn Guide.grade<E>(edit self, length: F64, watch: fn() fails E) fails E {
   var first = 0
-  while first < @sea.cells.size {
-    cells = @sea.indexes()[first..].filter(cell => @is_too_coarse(@sea.cells[cell], length))
-    first = @sea.cells.size
-    @sea.halve_all(cells, watch)
+  while first < @survey.cells.size {
+    cells = @survey.indexes()[first..].filter(cell => @is_too_coarse(@survey.cells[cell], length))
+    first = @survey.cells.size
+    @survey.halve_all(cells, watch)
   }
 }
 
@@ -201,24 +206,27 @@ fn Guide.is_too_coarse(self, cell: Cell, length: F64) -> Bool {
 }
 
 fn Guide.quarter<E>(edit self, cells: [Int], watch: fn() fails E) fails E {
-  first = @sea.cells.size
-  @sea.halve_all(cells, watch)
-  @sea.halve_all(@sea.indexes()[first..].filter(half => @sea.cells[half].water is :in_doubt), watch)
+  first = @survey.cells.size
+  @survey.halve_all(cells, watch)
+  @survey.halve_all(
+    @survey.indexes()[first..].filter(half => @survey.cells[half].water is :in_doubt),
+    watch,
+  )
 }
 
 // Spreads on through the cells that have no mark, as if they were all open. Returns those in doubt
 // on each way that comes out again ahead of the marks, by enough to be worth it.
 fn Guide.short_cuts(self, length: F64) -> List<Int> {
   var leads = Heap<Lead>()
-  for cell in @sea.indexes() {
+  for cell in @survey.indexes() {
     if @mark_in[cell] is not none { continue }
     if @miles_by_neighbors(cell).min_by(miles => miles) is some(miles) {
-      toll = @worth_saving(@sea.cells[cell].area.middle(), length)
+      toll = @worth_saving(@survey.cells[cell].area.middle(), length)
       leads.push(Lead { cell, miles: miles + toll }, is_nearer)
     }
   }
 
-  var followed: List<Lead?> = List.filled(@sea.cells.size, none), cuts = Set<Int>()
+  var followed: List<Lead?> = List.filled(@survey.cells.size, none), cuts = Set<Int>()
   while leads.pop(is_nearer) is some(lead) {
     if followed[lead.cell] is not none { continue }
     followed[lead.cell] = lead
@@ -227,20 +235,20 @@ fn Guide.short_cuts(self, length: F64) -> List<Int> {
       while back is some(cell) and cuts.add(cell) { back = followed[cell]?.through }
     }
 
-    point = @sea.cells[lead.cell].area.middle()
-    for cell in @sea.cells[lead.cell].neighbors {
+    point = @survey.cells[lead.cell].area.middle()
+    for cell in @survey.cells[lead.cell].neighbors {
       if @mark_in[cell] is none and followed[cell] is none {
-        miles = lead.miles + doubt_weight * point.miles_to(@sea.cells[cell].area.middle())
+        miles = lead.miles + doubt_weight * point.miles_to(@survey.cells[cell].area.middle())
         leads.push(Lead { cell, miles, through: lead.cell }, is_nearer)
       }
     }
   }
 
-  cuts.keys().filter(cell => @sea.cells[cell].water is :in_doubt)
+  cuts.keys().filter(cell => @survey.cells[cell].water is :in_doubt)
 }
 
 // Returns how far it would be from a cell's middle by each neighbor's way, if no land were between.
 fn Guide.miles_by_neighbors(self, cell: Int) -> List<F64> {
-  point = @sea.cells[cell].area.middle()
-  @sea.cells[cell].neighbors.filter_map(other => @miles_by(@onward(try @mark_in[other]), point))
+  point = @survey.cells[cell].area.middle()
+  @survey.cells[cell].neighbors.filter_map(other => @miles_by(@onward(try @mark_in[other]), point))
 }

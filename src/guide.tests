@@ -17,7 +17,7 @@ fn across() -> Request {
 fn measured(sea: Sea, request: Request, east: F64 = -10.0, north: F64 = 0.0) -> F64 {
   voyage = Voyage.new(sea, sloop(), request)
   guide = survey_ways(voyage, () => {}) else panic("there's a way")
-  guide.miles_from(point(east, north)) else panic("a way leads from there")
+  guide.miles_from(point(east, north))
 }
 
 fn is_about(miles: F64, shortest: F64) -> Bool { shortest - 0.01 <= miles <= 1.03 * shortest }
@@ -64,8 +64,8 @@ test "a place isn't taken for one just across a breakwater, or at the head of a 
   ]
   voyage = Voyage.new(Sea.new(breeze(), none, coasts), sloop(), Request { ..across(), offing: 0.1 })
   guide = survey_ways(voyage, () => {}) else panic("there's a way")
-  expect guide.miles_from(point(-0.11, 5.0)) is some(miles) and 37.0 < miles < 39.0
-  expect (guide.miles_from(point(-0.11, 0.0)) else F64.infinity()) > 49.0
+  expect 37.0 < guide.miles_from(point(-0.11, 5.0)) < 39.0
+  expect guide.miles_from(point(-0.11, 0.0)) > 49.0
 }
 
 test "the way is the same across the join of a forecast that goes round the globe" {
@@ -128,8 +128,6 @@ test "among drawn breakwaters, the way from each place is about as short as a pl
   voyage = Voyage.new(Sea.new(breeze(), none, coasts), sloop(), request)
   guide = survey_ways(voyage, () => {}) else panic("there's a way round them all")
   for i, shortest in plain_ways(walls, places)[..32] {
-    if shortest.is_finite() {
-      expect guide.miles_from(places[i]) is some(miles) and (miles - shortest).abs() < 1.5
-    }
+    if shortest.is_finite() { expect guide.miles_from(places[i]).is_near(shortest, 1.5) }
   }
 }

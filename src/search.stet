@@ -93,8 +93,8 @@ type Search {
   arrival: Node? = none,
 }
 
-// Returns the orders that lead to the destination, or else to the nearest place to it when the
-// forecast ends. Returns none if every boat is trapped, or the deadline comes first.
+// Returns the orders that lead to the destination, or else to the nearest place to it by water when
+// the forecast ends. Returns none if every boat is trapped, or the deadline comes first.
 //
 // `watch` is told the time that the front has reached, and how near it is to the destination.
 pub fn search<E>(
@@ -124,7 +124,9 @@ pub fn search<E>(
     if allowance.deadline is some(deadline) and state.hour_end >= deadline { return none }
     nearest = fleet.min_by(node => node.fix.point.miles_to(goal)) else return none
     watch(state.hour_end, nearest.fix.point.miles_to(goal))
-    if state.hour_end == voyage.sea.forecast_end() { return state.orders_to(nearest) }
+    if state.hour_end == voyage.sea.forecast_end() {
+      return state.orders_to(try fleet.min_by(node => guide.miles_from(node.fix.point)))
+    }
 
     state.goal = voyage.goal(nearest.fix.point)
     fleet = state.sail_an_hour(fleet)
