@@ -2,23 +2,6 @@
 
 #include "waters.h"
 
-// From the berth to 20 miles off the coast, with 5 miles of pilotage. Any second inlet is 20 miles east.
-static World out_of_inlets(int count, double width) {
-  World world = waters(60, 48, 270);
-  passage_Position coast[12] = {place(-70, 0)};
-  size_t size = 1;
-  for (int i = 0; i < count; i++) {
-    double west = 20 * i - width / 2, east = 20 * i + width / 2;
-    coast[size++] = place(west, 0), coast[size++] = place(west, 3.1);
-    coast[size++] = place(east, 3.1), coast[size++] = place(east, 0);
-  }
-  coast[size++] = place(70, 0), coast[size++] = place(70, 70), coast[size++] = place(-70, 70);
-  add_land(&world, size, coast);
-  world.request.from = place(0, 3), world.request.to = place(0, -20);
-  world.request.offing = 1, world.request.pilotage.start = 5;
-  return world;
-}
-
 static World outward(void) { return out_of_inlets(1, 0.5); }
 
 static World piloted(double start, double destination, World world) {

@@ -2,14 +2,6 @@
 
 #include "waters.h"
 
-static World off_the_headland(int hours, double east, double north) {
-  World world = waters(60, hours, 0);
-  add_land(&world, 7, (passage_Position[]){place(-70, 10), place(-1, 10), place(0, 0), place(1, 10), place(70, 10),
-                                           place(70, 70), place(-70, 70)});
-  world.request.offing = 2, world.request.from = place(east, north), world.request.to = place(15, 4);
-  return world;
-}
-
 // Its mouth is 1.6 miles wide.
 static World in_the_bay(int hours) {
   World world = waters(60, hours, 270);
@@ -19,18 +11,6 @@ static World in_the_bay(int hours) {
   world.request.offing = 2, world.request.from = place(0, 2), world.request.to = place(0, -20);
   world.tack = (passage_TackOrNone){true, passage_Tack_starboard};
   return world;
-}
-
-static passage_Position position_at(const passage_Route *route, int64_t time) {
-  const passage_Waypoint *fix = route->track.data;
-  while (fix[1].time < time) fix++;
-  return part_way(fix->position, fix[1].position, (double)(time - fix->time) / (fix[1].time - fix->time));
-}
-
-static double least_room(const World *world, const passage_Route *route, int64_t until) {
-  double least = INFINITY;
-  for (int64_t time = route->start.time; time <= until; time++) least = fmin(least, miles_from_land(world, position_at(route, time)));
-  return least;
 }
 
 static int failures;

@@ -25,6 +25,48 @@ static inline World waters(double reach, int hours, double wind_from) {
                  .request = {.max_wind = 25, .offing = 0.5}};
 }
 
+static inline void blow(World *world, double wind_from, double knots) {
+  free(world->wind.flows.data);
+  world->wind = steady(world->wind, toward(wind_from + 180, knots));
+}
+
+static inline World off_the_headland(int hours, double east, double north) {
+  World world = waters(60, hours, 0);
+  add_land(&world, 7, (passage_Position[]){place(-70, 10), place(-1, 10), place(0, 0), place(1, 10), place(70, 10),
+                                           place(70, 70), place(-70, 70)});
+  world.request.offing = 2, world.request.from = place(east, north), world.request.to = place(15, 4);
+  return world;
+}
+
+// From the berth to 20 miles off the coast, with 5 miles of pilotage. Any second inlet is 20 miles east.
+static inline World out_of_inlets(int count, double width) {
+  World world = waters(60, 48, 270);
+  passage_Position coast[12] = {place(-70, 0)};
+  size_t size = 1;
+  for (int i = 0; i < count; i++) {
+    double west = 20 * i - width / 2, east = 20 * i + width / 2;
+    coast[size++] = place(west, 0), coast[size++] = place(west, 3.1);
+    coast[size++] = place(east, 3.1), coast[size++] = place(east, 0);
+  }
+  coast[size++] = place(70, 0), coast[size++] = place(70, 70), coast[size++] = place(-70, 70);
+  add_land(&world, size, coast);
+  world.request.from = place(0, 3), world.request.to = place(0, -20);
+  world.request.offing = 1, world.request.pilotage.start = 5;
+  return world;
+}
+
+static inline passage_Position position_at(const passage_Route *route, int64_t time) {
+  const passage_Waypoint *fix = route->track.data;
+  while (fix[1].time < time) fix++;
+  return part_way(fix->position, fix[1].position, (double)(time - fix->time) / (fix[1].time - fix->time));
+}
+
+static inline double least_room(const World *world, const passage_Route *route, int64_t until) {
+  double least = INFINITY;
+  for (int64_t time = route->start.time; time <= until; time++) least = fmin(least, miles_from_land(world, position_at(route, time)));
+  return least;
+}
+
 static inline double hours_at(passage_Waypoint fix) { return (double)(fix.time - TONIGHT) / HOUR; }
 
 // In still water, a boat that steers into the wind waits just as one that's hove to does.

@@ -1,0 +1,11 @@
+#!/bin/sh
+# Obeys frequent replans for whole passages. It runs in the package's folder.
+set -eu
+
+# It has its own build, since the scripts may run side by side.
+lib=dist/for-obeying
+stet build --lib c passage.stet -o $lib
+cc -O2 -Wall -Wextra -Werror -iquote $lib hosts/c/obeying.c $lib/passage_rt.c $lib/libpassage.a \
+  -pthread -lm -o dist/obeying
+
+dist/obeying
