@@ -1,4 +1,4 @@
-// A boat at sea gives away no offing that it could keep, however often it replans.
+// A boat gives away no offing that it could keep, however often it replans.
 
 import random
 import ../passage { Outcome, plan, replan }
@@ -6,6 +6,7 @@ import ../src/chart { Coast }
 import ../src/field { Grid }
 import ../src/geo { Line, Point, Position, Vector }
 import ../src/invented { between, hours, midnight, outline, place, point, sloop, steady, wind_from }
+import ../src/pilotage { Pilotage }
 import ../src/route { Route }
 import ../src/sailing { Tack }
 import ../src/sea { Sea }
@@ -64,6 +65,38 @@ test "in open water, a replan passes a rock no nearer than its offing or than th
 
   // The promise is to within a meter.
   expect least_room(sea, route_of(outcome), rock) >= min(offing, from.miles_to(rock)) - 0.0005
+}
+
+test "any replan passes a rock no nearer than 0.1 miles or than the boat is now" {
+  set_time_limit(120s)
+  draw = each(0..36)
+  var rng = random.new(draw)
+  (latitude, offing) = ([0.0, 50.0, -62.0, 75.0][draw % 4], [0.1, 0.3, 2.0][draw / 4 % 3])
+  room =
+    [0.01 + 0.09 * rng.float(), 0.1, 0.1 + 0.1 * rng.float(), 0.2 + 0.3 * rng.float()][rng.below(4)]
+  pilotage = Pilotage { start: 5.0 * F64(rng.below(2)), destination: 5.0 * F64(rng.below(2)) }
+
+  // The rock is dead ahead, on a reach. Any quay beyond the destination eases the offing there.
+  (rock, course) = (point(0.0, 60.0 * latitude), 360.0 * rng.float())
+  [from, to, quay] = [-room, 1.5, [1.52, 9.0][rng.below(2)]].map(miles => {
+    rock.moved(Vector.toward(course).times(miles), rock.narrowing()) else panic("it's on the globe")
+  }) else panic("there are three")
+
+  wind = Grid {
+    ..steady(wind_from(course + 90.0, 12.0), 1),
+    south: latitude - 1.0,
+    north: latitude + 1.0,
+    end: if draw < 24 { hours(3.0) } else { midnight + 600 },
+  }
+
+  sea = Sea.new(wind, none, [
+    Coast { points: [rock.position()] },
+    Coast { points: [quay.position()] },
+  ])
+  request = Request { ..between(from.position(), to.position()), offing, pilotage }
+  outcome = replan(sea, sloop(), request, midnight, :starboard, _ => true)
+  expect draw >= 24 or outcome is :arrives(_)
+  expect least_room(sea, route_of(outcome), rock) >= min(0.1, room) - 0.0005
 }
 
 // A rock is in the way, some miles ahead. Returns the outcomes of `replan` and `plan`.
