@@ -1,15 +1,7 @@
 # Notes
 
 ## Open questions
-1. **Should a replan at sea use the start's pilotage?** I took it to, but only as a last resort. A
-   replan's start is wherever the boat is, and the plotter keeps its distances for the whole passage.
-   So by the ticket's words, each replan could cut any headland within that distance to 0.1 miles,
-   against rule 10. The price is that a boat at sea is sent the long way round, if that arrives, even
-   where its plan took a short cut by pilotage. I took the destination's not to clash with rule 10,
-   since it stays where it is, and the offing was already eased near there.
-2. **Should the start's pilotage stay at the berth in a replan?** I took it to go with the boat, since
-   a request doesn't say where the passage began. So a boat that keeps replanning before it's at sea
-   can be led along a shore at 0.1 miles, far beyond its home waters. README.md warns of that.
+None.
 
 ## Rules that must always hold
 1. **My route never crosses land,** however thin the land is, and wherever the hours fall or my
@@ -36,6 +28,8 @@
     keeps the offing in a replan at sea.
 13. **Pilotage never takes me within 0.1 miles of land,** except where I could go without it. Outside
     both of its distances, it changes nothing about the offing.
+14. **However often I replan, I'm not led within 0.1 miles of land,** except near a destination that's
+    close to it, or when nothing else arrives.
 
 ## Other rules
 - A boat has arrived when it's within 0.1 miles of the destination, with no land between.
@@ -44,8 +38,10 @@
   that's hard by a quay, or find a very narrow harbor closed.
 - A boat is at sea if it's no more than a meter short of half its offing from land.
 - A replan at sea that doesn't arrive is searched again with the offing eased, and then again with
-  the start's pilotage. Its progress starts over each time. The destination's pilotage holds in all
-  of those searches.
+  the start's pilotage. If those or any other replan's could come within 0.1 miles of land, they're
+  first made keeping that, so it's given up last. Progress starts over each time. The destination's
+  pilotage holds in all of those searches.
+- In a replan, what's eased around the destination only goes under 0.1 miles within half a mile of it.
 - If a route's headings wouldn't do as they promise, that departure is searched again with more
   care, and its progress starts over. If they still wouldn't, that search gives `no_safe_route`.
 - For a boat that's already at its destination, the progress that's repeated is its departure.

@@ -121,7 +121,8 @@ export fn plan(
 //
 // A boat that's at least half its offing from land keeps the whole offing, or the room that it has
 // if that's less. It's only eased around that boat if no way on is found like that, and it only
-// uses the start's pilotage if that isn't enough either.
+// uses the start's pilotage if that isn't enough either. Any boat keeps 0.1 miles, or the room that
+// it has if that's less, and gives that up last of all.
 export fn replan(
   sea: Sea,
   boat: Boat,
@@ -157,10 +158,22 @@ export fn replan(
   // A route that holds off is only passed over if it doesn't arrive, and an eased one does.
   claim if succeeds {
     every hold_off(_, _, _, _) returned held {
-      if held is some(outcome) {
-        identical(result, outcome)
-          or (outcome is not :arrives(_) and result is :arrives(_) | :no_way_by_water)
-      }
+      if held is some(outcome) { is_given_unless_late(outcome, result) }
+    }
+  }
+
+  // The same goes for one that keeps a cable, if there's none that holds off.
+  claim before forgo_pilotage(_, _, _, _) { keep_a_cable returned _ }
+  claim if succeeds and hold_off returned none {
+    every keep_a_cable(_, _, _, _) returned wary {
+      if wary is some(outcome) { is_given_unless_late(outcome, result) }
+    }
+  }
+
+  // Even if there is, an arrival that keeps a cable is never passed over.
+  claim if succeeds {
+    every keep_a_cable(_, _, _, _) returned wary {
+      if wary is some(outcome) and outcome is :arrives(_) { identical(result, outcome) }
     }
   }
 
@@ -177,12 +190,19 @@ export fn replan(
   if held is some(outcome) and outcome is :arrives(_) { return outcome }
 
   // Holding off mustn't cost an arrival, even one that's only just in time.
+  wary = keep_a_cable(voyage, now, tack, keep_going)
+  if wary is some(outcome) and outcome is :arrives(_) { return outcome }
+
   forgone = forgo_pilotage(voyage, now, tack, keep_going)
   if forgone is some(outcome) and outcome is :arrives(_) { return outcome }
 
   var ways: Ways = :unknown
   eased = depart(voyage, 0, now, tack, edit ways, keep_going)
-  if eased is :arrives(_) | :no_way_by_water { eased } else { held else forgone else eased }
+  if eased is :arrives(_) | :no_way_by_water {
+    eased
+  } else {
+    held else wary else forgone else eased
+  }
 }
 
 // Returns the outcome for a boat that doesn't ease its offing, if that has a route.
@@ -196,6 +216,35 @@ fn hold_off(voyage: Voyage, now: Int, tack: Tack?, keep_going: fn(Progress) -> B
   }
 
   keep_to(voyage, try voyage.holding_off(), now, tack, keep_going)
+}
+
+// Each replan would take the boat for one at its berth, and give away half of its room. This
+// returns the outcome for a boat that keeps a cable, if that has a route. At sea, it first does
+// without the start's pilotage.
+fn keep_a_cable(
+  voyage: Voyage,
+  now: Int,
+  tack: Tack?,
+  keep_going: fn(Progress) -> Bool,
+) -> Outcome? {
+  claim before ask(_, _) { not ask returned false }
+  claim (fails :canceled) == (ask returned false)
+  claim if succeeds and result is some(outcome) {
+    is_truthful(outcome, voyage, now)
+      and voyage.keeping_a_cable() is some(wary)
+      and keeps_offing(outcome, wary, Fix { time: now, point: voyage.start.point })
+  }
+
+  wary = try voyage.keeping_a_cable()
+  forgone = if wary.forgoing_pilotage() is some(strict) {
+    keep_to(voyage, strict, now, tack, keep_going)
+  } else {
+    none
+  }
+
+  if forgone is some(:arrives(_)) { return forgone }
+  piloted = keep_to(voyage, wary, now, tack, keep_going)
+  if piloted is some(:arrives(_)) { piloted } else { forgone else piloted }
 }
 
 // A replan's start is wherever the boat is, so its pilotage would follow the boat out to sea. This

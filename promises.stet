@@ -40,6 +40,12 @@ spec fn is_fit_to_sail(found: Route, voyage: Voyage, start: Fix) -> Bool {
     and rehearsal.steers_well(voyage, found, 0.5)
 }
 
+// An outcome is only passed over if it doesn't arrive, for one that does or that finds no way.
+spec fn is_given_unless_late(outcome: Outcome, given: Outcome) -> Bool {
+  identical(given, outcome)
+    or (outcome is not :arrives(_) and given is :arrives(_) | :no_way_by_water)
+}
+
 spec fn was_searched(outcome: Outcome) -> Bool {
   outcome is :arrives(_) | :outlasts_forecast(_) | :no_safe_route
 }

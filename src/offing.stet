@@ -22,7 +22,11 @@ const runs_per_look = 32
 // The offing is at most 20 miles.
 type Offing = Int where 0 <= it <= geo.degree / 3
 
-pub type Rule { asked: Offing, start: End, destination: End }
+type UpToACable = Int where 0 <= it <= cable
+
+// `under_way` is what's kept in the start's harbor, however the offing is eased there. It's 0 for a
+// boat that may be at its berth.
+pub type Rule { asked: Offing, start: End, destination: End, under_way: UpToACable = 0 }
 
 // `eased` is half of the end's own distance from land, if that's less than was asked for. For a
 // boat that's holding off, it's all of that distance. `pilotage` is 0 if the end has none.
@@ -47,7 +51,20 @@ pub fn Rule.holding_off(self, chart: Chart) -> Rule {
   claim result.is_as_strict_as(self) and result.start.pilotage == 0
 
   room = to_offing(chart.sea_room(@start.point, F64(@asked) / geo.mile))
-  Rule { ..self, start: End { ..@start, eased: max(@start.eased, room), pilotage: 0 } }
+  wary = @keeping_a_cable(chart)
+  Rule { ..wary, start: End { ..@start, eased: max(wary.start.eased, room), pilotage: 0 } }
+}
+
+// The rule for a boat that keeps a cable from land, or the room that it has if that's less.
+pub fn Rule.keeping_a_cable(self, chart: Chart) -> Rule {
+  claim result.is_as_strict_as(self)
+
+  room = min(cable, to_offing(chart.sea_room(@start.point, 0.1)))
+  Rule {
+    ..self,
+    start: End { ..@start, eased: max(@start.eased, room) },
+    under_way: max(@under_way, room),
+  }
 }
 
 pub fn Rule.without_start_pilotage(self) -> Rule {
@@ -58,10 +75,12 @@ pub fn Rule.without_start_pilotage(self) -> Rule {
 
 pub spec fn Rule.is_as_strict_as(self, other: Rule) -> Bool {
   @start.eased >= other.start.eased
+    and @under_way >= other.under_way
     and (@start.pilotage == 0 or @start.pilotage == other.start.pilotage)
     and self == Rule {
       ..other,
       start: End { ..other.start, eased: @start.eased, pilotage: @start.pilotage },
+      under_way: @under_way,
     }
 }
 
@@ -95,8 +114,8 @@ spec fn Rule.usual_offing_at(self, place: Place) -> Int {
   var offing = @asked
   if @start.is_near(place, 2 * @asked) { offing = min(offing, @start.eased) }
   if @destination.is_near(place, 2 * @asked) { offing = min(offing, @destination.eased) }
-  if not @start.is_near(place, harbor) and not @destination.is_near(place, harbor) {
-    offing = max(offing, cable)
+  if not @destination.is_near(place, harbor) {
+    offing = max(offing, if @start.is_near(place, harbor) { @under_way } else { cable })
   }
 
   max(0, offing - slack)
@@ -204,8 +223,10 @@ fn Rule.is_kept_by(self, piece: Piece, edge: Line) -> Bool {
 
 fn Rule.most_needed(self, piece: Piece) -> Distance {
   eased = min(@start.eases(piece, @asked), @destination.eases(piece, @asked))
-  least = if @start.surrounds(piece, harbor) or @destination.surrounds(piece, harbor) {
+  least = if @destination.surrounds(piece, harbor) {
     slack
+  } else if @start.surrounds(piece, harbor) {
+    max(slack, @under_way)
   } else {
     cable
   }
@@ -239,5 +260,19 @@ pub proof fn pilotage_keeps_a_cable(
       or given.destination.is_near(place, given.destination.pilotage)
     without.offing_at(place) == usual
       and (needed == usual or (is_within and geo.degree / 600 - 8 <= needed < usual))
+  }
+}
+
+// **Replans.** A boat that keeps a cable may be nowhere within 0.1 miles of land, or within its
+// present distance if that's less, give or take a meter. The one exception is within half a mile of
+// a destination that's eased to less.
+pub proof fn a_cable_is_kept(rule: Rule, strict: Rule, chart: Chart, place: Place) {
+  require rule.asked >= cable
+
+  claim if rule.keeping_a_cable(chart) returns wary
+      and strict.is_as_strict_as(wary)
+      and to_offing(chart.sea_room(rule.start.point, 0.1)) returns room {
+    strict.offing_at(place) >= min(geo.degree / 600, room) - 8
+      or (rule.destination.is_near(place, harbor) and rule.destination.eased < cable)
   }
 }

@@ -66,6 +66,18 @@ test "pilotage eases a place to 0.1 miles, if it's within that end's own distanc
   expect not may_pass_rock(asked, miles, needed - 0.001, runs, is_leaving, pilotage)
 }
 
+test "a boat that keeps a cable is held to that or its room, except in the destination's harbor" {
+  // One rock is astern, and one is just beyond the destination. The third is abeam of the track.
+  (room, miles, needed) =
+    each((0.15, 0.3, 0.1), (0.06, 0.3, 0.06), (0.3, 0.3, 0.1), (0.06, 0.7, 0.1), (0.15, 1.2, 0.01))
+  spare = each(0.0, -0.001)
+  rocks = [(-room, 0.0), (1.52, 0.0), (miles, needed + spare)].map(at => outline([at]))
+  land = Chart.new(rocks, -geo.degree, geo.degree)
+  (from, to) = (point(0.0, 0.0), point(1.5, 0.0))
+  rule = Rule.new(land, 2.0, from, to).keeping_a_cable(land)
+  expect rule.is_kept(land, through([from, to]), () => {}) == (spare == 0.0)
+}
+
 test "no run is left out, on either side of a look at the chart" {
   miles = 0.1 * F64(each(31, 32, 63, 64, 96)) + 0.05
   expect not may_pass_rock(0.1, miles, 0.099, 100, true)
@@ -87,7 +99,11 @@ test "it does so at the edge of an end's pilotage too" (seed: Int) {
   audit_passes_what_the_search_allows(seed, true)
 }
 
-fn audit_passes_what_the_search_allows(seed: Int, is_piloted: Bool) {
+test "and for a boat that keeps a cable" (seed: Int, is_piloted: Bool) {
+  audit_passes_what_the_search_allows(seed, is_piloted, true)
+}
+
+fn audit_passes_what_the_search_allows(seed: Int, is_piloted: Bool, keeps_a_cable: Bool = false) {
   var rng = random.new(seed)
   latitude = [0, 50, -62, 82][rng.below(4)]
   asked = [0.1, 0.3, 1.0, 20.0][rng.below(4)]
@@ -98,7 +114,14 @@ fn audit_passes_what_the_search_allows(seed: Int, is_piloted: Bool) {
     Pilotage {}
   }
 
-  reach = if is_piloted { pilotage.start } else { [0.5, 2.0 * asked][rng.below(2)] }
+  reach = if keeps_a_cable {
+    0.3
+  } else if is_piloted {
+    pilotage.start
+  } else {
+    [0.5, 2.0 * asked][rng.below(2)]
+  }
+
   from = wandered(edit rng, start, reach)
   (to, rock) = (wandered(edit rng, from, 1.0), wandered(edit rng, start, 0.05))
   destination = wandered(edit rng, start, 3.0 * asked)
@@ -130,8 +153,15 @@ fn audit_passes_what_the_search_allows(seed: Int, is_piloted: Bool) {
     ends =
       [away.times(miles), away.times(miles).plus(lie)].map(way => shifted(from, way).position())
     sea = Sea.new(wind, none, [Coast { points: [rock.position()] }, Coast { points: ends }])
-    voyage = Voyage.new(sea, sloop(), request) catch _ { return }
-    rule = Rule.new(sea.chart, asked, start, destination, pilotage)
+    usual = Voyage.new(sea, sloop(), request) catch _ { return }
+    var rule = Rule.new(sea.chart, asked, start, destination, pilotage)
+    if keeps_a_cable { rule = rule.keeping_a_cable(sea.chart) }
+    voyage = if keeps_a_cable {
+      usual.keeping_a_cable() else panic("a rock is near")
+    } else {
+      usual
+    }
+
     is_kept = rule.is_kept(sea.chart, track, () => {})
     voyage.check(step) catch _ {
       refused = miles

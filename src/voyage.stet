@@ -64,8 +64,9 @@ data Room { miles: F64, lean: F64 }
 // The places within some miles of an end. Measured by `narrowing`, none seems nearer than it is.
 pub data Zone { middle: Point, miles: F64, narrowing: F64 }
 
-// An end of the passage, and the offing that's kept `near` it.
-pub data End { point: Point, offing: F64, near: Zone, pilotage: Zone? }
+// An end of the passage, its `room` from land up to two offings, and the offing that's kept `near`
+// it.
+pub data End { point: Point, room: F64, offing: F64, near: Zone, pilotage: Zone? }
 
 pub type Voyage {
   pub readonly sea: read Sea,
@@ -77,8 +78,11 @@ pub type Voyage {
   pub tolerance: Tolerance = sailing.usual_tolerance,
   pub readonly offing: F64,
 
-  // If the boat is holding off, it's the room that it keeps around the start.
+  // If the boat is holding off or keeping a cable, it's the room that it keeps around the start.
   held: List<Room> = [],
+
+  // What such a boat keeps in the start's harbor, however the destination eases the offing there.
+  under_way: F64 = 0.0,
 }
   // Both ends are on the water side of every coast.
   claim not @sea.chart.is_inland(@start.point) and not @sea.chart.is_inland(@destination.point)
@@ -131,20 +135,52 @@ pub fn Voyage.holding_off(self) -> Voyage? {
 
   if not @is_at_sea() or @start.offing >= @offing { return none }
 
-  // The first measure is the audit's. The second is `is_clear`'s, which keeps a whole offing whole
-  // on the globe too.
-  offing = min(@offing, 2.0 * @start.offing)
-  held = [0.0, offing / 2.0].map(lean => Room {
-    miles: @sea.chart.sea_room(@start.point, offing + rounding_miles, lean) - rounding_miles,
-    lean,
-  })
-
+  offing = min(@offing, @start.room)
   Voyage {
     ..self,
     start: End { ..@start, offing, pilotage: none },
     offing_rule: @offing_rule.holding_off(@sea.chart),
-    held,
+    held: @rooms_up_to(offing),
+    under_way: min(min_offing, @start.room),
   }
+}
+
+// Returns the voyage of a boat that keeps `min_offing` around the start, or the room that it has
+// there if that's less. Returns none if it would keep that anyway.
+pub fn Voyage.keeping_a_cable(self) -> Voyage? {
+  claim if result is some(wary) {
+    wary.is_as_strict_as(self) and wary.offing_rule == @offing_rule.keeping_a_cable(@sea.chart)
+  }
+
+  if not @is_eased_below_a_cable() { return none }
+
+  under_way = min(min_offing, @start.room)
+  offing = max(@start.offing, under_way)
+  Voyage {
+    ..self,
+    start: End { ..@start, offing },
+    offing_rule: @offing_rule.keeping_a_cable(@sea.chart),
+    held: @rooms_up_to(offing),
+    under_way,
+  }
+}
+
+// Says whether either end may ease the offing to less than `min_offing` in the start's harbor.
+fn Voyage.is_eased_below_a_cable(self) -> Bool {
+  spot = Line { from: @start.point, to: @start.point }
+  is_eased_by_destination = @destination.offing < min_offing
+    and @miles_from(@destination.near, spot, 0.0) <= @destination.near.miles + harbor_miles
+    and not @is_clear(spot, harbor_miles + min_offing)
+  @start.offing < min_offing or is_eased_by_destination
+}
+
+// The first measure is the audit's. The second is `is_clear`'s, which keeps a whole offing whole on
+// the globe too.
+fn Voyage.rooms_up_to(self, offing: F64) -> List<Room> {
+  [0.0, offing / 2.0].map(lean => {
+    room = @sea.chart.sea_room(@start.point, offing + rounding_miles, lean)
+    Room { miles: max(0.0, room - rounding_miles), lean }
+  })
 }
 
 // Returns the voyage of a boat at sea that does without the start's pilotage. Returns none if it
@@ -163,7 +199,7 @@ pub fn Voyage.forgoing_pilotage(self) -> Voyage? {
   }
 }
 
-fn Voyage.is_at_sea(self) -> Bool { 2.0 * @start.offing + at_sea_slack >= @offing / 2.0 }
+fn Voyage.is_at_sea(self) -> Bool { @start.room + at_sea_slack >= @offing / 2.0 }
 
 // It's the same passage, but the offing may be eased less.
 pub spec fn Voyage.is_as_strict_as(self, other: Voyage) -> Bool {
@@ -184,9 +220,11 @@ fn end_at(sea: Sea, position: Position, offing: F64, pilotage: F64) -> End fails
   if sea.chart.is_land(point) { fail :on_land }
 
   // A boat has to be able to leave a harbor, so there it keeps just half of the room that it has.
+  room = sea.chart.sea_room(point, 2.0 * offing)
   End {
     point,
-    offing: sea.chart.sea_room(point, 2.0 * offing) / 2.0,
+    room,
+    offing: room / 2.0,
     near: Zone.new(point, 2.0 * offing),
     pilotage: if pilotage > 0.0 { Zone.new(point, pilotage) } else { none },
   }
@@ -349,17 +387,17 @@ fn Voyage.miles_from(self, zone: Zone, track: Line, share: F64) -> F64 {
 // of an end, a boat keeps only the offing that there's room for at that end. Within its pilotage,
 // it need keep no more than `min_offing`.
 pub fn Voyage.offing_where(self, miles_from: fn(Zone) -> F64) -> F64 {
-  var offing = @offing, is_in_harbor = false
-  for end in [@start, @destination] {
+  var offing = @offing, least = min_offing
+  for (end, least_in_harbor) in [(@start, @under_way), (@destination, 0.0)] {
     miles = miles_from(end.near)
     if miles <= end.near.miles { offing = min(offing, end.offing) }
-    if miles <= harbor_miles { is_in_harbor = true }
+    if miles <= harbor_miles { least = least_in_harbor }
     if end.pilotage is some(zone) and miles_from(zone) <= zone.miles {
       offing = min(offing, min_offing)
     }
   }
 
-  if is_in_harbor { offing } else { max(offing, min_offing) }
+  max(offing, least)
 }
 
 // Measures as if the land were on the side toward the pole, so that it never seems further off
