@@ -1,0 +1,48 @@
+// Beats through inlets in winds that there's no point in waiting for. Each route has to keep the
+// rules when its headings are steered.
+
+#include "waters.h"
+
+static int failures;
+
+static World beating(double width, int hours, double wind_from, double knots, bool is_leaving) {
+  World world = out_of_inlets(1, width);
+  world.wind.end = TONIGHT + hours * HOUR;
+  blow(&world, wind_from, knots);
+  if (!is_leaving) {
+    world.request.from = place(0, -20), world.request.to = place(0, 3);
+    world.request.pilotage = (passage_Pilotage){.destination = 5};
+  }
+  return world;
+}
+
+// The wind changes evenly to this by the end of the forecast.
+static World becoming(double wind_from, double knots, World world) {
+  for (size_t i = world.wind.flows.size / 2; i < world.wind.flows.size; i++) world.wind.flows.data[i] = toward(wind_from + 180, knots);
+  return world;
+}
+
+// Returns the hours that it takes, if it arrives.
+static double never_waits(const char *name, World world) {
+  passage_Plan plan = plan_in(&world);
+  const passage_Outcome *outcome = &plan.passages.data[0].outcome;
+  double hours = INFINITY;
+  if (outcome->kind == passage_Outcome_arrives) {
+    hours = hours_at(outcome->arrives.end);
+    printf("%s: takes %.2f h, and waits for %.2f\n", name, hours, hours_idle(&outcome->arrives));
+    failures += hours_idle(&outcome->arrives) > 0 || !keeps_the_rules(name, &world, &outcome->arrives);
+  } else {
+    printf("%s: doesn't arrive\n", name);
+  }
+  passage_drop_Plan(&plan);
+  free_world(&world);
+  return hours;
+}
+
+int main(void) {
+  failures += never_waits("outward", beating(0.5, 48, 165, 14, true)) > 7.4;
+  failures += never_waits("a short forecast", beating(0.5, 8, 165, 14, true)) > 7.4;
+  failures += never_waits("a rising wind", becoming(165, 15, beating(0.5, 48, 165, 14, true))) > 7.4;
+  failures += never_waits("homeward", beating(0.6, 48, 20, 8, false)) > 8.15;
+  return failures > 0;
+}
