@@ -9,3 +9,4 @@ cc -O2 -Wall -Wextra -Werror -iquote $lib hosts/c/beats.c $lib/passage_rt.c $lib
   -pthread -lm -o dist/beats
 
 dist/beats
+dist/beats 40 24

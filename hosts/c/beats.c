@@ -1,5 +1,8 @@
 // Beats through inlets in winds that there's no point in waiting for. Each route has to keep the
 // rules when its headings are steered.
+//
+// With no arguments, it tries the owner's cases. Otherwise they're the first of the beats to draw,
+// and how many.
 
 #include "waters.h"
 
@@ -39,7 +42,34 @@ static double never_waits(const char *name, World world) {
   return hours;
 }
 
-int main(void) {
+static double between(double low, double high) { return low + (high - low) * drand48(); }
+
+// Every other wind is steady, and the rest change by too little to wait for.
+static void no_drawn_beat_waits(int first, int count) {
+  int arrivals = 0;
+  for (int seed = first; seed < first + count; seed++) {
+    srand48(seed);
+    bool is_leaving = drand48() < 0.5;
+    double width = between(0.45, 1), wind_from = 180 * is_leaving + between(-35, 35), knots = between(7, 18);
+    World world = beating(width, 24, wind_from, knots, is_leaving);
+    if (seed % 2) world = becoming(wind_from + between(-1, 1), knots + between(-0.5, 0.5), world);
+
+    char name[64];
+    snprintf(name, sizeof name, "beat %d, %.2f miles wide in %.0f knots from %.0f", seed, width, knots, wind_from);
+    arrivals += isfinite(never_waits(name, world));
+  }
+
+  // A dead beat in a narrow inlet may be missed.
+  printf("%d of %d beats arrive\n", arrivals, count);
+  failures += 2 * arrivals < count;
+}
+
+int main(int argc, char **argv) {
+  if (argc == 3) {
+    no_drawn_beat_waits(atoi(argv[1]), atoi(argv[2]));
+    return failures > 0;
+  }
+
   failures += never_waits("outward", beating(0.5, 48, 165, 14, true)) > 7.4;
   failures += never_waits("a short forecast", beating(0.5, 8, 165, 14, true)) > 7.4;
   failures += never_waits("a rising wind", becoming(165, 15, beating(0.5, 48, 165, 14, true))) > 7.4;
