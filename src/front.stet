@@ -48,7 +48,7 @@ const lag_share = 0.1
 // the miles that it would take the boat in a calm. It has a `mark` to round if land is in its way.
 pub data Entrant { point: Point, handicap: F64, fuel: F64 = 0.0, mark: Mark? = none }
 
-fn Entrant.miles_by_water(self, destination: Point, narrowing: F64) -> F64 {
+pub fn Entrant.miles_by_water(self, destination: Point, narrowing: F64) -> F64 {
   mark = @mark else return destination.offset_to(@point, narrowing).length()
   mark.point.offset_to(@point, narrowing).length() + mark.miles
 }

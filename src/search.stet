@@ -4,7 +4,7 @@ import ./audit { arrival_miles }
 import ./front { Detail, Entrant }
 import ./geo { Line, Point, Vector }
 import ./guide { Guide, Way }
-import ./inshore { Explored }
+import ./inshore { Explored, Narrows }
 import ./route { Order }
 import ./sailing { Heading, Helm, Step, Tack, heading_of }
 import ./sea { Fix, Weather }
@@ -26,6 +26,13 @@ const approach_miles = 8.0
 // this near to the offing.
 const inshore_miles = 1.0
 
+// Narrows are only explored spot by spot by the boats that are within this many miles of the lead.
+const narrows_lag_miles = 4.0
+
+// A board lasts for a whole step. So with under `inshore_miles` of water to each side, a boat may
+// shorten one by pinching this many degrees.
+const pinches = [2.5, 5.0, 7.5]
+
 // How many miles an estimate of an hour's run is allowed to be out by.
 const reckoning_error = 0.5
 
@@ -41,6 +48,9 @@ const miles_per_new_helm = 0.15
 
 // So is the one that has motored less. This share of its miles under engine is held against it.
 const share_for_motoring = 0.01
+
+// A boat makes next to no way if its speed is no more than this share of a beam reach's.
+const stalled_share = 0.03
 
 // The engine is stopped within this many seconds of the wind passing its limit.
 const stop_within = 20
@@ -155,14 +165,28 @@ fn Search.sail_an_hour(edit self, fleet: [Node]) -> List<Node> {
 // Takes the boats that are waiting after a step, and returns those that are worth sailing on.
 fn Search.survivors(edit self, step: Int, detail: Detail) -> List<Node> {
   nodes = replace(edit @waiting[step], [])
-  var kept = @prune(nodes.map(node => @entrant(node)), detail)
+  entrants = nodes.map(node => @entrant(node))
+  var kept = @prune(entrants, detail)
+  left = entrants.map(entrant => entrant.miles_by_water(@goal, @goal.narrowing()))
+  lead = left.min_by(miles => miles) else return []
   for i, node in nodes {
-    if node.is_inshore and @explored.enter(node.fix.time, node.fix.point, @gauge(node)) {
-      kept.add(i)
-    }
+    if not node.is_inshore { continue }
+    if @explored.enter(node.fix.time, node.fix.point, @gauge(node)) { kept.add(i) }
+    if left[i] <= lead + narrows_lag_miles and @enter_narrows(node) { kept.add(i) }
   }
 
   kept.map(i => nodes[i])
+}
+
+// Says whether a boat is in narrow water, and is the first at that spot on its tack.
+fn Search.enter_narrows(edit self, node: Node) -> Bool {
+  Fix { time, point, .. } = node.fix
+  for narrows in Narrows.all {
+    is_first = @explored.enter_narrows(narrows, time, point, @gauge(node), node.tack)
+    if is_first and @voyage.is_hemmed_in(point, narrows.miles) { return true }
+  }
+
+  false
 }
 
 // Says whether a boat's tank is full, at least half full, or lower.
@@ -200,7 +224,7 @@ fn Search.fan_out(edit self, fleet: [Node], detail: Detail) {
     miles = clearing_knots * F64(held) / F64(hour)
     clearing = @voyage.clearing(node.fix, held, miles, max(inshore_miles, reckoning_error))
     way = @guide.way_from(node.fix.point)
-    for helm in choices(@voyage, node, weather) {
+    for helm in choices(@voyage, node, weather, held) {
       handicap = node.handicap + if helm == node.helm { 0.0 } else { miles_per_new_helm }
       run = Node { ..node, helm, parent, handicap, way }
       if not is_near and estimate(@voyage, run, weather, seconds, clearing) is some(end) {
@@ -433,7 +457,7 @@ fn Search.orders_to(self, last: Node) -> List<Order> {
 }
 
 // The present helm comes first, since the first of several boats that are level is the one kept.
-fn choices(voyage: Voyage, node: Node, weather: Weather) -> List<Helm> {
+fn choices(voyage: Voyage, node: Node, weather: Weather, held: Int) -> List<Helm> {
   eye = weather.wind.times(-1.0).bearing()
   (beat, run) = voyage.yacht.best_angles(weather.wind.length())
 
@@ -450,6 +474,15 @@ fn choices(voyage: Voyage, node: Node, weather: Weather) -> List<Helm> {
   }
 
   for heading in fan { helms.push_unique(:steer(heading)) }
+  if (node.is_inshore or node.parent is none)
+      and voyage.is_hemmed_in(node.fix.point, inshore_miles) {
+    for angle in pinches.map(pinch => beat - pinch) {
+      helms.push_unique(:steer(heading_of(eye - angle)))
+      helms.push_unique(:steer(heading_of(eye + angle)))
+    }
+  }
+
+  helms.retain(helm => not is_in_irons(voyage, node.fix, helm, weather, held))
   if motoring_wind(voyage, node) is none {
     if node.helm is :motor(_) { _ = helms.remove(0) }
     return helms
@@ -467,6 +500,19 @@ fn choices(voyage: Voyage, node: Node, weather: Weather) -> List<Helm> {
   }
 
   helms
+}
+
+// Says whether a heading would give next to no way for some seconds, which is a wait in disguise.
+// The weather is that for halfway through them.
+fn is_in_irons(voyage: Voyage, fix: Fix, helm: Helm, halfway: Weather, seconds: Int) -> Bool {
+  helm is :steer(_)
+    and is_stalled(voyage, helm, halfway)
+    and [0, 2 * seconds].all(held => is_stalled(voyage, helm, weather_ahead(voyage, fix, held)))
+}
+
+fn is_stalled(voyage: Voyage, helm: Helm, weather: Weather) -> Bool {
+  speed_under(voyage, helm, weather)
+    <= stalled_share * voyage.yacht.speed(90.0, weather.wind.length())
 }
 
 fn speed_under(voyage: Voyage, helm: Helm, weather: Weather) -> F64 {

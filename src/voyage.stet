@@ -2,7 +2,7 @@
 
 import ./clearance { Piece, all_parts }
 import ./engine { Engine }
-import ./geo { Bounds, Line, Point, Position }
+import ./geo { Bounds, Line, Point, Position, Vector }
 import ./offing { Rule }
 import ./pilotage { Pilotage }
 import ./sailing { Helm, Step, Tack, Tolerance }
@@ -430,6 +430,15 @@ pub fn Voyage.clearing(self, from: Fix, seconds: Int, miles: F64, spare: F64) ->
 // Says whether a place is within this many miles of the offing.
 pub fn Voyage.is_near_land(self, point: Point, miles: F64) -> Bool {
   not @is_clear(Line { from: point, to: point }, @offing + miles)
+}
+
+// Says whether the offing is within some miles of a place on two opposite sides.
+pub fn Voyage.is_hemmed_in(self, point: Point, miles: F64) -> Bool {
+  [0.0, 45.0, 90.0, 135.0].any(bearing => [miles, -miles].all(reach => {
+    to = point.moved(Vector.toward(bearing).times(reach), point.narrowing())
+      else panic("a forecast is far from the poles")
+    not @keeps_offing(Line { from: point, to }, 0.0)
+  }))
 }
 
 // Returns a strength that the wind doesn't pass while the boat goes from one fix to another.

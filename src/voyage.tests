@@ -216,3 +216,12 @@ test "a step is only motored if the wind around it is within both limits" {
     600,
   ) fails :wind
 }
+
+test "a boat is hemmed in by the offing on two opposite sides, and not by one shore" {
+  shore = island(-9.0, -9.0, 9.0, -0.6)
+  expect not Voyage.new(northerly([shore]), sloop(), eastward()).is_hemmed_in(point(0.0, 0.0), 1.0)
+
+  sea = northerly([shore, island(-9.0, 0.9, 9.0, 9.0)])
+  miles = each(0.39, 0.41)
+  expect Voyage.new(sea, sloop(), eastward()).is_hemmed_in(point(0.0, 0.0), miles) == (miles > 0.4)
+}
