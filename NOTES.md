@@ -30,6 +30,7 @@ None.
     both of its distances, it changes nothing about the offing.
 14. **However often I replan, I'm not led within 0.1 miles of land,** except near a destination that's
     close to it, or when nothing else arrives.
+15. **In a steady wind and still water, a route that arrives never heaves to.**
 
 ## Other rules
 - A boat has arrived when it's within 0.1 miles of the destination, with no land between.
@@ -70,6 +71,7 @@ None.
   ten-minute step, it waits for the next, and isn't made if it's no longer needed then. A wind that
   crosses and comes back between two samples, which are up to five minutes apart, goes unnoticed.
 - On a long way round the land, asking once is within 5% of asking in parts.
+- A wait is taken out of a route that arrives if the same headings are safe without it, and still arrive.
 - Where two routes are nearly level, the one with fewer turns and changes of course is preferred.
 - A boat that's already in more wind than its limit, or within a quarter of a mile of it, gets
   `too_windy_to_start`, even from `replan`. Only the skipper may raise the limit.

@@ -175,10 +175,7 @@ fn sail_orders<E>(
 
     watch()
     while fix.time < order.until {
-      // The steps have to be the search's own, and it didn't know when the order would end.
-      end = min(sailing.end_of_step(start.time, fix.time), voyage.sea.forecast_end())
-      whole = voyage.sail_to_shift(fix, last_tack, order.helm, end - fix.time)
-      seconds = min(whole?.to.time else end, order.until) - fix.time
+      seconds = order.next_step_seconds(voyage, start.time, fix, last_tack)
       step = voyage.sail(fix, last_tack, order.helm, seconds) catch _ {
         panic("the search has sailed these orders")
       }
@@ -194,6 +191,13 @@ fn sail_orders<E>(
   }
 
   steps
+}
+
+// The steps have to be the search's own, and it didn't know when the order would end.
+pub fn Order.next_step_seconds(self, voyage: Voyage, departure: Int, fix: Fix, tack: Tack?) -> Int {
+  end = min(sailing.end_of_step(departure, fix.time), voyage.sea.forecast_end())
+  whole = voyage.sail_to_shift(fix, tack, @helm, end - fix.time)
+  min(whole?.to.time else end, @until) - fix.time
 }
 
 spec fn passes_through(track: [Fix], steps: [Step]) -> Bool {

@@ -1,6 +1,6 @@
 // Grows the front of reachable places hour by hour, until it comes to the destination.
 
-import ./audit { arrival_miles }
+import ./arrival { arriving_step, has_arrived }
 import ./front { Detail, Entrant }
 import ./geo { Line, Point, Vector }
 import ./guide { Guide, Way }
@@ -9,6 +9,7 @@ import ./route { Order }
 import ./sailing { Heading, Helm, Step, Tack, heading_of }
 import ./sea { Fix, Weather }
 import ./voyage { Voyage }
+import ./waits
 import ./wind { Window }
 import ./yacht { step_seconds }
 
@@ -133,14 +134,23 @@ pub fn search<E>(
   loop {
     if allowance.deadline is some(deadline) and state.hour_end >= deadline { return none }
     nearest = fleet.min_by(node => node.fix.point.miles_to(goal)) else return none
-    watch(state.hour_end, nearest.fix.point.miles_to(goal))
+    (time, miles_to_go) = (state.hour_end, nearest.fix.point.miles_to(goal))
+    watch(time, miles_to_go)
     if state.hour_end == voyage.sea.forecast_end() {
       return state.orders_to(try fleet.min_by(node => guide.miles_from(node.fix.point)))
     }
 
     state.goal = voyage.goal(nearest.fix.point)
     fleet = state.sail_an_hour(fleet)
-    if state.arrival is some(node) { return state.orders_to(node) }
+    if state.arrival is some(node) {
+      return waits.without_idle(
+        voyage,
+        start,
+        tack,
+        state.orders_to(node),
+        () => watch(time, miles_to_go),
+      )
+    }
   }
 }
 
@@ -437,7 +447,7 @@ fn Search.wait(edit self, node: Node) {
 
 // If a step passes the destination, and no boat gets there sooner, this one is the arrival.
 fn Search.try_to_arrive(edit self, from: Node, step: Step) {
-  last = arriving_step(@voyage, from, step) else return
+  last = arriving_step(@voyage, from.tack, step) else return
   node = from.after(@voyage, last)
   if @arrival is some(best) and (best.fix.time, best.handicap) <= (node.fix.time, node.handicap) {
     return
@@ -539,31 +549,4 @@ fn course_to_steer(
 fn is_approaching(voyage: Voyage, fix: Fix) -> Bool {
   goal = voyage.goal(fix.point)
   goal.offset_to(fix.point, goal.narrowing()).length() <= approach_miles
-}
-
-fn has_arrived(voyage: Voyage, fix: Fix) -> Bool {
-  rest = Line { from: fix.point, to: voyage.goal(fix.point) }
-  rest.from.miles_to(rest.to) <= arrival_miles and voyage.sea.chart.is_clear(rest, 0.0, 1.0)
-}
-
-// If a step passes the destination, returns the shorter step that ends there. If there's no room
-// for the boat at the berth itself, it stops short.
-fn arriving_step(voyage: Voyage, node: Node, step: Step) -> Step? {
-  goal = voyage.goal(step.from.point)
-  narrowing = goal.narrowing()
-  track = Line { from: step.turned.point, to: step.to.point }
-  (enters, _) = try track.shares_within(arrival_miles, goal, narrowing)
-  along = track.from.offset_to(track.to, narrowing)
-  nearest = along.nearest_share(track.from.offset_to(goal, narrowing))
-
-  for short_by in [0.0, 0.5, 0.9] {
-    share = nearest - short_by * (nearest - enters)
-    sailed = (share * F64(step.to.time - step.turned.time)).round().to_int()
-      else panic("a share is from 0 to 1")
-    seconds = max(1, step.turned.time + sailed - step.from.time)
-    last = voyage.sail(node.fix, node.tack, node.helm, seconds) catch _ { continue }
-    if has_arrived(voyage, last.to) and not last.misses_a_turn(voyage.yacht) { return last }
-  }
-
-  none
 }

@@ -1,3 +1,4 @@
+import ./audit { arrival_miles }
 import ./field { Grid }
 import ./invented {
   between, forecast, hours, island, midnight, open_sea, place, sloop, steady, wind_from,

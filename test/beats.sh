@@ -10,3 +10,4 @@ cc -O2 -Wall -Wextra -Werror -iquote $lib hosts/c/beats.c $lib/passage_rt.c $lib
 
 dist/beats
 dist/beats 40 24
+dist/beats 1080 4

@@ -6,6 +6,10 @@
 
 #include "waters.h"
 
+// From this one on, the drawn inlets are barely wide enough. Even a small shift can be worth
+// waiting for there, so the wind is always steady.
+enum { NARROWEST = 1000 };
+
 static int failures;
 
 static World beating(double width, int hours, double wind_from, double knots, bool is_leaving) {
@@ -50,9 +54,9 @@ static void no_drawn_beat_waits(int first, int count) {
   for (int seed = first; seed < first + count; seed++) {
     srand48(seed);
     bool is_leaving = drand48() < 0.5;
-    double width = between(0.45, 1), wind_from = 180 * is_leaving + between(-35, 35), knots = between(7, 18);
+    double width = seed < NARROWEST ? between(0.45, 1) : between(0.27, 0.42), wind_from = 180 * is_leaving + between(-35, 35), knots = between(7, 18);
     World world = beating(width, 24, wind_from, knots, is_leaving);
-    if (seed % 2) world = becoming(wind_from + between(-1, 1), knots + between(-0.5, 0.5), world);
+    if (seed % 2 && seed < NARROWEST) world = becoming(wind_from + between(-1, 1), knots + between(-0.5, 0.5), world);
 
     char name[64];
     snprintf(name, sizeof name, "beat %d, %.2f miles wide in %.0f knots from %.0f", seed, width, knots, wind_from);
