@@ -8,4 +8,12 @@ stet build --lib c passage.stet -o $lib
 cc -O2 -Wall -Wextra -Werror -iquote $lib hosts/c/obeying.c $lib/passage_rt.c $lib/libpassage.a \
   -pthread -lm -o dist/obeying
 
-dist/obeying
+jobs=
+for arguments in "" "headland 2" "headland 3" "headland 5"; do
+  dist/obeying $arguments &
+  jobs="$jobs $!"
+done
+
+status=0
+for job in $jobs; do wait "$job" || status=1; done
+exit $status

@@ -1,11 +1,15 @@
 // Obeys a replan every few minutes for a whole passage, and judges the passage that comes of it.
 // Each route has to keep the rules when its headings are steered.
+//
+// With no arguments, it tries the owner's cases close to land. With "headland", the next is how many
+// minutes apart the replans are in the owner's beat.
 
 #include "waters.h"
+#include <string.h>
 
 static int failures;
 
-typedef struct { double hours, least_room; } Passage;
+typedef struct { double hours, least_room; int turns; } Passage;
 
 // The boat follows each route for some minutes, finishes any turn that's under way, and replans from
 // there. It gives up if a route doesn't arrive, or after `most_hours`.
@@ -23,6 +27,7 @@ static Passage obey(const char *name, World world, int minutes, double most_hour
         if (!leg->turn.is_some) continue;
         int64_t turned = leg->from.time + (leg->turn.value == passage_Turn_tack ? sloop.tack_seconds : sloop.gybe_seconds);
         if (turned > until) until = turned;
+        made.turns++;
       }
       if (until >= route->end.time) until = route->end.time, made.hours = hours_at(route->end), goes_on = false;
       if (until > world.departure) {
@@ -32,7 +37,7 @@ static Passage obey(const char *name, World world, int minutes, double most_hour
     }
     passage_drop_Outcome(&outcome);
   }
-  printf("%s: takes %.2f h, and passes at %.4f miles\n", name, made.hours, made.least_room);
+  printf("%s: takes %.2f h with %d turns, and passes at %.4f miles\n", name, made.hours, made.turns, made.least_room);
   free_world(&world);
   return made;
 }
@@ -72,9 +77,23 @@ static void an_arrival_still_comes_first(void) {
   free_world(&world);
 }
 
-int main(void) {
-  keeps_a_cable_off("out of an inlet", out_and_along_the_coast(), 2);
-  keeps_a_cable_off("round an island", round_an_island(), 2);
-  an_arrival_still_comes_first();
+static void beats_round_a_headland(int minutes) {
+  char name[48];
+  snprintf(name, sizeof name, "a beat with a replan every %d minutes", minutes);
+  World world = off_the_headland(48, -15, 4);
+  blow(&world, 135, 14);
+  Passage made = obey(name, world, minutes, 6.6);
+  failures += made.hours > 6.6 || made.turns > 5 || made.least_room < 1.99;
+}
+
+int main(int argc, char **argv) {
+  if (argc == 1) {
+    keeps_a_cable_off("out of an inlet", out_and_along_the_coast(), 2);
+    keeps_a_cable_off("round an island", round_an_island(), 2);
+    an_arrival_still_comes_first();
+  } else {
+    EXPECT(argc == 3 && strcmp(argv[1], "headland") == 0);
+    beats_round_a_headland(atoi(argv[2]));
+  }
   return failures > 0;
 }
