@@ -9,7 +9,7 @@ cc -O2 -Wall -Wextra -Werror -iquote $lib hosts/c/obeying.c $lib/passage_rt.c $l
   -pthread -lm -o dist/obeying
 
 jobs=
-for arguments in "" "headland 2" "headland 3" "headland 5"; do
+for arguments in "" "headland 2" "headland 3" "headland 5" "drawn 7 10 11 16"; do
   dist/obeying $arguments &
   jobs="$jobs $!"
 done

@@ -2,7 +2,8 @@
 // Each route has to keep the rules when its headings are steered.
 //
 // With no arguments, it tries the owner's cases close to land. With "headland", the next is how many
-// minutes apart the replans are in the owner's beat.
+// minutes apart the replans are in the owner's beat. With "drawn", the rest are the numbers of
+// passages to draw.
 
 #include "waters.h"
 #include <string.h>
@@ -86,11 +87,57 @@ static void beats_round_a_headland(int minutes) {
   failures += made.hours > 6.6 || made.turns > 5 || made.least_room < 1.99;
 }
 
+static double between(double low, double high) { return low + (high - low) * drand48(); }
+
+// They take turns to be a beat and a run in open water, a beat round a headland, and a beat through
+// an inlet.
+static World drawn_world(int seed) {
+  double wind_from = between(-25, 25), knots = between(8, 20);
+  World world;
+  if (seed % 4 < 2) {
+    world = waters(60, 24, 0);
+    world.request.from = place(0, 0), world.request.to = place(0, between(8, 18) * (seed % 4 ? -1 : 1));
+  } else if (seed % 4 == 2) {
+    world = off_the_headland(24, between(-12, -5), between(0, 5));
+    world.request.to = place(between(4, 10), between(-2, 4)), world.request.offing = between(0.1, 2);
+    wind_from = 2 * wind_from + 110;
+  } else {
+    world = out_of_inlets(1, between(0.5, 1.2));
+    world.request.to = place(between(-2, 2), -3), wind_from += 180;
+    if (drand48() < 0.5) {
+      world.request.from = world.request.to, world.request.to = place(0, 2.7), wind_from -= 180;
+      world.request.pilotage = (passage_Pilotage){.destination = 5};
+    }
+  }
+  blow(&world, wind_from, knots);
+  return world;
+}
+
+// The passage may cost a little time and a few turns more than its first route, and no more.
+static void obeying_is_as_good_as_one_route(int seed) {
+  srand48(seed);
+  World world = drawn_world(seed);
+  int minutes = (int[]){2, 3, 1, 5, 7}[seed % 5];
+  passage_Outcome first = replan_in(&world);
+  EXPECT(first.kind == passage_Outcome_arrives);
+  double hours = 1.05 * hours_at(first.arrives.end) + 0.25;
+  int turns = first.arrives.tacks + first.arrives.gybes;
+
+  char name[96];
+  snprintf(name, sizeof name, "passage %d, of %.2f h and %d turns, with a replan every %d minutes", seed,
+           hours_at(first.arrives.end), turns, minutes);
+  passage_drop_Outcome(&first);
+  Passage made = obey(name, world, minutes, hours + 1);
+  failures += made.hours > hours || made.turns > 1.5 * turns + 3 || made.least_room < 0.098;
+}
+
 int main(int argc, char **argv) {
   if (argc == 1) {
     keeps_a_cable_off("out of an inlet", out_and_along_the_coast(), 2);
     keeps_a_cable_off("round an island", round_an_island(), 2);
     an_arrival_still_comes_first();
+  } else if (strcmp(argv[1], "drawn") == 0) {
+    for (int i = 2; i < argc; i++) obeying_is_as_good_as_one_route(atoi(argv[i]));
   } else {
     EXPECT(argc == 3 && strcmp(argv[1], "headland") == 0);
     beats_round_a_headland(atoi(argv[2]));
