@@ -120,8 +120,7 @@ pub fn Step.track(self) -> List<Fix> { [@from] + @via + [@to] }
 
 // Says whether the wind shifts across the boat while there's still time in the step for a turn.
 pub fn Step.misses_a_turn(self, yacht: Yacht) -> Bool {
-  longest_turn = max(yacht.turn_seconds(:tack), yacht.turn_seconds(:gybe))
-  @shift is some(time) and time + longest_turn < @to.time
+  @shift is some(time) and time + yacht.longest_turn() < @to.time
 }
 
 // A step that has been sailed as far as `fix`.
@@ -251,7 +250,7 @@ pub fn reckon(
 }
 
 // Returns the tack that a helm puts the boat on, and the turn that it takes to get there.
-fn trim(tack: Tack?, helm: Helm, weather: Weather) -> (Tack?, Turn?) {
+pub fn trim(tack: Tack?, helm: Helm, weather: Weather) -> (Tack?, Turn?) {
   if helm is :motor(_) { return (none, none) }
   :steer(heading) = helm else return (tack, none)
   bow = bows[heading]

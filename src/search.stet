@@ -5,6 +5,7 @@ import ./front { Detail, Entrant }
 import ./geo { Line, Point, Vector }
 import ./guide { Guide, Way }
 import ./inshore { Explored, Narrows }
+import ./opening { Opening, Penalty }
 import ./route { Order }
 import ./sailing { Heading, Helm, Step, Tack, heading_of }
 import ./sea { Fix, Weather }
@@ -60,6 +61,10 @@ const stop_within = 20
 // many knots.
 const marked_change = 1.5
 
+// The penalty for beginning with a turn mustn't cost an arrival. So if a boat that's under way ends
+// this near when the forecast does, the search is made again without it.
+const near_miss_miles = 1.5
+
 // What a search may use: its seconds of fuel, and the time when there's no more point in arriving.
 pub data Allowance { fuel: Int, deadline: Int? }
 
@@ -74,6 +79,12 @@ data Node {
   parent: Int?,
   is_inshore: Bool = false,
 
+  // What's held against it for turning in its first step.
+  penalty: Penalty = Penalty {},
+
+  // It has cut its first board short.
+  must_turn: Bool = false,
+
   // Its way by water, from where it last had a choice of helms.
   way: Way? = none,
 
@@ -86,6 +97,7 @@ type Search {
   voyage: read Voyage,
   guide: read Guide,
   allowance: Allowance,
+  opening: Opening,
 
   // The destination, as the boat that's nearest to it steers for it.
   goal: Point,
@@ -118,11 +130,33 @@ pub fn search<E>(
 ) -> List<Order>? fails E {
   if has_arrived(voyage, start) { return [] }
 
+  usual = try grow(voyage, guide, start, tack, Opening.reluctant(start.time), allowance, watch)
+  if tack is not none and usual.miles_left is some(miles) and miles <= near_miss_miles {
+    eager = grow(voyage, guide, start, tack, Opening.eager(start.time), allowance, watch)
+    if eager is some(ending) and ending.miles_left is none { return ending.orders }
+  }
+
+  usual.orders
+}
+
+// If the orders don't arrive, they leave some miles to go by water.
+data Ending { orders: List<Order>, miles_left: F64? }
+
+fn grow<E>(
+  voyage: Voyage,
+  guide: Guide,
+  start: Fix,
+  tack: Tack?,
+  opening: Opening,
+  allowance: Allowance,
+  watch: fn(Int, F64) fails E,
+) -> Ending? fails E {
   goal = voyage.destination.point
   var state = Search {
     voyage,
     guide,
     allowance,
+    opening,
     goal,
     hour_start: start.time,
     hour_end: start.time,
@@ -132,26 +166,32 @@ pub fn search<E>(
     Node { fix: start, tack, handicap: 0.0, helm: :heave_to, parent: none, fuel: allowance.fuel },
   ]
   loop {
-    if allowance.deadline is some(deadline) and state.hour_end >= deadline { return none }
+    if state.is_past_deadline() { return none }
     nearest = fleet.min_by(node => node.fix.point.miles_to(goal)) else return none
     (time, miles_to_go) = (state.hour_end, nearest.fix.point.miles_to(goal))
     watch(time, miles_to_go)
-    if state.hour_end == voyage.sea.forecast_end() {
-      return state.orders_to(try fleet.min_by(node => guide.miles_from(node.fix.point)))
+    if time == voyage.sea.forecast_end() {
+      last = try fleet.min_by(node => guide.miles_from(node.fix.point) + node.penalty.miles)
+      return Ending { orders: state.orders_to(last), miles_left: guide.miles_from(last.fix.point) }
     }
 
     state.goal = voyage.goal(nearest.fix.point)
     fleet = state.sail_an_hour(fleet)
-    if state.arrival is some(node) {
-      return waits.without_idle(
-        voyage,
-        start,
-        tack,
-        state.orders_to(node),
-        () => watch(time, miles_to_go),
-      )
+    if state.arrival is some(node) and (fleet.is_empty() or not state.may_yet_beat(node)) {
+      found = state.orders_to(node)
+      orders = waits.without_idle(voyage, start, tack, found, () => watch(time, miles_to_go))
+      return Ending { orders, miles_left: none }
     }
   }
+}
+
+fn Search.is_past_deadline(self) -> Bool {
+  @arrival is none and @allowance.deadline is some(deadline) and @hour_end >= deadline
+}
+
+// An arrival that has a penalty can lose to one in the next hour.
+fn Search.may_yet_beat(self, first: Node) -> Bool {
+  @hour_end < min(first.judged_time(), @voyage.sea.forecast_end())
 }
 
 // Returns the boats that are kept at the end of the hour.
@@ -167,9 +207,30 @@ fn Search.sail_an_hour(edit self, fleet: [Node]) -> List<Node> {
     (:fine, :coarse)
   }
 
-  @fan_out(fleet, fine)
+  cut_short = if @history.is_empty() { @short_boards(fleet[0]) } else { List<Node>() }
+  @fan_out(fleet + cut_short, fine)
   for step in 0..steps - 1 { @fan_out(@survivors(step, coarse), coarse) }
   @survivors(steps - 1, fine)
+}
+
+// Returns the boats that hold on for part of the first step. There are none in open water, where a
+// boat can't change course so soon.
+fn Search.short_boards(edit self, node: Node) -> List<Node> {
+  (start, tack) = (node.fix, node.tack else return [])
+  if not is_approaching(@voyage, start) and not @voyage.is_near_land(start.point, inshore_miles) {
+    return []
+  }
+
+  first = Node { ..node, parent: @history.size, is_inshore: true, must_turn: true }
+  @history.push(node)
+  choices(@voyage, node, weather_ahead(@voyage, start, 0), 0)
+    .filter(helm => helm is :steer(_))
+    .flat_map(helm => opening.short_boards(@voyage, start, tack, helm))
+    .map(board => Node {
+      ..first.after(@voyage, board),
+      helm: board.helm,
+      handicap: miles_per_new_helm,
+    })
 }
 
 // Takes the boats that are waiting after a step, and returns those that are worth sailing on.
@@ -209,7 +270,7 @@ fn Search.entrant(self, node: Node) -> Entrant {
   time_left = (@allowance.deadline else @voyage.sea.forecast_end()) - node.fix.time
   fuel = engine_miles(@voyage, min(node.fuel, time_left))
   mark = if node.way is some(way) { @guide.mark_ahead(way, node.fix.point) } else { none }
-  Entrant { point: node.fix.point, handicap: node.handicap, fuel, mark }
+  Entrant { point: node.fix.point, handicap: node.handicap + node.penalty.miles, fuel, mark }
 }
 
 fn engine_miles(voyage: Voyage, seconds: Int) -> F64 {
@@ -236,7 +297,19 @@ fn Search.fan_out(edit self, fleet: [Node], detail: Detail) {
     way = @guide.way_from(node.fix.point)
     for helm in choices(@voyage, node, weather, held) {
       handicap = node.handicap + if helm == node.helm { 0.0 } else { miles_per_new_helm }
-      run = Node { ..node, helm, parent, handicap, way }
+      penalty = @opening.penalty(@voyage, node.fix, node.tack, helm)
+      if node.must_turn and penalty is none { continue }
+
+      run = Node {
+        ..node,
+        helm,
+        parent,
+        handicap,
+        way,
+        penalty: penalty else node.penalty,
+        must_turn: false,
+      }
+
       if not is_near and estimate(@voyage, run, weather, seconds, clearing) is some(end) {
         open_runs.push(run)
         estimates.push(@entrant(end))
@@ -292,7 +365,7 @@ fn stays_in(clearing: Window?, step: Step) -> Bool {
 fn Search.hold(edit self, first: Node, clearing: Window?) {
   var node = first, noted = motoring_wind(@voyage, first)
   while node.fix.time < @hour_end {
-    if @arrival is some(best) and best.fix.time <= node.fix.time { return }
+    if @arrival is some(best) and best.judged_time() <= node.judged_time() { return }
 
     end = min(sailing.end_of_step(@hour_start, node.fix.time), @hour_end)
     seconds = node.seconds_of(end - node.fix.time)
@@ -424,6 +497,8 @@ fn make_sail(voyage: Voyage, motored: Helm, weather: Weather) -> Helm {
     else panic("there are four")
 }
 
+fn Node.judged_time(self) -> Int { @fix.time + @penalty.seconds }
+
 // Returns how many of some seconds the boat has the fuel to hold its helm for.
 fn Node.seconds_of(self, seconds: Int) -> Int {
   if @helm is :motor(_) { min(seconds, @fuel) } else { seconds }
@@ -449,7 +524,8 @@ fn Search.wait(edit self, node: Node) {
 fn Search.try_to_arrive(edit self, from: Node, step: Step) {
   last = arriving_step(@voyage, from.tack, step) else return
   node = from.after(@voyage, last)
-  if @arrival is some(best) and (best.fix.time, best.handicap) <= (node.fix.time, node.handicap) {
+  if @arrival is some(best)
+      and (best.judged_time(), best.handicap) <= (node.judged_time(), node.handicap) {
     return
   }
 

@@ -58,6 +58,8 @@ pub fn Yacht.turn_seconds(self, turn: Turn?) -> Int {
   }
 }
 
+pub fn Yacht.longest_turn(self) -> Int { max(@boat.tack_seconds, @boat.gybe_seconds) }
+
 // Returns knots through the water. In less wind than the table has, the speed falls evenly to
 // nothing in a calm. In more, the boat reefs and goes no faster.
 pub fn Yacht.speed(self, angle: F64, wind: F64) -> F64 {

@@ -26,11 +26,15 @@ fn progress_told(last_hour: Int, is_replan: Bool) -> List<Progress> {
 }
 
 test "the last progress is repeated while the ways are surveyed, and while a route is checked" {
-  told = progress_told(each(1, 2), each(false, true))
-  [surveyed, checked] = told.chunks_by(progress => progress.time) else panic("there are two hours")
-  expect surveyed[0].time == midnight and surveyed.all(progress => progress == told[0])
-  expect checked[0].time == midnight + 3600
-  expect checked.size > 1 and checked.all(progress => progress == checked[0])
+  (last_hour, is_replan) = (each(1, 2), each(false, true))
+  told = progress_told(last_hour, is_replan)
+  repeats = told.chunks_by(progress => progress.time)
+  expect repeats.all(run => run.all(progress => progress == run[0]))
+  expect repeats[0].size > 1 and repeats[repeats.size - 1].size > 1
+
+  // A replan that only just outlasts the forecast is searched twice.
+  hours: List<Int> = if last_hour == 1 and is_replan { [0, 3600, 0, 3600] } else { [0, 3600] }
+  expect repeats.map(run => run[0].time - midnight) == hours
 }
 
 test "a cancel is heard while it's found that there's no way" {

@@ -126,16 +126,19 @@ test "a replan doesn't lose an arrival that only an eased offing is in time for"
 test "the offing is only eased in an onshore tide if the boat has to tack in it" {
   // The boat is a mile off a lee shore. On starboard, the way east is a reach.
   (wind, tide) = (steady(wind_from(180.0, 12.0), 3), steady(Vector { east: 0.0, north: 1.0 }, 3))
+
+  // On port, there may be room to the west for a short board offshore first.
+  west = each(-1.02, -1.2)
   sea = Sea.new(wind, tide, [
     outline([(-70.0, 1.0), (2.0, 1.0)]),
-    outline([(-1.2, -70.0), (-1.2, 1.0)]),
+    outline([(west, -70.0), (west, 1.0)]),
   ])
   request = Request { ..between(place(0.0, 0.0), place(9.0, -3.0)), offing: 1.5 }
   tack = each(Tack.starboard, :port)
   outcome = replan(sea, sloop(), request, midnight, tack, _ => true)
   expect outcome is :arrives(found)
     and found.track.any(at => at.position.latitude > 0.0 and at.position.longitude < 2.0 / 60.0)
-      == (tack is :port)
+      == (tack is :port and west > -1.1)
 }
 
 test "a boat keeps its distance from a rock on the other side of a join" {
