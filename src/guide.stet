@@ -26,7 +26,7 @@ const doubt_weight = 1.1
 // A place that's close to land looks this many cells away for a mark.
 const rings_of_cells = 4
 
-const cells_per_watch = 256
+const leads_per_watch = 1024
 
 // From here it's some miles to the destination, by way of the `next` mark. Only the destination
 // has none.
@@ -135,6 +135,12 @@ fn is_nearer(a: Lead, b: Lead) -> Bool { a.miles < b.miles }
 
 // Spreads out from the berths through the open cells, nearest first.
 fn Guide.lay_marks<E>(edit self, watch: fn() fails E) fails E {
+  var leads = @start_afresh()
+  while @follow_some(edit leads) { watch() }
+}
+
+// Takes up the marks, and returns a lead to each open cell that has a berth.
+fn Guide.start_afresh(edit self) -> Heap<Lead> {
   @marks = [Mark { point: @survey.voyage.destination.point, miles: 0.0, next: none }]
   @mark_in = List.filled(@survey.cells.size, none)
   var leads = Heap<Lead>()
@@ -142,28 +148,33 @@ fn Guide.lay_marks<E>(edit self, watch: fn() fails E) fails E {
     if found.has_berth and found.water is :open { leads.push(Lead { cell, miles: 0.0 }, is_nearer) }
   }
 
-  while leads.pop(is_nearer) is some(lead) {
-    if @mark_in[lead.cell] is not none { continue }
+  leads
+}
 
-    // If land made the way longer than was hoped, another may be found first.
-    point = @survey.cells[lead.cell].area.middle()
-    next = @next_mark(@survey.cells[lead.cell])
-    miles = @miles_by(next, point)
-    if miles > lead.miles {
-      leads.push(Lead { ..lead, miles }, is_nearer)
-      continue
-    }
+// Returns false once there are no more.
+fn Guide.follow_some(edit self, edit leads: Heap<Lead>) -> Bool {
+  for _ in 0..leads_per_watch {
+    lead = leads.pop(is_nearer) else return false
+    if @mark_in[lead.cell] is none { @follow(lead, edit leads) }
+  }
 
-    @mark_in[lead.cell] = @marks.size
-    @marks.push(Mark { point, miles, next })
-    if @marks.size % cells_per_watch == 0 { watch() }
-    for cell in @survey.cells[lead.cell].neighbors {
-      if @survey.cells[cell].water is :open and @mark_in[cell] is none {
-        leads.push(
-          Lead { cell, miles: @miles_by(next, @survey.cells[cell].area.middle()) },
-          is_nearer,
-        )
-      }
+  true
+}
+
+fn Guide.follow(edit self, lead: Lead, edit leads: Heap<Lead>) {
+  cell = @survey.cells[lead.cell]
+  (point, next) = (cell.area.middle(), @next_mark(cell))
+  miles = @miles_by(next, point)
+
+  // If land made the way longer than was hoped, another may be found first.
+  if miles > lead.miles { return leads.push(Lead { ..lead, miles }, is_nearer) }
+
+  @mark_in[lead.cell] = @marks.size
+  @marks.push(Mark { point, miles, next })
+  for other in cell.neighbors {
+    if @survey.cells[other].water is :open and @mark_in[other] is none {
+      hoped = @miles_by(next, @survey.cells[other].area.middle())
+      leads.push(Lead { cell: other, miles: hoped }, is_nearer)
     }
   }
 }
