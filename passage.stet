@@ -435,11 +435,8 @@ fn find_route(
     invariant ask never returned false
 
     attempt.tolerance = tolerance
-    orders = search.search(attempt, guide, start, tack, (time, miles_to_go) => {
-      progress = Progress { passage, time, miles_to_go }
-      report(keep_going, progress)
-    }, allowance) else break
-
+    orders =
+      find_orders(attempt, guide, allowance, start, tack, edit progress, keep_going) else break
     found = follow(attempt, start, tack, orders, progress, keep_going)
     prove found.is_audited(searched.sea, searched.max_wind, searched.offing_rule, start)
     proof route.is_audited_when_eased(
@@ -459,11 +456,28 @@ fn find_route(
   :no_safe_route
 }
 
-// With the rule about cancels on these three, their callers' proofs are many times quicker.
+// With the rule about cancels on these four, their callers' proofs are many times quicker.
 fn survey(voyage: Voyage, progress: Progress, keep_going: fn(Progress) -> Bool) -> Guide? {
   claim before ask(_, _) { not ask returned false }
 
   survey_ways(voyage, () => report(keep_going, progress))
+}
+
+fn find_orders(
+  voyage: Voyage,
+  guide: Guide,
+  allowance: Allowance,
+  start: Fix,
+  tack: Tack?,
+  edit progress: Progress,
+  keep_going: fn(Progress) -> Bool,
+) -> List<Order>? {
+  claim before ask(_, _) { not ask returned false }
+
+  search.search(voyage, guide, start, tack, (time, miles_to_go) => {
+    progress = Progress { ..progress, time, miles_to_go }
+    report(keep_going, progress)
+  }, allowance)
 }
 
 fn follow(
