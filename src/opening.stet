@@ -19,8 +19,11 @@ pub data Penalty { seconds: Int = 0, miles: F64 = 0.0 }
 // The penalty is `most_seconds` for turning at once, and falls evenly to nothing at the step's end.
 pub data Opening { departure: Int, most_seconds: Int }
 
-// It has to be well under a step, or a boat would rather crawl on than turn.
-pub fn Opening.reluctant(departure: Int) -> Opening { Opening { departure, most_seconds: 300 } }
+// The further there is to go, the more the pruning's luck can seem to gain. But the penalty has to
+// be well under a step, or a boat would rather crawl on than turn.
+pub fn Opening.reluctant(departure: Int, miles_to_go: F64) -> Opening {
+  Opening { departure, most_seconds: (12.0 * miles_to_go).to_int_clamped(60, 300) }
+}
 
 pub fn Opening.eager(departure: Int) -> Opening { Opening { departure, most_seconds: 0 } }
 

@@ -130,7 +130,8 @@ pub fn search<E>(
 ) -> List<Order>? fails E {
   if has_arrived(voyage, start) { return [] }
 
-  usual = try grow(voyage, guide, start, tack, Opening.reluctant(start.time), allowance, watch)
+  reluctant = Opening.reluctant(start.time, guide.miles_from(start.point))
+  usual = try grow(voyage, guide, start, tack, reluctant, allowance, watch)
   if tack is not none and usual.miles_left is some(miles) and miles <= near_miss_miles {
     eager = grow(voyage, guide, start, tack, Opening.eager(start.time), allowance, watch)
     if eager is some(ending) and ending.miles_left is none { return ending.orders }
