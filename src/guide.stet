@@ -17,6 +17,9 @@ const near_miles = 4.0
 // Far off the passage, it has to save this share of the detour to get there, too.
 const share_of_detour = 0.1
 
+// Any has to save this share of the way that's left, or every cluster of islets would be surveyed.
+const share_of_way_left = 0.01
+
 // A cell that's in doubt may reach this many times those miles from its middle.
 const coarsest = 4.0
 
@@ -228,20 +231,21 @@ fn Guide.quarter<E>(edit self, cells: [Int], watch: fn() fails E) fails E {
 // Spreads on through the cells that have no mark, as if they were all open. Returns those in doubt
 // on each way that comes out again ahead of the marks, by enough to be worth it.
 fn Guide.short_cuts(self, length: F64) -> List<Int> {
-  var leads = Heap<Lead>()
+  var leads = Heap<Lead>(), to_beat = List.filled(@survey.cells.size, 0.0)
   for cell in @survey.indexes() {
     if @mark_in[cell] is not none { continue }
-    if @miles_by_neighbors(cell).min_by(miles => miles) is some(miles) {
-      toll = @worth_saving(@survey.cells[cell].area.middle(), length)
-      leads.push(Lead { cell, miles: miles + toll }, is_nearer)
-    }
+    ways = @miles_by_neighbors(cell)
+    miles = ways.min_by(way => way) else continue
+    to_beat[cell] = ways.max_by(way => way) else miles
+    toll = @worth_saving(@survey.cells[cell].area.middle(), length) + share_of_way_left * miles
+    leads.push(Lead { cell, miles: miles + toll }, is_nearer)
   }
 
   var followed: List<Lead?> = List.filled(@survey.cells.size, none), cuts = Set<Int>()
   while leads.pop(is_nearer) is some(lead) {
     if followed[lead.cell] is not none { continue }
     followed[lead.cell] = lead
-    if @miles_by_neighbors(lead.cell).any(miles => miles > lead.miles) {
+    if lead.miles < to_beat[lead.cell] {
       var back: Int? = lead.cell
       while back is some(cell) and cuts.add(cell) { back = followed[cell]?.through }
     }

@@ -239,7 +239,8 @@ fn Search.survivors(edit self, step: Int, detail: Detail) -> List<Node> {
   nodes = replace(edit @waiting[step], [])
   entrants = nodes.map(node => @entrant(node))
   var kept = @prune(entrants, detail)
-  left = entrants.map(entrant => entrant.miles_by_water(@goal, @goal.narrowing()))
+  narrowing = @goal.narrowing()
+  left = entrants.map(entrant => entrant.miles_by_water(@goal, narrowing))
   lead = left.min_by(miles => miles) else return []
   for i, node in nodes {
     if not node.is_inshore { continue }
@@ -569,7 +570,12 @@ fn choices(voyage: Voyage, node: Node, weather: Weather, held: Int) -> List<Helm
     }
   }
 
-  helms.retain(helm => not is_in_irons(voyage, node.fix, helm, weather, held))
+  helms.retain(helm => {
+    :steer(heading) = helm else return true
+    beat <= off_the_wind(heading, eye) <= run
+      or not is_in_irons(voyage, node.fix, helm, weather, held)
+  })
+
   if motoring_wind(voyage, node) is none {
     if node.helm is :motor(_) { _ = helms.remove(0) }
     return helms
@@ -592,9 +598,13 @@ fn choices(voyage: Voyage, node: Node, weather: Weather, held: Int) -> List<Helm
 // Says whether a heading would give next to no way for some seconds, which is a wait in disguise.
 // The weather is that for halfway through them.
 fn is_in_irons(voyage: Voyage, fix: Fix, helm: Helm, halfway: Weather, seconds: Int) -> Bool {
-  helm is :steer(_)
-    and is_stalled(voyage, helm, halfway)
+  is_stalled(voyage, helm, halfway)
     and [0, 2 * seconds].all(held => is_stalled(voyage, helm, weather_ahead(voyage, fix, held)))
+}
+
+fn off_the_wind(heading: Heading, eye: F64) -> F64 {
+  angle = (F64(heading) - eye).abs()
+  min(angle, (360.0 - angle).abs())
 }
 
 fn is_stalled(voyage: Voyage, helm: Helm, weather: Weather) -> Bool {
