@@ -67,30 +67,36 @@ pub fn Guide.miles_from(self, place: Point) -> F64 {
   @miles_by(@mark_from(place) else return F64.infinity(), place)
 }
 
-// The mark that a boat is making for, and which side it's on of the line through that and the next.
-pub data Way { mark: Int, side: Int }
+// The mark to make for from a place.
+pub data Way { mark: Int, from: Point }
 
 // Returns none if no way is known from there.
 pub fn Guide.way_from(self, place: Point) -> Way? {
-  mark = try @mark_from(place)
-  Way { mark, side: @side_of(mark, place) }
+  Way { mark: try @mark_from(place), from: place }
 }
 
 // Returns the mark that's still to round, for a boat that has gone on a little since its way was
-// found. It's quick, since it takes the boat to have rounded one once it's over that line. The
-// mark's longitude is written as the boat's is.
-pub fn Guide.mark_ahead(self, way: Way, place: Point) -> Mark? {
-  next = try @marks[way.mark].next
-  ahead = if @side_of(way.mark, place) == way.side { way.mark } else { next }
-  if ahead == destination { return none }
-  Mark { ..@marks[ahead], point: @survey.voyage.sea.seen_from(place, @marks[ahead].point) }
+// found. It's quick, since it doesn't look at the chart. The mark's longitude is written as the
+// boat's is, and it's infinitely far from the destination if no way was known.
+pub fn Guide.mark_ahead(self, way: Way?, place: Point) -> Mark? {
+  Way { mark, from } = way
+    else return Mark { point: place, miles: F64.infinity(), next: destination }
+  next = try @marks[mark].next
+  sea = @survey.voyage.sea
+  leg = Line {
+    from: sea.seen_from(place, @marks[mark].point),
+    to: sea.seen_from(place, @marks[next].point),
+  }
+
+  if not rounds(Line { from, to: place }, leg) { return Mark { ..@marks[mark], point: leg.from } }
+  if next == destination { none } else { Mark { ..@marks[next], point: leg.to } }
 }
 
-fn Guide.side_of(self, mark: Int, place: Point) -> Int {
-  (sea, from) = (@survey.voyage.sea, @marks[mark].point)
-  Line { from, to: sea.seen_from(from, @marks[@onward(mark)].point) }.side_of(
-    sea.seen_from(from, place)
-  ).sign()
+// Says whether a run crosses the line of a leg, anywhere but past the leg's end.
+fn rounds(run: Line, leg: Line) -> Bool {
+  if leg.side_of(run.from).sign() == leg.side_of(run.to).sign() { return false }
+  (first, last) = (run.side_of(leg.from), run.side_of(leg.to))
+  first.sign() != last.sign() or first.abs() < last.abs()
 }
 
 fn Guide.miles_by(self, mark: Int, place: Point) -> F64 {

@@ -131,3 +131,30 @@ test "among drawn breakwaters, the way from each place is about as short as a pl
     if shortest.is_finite() { expect guide.miles_from(places[i]).is_near(shortest, 1.5) }
   }
 }
+
+test "a boat has rounded a mark once it has gone round it, and not by crossing in line with it" {
+  // The wall bends, so the line from its tip through the destination comes out on the near side.
+  coasts = [outline([(0.0, 20.0), (0.0, -5.0)]), outline([(0.0, -5.0), (70.0, -5.0)])]
+  request = Request { ..across(), to: place(5.0, 0.0) }
+  voyage = Voyage.new(Sea.new(breeze(), none, coasts), sloop(), request)
+  guide = survey_ways(voyage, () => {}) else panic("there's a way")
+  expect guide.mark_ahead(guide.way_from(point(3.0, 24.0)), point(4.0, 18.0)) is none
+  expect guide.mark_ahead(guide.way_from(point(-3.0, 19.0)), point(-2.0, 20.0)) is not none
+
+  beyond = Guide {
+    ..guide,
+    marks: [
+      guide.marks[destination],
+      Mark { point: point(0.0, 21.0), miles: 21.6, next: destination },
+    ],
+  }
+
+  expect beyond.mark_ahead(Way { mark: 1, from: point(-3.0, 19.0) }, point(3.0, 23.0)) is none
+  expect beyond.mark_ahead(Way { mark: 1, from: point(5.0, -10.0) }, point(10.0, -10.0)) is not none
+}
+
+test "a boat with no known way is never taken for the leader" {
+  voyage = Voyage.new(Sea.new(breeze(), none, []), sloop(), across())
+  guide = survey_ways(voyage, () => {}) else panic("there's a way")
+  expect guide.mark_ahead(none, point(9.0, 0.0))?.miles == F64.infinity()
+}
