@@ -71,7 +71,8 @@ None.
   ten-minute step, it waits for the next, and isn't made if it's no longer needed then. A wind that
   crosses and comes back between two samples, which are up to five minutes apart, goes unnoticed.
 - On a long way round the land, asking once is within 5% of asking in parts.
-- A wait is taken out of a route that arrives if the same headings are safe without it, and still arrive.
+- The rule for a replan's first turn also chooses among routes that outlast the forecast, by the miles
+  that the boat would sail in those minutes. It doesn't apply to a turn that a wind shift causes.
 - Where two routes are nearly level, the one with fewer turns and changes of course is preferred.
 - A boat that's already in more wind than its limit, or within a quarter of a mile of it, gets
   `too_windy_to_start`, even from `replan`. Only the skipper may raise the limit.

@@ -117,7 +117,8 @@ export fn plan(
 }
 
 // Finds the fastest route for a boat that's under way. It's at `request.from` at the time `now`,
-// and has to pay for a turn if the route begins on the other tack.
+// and has to pay for a turn if the route begins on the other tack. It only does if it needs to, or
+// clearly gains by it.
 //
 // A boat that's at least half its offing from land keeps the whole offing, or the room that it has
 // if that's less. It's only eased around that boat if no way on is found like that, and it only
