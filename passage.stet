@@ -460,6 +460,7 @@ fn find_route(
 // With the rule about cancels on these four, their callers' proofs are many times quicker.
 fn survey(voyage: Voyage, progress: Progress, keep_going: fn(Progress) -> Bool) -> Guide? {
   claim before ask(_, _) { not ask returned false }
+  claim (fails :canceled) == (ask returned false)
 
   survey_ways(voyage, () => report(keep_going, progress))
 }

@@ -29,7 +29,8 @@ const doubt_weight = 1.1
 // A place that's close to land looks this many cells away for a mark.
 const rings_of_cells = 4
 
-const leads_per_watch = 1024
+const cells_per_batch = 64
+const leads_per_batch = 1024
 
 // From here it's some miles to the destination, by way of the `next` mark. Only the destination
 // has none.
@@ -43,16 +44,80 @@ const destination = 0
 // Returns none if there's no way from the start. `watch` is called as the work goes on, and stops
 // it by failing.
 pub fn survey_ways<E>(voyage: Voyage, watch: fn() fails E) -> Guide? fails E {
-  var guide = Guide { survey: try waterway.find_a_way(voyage, watch) }
-  loop {
-    guide.lay_marks(watch)
-    length = guide.length()
-    guide.grade(length, watch)
-    if guide.mark_in.size < guide.survey.cells.size { guide.lay_marks(watch) }
+  var surveyor = Surveyor { guide: Guide { survey: Survey(voyage) } }
+  while surveyor.does_a_batch() { watch() }
+  if surveyor.stage is :shut { none } else { take surveyor.guide }
+}
 
-    cells = guide.short_cuts(length)
-    if cells.is_empty() { return guide }
-    guide.quarter(cells, watch)
+// Once there's a way at all, the stages from `laying_marks` go round until no short cut is left.
+type Stage =
+  | finding_a_way
+  | laying_marks
+  | measuring
+  | grading
+  | judging
+  | halving_again
+  | done
+  | shut
+
+// The work is done in batches, so that there's one loop for the proofs about cancels to follow.
+type Surveyor {
+  guide: Guide,
+  stage: Stage = :finding_a_way,
+  to_halve: List<Int> = [],
+  leads: Heap<Lead> = Heap(),
+
+  // The first of the cells that were last made, and the miles from the start by the marks.
+  newest: Int = 0,
+  length: F64 = 0.0,
+}
+
+// Returns false once there's no more to do.
+fn Surveyor.does_a_batch(edit self) -> Bool {
+  while @stage is not :done | :shut {
+    if not @to_halve.is_empty() {
+      for _ in 0..cells_per_batch { @guide.survey.halve(@to_halve.pop() else break) }
+      return true
+    }
+
+    if @guide.follow_some(edit @leads) { return true }
+    @stage = @advance()
+  }
+
+  false
+}
+
+// Sets out a stage's cells to halve or leads to follow, and returns the stage that comes after.
+fn Surveyor.advance(edit self) -> Stage {
+  newest = @guide.survey.indexes()[replace(edit @newest, @guide.survey.cells.size)..]
+  match @stage {
+    :finding_a_way => {
+      @to_halve = waterway.doubts_on_likeliest_ways(@guide.survey) else return :shut
+      if @to_halve.is_empty() { :laying_marks } else { :finding_a_way }
+    }
+    :laying_marks => {
+      @leads = @guide.start_afresh()
+      :measuring
+    }
+    :measuring => {
+      (@length, @newest) = (@guide.length(), 0)
+      :grading
+    }
+    :grading => {
+      @to_halve = newest.filter(cell => @guide.is_too_coarse(cell, @length))
+      if not @to_halve.is_empty() { return :grading }
+      if @guide.mark_in.size < @guide.survey.cells.size { @leads = @guide.start_afresh() }
+      :judging
+    }
+    :judging => {
+      @to_halve = @guide.short_cuts(@length)
+      if @to_halve.is_empty() { :done } else { :halving_again }
+    }
+    :halving_again => {
+      @to_halve = newest.filter(half => @guide.survey.cells[half].water is :in_doubt)
+      :laying_marks
+    }
+    :done | :shut => @stage
   }
 }
 
@@ -142,13 +207,8 @@ data Lead { cell: Int, miles: F64, through: Int? = none }
 
 fn is_nearer(a: Lead, b: Lead) -> Bool { a.miles < b.miles }
 
-// Spreads out from the berths through the open cells, nearest first.
-fn Guide.lay_marks<E>(edit self, watch: fn() fails E) fails E {
-  var leads = @start_afresh()
-  while @follow_some(edit leads) { watch() }
-}
-
-// Takes up the marks, and returns a lead to each open cell that has a berth.
+// Takes up the marks, and returns a lead to each open cell that has a berth. New ones spread out
+// from those through the open cells, nearest first.
 fn Guide.start_afresh(edit self) -> Heap<Lead> {
   @marks = [Mark { point: @survey.voyage.destination.point, miles: 0.0, next: none }]
   @mark_in = List.filled(@survey.cells.size, none)
@@ -162,7 +222,7 @@ fn Guide.start_afresh(edit self) -> Heap<Lead> {
 
 // Returns false once there are no more.
 fn Guide.follow_some(edit self, edit leads: Heap<Lead>) -> Bool {
-  for _ in 0..leads_per_watch {
+  for _ in 0..leads_per_batch {
     lead = leads.pop(is_nearer) else return false
     if @mark_in[lead.cell] is none { @follow(lead, edit leads) }
   }
@@ -209,29 +269,12 @@ fn Guide.worth_saving(self, place: Point, length: F64) -> F64 {
     + share_of_detour * max(0.0, made + left - length)
 }
 
-// Halves the cells in doubt that are too large to judge a short cut by.
-fn Guide.grade<E>(edit self, length: F64, watch: fn() fails E) fails E {
-  var first = 0
-  while first < @survey.cells.size {
-    cells = @survey.indexes()[first..].filter(cell => @is_too_coarse(@survey.cells[cell], length))
-    first = @survey.cells.size
-    @survey.halve_all(cells, watch)
-  }
-}
-
-fn Guide.is_too_coarse(self, cell: Cell, length: F64) -> Bool {
+// Says whether a cell is in doubt, and too large to judge a short cut by.
+fn Guide.is_too_coarse(self, index: Int, length: F64) -> Bool {
+  cell = @survey.cells[index]
   if cell.water is not :in_doubt { return false }
   middle = cell.area.middle()
   cell.area.reach(middle.narrowing()) > coarsest * @worth_saving(middle, length)
-}
-
-fn Guide.quarter<E>(edit self, cells: [Int], watch: fn() fails E) fails E {
-  first = @survey.cells.size
-  @survey.halve_all(cells, watch)
-  @survey.halve_all(
-    @survey.indexes()[first..].filter(half => @survey.cells[half].water is :in_doubt),
-    watch,
-  )
 }
 
 // Spreads on through the cells that have no mark, as if they were all open. Returns those in doubt

@@ -15,8 +15,6 @@ const finest_miles = 0.0004
 // Each distance in the rule is let off this many miles, which is more than the audit lets off.
 const slack = 0.0006
 
-const cells_per_watch = 64
-
 pub type Water = open | in_doubt | shut
 
 // Cells that touch are neighbors, unless one of them is shut.
@@ -96,16 +94,8 @@ fn Survey.add(edit self, area: Bounds, others: [Int]) {
   @cells.push(cell)
 }
 
-// `watch` is called as the work goes on, and stops it by failing.
-pub fn Survey.halve_all<E>(edit self, cells: [Int], watch: fn() fails E) fails E {
-  for count, cell in cells {
-    if count % cells_per_watch == 0 { watch() }
-    @halve(cell)
-  }
-}
-
 // The cell stays in the list, so that the others keep their indexes, but no way goes through it.
-fn Survey.halve(edit self, index: Int) {
+pub fn Survey.halve(edit self, index: Int) {
   @cells[index].water = :shut
   @cells[index].halves = @cells.size
   neighbors = replace(edit @cells[index].neighbors, [])

@@ -1,26 +1,14 @@
 // Whether land and the offing leave any way between the ends of a passage, whatever the weather.
 //
 // Where the likeliest way through a survey's cells goes through some that are in doubt, they're
-// halved, until there's no way left or there's one with no doubt in it.
+// halved (guide.stet), until there's no way left or there's one with no doubt in it. So a way is
+// only found to be shut if there's none, and may not be if it's only just shut.
 
 import ./survey { Cell, Survey }
-import ./voyage { Voyage }
-
-// Returns a survey in which open cells lead from the start to a berth. It's only none if there's no
-// way, and may not be for one that's only just shut. `watch` is called as the work goes on, and
-// stops it by failing.
-pub fn find_a_way<E>(voyage: Voyage, watch: fn() fails E) -> Survey? fails E {
-  var sea = Survey(voyage)
-  loop {
-    doubts = try doubts_on_likeliest_ways(sea)
-    if doubts.is_empty() { return sea }
-    sea.halve_all(doubts, watch)
-  }
-}
 
 // The likeliest ways are those through the fewest cells that are in doubt. Returns all such cells
 // on them, or none if there's no way.
-fn doubts_on_likeliest_ways(sea: Survey) -> List<Int>? {
+pub fn doubts_on_likeliest_ways(sea: Survey) -> List<Int>? {
   counts = counts_from_start(sea)
   berths = sea.indexes().filter(index => sea.cells[index].has_berth)
   fewest = try berths.filter_map(index => counts[index]).min()

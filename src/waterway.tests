@@ -1,14 +1,15 @@
 import ./chart { Coast }
 import ./field { Grid }
+import ./guide
 import ./invented { between, island, outline, place, sloop, steady, wind_from }
 import ./pilotage { Pilotage }
 import ./sea { Sea }
-import ./voyage { Request }
+import ./voyage { Request, Voyage }
 
 fn breeze() -> Grid { steady(wind_from(0.0, 12.0), 1) }
 
 fn shuts(sea: Sea, request: Request) -> Bool {
-  find_a_way(Voyage.new(sea, sloop(), request), () => {}) is none
+  guide.survey_ways(Voyage.new(sea, sloop(), request), () => {}) is none
 }
 
 fn across() -> Request { between(place(-10.0, 0.0), place(10.0, 0.0)) }
