@@ -238,7 +238,9 @@ fn keep_a_cable(
 
   wary = try voyage.keeping_a_cable()
   forgone = if wary.forgoing_pilotage() is some(strict) {
-    keep_to(voyage, strict, now, tack, keep_going)
+    found = keep_to(voyage, strict, now, tack, keep_going)
+    proof keeps_offing_when_eased(found, strict, wary, Fix { time: now, point: voyage.start.point })
+    found
   } else {
     none
   }

@@ -33,6 +33,19 @@ spec fn keeps_offing(outcome: Outcome, voyage: Voyage, start: Fix) -> Bool {
   found.is_audited(voyage.sea, voyage.max_wind, voyage.offing_rule, start)
 }
 
+proof fn keeps_offing_when_eased(outcome: Outcome?, strict: Voyage, eased: Voyage, start: Fix) {
+  require strict.is_as_strict_as(eased)
+  require if outcome is some(kept) { keeps_offing(kept, strict, start) }
+
+  claim if outcome is some(kept) { keeps_offing(kept, eased, start) }
+
+  if outcome is some(:arrives(found) | :outlasts_forecast(found)) {
+    route.is_audited_when_eased(
+      found, eased.sea, eased.max_wind, strict.offing_rule, eased.offing_rule, start,
+    )
+  }
+}
+
 spec fn is_fit_to_sail(found: Route, voyage: Voyage, start: Fix) -> Bool {
   found.is_audited(voyage.sea, voyage.max_wind, voyage.offing_rule, start)
     and motoring.is_audited(found, voyage.sea, voyage.yacht.motor)

@@ -276,3 +276,10 @@ pub proof fn a_cable_is_kept(rule: Rule, strict: Rule, chart: Chart, place: Plac
       or (rule.destination.is_near(place, harbor) and rule.destination.eased < cable)
   }
 }
+
+// A boat that holds off keeps a cable too.
+pub proof fn holding_off_keeps_a_cable(rule: Rule, chart: Chart) {
+  claim if rule.holding_off(chart) returns held and rule.keeping_a_cable(chart) returns wary {
+    held.is_as_strict_as(wary)
+  }
+}
