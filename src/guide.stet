@@ -15,13 +15,17 @@ const share_worth_saving = 0.015
 const near_miles = 4.0
 
 // Far off the passage, it has to save this share of the detour to get there, too.
-const share_of_detour = 0.1
+const share_of_detour = 0.05
 
 // Any has to save this share of the way that's left, or every cluster of islets would be surveyed.
-const share_of_way_left = 0.01
+const share_of_way_left = 0.005
 
 // A cell that's in doubt may reach this many times those miles from its middle.
 const coarsest = 4.0
+
+// One that reaches no further than this isn't halved for a short cut. A gap that it could hide is
+// too tight for the search.
+const finest_miles = 0.015
 
 // A mile that's in doubt counts for this many, or every coast would seem worth hugging closer.
 const doubt_weight = 1.1
@@ -104,7 +108,7 @@ fn Surveyor.advance(edit self) -> Stage {
       :grading
     }
     :grading => {
-      @to_halve = newest.filter(cell => @guide.is_too_coarse(cell, @length))
+      @to_halve = @in_doubt(newest).filter(cell => @guide.is_large(cell, @length))
       if not @to_halve.is_empty() { return :grading }
       if @guide.mark_in.size < @guide.survey.cells.size { @leads = @guide.start_afresh() }
       :judging
@@ -114,11 +118,15 @@ fn Surveyor.advance(edit self) -> Stage {
       if @to_halve.is_empty() { :done } else { :halving_again }
     }
     :halving_again => {
-      @to_halve = newest.filter(half => @guide.survey.cells[half].water is :in_doubt)
+      @to_halve = @in_doubt(newest)
       :laying_marks
     }
     :done | :shut => @stage
   }
+}
+
+fn Surveyor.in_doubt(self, cells: [Int]) -> List<Int> {
+  cells.filter(cell => @guide.survey.cells[cell].water is :in_doubt)
 }
 
 fn Guide.length(self) -> F64 {
@@ -269,16 +277,14 @@ fn Guide.worth_saving(self, place: Point, length: F64) -> F64 {
     + share_of_detour * max(0.0, made + left - length)
 }
 
-// Says whether a cell is in doubt, and too large to judge a short cut by.
-fn Guide.is_too_coarse(self, index: Int, length: F64) -> Bool {
-  cell = @survey.cells[index]
-  if cell.water is not :in_doubt { return false }
-  middle = cell.area.middle()
-  cell.area.reach(middle.narrowing()) > coarsest * @worth_saving(middle, length)
+// Says whether a cell is too large to judge a short cut by.
+fn Guide.is_large(self, cell: Int, length: F64) -> Bool {
+  area = @survey.cells[cell].area
+  area.reach(area.middle().narrowing()) > coarsest * @worth_saving(area.middle(), length)
 }
 
 // Spreads on through the cells that have no mark, as if they were all open. Returns those in doubt
-// on each way that comes out again ahead of the marks, by enough to be worth it.
+// on each way that comes out again well ahead of the marks, and the large open cells beside them.
 fn Guide.short_cuts(self, length: F64) -> List<Int> {
   var leads = Heap<Lead>(), to_beat = List.filled(@survey.cells.size, 0.0)
   for cell in @survey.indexes() {
@@ -308,7 +314,15 @@ fn Guide.short_cuts(self, length: F64) -> List<Int> {
     }
   }
 
-  cuts.keys().filter(cell => @survey.cells[cell].water is :in_doubt)
+  // The marks may only go the long way because the middle of a large open cell is far off.
+  beside = Set.of(cuts.keys().flat_map(cell => copy @survey.cells[cell].neighbors))
+  cuts.keys().filter(cell => is_in_doubt_beyond(@survey.cells[cell], finest_miles))
+    + beside.keys().filter(cell => @mark_in[cell] is not none and @is_large(cell, length))
+}
+
+// Says whether a cell is in doubt, and reaches more than some miles from its middle.
+fn is_in_doubt_beyond(cell: Cell, miles: F64) -> Bool {
+  cell.water is :in_doubt and cell.area.reach(cell.area.middle().narrowing()) > miles
 }
 
 // Returns how far it would be from a cell's middle by each neighbor's way, if no land were between.

@@ -44,7 +44,7 @@ test "the way goes round the nearer end of a wall, unless that's outside the for
 
 test "a gap is only a short cut if the offing can be kept in it" {
   set_time_limit(120s)
-  (gap, piloted) = each((1.9, 0.0), (2.1, 0.0), (0.19, 10.0), (0.21, 10.0))
+  (gap, piloted) = each((1.9, 0.0), (2.1, 0.0), (0.19, 10.0), (0.26, 10.0))
   sea = Sea.new(breeze(), none, [wall(-70.0, 3.0 - gap), wall(3.0, 30.0)])
   request = Request {
     ..across(),
@@ -53,7 +53,13 @@ test "a gap is only a short cut if the offing can be kept in it" {
   }
 
   miles = measured(sea, request)
-  expect if gap == 2.1 or gap == 0.21 { miles < 21.0 } else { miles > 60.0 }
+  expect if gap == 2.1 or gap == 0.26 { miles < 21.0 } else { miles > 60.0 }
+}
+
+test "the tightest gap is still found if it's the only way" {
+  sea = Sea.new(breeze(), none, [wall(-70.0, 2.79), wall(3.0, 70.0)])
+  request = Request { ..across(), to: place(6.0, 0.0), pilotage: Pilotage { destination: 10.0 } }
+  expect measured(sea, request) < 21.0
 }
 
 test "a place isn't taken for one just across a breakwater, or at the head of a creek" {

@@ -1,7 +1,7 @@
 // Cuts the sea into cells, by whether a boat may be in them.
 //
 // A cell is only shut if a boat may be nowhere in it, so every real way is also a way through cells
-// that aren't. One that's in doubt can be halved, so the cells are only small where that matters.
+// that aren't. Any other can be halved, so the cells are only small where that matters.
 
 import ./audit { arrival_miles }
 import ./geo { Bounds, Line, Point, Vector }
@@ -79,8 +79,8 @@ fn berths(voyage: Voyage) -> List<Point> {
 pub fn Survey.indexes(self) -> List<Int> { List.filled_by(@cells.size, index => index) }
 
 // Adds a cell, and joins it to those of some others that it touches.
-fn Survey.add(edit self, area: Bounds, others: [Int]) {
-  water = water_in(@voyage, area)
+fn Survey.add(edit self, area: Bounds, others: [Int], is_open: Bool = false) {
+  water = if is_open { Water.open } else { water_in(@voyage, area) }
   has_berth = @berths.any(berth => area.overlaps(berth.bounds()))
   var cell = Cell { area, water, has_berth }
   index = @cells.size
@@ -96,7 +96,7 @@ fn Survey.add(edit self, area: Bounds, others: [Int]) {
 
 // The cell stays in the list, so that the others keep their indexes, but no way goes through it.
 pub fn Survey.halve(edit self, index: Int) {
-  @cells[index].water = :shut
+  is_open = replace(edit @cells[index].water, :shut) is :open
   @cells[index].halves = @cells.size
   neighbors = replace(edit @cells[index].neighbors, [])
   for other in neighbors {
@@ -112,8 +112,8 @@ pub fn Survey.halve(edit self, index: Int) {
     (Bounds { ..area, north: y }, Bounds { ..area, south: y })
   }
 
-  @add(first, neighbors)
-  @add(second, neighbors + [@cells.size - 1])
+  @add(first, neighbors, is_open)
+  @add(second, neighbors + [@cells.size - 1], is_open)
 }
 
 // Land is measured so that it never seems nearer than it is, and the ends so that they never seem
