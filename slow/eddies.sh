@@ -1,7 +1,6 @@
 #!/bin/sh
-# Draws more passages among eddies than the gate has time for. Run it in the package's folder.
-set -eu
+# Draws more passages among eddies than the gate has time for.
+. hosts/c/script.sh
 
-stet build --lib c passage.stet -o dist/c
-cc -O2 -iquote dist/c hosts/c/eddies.c dist/c/passage_rt.c dist/c/libpassage.a -pthread -lm -o dist/eddies
-dist/eddies 150 12
+build eddies
+run eddies 150 12

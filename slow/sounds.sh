@@ -1,7 +1,6 @@
 #!/bin/sh
-# Draws more passages among headlands than the gate has time for. Run it in the package's folder.
-set -eu
+# Draws more passages among headlands than the gate has time for.
+. hosts/c/script.sh
 
-stet build --lib c passage.stet -o dist/c
-cc -O2 -iquote dist/c hosts/c/sounds.c dist/c/passage_rt.c dist/c/libpassage.a -pthread -lm -o dist/sounds
-dist/sounds $(seq 0 15)
+build sounds
+run sounds $(seq 0 15)

@@ -1,11 +1,6 @@
 #!/bin/sh
-# Plans and replans with pilotage. It runs in the package's folder.
-set -eu
+# Plans and replans with pilotage.
+. hosts/c/script.sh
 
-# It has its own build, since the scripts may run side by side.
-lib=dist/for-pilotage
-stet build --lib c passage.stet -o $lib
-cc -O2 -Wall -Wextra -Werror -iquote $lib hosts/c/piloting.c $lib/passage_rt.c $lib/libpassage.a \
-  -pthread -lm -o dist/piloting
-
-dist/piloting
+build piloting
+run piloting
