@@ -2,13 +2,13 @@
 # Runs the demo, tries what firmware relies on, and steers routes through many kinds of sea.
 . hosts/c/script.sh
 
-build plotter replay firmware cases coast eddies greenwich
+build plotter replay firmware quays_and_shifts coast eddies greenwich
 printed=$out/plotter.txt
 start plotter > "$printed"
 start replay 0 1 2 3
 start replay 4 5 6 7
 start firmware
-start cases
+start quays_and_shifts
 start coast 24 8 10
 start eddies 4 1
 start greenwich

@@ -1,4 +1,4 @@
-// Short passages with an engine. The owner's own cases are in hosts/c/motoring.c.
+// Short passages with an engine. Longer ones, whose headings are steered, are in hosts/c/motoring.c.
 
 import ../passage { Outcome, Progress, plan, replan }
 import ../src/engine { Engine }

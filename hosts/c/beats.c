@@ -1,8 +1,8 @@
 // Beats through inlets in winds that there's no point in waiting for. Each route has to keep the
 // rules when its headings are steered.
 //
-// With no arguments, it tries the owner's cases. Otherwise they're the first of the beats to draw,
-// and how many.
+// With no arguments, it tests that four set beats arrive in good time and never wait. Otherwise
+// they're the first of the beats to draw, and how many.
 
 #include "waters.h"
 
@@ -46,17 +46,15 @@ static double never_waits(const char *name, World world) {
   return hours;
 }
 
-static double between(double low, double high) { return low + (high - low) * drand48(); }
-
 // Every other wind is steady, and the rest change by too little to wait for.
 static void no_drawn_beat_waits(int first, int count) {
   int arrivals = 0;
   for (int seed = first; seed < first + count; seed++) {
     srand48(seed);
     bool is_leaving = drand48() < 0.5;
-    double width = seed < NARROWEST ? between(0.45, 1) : between(0.27, 0.42), wind_from = 180 * is_leaving + between(-35, 35), knots = between(7, 18);
+    double width = seed < NARROWEST ? drawn(0.45, 1) : drawn(0.27, 0.42), wind_from = 180 * is_leaving + drawn(-35, 35), knots = drawn(7, 18);
     World world = beating(width, 24, wind_from, knots, is_leaving);
-    if (seed % 2 && seed < NARROWEST) world = becoming(wind_from + between(-1, 1), knots + between(-0.5, 0.5), world);
+    if (seed % 2 && seed < NARROWEST) world = becoming(wind_from + drawn(-1, 1), knots + drawn(-0.5, 0.5), world);
 
     char name[64];
     snprintf(name, sizeof name, "beat %d, %.2f miles wide in %.0f knots from %.0f", seed, width, knots, wind_from);

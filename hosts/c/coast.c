@@ -14,8 +14,6 @@ static passage_Position middle;
 static struct { double bearing, knots, hour, width, from, shift, breeze, squall; } front;
 static struct { double bearing, knots, phase; } stream;
 
-static double between(double low, double high) { return low + (high - low) * drand48(); }
-
 static passage_Position place(double east, double north) {
   return (passage_Position){middle.latitude + north / 60, middle.longitude + east / 60 / cos(middle.latitude * RADIANS)};
 }
@@ -41,7 +39,7 @@ static passage_Flow coastal_tide(double hour, double latitude, double longitude)
 // Returns a place that's from 4 yards to half a mile off one of the shore's edges.
 static passage_Position anchorage(double (*shore)[2], int edge) {
   double east = shore[edge + 1][0] - shore[edge][0], north = shore[edge + 1][1] - shore[edge][1];
-  double share = between(0.2, 0.8), off = 0.002 * pow(250, drand48()) / hypot(east, north);
+  double share = drawn(0.2, 0.8), off = 0.002 * pow(250, drand48()) / hypot(east, north);
   return place(shore[edge][0] + share * east + off * north, shore[edge][1] + share * north - off * east);
 }
 
@@ -50,11 +48,11 @@ static passage_Position anchorage(double (*shore)[2], int edge) {
 static World coastal_world(int seed) {
   srand48(seed);
   middle = (passage_Position){(double[]){0, 50, -62}[seed % 3], -4};
-  front.bearing = between(0, 360), front.knots = between(8, 30), front.hour = between(0.3, 4), front.width = between(0.5, 6);
-  front.from = between(0, 360), front.shift = between(60, 120);
+  front.bearing = drawn(0, 360), front.knots = drawn(8, 30), front.hour = drawn(0.3, 4), front.width = drawn(0.5, 6);
+  front.from = drawn(0, 360), front.shift = drawn(60, 120);
   if (drand48() < 0.5) front.shift *= -1;
-  front.breeze = between(8, 19), front.squall = between(0, 9);
-  stream.bearing = between(70, 110), stream.knots = between(0.3, 2), stream.phase = between(0, 2 * M_PI);
+  front.breeze = drawn(8, 19), front.squall = drawn(0, 9);
+  stream.bearing = drawn(70, 110), stream.knots = drawn(0.3, 2), stream.phase = drawn(0, 2 * M_PI);
 
   passage_Position low = place(-30, -20), high = place(30, 10);
   passage_Grid grid = {.south = low.latitude, .north = high.latitude, .west = low.longitude, .east = high.longitude,
@@ -63,20 +61,20 @@ static World coastal_world(int seed) {
   if (seed % 2) grid.frames = 65;
   world.wind = filled(grid, frontal_wind);
 
-  double shore[SHORE_POINTS][2], phase = between(0, 2 * M_PI);
+  double shore[SHORE_POINTS][2], phase = drawn(0, 2 * M_PI);
   passage_Position *points = allocate(SHORE_POINTS + 2, sizeof *points);
   for (int i = 0; i < SHORE_POINTS; i++) {
-    shore[i][0] = 1.1 * (i - 30) + between(-0.3, 0.3);
-    shore[i][1] = 1.2 * sin(i / 3.0 + phase) + between(-0.5, 0.5);
-    if (drand48() < 0.12) shore[i][1] -= between(1, 3);
+    shore[i][0] = 1.1 * (i - 30) + drawn(-0.3, 0.3);
+    shore[i][1] = 1.2 * sin(i / 3.0 + phase) + drawn(-0.5, 0.5);
+    if (drand48() < 0.12) shore[i][1] -= drawn(1, 3);
     points[i] = place(shore[i][0], shore[i][1]);
   }
   points[SHORE_POINTS] = place(35, 15), points[SHORE_POINTS + 1] = place(-35, 15);
   world.coasts[0] = (passage_Coast){{points, SHORE_POINTS + 2, 0}};
   for (size_t i = 1; i < world.coast_count; i++) {
-    double north = between(-10, -7), east = between(-15, 15);
+    double north = drawn(-10, -7), east = drawn(-15, 15);
     passage_Position islet = place(east, north);
-    world.coasts[i] = island(islet.latitude, islet.longitude, between(0.1, 0.8), 12);
+    world.coasts[i] = island(islet.latitude, islet.longitude, drawn(0.1, 0.8), 12);
   }
 
   int west = 18 + lrand48() % 9, east = 33 + lrand48() % 9, is_eastward = drand48() < 0.5;
@@ -107,7 +105,7 @@ static int motored;
 
 // An engine may be slower than the sails, or have only minutes of fuel. It still costs the boat nothing.
 static void try_an_engine(int seed, World world, const passage_Outcome *sailed) {
-  double speed = between(2, 12), hours = 0.05 * pow(100, drand48()), max_wind = between(8, 28);
+  double speed = drawn(2, 12), hours = 0.05 * pow(100, drand48()), max_wind = drawn(8, 28);
   world.request.engine = (passage_EngineOrNone){true, {speed, hours * HOUR, max_wind}};
 
   char name[48];
@@ -127,7 +125,7 @@ static int piloted_sooner;
 
 // Every third boat has an engine. The replan is given the same request, as a plotter would.
 static void try_pilotage(int seed, World world, const passage_Outcome *usual) {
-  world.request.pilotage.start = between(0, 10), world.request.pilotage.destination = between(0, 10);
+  world.request.pilotage.start = drawn(0, 10), world.request.pilotage.destination = drawn(0, 10);
   world.request.engine = (passage_EngineOrNone){seed % 3 == 1, {6, 2 * HOUR, 20}};
 
   char name[48];

@@ -1,21 +1,20 @@
-// The owner's cases for an engine. Each route has to keep the rules when its headings are steered.
+// Tests when the engine is used, how short fuel is spent, and which departure burns the least. Each
+// route has to keep the rules when its headings are steered.
 
-#include "waters.h"
+#include "figures.h"
 
 static passage_Flow northerly(double knots) { return toward(180, knots); }
 
 // Thirty miles to the east, with ten hours of fuel.
-static World with_an_engine(passage_Flow wind) {
+static World eastward(passage_Flow wind) {
   World world = waters(60, 48, 0);
   free(world.wind.flows.data);
   world.wind.frames = 49;
   world.wind = steady(world.wind, wind);
-  world.request.from = place(-15, 0), world.request.to = place(15, 0);
-  world.request.engine = (passage_EngineOrNone){true, {.speed = 6, .fuel_seconds = 10 * HOUR, .max_wind = 8}};
-  return world;
+  return with_an_engine(10 * HOUR, with_ends(-15, 0, 15, 0, world));
 }
 
-static World becalmed(void) { return with_an_engine(northerly(0)); }
+static World becalmed(void) { return eastward(northerly(0)); }
 
 static World in_weather(Weather *wind, int64_t nodes) {
   World world = becalmed();
@@ -35,51 +34,7 @@ static World motoring_in(double knots, World world) {
   return world;
 }
 
-static World twice_as_far(World world) {
-  world.request.from = place(-30, 0), world.request.to = place(30, 0);
-  return world;
-}
-
-typedef struct {
-  int kind;
-  double hours, engine_hours, miles_to_go;
-  int64_t turns;
-} Figures;
-
-static Figures figures_of(const char *name, const World *world, const passage_Outcome *outcome) {
-  const passage_Route *route = route_of(outcome);
-  if (!route) return (Figures){.kind = outcome->kind};
-
-  Figures made = {outcome->kind, (double)(route->end.time - route->start.time) / HOUR, (double)route->engine_seconds / HOUR,
-                  route->miles_to_go, route->tacks + route->gybes};
-  printf("%s: takes %.2f h, %.2f under engine, with %.2f miles to go\n", name, made.hours, made.engine_hours, made.miles_to_go);
-  EXPECT(keeps_the_rules(name, world, route));
-  return made;
-}
-
-static Figures planned(const char *name, World world) {
-  passage_Plan plan = plan_in(&world);
-  Figures made = figures_of(name, &world, &plan.passages.data[0].outcome);
-  passage_drop_Plan(&plan);
-  free_world(&world);
-  return made;
-}
-
-static bool arrives_after(double least, double most, Figures made) {
-  return made.kind == passage_Outcome_arrives && least <= made.hours && made.hours <= most;
-}
-
-static bool is_refused(passage_Engine engine) {
-  World world = becalmed();
-  world.request.engine.value = engine;
-  passage_Sea sea = sea_of(&world);
-  passage_PlanOrProblem plan =
-      passage_plan(&sea, &sloop, &world.request, (passage_IntSlice){&world.departure, 1}, keep_going, NULL);
-  passage_drop_Sea(&sea);
-  free_world(&world);
-  return plan.kind == passage_PlanOrProblem_failed && plan.failed.kind == passage_Problem_bad_request &&
-         plan.failed.bad_request.kind == passage_RequestFault_bad_engine;
-}
+static World twice_as_far(World world) { return with_ends(-30, 0, 30, 0, world); }
 
 static void a_flat_calm(void) {
   Figures made = planned("a calm", becalmed());
@@ -90,17 +45,21 @@ static void a_flat_calm(void) {
   EXPECT(made.kind == passage_Outcome_outlasts_forecast && fabs(made.miles_to_go - 30) < 0.005);
 
   passage_Engine bad[] = {{0, HOUR, 8}, {21, HOUR, 8}, {NAN, HOUR, 8}, {6, -1, 8}, {6, HOUR, -1}, {6, HOUR, NAN}};
-  for (size_t i = 0; i < COUNT(bad); i++) EXPECT(is_refused(bad[i]));
+  for (size_t i = 0; i < COUNT(bad); i++) {
+    World world = becalmed();
+    world.request.engine.value = bad[i];
+    EXPECT(is_refused(passage_RequestFault_bad_engine, world));
+  }
 }
 
 static void a_good_breeze(void) {
-  Figures made = planned("a beat", with_an_engine(toward(270, 14)));
+  Figures made = planned("a beat", eastward(toward(270, 14)));
   EXPECT(arrives_after(7.515, 7.525, made) && made.engine_hours == 0);
-  made = planned("a beat that may be motored", motoring_in(15, with_an_engine(toward(270, 14))));
+  made = planned("a beat that may be motored", motoring_in(15, eastward(toward(270, 14))));
   EXPECT(arrives_after(4.95, 5.05, made) && made.engine_hours == made.hours);
-  made = planned("a reach that may be motored", motoring_in(15, with_an_engine(northerly(14))));
+  made = planned("a reach that may be motored", motoring_in(15, eastward(northerly(14))));
   EXPECT(arrives_after(4.285, 4.295, made) && made.engine_hours == 0);
-  made = planned("a near gale", motoring_in(40, with_an_engine(toward(270, 30))));
+  made = planned("a near gale", motoring_in(40, eastward(toward(270, 30))));
   EXPECT(made.kind == passage_Outcome_too_windy_to_start);
 }
 
@@ -171,10 +130,10 @@ static void waiting_for_the_wind_saves_fuel(void) {
 
 // Five minutes is too short a run, unless it ends the route.
 static void a_light_beat(void) {
-  EXPECT(arrives_after(9.65, 9.95, planned("a light beat", with_fuel(1, with_an_engine(toward(270, 7))))));
-  Figures sailed = planned("the same with no fuel", with_fuel(0, with_an_engine(toward(270, 7))));
+  EXPECT(arrives_after(9.65, 9.95, planned("a light beat", with_fuel(1, eastward(toward(270, 7))))));
+  Figures sailed = planned("the same with no fuel", with_fuel(0, eastward(toward(270, 7))));
   EXPECT(arrives_after(10.915, 10.925, sailed));
-  EXPECT(arrives_after(0, sailed.hours, planned("the same with 5 minutes", with_fuel(5.0 / 60, with_an_engine(toward(270, 7))))));
+  EXPECT(arrives_after(0, sailed.hours, planned("the same with 5 minutes", with_fuel(5.0 / 60, eastward(toward(270, 7))))));
 }
 
 int main(void) {

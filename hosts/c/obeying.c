@@ -1,52 +1,14 @@
 // Obeys a replan every few minutes for a whole passage, and judges the passage that comes of it.
 // Each route has to keep the rules when its headings are steered.
 //
-// With no arguments, it tries the owner's cases close to land. With "headland", the next is how many
-// minutes apart the replans are in the owner's beat. With "drawn", the rest are the numbers of
-// passages to draw.
+// With no arguments, it tests that replans keep 0.1 miles from land. With "headland", it tests that
+// they don't tack back and forth in a beat, and the next is how many minutes apart they are. With
+// "drawn", the rest are the numbers of passages to draw.
 
-#include "waters.h"
+#include "obeying.h"
 #include <string.h>
 
 static int failures;
-
-typedef struct { double hours, least_room; int turns; } Passage;
-
-// The boat follows each route for some minutes, finishes any turn that's under way, and replans from
-// there. It gives up if a route doesn't arrive, or after `most_hours`.
-static Passage obey(const char *name, World world, int minutes, double most_hours) {
-  Passage made = {.hours = INFINITY, .least_room = INFINITY};
-  for (bool goes_on = true; goes_on && world.departure < TONIGHT + most_hours * HOUR;) {
-    passage_Outcome outcome = replan_in(&world);
-    const passage_Route *route = route_of(&outcome);
-    goes_on = outcome.kind == passage_Outcome_arrives;
-    if (goes_on) {
-      failures += !keeps_the_rules(name, &world, route);
-      int64_t until = world.departure + 60 * minutes;
-      for (const passage_Leg *leg = route->legs.data; leg < route->legs.data + route->legs.size && leg->from.time < until; leg++) {
-        world.tack = leg->tack;
-        if (!leg->turn.is_some) continue;
-        int64_t turned = leg->from.time + (leg->turn.value == passage_Turn_tack ? sloop.tack_seconds : sloop.gybe_seconds);
-        if (turned > until) until = turned;
-        made.turns++;
-      }
-      if (until >= route->end.time) until = route->end.time, made.hours = hours_at(route->end), goes_on = false;
-      if (until > world.departure) {
-        made.least_room = fmin(made.least_room, least_room(&world, route, until));
-        world.request.from = position_at(route, until), world.departure = until;
-      }
-    }
-    passage_drop_Outcome(&outcome);
-  }
-  printf("%s: takes %.2f h with %d turns, and passes at %.4f miles\n", name, made.hours, made.turns, made.least_room);
-  free_world(&world);
-  return made;
-}
-
-static void keeps_a_cable_off(const char *name, World world, double hours) {
-  Passage made = obey(name, world, 1, hours);
-  failures += made.hours > hours || made.least_room < 0.098;
-}
 
 static World out_and_along_the_coast(void) {
   World world = out_of_inlets(1, 0.5);
@@ -87,23 +49,21 @@ static void beats_round_a_headland(int minutes) {
   failures += made.hours > 6.6 || made.turns > 5 || made.least_room < 1.99;
 }
 
-static double between(double low, double high) { return low + (high - low) * drand48(); }
-
 // They take turns to be a beat and a run in open water, a beat round a headland, and a beat through
 // an inlet.
 static World drawn_world(int seed) {
-  double wind_from = between(-25, 25), knots = between(8, 20);
+  double wind_from = drawn(-25, 25), knots = drawn(8, 20);
   World world;
   if (seed % 4 < 2) {
     world = waters(60, 24, 0);
-    world.request.from = place(0, 0), world.request.to = place(0, between(8, 18) * (seed % 4 ? -1 : 1));
+    world.request.from = place(0, 0), world.request.to = place(0, drawn(8, 18) * (seed % 4 ? -1 : 1));
   } else if (seed % 4 == 2) {
-    world = off_the_headland(24, between(-12, -5), between(0, 5));
-    world.request.to = place(between(4, 10), between(-2, 4)), world.request.offing = between(0.1, 2);
+    world = off_the_headland(24, drawn(-12, -5), drawn(0, 5));
+    world.request.to = place(drawn(4, 10), drawn(-2, 4)), world.request.offing = drawn(0.1, 2);
     wind_from = 2 * wind_from + 110;
   } else {
-    world = out_of_inlets(1, between(0.5, 1.2));
-    world.request.to = place(between(-2, 2), -3), wind_from += 180;
+    world = out_of_inlets(1, drawn(0.5, 1.2));
+    world.request.to = place(drawn(-2, 2), -3), wind_from += 180;
     if (drand48() < 0.5) {
       world.request.from = world.request.to, world.request.to = place(0, 2.7), wind_from -= 180;
       world.request.pilotage = (passage_Pilotage){.destination = 5};
@@ -133,8 +93,8 @@ static void obeying_is_as_good_as_one_route(int seed) {
 
 int main(int argc, char **argv) {
   if (argc == 1) {
-    keeps_a_cable_off("out of an inlet", out_and_along_the_coast(), 2);
-    keeps_a_cable_off("round an island", round_an_island(), 2);
+    failures += !obeys_within(2, 0.098, 1, "out of an inlet", out_and_along_the_coast());
+    failures += !obeys_within(2, 0.098, 1, "round an island", round_an_island());
     an_arrival_still_comes_first();
   } else if (strcmp(argv[1], "drawn") == 0) {
     for (int i = 2; i < argc; i++) obeying_is_as_good_as_one_route(atoi(argv[i]));

@@ -1,6 +1,6 @@
 // Replans near land, and measures how much of its offing the boat keeps.
 
-#include "waters.h"
+#include "obeying.h"
 
 // Its mouth is 1.6 miles wide.
 static World in_the_bay(int hours) {
@@ -9,39 +9,10 @@ static World in_the_bay(int hours) {
                                             place(5, 9), place(5, 1), place(0.8, 1), place(0.8, 0), place(70, 0),
                                             place(70, 70), place(-70, 70)});
   world.request.offing = 2, world.request.from = place(0, 2), world.request.to = place(0, -20);
-  world.tack = (passage_TackOrNone){true, passage_Tack_starboard};
-  return world;
+  return on_tack(passage_Tack_starboard, world);
 }
 
 static int failures;
-
-// The boat follows each route exactly, until the next replan, which is given the fuel that's left.
-static void keeps_replanning(int seconds, double hours, double room, const char *name, World world) {
-  double least = INFINITY;
-  for (bool has_arrived = false; !has_arrived; world.departure += seconds) {
-    passage_Outcome outcome = replan_in(&world);
-    EXPECT(outcome.kind == passage_Outcome_arrives);
-    const passage_Route *route = &outcome.arrives;
-    failures += !keeps_the_rules(name, &world, route);
-    has_arrived = route->end.time <= world.departure + seconds;
-    int64_t until = has_arrived ? route->end.time : world.departure + seconds;
-    EXPECT(until <= TONIGHT + hours * HOUR);
-    if (until > world.departure) {
-      least = fmin(least, least_room(&world, route, until));
-      world.request.from = position_at(route, until);
-    }
-    for (size_t i = 0; i < route->legs.size && route->legs.data[i].from.time < until; i++) {
-      const passage_Leg *leg = &route->legs.data[i];
-      world.tack = leg->tack;
-      if (leg->helm.kind == passage_Helm_motor)
-        world.request.engine.value.fuel_seconds -= (leg->to.time < until ? leg->to.time : until) - leg->from.time;
-    }
-    passage_drop_Outcome(&outcome);
-  }
-  printf("%s: passes at %.4f miles\n", name, least);
-  failures += least < room;
-  free_world(&world);
-}
 
 // Returns the miles that are left to go.
 static double replans_once(int kind, double hours, double room, const char *name, World world) {
@@ -56,16 +27,7 @@ static double replans_once(int kind, double hours, double room, const char *name
   return miles_to_go;
 }
 
-static World inside_its_offing(int hours) {
-  World world = off_the_headland(hours, -1.95, 0);
-  world.tack = (passage_TackOrNone){true, passage_Tack_port};
-  return world;
-}
-
-static World with_an_engine(int64_t fuel_seconds, World world) {
-  world.request.engine = (passage_EngineOrNone){true, {.speed = 6, .fuel_seconds = fuel_seconds, .max_wind = 8}};
-  return world;
-}
+static World inside_its_offing(int hours) { return on_tack(passage_Tack_port, off_the_headland(hours, -1.95, 0)); }
 
 static World becalmed(World world) {
   free(world.wind.flows.data);
@@ -86,20 +48,19 @@ static World set_inshore(void) {
   world.wind = filled(world.wind, filling_southerly), world.current = steady(world.wind, toward(0, 1));
   add_land(&world, 4, (passage_Position[]){place(-70, 3), place(70, 3), place(70, 70), place(-70, 70)});
   world.request.offing = 2, world.request.from = place(0, 1.5), world.request.to = place(20, -10);
-  world.tack = (passage_TackOrNone){true, passage_Tack_starboard};
-  return world;
+  return on_tack(passage_Tack_starboard, world);
 }
 
 int main(void) {
-  keeps_replanning(120, 5, 1.99, "a replan every 2 minutes", off_the_headland(48, -15, 4));
-  keeps_replanning(600, 5, 1.99, "a replan every 10 minutes", off_the_headland(48, -15, 4));
+  failures += !obeys_within(5, 1.99, 2, "a replan every 2 minutes", off_the_headland(48, -15, 4));
+  failures += !obeys_within(5, 1.99, 10, "a replan every 10 minutes", off_the_headland(48, -15, 4));
   replans_once(passage_Outcome_arrives, 3.2, 1.93, "a boat inside its offing", inside_its_offing(48));
   replans_once(passage_Outcome_outlasts_forecast, 2, 1.93, "the same with a short forecast", inside_its_offing(2));
   replans_once(passage_Outcome_arrives, 3.3, 0.63, "a narrow way out", in_the_bay(48));
   EXPECT(replans_once(passage_Outcome_outlasts_forecast, 2, 0.63, "the same with a short forecast", in_the_bay(2)) < 9);
 
-  keeps_replanning(600, 5.6, 1.99, "a replan every 10 minutes under engine",
-                   with_an_engine(6 * HOUR, becalmed(off_the_headland(48, -15, 4))));
+  failures += !obeys_within(5.6, 1.99, 10, "a replan every 10 minutes under engine",
+                            with_an_engine(6 * HOUR, becalmed(off_the_headland(48, -15, 4))));
   replans_once(passage_Outcome_arrives, 8.775, 1.175, "a set inshore", set_inshore());
   replans_once(passage_Outcome_arrives, 4.4, 1.49, "the same with an engine", with_an_engine(10 * HOUR, set_inshore()));
   replans_once(passage_Outcome_arrives, 8.8, 1.49, "the same with 10 minutes of fuel", with_an_engine(600, set_inshore()));

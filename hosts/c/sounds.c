@@ -1,7 +1,8 @@
 // Plans passages whose way by water leads far from the straight line. Each route has to keep the
 // rules when its headings are steered.
 //
-// With no arguments, it tries the owner's cases. Otherwise they're the numbers of passages to draw.
+// With no arguments, it tests that a long sound is sailed in good time in six winds, and that a short
+// forecast is spent going round a headland. Otherwise they're the numbers of passages to draw.
 
 #include "waters.h"
 
@@ -57,8 +58,6 @@ static void a_short_forecast_is_not_wasted(int hours) {
   free_world(&world), free_world(&later);
 }
 
-static double between(double low, double high) { return low + (high - low) * drand48(); }
-
 static passage_Position turned(double degrees, double east, double north) {
   double angle = degrees * RADIANS;
   return place(east * cos(angle) + north * sin(angle), north * cos(angle) - east * sin(angle));
@@ -68,15 +67,15 @@ static passage_Position turned(double degrees, double east, double north) {
 // and then the destination. The wind is within 20 degrees of blowing along the sounds.
 static World among_headlands(int seed, passage_Position *stops) {
   srand48(seed);
-  double bearing = between(0, 360), half = between(35, 55), east = -20, side = drand48() < 0.5 ? 1 : -1;
-  World world = waters(200, 144, bearing + (side < 0 ? 180 : 0) + between(-20, 20));
+  double bearing = drawn(0, 360), half = drawn(35, 55), east = -20, side = drand48() < 0.5 ? 1 : -1;
+  World world = waters(200, 144, bearing + (side < 0 ? 180 : 0) + drawn(-20, 20));
   world.request.offing = (double[]){1, 0.3, 2}[seed % 3], world.request.from = turned(bearing, east - 15, side * half);
   for (int i = 0; i < 2 + seed % 2; i++, side = -side) {
-    double thickness = between(0, 6), tip = -side * half, root = side * 300;
+    double thickness = drawn(0, 6), tip = -side * half, root = side * 300;
     add_land(&world, 4, (passage_Position[]){turned(bearing, east, tip), turned(bearing, east + thickness, tip),
                                              turned(bearing, east + thickness, root), turned(bearing, east, root)});
     stops[i] = turned(bearing, east + thickness / 2, tip - side * (world.request.offing + 1.2));
-    east += thickness + between(8, 16);
+    east += thickness + drawn(8, 16);
   }
   stops[world.coast_count] = world.request.to = turned(bearing, east + 5, -side * half);
   return world;

@@ -1,4 +1,5 @@
-// The waters of the owner's cases. Places are in miles east and north of 50°N 3°W.
+// The waters that the tests of land, replans and engines share.
+// Places are in miles east and north of 50°N 3°W.
 #ifndef WATERS_H
 #define WATERS_H
 
@@ -28,6 +29,32 @@ static inline World waters(double reach, int hours, double wind_from) {
 static inline void blow(World *world, double wind_from, double knots) {
   free(world->wind.flows.data);
   world->wind = steady(world->wind, toward(wind_from + 180, knots));
+}
+
+static inline World with_ends(double from_east, double from_north, double to_east, double to_north, World world) {
+  world.request.from = place(from_east, from_north), world.request.to = place(to_east, to_north);
+  return world;
+}
+
+static inline World piloted(double start, double destination, World world) {
+  world.request.pilotage = (passage_Pilotage){start, destination};
+  return world;
+}
+
+// It makes 6 knots, in up to 8 knots of wind.
+static inline World with_an_engine(int64_t fuel_seconds, World world) {
+  world.request.engine = (passage_EngineOrNone){true, {.speed = 6, .fuel_seconds = fuel_seconds, .max_wind = 8}};
+  return world;
+}
+
+static inline World on_tack(passage_Tack tack, World world) {
+  world.tack = (passage_TackOrNone){true, tack};
+  return world;
+}
+
+static inline World with_a_rock(double east, double north, World world) {
+  add_land(&world, 1, (passage_Position[]){place(east, north)});
+  return world;
 }
 
 static inline World off_the_headland(int hours, double east, double north) {

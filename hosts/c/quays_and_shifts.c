@@ -1,5 +1,6 @@
-// Plans some awkward passages, and steers their headings. Places are in miles east and north of
-// 0°N 0°E.
+// Steers routes that are easily made wrong: beside quays, past headlands, through a strait, in sharp
+// wind shifts, and after a replan on the wrong tack. It also times plain passages in open water.
+// Places are in miles east and north of 0°N 0°E.
 
 #include "skipper.h"
 
