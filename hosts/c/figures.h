@@ -8,7 +8,8 @@
 typedef struct {
   int kind;
   double hours, engine_hours, miles_to_go;
-  int64_t turns;
+  int64_t tacks, gybes;
+  passage_Leg first_leg;
 } Figures;
 
 static inline Figures figures_of(const char *name, const World *world, const passage_Outcome *outcome) {
@@ -16,7 +17,7 @@ static inline Figures figures_of(const char *name, const World *world, const pas
   if (!route) return (Figures){.kind = outcome->kind};
 
   Figures made = {outcome->kind, (double)(route->end.time - route->start.time) / HOUR, (double)route->engine_seconds / HOUR,
-                  route->miles_to_go, route->tacks + route->gybes};
+                  route->miles_to_go, route->tacks, route->gybes, route->legs.data[0]};
   printf("%s: takes %.3f h, %.3f under engine, with %.2f miles to go\n", name, made.hours, made.engine_hours, made.miles_to_go);
   EXPECT(keeps_the_rules(name, world, route));
   return made;

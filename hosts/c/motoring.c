@@ -38,7 +38,7 @@ static World twice_as_far(World world) { return with_ends(-30, 0, 30, 0, world);
 
 static void a_flat_calm(void) {
   Figures made = planned("a calm", becalmed());
-  EXPECT(arrives_after(4.95, 5.05, made) && made.engine_hours == made.hours && made.turns == 0);
+  EXPECT(arrives_after(4.95, 5.05, made) && made.engine_hours == made.hours && made.tacks + made.gybes == 0);
   made = planned("a calm with short fuel", with_fuel(3, becalmed()));
   EXPECT(made.kind == passage_Outcome_outlasts_forecast && 11.95 <= made.miles_to_go && made.miles_to_go <= 12.1);
   made = planned("a calm with no fuel", with_fuel(0, becalmed()));

@@ -31,13 +31,6 @@ static void arrives_within(double hours, double wind_from) {
   free_world(&world);
 }
 
-static World round_a_headland(int hours) {
-  World world = waters(200, hours, 270);
-  add_land(&world, 4, (passage_Position[]){place(-5, -80), place(5, -80), place(5, 220), place(-5, 220)});
-  world.request.offing = 1, world.request.from = place(-20, 0), world.request.to = place(20, 0);
-  return world;
-}
-
 static void a_short_forecast_is_not_wasted(int hours) {
   char name[48];
   snprintf(name, sizeof name, "a forecast of %d hours", hours);

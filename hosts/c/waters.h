@@ -57,11 +57,24 @@ static inline World with_a_rock(double east, double north, World world) {
   return world;
 }
 
+static inline World with_a_breakwater(double from_east, double from_north, double to_east, double to_north, World world) {
+  add_land(&world, 2, (passage_Position[]){place(from_east, from_north), place(to_east, to_north)});
+  return world;
+}
+
 static inline World off_the_headland(int hours, double east, double north) {
   World world = waters(60, hours, 0);
   add_land(&world, 7, (passage_Position[]){place(-70, 10), place(-1, 10), place(0, 0), place(1, 10), place(70, 10),
                                            place(70, 70), place(-70, 70)});
   world.request.offing = 2, world.request.from = place(east, north), world.request.to = place(15, 4);
+  return world;
+}
+
+// The way is 80 miles south, and back.
+static inline World round_a_headland(int hours) {
+  World world = waters(200, hours, 270);
+  add_land(&world, 4, (passage_Position[]){place(-5, -80), place(5, -80), place(5, 220), place(-5, 220)});
+  world.request.offing = 1, world.request.from = place(-20, 0), world.request.to = place(20, 0);
   return world;
 }
 
