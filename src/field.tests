@@ -1,5 +1,5 @@
 import ./geo { Position }
-import ./invented { forecast, hours, midnight, point, steady }
+import ./invented { forecast, hour_zero, hours, point, steady }
 
 const still = Vector { east: 0.0, north: 0.0 }
 
@@ -16,16 +16,16 @@ test "a flow that changes evenly is read back anywhere, up to the grid's edges" 
 
 test "nothing is made up outside the forecast" {
   field = Field.new(steady(still, 4))
-  expect field.flow_at(each(midnight - 1, hours(4.0) + 1), point(0.0, 0.0)) is none
-  expect field.flow_at(midnight, point(each(-60.001, 60.001), 0.0)) is none
-  expect field.flow_at(midnight, point(0.0, each(-60.001, 60.001))) is none
+  expect field.flow_at(each(hour_zero - 1, hours(4.0) + 1), point(0.0, 0.0)) is none
+  expect field.flow_at(hour_zero, point(each(-60.001, 60.001), 0.0)) is none
+  expect field.flow_at(hour_zero, point(0.0, each(-60.001, 60.001))) is none
 }
 
 test "a grid may span the place where longitudes restart" {
   (west, east, inside) = each((179.0, -179.0, -179.5), (179.0, 181.0, 180.5), (359.0, 1.0, 0.5))
   field = Field.new(Grid { ..forecast(60, 30, 1, sloping), west, east })
   place = Position { latitude: 0.0, longitude: inside }.point(0) else panic("it's valid")
-  expect field.flow_at(midnight, place) == Vector { east: 3.0, north: 0.0 }
+  expect field.flow_at(hour_zero, place) == Vector { east: 3.0, north: 0.0 }
 }
 
 test "a grid that makes no sense is refused" {
@@ -33,7 +33,7 @@ test "a grid that makes no sense is refused" {
   expect Field.new(Grid { ..grid, north: each(-1.0, -2.0, 85.1, F64.nan()) }) fails :bad_area
   expect Field.new(Grid { ..grid, east: each(-1.0, 359.5) }) fails :bad_area
   expect Field.new(Grid { ..grid, rows: each(1, 0, Int.min_value()) }) fails :bad_area
-  expect Field.new(Grid { ..grid, end: each(midnight, Int.max_value()) }) fails :bad_times
+  expect Field.new(Grid { ..grid, end: each(hour_zero, Int.max_value()) }) fails :bad_times
   expect Field.new(Grid { ..grid, frames: 1 }) fails :bad_times
   expect Field.new(Grid { ..grid, columns: 4 }) fails :wrong_size
 }
@@ -51,7 +51,7 @@ fn numbered(west: F64, east: F64, columns: Int) -> Grid {
 }
 
 fn east_at(field: Field, longitude: F64) -> F64? {
-  field.flow_at(midnight, point(60.0 * longitude, 0.0))?.east
+  field.flow_at(hour_zero, point(60.0 * longitude, 0.0))?.east
 }
 
 test "a grid goes round if it ends on its first column or one short, however it's rounded" {

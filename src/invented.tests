@@ -1,5 +1,5 @@
 // Invented seas and weather for the tests. Places are in miles east and north of 0°N 0°E, where a
-// mile is a minute of either latitude or longitude, and times are in hours from `midnight`.
+// mile is a minute of either latitude or longitude, and times are in hours from `hour_zero`.
 
 import ./chart { Coast }
 import ./engine { Engine }
@@ -9,10 +9,11 @@ import ./sea { Sea }
 import ./voyage { Request }
 import ./yacht { Boat }
 
-pub const midnight = 1_800_000_000
+// Any time would do. This one is 08:00 UTC on 15 January 2027.
+pub const hour_zero = 1_800_000_000
 
 pub fn hours(count: F64) -> Int {
-  midnight + ((count * 3600.0).round().to_int() else panic("a test's time is valid"))
+  hour_zero + ((count * 3600.0).round().to_int() else panic("a test's time is valid"))
 }
 
 pub fn place(east: F64, north: F64) -> Position {
@@ -51,7 +52,7 @@ pub fn forecast(
     north: edge,
     west: -edge,
     east: edge,
-    start: midnight,
+    start: hour_zero,
     end: hours(F64(last_hour)),
     rows: nodes,
     columns: nodes,
@@ -89,12 +90,22 @@ pub fn sloop() -> Boat {
 
 // It makes 6 knots, in up to 8 knots of wind.
 pub fn diesel(fuel_hours: F64) -> Engine {
-  Engine { speed: 6.0, fuel_seconds: hours(fuel_hours) - midnight, max_wind: 8.0 }
+  Engine { speed: 6.0, fuel_seconds: hours(fuel_hours) - hour_zero, max_wind: 8.0 }
 }
 
 fn concat_rows(rows: [[F64; 6]]) -> List<F64> { rows.flat_map(row => copy row[..]) }
 
 pub fn open_sea(wind: Grid) -> Sea { Sea.new(wind, none, []) }
+
+// Twelve knots from the north, and no current.
+pub fn northerly(last_hour: Int, coasts: [Coast] = []) -> Sea {
+  Sea.new(steady(wind_from(0.0, 12.0), last_hour), none, coasts)
+}
+
+// The same wind in just two frames, so that the forecast can end at any second.
+pub fn northerly_until(end: Int, coasts: [Coast]) -> Sea {
+  Sea.new(Grid { ..steady(wind_from(0.0, 12.0), 1), end }, none, coasts)
+}
 
 // The crew accepts 25 knots, and keeps half a mile off.
 pub fn between(from: Position, to: Position) -> Request {

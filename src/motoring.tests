@@ -1,4 +1,4 @@
-import ./invented { between, diesel, forecast, midnight, open_sea, place, sloop, wind_from }
+import ./invented { between, diesel, forecast, hour_zero, open_sea, place, sloop, wind_from }
 import ./route { Order }
 import ./sailing { Helm, Tack }
 import ./voyage { Request, Voyage }
@@ -9,16 +9,16 @@ fn gusty() -> Sea {
   open_sea(forecast(60, 60, 4, (hour, _, _) => wind_from(0.0, if hour == 2.0 { 7.0 } else { 4.0 })))
 }
 
-// Each helm is held until some seconds after midnight.
+// Each helm is held until some seconds after hour_zero.
 fn followed(orders: [(Helm, Int)]) -> Route {
   sea = gusty()
   request = Request { ..between(place(0.0, 0.0), place(30.0, 0.0)), engine: diesel(4.0) }
   voyage = Voyage.new(sea, sloop(), request)
   route.follow(
     voyage,
-    Fix { time: midnight, point: voyage.start.point },
+    Fix { time: hour_zero, point: voyage.start.point },
     none,
-    orders.map(((helm, seconds)) => Order { helm, until: midnight + seconds }),
+    orders.map(((helm, seconds)) => Order { helm, until: hour_zero + seconds }),
     () => {},
   )
 }

@@ -2,12 +2,12 @@ import random
 import ./chart { Coast }
 import ./field { Grid }
 import ./geo { Vector }
-import ./invented { between, island, midnight, outline, point, sloop, steady, wind_from }
+import ./invented { between, hour_zero, island, outline, point, sloop, steady, wind_from }
 import ./sailing { Step }
 import ./sea { Sea }
 import ./voyage { Request, Voyage }
 
-fn through(points: [Point]) -> List<Fix> { points.map(at => Fix { time: midnight, point: at }) }
+fn through(points: [Point]) -> List<Fix> { points.map(at => Fix { time: hour_zero, point: at }) }
 
 // Says whether a straight track may pass a rock that's some miles from a berth with 0.02 miles of
 // room.

@@ -1,10 +1,10 @@
 import ./engine
 import ./field { Grid }
-import ./invented { diesel, forecast, hours, midnight, open_sea, point, sloop, steady, wind_from }
+import ./invented {
+  diesel, forecast, hour_zero, hours, northerly, open_sea, point, sloop, steady, wind_from,
+}
 
-const origin = Fix { time: midnight, point: geo.Point { x: 0, y: 0 } }
-
-fn northerly() -> Sea { open_sea(steady(wind_from(0.0, 12.0), 2)) }
+const origin = Fix { time: hour_zero, point: geo.Point { x: 0, y: 0 } }
 
 fn step(sea: Sea, tack: Tack?, helm: Helm) -> Step {
   sail(sea, Yacht.new(sloop()), origin, tack, helm, 600, usual_tolerance)
@@ -14,25 +14,25 @@ fn step(sea: Sea, tack: Tack?, helm: Helm) -> Step {
 fn Step.miles(self) -> F64 { @from.point.miles_to(@to.point).round_to(3) }
 
 test "a boat reaches at its table's speed, with the wind over the proper side" {
-  east = step(northerly(), none, :steer(90))
-  expect (east.to.time, east.to.point) == (midnight + 600, point(7.0 / 6.0, 0.0))
+  east = step(northerly(2), none, :steer(90))
+  expect (east.to.time, east.to.point) == (hour_zero + 600, point(7.0 / 6.0, 0.0))
   expect east.tack == :port and east.turn is none
-  expect step(northerly(), none, :steer(270)).tack == :starboard
+  expect step(northerly(2), none, :steer(270)).tack == :starboard
 }
 
 test "a tack and a gybe each cost their own time" {
-  tacked = step(northerly(), :starboard, :steer(45))
-  expect tacked.turn == :tack and tacked.turned.time == midnight + 120
+  tacked = step(northerly(2), :starboard, :steer(45))
+  expect tacked.turn == :tack and tacked.turned.time == hour_zero + 120
   expect tacked.miles() == 0.667  // 8 minutes at 5 knots
 
-  gybed = step(northerly(), :starboard, :steer(120))
+  gybed = step(northerly(2), :starboard, :steer(120))
   expect gybed.turn == :gybe and gybed.tack == :port
   expect gybed.miles() == 1.05  // 9 minutes at 7 knots
 }
 
 test "a boat can run a little by the lee without gybing" {
-  expect step(northerly(), :starboard, :steer(178)).turn is none
-  expect step(northerly(), :starboard, :steer(176)).turn == :gybe
+  expect step(northerly(2), :starboard, :steer(178)).turn is none
+  expect step(northerly(2), :starboard, :steer(176)).turn == :gybe
 }
 
 test "a boat that's hove to or head to wind goes with the current, and keeps its tack" {
@@ -48,9 +48,10 @@ test "a step follows a wind that's rising" {
 }
 
 test "a step can't end outside the forecast" {
-  (time, east) = each((midnight, 59.0), (hours(2.0) - 599, 0.0))
+  (time, east) = each((hour_zero, 59.0), (hours(2.0) - 599, 0.0))
   from = Fix { time, point: point(east, 0.0) }
-  expect sail(northerly(), Yacht.new(sloop()), from, none, :steer(90), 600, usual_tolerance) is none
+  expect sail(northerly(2), Yacht.new(sloop()), from, none, :steer(90), 600, usual_tolerance)
+    is none
 }
 
 test "rounding doesn't add up over sixteen days" {
@@ -76,7 +77,7 @@ test "a step has a fix at each frame of either forecast" {
 }
 
 test "a fix is only in doubt once the boat's velocity has changed" {
-  expect step(northerly(), :starboard, :steer(45)).to.doubt < 1e-9
+  expect step(northerly(2), :starboard, :steer(45)).to.doubt < 1e-9
 
   veering = open_sea(forecast(60, 60, 2, (hour, _, _) => wind_from(60.0 * hour, 12.0)))
   expect 0.0 < step(veering, none, :steer(50)).to.doubt < 0.01
@@ -84,8 +85,8 @@ test "a fix is only in doubt once the boat's velocity has changed" {
 
 test "a step can't end where the boat may really be outside the forecast" {
   (north, doubt) = (each(59.995, -59.995), each(0.004, 0.006))
-  from = Fix { time: midnight, point: point(0.0, north), doubt }
-  drift = sail(northerly(), Yacht.new(sloop()), from, none, :heave_to, 600, usual_tolerance)
+  from = Fix { time: hour_zero, point: point(0.0, north), doubt }
+  drift = sail(northerly(2), Yacht.new(sloop()), from, none, :heave_to, 600, usual_tolerance)
   expect (drift is none) == (doubt > 0.005)
 }
 

@@ -1,9 +1,9 @@
-import ./invented { forecast, hours, midnight, outline, point, steady, wind_from }
+import ./invented { forecast, hour_zero, hours, outline, point, steady, wind_from }
 
 test "the wind is felt against the moving water" {
   stream = Vector { east: 2.0, north: 0.0 }
   sea = Sea.new(steady(Vector { east: 12.0, north: 0.0 }, 2), steady(stream, 2), [])
-  weather = sea.weather(Fix { time: midnight, point: point(0.0, 0.0) })
+  weather = sea.weather(Fix { time: hour_zero, point: point(0.0, 0.0) })
   expect weather == Weather { wind: Vector { east: 10.0, north: 0.0 }, current: stream }
 }
 
@@ -13,7 +13,7 @@ test "a sea ends where either forecast does" {
   expect sea.forecast_end() == hours(3.0)
   expect sea.covers(Fix { time: hours(3.0), point: point(20.0, 0.0) })
 
-  (time, east) = each((hours(3.0) + 1, 0.0), (midnight, 21.0))
+  (time, east) = each((hours(3.0) + 1, 0.0), (hour_zero, 21.0))
   beyond = Fix { time, point: point(east, 0.0) }
   expect not sea.covers(beyond) and sea.weather(beyond) is none
 }

@@ -1,7 +1,7 @@
 import ./audit { arrival_miles }
 import ./field { Grid }
 import ./invented {
-  between, forecast, hours, island, midnight, open_sea, place, sloop, steady, wind_from,
+  between, forecast, hour_zero, hours, island, open_sea, place, sloop, steady, wind_from,
 }
 import ./route { Route }
 import ./sea { Sea }
@@ -9,7 +9,7 @@ import ./sea { Sea }
 // Finds the way from the origin to a place due east of it.
 fn eastward(sea: Sea, miles: F64) -> Route {
   voyage = Voyage.new(sea, sloop(), between(place(0.0, 0.0), place(miles, 0.0)))
-  start = Fix { time: midnight, point: voyage.start.point }
+  start = Fix { time: hour_zero, point: voyage.start.point }
   ways = guide.survey_ways(voyage, () => {}) else panic("there's a way")
   orders = search(voyage, ways, start, none, (_, _) => {}) else panic("it should arrive")
   found = route.follow(voyage, start, none, orders, () => {})
@@ -61,7 +61,7 @@ test "after changing weather, a boat stops short of a berth that's hard by the q
 }
 
 test "a boat that's already there has arrived" {
-  expect eastward(breeze_from(0.0), 0.05).end.time == midnight
+  expect eastward(breeze_from(0.0), 0.05).end.time == hour_zero
 }
 
 test "a destination at the edge of the forecast is reached as in a wider sea" {
@@ -77,5 +77,5 @@ test "a boat gybes when the wind crosses its stern, and not at the next step" {
   route = eastward(open_sea(Grid { ..veering, south: -0.0001, north: 0.0001 }), 10.0)
   expect route.legs.map(leg => (leg.helm, leg.turn))
     == [(:steer(90), none), (:steer(90), some(:gybe))]
-  expect (route.legs[1].from.time - (midnight + 32 * 60)).abs() <= 30
+  expect (route.legs[1].from.time - (hour_zero + 32 * 60)).abs() <= 30
 }

@@ -1,14 +1,16 @@
-import ./invented { between, forecast, hours, midnight, open_sea, place, sloop, steady, wind_from }
+import ./invented {
+  between, forecast, hour_zero, hours, northerly, open_sea, place, sloop, steady, wind_from,
+}
 import ./sailing { Helm }
 import ./sea { Sea }
 
 // Each helm is held until an hour. The destination is 14 miles to the east.
 fn trimmed(sea: Sea, helms: [(Helm, F64)]) -> List<(Helm, Int)> {
   voyage = Voyage.new(sea, sloop(), between(place(0.0, 0.0), place(14.0, 0.0)))
-  start = Fix { time: midnight, point: voyage.start.point }
+  start = Fix { time: hour_zero, point: voyage.start.point }
   orders = helms.map(((helm, hour)) => Order { helm, until: hours(hour) })
   without_idle(voyage, start, none, orders, () => {})
-    .map(order => (order.helm, order.until - midnight))
+    .map(order => (order.helm, order.until - hour_zero))
 }
 
 test "in a steady wind, every wait is taken out" {
@@ -19,8 +21,7 @@ test "in a steady wind, every wait is taken out" {
     (:heave_to, 3.0),
     (:steer(90), 4.0),
   ]
-  expect trimmed(open_sea(steady(wind_from(0.0, 12.0), 5)), helms)
-    == [(:steer(90), 3600), (:steer(90), 7200)]
+  expect trimmed(northerly(5), helms) == [(:steer(90), 3600), (:steer(90), 7200)]
 }
 
 test "the last heading is held for longer if the wind was a little lighter" {

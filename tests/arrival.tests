@@ -1,11 +1,11 @@
 // What lies beyond the destination mustn't delay a boat that stops there.
 
 import random
-import ../passage { plan }
 import ../src/field { Grid }
 import ../src/geo { Vector }
-import ../src/invented { between, hours, midnight, outline, place, sloop, steady, wind_from }
+import ../src/invented { between, hours, outline, place, steady, wind_from }
 import ../src/sea { Sea }
+import ./calls { arrival, planned }
 
 type Beyond = edge_of_wind | edge_of_current | end_of_forecast | breakwater
 
@@ -33,7 +33,5 @@ test "a straight reach takes no longer for what's just beyond its end" {
 
   // The sloop reaches at 7 knots.
   request = between(place(0.0, 0.0), place(goal.east, goal.north))
-  outcome = plan(sea, sloop(), request, [midnight], _ => true).passages[0].outcome
-  :arrives(found) = outcome else panic("it should arrive")
-  expect found.end.time - hours(miles / 7.0) <= 1
+  expect arrival(planned(sea, request)).end.time - hours(miles / 7.0) <= 1
 }

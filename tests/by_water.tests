@@ -1,15 +1,14 @@
 // A route that outlasts the forecast ends about as near as it can by water.
 
 import random
-import ../passage { Outcome, plan, replan }
+import ../passage { Outcome }
 import ../src/chart { Coast }
 import ../src/geo { Position, Vector }
-import ../src/invented {
-  between, diesel, forecast, hours, midnight, outline, place, sloop, steady, wind_from,
-}
+import ../src/invented { between, diesel, outline, place, steady, wind_from }
 import ../src/route { Route }
 import ../src/sea { Sea }
 import ../src/voyage { Request }
+import ./calls { planned, replanned }
 
 fn part_of(outcome: Outcome) -> Route {
   :outlasts_forecast(part) = outcome else panic("it can't arrive")
@@ -45,9 +44,9 @@ test "a route that outlasts the forecast is on its way round a wall, and not to 
   sea = Sea.new(steady(wind_from(bearing + 180.0, 12.0), last_hour), none, coasts)
   part = part_of(
     if draw % 2 == 0 {
-      plan(sea, sloop(), between(start, goal), [midnight], _ => true).passages[0].outcome
+      planned(sea, between(start, goal))
     } else {
-      replan(sea, sloop(), between(start, goal), midnight, none, _ => true)
+      replanned(sea, between(start, goal))
     }
   )
 
@@ -63,6 +62,6 @@ test "the engine is used if it ends nearer by water, though that's further in a 
     outline([(0.0, -70.0), (0.0, 30.0)]),
   ])
   request = Request { ..between(place(-2.0, 0.0), place(2.0, 0.0)), engine: diesel(9.0) }
-  part = part_of(plan(sea, sloop(), request, [midnight], _ => true).passages[0].outcome)
+  part = part_of(planned(sea, request))
   expect miles_of(part.end.position).north > 11.5
 }

@@ -1,26 +1,18 @@
-// Short passages with an engine. Longer ones, whose headings are steered, are in hosts/c/motoring.c.
+// Short passages with an engine. Longer ones, whose headings are steered, are in
+// hosts/c/motoring.c.
 
-import ../passage { Outcome, Progress, plan, replan }
+import ../passage { plan }
 import ../src/engine { Engine }
 import ../src/field { Grid }
 import ../src/invented {
-  between, diesel, forecast, hours, island, midnight, open_sea, place, sloop, steady, wind_from,
+  between, diesel, forecast, hour_zero, hours, island, open_sea, place, sloop, steady, wind_from,
 }
-import ../src/route { Route }
 import ../src/sea { Sea }
 import ../src/voyage { Request }
+import ./calls { Call, planned, route_of }
 
 fn east_by(miles: F64, given: Engine?) -> Request {
   Request { ..between(place(0.0, 0.0), place(miles, 0.0)), engine: given }
-}
-
-fn leave(sea: Sea, request: Request) -> Outcome {
-  plan(sea, sloop(), request, [midnight], _ => true).passages[0].outcome
-}
-
-fn route_of(outcome: Outcome) -> Route {
-  :arrives(found) | :outlasts_forecast(found) = outcome else panic("it should have a route")
-  found
 }
 
 fn calm(last_hour: Int) -> Sea { open_sea(steady(wind_from(0.0, 0.0), last_hour)) }
@@ -28,19 +20,20 @@ fn calm(last_hour: Int) -> Sea { open_sea(steady(wind_from(0.0, 0.0), last_hour)
 fn with_seconds(fuel_seconds: Int) -> Engine { Engine { ..diesel(0.0), fuel_seconds } }
 
 test "each departure has all of the fuel, and may use the last second of it" {
-  made = plan(calm(3), sloop(), east_by(2.5, with_seconds(1500)), [midnight, hours(1.0)], _ => true)
+  made =
+    plan(calm(3), sloop(), east_by(2.5, with_seconds(1500)), [hour_zero, hours(1.0)], _ => true)
   expect made.passages.all(
     passage => passage.outcome is :arrives(found) and found.engine_seconds > 1400
   )
 }
 
 test "under ten minutes of fuel is only used to end the route" {
-  expect leave(calm(1), east_by(0.5, with_seconds(300))) is :arrives(_)
-  expect leave(calm(1), east_by(3.0, with_seconds(599))) is :outlasts_forecast(part)
+  expect planned(calm(1), east_by(0.5, with_seconds(300))) is :arrives(_)
+  expect planned(calm(1), east_by(3.0, with_seconds(599))) is :outlasts_forecast(part)
     and part.legs.all(leg => leg.helm is not :motor(_) or leg.to == part.end)
 
   enough = each(600, 900)
-  expect leave(calm(1), east_by(3.0, with_seconds(enough))) is :outlasts_forecast(further)
+  expect planned(calm(1), east_by(3.0, with_seconds(enough))) is :outlasts_forecast(further)
     and further.engine_seconds == enough
 }
 
@@ -49,13 +42,13 @@ test "an engine that's no use leaves the outcome as it is with none" {
   useless =
     each(Engine { ..diesel(0.0), max_wind: 25.0 }, Engine { ..diesel(9.0), max_wind: 11.99 })
 
-  expect leave(sea, east_by(8.0, useless)) == leave(sea, east_by(8.0, none))
+  expect planned(sea, east_by(8.0, useless)) == planned(sea, east_by(8.0, none))
 }
 
 test "the engine is stopped as the wind passes its limit, and the boat sails on" {
   // A headwind passes 8 knots after 45 minutes.
   rising = forecast(60, 60, 3, (hour, _, _) => wind_from(90.0, min(5.0 + 4.0 * hour, 12.0)))
-  found = route_of(leave(open_sea(rising), east_by(7.0, diesel(9.0))))
+  found = route_of(planned(open_sea(rising), east_by(7.0, diesel(9.0))))
   expect 2680 <= found.engine_seconds <= 2700 and found.miles_to_go <= 0.1
 }
 
@@ -65,36 +58,22 @@ test "an engine gets a boat clear of a gale that it couldn't sail away from" {
     wind_from(0.0, if hour == 2.0 and east <= 0.0 { 300.0 } else { 0.0 })
   }))
 
-  expect leave(sea, east_by(30.0, none)) is :no_safe_route
-  expect leave(sea, east_by(30.0, diesel(1.0))) is :outlasts_forecast(_)
+  expect planned(sea, east_by(30.0, none)) is :no_safe_route
+  expect planned(sea, east_by(30.0, diesel(1.0))) is :outlasts_forecast(_)
 }
 
 test "a cancel at any call of either search is the last, and fails the call" {
   set_time_limit(120s)
-  short = Grid { ..steady(wind_from(0.0, 0.0), 1), end: midnight + 1200 }
+  short = Grid { ..steady(wind_from(0.0, 0.0), 1), end: hour_zero + 1200 }
   sea = Sea.new(short, none, [island(-0.5, -0.1, -0.4, 0.1)])
-  request = east_by(each(0.9, 9.0), diesel(1.0))
-  var total = 0
-  found = route_of(replan(sea, sloop(), request, midnight, none, _ => {
-    total += 1
-    true
-  }))
-
-  expect found.engine_seconds > 0
-  for last_call in 1..=total {
-    var calls = 0
-    expect replan(sea, sloop(), request, midnight, none, _ => {
-      calls += 1
-      calls < last_call
-    }) fails :canceled
-
-    expect calls == last_call
-  }
+  call = Call { sea, request: east_by(each(0.9, 9.0), diesel(1.0)) }
+  expect route_of(call.watched().0).engine_seconds > 0
+  call.expect_each_cancel_to_stop_it()
 }
 
 test "the engine is started between the hours, when the wind falls within its limit" {
   // A headwind falls to 8 knots after 20 minutes.
   falling = forecast(60, 60, 3, (hour, _, _) => wind_from(90.0, max(9.0 - 3.0 * hour, 6.0)))
-  found = route_of(leave(open_sea(falling), east_by(each(6.0, 14.0), diesel(9.0))))
-  expect found.legs.first_where(leg => leg.helm is :motor(_))?.from.time == midnight + 1200
+  found = route_of(planned(open_sea(falling), east_by(each(6.0, 14.0), diesel(9.0))))
+  expect found.legs.first_where(leg => leg.helm is :motor(_))?.from.time == hour_zero + 1200
 }

@@ -7,7 +7,7 @@ import ../src/chart { Coast }
 import ../src/engine { Engine }
 import ../src/field { Flow, Grid }
 import ../src/geo { Position }
-import ../src/invented { midnight }
+import ../src/invented { hour_zero }
 import ../src/sailing { Tack }
 import ../src/sea { Sea }
 import ../src/voyage { Request }
@@ -18,8 +18,19 @@ fn one_of<T: Copy>(edit rng: Rng, choices: [T]) -> T { choices[rng.below(choices
 fn wild_area(edit rng: Rng) -> Grid {
   (south, north) = one_of(edit rng, [(-85.0, 85.0), (84.7, 85.0), (-0.0001, 0.0001), (50.0, 50.3)])
   (west, east) = one_of(edit rng, [(-360.0, 0.0), (359.8, 360.0), (179.9, 180.2), (0.0, 0.0001)])
-  end = midnight + one_of(edit rng, [1, 601, 3600, 5000])
-  Grid { south, north, west, east, start: midnight, end, rows: 3, columns: 3, frames: 3, flows: [] }
+  end = hour_zero + one_of(edit rng, [1, 601, 3600, 5000])
+  Grid {
+    south,
+    north,
+    west,
+    east,
+    start: hour_zero,
+    end,
+    rows: 3,
+    columns: 3,
+    frames: 3,
+    flows: [],
+  }
 }
 
 fn with_flows(edit rng: Rng, area: Grid) -> Grid {
@@ -60,7 +71,7 @@ test "an absurd request never crashes, and any route that it gets keeps the limi
   }
 
   tack = one_of(edit rng, [none, some(Tack.port)])
-  outcome = replan(sea, wild_boat(edit rng), request, midnight, tack, _ => true) catch problem {
+  outcome = replan(sea, wild_boat(edit rng), request, hour_zero, tack, _ => true) catch problem {
     expect problem is :bad_request(:bad_start(:on_land) | :bad_destination(:on_land))
     return
   }
@@ -90,12 +101,12 @@ test "an absurd engine never crashes, keeps its limits, and never loses an arriv
     max_wind: one_of(edit rng, [0.0, 1.5, 15.0, F64.infinity()]),
   }
 
-  sailed = replan(sea, boat, request, midnight, :port, _ => true) catch problem {
+  sailed = replan(sea, boat, request, hour_zero, :port, _ => true) catch problem {
     expect problem is :bad_request(:bad_start(:on_land) | :bad_destination(:on_land))
     return
   }
 
-  outcome = replan(sea, boat, Request { ..request, engine: given }, midnight, :port, _ => true)
+  outcome = replan(sea, boat, Request { ..request, engine: given }, hour_zero, :port, _ => true)
   expect outcome is :arrives(_) or sailed is not :arrives(_)
   if outcome is :arrives(found) | :outlasts_forecast(found) {
     expect found.engine_seconds <= given.fuel_seconds

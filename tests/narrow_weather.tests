@@ -4,7 +4,7 @@ import random
 import ../passage { plan }
 import ../src/field { Grid }
 import ../src/geo { Vector }
-import ../src/invented { between, forecast, midnight, place, sloop, steady, wind_from }
+import ../src/invented { between, forecast, hour_zero, place, sloop, steady, wind_from }
 import ../src/sea { Sea }
 import ../src/yacht { Boat }
 
@@ -19,7 +19,7 @@ test "a boat crosses a stream of one knot that's half a mile wide" {
   stream =
     fine_grid(0.25, (east, _) => Vector { east: 0.0, north: if east == 8.0 { 1.0 } else { 0.0 } })
   sea = Sea.new(steady(wind_from(0.0, 12.0), 2), stream, [])
-  made = plan(sea, sloop(), between(place(0.0, 0.0), place(4.0, 0.0)), [midnight], _ => true)
+  made = plan(sea, sloop(), between(place(0.0, 0.0), place(4.0, 0.0)), [hour_zero], _ => true)
   expect made.passages[0].outcome is :arrives(_)
 }
 
@@ -49,5 +49,5 @@ test "no narrow band of wind or current closes open water" {
   sea = if is_current { Sea.new(steady(breeze, 2), banded, []) } else { Sea.new(banded, none, []) }
   end = ahead.times(14.0 * spacing)
   request = between(place(-end.east, -end.north), place(end.east, end.north))
-  expect plan(sea, boat, request, [midnight], _ => true).passages[0].outcome is :arrives(_)
+  expect plan(sea, boat, request, [hour_zero], _ => true).passages[0].outcome is :arrives(_)
 }

@@ -7,10 +7,11 @@ import ../src/chart { Coast }
 import ../src/field { Grid }
 import ../src/geo { Line, Point, Position, Vector }
 import ../src/invented {
-  between, forecast, midnight, outline, place, point, sloop, steady, wind_from,
+  between, forecast, hour_zero, outline, place, point, sloop, steady, wind_from,
 }
 import ../src/sea { Sea }
 import ../src/voyage { Request }
+import ./calls { planned }
 
 fn brief(middle: Position, miles: F64) -> Grid {
   (high, wide) = (miles / 60.0, miles / 60.0 / middle.latitude.to_radians().cos())
@@ -20,12 +21,12 @@ fn brief(middle: Position, miles: F64) -> Grid {
     north: middle.latitude + high,
     west: middle.longitude - wide,
     east: middle.longitude + wide,
-    end: midnight + 1,
+    end: hour_zero + 1,
   }
 }
 
 fn is_said_to_be_shut(sea: Sea, request: Request) -> Bool {
-  plan(sea, sloop(), request, [midnight], _ => true).passages[0].outcome is :no_way_by_water
+  planned(sea, request) is :no_way_by_water
 }
 
 // Places are in miles ahead and abeam of a gap, for a boat that goes in by it.
@@ -135,8 +136,13 @@ test "a shut way isn't blamed on a gale either, and each departure is told of it
   request = between(place(-3.0, 0.0), place(3.0, 0.0))
   north = each(7.0, 0.0)
   sea = Sea.new(rising, none, [outline([(0.0, -7.0), (0.0, north)])])
-  made =
-    plan(sea, sloop(), request, [midnight, midnight - 1, midnight + 3600, midnight + 60], _ => true)
+  made = plan(
+    sea,
+    sloop(),
+    request,
+    [hour_zero, hour_zero - 1, hour_zero + 3600, hour_zero + 60],
+    _ => true,
+  )
   trapped: Outcome = if north == 7.0 { :no_way_by_water } else { :no_safe_route }
   expect made.passages.map(passage => passage.outcome)
     == [trapped, :not_forecast, :too_windy_to_start, trapped]

@@ -1,15 +1,15 @@
 // Within an end's pilotage distance, a route may come as near as 0.1 miles to land.
 
-import ../passage { Outcome, plan, replan }
+import ../passage { plan }
 import ../src/chart { Coast }
 import ../src/field { Grid }
 import ../src/invented {
-  between, hours, midnight, open_sea, outline, place, sloop, steady, wind_from,
+  between, hour_zero, hours, northerly, northerly_until, outline, place, sloop, steady, wind_from,
 }
 import ../src/pilotage { Pilotage }
-import ../src/route { Route }
 import ../src/sea { Sea }
 import ../src/voyage { Request }
+import ./calls { Call, arrival, planned, replanned }
 
 fn at_one_end(miles: F64, is_start: Bool) -> Pilotage {
   if is_start { Pilotage { start: miles } } else { Pilotage { destination: miles } }
@@ -20,21 +20,17 @@ fn short_hop(pilotage: Pilotage) -> Request {
 }
 
 test "a distance that isn't from 0 to 10 is refused at either end, by a plan and a replan" {
-  sea = open_sea(steady(wind_from(0.0, 12.0), 1))
+  sea = northerly(1)
   miles = each(-1.0, -1e-300, 10.000001, 10.1, F64.infinity(), F64.nan())
   request = short_hop(at_one_end(miles, each(true, false)))
   expect plan(sea, sloop(), request, [], _ => true) fails :bad_request(:bad_pilotage)
-  expect replan(sea, sloop(), request, midnight, none, _ => true) fails :bad_request(:bad_pilotage)
+  expect replanned(sea, request) fails :bad_request(:bad_pilotage)
 }
 
 test "any distance from 0 to 10 is taken" {
-  sea = open_sea(steady(wind_from(0.0, 12.0), 1))
+  sea = northerly(1)
   request = short_hop(at_one_end(each(0.0, -0.0, 1e-300, 10.0), each(true, false)))
-  expect replan(sea, sloop(), request, midnight, none, _ => true) is :arrives(_)
-}
-
-fn northerly(end: Int, coasts: [Coast]) -> Sea {
-  Sea.new(Grid { ..steady(wind_from(0.0, 12.0), 1), end }, none, coasts)
+  expect replanned(sea, request) is :arrives(_)
 }
 
 // The boat is some miles west of the middle, and bound east with a mile of offing.
@@ -46,19 +42,6 @@ fn eastward(miles_short: F64, start: F64, destination: F64 = 0.0) -> Request {
   }
 }
 
-fn planned(sea: Sea, request: Request) -> Outcome {
-  plan(sea, sloop(), request, [midnight], _ => true).passages[0].outcome
-}
-
-fn replanned(sea: Sea, request: Request) -> Outcome {
-  replan(sea, sloop(), request, midnight, none, _ => true)
-}
-
-fn arrival(outcome: Outcome) -> Route {
-  :arrives(found) = outcome else panic("it should arrive")
-  found
-}
-
 fn rock() -> List<Coast> { [outline([(0.0, 0.0)])] }
 
 fn wall_with_gap(gap: F64) -> List<Coast> {
@@ -68,12 +51,12 @@ fn wall_with_gap(gap: F64) -> List<Coast> {
 test "a boat at sea replans past a rock as it would with no pilotage" {
   // The shorter forecast ends before it arrives.
   (miles_short, end) = (each(0.5, 0.9, 1.5, 3.0), each(hours(2.0), hours(0.5)))
-  sea = northerly(end, rock())
+  sea = northerly_until(end, rock())
   expect replanned(sea, eastward(miles_short, 5.0)) == replanned(sea, eastward(miles_short, 0.0))
 }
 
 test "if it has to ease its offing for a gap, it still does without pilotage" {
-  sea = northerly(hours(each(2.0, 0.5)), wall_with_gap(1.4) + [outline([(2.0, 0.0)])])
+  sea = northerly_until(hours(each(2.0, 0.5)), wall_with_gap(1.4) + [outline([(2.0, 0.0)])])
   request = Request { ..eastward(0.7, 0.0), to: place(6.0, 0.0) }
   usual = replanned(sea, request)
   expect usual is :arrives(_) | :outlasts_forecast(_)
@@ -81,23 +64,24 @@ test "if it has to ease its offing for a gap, it still does without pilotage" {
 }
 
 test "it uses the start's pilotage if there's no other way" {
-  (sea, miles_short) = (northerly(hours(2.0), wall_with_gap(0.3)), each(0.7, 3.0))
+  (sea, miles_short) = (northerly_until(hours(2.0), wall_with_gap(0.3)), each(0.7, 3.0))
   expect replanned(sea, eastward(miles_short, 0.0)) is :no_way_by_water
   expect replanned(sea, eastward(miles_short, 5.0)) is :arrives(_)
 }
 
 test "or if nothing else arrives in time" {
-  sea = northerly(hours(2.0), rock())
+  sea = northerly_until(hours(2.0), rock())
   soonest = arrival(planned(sea, eastward(3.0, 5.0))).end.time
   expect arrival(replanned(sea, eastward(3.0, 5.0))).end.time > soonest + 120
 
-  short = northerly(soonest + 30, rock())
+  short = northerly_until(soonest + 30, rock())
   expect replanned(short, eastward(3.0, 0.0)) is :outlasts_forecast(_)
   expect replanned(short, eastward(3.0, 5.0)) is :arrives(_)
 }
 
 test "a boat that isn't at sea replans with pilotage, as it would plan" {
-  (sea, request) = (northerly(hours(2.0), rock() + [outline([(2.0, 0.0)])]), eastward(0.49, 5.0))
+  (sea, request) =
+    (northerly_until(hours(2.0), rock() + [outline([(2.0, 0.0)])]), eastward(0.49, 5.0))
   expect replanned(sea, request) == planned(sea, request)
   expect arrival(replanned(sea, request)).end.time
     < arrival(replanned(sea, eastward(0.49, 0.0))).end.time
@@ -105,42 +89,28 @@ test "a boat that isn't at sea replans with pilotage, as it would plan" {
 
 test "a boat at sea keeps its offing until it comes to the destination's pilotage" {
   // The gap needs that pilotage, and the rock is outside it.
-  sea = northerly(hours(3.0), wall_with_gap(0.6) + [outline([(-5.0, 0.0)])])
+  sea = northerly_until(hours(3.0), wall_with_gap(0.6) + [outline([(-5.0, 0.0)])])
   found = arrival(replanned(sea, eastward(each(6.2, 8.0), 5.0, 6.0)))
   expect found.track.any(at => at.position.latitude.abs() * 60.0 > 0.95)
 }
 
 fn calls_made(sea: Sea, request: Request, now: Int) -> Int {
-  var calls = 0
-  expect replan(sea, sloop(), request, now, none, _ => {
-    calls += 1
-    true
-  }) is :outlasts_forecast(_)
-
-  calls
+  (outcome, told) = Call { sea, request, now }.watched()
+  expect outcome is :outlasts_forecast(_)
+  told.size
 }
 
 test "far from land, pilotage adds no search to a replan" {
-  sea = northerly(hours(1.0), rock())
-  expect calls_made(sea, eastward(6.1, 5.0), midnight)
-    == calls_made(sea, eastward(6.1, 0.0), midnight)
+  sea = northerly_until(hours(1.0), rock())
+  expect calls_made(sea, eastward(6.1, 5.0), hour_zero)
+    == calls_made(sea, eastward(6.1, 0.0), hour_zero)
 }
 
 test "a cancel stops each of a replan's three searches" {
   set_time_limit(120s)
-  (sea, request, now) = (northerly(hours(1.0), rock()), eastward(0.9, 5.0), midnight + 3540)
-  total = calls_made(sea, request, now)
-  expect total > calls_made(sea, eastward(0.9, 0.0), now)
-
-  for last_call in 1..=total {
-    var calls = 0
-    expect replan(sea, sloop(), request, now, none, _ => {
-      calls += 1
-      calls < last_call
-    }) fails :canceled
-
-    expect calls == last_call
-  }
+  (sea, request, now) = (northerly_until(hours(1.0), rock()), eastward(0.9, 5.0), hour_zero + 3540)
+  expect calls_made(sea, request, now) > calls_made(sea, eastward(0.9, 0.0), now)
+  Call { sea, request, now }.expect_each_cancel_to_stop_it()
 }
 
 test "pilotage reaches across the join of a forecast that goes round the globe" {

@@ -2,12 +2,12 @@
 // or handicaps. It sails every heading from every boat, and keeps one boat in each square of sea.
 
 import random
-import ../passage { plan }
 import ../src/geo { Vector }
-import ../src/invented { between, forecast, hours, island, midnight, place, sloop, wind_from }
+import ../src/invented { between, forecast, hour_zero, hours, island, place, sloop, wind_from }
 import ../src/sailing { Helm, Tack }
 import ../src/sea { Fix, Sea }
 import ../src/voyage { Voyage }
+import ./calls { planned }
 
 const last_hour = 7
 
@@ -40,9 +40,9 @@ fn plain_search(voyage: Voyage, grain: Grain, patience: F64 = F64.infinity()) ->
   square_side = grain.square_miles * geo.degree / 60
   helms = List.filled_by(25, i => if i < 24 { Helm.steer(i * 15) } else { Helm.heave_to })
   var fleet: List<Dinghy> = [
-    Dinghy { fix: Fix { time: midnight, point: voyage.start.point }, tack: none },
+    Dinghy { fix: Fix { time: hour_zero, point: voyage.start.point }, tack: none },
   ]
-  for _ in 0..(voyage.sea.forecast_end() - midnight) / (3600 * grain.hours) {
+  for _ in 0..(voyage.sea.forecast_end() - hour_zero) / (3600 * grain.hours) {
     var squares = Map<(Int, Int), Dinghy>()
     for from in fleet {
       for boat in helms.filter_map(helm => hold(voyage, from, helm, grain)) {
@@ -91,7 +91,7 @@ test "the search gets as far as a plain one" {
   set_time_limit(120s)
   sea = random_sea(each(0..12))
   request = between(place(-40.0, 0.0), place(55.0, 0.0))
-  outcome = plan(sea, sloop(), request, [midnight], _ => true).passages[0].outcome
+  outcome = planned(sea, request)
   if plain_search(Voyage.new(sea, sloop(), request), :fine) is some(miles) {
     expect outcome is :outlasts_forecast(part)
       and part.end.time == hours(F64(last_hour))
@@ -124,7 +124,7 @@ test "over a day and a half, the search finds tomorrow's wind as well as a plain
   request = between(place(-115.0, 0.0), place(115.0, 0.0))
   voyage = Voyage.new(sea, sloop(), request)
   miles = plain_search(voyage, :coarse) else panic("there's no gale")
-  outcome = plan(sea, sloop(), request, [midnight], _ => true).passages[0].outcome
+  outcome = planned(sea, request)
   expect outcome is :outlasts_forecast(part) and part.miles_to_go <= miles + 0.5
 
   // The detour matters here: a search that gives up on slow boats misses it.

@@ -1,21 +1,17 @@
 // Passages whose best route looks like a bad one for hours.
 
-import ../passage { Outcome, plan }
 import ../src/chart { Coast }
-import ../src/geo { Position, Vector }
+import ../src/geo { Vector }
 import ../src/invented {
-  between, diesel, forecast, hours, island, midnight, open_sea, outline, place, point, sloop,
-  steady, wind_from,
+  between, diesel, forecast, hour_zero, hours, island, northerly, open_sea, outline, place, point,
+  sloop, wind_from,
 }
 import ../src/route { Order, Route }
 import ../src/sea { Fix, Sea }
 import ../src/voyage { Request, Voyage }
+import ./calls { arrival, planned }
 
-fn fastest(sea: Sea, request: Request) -> Route {
-  outcome = plan(sea, sloop(), request, [midnight], _ => true).passages[0].outcome
-  :arrives(found) = outcome else panic("it should arrive")
-  found
-}
+fn fastest(sea: Sea, request: Request) -> Route { arrival(planned(sea, request)) }
 
 // Returns the miles east and north of the origin that the boat is at, on the hour.
 fn position_at(found: Route, hour: F64) -> Vector {
@@ -39,7 +35,7 @@ test "a boat sails away from the destination to meet tomorrow's wind" {
   voyage = Voyage.new(sea, sloop(), request)
   by_hand = route.follow(
     voyage,
-    Fix { time: midnight, point: voyage.start.point },
+    Fix { time: hour_zero, point: voyage.start.point },
     none,
     [
       Order { helm: :steer(0), until: hours(9.0) },
@@ -74,7 +70,7 @@ test "a boat runs from a gale, and comes back over water that it has crossed" {
   expect found.end.time < hours(20.5)
 }
 
-fn among(coasts: [Coast]) -> Sea { Sea.new(steady(wind_from(0.0, 12.0), 48), none, coasts) }
+fn among(coasts: [Coast]) -> Sea { northerly(48, coasts) }
 
 test "a destination just across a breakwater isn't reached through it" {
   found = fastest(

@@ -1,21 +1,19 @@
 // A boat gives away no offing that it could keep, however often it replans.
 
 import random
-import ../passage { Outcome, plan, replan }
+import ../passage { Outcome }
 import ../src/chart { Coast }
 import ../src/field { Grid }
-import ../src/geo { Line, Point, Position, Vector }
-import ../src/invented { between, hours, midnight, outline, place, point, sloop, steady, wind_from }
+import ../src/geo { Line, Point, Vector }
+import ../src/invented {
+  between, hour_zero, hours, northerly_until, outline, place, point, steady, wind_from,
+}
 import ../src/pilotage { Pilotage }
 import ../src/route { Route }
 import ../src/sailing { Tack }
 import ../src/sea { Sea }
 import ../src/voyage { Request }
-
-fn route_of(outcome: Outcome) -> Route {
-  :arrives(found) | :outlasts_forecast(found) = outcome else panic("it should have a route")
-  found
-}
+import ./calls { arrival, planned, replanned, route_of }
 
 // Measures on the globe, at 200 places on each run.
 fn least_room(sea: Sea, found: Route, rock: Point) -> F64 {
@@ -48,19 +46,12 @@ test "in open water, a replan passes a rock no nearer than its offing or than th
     ..steady(wind_from(360.0 * rng.float(), 12.0), 1),
     south: latitude - 1.0,
     north: latitude + 1.0,
-    end: if draw < 12 { hours(6.0) } else { midnight + 2400 },
+    end: if draw < 12 { hours(6.0) } else { hour_zero + 2400 },
   }
 
   sea = Sea.new(wind, none, [Coast { points: [rock.position()] }])
   request = Request { ..between(from.position(), to.position()), offing }
-  outcome = replan(
-    sea,
-    sloop(),
-    request,
-    midnight,
-    if rng.below(2) == 0 { :port } else { :starboard },
-    _ => true,
-  )
+  outcome = replanned(sea, request, if rng.below(2) == 0 { :port } else { :starboard })
   expect draw >= 12 or outcome is :arrives(_)
 
   // The promise is to within a meter.
@@ -86,7 +77,7 @@ test "any replan passes a rock no nearer than 0.1 miles or than the boat is now"
     ..steady(wind_from(course + 90.0, 12.0), 1),
     south: latitude - 1.0,
     north: latitude + 1.0,
-    end: if draw < 24 { hours(3.0) } else { midnight + 600 },
+    end: if draw < 24 { hours(3.0) } else { hour_zero + 600 },
   }
 
   sea = Sea.new(wind, none, [
@@ -94,33 +85,30 @@ test "any replan passes a rock no nearer than 0.1 miles or than the boat is now"
     Coast { points: [quay.position()] },
   ])
   request = Request { ..between(from.position(), to.position()), offing, pilotage }
-  outcome = replan(sea, sloop(), request, midnight, :starboard, _ => true)
+  outcome = replanned(sea, request, :starboard)
   expect draw >= 24 or outcome is :arrives(_)
   expect least_room(sea, route_of(outcome), rock) >= min(0.1, room) - 0.0005
 }
 
 // A rock is in the way, some miles ahead. Returns the outcomes of `replan` and `plan`.
 fn past_a_rock(ahead: F64, end: Int) -> (Outcome, Outcome) {
-  sea = Sea.new(Grid { ..steady(wind_from(0.0, 12.0), 1), end }, none, [outline([(0.0, 0.0)])])
+  sea = northerly_until(end, [outline([(0.0, 0.0)])])
   request = Request { ..between(place(-ahead, 0.0), place(5.0, 0.0)), offing: 2.0 }
-  (
-    replan(sea, sloop(), request, midnight, none, _ => true),
-    plan(sea, sloop(), request, [midnight], _ => true).passages[0].outcome,
-  )
+  (replanned(sea, request), planned(sea, request))
 }
 
 test "a boat that's nearer than half its offing replans as it would plan" {
-  (replanned, planned) = past_a_rock(0.99, hours(3.0))
-  expect replanned == planned and planned is :arrives(_)
+  (again, first) = past_a_rock(0.99, hours(3.0))
+  expect again == first and first is :arrives(_)
 }
 
 test "a replan doesn't lose an arrival that only an eased offing is in time for" {
   (kept, eased) = past_a_rock(1.9, hours(3.0))
-  arrival = route_of(eased).end.time
-  expect route_of(kept).end.time > arrival + 300
+  soonest = route_of(eased).end.time
+  expect route_of(kept).end.time > soonest + 300
 
-  (replanned, planned) = past_a_rock(1.9, arrival + 120)
-  expect replanned == planned and planned is :arrives(_)
+  (again, first) = past_a_rock(1.9, soonest + 120)
+  expect again == first and first is :arrives(_)
 }
 
 test "the offing is only eased in an onshore tide if the boat has to tack in it" {
@@ -135,7 +123,7 @@ test "the offing is only eased in an onshore tide if the boat has to tack in it"
   ])
   request = Request { ..between(place(0.0, 0.0), place(9.0, -3.0)), offing: 1.5 }
   tack = each(Tack.starboard, :port)
-  outcome = replan(sea, sloop(), request, midnight, tack, _ => true)
+  outcome = replanned(sea, request, tack)
   expect outcome is :arrives(found)
     and found.track.any(at => at.position.latitude > 0.0 and at.position.longitude < 2.0 / 60.0)
       == (tack is :port and west > -1.1)
@@ -146,7 +134,6 @@ test "a boat keeps its distance from a rock on the other side of a join" {
   globe = Grid { ..steady(wind_from(0.0, 12.0), 3), west: 0.0, east: 240.0 }
   sea = Sea.new(globe, none, [outline([(0.5 * way, 0.0)])])
   request = Request { ..between(place(-0.3 * way, 0.0), place(4.0 * way, 0.0)), offing: 1.0 }
-  :arrives(found) =
-    replan(sea, sloop(), request, midnight, none, _ => true) else panic("it should arrive")
+  found = arrival(replanned(sea, request))
   expect least_room(sea, found, point(0.5 * way, 0.0)) >= 0.7995
 }

@@ -7,13 +7,14 @@ import ../src/chart { Coast }
 import ../src/field { Flow, Grid }
 import ../src/geo { Position, Vector }
 import ../src/invented {
-  between, diesel, forecast, hours, island, midnight, place, sloop, steady, wind_from,
+  between, diesel, forecast, hour_zero, hours, island, place, sloop, steady, wind_from,
 }
 import ../src/rehearsal
 import ../src/route { Route }
 import ../src/sea { Fix, Sea }
 import ../src/voyage { Request, Voyage }
 import ../src/yacht { Boat }
+import ./calls { arrival, planned }
 
 // It has a node every tenth of a degree.
 fn regional(flow: fn(F64, F64, F64) -> Vector) -> Grid { forecast(24, 6, 4, flow) }
@@ -34,11 +35,7 @@ fn global(grid: Grid, first: Int, columns: Int) -> Grid {
   Grid { ..grid, west: F64(first) / 10.0, east: F64(first + columns - 1) / 10.0, columns, flows }
 }
 
-fn route_in(sea: Sea, request: Request) -> Route {
-  outcome = plan(sea, sloop(), request, [midnight], _ => true).passages[0].outcome
-  :arrives(found) = outcome else panic("it should arrive")
-  found
-}
+fn route_in(sea: Sea, request: Request) -> Route { arrival(planned(sea, request)) }
 
 fn within(edit rng: Rng, miles: F64) -> F64 { miles * (2.0 * rng.float() - 1.0) }
 
@@ -135,6 +132,6 @@ test "a boat goes the long way round the globe if land shuts the short way" {
 
   racer = Boat { ..sloop(), speeds: sloop().speeds.map(_ => 100.0) }
   outcome =
-    plan(Sea.new(strip, none, [wall]), racer, request, [midnight], _ => true).passages[0].outcome
+    plan(Sea.new(strip, none, [wall]), racer, request, [hour_zero], _ => true).passages[0].outcome
   expect outcome is :arrives(found) and found.end.time <= hours(19.0)
 }

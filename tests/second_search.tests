@@ -4,12 +4,13 @@ import ../passage { Outcome, plan, replan }
 import ../src/field { Grid }
 import ../src/geo { Vector }
 import ../src/guide
-import ../src/invented { between, forecast, hours, midnight, open_sea, place, sloop, wind_from }
+import ../src/invented { between, forecast, hour_zero, hours, open_sea, place, sloop, wind_from }
 import ../src/rehearsal
 import ../src/route
 import ../src/sea { Fix, Sea }
 import ../src/search
 import ../src/voyage { Request, Voyage }
+import ./calls { Call, arrival, planned }
 
 // A narrow sea, where the wind flicks to and fro every 15 seconds. The first search's errors are
 // small, but they add up.
@@ -22,40 +23,36 @@ fn eastward() -> Request { between(place(0.0, 0.0), place(11.0, 0.0)) }
 
 // Returns a departure's outcome, and the hours that the firmware is told of on the way.
 fn watched(sea: Sea, request: Request) -> (Outcome, List<Int>) {
-  var told = List<Int>()
-  made = plan(sea, sloop(), request, [midnight], progress => {
-    told.push((progress.time - midnight) / 3600)
-    true
-  })
-
-  told.dedup()
-  (made.passages[0].outcome, told)
+  (outcome, told) = Call { sea, request, is_plan: true }.watched()
+  var told_hours = told.map(progress => (progress.time - hour_zero) / 3600)
+  told_hours.dedup()
+  (outcome, told_hours)
 }
 
 test "the second search saves a passage whose first route fails its rehearsal" {
   sea = flicking_wind()
   voyage = Voyage.new(sea, sloop(), eastward())
-  start = Fix { time: midnight, point: voyage.start.point }
+  start = Fix { time: hour_zero, point: voyage.start.point }
   ways = guide.survey_ways(voyage, () => {}) else panic("there's a way")
   orders = search.search(voyage, ways, start, none, (_, _) => {}) else panic("it should arrive")
   first = route.follow(voyage, start, none, orders, () => {})
   expect first.miles_to_go <= 0.1 and not rehearsal.passes(voyage, first, () => {})
 
-  :arrives(second) = watched(sea, eastward()).0 else panic("it should arrive")
+  second = arrival(planned(sea, eastward()))
   expect rehearsal.passes(voyage, second, () => {})
     and (second.end.time - first.end.time).abs() < 120
 }
 
 test "progress starts over for the second search, under the same departure" {
   var told = List<(Int, Int, F64)>()
-  _ = plan(flicking_wind(), sloop(), eastward(), [midnight - 1, midnight], progress => {
+  _ = plan(flicking_wind(), sloop(), eastward(), [hour_zero - 1, hour_zero], progress => {
     told.push((progress.passage, progress.time, progress.miles_to_go.round()))
     true
   })
 
   told.dedup()
   expect told
-    == [(1, midnight, 11.0), (1, hours(1.0), 5.0), (1, midnight, 11.0), (1, hours(1.0), 5.0)]
+    == [(1, hour_zero, 11.0), (1, hours(1.0), 5.0), (1, hour_zero, 11.0), (1, hours(1.0), 5.0)]
 }
 
 fn hours_in(told: [Int]) -> Int { told.chunks_by(time => time).size }
@@ -65,12 +62,12 @@ test "a cancel stops the second search at once" {
   (last_hour, is_replan) = each((3, false), (4, true))
   var told = List<Int>()
   if is_replan {
-    expect replan(flicking_wind(), sloop(), eastward(), midnight, :port, progress => {
+    expect replan(flicking_wind(), sloop(), eastward(), hour_zero, :port, progress => {
       told.push(progress.time)
       hours_in(told) < last_hour
     }) fails :canceled
   } else {
-    expect plan(flicking_wind(), sloop(), eastward(), [midnight, midnight], progress => {
+    expect plan(flicking_wind(), sloop(), eastward(), [hour_zero, hour_zero], progress => {
       told.push(progress.time)
       hours_in(told) < last_hour
     }) fails :canceled
@@ -81,8 +78,8 @@ test "a cancel stops the second search at once" {
 
 test "the second search still pays for the tack that the boat is on" {
   var searches = 0
-  outcome = replan(flicking_wind(), sloop(), eastward(), midnight, :starboard, progress => {
-    if progress.time == midnight { searches += 1 }
+  outcome = replan(flicking_wind(), sloop(), eastward(), hour_zero, :starboard, progress => {
+    if progress.time == hour_zero { searches += 1 }
     true
   })
 
