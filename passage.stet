@@ -7,6 +7,7 @@ part promises
 
 import ./src/advice { Advice, Showing }
 import ./src/audit
+import ./src/caution { Caution }
 import ./src/guide { Guide, survey_ways }
 import ./src/motoring
 import ./src/rehearsal
@@ -84,13 +85,16 @@ export fn plan(
   // Each departure is searched under sail. An engine never loses that arrival, or makes it later.
   claim if succeeds {
     every i in 0..result.passages.size {
-      if was_searched(result.passages[i].outcome) { sail(passage: i) returned _ }
+      if was_searched(result.passages[i].outcome) {
+        any sail(departure: departure) returned _ { departure.passage == i }
+      }
     }
   }
 
   claim if succeeds {
-    every sail(_, _, guide, passage, _, _, _) returned sailed {
-      result.passages.get(passage) is some(given) and is_no_worse(given.outcome, sailed, guide)
+    every sail(guide: guide, departure: departure) returned sailed {
+      result.passages.get(departure.passage) is some(given)
+        and is_no_worse(given.outcome, sailed, guide)
     }
   }
 
@@ -104,13 +108,12 @@ export fn plan(
   voyage = Voyage.new(sea, boat, request) catch fault { fail Problem.bad_request(fault) }
   prove Voyage.new(sea, boat, request) returns asked and identical(asked, voyage)
   var passages = List<Passage>(), ways: Ways = :unknown
-  for index, departure in departures {
+  for index, time in departures {
     invariant every passage in passages { is_truthful(passage.outcome, voyage, passage.departure) }
 
-    passages.push(Passage {
-      departure,
-      outcome: depart(voyage, index, departure, none, edit ways, keep_going),
-    })
+    departure = Departure { passage: index, time, tack: none }
+    outcome = depart(voyage, departure, edit ways, keep_going)
+    passages.push(Passage { departure: time, outcome })
   }
 
   Plan { advice: advice.advise(passages.map(showing)), passages }
@@ -120,10 +123,10 @@ export fn plan(
 // and has to pay for a turn if the route begins on the other tack. It only does if it needs to, or
 // clearly gains by it.
 //
-// A boat that's at least half its offing from land keeps the whole offing, or the room that it has
-// if that's less. It's only eased around that boat if no way on is found like that, and it only
-// uses the start's pilotage if that isn't enough either. Any boat keeps 0.1 miles, or the room that
-// it has if that's less, and gives that up last of all.
+// It first tries to keep more from land around the boat than a plan would, and gives that up by
+// stages until a route arrives. A boat that's at least half its offing from land keeps the whole
+// offing, or the room that it has if that's less. Any boat keeps 0.1 miles, or the room that it has
+// if that's less, and gives that up last of all. README.md has the stages.
 export fn replan(
   sea: Sea,
   boat: Boat,
@@ -144,156 +147,124 @@ export fn replan(
   // The way is searched under sail. An engine never loses that arrival, or makes it later.
   claim if succeeds and was_searched(result) { sail returned _ }
   claim if succeeds {
-    every sail(_, _, _, _, _, _, _) returned sailed {
-      if sailed is :arrives(kept) {
-        result is :arrives(found) and found.end.time <= kept.end.time
-      }
-    }
+    every sail returned sailed { arrives_no_later(result, sailed) }
   }
 
   // It isn't given up without trying the eased offing under sail.
   claim if succeeds and result is :outlasts_forecast(_) | :no_safe_route {
-    any sail(asked, searched, _, _, _, _, _) returned _ { identical(searched, asked) }
+    Voyage.new(sea, boat, request) returns asked
+      and any sail(searched) returned _ { identical(searched, asked) }
   }
 
-  // A route that holds off is only passed over if it doesn't arrive, and an eased one does.
-  claim if succeeds {
-    every hold_off(_, _, _, _) returned held {
-      if held is some(outcome) { is_given_unless_late(outcome, result) }
+  // Nothing is given away until all that would give away less has been tried.
+  claim before keep_to(caution: caution) {
+    every other: Caution {
+      if gives_away(other) < gives_away(caution) { keep_to(caution: other) returned _ }
     }
   }
 
-  // The same goes for one that keeps a cable, if there's none that holds off.
-  claim before forgo_pilotage(_, _, _, _) { keep_a_cable returned _ }
-  claim if succeeds and hold_off returned none {
-    every keep_a_cable(_, _, _, _) returned wary {
-      if wary is some(outcome) { is_given_unless_late(outcome, result) }
+  claim before ease {
+    every caution: Caution { keep_to(caution: caution) returned _ }
+  }
+
+  // A cautious route that arrives is never passed over.
+  claim if succeeds {
+    every keep_to returned found {
+      if found is some(outcome) and outcome is :arrives(_) { identical(result, outcome) }
     }
   }
 
-  // Even if there is, an arrival that keeps a cable is never passed over.
+  // Nor is one that doesn't, except for an arrival, for no way by water, or for a more cautious
+  // one.
   claim if succeeds {
-    every keep_a_cable(_, _, _, _) returned wary {
-      if wary is some(outcome) and outcome is :arrives(_) { identical(result, outcome) }
-    }
-  }
-
-  // The start's pilotage is a last resort. A route that arrives without it is never passed over.
-  claim before depart(_, _, _, _, _, _) { forgo_pilotage returned _ }
-  claim if succeeds {
-    every forgo_pilotage(_, _, _, _) returned forgone {
-      if forgone is some(outcome) and outcome is :arrives(_) { identical(result, outcome) }
+    every keep_to(caution: caution) returned found {
+      if found is some(outcome) and not is_given_unless_late(outcome, result) {
+        has_a_route_before(gives_away(caution))
+      }
     }
   }
 
   voyage = Voyage.new(sea, boat, request) catch fault { fail Problem.bad_request(fault) }
-  held = hold_off(voyage, now, tack, keep_going)
-  if held is some(outcome) and outcome is :arrives(_) { return outcome }
+  departure = Departure { passage: 0, time: now, tack }
 
-  // Holding off mustn't cost an arrival, even one that's only just in time.
-  wary = keep_a_cable(voyage, now, tack, keep_going)
-  if wary is some(outcome) and outcome is :arrives(_) { return outcome }
+  // No caution may cost an arrival, even one that's only just in time.
+  var most_cautious: Outcome? = none
+  for tried, caution in Caution.all {
+    invariant ask never returned false
+    invariant every sail returned sailed { sailed is not :arrives(_) }
+    invariant every other: Caution {
+      if gives_away(other) < tried { keep_to(caution: other) returned _ }
+    }
 
-  forgone = forgo_pilotage(voyage, now, tack, keep_going)
-  if forgone is some(outcome) and outcome is :arrives(_) { return outcome }
+    invariant if most_cautious is some(first) {
+      first is :outlasts_forecast(_)
+        and is_truthful(first, voyage, now)
+        and has_a_route_before(tried)
+    }
 
-  var ways: Ways = :unknown
-  eased = depart(voyage, 0, now, tack, edit ways, keep_going)
-  if eased is :arrives(_) | :no_way_by_water {
-    eased
-  } else {
-    held else wary else forgone else eased
+    invariant every keep_to(caution: other) returned found {
+      if found is some(outcome) {
+        outcome is not :arrives(_)
+          and most_cautious is not none
+          and (identical(most_cautious, found) or has_a_route_before(gives_away(other)))
+      }
+    }
+
+    outcome = keep_to(voyage, caution, departure, keep_going) else continue
+    if outcome is :arrives(_) { return outcome }
+    if most_cautious is none { most_cautious = outcome }
   }
+
+  eased = ease(voyage, departure, keep_going)
+  if eased is :arrives(_) | :no_way_by_water { eased } else { most_cautious else eased }
 }
 
-// Returns the outcome for a boat that doesn't ease its offing, if that has a route.
-fn hold_off(voyage: Voyage, now: Int, tack: Tack?, keep_going: fn(Progress) -> Bool) -> Outcome? {
-  claim before ask(_, _) { not ask returned false }
-  claim (fails :canceled) == (ask returned false)
-  claim if succeeds and result is some(outcome) {
-    is_truthful(outcome, voyage, now)
-      and voyage.holding_off() is some(held)
-      and keeps_offing(outcome, held, Fix { time: now, point: voyage.start.point })
-  }
-
-  keep_to(voyage, try voyage.holding_off(), now, tack, keep_going)
-}
-
-// Each replan would take the boat for one at its berth, and give away half of its room. This
-// returns the outcome for a boat that keeps a cable, if that has a route. At sea, it first does
-// without the start's pilotage.
-fn keep_a_cable(
-  voyage: Voyage,
-  now: Int,
-  tack: Tack?,
-  keep_going: fn(Progress) -> Bool,
-) -> Outcome? {
-  claim before ask(_, _) { not ask returned false }
-  claim (fails :canceled) == (ask returned false)
-  claim if succeeds and result is some(outcome) {
-    is_truthful(outcome, voyage, now)
-      and voyage.keeping_a_cable() is some(wary)
-      and keeps_offing(outcome, wary, Fix { time: now, point: voyage.start.point })
-  }
-
-  wary = try voyage.keeping_a_cable()
-  forgone = if wary.forgoing_pilotage() is some(strict) {
-    found = keep_to(voyage, strict, now, tack, keep_going)
-    proof keeps_offing_when_eased(found, strict, wary, Fix { time: now, point: voyage.start.point })
-    found
-  } else {
-    none
-  }
-
-  if forgone is some(:arrives(_)) { return forgone }
-  piloted = keep_to(voyage, wary, now, tack, keep_going)
-  if piloted is some(:arrives(_)) { piloted } else { forgone else piloted }
-}
-
-// A replan's start is wherever the boat is, so its pilotage would follow the boat out to sea. This
-// returns the outcome for a boat at sea that does without it, if that has a route.
-fn forgo_pilotage(
-  voyage: Voyage,
-  now: Int,
-  tack: Tack?,
-  keep_going: fn(Progress) -> Bool,
-) -> Outcome? {
-  claim before ask(_, _) { not ask returned false }
-  claim (fails :canceled) == (ask returned false)
-  claim if succeeds and result is some(outcome) {
-    is_truthful(outcome, voyage, now)
-      and voyage.forgoing_pilotage() is some(forgone)
-      and keeps_offing(outcome, forgone, Fix { time: now, point: voyage.start.point })
-  }
-
-  keep_to(voyage, try voyage.forgoing_pilotage(), now, tack, keep_going)
-}
-
-// Returns the outcome for a boat that keeps a stricter offing than it has to, if that has a route.
+// Returns the outcome for a boat that takes a caution, if that suits it and has a route.
 fn keep_to(
   voyage: Voyage,
-  strict: Voyage,
-  now: Int,
-  tack: Tack?,
+  caution: Caution,
+  departure: Departure,
   keep_going: fn(Progress) -> Bool,
 ) -> Outcome? {
-  proved require strict.is_as_strict_as(voyage)
-
   claim before ask(_, _) { not ask returned false }
   claim (fails :canceled) == (ask returned false)
+
+  // The route has passed the audit of the stricter offing too.
   claim if succeeds and result is some(outcome) {
-    is_truthful(outcome, voyage, now)
-      and keeps_offing(outcome, strict, Fix { time: now, point: voyage.start.point })
+    is_truthful(outcome, voyage, departure.time)
+      and voyage.taking(caution) is some(strict)
+      and is_truthful(outcome, strict, departure.time)
   }
 
-  start = Fix { time: now, point: voyage.start.point }
-  if refusal(voyage, start) is not none { return none }
+  claim if succeeds and result is some(outcome) { outcome is :arrives(_) | :outlasts_forecast(_) }
+  claim if succeeds and result is not none { sail returned _ }
+  claim if succeeds {
+    every sail returned sailed { arrives_no_later(result, sailed) }
+  }
 
-  // A boat that's shut in would outlast the forecast, and that's no way on.
-  guide = try survey(strict, at_departure(voyage, 0, start), keep_going)
-  sailed = sail(voyage, strict, guide, 0, start, tack, keep_going)
-  outcome = try_engine(voyage, strict, guide, sailed, 0, start, tack, keep_going)
-  if outcome is :no_safe_route { none } else { outcome }
+  strict = try voyage.taking(caution)
+  var ways: Ways = :unknown
+  outcome = depart(strict, departure, edit ways, keep_going)
+  proof is_truthful_when_eased(outcome, strict, voyage, departure.time)
+  if outcome is :arrives(_) | :outlasts_forecast(_) { outcome } else { none }
+}
+
+// A replan's last resort is the offing that a plan would keep.
+fn ease(voyage: Voyage, departure: Departure, keep_going: fn(Progress) -> Bool) -> Outcome {
+  claim before ask(_, _) { not ask returned false }
+
+  var ways: Ways = :unknown
+  depart(voyage, departure, edit ways, keep_going)
+}
+
+// `passage` is the index that its progress gives. Only a boat that's under way has a tack.
+data Departure { passage: Int, time: Int, tack: Tack? }
+
+fn Departure.start(self, voyage: Voyage) -> Fix { Fix { time: @time, point: voyage.start.point } }
+
+fn Departure.progress(self, voyage: Voyage) -> Progress {
+  miles_to_go = voyage.start.point.miles_to(voyage.destination.point)
+  Progress { passage: @passage, time: @time, miles_to_go }
 }
 
 // The ways by water are the same for each departure, so they're only surveyed for the first.
@@ -301,9 +272,7 @@ type Ways = unknown | shut | open(Guide)
 
 fn depart(
   voyage: Voyage,
-  passage: Int,
-  departure: Int,
-  tack: Tack?,
+  departure: Departure,
   edit ways: Ways,
   keep_going: fn(Progress) -> Bool,
 ) -> Outcome {
@@ -311,73 +280,54 @@ fn depart(
 
   claim before ask(_, _) { not ask returned false }
   claim (fails :canceled) == (ask returned false)
-  claim if succeeds { is_truthful(result, voyage, departure) }
+  claim if succeeds { is_truthful(result, voyage, departure.time) }
 
-  start = Fix { time: departure, point: voyage.start.point }
-  if refusal(voyage, start) is some(outcome) { return outcome }
+  if refusal(voyage, departure.start(voyage)) is some(outcome) { return outcome }
   if ways is :unknown {
-    found = survey(voyage, at_departure(voyage, passage, start), keep_going)
+    found = survey(voyage, departure.progress(voyage), keep_going)
     ways = if found is some(guide) { :open(guide) } else { :shut }
   }
 
   :open(guide) = ways else return :no_way_by_water
-  sailed = sail(voyage, voyage, guide, passage, start, tack, keep_going)
-  try_engine(voyage, voyage, guide, sailed, passage, start, tack, keep_going)
+  sailed = sail(voyage, guide, departure, keep_going)
+  try_engine(voyage, guide, departure, sailed, keep_going)
 }
 
 // Searches as if the boat had no engine.
 fn sail(
   voyage: Voyage,
-  searched: Voyage,
   guide: Guide,
-  passage: Int,
-  start: Fix,
-  tack: Tack?,
+  departure: Departure,
   keep_going: fn(Progress) -> Bool,
 ) -> Outcome {
-  proved require start.point == voyage.start.point, searched.is_as_strict_as(voyage)
-
   claim before ask(_, _) { not ask returned false }
+  claim (fails :canceled) == (ask returned false)
+  claim if succeeds { is_truthful_under_way(result, voyage, departure.time) }
 
-  find_route(voyage, searched, guide, search.under_sail, passage, start, tack, keep_going)
+  find_route(voyage, guide, departure, search.under_sail, keep_going)
 }
 
 // Searches again with the engine, and returns the outcome under sail unless that does better. The
 // two searches prune differently, so the second alone might miss a way that the first found.
 fn try_engine(
   voyage: Voyage,
-  searched: Voyage,
   guide: Guide,
+  departure: Departure,
   sailed: Outcome,
-  passage: Int,
-  start: Fix,
-  tack: Tack?,
   keep_going: fn(Progress) -> Bool,
 ) -> Outcome {
-  proved require start.point == voyage.start.point, searched.is_as_strict_as(voyage)
-  proved require is_truthful_under_way(sailed, voyage, start), keeps_offing(sailed, searched, start)
+  proved require is_truthful_under_way(sailed, voyage, departure.time)
 
   claim before ask(_, _) { not ask returned false }
   claim (fails :canceled) == (ask returned false)
-  claim if succeeds { is_truthful_under_way(result, voyage, start) }
-  claim if succeeds {
-    keeps_offing(result, searched, start) and is_no_worse(result, sailed, guide)
-  }
+  claim if succeeds { is_truthful_under_way(result, voyage, departure.time) }
+  claim if succeeds { is_no_worse(result, sailed, guide) }
 
   fuel = voyage.yacht.motor.fuel
   if fuel == 0 { return sailed }
 
   deadline = if sailed is :arrives(found) { some(found.end.time) } else { none }
-  motored = find_route(
-    voyage,
-    searched,
-    guide,
-    Allowance { fuel, deadline },
-    passage,
-    start,
-    tack,
-    keep_going,
-  )
+  motored = find_route(voyage, guide, departure, Allowance { fuel, deadline }, keep_going)
   if is_better(motored, sailed, guide) { motored } else { sailed }
 }
 
@@ -404,47 +354,28 @@ fn refusal(voyage: Voyage, start: Fix) -> Outcome? {
   if voyage.peak_wind(start, start) > voyage.max_wind { :too_windy_to_start } else { none }
 }
 
-fn at_departure(voyage: Voyage, passage: Int, start: Fix) -> Progress {
-  Progress {
-    passage,
-    time: start.time,
-    miles_to_go: start.point.miles_to(voyage.destination.point),
-  }
-}
-
-// The route keeps the offing of `searched`.
 fn find_route(
   voyage: Voyage,
-  searched: Voyage,
   guide: Guide,
+  departure: Departure,
   allowance: Allowance,
-  passage: Int,
-  start: Fix,
-  tack: Tack?,
   keep_going: fn(Progress) -> Bool,
 ) -> Outcome {
-  proved require start.point == voyage.start.point, searched.is_as_strict_as(voyage)
-
   claim before ask(_, _) { not ask returned false }
   claim (fails :canceled) == (ask returned false)
-  claim if succeeds { is_truthful_under_way(result, voyage, start) }
-  claim if succeeds { keeps_offing(result, searched, start) }
+  claim if succeeds { is_truthful_under_way(result, voyage, departure.time) }
 
-  var progress = at_departure(voyage, passage, start)
+  var progress = departure.progress(voyage)
 
   // If the headings don't do as they promise, the search is made again with more care.
-  var attempt = searched
+  var attempt = voyage
   for tolerance in [sailing.usual_tolerance, sailing.fine_tolerance] {
     invariant ask never returned false
 
     attempt.tolerance = tolerance
-    orders =
-      find_orders(attempt, guide, allowance, start, tack, edit progress, keep_going) else break
-    found = follow(attempt, start, tack, orders, progress, keep_going)
-    prove found.is_audited(searched.sea, searched.max_wind, searched.offing_rule, start)
-    proof route.is_audited_when_eased(
-      found, voyage.sea, voyage.max_wind, searched.offing_rule, voyage.offing_rule, start,
-    )
+    orders = find_orders(attempt, guide, departure, allowance, edit progress, keep_going) else break
+    found = follow(attempt, departure, orders, progress, keep_going)
+    prove found.is_audited(voyage.sea, voyage.max_wind, voyage.offing_rule, departure.start(voyage))
     if not rehearse(voyage, found, progress, keep_going) { continue }
 
     // The outcome is read from the finished route, and not taken on the search's word.
@@ -470,15 +401,15 @@ fn survey(voyage: Voyage, progress: Progress, keep_going: fn(Progress) -> Bool) 
 fn find_orders(
   voyage: Voyage,
   guide: Guide,
+  departure: Departure,
   allowance: Allowance,
-  start: Fix,
-  tack: Tack?,
   edit progress: Progress,
   keep_going: fn(Progress) -> Bool,
 ) -> List<Order>? {
   claim before ask(_, _) { not ask returned false }
+  claim (fails :canceled) == (ask returned false)
 
-  search.search(voyage, guide, start, tack, (time, miles_to_go) => {
+  search.search(voyage, guide, departure.start(voyage), departure.tack, (time, miles_to_go) => {
     progress = Progress { ..progress, time, miles_to_go }
     report(keep_going, progress)
   }, allowance)
@@ -486,15 +417,20 @@ fn find_orders(
 
 fn follow(
   voyage: Voyage,
-  start: Fix,
-  tack: Tack?,
+  departure: Departure,
   orders: [Order],
   progress: Progress,
   keep_going: fn(Progress) -> Bool,
 ) -> Route {
   claim before ask(_, _) { not ask returned false }
+  claim (fails :canceled) == (ask returned false)
+  claim if succeeds {
+    result.is_audited(voyage.sea, voyage.max_wind, voyage.offing_rule, departure.start(voyage))
+      and motoring.is_audited(result, voyage.sea, voyage.yacht.motor)
+  }
 
-  route.follow(voyage, start, tack, orders, () => report(keep_going, progress))
+  start = departure.start(voyage)
+  route.follow(voyage, start, departure.tack, orders, () => report(keep_going, progress))
 }
 
 fn rehearse(
@@ -504,6 +440,10 @@ fn rehearse(
   keep_going: fn(Progress) -> Bool,
 ) -> Bool {
   claim before ask(_, _) { not ask returned false }
+  claim (fails :canceled) == (ask returned false)
+  claim if succeeds and result {
+    rehearsal.steers_well(voyage, found, 0.0) and rehearsal.steers_well(voyage, found, 0.5)
+  }
 
   rehearsal.passes(voyage, found, () => report(keep_going, progress))
 }

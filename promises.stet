@@ -9,13 +9,14 @@ spec fn is_truthful(outcome: Outcome, voyage: Voyage, departure: Int) -> Bool {
   start = Fix { time: departure, point: voyage.start.point }
   if not voyage.sea.covers(start) { return outcome is :not_forecast }
   if voyage.peak_wind(start, start) > voyage.max_wind { return outcome is :too_windy_to_start }
-  is_truthful_under_way(outcome, voyage, start)
+  is_truthful_under_way(outcome, voyage, departure)
 }
 
 // The departure is forecast, and isn't too windy.
-spec fn is_truthful_under_way(outcome: Outcome, voyage: Voyage, start: Fix) -> Bool {
+spec fn is_truthful_under_way(outcome: Outcome, voyage: Voyage, departure: Int) -> Bool {
   opaque
 
+  start = Fix { time: departure, point: voyage.start.point }
   match outcome {
     :arrives(found) => is_fit_to_sail(found, voyage, start)
       and audit.has_arrived(voyage.sea, found.end.position, voyage.destination.point)
@@ -27,19 +28,13 @@ spec fn is_truthful_under_way(outcome: Outcome, voyage: Voyage, start: Fix) -> B
   }
 }
 
-// Any route has passed the audit of this voyage's offing.
-spec fn keeps_offing(outcome: Outcome, voyage: Voyage, start: Fix) -> Bool {
-  :arrives(found) | :outlasts_forecast(found) = outcome else return true
-  found.is_audited(voyage.sea, voyage.max_wind, voyage.offing_rule, start)
-}
+proof fn is_truthful_when_eased(outcome: Outcome, strict: Voyage, eased: Voyage, departure: Int) {
+  require strict.is_as_strict_as(eased), is_truthful(outcome, strict, departure)
 
-proof fn keeps_offing_when_eased(outcome: Outcome?, strict: Voyage, eased: Voyage, start: Fix) {
-  require strict.is_as_strict_as(eased)
-  require if outcome is some(kept) { keeps_offing(kept, strict, start) }
+  claim is_truthful(outcome, eased, departure)
 
-  claim if outcome is some(kept) { keeps_offing(kept, eased, start) }
-
-  if outcome is some(:arrives(found) | :outlasts_forecast(found)) {
+  if outcome is :arrives(found) | :outlasts_forecast(found) {
+    spec start = Fix { time: departure, point: eased.start.point }
     route.is_audited_when_eased(
       found, eased.sea, eased.max_wind, strict.offing_rule, eased.offing_rule, start,
     )
@@ -51,6 +46,27 @@ spec fn is_fit_to_sail(found: Route, voyage: Voyage, start: Fix) -> Bool {
     and motoring.is_audited(found, voyage.sea, voyage.yacht.motor)
     and rehearsal.steers_well(voyage, found, 0.0)
     and rehearsal.steers_well(voyage, found, 0.5)
+}
+
+// The whole offing is given up first, and 0.1 miles last. At each stage, a boat does without the
+// start's pilotage before it uses it.
+spec fn gives_away(caution: Caution) -> Int {
+  match caution {
+    :holding_off => 0
+    :cable_unpiloted => 1
+    :cable => 2
+    :unpiloted => 3
+  }
+}
+
+// A caution that gives away less than this has found a route.
+spec fn has_a_route_before(stage: Int) -> Bool {
+  any keep_to(caution: caution) returned some(_) { gives_away(caution) < stage }
+}
+
+spec fn arrives_no_later(outcome: Outcome?, sailed: Outcome) -> Bool {
+  :arrives(kept) = sailed else return true
+  outcome is some(:arrives(found)) and found.end.time <= kept.end.time
 }
 
 // An outcome is only passed over if it doesn't arrive, for one that does or that finds no way.

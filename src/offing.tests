@@ -156,11 +156,7 @@ fn audit_passes_what_the_search_allows(seed: Int, is_piloted: Bool, keeps_a_cabl
     usual = Voyage.new(sea, sloop(), request) catch _ { return }
     var rule = Rule.new(sea.chart, asked, start, destination, pilotage)
     if keeps_a_cable { rule = rule.keeping_a_cable(sea.chart) }
-    voyage = if keeps_a_cable {
-      usual.keeping_a_cable() else panic("a rock is near")
-    } else {
-      usual
-    }
+    voyage = if keeps_a_cable { usual.taking(:cable) else panic("a rock is near") } else { usual }
 
     is_kept = rule.is_kept(sea.chart, track, () => {})
     voyage.check(step) catch _ {

@@ -10,8 +10,10 @@ import ./chart
 import ./geo { Line, Point, Vector }
 import ./route { Route, Waypoint }
 import ./sailing { Helm }
-import ./sea { Fix }
+import ./sea { Fix, Sea }
 import ./voyage { Voyage }
+import ./wind { Strength }
+import ./yacht { Yacht }
 
 // The promise is 0.05 miles. Half is left for the skipper, whose reckoning isn't exact either.
 const max_stray = 0.025
@@ -19,8 +21,28 @@ const max_stray = 0.025
 // Looking through the whole chart is slow, so that's done for this many seconds of wake at a time.
 const seconds_per_look = 3600
 
-// The boat feels the weather of the place where it was `lag` seconds ago.
-type Rehearsal { voyage: read Voyage, route: read Route, lag: F64 }
+// It has all of a voyage but the offing. The boat feels the weather of the place where it was `lag`
+// seconds ago.
+type Rehearsal {
+  sea: read Sea,
+  yacht: read Yacht,
+  max_wind: Strength,
+  origin: Point,
+  route: read Route,
+  lag: F64,
+}
+  claim not @sea.chart.is_inland(@origin)
+
+fn Rehearsal.new(voyage: Voyage, route: Route, lag: F64) -> Rehearsal {
+  Rehearsal {
+    sea: voyage.sea,
+    yacht: voyage.yacht,
+    max_wind: voyage.max_wind,
+    origin: voyage.start.point,
+    route,
+    lag,
+  }
+}
 
 // A boat that's being steered.
 data Trial {
@@ -41,19 +63,18 @@ pub fn passes<E>(voyage: Voyage, route: Route, watch: fn() fails E) -> Bool fail
     steers_well(voyage, route, 0.0) and steers_well(voyage, route, 0.5)
   }
 
-  Rehearsal { voyage, route, lag: 0.0 }.passes(watch)
-    and Rehearsal { voyage, route, lag: 0.5 }.passes(watch)
+  Rehearsal(voyage, route, 0.0).passes(watch) and Rehearsal(voyage, route, 0.5).passes(watch)
 }
 
 // In every second from the route's start to its end, the boat is off the land and within the wind
 // limit. It's near each point of the track at that point's time.
 pub spec fn steers_well(voyage: Voyage, route: Route, lag: F64) -> Bool {
-  opaque
-
-  Rehearsal { voyage, route, lag }.goes_well()
+  Rehearsal(voyage, route, lag).goes_well()
 }
 
 spec fn Rehearsal.goes_well(self) -> Bool {
+  opaque
+
   @is_afloat_until(@route.end.time)
     and @is_within_limit_until(@route.end.time)
     and every time in @route.start.time..@route.end.time + 1 { @is_on_the_water_at(time) }
@@ -76,22 +97,20 @@ fn Rehearsal.passes<E>(self, watch: fn() fails E) -> Bool fails E {
     }
 
     part = @steer(edit boat, promised.time) else return false
-    if not audit.stays_within_limit(@voyage.sea, @voyage.max_wind, part) { return false }
+    if not audit.stays_within_limit(@sea, @max_wind, part) { return false }
     if not @is_near(boat.fix, promised) { return false }
 
     proof stays_within_limit_longer(self, part, boat.fix.time)
     proof wakes_join(self, wake, part, boat.fix.time)
     wake.extend(part[1..])
     if wake.size > seconds_per_look {
-      if not audit.stays_afloat(@voyage.sea, wake, watch) { return false }
+      if not audit.stays_afloat(@sea, wake, watch) { return false }
       proof stays_afloat_longer(self, wake, boat.fix.time)
       wake = [boat.fix]
     }
   }
 
-  if boat.fix.time != @route.end.time or not audit.stays_afloat(@voyage.sea, wake, watch) {
-    return false
-  }
+  if boat.fix.time != @route.end.time or not audit.stays_afloat(@sea, wake, watch) { return false }
 
   proof never_goes_inland(self, boat.fix.time)
   true
@@ -100,17 +119,16 @@ fn Rehearsal.passes<E>(self, watch: fn() fails E) -> Bool fails E {
 fn Rehearsal.is_near(self, fix: Fix, promised: Waypoint) -> Bool {
   claim if result {
     fix.time == promised.time
-      and @voyage.sea.point(promised.position) is some(point)
+      and @sea.point(promised.position) is some(point)
       and fix.point.miles_to(point) <= 0.025
   }
 
-  place = @voyage.sea.point(promised.position) else return false
+  place = @sea.point(promised.position) else return false
   fix.time == promised.time and fix.point.miles_to(place) <= max_stray
 }
 
 fn Rehearsal.start(self) -> Trial {
-  point = @voyage.start.point
-  Trial { fix: Fix { time: @route.start.time, point }, astern: point }
+  Trial { fix: Fix { time: @route.start.time, point: @origin }, astern: @origin }
 }
 
 // Returns where the boat is at each second, or none if it leaves the forecast.
@@ -141,10 +159,10 @@ fn Rehearsal.a_second_later(self, boat: Trial) -> Trial? {
   var index = boat.leg
   while @route.legs[index].to.time <= fix.time { index += 1 }
   leg = @route.legs[index]
-  under_way = leg.from.time + @voyage.yacht.turn_seconds(leg.turn)
+  under_way = leg.from.time + @yacht.turn_seconds(leg.turn)
   helm: Helm = if fix.time < under_way { :heave_to } else { leg.helm }
   felt = Fix { ..fix, point: Line { from: fix.point, to: boat.astern }.part_way(@lag) }
-  now = sailing.velocity(@voyage.yacht, helm, try @voyage.sea.weather(felt))
+  now = sailing.velocity(@yacht, helm, try @sea.weather(felt))
 
   // Under one helm, the velocity goes on changing through each second as it did in the one before.
   is_new_helm = fix.time == leg.from.time or fix.time == under_way
@@ -171,11 +189,11 @@ spec fn Rehearsal.is_afloat_until(self, end: Int) -> Bool {
 spec fn Rehearsal.is_afloat_at(self, time: Int) -> Bool {
   @fix_at(time) is some(from)
     and @fix_at(time + 1) is some(to)
-    and audit.is_afloat_between(@voyage.sea, from, to)
+    and audit.is_afloat_between(@sea, from, to)
 }
 
 spec fn Rehearsal.is_on_the_water_at(self, time: Int) -> Bool {
-  @fix_at(time) is some(fix) and not @voyage.sea.chart.is_inland(fix.point)
+  @fix_at(time) is some(fix) and not @sea.chart.is_inland(fix.point)
 }
 
 spec fn Rehearsal.is_within_limit_until(self, end: Int) -> Bool {
@@ -185,5 +203,5 @@ spec fn Rehearsal.is_within_limit_until(self, end: Int) -> Bool {
 spec fn Rehearsal.is_within_limit_at(self, time: Int) -> Bool {
   @fix_at(time) is some(from)
     and @fix_at(time + 1) is some(to)
-    and audit.is_within_limit_between(@voyage.sea, @voyage.max_wind, from, to)
+    and audit.is_within_limit_between(@sea, @max_wind, from, to)
 }

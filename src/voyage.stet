@@ -1,5 +1,6 @@
 // What the skipper asks for, and which stretches of water that allows.
 
+import ./caution { Caution }
 import ./clearance { Piece, all_parts }
 import ./engine { Engine }
 import ./geo { Bounds, Line, Point, Position, Vector }
@@ -125,10 +126,32 @@ pub fn Voyage.new(sea: Sea, boat: Boat, request: Request) -> Voyage fails Reques
   Voyage { sea, yacht, start, destination, max_wind, offing_rule, offing }
 }
 
+// Returns the voyage of a boat that takes a caution. Returns none if that doesn't suit the boat, or
+// would change nothing.
+pub fn Voyage.taking(self, caution: Caution) -> Voyage? {
+  claim if result is some(strict) {
+    strict.is_as_strict_as(self)
+      and strict.offing_rule == match caution {
+        :holding_off => @offing_rule.holding_off(@sea.chart)
+        :cable_unpiloted => @offing_rule.keeping_a_cable(@sea.chart).without_start_pilotage()
+        :cable => @offing_rule.keeping_a_cable(@sea.chart)
+        :unpiloted => @offing_rule.without_start_pilotage()
+      }
+  }
+
+  kept = match caution.keeps {
+    :whole_offing => return @holding_off()
+    :cable => try @keeping_a_cable()
+    :eased_offing => copy self
+  }
+
+  if caution.forgoes_pilotage { kept.forgoing_pilotage() } else { kept }
+}
+
 // Returns the voyage of a boat that keeps its whole offing around the start, or the room that it
 // has there if that's less. Returns none if it's too near to land to be at sea, or so far that
 // only pilotage eases anything.
-pub fn Voyage.holding_off(self) -> Voyage? {
+fn Voyage.holding_off(self) -> Voyage? {
   claim if result is some(held) {
     held.is_as_strict_as(self) and held.offing_rule == @offing_rule.holding_off(@sea.chart)
   }
@@ -147,7 +170,7 @@ pub fn Voyage.holding_off(self) -> Voyage? {
 
 // Returns the voyage of a boat that keeps `min_offing` around the start, or the room that it has
 // there if that's less. Returns none if it would keep that anyway.
-pub fn Voyage.keeping_a_cable(self) -> Voyage? {
+fn Voyage.keeping_a_cable(self) -> Voyage? {
   claim if result is some(wary) {
     wary.is_as_strict_as(self) and wary.offing_rule == @offing_rule.keeping_a_cable(@sea.chart)
   }
@@ -185,7 +208,7 @@ fn Voyage.rooms_up_to(self, offing: F64) -> List<Room> {
 
 // Returns the voyage of a boat at sea that does without the start's pilotage. Returns none if it
 // isn't at sea, or if that pilotage comes within the offing of no land.
-pub fn Voyage.forgoing_pilotage(self) -> Voyage? {
+fn Voyage.forgoing_pilotage(take self) -> Voyage? {
   claim if result is some(forgone) {
     forgone.is_as_strict_as(self) and forgone.offing_rule == @offing_rule.without_start_pilotage()
   }
@@ -205,8 +228,9 @@ fn Voyage.is_at_sea(self) -> Bool { @start.room + at_sea_slack >= @offing / 2.0 
 pub spec fn Voyage.is_as_strict_as(self, other: Voyage) -> Bool {
   identical(@sea, other.sea)
     and @start.point == other.start.point
+    and @destination.point == other.destination.point
     and @max_wind == other.max_wind
-    and identical(@yacht.motor, other.yacht.motor)
+    and identical(@yacht, other.yacht)
     and @offing_rule.is_as_strict_as(other.offing_rule)
 }
 

@@ -17,29 +17,27 @@ proof fn wakes_join(run: Rehearsal, first: [Fix], second: [Fix], end: Int) {
 
 proof fn stays_afloat_longer(run: Rehearsal, wake: [Fix], end: Int) {
   require run.is_wake(wake, end), run.is_afloat_until(wake[0].time)
-  require every i in 1..wake.size {
-    audit.is_afloat_between(run.voyage.sea, wake[i - 1], wake[i])
-  }
+  require every i in 1..wake.size { audit.is_afloat_between(run.sea, wake[i - 1], wake[i]) }
 
   claim run.is_afloat_until(end)
 
   prove every time in wake[0].time..end { run.is_afloat_at(time) } by {
     spec i = time - wake[0].time + 1
-    prove audit.is_afloat_between(run.voyage.sea, wake[i - 1], wake[i])
+    prove audit.is_afloat_between(run.sea, wake[i - 1], wake[i])
   }
 }
 
 proof fn stays_within_limit_longer(run: Rehearsal, wake: [Fix], end: Int) {
   require run.is_wake(wake, end), run.is_within_limit_until(wake[0].time)
   require every i in 1..wake.size {
-    audit.is_within_limit_between(run.voyage.sea, run.voyage.max_wind, wake[i - 1], wake[i])
+    audit.is_within_limit_between(run.sea, run.max_wind, wake[i - 1], wake[i])
   }
 
   claim run.is_within_limit_until(end)
 
   prove every time in wake[0].time..end { run.is_within_limit_at(time) } by {
     spec i = time - wake[0].time + 1
-    prove audit.is_within_limit_between(run.voyage.sea, run.voyage.max_wind, wake[i - 1], wake[i])
+    prove audit.is_within_limit_between(run.sea, run.max_wind, wake[i - 1], wake[i])
   }
 }
 
@@ -59,6 +57,6 @@ proof fn stays_on_the_water(run: Rehearsal, time: Int) {
   claim run.is_on_the_water_at(time + 1)
 
   if run.fix_at(time) is some(from) and run.fix_at(time + 1) is some(to) {
-    chart.stays_on_its_side(run.voyage.sea.chart, Line { from: from.point, to: to.point })
+    chart.stays_on_its_side(run.sea.chart, Line { from: from.point, to: to.point })
   }
 }
