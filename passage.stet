@@ -11,11 +11,12 @@ import ./src/caution { Caution }
 import ./src/guide { Guide, survey_ways }
 import ./src/motoring
 import ./src/rehearsal
+import ./src/request { Request, RequestFault }
 import ./src/route { Order, Route }
 import ./src/sailing { Tack }
 import ./src/sea { Fix, Sea }
 import ./src/search { Allowance }
-import ./src/voyage { Request, RequestFault, Voyage }
+import ./src/voyage { Voyage }
 import ./src/yacht { Boat }
 
 pub type Outcome =
@@ -260,10 +261,10 @@ fn ease(voyage: Voyage, departure: Departure, keep_going: fn(Progress) -> Bool) 
 // `passage` is the index that its progress gives. Only a boat that's under way has a tack.
 data Departure { passage: Int, time: Int, tack: Tack? }
 
-fn Departure.start(self, voyage: Voyage) -> Fix { Fix { time: @time, point: voyage.start.point } }
+fn Departure.start(self, voyage: Voyage) -> Fix { Fix { time: @time, point: voyage.start } }
 
 fn Departure.progress(self, voyage: Voyage) -> Progress {
-  miles_to_go = voyage.start.point.miles_to(voyage.destination.point)
+  miles_to_go = voyage.start.miles_to(voyage.destination)
   Progress { passage: @passage, time: @time, miles_to_go }
 }
 
@@ -379,7 +380,7 @@ fn find_route(
     if not rehearse(voyage, found, progress, keep_going) { continue }
 
     // The outcome is read from the finished route, and not taken on the search's word.
-    if audit.has_arrived(voyage.sea, found.end.position, voyage.destination.point) {
+    if audit.has_arrived(voyage.sea, found.end.position, voyage.destination) {
       return :arrives(found)
     }
 

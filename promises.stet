@@ -6,7 +6,7 @@ part of passage
 spec fn is_truthful(outcome: Outcome, voyage: Voyage, departure: Int) -> Bool {
   opaque
 
-  start = Fix { time: departure, point: voyage.start.point }
+  start = Fix { time: departure, point: voyage.start }
   if not voyage.sea.covers(start) { return outcome is :not_forecast }
   if voyage.peak_wind(start, start) > voyage.max_wind { return outcome is :too_windy_to_start }
   is_truthful_under_way(outcome, voyage, departure)
@@ -16,13 +16,13 @@ spec fn is_truthful(outcome: Outcome, voyage: Voyage, departure: Int) -> Bool {
 spec fn is_truthful_under_way(outcome: Outcome, voyage: Voyage, departure: Int) -> Bool {
   opaque
 
-  start = Fix { time: departure, point: voyage.start.point }
+  start = Fix { time: departure, point: voyage.start }
   match outcome {
     :arrives(found) => is_fit_to_sail(found, voyage, start)
-      and audit.has_arrived(voyage.sea, found.end.position, voyage.destination.point)
+      and audit.has_arrived(voyage.sea, found.end.position, voyage.destination)
     :outlasts_forecast(found) => is_fit_to_sail(found, voyage, start)
       and found.end.time == voyage.sea.forecast_end()
-      and not audit.has_arrived(voyage.sea, found.end.position, voyage.destination.point)
+      and not audit.has_arrived(voyage.sea, found.end.position, voyage.destination)
     :no_safe_route | :no_way_by_water => true
     :too_windy_to_start | :not_forecast => false
   }
@@ -34,7 +34,7 @@ proof fn is_truthful_when_eased(outcome: Outcome, strict: Voyage, eased: Voyage,
   claim is_truthful(outcome, eased, departure)
 
   if outcome is :arrives(found) | :outlasts_forecast(found) {
-    spec start = Fix { time: departure, point: eased.start.point }
+    spec start = Fix { time: departure, point: eased.start }
     route.is_audited_when_eased(
       found, eased.sea, eased.max_wind, strict.offing_rule, eased.offing_rule, start,
     )

@@ -130,7 +130,7 @@ fn Surveyor.in_doubt(self, cells: [Int]) -> List<Int> {
 }
 
 fn Guide.length(self) -> F64 {
-  start = @survey.voyage.start.point
+  start = @survey.voyage.start
   nearby = @survey.cells_at(start).filter_map(cell => @mark_in[cell]).first()
   @miles_by(@mark_from(start) else nearby else panic("a way leads from the start"), start)
 }
@@ -207,7 +207,7 @@ fn Guide.best_first(self, marks: [Int], place: Point) -> List<Int> {
 }
 
 fn Guide.is_in_sight(self, mark: Int, place: Point) -> Bool {
-  @survey.voyage.is_in_sight(place, @marks[mark].point)
+  @survey.voyage.fairway.is_in_sight(place, @marks[mark].point)
 }
 
 // A cell that may be some miles from the destination, by way of another.
@@ -218,7 +218,7 @@ fn is_nearer(a: Lead, b: Lead) -> Bool { a.miles < b.miles }
 // Takes up the marks, and returns a lead to each open cell that has a berth. New ones spread out
 // from those through the open cells, nearest first.
 fn Guide.start_afresh(edit self) -> Heap<Lead> {
-  @marks = [Mark { point: @survey.voyage.destination.point, miles: 0.0, next: none }]
+  @marks = [Mark { point: @survey.voyage.destination, miles: 0.0, next: none }]
   @mark_in = List.filled(@survey.cells.size, none)
   var leads = Heap<Lead>()
   for cell, found in @survey.cells {
@@ -272,7 +272,7 @@ fn Guide.next_mark(self, cell: Cell) -> Int {
 // Returns how many miles a short cut has to save at a place, on a passage of some length.
 fn Guide.worth_saving(self, place: Point, length: F64) -> F64 {
   voyage = @survey.voyage
-  (made, left) = (place.miles_to(voyage.start.point), place.miles_to(voyage.destination.point))
+  (made, left) = (place.miles_to(voyage.start), place.miles_to(voyage.destination))
   share_worth_saving * (min(made, left) + near_miles)
     + share_of_detour * max(0.0, made + left - length)
 }

@@ -4,8 +4,8 @@ import ./field { Grid }
 import ./geo { Line, Vector }
 import ./invented { between, island, outline, place, point, sloop, steady, wind_from }
 import ./pilotage { Pilotage }
+import ./request { Request }
 import ./sea { Sea }
-import ./voyage { Request }
 
 fn breeze() -> Grid { steady(wind_from(0.0, 12.0), 1) }
 

@@ -5,8 +5,8 @@ import ./chart { Coast }
 import ./engine { Engine }
 import ./field { Flow, Grid }
 import ./geo { Point, Position, Vector }
+import ./request { Request }
 import ./sea { Sea }
-import ./voyage { Request }
 import ./yacht { Boat }
 
 // Any time would do. This one is 08:00 UTC on 15 January 2027.

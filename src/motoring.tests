@@ -1,7 +1,8 @@
 import ./invented { between, diesel, forecast, hour_zero, open_sea, place, sloop, wind_from }
+import ./request { Request }
 import ./route { Order }
 import ./sailing { Helm, Tack }
-import ./voyage { Request, Voyage }
+import ./voyage { Voyage }
 import ./yacht { Turn }
 
 // The wind is 4 knots, but for a gust of 7 at hour 2.
@@ -16,7 +17,7 @@ fn followed(orders: [(Helm, Int)]) -> Route {
   voyage = Voyage.new(sea, sloop(), request)
   route.follow(
     voyage,
-    Fix { time: hour_zero, point: voyage.start.point },
+    Fix { time: hour_zero, point: voyage.start },
     none,
     orders.map(((helm, seconds)) => Order { helm, until: hour_zero + seconds }),
     () => {},

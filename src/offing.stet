@@ -24,9 +24,9 @@ type Offing = Int where 0 <= it <= geo.degree / 3
 
 type UpToACable = Int where 0 <= it <= cable
 
-// `under_way` is what's kept in the start's harbor, however the offing is eased there. It's 0 for a
-// boat that may be at its berth.
-pub type Rule { asked: Offing, start: End, destination: End, under_way: UpToACable = 0 }
+// `least_in_harbor` is what's kept in the start's harbor, however the offing is eased there. It's 0
+// for a boat that may be at its berth.
+pub type Rule { asked: Offing, start: End, destination: End, least_in_harbor: UpToACable = 0 }
 
 // `eased` is half of the end's own distance from land, if that's less than was asked for. For a
 // boat that's holding off, it's all of that distance. `pilotage` is 0 if the end has none.
@@ -63,7 +63,7 @@ pub fn Rule.keeping_a_cable(self, chart: Chart) -> Rule {
   Rule {
     ..self,
     start: End { ..@start, eased: max(@start.eased, room) },
-    under_way: max(@under_way, room),
+    least_in_harbor: max(@least_in_harbor, room),
   }
 }
 
@@ -75,12 +75,12 @@ pub fn Rule.without_start_pilotage(self) -> Rule {
 
 pub spec fn Rule.is_as_strict_as(self, other: Rule) -> Bool {
   @start.eased >= other.start.eased
-    and @under_way >= other.under_way
+    and @least_in_harbor >= other.least_in_harbor
     and (@start.pilotage == 0 or @start.pilotage == other.start.pilotage)
     and self == Rule {
       ..other,
       start: End { ..other.start, eased: @start.eased, pilotage: @start.pilotage },
-      under_way: @under_way,
+      least_in_harbor: @least_in_harbor,
     }
 }
 
@@ -115,7 +115,7 @@ spec fn Rule.usual_offing_at(self, place: Place) -> Int {
   if @start.is_near(place, 2 * @asked) { offing = min(offing, @start.eased) }
   if @destination.is_near(place, 2 * @asked) { offing = min(offing, @destination.eased) }
   if not @destination.is_near(place, harbor) {
-    offing = max(offing, if @start.is_near(place, harbor) { @under_way } else { cable })
+    offing = max(offing, if @start.is_near(place, harbor) { @least_in_harbor } else { cable })
   }
 
   max(0, offing - slack)
@@ -226,7 +226,7 @@ fn Rule.most_needed(self, piece: Piece) -> Distance {
   least = if @destination.surrounds(piece, harbor) {
     slack
   } else if @start.surrounds(piece, harbor) {
-    max(slack, @under_way)
+    max(slack, @least_in_harbor)
   } else {
     cable
   }

@@ -3,9 +3,10 @@ import ./chart { Coast }
 import ./field { Grid }
 import ./geo { Vector }
 import ./invented { between, hour_zero, island, outline, point, sloop, steady, wind_from }
+import ./request { Request }
 import ./sailing { Step }
 import ./sea { Sea }
-import ./voyage { Request, Voyage }
+import ./voyage { Voyage }
 
 fn through(points: [Point]) -> List<Fix> { points.map(at => Fix { time: hour_zero, point: at }) }
 

@@ -38,7 +38,7 @@ fn Rehearsal.new(voyage: Voyage, route: Route, lag: F64) -> Rehearsal {
     sea: voyage.sea,
     yacht: voyage.yacht,
     max_wind: voyage.max_wind,
-    origin: voyage.start.point,
+    origin: voyage.start,
     route,
     lag,
   }

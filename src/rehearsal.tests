@@ -1,7 +1,7 @@
 import ./invented { between, hour_zero, hours, northerly, outline, place, sloop, steady, wind_from }
+import ./request { Request }
 import ./route { Order }
 import ./sea { Sea }
-import ./voyage { Request }
 
 fn eastward() -> Request { between(place(0.0, 0.0), place(30.0, 0.0)) }
 
@@ -15,7 +15,7 @@ fn dogleg() -> Route {
   voyage = Voyage.new(sea, sloop(), eastward())
   route.follow(
     voyage,
-    Fix { time: hour_zero, point: voyage.start.point },
+    Fix { time: hour_zero, point: voyage.start },
     none,
     [Order { helm: :steer(90), until: hours(1.0) }, Order { helm: :steer(315), until: hours(1.5) }],
     () => {},

@@ -9,7 +9,7 @@ import ./sailing { Helm, Step, Tack }
 import ./sea { Fix, Sea }
 import ./voyage { Voyage }
 import ./wind { Strength }
-import ./yacht { Turn, step_seconds }
+import ./yacht { Turn }
 
 // `time` is in seconds since 1970.
 pub data Waypoint { time: Int, position: Position }
@@ -132,7 +132,7 @@ pub fn follow<E>(
   orders: [Order],
   watch: fn() fails E,
 ) -> Route fails E {
-  require start.point == voyage.start.point
+  require start.point == voyage.start
 
   claim if succeeds {
     result.is_audited(voyage.sea, voyage.max_wind, voyage.offing_rule, start)
@@ -232,7 +232,7 @@ fn describe(voyage: Voyage, steps: [Step], track: [Fix]) -> Route {
     start: waypoint(track[0]),
     end: waypoint(end),
     miles: math.sum_of(legs, leg => leg.miles),
-    miles_to_go: end.point.miles_to(voyage.destination.point),
+    miles_to_go: end.point.miles_to(voyage.destination),
     tacks: legs.count(leg => leg.turn == :tack),
     gybes: legs.count(leg => leg.turn == :gybe),
     roughest: roughest(steps, peaks),

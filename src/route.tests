@@ -1,12 +1,12 @@
 import ./invented {
   between, diesel, forecast, hour_zero, hours, northerly, open_sea, place, sloop, steady, wind_from,
 }
-import ./voyage { Request }
+import ./request { Request }
 
 fn sailed(sea: Sea, orders: [(Helm, F64)]) -> Route {
   request = Request { ..between(place(0.0, 0.0), place(30.0, 0.0)), engine: diesel(2.0) }
   voyage = Voyage.new(sea, sloop(), request)
-  start = Fix { time: hour_zero, point: voyage.start.point }
+  start = Fix { time: hour_zero, point: voyage.start }
   follow(
     voyage,
     start,

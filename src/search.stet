@@ -152,7 +152,7 @@ fn grow<E>(
   allowance: Allowance,
   watch: fn(Int, F64) fails E,
 ) -> Ending? fails E {
-  goal = voyage.destination.point
+  goal = voyage.destination
   var state = Search {
     voyage,
     guide,
@@ -218,7 +218,8 @@ fn Search.sail_an_hour(edit self, fleet: [Node]) -> List<Node> {
 // boat can't change course so soon.
 fn Search.short_boards(edit self, node: Node) -> List<Node> {
   (start, tack) = (node.fix, node.tack else return [])
-  if not is_approaching(@voyage, start) and not @voyage.is_near_land(start.point, inshore_miles) {
+  if not is_approaching(@voyage, start)
+      and not @voyage.fairway.is_near_land(start.point, inshore_miles) {
     return []
   }
 
@@ -256,7 +257,7 @@ fn Search.enter_narrows(edit self, node: Node) -> Bool {
   Fix { time, point, .. } = node.fix
   for narrows in Narrows.all {
     is_first = @explored.enter_narrows(narrows, time, point, @gauge(node), node.tack)
-    if is_first and @voyage.is_hemmed_in(point, narrows.miles) { return true }
+    if is_first and @voyage.fairway.is_hemmed_in(point, narrows.miles) { return true }
   }
 
   false
@@ -280,7 +281,7 @@ fn engine_miles(voyage: Voyage, seconds: Int) -> F64 {
 }
 
 fn Search.prune(self, entrants: [Entrant], detail: Detail) -> Set<Int> {
-  front.prune(entrants, @voyage.start.point, @goal, detail)
+  front.prune(entrants, @voyage.start, @goal, detail)
 }
 
 // Sends each boat off under every helm. Nearly all of those runs would be pruned, so in open water
@@ -399,7 +400,7 @@ fn Search.hold(edit self, first: Node, clearing: Window?) {
       continue
     }
 
-    node.is_inshore = not is_clear and @voyage.is_near_land(node.fix.point, inshore_miles)
+    node.is_inshore = not is_clear and @voyage.fairway.is_near_land(node.fix.point, inshore_miles)
     must_stop = node.fix.time == @hour_end or is_approaching(@voyage, node.fix)
     if must_stop or node.is_inshore { @wait(node) }
     if must_stop { return }
@@ -563,7 +564,7 @@ fn choices(voyage: Voyage, node: Node, weather: Weather, held: Int) -> List<Helm
 
   for heading in fan { helms.push_unique(:steer(heading)) }
   if (node.is_inshore or node.parent is none)
-      and voyage.is_hemmed_in(node.fix.point, inshore_miles) {
+      and voyage.fairway.is_hemmed_in(node.fix.point, inshore_miles) {
     for angle in pinches.map(pinch => beat - pinch) {
       helms.push_unique(:steer(heading_of(eye - angle)))
       helms.push_unique(:steer(heading_of(eye + angle)))

@@ -4,8 +4,9 @@
 // that aren't. Any other can be halved, so the cells are only small where that matters.
 
 import ./audit { arrival_miles }
+import ./fairway { Zone }
 import ./geo { Bounds, Line, Point, Vector }
-import ./voyage { Voyage, Zone }
+import ./voyage { Voyage }
 
 // A cell gets the benefit of the doubt once it reaches no further from its middle than this share
 // of its offing, or than `finest_miles`.
@@ -62,7 +63,7 @@ pub fn Survey.cells_at(self, place: Point) -> List<Int> {
 
 // A boat can arrive from outside a gap that it can't go through, if it sees the destination by it.
 fn berths(voyage: Voyage) -> List<Point> {
-  (chart, goal) = (voyage.sea.chart, voyage.destination.point)
+  (chart, goal) = (voyage.sea.chart, voyage.destination)
   var points: List<Point> = [goal]
   for bearing in 0..360 {
     for fifths in 1..=5 {
@@ -120,10 +121,10 @@ pub fn Survey.halve(edit self, index: Int) {
 // further.
 fn water_in(voyage: Voyage, area: Bounds) -> Water {
   (chart, middle) = (voyage.sea.chart, area.middle())
-  narrowing = widest_narrowing(area, voyage.offing / 2.0)
+  narrowing = widest_narrowing(area, voyage.fairway.offing / 2.0)
   reach = area.reach(narrowing)
-  least = voyage.offing_where(zone => miles_from(zone, area).0 - slack)
-  most = voyage.offing_where(zone => miles_from(zone, area).1)
+  least = voyage.fairway.offing_where(zone => miles_from(zone, area).0 - slack)
+  most = voyage.fairway.offing_where(zone => miles_from(zone, area).1)
 
   spot = Line { from: middle, to: middle }
   if reach + slack < least and not chart.is_clear(spot, least - reach - slack, narrowing) {

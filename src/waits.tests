@@ -7,7 +7,7 @@ import ./sea { Sea }
 // Each helm is held until an hour. The destination is 14 miles to the east.
 fn trimmed(sea: Sea, helms: [(Helm, F64)]) -> List<(Helm, Int)> {
   voyage = Voyage.new(sea, sloop(), between(place(0.0, 0.0), place(14.0, 0.0)))
-  start = Fix { time: hour_zero, point: voyage.start.point }
+  start = Fix { time: hour_zero, point: voyage.start }
   orders = helms.map(((helm, hour)) => Order { helm, until: hours(hour) })
   without_idle(voyage, start, none, orders, () => {})
     .map(order => (order.helm, order.until - hour_zero))

@@ -32,7 +32,7 @@ pub fn doubts_on_likeliest_ways(sea: Survey) -> List<Int>? {
 fn counts_from_start(sea: Survey) -> List<Int?> {
   var counts: List<Int?> = List.filled(sea.cells.size, none)
   var waiting = Deque<(Int, Int)>()
-  for index in sea.cells_at(sea.voyage.start.point) { waiting.push_back((index, 0)) }
+  for index in sea.cells_at(sea.voyage.start) { waiting.push_back((index, 0)) }
 
   // Each entry has the count before its own cell, and the lowest are in front.
   while waiting.pop_front() is some((index, before)) {

@@ -3,8 +3,9 @@ import ./field { Grid }
 import ./guide
 import ./invented { between, island, outline, place, sloop, steady, wind_from }
 import ./pilotage { Pilotage }
+import ./request { Request }
 import ./sea { Sea }
-import ./voyage { Request, Voyage }
+import ./voyage { Voyage }
 
 fn breeze() -> Grid { steady(wind_from(0.0, 12.0), 1) }
 

@@ -5,9 +5,9 @@ import ../passage { Outcome }
 import ../src/chart { Coast }
 import ../src/geo { Position, Vector }
 import ../src/invented { between, diesel, outline, place, steady, wind_from }
+import ../src/request { Request }
 import ../src/route { Route }
 import ../src/sea { Sea }
-import ../src/voyage { Request }
 import ./calls { planned, replanned }
 
 fn part_of(outcome: Outcome) -> Route {

@@ -2,10 +2,10 @@
 
 import ../passage { Outcome, Progress, plan, replan }
 import ../src/invented { hour_zero, sloop }
+import ../src/request { Request }
 import ../src/route { Route }
 import ../src/sailing { Tack }
 import ../src/sea { Sea }
-import ../src/voyage { Request }
 
 pub fn planned(sea: Sea, request: Request, departure: Int = hour_zero) -> Outcome {
   plan(sea, sloop(), request, [departure], _ => true).passages[0].outcome

@@ -1,8 +1,8 @@
 // The firmware is asked whether to keep going until the last of the work is done.
 
 import ../src/invented { between, hour_zero, island, northerly, place }
+import ../src/request { Request }
 import ../src/sea { Sea }
-import ../src/voyage { Request }
 import ./calls { Call }
 
 // The passage takes a little over an hour. Without a second hour, it outlasts the forecast.

@@ -7,8 +7,8 @@ import ../src/field { Grid }
 import ../src/invented {
   between, diesel, forecast, hour_zero, hours, island, open_sea, place, sloop, steady, wind_from,
 }
+import ../src/request { Request }
 import ../src/sea { Sea }
-import ../src/voyage { Request }
 import ./calls { Call, planned, route_of }
 
 fn east_by(miles: F64, given: Engine?) -> Request {

@@ -8,9 +8,9 @@ import ../src/engine { Engine }
 import ../src/field { Flow, Grid }
 import ../src/geo { Position }
 import ../src/invented { hour_zero }
+import ../src/request { Request }
 import ../src/sailing { Tack }
 import ../src/sea { Sea }
-import ../src/voyage { Request }
 import ../src/yacht { Boat }
 
 fn one_of<T: Copy>(edit rng: Rng, choices: [T]) -> T { choices[rng.below(choices.size)] }

@@ -9,8 +9,8 @@ import ../src/geo { Line, Point, Position, Vector }
 import ../src/invented {
   between, forecast, hour_zero, outline, place, point, sloop, steady, wind_from,
 }
+import ../src/request { Request }
 import ../src/sea { Sea }
-import ../src/voyage { Request }
 import ./calls { planned }
 
 fn brief(middle: Position, miles: F64) -> Grid {

@@ -7,8 +7,8 @@ import ../src/invented {
   between, hour_zero, hours, northerly, northerly_until, outline, place, sloop, steady, wind_from,
 }
 import ../src/pilotage { Pilotage }
+import ../src/request { Request }
 import ../src/sea { Sea }
-import ../src/voyage { Request }
 import ./calls { Call, arrival, planned, replanned }
 
 fn at_one_end(miles: F64, is_start: Bool) -> Pilotage {

@@ -30,9 +30,7 @@ fn hold(voyage: Voyage, from: Dinghy, helm: Helm, grain: Grain) -> Dinghy? {
   boat
 }
 
-fn miles_left(voyage: Voyage, boat: Dinghy) -> F64 {
-  boat.fix.point.miles_to(voyage.destination.point)
-}
+fn miles_left(voyage: Voyage, boat: Dinghy) -> F64 { boat.fix.point.miles_to(voyage.destination) }
 
 // Returns how near to the destination a boat can be when the forecast ends. A boat is given up once
 // it's more than `patience` miles behind the leader.
@@ -40,7 +38,7 @@ fn plain_search(voyage: Voyage, grain: Grain, patience: F64 = F64.infinity()) ->
   square_side = grain.square_miles * geo.degree / 60
   helms = List.filled_by(25, i => if i < 24 { Helm.steer(i * 15) } else { Helm.heave_to })
   var fleet: List<Dinghy> = [
-    Dinghy { fix: Fix { time: hour_zero, point: voyage.start.point }, tack: none },
+    Dinghy { fix: Fix { time: hour_zero, point: voyage.start }, tack: none },
   ]
   for _ in 0..(voyage.sea.forecast_end() - hour_zero) / (3600 * grain.hours) {
     var squares = Map<(Int, Int), Dinghy>()

@@ -6,9 +6,10 @@ import ../src/invented {
   between, diesel, forecast, hour_zero, hours, island, northerly, open_sea, outline, place, point,
   sloop, wind_from,
 }
+import ../src/request { Request }
 import ../src/route { Order, Route }
 import ../src/sea { Fix, Sea }
-import ../src/voyage { Request, Voyage }
+import ../src/voyage { Voyage }
 import ./calls { arrival, planned }
 
 fn fastest(sea: Sea, request: Request) -> Route { arrival(planned(sea, request)) }
@@ -35,7 +36,7 @@ test "a boat sails away from the destination to meet tomorrow's wind" {
   voyage = Voyage.new(sea, sloop(), request)
   by_hand = route.follow(
     voyage,
-    Fix { time: hour_zero, point: voyage.start.point },
+    Fix { time: hour_zero, point: voyage.start },
     none,
     [
       Order { helm: :steer(0), until: hours(9.0) },

@@ -9,10 +9,10 @@ import ../src/invented {
   between, hour_zero, hours, northerly_until, outline, place, point, steady, wind_from,
 }
 import ../src/pilotage { Pilotage }
+import ../src/request { Request }
 import ../src/route { Route }
 import ../src/sailing { Tack }
 import ../src/sea { Sea }
-import ../src/voyage { Request }
 import ./calls { arrival, planned, replanned, route_of }
 
 // Measures on the globe, at 200 places on each run.

@@ -10,9 +10,10 @@ import ../src/invented {
   between, diesel, forecast, hour_zero, hours, island, place, sloop, steady, wind_from,
 }
 import ../src/rehearsal
+import ../src/request { Request }
 import ../src/route { Route }
 import ../src/sea { Fix, Sea }
-import ../src/voyage { Request, Voyage }
+import ../src/voyage { Voyage }
 import ../src/yacht { Boat }
 import ./calls { arrival, planned }
 

@@ -6,10 +6,11 @@ import ../src/geo { Vector }
 import ../src/guide
 import ../src/invented { between, forecast, hour_zero, hours, open_sea, place, sloop, wind_from }
 import ../src/rehearsal
+import ../src/request { Request }
 import ../src/route
 import ../src/sea { Fix, Sea }
 import ../src/search
-import ../src/voyage { Request, Voyage }
+import ../src/voyage { Voyage }
 import ./calls { Call, arrival, planned }
 
 // A narrow sea, where the wind flicks to and fro every 15 seconds. The first search's errors are
@@ -32,7 +33,7 @@ fn watched(sea: Sea, request: Request) -> (Outcome, List<Int>) {
 test "the second search saves a passage whose first route fails its rehearsal" {
   sea = flicking_wind()
   voyage = Voyage.new(sea, sloop(), eastward())
-  start = Fix { time: hour_zero, point: voyage.start.point }
+  start = Fix { time: hour_zero, point: voyage.start }
   ways = guide.survey_ways(voyage, () => {}) else panic("there's a way")
   orders = search.search(voyage, ways, start, none, (_, _) => {}) else panic("it should arrive")
   first = route.follow(voyage, start, none, orders, () => {})
