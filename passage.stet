@@ -8,7 +8,7 @@ part promises
 import ./src/advice { Advice, Showing }
 import ./src/audit
 import ./src/caution { Caution }
-import ./src/guide { Guide, survey_ways }
+import ./src/guide { Guide }
 import ./src/motoring
 import ./src/rehearsal
 import ./src/request { Request, RequestFault }
@@ -16,6 +16,7 @@ import ./src/route { Order, Route }
 import ./src/sailing { Tack }
 import ./src/sea { Fix, Sea }
 import ./src/search { Allowance }
+import ./src/surveyor
 import ./src/voyage { Voyage }
 import ./src/yacht { Boat }
 
@@ -285,7 +286,7 @@ fn depart(
 
   if refusal(voyage, departure.start(voyage)) is some(outcome) { return outcome }
   if ways is :unknown {
-    found = survey(voyage, departure.progress(voyage), keep_going)
+    found = find_guide(voyage, departure.progress(voyage), keep_going)
     ways = if found is some(guide) { :open(guide) } else { :shut }
   }
 
@@ -392,11 +393,11 @@ fn find_route(
 }
 
 // With the rule about cancels on these four, their callers' proofs are many times quicker.
-fn survey(voyage: Voyage, progress: Progress, keep_going: fn(Progress) -> Bool) -> Guide? {
+fn find_guide(voyage: Voyage, progress: Progress, keep_going: fn(Progress) -> Bool) -> Guide? {
   claim before ask(_, _) { not ask returned false }
   claim (fails :canceled) == (ask returned false)
 
-  survey_ways(voyage, () => report(keep_going, progress))
+  surveyor.make_guide(voyage, () => report(keep_going, progress))
 }
 
 fn find_orders(

@@ -16,7 +16,7 @@
 
 import math { tau }
 import ./geo { Bounds, Point, Vector }
-import ./guide { Mark }
+import ./guide { Ahead }
 import ./ladder { Ladder, Rung }
 
 // How many sectors go around each end, and how many patches the fleet's area is cut into each way.
@@ -45,12 +45,16 @@ const lag_miles = 3.0
 const lag_share = 0.1
 
 // The handicap is in miles, and is taken off the boat's score in every contest. The fuel is in
-// the miles that it would take the boat in a calm. It has a `mark` to round if land is in its way.
-pub data Entrant { point: Point, handicap: F64, fuel: F64 = 0.0, mark: Mark? = none }
+// the miles that it would take the boat in a calm.
+pub data Entrant { point: Point, handicap: F64, fuel: F64 = 0.0, ahead: Ahead = :destination }
 
+// A boat with no known way is behind every boat that has one.
 pub fn Entrant.miles_by_water(self, destination: Point, narrowing: F64) -> F64 {
-  mark = @mark else return destination.offset_to(@point, narrowing).length()
-  mark.point.offset_to(@point, narrowing).length() + mark.miles
+  match @ahead {
+    :destination => destination.offset_to(@point, narrowing).length()
+    :mark(mark) => mark.point.offset_to(@point, narrowing).length() + mark.miles
+    :unknown => F64.infinity()
+  }
 }
 
 // A set of contests, each of which remembers its best score so far.
@@ -138,12 +142,14 @@ inline fn Arena.score(self, entrant: Entrant, enter: fn(Int, F64)) {
   enter(sector(made, sectors), made.length() - handicap)
 
   left = entrant.miles_by_water(@destination, @narrowing)
-  if entrant.mark is some(mark) {
-    if left <= @furthest_by_water {
+  match entrant.ahead {
+    :destination =>
+      enter(sectors + sector(@destination.offset_to(point, @narrowing), sectors), -left - handicap)
+    _ if not left <= @furthest_by_water => {}
+    :mark(mark) =>
       enter(2 * sectors + lane(mark.point.offset_to(point, @narrowing), sectors), -left - handicap)
-    }
-  } else {
-    enter(sectors + sector(@destination.offset_to(point, @narrowing), sectors), -left - handicap)
+    // It only comes to this if no boat has a known way. They tie, so the first is kept.
+    :unknown => enter(2 * sectors, -left)
   }
 
   row = (point.y - @bounds.south) / @patch_height

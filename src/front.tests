@@ -1,3 +1,4 @@
+import ./guide { Mark }
 import ./invented { point }
 
 fn kept(entrants: [Entrant], detail: Detail = :coarse) -> Set<Int> {
@@ -43,8 +44,14 @@ test "a boat that loses every contest is kept if it has more fuel" {
 
 test "a boat that has come further round the land is kept, though it wins no other contest" {
   mark = Mark { point: point(50.0, 50.0), miles: 80.0, next: 0 }
-  fleet = square().map(boat => Entrant { ..boat, mark: Mark { ..mark, miles: 200.0 } })
-  ahead = Entrant { point: point(3.3, 3.3), handicap: 0.0, mark }
-  expect kept(fleet + [ahead]).has(fleet.size)
-  expect not kept(square() + [Entrant { ..ahead, mark: none }]).has(fleet.size)
+  fleet = square().map(boat => Entrant { ..boat, ahead: :mark(Mark { ..mark, miles: 200.0 }) })
+  leader = Entrant { point: point(3.3, 3.3), handicap: 0.0, ahead: :mark(mark) }
+  expect kept(fleet + [leader]).has(fleet.size)
+  expect not kept(square() + [Entrant { ..leader, ahead: :destination }]).has(fleet.size)
+}
+
+test "a boat with no known way only wins by water if no boat has one" {
+  first = Entrant { point: point(3.3, 3.3), handicap: 0.0, ahead: :unknown }
+  expect not kept([first] + square()).has(0)
+  expect kept([first] + square().map(boat => Entrant { ..boat, ahead: :unknown })).has(0)
 }

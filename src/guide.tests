@@ -1,11 +1,13 @@
 import random
 import ./chart { Coast }
 import ./field { Grid }
+import ./front { Entrant }
 import ./geo { Line, Vector }
 import ./invented { between, island, outline, place, point, sloop, steady, wind_from }
 import ./pilotage { Pilotage }
 import ./request { Request }
 import ./sea { Sea }
+import ./surveyor { make_guide }
 
 fn breeze() -> Grid { steady(wind_from(0.0, 12.0), 1) }
 
@@ -16,7 +18,7 @@ fn across() -> Request {
 // Returns the miles by water from a place.
 fn measured(sea: Sea, request: Request, east: F64 = -10.0, north: F64 = 0.0) -> F64 {
   voyage = Voyage.new(sea, sloop(), request)
-  guide = survey_ways(voyage, () => {}) else panic("there's a way")
+  guide = make_guide(voyage, () => {}) else panic("there's a way")
   guide.miles_from(point(east, north))
 }
 
@@ -69,7 +71,7 @@ test "a place isn't taken for one just across a breakwater, or at the head of a 
     outline([(-6.0, -0.15), (0.0, -0.15)]),
   ]
   voyage = Voyage.new(Sea.new(breeze(), none, coasts), sloop(), Request { ..across(), offing: 0.1 })
-  guide = survey_ways(voyage, () => {}) else panic("there's a way")
+  guide = make_guide(voyage, () => {}) else panic("there's a way")
   expect 37.0 < guide.miles_from(point(-0.11, 5.0)) < 39.0
   expect guide.miles_from(point(-0.11, 0.0)) > 49.0
 }
@@ -78,11 +80,6 @@ test "the way is the same across the join of a forecast that goes round the glob
   west = each(0.0, -0.1, -180.0)
   sea = Sea.new(Grid { ..breeze(), west, east: west + 240.0 }, none, [wall(-70.0, 17.0)])
   expect is_about(measured(sea, across()), round_a_tip(17.0))
-}
-
-test "there's no guide where there's no way" {
-  sea = Sea.new(breeze(), none, [wall(-70.0, 70.0)])
-  expect survey_ways(Voyage.new(sea, sloop(), across()), () => {}) is none
 }
 
 // Tries every line between some places, of which the first is the destination. Returns the miles
@@ -132,7 +129,7 @@ test "among drawn breakwaters, the way from each place is about as short as a pl
   coasts = walls.map(line => Coast { points: [line.from.position(), line.to.position()] })
   request = Request { ..across(), from: places[1].position(), to: places[0].position() }
   voyage = Voyage.new(Sea.new(breeze(), none, coasts), sloop(), request)
-  guide = survey_ways(voyage, () => {}) else panic("there's a way round them all")
+  guide = make_guide(voyage, () => {}) else panic("there's a way round them all")
   for i, shortest in plain_ways(walls, places)[..32] {
     if shortest.is_finite() { expect guide.miles_from(places[i]).is_near(shortest, 1.5) }
   }
@@ -143,9 +140,9 @@ test "a boat has rounded a mark once it has gone round it, and not by crossing i
   coasts = [outline([(0.0, 20.0), (0.0, -5.0)]), outline([(0.0, -5.0), (70.0, -5.0)])]
   request = Request { ..across(), to: place(5.0, 0.0) }
   voyage = Voyage.new(Sea.new(breeze(), none, coasts), sloop(), request)
-  guide = survey_ways(voyage, () => {}) else panic("there's a way")
-  expect guide.mark_ahead(guide.way_from(point(3.0, 24.0)), point(4.0, 18.0)) is none
-  expect guide.mark_ahead(guide.way_from(point(-3.0, 19.0)), point(-2.0, 20.0)) is not none
+  guide = make_guide(voyage, () => {}) else panic("there's a way")
+  expect guide.ahead(guide.way_from(point(3.0, 24.0)), point(4.0, 18.0)) is :destination
+  expect guide.ahead(guide.way_from(point(-3.0, 19.0)), point(-2.0, 20.0)) is :mark(_)
 
   beyond = Guide {
     ..guide,
@@ -155,12 +152,18 @@ test "a boat has rounded a mark once it has gone round it, and not by crossing i
     ],
   }
 
-  expect beyond.mark_ahead(Way { mark: 1, from: point(-3.0, 19.0) }, point(3.0, 23.0)) is none
-  expect beyond.mark_ahead(Way { mark: 1, from: point(5.0, -10.0) }, point(10.0, -10.0)) is not none
+  expect beyond.ahead(Way { mark: 1, from: point(-3.0, 19.0) }, point(3.0, 23.0)) is :destination
+  expect beyond.ahead(Way { mark: 1, from: point(5.0, -10.0) }, point(10.0, -10.0)) is :mark(_)
 }
 
 test "a boat with no known way is never taken for the leader" {
   voyage = Voyage.new(Sea.new(breeze(), none, []), sloop(), across())
-  guide = survey_ways(voyage, () => {}) else panic("there's a way")
-  expect guide.mark_ahead(none, point(9.0, 0.0))?.miles == F64.infinity()
+  guide = make_guide(voyage, () => {}) else panic("there's a way")
+  lost = Entrant {
+    point: point(9.0, 0.0),
+    handicap: 0.0,
+    ahead: guide.ahead(none, point(9.0, 0.0)),
+  }
+
+  expect lost.ahead is :unknown and lost.miles_by_water(voyage.destination, 1.0) == F64.infinity()
 }

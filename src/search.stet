@@ -272,8 +272,8 @@ fn Search.gauge(self, node: Node) -> Int {
 fn Search.entrant(self, node: Node) -> Entrant {
   time_left = (@allowance.deadline else @voyage.sea.forecast_end()) - node.fix.time
   fuel = engine_miles(@voyage, min(node.fuel, time_left))
-  mark = @guide.mark_ahead(node.way, node.fix.point)
-  Entrant { point: node.fix.point, handicap: node.handicap + node.penalty.miles, fuel, mark }
+  ahead = @guide.ahead(node.way, node.fix.point)
+  Entrant { point: node.fix.point, handicap: node.handicap + node.penalty.miles, fuel, ahead }
 }
 
 fn engine_miles(voyage: Voyage, seconds: Int) -> F64 {

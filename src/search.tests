@@ -5,12 +5,13 @@ import ./invented {
 }
 import ./route { Route }
 import ./sea { Sea }
+import ./surveyor
 
 // Finds the way from the origin to a place due east of it.
 fn eastward(sea: Sea, miles: F64) -> Route {
   voyage = Voyage.new(sea, sloop(), between(place(0.0, 0.0), place(miles, 0.0)))
   start = Fix { time: hour_zero, point: voyage.start }
-  ways = guide.survey_ways(voyage, () => {}) else panic("there's a way")
+  ways = surveyor.make_guide(voyage, () => {}) else panic("there's a way")
   orders = search(voyage, ways, start, none, (_, _) => {}) else panic("it should arrive")
   found = route.follow(voyage, start, none, orders, () => {})
   expect audit.has_arrived(sea, found.end.position, voyage.destination)

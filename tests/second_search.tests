@@ -3,13 +3,13 @@
 import ../passage { Outcome, plan, replan }
 import ../src/field { Grid }
 import ../src/geo { Vector }
-import ../src/guide
 import ../src/invented { between, forecast, hour_zero, hours, open_sea, place, sloop, wind_from }
 import ../src/rehearsal
 import ../src/request { Request }
 import ../src/route
 import ../src/sea { Fix, Sea }
 import ../src/search
+import ../src/surveyor
 import ../src/voyage { Voyage }
 import ./calls { Call, arrival, planned }
 
@@ -34,7 +34,7 @@ test "the second search saves a passage whose first route fails its rehearsal" {
   sea = flicking_wind()
   voyage = Voyage.new(sea, sloop(), eastward())
   start = Fix { time: hour_zero, point: voyage.start }
-  ways = guide.survey_ways(voyage, () => {}) else panic("there's a way")
+  ways = surveyor.make_guide(voyage, () => {}) else panic("there's a way")
   orders = search.search(voyage, ways, start, none, (_, _) => {}) else panic("it should arrive")
   first = route.follow(voyage, start, none, orders, () => {})
   expect first.miles_to_go <= 0.1 and not rehearsal.passes(voyage, first, () => {})

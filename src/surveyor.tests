@@ -1,6 +1,5 @@
 import ./chart { Coast }
 import ./field { Grid }
-import ./guide
 import ./invented { between, island, outline, place, sloop, steady, wind_from }
 import ./pilotage { Pilotage }
 import ./request { Request }
@@ -10,12 +9,16 @@ import ./voyage { Voyage }
 fn breeze() -> Grid { steady(wind_from(0.0, 12.0), 1) }
 
 fn shuts(sea: Sea, request: Request) -> Bool {
-  guide.survey_ways(Voyage.new(sea, sloop(), request), () => {}) is none
+  make_guide(Voyage.new(sea, sloop(), request), () => {}) is none
 }
 
 fn across() -> Request { between(place(-10.0, 0.0), place(10.0, 0.0)) }
 
 fn wall(east: F64) -> Coast { outline([(east, -70.0), (east, 70.0)]) }
+
+test "there's no guide where there's no way" {
+  expect shuts(Sea.new(breeze(), none, [wall(0.0)]), Request { ..across(), offing: 1.0 })
+}
 
 test "a way round the land has to be inside both forecasts" {
   (spare, coasts) = (each(0.001, -0.01), [outline([(0.0, -70.0), (0.0, 20.0)])])
