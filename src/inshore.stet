@@ -7,6 +7,7 @@
 
 import ./geo { Point }
 import ./sailing { Tack }
+import ./throttle { Gauge }
 
 // A square opens again after this many seconds, in case its boat was stopped by a calm or a foul
 // tide. It isn't near a tide's 12 hours, or every try could meet the same stream.
@@ -20,14 +21,14 @@ pub table Narrows | miles: F64 | squares_per_mile: Int {
 
 // Boats are only compared if their fuel gauges read the same, or the first would always be the one
 // that's burned the most.
-data Square { per_mile: Int, row: Int, column: Int, gauge: Int, tack: Tack? = none }
+data Square { per_mile: Int, row: Int, column: Int, gauge: Gauge, tack: Tack? = none }
 
 pub type Explored { entered_at: Map<Square, Int> = Map() }
 
 pub fn Explored.new() -> Explored { Explored {} }
 
 // Records a boat's visit, and says whether it's the first there for a while.
-pub fn Explored.enter(edit self, time: Int, point: Point, gauge: Int = 0) -> Bool {
+pub fn Explored.enter(edit self, time: Int, point: Point, gauge: Gauge) -> Bool {
   @admit(time, square_of(point, 1, gauge))
 }
 
@@ -37,7 +38,7 @@ pub fn Explored.enter_narrows(
   narrows: Narrows,
   time: Int,
   point: Point,
-  gauge: Int,
+  gauge: Gauge,
   tack: Tack?,
 ) -> Bool {
   @admit(time, Square { ..square_of(point, narrows.squares_per_mile, gauge), tack })
@@ -49,7 +50,7 @@ fn Explored.admit(edit self, time: Int, square: Square) -> Bool {
   true
 }
 
-fn square_of(point: Point, per_mile: Int, gauge: Int) -> Square {
+fn square_of(point: Point, per_mile: Int, gauge: Gauge) -> Square {
   side = geo.degree / 60 / per_mile
   row = point.y.floor_div(side)
   width = (F64(side) / geo.narrowing_at(F64(row * side))).to_int_clamped(side, geo.full_circle)

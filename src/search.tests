@@ -1,5 +1,6 @@
 import ./audit { arrival_miles }
 import ./field { Grid }
+import ./geo { Vector }
 import ./invented {
   between, forecast, hour_zero, hours, island, open_sea, place, sloop, steady, wind_from,
 }
