@@ -149,15 +149,27 @@ fn Fairway.room_up_to(self, miles: F64, lean: F64) -> Room {
 // Returns the offing at a place that's some miles from the middle of each zone. Near an end, a boat
 // keeps only what's kept around that end. Within its pilotage, it need keep no more than a cable.
 pub fn Fairway.offing_where(self, miles_from: fn(Zone) -> F64) -> F64 {
-  var offing = @offing, least = cable
-  for end in [@start, @destination] {
-    miles = miles_from(end.near)
-    if miles <= end.near.miles { offing = min(offing, end.kept.nearby) }
-    if miles <= harbor_miles { least = end.kept.in_harbor }
-    if end.pilotage is some(zone) and miles_from(zone) <= zone.miles { offing = min(offing, cable) }
+  (from_start, from_destination) = (miles_from(@start.near), miles_from(@destination.near))
+  eased = min(
+    @start.eases(@offing, from_start, miles_from),
+    @destination.eases(@offing, from_destination, miles_from),
+  )
+
+  least = if from_destination <= harbor_miles {
+    @destination.kept.in_harbor
+  } else if from_start <= harbor_miles {
+    @start.kept.in_harbor
+  } else {
+    cable
   }
 
-  max(offing, least)
+  max(eased, least)
+}
+
+// Returns what an end leaves of the offing, at a place that's some miles from it.
+fn End.eases(self, offing: F64, miles: F64, miles_from: fn(Zone) -> F64) -> F64 {
+  usual = if miles <= @near.miles { min(offing, @kept.nearby) } else { offing }
+  if @pilotage is some(zone) and miles_from(zone) <= zone.miles { min(usual, cable) } else { usual }
 }
 
 // Says whether each place on a track keeps its own offing, and at least `least` miles from land.
@@ -166,16 +178,8 @@ pub fn Fairway.keeps_offing(self, track: Line, least: F64) -> Bool {
 
   // The offing only changes where the track crosses a circle around an end, so it's cut there.
   var cuts = List<F64>()
-  for end in [@start, @destination] {
-    point = @sea.seen_from(track.from, end.point)
-    for circle in [some(Zone { ..end.near, miles: harbor_miles }), some(end.near), end.pilotage] {
-      zone = circle else continue
-      if track.shares_within(zone.miles, point, zone.narrowing) is some((enters, leaves)) {
-        cuts.extend([enters, leaves])
-      }
-    }
-  }
-
+  @add_cuts(edit cuts, track, @start)
+  @add_cuts(edit cuts, track, @destination)
   if cuts.is_empty() { return false }
   cuts.extend([0.0, 1.0])
   cuts.sort_by(share => share)
@@ -189,6 +193,17 @@ pub fn Fairway.keeps_offing(self, track: Line, least: F64) -> Bool {
         and miles <= @start.kept.nearby
         and @miles_from(@start.near, track, middle) <= @start.near.miles
         and rooms.all(room => @keeps_room(Piece { line: part }, room)))
+  }
+}
+
+// Adds the shares of a track at which it enters and leaves each circle around an end.
+fn Fairway.add_cuts(self, edit cuts: List<F64>, track: Line, end: End) {
+  point = @sea.seen_from(track.from, end.point)
+  for circle in [some(Zone { ..end.near, miles: harbor_miles }), some(end.near), end.pilotage] {
+    zone = circle else continue
+    if track.shares_within(zone.miles, point, zone.narrowing) is some((enters, leaves)) {
+      cuts.extend([enters, leaves])
+    }
   }
 }
 

@@ -54,7 +54,12 @@ fn add_headings(
     helms.push_unique(:steer(heading_of(bearing)))
   }
 
-  for heading in fan { helms.push_unique(:steer(heading)) }
+  // The fan has no heading twice, so each is only looked for among those few.
+  chosen = helms.size
+  for heading in fan {
+    if not helms[..chosen].has(:steer(heading)) { helms.push(:steer(heading)) }
+  }
+
   if (node.is_inshore or node.parent is none)
       and voyage.fairway.is_hemmed_in(node.fix.point, inshore_miles) {
     for angle in pinches.map(pinch => beat - pinch) {

@@ -251,7 +251,7 @@ fn Search.hold(edit self, first: Node, clearing: Window?) {
 
 // Returns a boat's next step, which lasts until `end` at most and has yet to be checked. Returns
 // none if it can't go on under its helm.
-fn Search.step_toward(edit self, node: Node, end: Int) -> Step? {
+inline fn Search.step_toward(edit self, node: Node, end: Int) -> Step? {
   seconds = node.seconds_of(end - node.fix.time)
 
   // A boat may arrive, even if the rest of the step would leave the forecast or hit the quay.
