@@ -176,8 +176,7 @@ export fn replan(
     }
   }
 
-  // Nor is one that doesn't, except for an arrival, for no way by water, or for a more cautious
-  // one.
+  // Any other only loses to an arrival, to no way by water, or to a more cautious route.
   claim if succeeds {
     every keep_to(caution: caution) returned found {
       if found is some(outcome) and not is_given_unless_late(outcome, result) {
@@ -193,24 +192,8 @@ export fn replan(
   var most_cautious: Outcome? = none
   for tried, caution in Caution.all {
     invariant ask never returned false
-    invariant every sail returned sailed { sailed is not :arrives(_) }
-    invariant every other: Caution {
-      if gives_away(other) < tried { keep_to(caution: other) returned _ }
-    }
-
-    invariant if most_cautious is some(first) {
-      first is :outlasts_forecast(_)
-        and is_truthful(first, voyage, now)
-        and has_a_route_before(tried)
-    }
-
-    invariant every keep_to(caution: other) returned found {
-      if found is some(outcome) {
-        outcome is not :arrives(_)
-          and most_cautious is not none
-          and (identical(most_cautious, found) or has_a_route_before(gives_away(other)))
-      }
-    }
+    invariant none_has_arrived(tried, most_cautious)
+    invariant if most_cautious is some(first) { is_truthful(first, voyage, now) }
 
     outcome = keep_to(voyage, caution, departure, keep_going) else continue
     if outcome is :arrives(_) { return outcome }
@@ -238,8 +221,11 @@ fn keep_to(
       and is_truthful(outcome, strict, departure.time)
   }
 
-  claim if succeeds and result is some(outcome) { outcome is :arrives(_) | :outlasts_forecast(_) }
-  claim if succeeds and result is not none { sail returned _ }
+  // It's searched under sail, and no arrival under sail is dropped.
+  claim if succeeds and result is some(outcome) {
+    outcome is :arrives(_) | :outlasts_forecast(_) and sail returned _
+  }
+
   claim if succeeds {
     every sail returned sailed { arrives_no_later(result, sailed) }
   }
@@ -392,7 +378,8 @@ fn find_route(
   :no_safe_route
 }
 
-// With the rule about cancels on these four, their callers' proofs are many times quicker.
+// These four only add the progress to a call. They repeat what their callers need to know of it,
+// which makes those proofs many times quicker.
 fn find_guide(voyage: Voyage, progress: Progress, keep_going: fn(Progress) -> Bool) -> Guide? {
   claim before ask(_, _) { not ask returned false }
   claim (fails :canceled) == (ask returned false)

@@ -64,6 +64,25 @@ spec fn has_a_route_before(stage: Int) -> Bool {
   any keep_to(caution: caution) returned some(_) { gives_away(caution) < stage }
 }
 
+// This is where a replan stands once it has tried some cautions. `most_cautious` is the first route
+// that they found.
+spec fn none_has_arrived(tried: Int, most_cautious: Outcome?) -> Bool {
+  every sail returned sailed { sailed is not :arrives(_) }
+    and every caution: Caution {
+      if gives_away(caution) < tried { keep_to(caution: caution) returned _ }
+    }
+    and if most_cautious is some(first) {
+      first is :outlasts_forecast(_) and has_a_route_before(tried)
+    }
+    and every keep_to(caution: caution) returned found {
+      if found is some(outcome) {
+        outcome is not :arrives(_)
+          and most_cautious is not none
+          and (identical(most_cautious, found) or has_a_route_before(gives_away(caution)))
+      }
+    }
+}
+
 spec fn arrives_no_later(outcome: Outcome?, sailed: Outcome) -> Bool {
   :arrives(kept) = sailed else return true
   outcome is some(:arrives(found)) and found.end.time <= kept.end.time
