@@ -50,7 +50,8 @@ pub data Progress {
   // The index of the departure that's being planned.
   passage: Int,
 
-  // The time that the front has reached, and how near it has come to the destination.
+  // The time that the front has reached, and how near its nearest boat is to the destination. That
+  // boat may not be on the route that's given.
   time: Int,
   miles_to_go: F64,
 }
