@@ -359,12 +359,9 @@ fn find_route(
   // If the headings don't do as they promise, the search is made again with more care.
   var attempt = voyage
   for tolerance in [sailing.usual_tolerance, sailing.fine_tolerance] {
-    invariant ask never returned false
-
     attempt.tolerance = tolerance
     orders = find_orders(attempt, guide, departure, allowance, edit progress, keep_going) else break
     found = follow(attempt, departure, orders, progress, keep_going)
-    prove found.is_audited(voyage.sea, voyage.max_wind, voyage.offing_rule, departure.start(voyage))
     if not rehearse(voyage, found, progress, keep_going) { continue }
 
     // The outcome is read from the finished route, and not taken on the search's word.

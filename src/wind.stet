@@ -126,8 +126,9 @@ fn Wind.row_peak(self, frame: Int, row: Int, area: Bounds) -> Strength {
 
   var most: Strength = 0, west = area.west
   while west <= area.east {
-    // The pieces so far leave no longitude out.
     invariant area.west <= west
+
+    // The pieces so far leave no longitude out.
     invariant every x in area.west..min(west, area.east + 1) { @in_row(frame, row, x) <= most }
 
     east = min(area.east, circle.end_of_piece(@field.x, west))

@@ -25,7 +25,7 @@ pub proof fn north_changes_only_at_ends(track: Line, edge: Line) {
   is_passed_on_one_side(edge, track.to)
   is_passed_on_one_side(edge, track.from)
   is_passed_on_one_side(track, edge.from)
-  is_passed_on_one_side(track, edge.to)
+  is_passed_on_one_side(track, edge.to)  // All four ends are alike.
 }
 
 spec fn Line.spans(self, point: Point) -> Bool {

@@ -40,9 +40,11 @@ proof fn needs_no_more_than_its_piece(rule: Rule, piece: Piece, place: Place) {
     is_near_if_surrounded(rule.start, piece, place, harbor)
     is_near_if_surrounded(rule.start, piece, place, 2 * rule.asked)
     is_near_if_surrounded(rule.start, piece, place, rule.start.pilotage)
+
+    // The destination has the same three circles.
     is_near_if_surrounded(rule.destination, piece, place, harbor)
     is_near_if_surrounded(rule.destination, piece, place, 2 * rule.asked)
-    is_near_if_surrounded(rule.destination, piece, place, rule.destination.pilotage)
+    is_near_if_surrounded(rule.destination, piece, place, rule.destination.pilotage)  // Likewise.
   }
 }
 
